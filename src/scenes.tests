@@ -1,0 +1,18 @@
+// What the scenes share. A scene runs the real server on a simulated network, disk and clock.
+import server/scenarios { Reply, TestClient, anonymous, as_user }
+import ./main
+
+pub fn with_server(scene: fn()) {
+  scenarios.run(main.main, settings: ["CLERK_NAME=clerk", "CLERK_PASSWORD=clerk password"], scene)
+}
+
+fn enter(path: Str, name: Str) -> Reply {
+  anonymous().post(path, "name={name}&password={name}+password", :form)
+}
+
+pub fn sign_up(name: Str) -> TestClient { as_user(name).with_login(enter("/join", name)) }
+
+pub fn log_in(name: Str) -> TestClient { as_user(name).with_login(enter("/login", name)) }
+
+// The status and the error's code, as in "409 name_taken".
+pub fn refusal(reply: Reply) -> Text { "{reply.status()} {reply.text_at("error")}" }
