@@ -11,11 +11,13 @@ import server/members
 import server/saved_state
 import ./api/accounts
 import ./api/associations
+import ./api/seats
 import ./state { clerk_role, database }
 
 fn add_routes(edit router: http.Router<Text>) {
   accounts.add_routes(edit router)
   associations.add_routes(edit router)
+  seats.add_routes(edit router)
   router.health("/healthz", () => true)
 }
 

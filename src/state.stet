@@ -1,4 +1,5 @@
 // The stored data, and the rules that every change to it has to follow.
+import error
 import unicode
 import server/saved_state { Tx }
 import server/store
@@ -17,14 +18,26 @@ pub AssociationIndexes is store.Indexes<Text, Association> {
   }
 }
 
+// A member has one seat at most, so nobody sits on the panel while they speak for an association.
+pub type Seat = panel | representative(association: Text)
+
 pub type State {
   pub associations: store.Table<Text, Association, store.InMemory, AssociationIndexes> =
     store.Table(),
+  pub seats: store.Table<Text, Seat> = store.Table(),  // by member
 }
 
 pub State is store.Tables
 
 pub const database = saved_state.Database<State>.new()
+
+// Refuses an id that came in a request's body, unless it's an association's.
+pub fn State.check_association(self, id: Str) {
+  error.check(@associations.has(id), "there's no such association", code: "unknown_association")
+}
+
+// The library calls this once a member has closed their account.
+pub fn State.remove_member(edit self, edit tx: Tx, _member_id: Str) { @seats.remove(tx.user_id) }
 
 pub State is saved_state.Stored {
   keeps_members = true
@@ -32,11 +45,17 @@ pub State is saved_state.Stored {
   // This runs after every change, whichever handler made it. If a rule is broken, nothing is saved.
   fn rules(before: State, after: State, edit tx: Tx) {
     // A new table won't compile until it's listed here.
-    State { associations } = after
+    State { associations, seats } = after
     is_clerk = tx.role >= clerk_role
 
     by_clerk = associations.all_changes(before.associations, (_, _, _) => is_clerk)
     tx.guard_rule("only the clerk keeps the register", by_clerk)
+
+    seated_by_clerk = seats.all_changes(before.seats, (member, _, seat) => {
+      is_clerk or (seat is none and member == tx.user_id)
+    })
+
+    tx.guard_rule("only the clerk seats a member", seated_by_clerk)
 
     // A request may go over a quota. With a message, that gets 409 and not 500.
     tx.guard_rule(

@@ -1,0 +1,34 @@
+// These tests break each rule in `State.rules` on purpose. The handlers never do, so nothing else
+// would notice if a rule were weakened or removed.
+
+// Returns the rule that `user` breaks by making this edit, or "" if it's allowed.
+fn broken_by(user: Str, before: State, make_edit: fn(edit State)) -> Text {
+  role = if user == "clerk" { clerk_role } else { 0 }
+  var after = copy before, tx = saved_state.fake_tx(user, Moment.epoch(), role)
+  make_edit(edit after)
+  saved_state.run_rules(before, after, edit tx)
+  if tx.broken_rule is some(rule) { "{rule.text()}" } else { "" }
+}
+
+fn add_associations(edit state: State, count: Int) {
+  for i in 0..count {
+    state.associations.put("{i}", Association { name: "Association {i}" })
+  }
+}
+
+test "only the clerk registers associations, up to the quota" {
+  expect broken_by("clerk", State {}, state => add_associations(edit state, 1_000)) == ""
+  expect broken_by("clerk", State {}, state => add_associations(edit state, 1_001))
+    == "The register holds at most 1,000 associations."
+  expect broken_by("ana", State {}, state => add_associations(edit state, 1))
+    == "only the clerk keeps the register"
+}
+
+test "a member may leave their seat, but not take one" {
+  var before = State {}
+  before.seats.put("ana", :representative("tondo"))
+  rule = "only the clerk seats a member"
+  expect broken_by("ana", before, state => state.seats.remove("ana")) == ""
+  expect broken_by("ana", before, state => state.seats.put("ana", :panel)) == rule
+  expect broken_by("ben", before, state => state.seats.remove("ana")) == rule
+}
