@@ -12,12 +12,14 @@ import server/saved_state
 import ./api/accounts
 import ./api/associations
 import ./api/seats
+import ./api/network
 import ./state { clerk_role, database }
 
 fn add_routes(edit router: http.Router<Text>) {
   accounts.add_routes(edit router)
   associations.add_routes(edit router)
   seats.add_routes(edit router)
+  network.add_routes(edit router)
   router.health("/healthz", () => true)
 }
 

@@ -4,6 +4,7 @@ import unicode
 import server/saved_state { Tx }
 import server/store
 import ./names { Name }
+import ./streets { Junction, Metres, Road, Stop }
 
 // The library's role for the federation's clerk, who keeps the register.
 pub const clerk_role = 1
@@ -25,6 +26,8 @@ pub type State {
   pub associations: store.Table<Text, Association, store.InMemory, AssociationIndexes> =
     store.Table(),
   pub seats: store.Table<Text, Seat> = store.Table(),  // by member
+  pub roads: store.Table<Road, Metres> = store.Table(),
+  pub stops: store.Table<Junction, Stop> = store.Table(),
 }
 
 pub State is store.Tables
@@ -45,11 +48,17 @@ pub State is saved_state.Stored {
   // This runs after every change, whichever handler made it. If a rule is broken, nothing is saved.
   fn rules(before: State, after: State, edit tx: Tx) {
     // A new table won't compile until it's listed here.
-    State { associations, seats } = after
+    State { associations, seats, roads, stops } = after
     is_clerk = tx.role >= clerk_role
 
     by_clerk = associations.all_changes(before.associations, (_, _, _) => is_clerk)
+      and roads.all_changes(before.roads, (_, _, _) => is_clerk)
+      and stops.all_changes(before.stops, (_, _, _) => is_clerk)
     tx.guard_rule("only the clerk keeps the register", by_clerk)
+
+    // Otherwise the clerk could take a stop out of the panel's hands.
+    stops_stay = stops.all_changes(before.stops, (_, _, stop) => stop is not none)
+    tx.guard_rule("a stop is never removed", stops_stay)
 
     seated_by_clerk = seats.all_changes(before.seats, (member, _, seat) => {
       is_clerk or (seat is none and member == tx.user_id)
@@ -62,6 +71,11 @@ pub State is saved_state.Stored {
       "the associations' quota",
       associations.size() <= 1_000,
       message: "The register holds at most 1,000 associations.",
+    )
+    tx.guard_rule(
+      "the network's quota",
+      roads.size() <= 200_000 and stops.size() <= 20_000,
+      message: "The network holds at most 200,000 roads and 20,000 stops.",
     )
   }
 }

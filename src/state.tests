@@ -32,3 +32,21 @@ test "a member may leave their seat, but not take one" {
   expect broken_by("ana", before, state => state.seats.put("ana", :panel)) == rule
   expect broken_by("ben", before, state => state.seats.remove("ana")) == rule
 }
+
+fn add_stops(edit state: State, count: Int) {
+  for i in 0..count {
+    state.stops.put(i, Stop { name: "Stop", neighborhood: "Tondo", capacity: 1 })
+  }
+}
+
+test "only the clerk enters the network, up to the quota, and nobody removes a stop" {
+  rule = "only the clerk keeps the register"
+  expect broken_by("ana", State {}, state => add_stops(edit state, 1)) == rule
+  expect broken_by("ana", State {}, state => state.roads.put(Road { from: 1, to: 2 }, 5)) == rule
+  expect broken_by("clerk", State {}, state => add_stops(edit state, 20_001))
+    == "The network holds at most 200,000 roads and 20,000 stops."
+
+  var before = State {}
+  add_stops(edit before, 1)
+  expect broken_by("clerk", before, state => state.stops.remove(0)) == "a stop is never removed"
+}
