@@ -13,6 +13,7 @@ import ./api/accounts
 import ./api/associations
 import ./api/seats
 import ./api/network
+import ./api/routes
 import ./state { clerk_role, database }
 
 fn add_routes(edit router: http.Router<Text>) {
@@ -20,6 +21,7 @@ fn add_routes(edit router: http.Router<Text>) {
   associations.add_routes(edit router)
   seats.add_routes(edit router)
   network.add_routes(edit router)
+  routes.add_routes(edit router)
   router.health("/healthz", () => true)
 }
 

@@ -4,6 +4,7 @@ import unicode
 import server/saved_state { Tx }
 import server/store
 import ./names { Name }
+import ./routes { Route }
 import ./streets { Junction, Metres, Road, Stop }
 
 // The library's role for the federation's clerk, who keeps the register.
@@ -19,6 +20,12 @@ pub AssociationIndexes is store.Indexes<Text, Association> {
   }
 }
 
+pub data RouteIndexes { association: store.Index<Text> }
+
+pub RouteIndexes is store.Indexes<Text, Route> {
+  fn add_keys(edit self, _id: Text, route: Route) { @association.add(route.association) }
+}
+
 // A member has one seat at most, so nobody sits on the panel while they speak for an association.
 pub type Seat = panel | representative(association: Text)
 
@@ -28,6 +35,7 @@ pub type State {
   pub seats: store.Table<Text, Seat> = store.Table(),  // by member
   pub roads: store.Table<Road, Metres> = store.Table(),
   pub stops: store.Table<Junction, Stop> = store.Table(),
+  pub routes: store.Table<Text, Route, store.InMemory, RouteIndexes> = store.Table(),
 }
 
 pub State is store.Tables
@@ -48,12 +56,13 @@ pub State is saved_state.Stored {
   // This runs after every change, whichever handler made it. If a rule is broken, nothing is saved.
   fn rules(before: State, after: State, edit tx: Tx) {
     // A new table won't compile until it's listed here.
-    State { associations, seats, roads, stops } = after
+    State { associations, seats, roads, stops, routes } = after
     is_clerk = tx.role >= clerk_role
 
     by_clerk = associations.all_changes(before.associations, (_, _, _) => is_clerk)
       and roads.all_changes(before.roads, (_, _, _) => is_clerk)
       and stops.all_changes(before.stops, (_, _, _) => is_clerk)
+      and routes.all_changes(before.routes, (_, _, _) => is_clerk)
     tx.guard_rule("only the clerk keeps the register", by_clerk)
 
     // Otherwise the clerk could take a stop out of the panel's hands.
@@ -76,6 +85,16 @@ pub State is saved_state.Stored {
       "the network's quota",
       roads.size() <= 200_000 and stops.size() <= 20_000,
       message: "The network holds at most 200,000 roads and 20,000 stops.",
+    )
+    tx.guard_rule(
+      "the routes' quota",
+      routes.size() <= 2_000
+        and routes.all_new_values(
+          before.routes,
+          route => route.association,
+          id => routes.count_by(it => it.association, id) <= 30,
+        ),
+      message: "The register holds at most 2,000 routes, and 30 for one association.",
     )
   }
 }

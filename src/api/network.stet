@@ -3,6 +3,7 @@ import json { Json }
 import server/http { Request, Response, SignedIn, Staff }
 import server/verbs { Verbs }
 import /src/names { Name }
+import /src/register
 import /src/state { database }
 import /src/streets { Capacity, Junction, Metres, Road, Stop }
 import ./paging { PageWanted }
@@ -36,13 +37,15 @@ data NewRoad { from: Junction, to: Junction, metres: Metres, two_way: Bool }
 data NewRoads is Json { roads: List<NewRoad> }
 
 fn save_roads(clerk: Staff<Text>, request: Request, new: NewRoads) -> Response {
-  database.write(request, clerk, (state, _) => {
-    for sent in new.roads {
-      road = Road { from: sent.from, to: sent.to }
-      state.roads.put(road, sent.metres)
-      if sent.two_way { state.roads.put(road.reversed(), sent.metres) }
-    }
+  var roads = List<(Road, Metres)>()
+  for sent in new.roads {
+    road = Road { from: sent.from, to: sent.to }
+    roads.push((road, sent.metres))
+    if sent.two_way { roads.push((road.reversed(), sent.metres)) }
+  }
 
+  database.write(request, clerk, (state, _) => {
+    register.save_roads(edit state, roads)
     http.empty(204)
   })
 }

@@ -1,0 +1,25 @@
+// A path through the street network.
+import ./streets { Junction, Metres, Road }
+
+pub type Junctions = List<Junction> where 2 <= it.size <= 1_000, "must have 2 to 1,000 junctions"
+
+pub data Leg { road: Road, metres: Metres }
+
+// `junctions` is in the order of travel. `legs` has each road once, even if it's travelled twice.
+pub data Path { junctions: Junctions, legs: List<Leg> }
+
+pub data MissingRoad { road: Road }
+
+// Follows the junctions through the network, whose roads `length_of` looks up.
+pub fn follow(junctions: Junctions, length_of: fn(Road) -> Metres?) -> Path {
+  var legs = List<Leg>(), seen = Set<Road>()
+  for i in 1..junctions.size {
+    road = Road { from: junctions[i - 1], to: junctions[i] }
+    metres = length_of(road) else fail MissingRoad { road }
+    if seen.add(road) { legs.push(Leg { road, metres }) }
+  }
+
+  Path { junctions, legs }
+}
+
+pub fn Path.metres(self) -> Int { @legs.sum(leg => Int(leg.metres)) }

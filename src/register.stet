@@ -1,0 +1,41 @@
+// Reading and keeping the register of roads and routes.
+import error
+import ./paths { Junctions, MissingRoad }
+import ./routes { Route, Service, Vehicles }
+import ./state { State }
+import ./streets { Metres, Road }
+
+// Fails with 400 unless the network has a road from each junction to the next.
+pub fn plan_service(state: State, junctions: Junctions, vehicles: Vehicles) -> Service {
+  path = paths.follow(junctions, road => state.roads.get(road)) catch MissingRoad { road } {
+    fail error.bad_request("no road leads from junction {road.from} to {road.to}", code: "no_road")
+  }
+
+  Service { path: Frozen.of(path), vehicles }
+}
+
+// Enters a route that already runs under a franchise, and so needs no hearing.
+pub fn add_route(edit state: State, id: Str, route: Route) {
+  state.check_association(route.association)
+  state.routes.insert(id, route)
+}
+
+// Adds roads, or corrects their lengths. A road that a path uses keeps its length, or two paths
+// would disagree about how much they share.
+pub fn save_roads(edit state: State, roads: [(Road, Metres)]) {
+  var corrected = Set<Road>()
+  for (road, metres) in roads {
+    if state.roads.get(road) is some(earlier) and earlier != metres { _ = corrected.add(road) }
+    state.roads.put(road, metres)
+  }
+
+  if corrected.is_empty() { return }
+  for service in services_in_use(state) {
+    road = service.path.legs.first_where(leg => corrected.has(leg.road))?.road else continue
+    fail error.conflict("the road from {road.from} to {road.to} is in use", code: "road_in_use")
+  }
+}
+
+fn services_in_use(state: State) -> List<Service> {
+  state.routes.all().values().map(route => route.service)
+}
