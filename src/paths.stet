@@ -6,7 +6,7 @@ pub type Junctions = List<Junction> where 2 <= it.size <= 1_000, "must have 2 to
 pub data Leg { road: Road, metres: Metres }
 
 // `junctions` is in the order of travel. `legs` has each road once, even if it's travelled twice.
-pub data Path { junctions: Junctions, legs: List<Leg> }
+pub data Path { junctions: Junctions, legs: List<Leg> } where 1 <= legs.size < junctions.size
 
 pub data MissingRoad { road: Road }
 
@@ -23,3 +23,5 @@ pub fn follow(junctions: Junctions, length_of: fn(Road) -> Metres?) -> Path {
 }
 
 pub fn Path.metres(self) -> Int { @legs.sum(leg => Int(leg.metres)) }
+
+pub fn Path.roads(self) -> List<Road> { @legs.map(leg => leg.road) }

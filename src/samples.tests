@@ -1,0 +1,14 @@
+// Plain values for the tests that need no server. Here a road joins any two junctions.
+import ./paths { Junctions, Path }
+import ./routes { Route, Service, Vehicles }
+
+// Every road is 100 metres long.
+pub fn path(junctions: Junctions) -> Path { paths.follow(junctions, _ => 100) }
+
+pub fn service(junctions: Junctions, vehicles: Vehicles = 10) -> Service {
+  Service { path: Frozen.of(path(junctions)), vehicles }
+}
+
+pub fn route(association: Str, junctions: Junctions) -> Route {
+  Route { association, name: "Route", service: service(junctions) }
+}
