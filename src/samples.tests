@@ -1,6 +1,7 @@
 // Plain values for the tests that need no server. Here a road joins any two junctions.
 import ./paths { Junctions, Path }
 import ./routes { Route, Service, Vehicles }
+import ./streets { Junction, Stop }
 
 // Every road is 100 metres long.
 pub fn path(junctions: Junctions) -> Path { paths.follow(junctions, _ => 100) }
@@ -11,4 +12,9 @@ pub fn service(junctions: Junctions, vehicles: Vehicles = 10) -> Service {
 
 pub fn route(association: Str, junctions: Junctions) -> Route {
   Route { association, name: "Route", service: service(junctions) }
+}
+
+// Each has room for 25 vehicles.
+pub fn stops(junctions: List<Junction>) -> Map<Junction, Stop> {
+  Map.of(junctions, at => (at, Stop { name: "Stop {at}", neighborhood: "Tondo", capacity: 25 }))
 }
