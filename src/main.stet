@@ -14,7 +14,9 @@ import ./api/associations
 import ./api/seats
 import ./api/network
 import ./api/routes
+import ./api/impact
 import ./state { clerk_role, database }
+import ./terms
 
 fn add_routes(edit router: http.Router<Text>) {
   accounts.add_routes(edit router)
@@ -22,6 +24,7 @@ fn add_routes(edit router: http.Router<Text>) {
   seats.add_routes(edit router)
   network.add_routes(edit router)
   routes.add_routes(edit router)
+  impact.add_routes(edit router)
   router.health("/healthz", () => true)
 }
 
@@ -33,11 +36,12 @@ pub fn main() {
   system.private_file_modes()  // so that this machine's other users can't read what it saves
   host = settings.host("HOST") else "127.0.0.1"
   port = settings.port("PORT") else 8080
+  hearing_terms = terms.from_settings()
   http_config = http.Config { max_body: 65_536, logged_params: ["id"], staff_role: clerk_role }
 
   // Check the settings first, since opening the data may upgrade it, and that can't be undone.
   http_config.validate(host)
-  with saved_state.Store = database.open() {
+  with saved_state.Store = database.open(), settings.Given = settings.give(hearing_terms) {
     members.add_admin_from_env("CLERK_NAME", "CLERK_PASSWORD", database, clerk_role)
     cores.each(config.core_count(port), _ => {
       http.serve(

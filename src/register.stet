@@ -1,5 +1,6 @@
 // Reading and keeping the register of roads and routes.
 import error
+import ./coverage { Change }
 import ./paths { Junctions, MissingRoad }
 import ./routes { Route, Service, Vehicles }
 import ./state { State }
@@ -12,6 +13,24 @@ pub fn plan_service(state: State, junctions: Junctions, vehicles: Vehicles) -> S
   }
 
   Service { path: Frozen.of(path), vehicles }
+}
+
+pub fn check_operator(state: State, route_id: Str, association: Str) {
+  route = state.routes.get(route_id)
+    else fail error.bad_request("there's no such route", code: "unknown_route")
+  if route.association != association {
+    fail error.forbidden("another association runs that route", code: "not_your_route")
+  }
+}
+
+// Describes running `after` in place of a route. If there's no such route, it's an addition.
+pub fn change_to(state: State, route_id: Text?, after: Service?) -> Change {
+  var change = Change { stops: state.stops.all().to_map(), others: [], before: none, after }
+  for (id, route) in state.routes.all().to_list() {
+    if id == route_id { change.before = route.service } else { change.others.push(route.service) }
+  }
+
+  change
 }
 
 // Enters a route that already runs under a franchise, and so needs no hearing.

@@ -1,0 +1,32 @@
+import json
+import server/scenarios { Reply, TestClient }
+import /src/scenes { add_association, add_route, lay_out_streets, log_in, refusal, with_server }
+
+fn preview_of(client: TestClient, association: Str, route: Str, path: List<Int>) -> Reply {
+  body = json.object().put("association", association).put("route", route).put("path", path)
+  client.post("/previews", body.put("vehicles", 20).finish())
+}
+
+test "a preview shows who may object, and who would lose their ride" with scenarios {
+  with_server(() => {
+    clerk = log_in("clerk")
+    lay_out_streets(clerk)
+    (tondo, paco) = (add_association(clerk, "Tondo"), add_association(clerk, "Paco"))
+    route = add_route(clerk, tondo, [1, 2, 3, 4]).text_at("id")
+    _ = add_route(clerk, paco, [7, 8, 3, 2])
+
+    impact = preview_of(clerk, tondo, route, [1, 6, 7, 8, 3])
+    expect impact.text_at("overlaps.0.association") == paco
+    expect impact.int_at("overlaps.0.same_direction_metres") == 2_000
+    expect impact.json_at("overlaps.0.passes_threshold") == "true"
+    expect impact.json_at("unserved_stops") == "[4]"
+    expect impact.json_at("neighborhoods")
+      == `[{"name":"Sampaloc","unserved_stops":[4],"loses_all_service":true}]`
+    expect impact.int_at("stops.2.junction") == 7 and impact.json_at("stops.2.is_crowded") == "true"
+    expect impact.json_at("trips.0") == `{"from":1,"need_transfer":[2],"impossible":[4]}`
+    expect impact.int_at("trips_needing_transfer") == 1 and impact.int_at("trips_impossible") == 4
+
+    expect refusal(preview_of(clerk, paco, route, [1, 2])) == "403 not_your_route"
+    expect refusal(preview_of(clerk, tondo, "none", [1, 2])) == "400 unknown_route"
+  })
+}
