@@ -15,6 +15,7 @@ import ./api/seats
 import ./api/network
 import ./api/routes
 import ./api/impact
+import ./api/cases
 import ./state { clerk_role, database }
 import ./terms
 
@@ -25,6 +26,7 @@ fn add_routes(edit router: http.Router<Text>) {
   network.add_routes(edit router)
   routes.add_routes(edit router)
   impact.add_routes(edit router)
+  cases.add_routes(edit router)
   router.health("/healthz", () => true)
 }
 

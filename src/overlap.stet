@@ -16,6 +16,13 @@ pub data Overlap {
 
 pub Overlap is Json
 
+// Returns the associations that may object to a proposed path.
+pub fn affected(proposed: Path, applicant: Str, routes: [Route], threshold: Percent) -> List<Text> {
+  measure_all(proposed, applicant, routes, threshold)
+    .filter(overlap => overlap.passes_threshold)
+    .map(overlap => overlap.association)
+}
+
 // Returns the overlap of each association that has a route, apart from the applicant.
 pub fn measure_all(
   proposed: Path,

@@ -34,9 +34,19 @@ pub fn change_to(state: State, route_id: Text?, after: Service?) -> Change {
 }
 
 // Enters a route that already runs under a franchise, and so needs no hearing.
-pub fn add_route(edit state: State, id: Str, route: Route) {
+pub fn add_route(edit state: State, id: Str, route: Route, now: Moment) {
   state.check_association(route.association)
   state.routes.insert(id, route)
+  serve_late_notices(edit state, route.association, now)
+}
+
+// Once an association's routes have changed, it may be affected by cases that were filed earlier.
+fn serve_late_notices(edit state: State, association: Str, now: Moment) {
+  theirs = state.routes.all_with_key(it => it.association, association).values()
+  for (id, stored) in state.cases.all().to_list() {
+    var case = copy stored
+    if case.serve_notices(theirs, now) { state.cases.put(id, case) }
+  }
 }
 
 // Adds roads, or corrects their lengths. A road that a path uses keeps its length, or two paths
@@ -57,4 +67,5 @@ pub fn save_roads(edit state: State, roads: [(Road, Metres)]) {
 
 fn services_in_use(state: State) -> List<Service> {
   state.routes.all().values().map(route => route.service)
+    + state.cases.all().values().map(case => case.revision.proposal.service)
 }

@@ -60,3 +60,53 @@ pub fn add_route(clerk: TestClient, association: Str, path: List<Int>) -> Reply 
   body = json.object().put("association", association).put("name", "Route").put("path", path)
   clerk.post("/routes", body.put("vehicles", 10).finish())
 }
+
+pub data Party { id: Text, representative: TestClient }
+
+pub data Federation {
+  clerk: TestClient,
+  panel: TestClient,
+  tondo: Party,  // runs 1-2-3-4, whose id is `route`
+  paco: Party,   // runs 6-7-8-9-10
+  cubao: Party,  // runs 10-9-8-7-6, the other way
+  route: Text,
+}
+
+fn seat(clerk: TestClient, name: Str, body: Str) -> TestClient {
+  (client, id) = join(name)
+  expect clerk.put("/seats/{id}", body).status() == 200
+  client
+}
+
+fn add_party(clerk: TestClient, name: Str) -> Party {
+  id = add_association(clerk, name)
+  body = json.object().put("role", "representative").put("association", id).finish()
+  Party { id, representative: seat(clerk, name, body) }
+}
+
+pub fn with_federation(scene: fn(Federation)) {
+  with_server(() => {
+    clerk = log_in("clerk")
+    lay_out_streets(clerk)
+    tondo = add_party(clerk, "tondo")
+    paco = add_party(clerk, "paco")
+    cubao = add_party(clerk, "cubao")
+    route = add_route(clerk, tondo.id, [1, 2, 3, 4]).text_at("id")
+    expect add_route(clerk, paco.id, [6, 7, 8, 9, 10]).status() == 201
+    expect add_route(clerk, cubao.id, [10, 9, 8, 7, 6]).status() == 201
+    panel = seat(clerk, "panel", `{"role":"panel"}`)
+    scene(Federation { clerk, panel, tondo, paco, cubao, route })
+  })
+}
+
+// Asks for 20 vehicles.
+pub fn file_case(applicant: Party, route: Text?, path: List<Int>) -> Reply {
+  body = json.object().put("title", "A change").put("route", route).put("path", path)
+  applicant.representative.post("/cases", body.put("vehicles", 20).put("reason", "Demand").finish())
+}
+
+// The associations that have notice of a case's latest revision.
+pub fn notified(case: Reply) -> List<Text> {
+  count = case.int_at("revision.notices.size")
+  List.filled_by(count, i => case.text_at("revision.notices.{i}.association"))
+}

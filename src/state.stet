@@ -3,6 +3,7 @@ import error
 import unicode
 import server/saved_state { Tx }
 import server/store
+import ./hearing { Case }
 import ./names { Name }
 import ./routes { Route }
 import ./streets { Junction, Metres, Road, Stop }
@@ -26,6 +27,12 @@ pub RouteIndexes is store.Indexes<Text, Route> {
   fn add_keys(edit self, _id: Text, route: Route) { @association.add(route.association) }
 }
 
+pub data CaseIndexes { route_under_way: store.Index<Text> }
+
+pub CaseIndexes is store.Indexes<Text, Case> {
+  fn add_keys(edit self, _id: Text, case: Case) { @route_under_way.add_unique(case.route) }
+}
+
 // A member has one seat at most, so nobody sits on the panel while they speak for an association.
 pub type Seat = panel | representative(association: Text)
 
@@ -36,6 +43,7 @@ pub type State {
   pub roads: store.Table<Road, Metres> = store.Table(),
   pub stops: store.Table<Junction, Stop> = store.Table(),
   pub routes: store.Table<Text, Route, store.InMemory, RouteIndexes> = store.Table(),
+  pub cases: store.Table<Text, Case, store.InMemory, CaseIndexes> = store.Table(),
 }
 
 pub State is store.Tables
@@ -56,7 +64,7 @@ pub State is saved_state.Stored {
   // This runs after every change, whichever handler made it. If a rule is broken, nothing is saved.
   fn rules(before: State, after: State, edit tx: Tx) {
     // A new table won't compile until it's listed here.
-    State { associations, seats, roads, stops, routes } = after
+    State { associations, seats, roads, stops, routes, cases: _ } = after
     is_clerk = tx.role >= clerk_role
 
     by_clerk = associations.all_changes(before.associations, (_, _, _) => is_clerk)

@@ -55,7 +55,7 @@ fn create(clerk: Staff<Text>, request: Request, new: NewRoute) -> Response {
   database.write(request, clerk, (state, tx) => {
     service = register.plan_service(state, new.path, new.vehicles)
     (id, route) = (tx.new_id(), Route { association: new.association, name: new.name, service })
-    register.add_route(edit state, id, route)
+    register.add_route(edit state, id, route, tx.now)
     Created(view(id, route)).respond()
   })
 }

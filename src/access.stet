@@ -1,0 +1,11 @@
+// Who may act in a case. Any member may read one, since hearings are a public record.
+import error
+import ./state { State }
+
+// Returns the association that a member speaks for, or fails with 403.
+pub fn association_of(state: State, member: Str) -> Text {
+  :representative(association) = state.seats.get(member)
+    else fail error.forbidden("only an association's representative may do that", code: "no_seat")
+
+  association
+}

@@ -1,0 +1,50 @@
+import server/scenarios { day, kill, start, wait }
+import /src/scenes { add_route, file_case, notified, refusal, with_federation }
+
+test "filing gives notice to those who overlap, and not to those who go the other way"
+    with scenarios {
+  with_federation(all => {
+    filed = file_case(all.tondo, all.route, [1, 6, 7, 8, 9])
+    expect filed.status() == 201
+    expect notified(filed) == [all.paco.id]
+    expect filed.is_time_near("revision.notices.0.closes_at", 15 * day)
+    expect filed.text_at("hearing_from") == filed.text_at("revision.notices.0.closes_at")
+  })
+}
+
+test "only a route's own association files on it, one case at a time" with scenarios {
+  with_federation(all => {
+    expect refusal(file_case(all.paco, all.route, [1, 2])) == "403 not_your_route"
+    body = `{"title":"Ours","path":[1,2],"vehicles":5,"reason":"Demand"}`
+    expect refusal(all.panel.post("/cases", body)) == "403 no_seat"
+    expect refusal(all.clerk.post("/cases", body)) == "403 no_seat"
+    expect refusal(file_case(all.tondo, all.route, [1, 3])) == "400 no_road"
+    expect file_case(all.tondo, all.route, [1, 2]).status() == 201
+    expect refusal(file_case(all.tondo, all.route, [1, 2, 3])) == "409 route_has_case"
+    expect file_case(all.tondo, none, [1, 2, 3]).status() == 201
+  })
+}
+
+test "a route that's registered during a case earns its association a full period" with scenarios {
+  with_federation(all => {
+    id = file_case(all.tondo, all.route, [1, 6, 7, 8, 9]).text_at("id")
+    wait(10 * day)
+    for association in [all.paco, all.cubao] { _ = add_route(all.clerk, association.id, [1, 6]) }
+
+    case = all.panel.get("/cases/{id}")
+    expect notified(case) == [all.paco.id, all.cubao.id]
+    expect case.is_time_near("revision.notices.0.closes_at", 5 * day)
+    expect case.is_time_near("revision.notices.1.closes_at", 15 * day)
+  })
+}
+
+test "new terms apply to new cases only" with scenarios {
+  with_federation(all => {
+    earlier = file_case(all.tondo, all.route, [1, 6, 7, 8, 9])
+    kill()
+    start(["RESPONSE_DAYS=3", "OVERLAP_PERCENT=80"])
+    expect all.panel.get("/cases/{earlier.text_at("id")}").body == earlier.body
+    expect notified(file_case(all.tondo, none, [1, 6, 7, 8, 3])).is_empty()
+    expect file_case(all.tondo, none, [6, 7, 8]).is_time_near("hearing_from", 3 * day)
+  })
+}
