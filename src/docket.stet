@@ -1,7 +1,7 @@
 // The steps of a case, as changes to the stored data.
 import error
-import ./hearing { Application, Case }
-import ./state { State }
+import ./hearing { Answer, Application, Case }
+import ./state { AnswerKey, State }
 import ./terms { Terms }
 
 pub fn file(edit state: State, id: Str, application: Application, terms: Terms, now: Moment) {
@@ -11,4 +11,11 @@ pub fn file(edit state: State, id: Str, application: Application, terms: Terms, 
   }
 
   state.cases.insert(id, case)
+}
+
+// A later answer replaces an earlier one.
+pub fn answer(edit state: State, key: AnswerKey, given: Answer) {
+  (id, revision, association) = key
+  error.found(state.cases.get(id)).check_answer(revision, association, given.at)
+  state.answers.put(key, given)
 }

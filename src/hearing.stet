@@ -1,4 +1,6 @@
 // One case, from its filing to its end. Nothing here reads the store or the clock.
+import error
+import json { Json }
 import server/store
 import ./names { Name, Remarks }
 import ./overlap
@@ -12,6 +14,11 @@ pub data Application { applicant: Text, route: Text, title: Name, proposal: Prop
 
 // `notices` says when each affected association was told of this revision.
 pub data Revision { number: Int, proposal: Proposal, filed_at: Moment, notices: Map<Text, Moment> }
+
+pub type Stance = consent | object
+
+pub data Answer { stance: Stance, reason: Remarks?, member: Text, at: Moment }
+pub Answer is Json
 
 // A case keeps the terms that it was filed under, whatever the operator sets later.
 pub type Case {
@@ -49,4 +56,21 @@ pub fn Case.hearing_from(self) -> Moment {
   var last = @revision.filed_at
   for _, served_at in @revision.notices { last = max(last, @terms.period_end(served_at)) }
   last
+}
+
+// Fails unless an association may answer this revision now.
+pub fn Case.check_answer(self, revision: Int, association: Str, now: Moment) {
+  @check_revision(revision)
+  served_at = @revision.notices.get(association)
+    else fail error.forbidden("your association isn't affected by this revision", code: "no_notice")
+  ends = @terms.period_end(served_at)
+  if now >= ends {
+    fail error.conflict("the period to answer ended at {ends}", code: "period_over")
+  }
+}
+
+fn Case.check_revision(self, number: Int) {
+  if number != @revision.number {
+    fail error.conflict("the latest revision is {@revision.number}", code: "wrong_revision")
+  }
 }

@@ -16,6 +16,7 @@ import ./api/network
 import ./api/routes
 import ./api/impact
 import ./api/cases
+import ./api/answers
 import ./state { clerk_role, database }
 import ./terms
 
@@ -27,6 +28,7 @@ fn add_routes(edit router: http.Router<Text>) {
   routes.add_routes(edit router)
   impact.add_routes(edit router)
   cases.add_routes(edit router)
+  answers.add_routes(edit router)
   router.health("/healthz", () => true)
 }
 

@@ -1,4 +1,5 @@
 // Plain values for the tests that need no server. Here a road joins any two junctions.
+import ./hearing { Application, Proposal }
 import ./paths { Junctions, Path }
 import ./routes { Route, Service, Vehicles }
 import ./streets { Junction, Stop }
@@ -17,4 +18,12 @@ pub fn route(association: Str, junctions: Junctions) -> Route {
 // Each has room for 25 vehicles.
 pub fn stops(junctions: List<Junction>) -> Map<Junction, Stop> {
   Map.of(junctions, at => (at, Stop { name: "Stop {at}", neighborhood: "Tondo", capacity: 25 }))
+}
+
+pub fn proposal(junctions: Junctions) -> Proposal {
+  Proposal { service: service(junctions), reason: "Demand" }
+}
+
+pub fn application(applicant: Str, route_id: Str, junctions: Junctions) -> Application {
+  Application { applicant, route: route_id, title: "A change", proposal: proposal(junctions) }
 }

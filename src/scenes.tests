@@ -110,3 +110,8 @@ pub fn notified(case: Reply) -> List<Text> {
   count = case.int_at("revision.notices.size")
   List.filled_by(count, i => case.text_at("revision.notices.{i}.association"))
 }
+
+pub fn answer_case(party: Party, id: Str, revision: Int, stance: Str) -> Reply {
+  body = json.object().put("revision", revision).put("stance", stance).put("reason", "Our riders")
+  party.representative.put("/cases/{id}/answer", body.finish())
+}

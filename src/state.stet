@@ -3,7 +3,7 @@ import error
 import unicode
 import server/saved_state { Tx }
 import server/store
-import ./hearing { Case }
+import ./hearing { Answer, Case }
 import ./names { Name }
 import ./routes { Route }
 import ./streets { Junction, Metres, Road, Stop }
@@ -36,6 +36,9 @@ pub CaseIndexes is store.Indexes<Text, Case> {
 // A member has one seat at most, so nobody sits on the panel while they speak for an association.
 pub type Seat = panel | representative(association: Text)
 
+// A case, a revision's number and an association.
+pub type AnswerKey = (Text, Int, Text)
+
 pub type State {
   pub associations: store.Table<Text, Association, store.InMemory, AssociationIndexes> =
     store.Table(),
@@ -44,6 +47,7 @@ pub type State {
   pub stops: store.Table<Junction, Stop> = store.Table(),
   pub routes: store.Table<Text, Route, store.InMemory, RouteIndexes> = store.Table(),
   pub cases: store.Table<Text, Case, store.InMemory, CaseIndexes> = store.Table(),
+  pub answers: store.Table<AnswerKey, Answer> = store.Table(),
 }
 
 pub State is store.Tables
@@ -64,7 +68,7 @@ pub State is saved_state.Stored {
   // This runs after every change, whichever handler made it. If a rule is broken, nothing is saved.
   fn rules(before: State, after: State, edit tx: Tx) {
     // A new table won't compile until it's listed here.
-    State { associations, seats, roads, stops, routes, cases: _ } = after
+    State { associations, seats, roads, stops, routes, cases: _, answers } = after
     is_clerk = tx.role >= clerk_role
 
     by_clerk = associations.all_changes(before.associations, (_, _, _) => is_clerk)
@@ -82,6 +86,13 @@ pub State is saved_state.Stored {
     })
 
     tx.guard_rule("only the clerk seats a member", seated_by_clerk)
+
+    own_answers = answers.all_changes(before.answers, ((id, revision, association), _, _) => {
+      before.seats.get(tx.user_id) == :representative(association)
+        and before.cases.get(id)?.revision.number == revision
+    })
+
+    tx.guard_rule("an association answers for itself, on the latest revision", own_answers)
 
     // A request may go over a quota. With a message, that gets 409 and not 500.
     tx.guard_rule(

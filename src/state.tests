@@ -1,5 +1,7 @@
 // These tests break each rule in `State.rules` on purpose. The handlers never do, so nothing else
 // would notice if a rule were weakened or removed.
+import ./samples { application, route }
+import ./terms { Terms }
 
 // Returns the rule that `user` breaks by making this edit, or "" if it's allowed.
 fn broken_by(user: Str, before: State, make_edit: fn(edit State)) -> Text {
@@ -49,4 +51,26 @@ test "only the clerk enters the network, up to the quota, and nobody removes a s
   var before = State {}
   add_stops(edit before, 1)
   expect broken_by("clerk", before, state => state.stops.remove(0)) == "a stop is never removed"
+}
+
+// Tondo asks to move its route from 1-2 to Paco's 3-4. Ana speaks for Tondo, and Ben for Paco.
+fn with_open_case() -> State {
+  var state = State {}
+  add_stops(edit state, 5)
+  state.seats.put("ana", :representative("tondo"))
+  state.seats.put("ben", :representative("paco"))
+  state.routes.put("tondo's", route("tondo", [1, 2]))
+  state.routes.put("paco's", route("paco", [3, 4]))
+  asked = application("tondo", "tondo's", [3, 4])
+  state.cases.put("case", Case.file(asked, Terms {}, state.routes.all().values(), Moment.epoch()))
+  state
+}
+
+test "an association answers for itself, on the latest revision" {
+  rule = "an association answers for itself, on the latest revision"
+  before = with_open_case()
+  consent = Answer { stance: :consent, reason: none, member: "ben", at: Moment.epoch() }
+  expect broken_by("ben", before, state => state.answers.put(("case", 1, "paco"), consent)) == ""
+  expect broken_by("ana", before, state => state.answers.put(("case", 1, "paco"), consent)) == rule
+  expect broken_by("ben", before, state => state.answers.put(("case", 2, "paco"), consent)) == rule
 }

@@ -1,11 +1,21 @@
 // A case, as clients see it.
 import error
 import json { Json }
-import /src/hearing { Case, Revision }
+import /src/hearing { Answer, Revision }
 import /src/paths { Junctions }
-import /src/state { State }
+import /src/state { AnswerKey, State }
+import /src/terms { Terms }
 
-pub data NoticeView { association: Text, served_at: Moment, closes_at: Moment }
+pub data NoticeView { association: Text, served_at: Moment, closes_at: Moment, answer: Answer? }
+
+pub fn of_notice(state: State, key: AnswerKey, terms: Terms, served_at: Moment) -> NoticeView {
+  NoticeView {
+    association: key.2,
+    served_at,
+    closes_at: terms.period_end(served_at),
+    answer: state.answers.get(key),
+  }
+}
 
 pub data RevisionView {
   number: Int,
@@ -18,17 +28,15 @@ pub data RevisionView {
 
 pub RevisionView is Json
 
-pub fn of_revision(case: Case, revision: Revision) -> RevisionView {
+pub fn of_revision(state: State, id: Str, terms: Terms, revision: Revision) -> RevisionView {
   RevisionView {
     number: revision.number,
     path: revision.proposal.service.path.junctions,
     vehicles: revision.proposal.service.vehicles,
     reason: revision.proposal.reason,
     filed_at: revision.filed_at,
-    notices: revision.notices.map((association, served_at) => NoticeView {
-      association,
-      served_at,
-      closes_at: case.terms.period_end(served_at),
+    notices: revision.notices.map((association, served_at) => {
+      of_notice(state, (id, revision.number, association), terms, served_at)
     }),
   }
 }
@@ -54,6 +62,6 @@ pub fn of_case(state: State, id: Str) -> CaseView {
     route: case.route,
     threshold_percent: case.terms.threshold,
     hearing_from: case.hearing_from(),
-    revision: of_revision(case, case.revision),
+    revision: of_revision(state, id, case.terms, case.revision),
   }
 }

@@ -1,0 +1,39 @@
+import server/scenarios { day, minute, wait }
+import /src/scenes { answer_case, file_case, refusal, with_federation }
+
+test "an association can answer, and change its mind, until its period ends" with scenarios {
+  with_federation(all => {
+    id = file_case(all.tondo, all.route, [1, 6, 7, 8, 9]).text_at("id")
+    expect answer_case(all.paco, id, 1, "consent").status() == 200
+    wait(15 * day - minute)
+    expect answer_case(all.paco, id, 1, "object").status() == 200
+    wait(minute)
+    expect refusal(answer_case(all.paco, id, 1, "consent")) == "409 period_over"
+    expect all.panel.get("/cases/{id}").text_at("revision.notices.0.answer.stance") == "object"
+  })
+}
+
+test "only an association with notice answers, and an objection needs a reason" with scenarios {
+  with_federation(all => {
+    id = file_case(all.tondo, all.route, [1, 6, 7, 8, 9]).text_at("id")
+    expect refusal(answer_case(all.cubao, id, 1, "object")) == "403 no_notice"
+    expect refusal(answer_case(all.tondo, id, 1, "consent")) == "403 no_notice"
+    expect refusal(answer_case(all.paco, id, 2, "consent")) == "409 wrong_revision"
+    expect answer_case(all.paco, "none", 1, "consent").status() == 404
+
+    bare = `{"revision":1,"stance":"object"}`
+    expect refusal(all.clerk.put("/cases/{id}/answer", bare.replace("object", "consent")))
+      == "403 no_seat"
+    expect all.paco.representative.put("/cases/{id}/answer", bare).status() == 400
+  })
+}
+
+test "an association can list the notices that it has been served" with scenarios {
+  with_federation(all => {
+    id = file_case(all.tondo, all.route, [1, 6, 7, 8, 9]).text_at("id")
+    notices = all.paco.representative.get("/associations/{all.paco.id}/notices")
+    expect notices.text_at("notices.0.case") == id
+    expect notices.is_time_near("notices.0.notice.closes_at", 15 * day)
+    expect all.clerk.get("/associations/{all.cubao.id}/notices").int_at("notices.size") == 0
+  })
+}
