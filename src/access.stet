@@ -9,3 +9,10 @@ pub fn association_of(state: State, member: Str) -> Text {
 
   association
 }
+
+pub fn check_applicant(state: State, member: Str, case_id: Str) {
+  association = association_of(state, member)
+  if error.found(state.cases.get(case_id)).applicant != association {
+    fail error.forbidden("another association filed that case", code: "not_your_case")
+  }
+}

@@ -1,6 +1,6 @@
 // The steps of a case, as changes to the stored data.
 import error
-import ./hearing { Answer, Application, Case }
+import ./hearing { Answer, Application, Case, Proposal }
 import ./state { AnswerKey, State }
 import ./terms { Terms }
 
@@ -11,6 +11,13 @@ pub fn file(edit state: State, id: Str, application: Application, terms: Terms, 
   }
 
   state.cases.insert(id, case)
+}
+
+pub fn revise(edit state: State, id: Str, proposal: Proposal, now: Moment) {
+  var case = error.found(state.cases.get(id))
+  state.past_revisions.insert((id, case.revision.number), case.revision)
+  case.revise(proposal, state.routes.all().values(), now)
+  state.cases.put(id, case)
 }
 
 // A later answer replaces an earlier one.

@@ -7,6 +7,8 @@ import ./overlap
 import ./routes { Route, Service }
 import ./terms { Terms }
 
+const max_revisions = 20
+
 pub data Proposal { service: Service, reason: Remarks }
 
 // What the applicant hands in. `route` is the id of the route to change, or a new one.
@@ -37,6 +39,17 @@ pub fn Case.file(application: Application, terms: Terms, routes: [Route], now: M
   var case = Case { applicant, route, title, terms, revision }
   _ = case.serve_notices(routes, now)
   case
+}
+
+// Replaces the proposal. Everyone whom the new one affects starts a new period, since an earlier
+// notice was of something else.
+pub fn Case.revise(edit self, proposal: Proposal, routes: [Route], now: Moment) {
+  if @revision.number >= max_revisions {
+    fail error.conflict("a case has at most {max_revisions} revisions", code: "too_many_revisions")
+  }
+
+  @revision = Revision { number: @revision.number + 1, proposal, filed_at: now, notices: Map() }
+  _ = @serve_notices(routes, now)
 }
 
 // Starts a response period for each association that's affected and has had no notice of this

@@ -105,6 +105,11 @@ pub fn file_case(applicant: Party, route: Text?, path: List<Int>) -> Reply {
   applicant.representative.post("/cases", body.put("vehicles", 20).put("reason", "Demand").finish())
 }
 
+pub fn revise_case(applicant: Party, id: Str, path: List<Int>) -> Reply {
+  body = json.object().put("path", path).put("vehicles", 20).put("reason", "A compromise")
+  applicant.representative.post("/cases/{id}/revisions", body.finish())
+}
+
 // The associations that have notice of a case's latest revision.
 pub fn notified(case: Reply) -> List<Text> {
   count = case.int_at("revision.notices.size")

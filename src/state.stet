@@ -3,7 +3,7 @@ import error
 import unicode
 import server/saved_state { Tx }
 import server/store
-import ./hearing { Answer, Case }
+import ./hearing { Answer, Case, Revision }
 import ./names { Name }
 import ./routes { Route }
 import ./streets { Junction, Metres, Road, Stop }
@@ -47,6 +47,7 @@ pub type State {
   pub stops: store.Table<Junction, Stop> = store.Table(),
   pub routes: store.Table<Text, Route, store.InMemory, RouteIndexes> = store.Table(),
   pub cases: store.Table<Text, Case, store.InMemory, CaseIndexes> = store.Table(),
+  pub past_revisions: store.Table<(Text, Int), Revision> = store.Table(),  // by case and number
   pub answers: store.Table<AnswerKey, Answer> = store.Table(),
 }
 
@@ -68,7 +69,7 @@ pub State is saved_state.Stored {
   // This runs after every change, whichever handler made it. If a rule is broken, nothing is saved.
   fn rules(before: State, after: State, edit tx: Tx) {
     // A new table won't compile until it's listed here.
-    State { associations, seats, roads, stops, routes, cases: _, answers } = after
+    State { associations, seats, roads, stops, routes, cases: _, past_revisions, answers } = after
     is_clerk = tx.role >= clerk_role
 
     by_clerk = associations.all_changes(before.associations, (_, _, _) => is_clerk)
@@ -93,6 +94,9 @@ pub State is saved_state.Stored {
     })
 
     tx.guard_rule("an association answers for itself, on the latest revision", own_answers)
+
+    record_stays = past_revisions.all_old_rows(before.past_revisions, _ => false)
+    tx.guard_rule("a past revision stays as it was", record_stays)
 
     // A request may go over a quota. With a message, that gets 409 and not 500.
     tx.guard_rule(

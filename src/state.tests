@@ -74,3 +74,10 @@ test "an association answers for itself, on the latest revision" {
   expect broken_by("ana", before, state => state.answers.put(("case", 1, "paco"), consent)) == rule
   expect broken_by("ben", before, state => state.answers.put(("case", 2, "paco"), consent)) == rule
 }
+
+test "a past revision stays as it was" {
+  var before = with_open_case()
+  before.past_revisions.put(("case", 1), (before.cases.get("case") else panic("filed")).revision)
+  expect broken_by("ana", before, state => state.past_revisions.remove(("case", 1)))
+    == "a past revision stays as it was"
+}

@@ -1,4 +1,5 @@
-// Filing cases, and looking them up.
+// Filing and revising cases, and looking them up.
+import error
 import json { Json }
 import settings
 import server/http { Created, Reply, Request, Response, SignedIn }
@@ -12,15 +13,30 @@ import /src/register
 import /src/routes { Vehicles }
 import /src/state { database }
 import /src/terms { Terms }
-import ./case_views { CaseView }
+import ./case_views { CaseView, RevisionView }
 
 pub fn add_routes(edit router: http.Router<Text>) {
   router.read("GET /cases/:id", show)
+  router.read("GET /cases/:id/revisions/:number", show_revision)
   router.write("POST /cases", file)
+  router.write("POST /cases/:id/revisions", revise)
 }
 
 fn show(_: SignedIn<Text>, request: Request, id: Str) -> CaseView {
   database.read(request, state => case_views.of_case(state, id))
+}
+
+fn show_revision(_: SignedIn<Text>, request: Request, id: Str, number: Int) -> RevisionView {
+  database.read(request, state => {
+    case = error.found(state.cases.get(id))
+    revision = if number == case.revision.number {
+      case.revision
+    } else {
+      error.found(state.past_revisions.get((id, number)))
+    }
+
+    case_views.of_revision(state, id, case.terms, revision)
+  })
 }
 
 // Without a `route`, it's for a new one, which takes the title as its name.
@@ -47,6 +63,17 @@ fn file(caller: SignedIn<Text>, request: Request, new: NewCase) -> Response {
 
     id = tx.new_id()
     docket.file(edit state, id, application, terms, tx.now)
+    Created(case_views.of_case(state, id)).respond()
+  })
+}
+
+data NewRevision is Json { path: Junctions, vehicles: Vehicles, reason: Remarks }
+
+fn revise(caller: SignedIn<Text>, request: Request, id: Str, new: NewRevision) -> Response {
+  database.write(request, caller, (state, tx) => {
+    access.check_applicant(state, tx.user_id, id)
+    service = register.plan_service(state, new.path, new.vehicles)
+    docket.revise(edit state, id, Proposal { service, reason: new.reason }, tx.now)
     Created(case_views.of_case(state, id)).respond()
   })
 }

@@ -1,5 +1,7 @@
 import server/scenarios { day, kill, start, wait }
-import /src/scenes { add_route, file_case, notified, refusal, with_federation }
+import /src/scenes {
+  add_route, answer_case, file_case, notified, refusal, revise_case, with_federation,
+}
 
 test "filing gives notice to those who overlap, and not to those who go the other way"
     with scenarios {
@@ -46,5 +48,39 @@ test "new terms apply to new cases only" with scenarios {
     expect all.panel.get("/cases/{earlier.text_at("id")}").body == earlier.body
     expect notified(file_case(all.tondo, none, [1, 6, 7, 8, 3])).is_empty()
     expect file_case(all.tondo, none, [6, 7, 8]).is_time_near("hearing_from", 3 * day)
+  })
+}
+
+test "a revision starts a full period for the newly affected, and again for the rest"
+    with scenarios {
+  with_federation(all => {
+    id = file_case(all.tondo, all.route, [1, 6, 7, 8, 9]).text_at("id")
+    expect answer_case(all.paco, id, 1, "consent").status() == 200
+    wait(14 * day)
+
+    revised = revise_case(all.tondo, id, [1, 6, 7, 8, 7, 6, 1])
+    expect notified(revised) == [all.paco.id, all.cubao.id]
+    expect revised.is_time_near("revision.notices.0.closes_at", 15 * day)
+    expect revised.is_time_near("revision.notices.1.closes_at", 15 * day)
+
+    // The consent stays on the record of the revision that it was given to.
+    expect not all.panel.get("/cases/{id}/revisions/2").contains("consent")
+    first = all.panel.get("/cases/{id}/revisions/1")
+    expect first.text_at("notices.0.answer.stance") == "consent"
+    expect first.json_at("path") == "[1,6,7,8,9]"
+    expect all.panel.get("/cases/{id}/revisions/3").status() == 404
+    expect refusal(answer_case(all.paco, id, 1, "object")) == "409 wrong_revision"
+  })
+}
+
+test "only the applicant revises a case, up to 20 revisions" with scenarios {
+  with_federation(all => {
+    id = file_case(all.tondo, all.route, [1, 2]).text_at("id")
+    expect refusal(revise_case(all.paco, id, [1, 2, 3])) == "403 not_your_case"
+    for number in 2..=20 {
+      expect revise_case(all.tondo, id, [1, 2, 3]).int_at("revision.number") == number
+    }
+
+    expect refusal(revise_case(all.tondo, id, [1, 2])) == "409 too_many_revisions"
   })
 }
