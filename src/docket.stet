@@ -20,6 +20,12 @@ pub fn revise(edit state: State, id: Str, proposal: Proposal, now: Moment) {
   state.cases.put(id, case)
 }
 
+pub fn withdraw(edit state: State, id: Str, now: Moment) {
+  var case = error.found(state.cases.get(id))
+  case.withdraw(now)
+  state.cases.put(id, case)
+}
+
 // A later answer replaces an earlier one.
 pub fn answer(edit state: State, key: AnswerKey, given: Answer) {
   (id, revision, association) = key

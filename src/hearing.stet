@@ -22,6 +22,16 @@ pub type Stance = consent | object
 pub data Answer { stance: Stance, reason: Remarks?, member: Text, at: Moment }
 pub Answer is Json
 
+pub type Stage = open | withdrawn(at: Moment)
+
+// A stage without its details.
+pub type Status = open | withdrawn
+
+pub table status_of(stage: Stage) -> Status {
+  :open         => :open
+  :withdrawn(_) => :withdrawn
+}
+
 // A case keeps the terms that it was filed under, whatever the operator sets later.
 pub type Case {
   pub readonly applicant: Text,
@@ -29,6 +39,7 @@ pub type Case {
   pub readonly title: Name,
   pub readonly terms: Terms,
   pub readonly revision: Revision,
+  pub readonly stage: Stage,
 }
 
 pub Case is store.Row
@@ -36,7 +47,7 @@ pub Case is store.Row
 pub fn Case.file(application: Application, terms: Terms, routes: [Route], now: Moment) -> Case {
   Application { applicant, route, title, proposal } = application
   revision = Revision { number: 1, proposal, filed_at: now, notices: Map() }
-  var case = Case { applicant, route, title, terms, revision }
+  var case = Case { applicant, route, title, terms, revision, stage: :open }
   _ = case.serve_notices(routes, now)
   case
 }
@@ -44,6 +55,7 @@ pub fn Case.file(application: Application, terms: Terms, routes: [Route], now: M
 // Replaces the proposal. Everyone whom the new one affects starts a new period, since an earlier
 // notice was of something else.
 pub fn Case.revise(edit self, proposal: Proposal, routes: [Route], now: Moment) {
+  @check_open()
   if @revision.number >= max_revisions {
     fail error.conflict("a case has at most {max_revisions} revisions", code: "too_many_revisions")
   }
@@ -52,9 +64,16 @@ pub fn Case.revise(edit self, proposal: Proposal, routes: [Route], now: Moment) 
   _ = @serve_notices(routes, now)
 }
 
+pub fn Case.withdraw(edit self, now: Moment) {
+  @check_open()
+  @stage = :withdrawn(now)
+}
+
 // Starts a response period for each association that's affected and has had no notice of this
 // revision. `routes` has to have all of an association's routes or none. Returns whether any began.
 pub fn Case.serve_notices(edit self, routes: [Route], now: Moment) -> Bool {
+  require @stage is :open
+
   unaware = @affected(routes).filter(association => not @revision.notices.has(association))
   for association in unaware { @revision.notices[association] = now }
   not unaware.is_empty()
@@ -73,12 +92,19 @@ pub fn Case.hearing_from(self) -> Moment {
 
 // Fails unless an association may answer this revision now.
 pub fn Case.check_answer(self, revision: Int, association: Str, now: Moment) {
+  @check_open()
   @check_revision(revision)
   served_at = @revision.notices.get(association)
     else fail error.forbidden("your association isn't affected by this revision", code: "no_notice")
   ends = @terms.period_end(served_at)
   if now >= ends {
     fail error.conflict("the period to answer ended at {ends}", code: "period_over")
+  }
+}
+
+pub fn Case.check_open(self) {
+  if @stage is not :open {
+    fail error.conflict("the case is no longer open", code: "not_open")
   }
 }
 

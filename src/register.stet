@@ -43,7 +43,7 @@ pub fn add_route(edit state: State, id: Str, route: Route, now: Moment) {
 // Once an association's routes have changed, it may be affected by cases that were filed earlier.
 fn serve_late_notices(edit state: State, association: Str, now: Moment) {
   theirs = state.routes.all_with_key(it => it.association, association).values()
-  for (id, stored) in state.cases.all().to_list() {
+  for (id, stored) in state.open_cases() {
     var case = copy stored
     if case.serve_notices(theirs, now) { state.cases.put(id, case) }
   }
@@ -67,5 +67,5 @@ pub fn save_roads(edit state: State, roads: [(Road, Metres)]) {
 
 fn services_in_use(state: State) -> List<Service> {
   state.routes.all().values().map(route => route.service)
-    + state.cases.all().values().map(case => case.revision.proposal.service)
+    + state.open_cases().map(((_, case)) => case.revision.proposal.service)
 }

@@ -3,7 +3,7 @@ import error
 import unicode
 import server/saved_state { Tx }
 import server/store
-import ./hearing { Answer, Case, Revision }
+import ./hearing { Answer, Case, Revision, Status, status_of }
 import ./names { Name }
 import ./routes { Route }
 import ./streets { Junction, Metres, Road, Stop }
@@ -27,10 +27,22 @@ pub RouteIndexes is store.Indexes<Text, Route> {
   fn add_keys(edit self, _id: Text, route: Route) { @association.add(route.association) }
 }
 
-pub data CaseIndexes { route_under_way: store.Index<Text> }
+pub data CaseIndexes {
+  status: store.Index<Text>,
+  applicant: store.Index<Text>,
+  open_applicant: store.Index<Text>,
+  route_under_way: store.Index<Text>,
+}
 
 pub CaseIndexes is store.Indexes<Text, Case> {
-  fn add_keys(edit self, _id: Text, case: Case) { @route_under_way.add_unique(case.route) }
+  fn add_keys(edit self, _id: Text, case: Case) {
+    @status.add(status_of(case.stage).name)
+    @applicant.add(case.applicant)
+    if case.stage is :open {
+      @open_applicant.add(case.applicant)
+      @route_under_way.add_unique(case.route)
+    }
+  }
 }
 
 // A member has one seat at most, so nobody sits on the panel while they speak for an association.
@@ -55,6 +67,10 @@ pub State is store.Tables
 
 pub const database = saved_state.Database<State>.new()
 
+pub fn State.open_cases(self) -> List<(Text, Case)> {
+  @cases.all_with_key(it => it.status, Status.open.name).to_list()
+}
+
 // Refuses an id that came in a request's body, unless it's an association's.
 pub fn State.check_association(self, id: Str) {
   error.check(@associations.has(id), "there's no such association", code: "unknown_association")
@@ -69,7 +85,7 @@ pub State is saved_state.Stored {
   // This runs after every change, whichever handler made it. If a rule is broken, nothing is saved.
   fn rules(before: State, after: State, edit tx: Tx) {
     // A new table won't compile until it's listed here.
-    State { associations, seats, roads, stops, routes, cases: _, past_revisions, answers } = after
+    State { associations, seats, roads, stops, routes, cases, past_revisions, answers } = after
     is_clerk = tx.role >= clerk_role
 
     by_clerk = associations.all_changes(before.associations, (_, _, _) => is_clerk)
@@ -118,6 +134,23 @@ pub State is saved_state.Stored {
           id => routes.count_by(it => it.association, id) <= 30,
         ),
       message: "The register holds at most 2,000 routes, and 30 for one association.",
+    )
+    tx.guard_rule(
+      "the docket's quota",
+      cases.count_by(it => it.status, Status.open.name) <= 200,
+      message: "At most 200 cases can be open at once.",
+    )
+    tx.guard_rule(
+      "an applicant's quota",
+      cases.all_new_values(
+        before.cases,
+        case => case.applicant,
+        id => {
+          cases.count_by(it => it.open_applicant, id) <= 10
+            and cases.count_by(it => it.applicant, id) <= 1_000
+        },
+      ),
+      message: "An association can have 10 open cases, and 1,000 in all.",
     )
   }
 }

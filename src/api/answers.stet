@@ -22,7 +22,7 @@ data SummonsList is Json { notices: List<Summons> }
 fn list_notices(_: SignedIn<Text>, request: Request, id: Str) -> SummonsList {
   database.read(request, state => {
     _ = error.found(state.associations.get(id))
-    notices = state.cases.all().to_list().filter_map(((case_id, case)) => {
+    notices = state.open_cases().filter_map(((case_id, case)) => {
       served_at = try case.revision.notices.get(id)
       revision = case.revision.number
       notice = case_views.of_notice(state, (case_id, revision, id), case.terms, served_at)

@@ -1,7 +1,7 @@
 // A case, as clients see it.
 import error
 import json { Json }
-import /src/hearing { Answer, Revision }
+import /src/hearing { Answer, Revision, Status, status_of }
 import /src/paths { Junctions }
 import /src/state { AnswerKey, State }
 import /src/terms { Terms }
@@ -46,8 +46,10 @@ pub data CaseView {
   title: Text,
   applicant: Text,
   route: Text,
+  status: Status,
   threshold_percent: Int,
-  hearing_from: Moment,
+  hearing_from: Moment?,
+  withdrawn_at: Moment?,
   revision: RevisionView,
 }
 
@@ -60,8 +62,10 @@ pub fn of_case(state: State, id: Str) -> CaseView {
     title: case.title,
     applicant: case.applicant,
     route: case.route,
+    status: status_of(case.stage),
     threshold_percent: case.terms.threshold,
-    hearing_from: case.hearing_from(),
+    hearing_from: if case.stage is :open { case.hearing_from() } else { none },
+    withdrawn_at: if case.stage is :withdrawn(at) { at } else { none },
     revision: of_revision(state, id, case.terms, case.revision),
   }
 }

@@ -1,4 +1,4 @@
-// Filing and revising cases, and looking them up.
+// Filing, revising and withdrawing cases, and looking them up.
 import error
 import json { Json }
 import settings
@@ -6,7 +6,7 @@ import server/http { Created, Reply, Request, Response, SignedIn }
 import server/verbs { Verbs }
 import /src/access
 import /src/docket
-import /src/hearing { Application, Proposal }
+import /src/hearing { Application, Case, Proposal, Status, status_of }
 import /src/names { Name, Remarks }
 import /src/paths { Junctions }
 import /src/register
@@ -14,12 +14,45 @@ import /src/routes { Vehicles }
 import /src/state { database }
 import /src/terms { Terms }
 import ./case_views { CaseView, RevisionView }
+import ./paging { PageSize }
 
 pub fn add_routes(edit router: http.Router<Text>) {
+  router.read("GET /cases", list)
   router.read("GET /cases/:id", show)
   router.read("GET /cases/:id/revisions/:number", show_revision)
   router.write("POST /cases", file)
   router.write("POST /cases/:id/revisions", revise)
+  router.write("POST /cases/:id/withdrawal", withdraw)
+}
+
+data CasesWanted is http.Query { status: Status?, from: Text = "", limit: PageSize = 100 }
+data CaseSummary { id: Text, title: Text, applicant: Text, route: Text, status: Status }
+data CasePage is Json { cases: List<CaseSummary>, next: Text? }
+
+// Lists the newest first.
+fn list(_: SignedIn<Text>, request: Request, wanted: CasesWanted) -> CasePage {
+  database.read(request, state => {
+    page = if wanted.status is some(status) {
+      state.cases
+        .all_with_key(it => it.status, status.name)
+        .reversed()
+        .page(wanted.from, wanted.limit, summary)
+    } else {
+      state.cases.all().reversed().page(wanted.from, wanted.limit, summary)
+    }
+
+    CasePage { cases: page.items, next: page.next }
+  })
+}
+
+fn summary(id: Text, case: Case) -> CaseSummary? {
+  CaseSummary {
+    id,
+    title: case.title,
+    applicant: case.applicant,
+    route: case.route,
+    status: status_of(case.stage),
+  }
 }
 
 fn show(_: SignedIn<Text>, request: Request, id: Str) -> CaseView {
@@ -75,5 +108,13 @@ fn revise(caller: SignedIn<Text>, request: Request, id: Str, new: NewRevision) -
     service = register.plan_service(state, new.path, new.vehicles)
     docket.revise(edit state, id, Proposal { service, reason: new.reason }, tx.now)
     Created(case_views.of_case(state, id)).respond()
+  })
+}
+
+fn withdraw(caller: SignedIn<Text>, request: Request, id: Str) -> Response {
+  database.write(request, caller, (state, tx) => {
+    access.check_applicant(state, tx.user_id, id)
+    docket.withdraw(edit state, id, tx.now)
+    http.json_of(200, case_views.of_case(state, id))
   })
 }

@@ -84,3 +84,32 @@ test "only the applicant revises a case, up to 20 revisions" with scenarios {
     expect refusal(revise_case(all.tondo, id, [1, 2])) == "409 too_many_revisions"
   })
 }
+
+test "a withdrawn case takes no more steps, and frees its route" with scenarios {
+  with_federation(all => {
+    id = file_case(all.tondo, all.route, [1, 6, 7, 8, 9]).text_at("id")
+    withdrawal = "/cases/{id}/withdrawal"
+    expect refusal(all.paco.representative.post(withdrawal, "")) == "403 not_your_case"
+    expect all.tondo.representative.post(withdrawal, "").text_at("status") == "withdrawn"
+
+    expect refusal(all.tondo.representative.post(withdrawal, "")) == "409 not_open"
+    expect refusal(revise_case(all.tondo, id, [1, 2])) == "409 not_open"
+    expect refusal(answer_case(all.paco, id, 1, "object")) == "409 not_open"
+    expect all.clerk.get("/associations/{all.paco.id}/notices").int_at("notices.size") == 0
+
+    next = file_case(all.tondo, all.route, [1, 2]).text_at("id")
+    expect all.panel.get("/cases").int_at("cases.size") == 2
+    open = all.panel.get("/cases?status=open")
+    expect open.int_at("cases.size") == 1 and open.text_at("cases.0.id") == next
+  })
+}
+
+test "an association has at most 10 open cases" with scenarios {
+  with_federation(all => {
+    ids = List.filled_by(10, _ => file_case(all.tondo, none, [1, 2]).text_at("id"))
+    expect file_case(all.tondo, none, [1, 2]).status() == 409
+    expect file_case(all.paco, none, [1, 2]).status() == 201
+    expect all.tondo.representative.post("/cases/{ids[0]}/withdrawal", "").status() == 200
+    expect file_case(all.tondo, none, [1, 2]).status() == 201
+  })
+}
