@@ -1,6 +1,9 @@
-// These tests break each rule in `State.rules` on purpose. The handlers never do, so nothing else
+// These tests break each rule on purpose. The handlers never do, so nothing else
 // would notice if a rule were weakened or removed.
+import ./hearing { Answer, Case }
 import ./samples { application, route }
+import ./state { Association }
+import ./streets { Road, Stop }
 import ./terms { Terms }
 
 // Returns the rule that `user` breaks by making this edit, or "" if it's allowed.

@@ -1,0 +1,97 @@
+// The rules that every change to the stored data has to follow, whichever handler made it. If one
+// is broken, nothing is saved. Handlers give their own refusals first, so apart from a quota, a
+// broken rule means a bug.
+import server/saved_state { Tx }
+import ./hearing { Status }
+import ./state { State, clerk_role }
+
+pub fn guard_all(before: State, after: State, edit tx: Tx) {
+  // A new table won't compile until it's listed here. Give it a rule below.
+  State {
+    associations: _,
+    seats: _,
+    roads: _,
+    stops: _,
+    routes: _,
+    cases: _,
+    past_revisions: _,
+    answers: _,
+  } = after
+
+  guard_register(before, after, edit tx)
+  guard_record(before, after, edit tx)
+  guard_quotas(before, after, edit tx)
+}
+
+fn guard_register(before: State, after: State, edit tx: Tx) {
+  is_clerk = tx.role >= clerk_role
+  by_clerk = after.associations.all_changes(before.associations, (_, _, _) => is_clerk)
+    and after.roads.all_changes(before.roads, (_, _, _) => is_clerk)
+    and after.stops.all_changes(before.stops, (_, _, _) => is_clerk)
+    and after.routes.all_changes(before.routes, (_, _, _) => is_clerk)
+  tx.guard_rule("only the clerk keeps the register", by_clerk)
+
+  // Otherwise the clerk could take a stop out of the panel's hands.
+  stops_stay = after.stops.all_changes(before.stops, (_, _, stop) => stop is not none)
+  tx.guard_rule("a stop is never removed", stops_stay)
+
+  seated_by_clerk = after.seats.all_changes(before.seats, (member, _, seat) => {
+    is_clerk or (seat is none and member == tx.user_id)
+  })
+
+  tx.guard_rule("only the clerk seats a member", seated_by_clerk)
+}
+
+fn guard_record(before: State, after: State, edit tx: Tx) {
+  own_answers = after.answers.all_changes(before.answers, ((id, revision, association), _, _) => {
+    before.seats.get(tx.user_id) == :representative(association)
+      and before.cases.get(id)?.revision.number == revision
+  })
+
+  tx.guard_rule("an association answers for itself, on the latest revision", own_answers)
+
+  record_stays = after.past_revisions.all_old_rows(before.past_revisions, _ => false)
+  tx.guard_rule("a past revision stays as it was", record_stays)
+}
+
+// A request may go over a quota. With a message, that gets 409 and not 500.
+fn guard_quotas(before: State, after: State, edit tx: Tx) {
+  State { associations, roads, stops, routes, cases, .. } = after
+  tx.guard_rule(
+    "the associations' quota",
+    associations.size() <= 1_000,
+    message: "The register holds at most 1,000 associations.",
+  )
+  tx.guard_rule(
+    "the network's quota",
+    roads.size() <= 200_000 and stops.size() <= 20_000,
+    message: "The network holds at most 200,000 roads and 20,000 stops.",
+  )
+  tx.guard_rule(
+    "the routes' quota",
+    routes.size() <= 2_000
+      and routes.all_new_values(
+        before.routes,
+        route => route.association,
+        id => routes.count_by(it => it.association, id) <= 30,
+      ),
+    message: "The register holds at most 2,000 routes, and 30 for one association.",
+  )
+  tx.guard_rule(
+    "the docket's quota",
+    cases.count_by(it => it.status, Status.open.name) <= 200,
+    message: "At most 200 cases can be open at once.",
+  )
+  tx.guard_rule(
+    "an applicant's quota",
+    cases.all_new_values(
+      before.cases,
+      case => case.applicant,
+      id => {
+        cases.count_by(it => it.open_applicant, id) <= 10
+          and cases.count_by(it => it.applicant, id) <= 1_000
+      },
+    ),
+    message: "An association can have 10 open cases, and 1,000 in all.",
+  )
+}
