@@ -16,3 +16,9 @@ pub fn check_applicant(state: State, member: Str, case_id: Str) {
     fail error.forbidden("another association filed that case", code: "not_your_case")
   }
 }
+
+pub fn check_panelist(state: State, member: Str) {
+  if state.seats.get(member) != :panel {
+    fail error.forbidden("only the panel may do that", code: "no_seat")
+  }
+}

@@ -2,7 +2,8 @@
 // is broken, nothing is saved. Handlers give their own refusals first, so apart from a quota, a
 // broken rule means a bug.
 import server/saved_state { Tx }
-import ./hearing { Status }
+import ./hearing { Case, Status, status_of }
+import ./overlap
 import ./state { State, clerk_role }
 
 pub fn guard_all(before: State, after: State, edit tx: Tx) {
@@ -20,6 +21,7 @@ pub fn guard_all(before: State, after: State, edit tx: Tx) {
 
   guard_register(before, after, edit tx)
   guard_record(before, after, edit tx)
+  guard_rulings(before, after, edit tx)
   guard_quotas(before, after, edit tx)
 }
 
@@ -52,6 +54,37 @@ fn guard_record(before: State, after: State, edit tx: Tx) {
 
   record_stays = after.past_revisions.all_old_rows(before.past_revisions, _ => false)
   tx.guard_rule("a past revision stays as it was", record_stays)
+}
+
+fn guard_rulings(before: State, after: State, edit tx: Tx) {
+  by_panel = after.cases.all_changes(before.cases, (_, was, case) => {
+    not is_ruled_on(was, case) or before.seats.get(tx.user_id) == :panel
+  })
+
+  tx.guard_rule("only the panel rules", by_panel)
+
+  all_heard = after.cases.all_changes(before.cases, (_, was, case) => {
+    if was is some(open) and open.stage is :open and is_ruled_on(was, case) {
+      has_heard_everyone(before, open, tx.now)
+    } else {
+      true
+    }
+  })
+
+  tx.guard_rule("every affected association gets its full period", all_heard)
+}
+
+fn is_ruled_on(was: Case?, case: Case?) -> Bool {
+  stage = case?.stage else return false
+  was?.stage != stage and status_of(stage) is not (:open | :withdrawn)
+}
+
+fn has_heard_everyone(state: State, case: Case, now: Moment) -> Bool {
+  (path, routes) = (case.revision.proposal.service.path, state.routes.all().values())
+  overlap.affected(path, case.applicant, routes, case.terms.threshold).all(association => {
+    case.revision.notices.get(association) is some(at)
+      and now - at >= case.terms.response_days * 24h
+  })
 }
 
 // A request may go over a quota. With a message, that gets 409 and not 500.

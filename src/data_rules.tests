@@ -1,15 +1,16 @@
 // These tests break each rule on purpose. The handlers never do, so nothing else
 // would notice if a rule were weakened or removed.
-import ./hearing { Answer, Case }
-import ./samples { application, route }
+import ./docket
+import ./hearing { Answer, Ruling }
+import ./samples { application, on_day, route }
 import ./state { Association }
 import ./streets { Road, Stop }
 import ./terms { Terms }
 
 // Returns the rule that `user` breaks by making this edit, or "" if it's allowed.
-fn broken_by(user: Str, before: State, make_edit: fn(edit State)) -> Text {
+fn broken_by(user: Str, before: State, make_edit: fn(edit State), day: Int = 0) -> Text {
   role = if user == "clerk" { clerk_role } else { 0 }
-  var after = copy before, tx = saved_state.fake_tx(user, Moment.epoch(), role)
+  var after = copy before, tx = saved_state.fake_tx(user, on_day(day), role)
   make_edit(edit after)
   saved_state.run_rules(before, after, edit tx)
   if tx.broken_rule is some(rule) { "{rule.text()}" } else { "" }
@@ -62,6 +63,7 @@ fn with_open_case() -> State {
   add_stops(edit state, 5)
   state.seats.put("ana", :representative("tondo"))
   state.seats.put("ben", :representative("paco"))
+  state.seats.put("judge", :panel)
   state.routes.put("tondo's", route("tondo", [1, 2]))
   state.routes.put("paco's", route("paco", [3, 4]))
   asked = application("tondo", "tondo's", [3, 4])
@@ -83,4 +85,24 @@ test "a past revision stays as it was" {
   before.past_revisions.put(("case", 1), (before.cases.get("case") else panic("filed")).revision)
   expect broken_by("ana", before, state => state.past_revisions.remove(("case", 1)))
     == "a past revision stays as it was"
+}
+
+fn ruling_on(day: Int) -> Ruling {
+  Ruling { panelist: "judge", at: on_day(day), reason: "Heard" }
+}
+
+test "only the panel rules, and only after every period" {
+  before = with_open_case()
+  for (user, day, rule) in [
+    ("judge", 15, ""),
+    ("ben", 15, "only the panel rules"),
+    ("judge", 14, "every affected association gets its full period"),
+  ] {
+    expect broken_by(
+      user,
+      before,
+      state => docket.reject(edit state, "case", 1, ruling_on(15)),
+      day,
+    ) == rule
+  }
 }

@@ -1,6 +1,6 @@
 // The steps of a case, as changes to the stored data.
 import error
-import ./hearing { Answer, Application, Case, Proposal }
+import ./hearing { Answer, Application, Case, Proposal, Ruling }
 import ./state { AnswerKey, State }
 import ./terms { Terms }
 
@@ -31,4 +31,10 @@ pub fn answer(edit state: State, key: AnswerKey, given: Answer) {
   (id, revision, association) = key
   error.found(state.cases.get(id)).check_answer(revision, association, given.at)
   state.answers.put(key, given)
+}
+
+pub fn reject(edit state: State, id: Str, revision: Int, ruling: Ruling) {
+  var case = error.found(state.cases.get(id))
+  case.reject(revision, ruling, state.routes.all().values())
+  state.cases.put(id, case)
 }

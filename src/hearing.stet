@@ -22,14 +22,18 @@ pub type Stance = consent | object
 pub data Answer { stance: Stance, reason: Remarks?, member: Text, at: Moment }
 pub Answer is Json
 
-pub type Stage = open | withdrawn(at: Moment)
+pub data Ruling { panelist: Text, at: Moment, reason: Remarks }
+pub Ruling is Json
+
+pub type Stage = open | withdrawn(at: Moment) | rejected(Ruling)
 
 // A stage without its details.
-pub type Status = open | withdrawn
+pub type Status = open | withdrawn | rejected
 
 pub table status_of(stage: Stage) -> Status {
   :open         => :open
   :withdrawn(_) => :withdrawn
+  :rejected(_)  => :rejected
 }
 
 // A case keeps the terms that it was filed under, whatever the operator sets later.
@@ -69,6 +73,24 @@ pub fn Case.withdraw(edit self, now: Moment) {
   @stage = :withdrawn(now)
 }
 
+pub fn Case.reject(edit self, revision: Int, ruling: Ruling, routes: [Route]) {
+  @check_ready_for_ruling(revision, routes, ruling.at)
+  @stage = :rejected(ruling)
+}
+
+fn Case.check_ready_for_ruling(self, revision: Int, routes: [Route], now: Moment) {
+  @check_open()
+  @check_revision(revision)
+  if not @affected(routes).all(association => @revision.notices.has(association)) {
+    panic("notices are served whenever a route changes")
+  }
+
+  from = @hearing_from()
+  if now < from {
+    fail error.conflict("associations may answer until {from}", code: "period_running")
+  }
+}
+
 // Starts a response period for each association that's affected and has had no notice of this
 // revision. `routes` has to have all of an association's routes or none. Returns whether any began.
 pub fn Case.serve_notices(edit self, routes: [Route], now: Moment) -> Bool {
@@ -102,7 +124,7 @@ pub fn Case.check_answer(self, revision: Int, association: Str, now: Moment) {
   }
 }
 
-pub fn Case.check_open(self) {
+fn Case.check_open(self) {
   if @stage is not :open {
     fail error.conflict("the case is no longer open", code: "not_open")
   }

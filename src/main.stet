@@ -17,6 +17,7 @@ import ./api/routes
 import ./api/impact
 import ./api/cases
 import ./api/answers
+import ./api/rulings
 import ./state { clerk_role, database }
 import ./terms
 
@@ -29,6 +30,7 @@ fn add_routes(edit router: http.Router<Text>) {
   impact.add_routes(edit router)
   cases.add_routes(edit router)
   answers.add_routes(edit router)
+  rulings.add_routes(edit router)
   router.health("/healthz", () => true)
 }
 

@@ -27,3 +27,5 @@ pub fn proposal(junctions: Junctions) -> Proposal {
 pub fn application(applicant: Str, route_id: Str, junctions: Junctions) -> Application {
   Application { applicant, route: route_id, title: "A change", proposal: proposal(junctions) }
 }
+
+pub fn on_day(day: Int) -> Moment { Moment.epoch() + day * 24h }

@@ -1,7 +1,7 @@
 // A case, as clients see it.
 import error
 import json { Json }
-import /src/hearing { Answer, Revision, Status, status_of }
+import /src/hearing { Answer, Revision, Ruling, Status, status_of }
 import /src/paths { Junctions }
 import /src/state { AnswerKey, State }
 import /src/terms { Terms }
@@ -50,6 +50,7 @@ pub data CaseView {
   threshold_percent: Int,
   hearing_from: Moment?,
   withdrawn_at: Moment?,
+  rejection: Ruling?,
   revision: RevisionView,
 }
 
@@ -66,6 +67,7 @@ pub fn of_case(state: State, id: Str) -> CaseView {
     threshold_percent: case.terms.threshold,
     hearing_from: if case.stage is :open { case.hearing_from() } else { none },
     withdrawn_at: if case.stage is :withdrawn(at) { at } else { none },
+    rejection: if case.stage is :rejected(ruling) { ruling } else { none },
     revision: of_revision(state, id, case.terms, case.revision),
   }
 }

@@ -1,0 +1,31 @@
+// The panel's rulings. Any panelist enters one on the whole panel's behalf.
+import json { Json }
+import server/http { Request, Response, SignedIn }
+import server/saved_state { Tx }
+import server/verbs { Verbs }
+import /src/access
+import /src/docket
+import /src/hearing { Ruling }
+import /src/names { Remarks }
+import /src/state { State, database }
+import ./case_views
+
+pub fn add_routes(edit router: http.Router<Text>) {
+  router.write("POST /cases/:id/rejection", reject)
+}
+
+// Fails with 403 unless the caller sits on the panel.
+fn ruling_by_caller(state: State, tx: Tx, reason: Remarks) -> Ruling {
+  access.check_panelist(state, tx.user_id)
+  Ruling { panelist: tx.user_id, at: tx.now, reason }
+}
+
+// It names the revision, so that the panel doesn't rule on one that it hasn't seen.
+data Rejection is Json { revision: Int, reason: Remarks }
+
+fn reject(caller: SignedIn<Text>, request: Request, id: Str, sent: Rejection) -> Response {
+  database.write(request, caller, (state, tx) => {
+    docket.reject(edit state, id, sent.revision, ruling_by_caller(state, tx, sent.reason))
+    http.json_of(200, case_views.of_case(state, id))
+  })
+}
