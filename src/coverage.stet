@@ -1,4 +1,5 @@
 // What changing one route does to the stops: which lose their service, and which get crowded.
+import error
 import json { Json }
 import unicode
 import ./routes { Service }
@@ -28,6 +29,25 @@ pub fn Change.unserved_stops(self) -> List<Junction> {
   before = @before else return []
   still_served = junctions_served(@services_after())
   Set.of(before.path.junctions).filter(at => @stops.has(at) and not still_served.has(at)).keys()
+}
+
+// Fails unless the panel has named exactly the stops that would lose their service. Naming others
+// is refused too, or a list of every stop would do for any ruling.
+pub fn Change.check_ruled_on(self, named: [Junction]) {
+  unserved = @unserved_stops()
+  if unserved.first_where(at => not named.has(at)) is some(at) {
+    fail error.conflict(
+      "stop {at} would have no service, so the ruling has to name it",
+      code: "stop_not_ruled_on",
+    )
+  }
+
+  if named.first_where(at => not unserved.has(at)) is some(at) {
+    fail error.conflict(
+      "junction {at} isn't a stop that would lose its service",
+      code: "stop_not_unserved",
+    )
+  }
 }
 
 fn junctions_served(services: [Service]) -> Set<Junction> {

@@ -2,9 +2,10 @@
 // is broken, nothing is saved. Handlers give their own refusals first, so apart from a quota, a
 // broken rule means a bug.
 import server/saved_state { Tx }
-import ./hearing { Case, Status, status_of }
+import ./hearing { Case, Ruling, Status }
 import ./overlap
 import ./state { State, clerk_role }
+import ./streets { Junction }
 
 pub fn guard_all(before: State, after: State, edit tx: Tx) {
   // A new table won't compile until it's listed here. Give it a rule below.
@@ -22,6 +23,7 @@ pub fn guard_all(before: State, after: State, edit tx: Tx) {
   guard_register(before, after, edit tx)
   guard_record(before, after, edit tx)
   guard_rulings(before, after, edit tx)
+  guard_routes(before, after, edit tx)
   guard_quotas(before, after, edit tx)
 }
 
@@ -30,7 +32,6 @@ fn guard_register(before: State, after: State, edit tx: Tx) {
   by_clerk = after.associations.all_changes(before.associations, (_, _, _) => is_clerk)
     and after.roads.all_changes(before.roads, (_, _, _) => is_clerk)
     and after.stops.all_changes(before.stops, (_, _, _) => is_clerk)
-    and after.routes.all_changes(before.routes, (_, _, _) => is_clerk)
   tx.guard_rule("only the clerk keeps the register", by_clerk)
 
   // Otherwise the clerk could take a stop out of the panel's hands.
@@ -58,13 +59,13 @@ fn guard_record(before: State, after: State, edit tx: Tx) {
 
 fn guard_rulings(before: State, after: State, edit tx: Tx) {
   by_panel = after.cases.all_changes(before.cases, (_, was, case) => {
-    not is_ruled_on(was, case) or before.seats.get(tx.user_id) == :panel
+    new_ruling(was, case) is none or before.seats.get(tx.user_id) == :panel
   })
 
   tx.guard_rule("only the panel rules", by_panel)
 
   all_heard = after.cases.all_changes(before.cases, (_, was, case) => {
-    if was is some(open) and open.stage is :open and is_ruled_on(was, case) {
+    if was is some(open) and open.stage is :open and new_ruling(was, case) is not none {
       has_heard_everyone(before, open, tx.now)
     } else {
       true
@@ -74,9 +75,15 @@ fn guard_rulings(before: State, after: State, edit tx: Tx) {
   tx.guard_rule("every affected association gets its full period", all_heard)
 }
 
-fn is_ruled_on(was: Case?, case: Case?) -> Bool {
-  stage = case?.stage else return false
-  was?.stage != stage and status_of(stage) is not (:open | :withdrawn)
+// Returns the ruling that took a case from one stage to another, if one did.
+fn new_ruling(was: Case?, case: Case?) -> Ruling? {
+  stage = try case?.stage
+  if was?.stage == stage { return none }
+  match stage {
+    :open | :withdrawn(_) => none
+    :rejected(ruling) => ruling
+    :on_trial(trial) => trial.approval
+  }
 }
 
 fn has_heard_everyone(state: State, case: Case, now: Moment) -> Bool {
@@ -85,6 +92,37 @@ fn has_heard_everyone(state: State, case: Case, now: Moment) -> Bool {
     case.revision.notices.get(association) is some(at)
       and now - at >= case.terms.response_days * 24h
   })
+}
+
+fn guard_routes(before: State, after: State, edit tx: Tx) {
+  by_ruling = after.routes.all_changes(before.routes, (id, was, _) => {
+    (was is none and tx.role >= clerk_role) or ruling_on_route(before, after, id) is not none
+  })
+
+  tx.guard_rule("a route is registered by the clerk, or changed by a ruling", by_ruling)
+
+  none_stranded = after.routes.all_changes(before.routes, (id, was, _) => {
+    old_route = was else return true
+    named = ruling_on_route(before, after, id)?.unserved_stops else []
+    served = junctions_served(after)
+    old_route.service.path.junctions.all(
+      at => served.has(at) or named.has(at) or not after.stops.has(at)
+    )
+  })
+
+  tx.guard_rule("a stop loses its service only if the panel names it", none_stranded)
+}
+
+fn ruling_on_route(before: State, after: State, route: Str) -> Ruling? {
+  (id, was) = try before.cases.find(it => it.route_under_way, route)
+  new_ruling(was, after.cases.get(id))
+}
+
+// This doesn't call coverage.stet, so that it would catch a mistake there.
+fn junctions_served(state: State) -> Set<Junction> {
+  var served = Set<Junction>()
+  for route in state.routes.all().values() { served.extend(route.service.path.junctions) }
+  served
 }
 
 // A request may go over a quota. With a message, that gets 409 and not 500.

@@ -1,7 +1,7 @@
 // These tests break each rule on purpose. The handlers never do, so nothing else
 // would notice if a rule were weakened or removed.
 import ./docket
-import ./hearing { Answer, Ruling }
+import ./hearing { Answer, Conditions, NamedStops, Trial }
 import ./samples { application, on_day, route }
 import ./state { Association }
 import ./streets { Road, Stop }
@@ -87,8 +87,8 @@ test "a past revision stays as it was" {
     == "a past revision stays as it was"
 }
 
-fn ruling_on(day: Int) -> Ruling {
-  Ruling { panelist: "judge", at: on_day(day), reason: "Heard" }
+fn ruling_on(day: Int, unserved_stops: NamedStops = []) -> Ruling {
+  Ruling { panelist: "judge", at: on_day(day), reason: "Heard", unserved_stops }
 }
 
 test "only the panel rules, and only after every period" {
@@ -105,4 +105,30 @@ test "only the panel rules, and only after every period" {
       day,
     ) == rule
   }
+}
+
+test "a route is registered by the clerk, or changed by a ruling" {
+  rule = "a route is registered by the clerk, or changed by a ruling"
+  (before, longer) = (with_open_case(), route("tondo", [1, 2, 3]))
+  expect broken_by("clerk", before, state => state.routes.put("new", longer)) == ""
+  expect broken_by("judge", before, state => state.routes.put("new", longer)) == rule
+  for user in ["clerk", "judge", "ana"] {
+    expect broken_by(user, before, state => state.routes.put("tondo's", longer)) == rule
+  }
+}
+
+// Approves the case as a handler might that forgot about the stops.
+fn approve_unchecked(edit state: State, named: NamedStops) {
+  var case = state.cases.get("case") else panic("it was filed")
+  conditions = Conditions { vehicles: 10, trial_days: 30 }
+  _ = case.approve(1, Trial { approval: ruling_on(15, named), conditions }, [])
+  state.cases.put("case", case)
+  state.routes.put("tondo's", route("tondo", [3, 4]))
+}
+
+test "a stop loses its service only if the panel names it" {
+  before = with_open_case()
+  expect broken_by("judge", before, state => approve_unchecked(edit state, [1, 2]), 15) == ""
+  expect broken_by("judge", before, state => approve_unchecked(edit state, [1]), 15)
+    == "a stop loses its service only if the panel names it"
 }

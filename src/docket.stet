@@ -1,6 +1,8 @@
 // The steps of a case, as changes to the stored data.
 import error
-import ./hearing { Answer, Application, Case, Proposal, Ruling }
+import ./hearing { Answer, Application, Case, Proposal, Ruling, Trial }
+import ./register
+import ./routes { Route }
 import ./state { AnswerKey, State }
 import ./terms { Terms }
 
@@ -37,4 +39,20 @@ pub fn reject(edit state: State, id: Str, revision: Int, ruling: Ruling) {
   var case = error.found(state.cases.get(id))
   case.reject(revision, ruling, state.routes.all().values())
   state.cases.put(id, case)
+}
+
+pub fn approve(edit state: State, id: Str, revision: Int, trial: Trial) {
+  var case = error.found(state.cases.get(id))
+  service = case.approve(revision, trial, state.routes.all().values())
+  state.cases.put(id, case)
+
+  current = state.routes.get(case.route)
+  route = Route {
+    association: case.applicant,
+    name: current?.name else case.title,
+    service,
+    tenure: :on_trial(current?.service),
+  }
+
+  register.carry_out(edit state, trial.approval, case.route, route)
 }

@@ -4,8 +4,9 @@ import json { Json }
 import server/store
 import ./names { Name, Remarks }
 import ./overlap
-import ./routes { Route, Service }
-import ./terms { Terms }
+import ./routes { Route, Service, Vehicles }
+import ./streets { Junction }
+import ./terms { Days, Terms }
 
 const max_revisions = 20
 
@@ -22,18 +23,32 @@ pub type Stance = consent | object
 pub data Answer { stance: Stance, reason: Remarks?, member: Text, at: Moment }
 pub Answer is Json
 
-pub data Ruling { panelist: Text, at: Moment, reason: Remarks }
+pub type NamedStops = List<Junction> where it.size <= 1_000, "can name at most 1,000 stops"
+
+// `unserved_stops` are those that the panel agrees to leave with no service.
+pub data Ruling { panelist: Text, at: Moment, reason: Remarks, unserved_stops: NamedStops = [] }
 pub Ruling is Json
 
-pub type Stage = open | withdrawn(at: Moment) | rejected(Ruling)
+pub type Requirements = List<Remarks> where it.size <= 20, "can have at most 20 requirements"
+
+// `requirements` are in the panel's own words, for it to judge the trial by.
+pub data Conditions { vehicles: Vehicles, trial_days: Days, requirements: Requirements = [] }
+pub Conditions is Json
+
+pub data Trial { approval: Ruling, conditions: Conditions }
+
+pub fn Trial.ends_at(self) -> Moment { @approval.at + @conditions.trial_days * 24h }
+
+pub type Stage = open | withdrawn(at: Moment) | rejected(Ruling) | on_trial(Trial)
 
 // A stage without its details.
-pub type Status = open | withdrawn | rejected
+pub type Status = open | withdrawn | rejected | on_trial
 
 pub table status_of(stage: Stage) -> Status {
   :open         => :open
   :withdrawn(_) => :withdrawn
   :rejected(_)  => :rejected
+  :on_trial(_)  => :on_trial
 }
 
 // A case keeps the terms that it was filed under, whatever the operator sets later.
@@ -76,6 +91,20 @@ pub fn Case.withdraw(edit self, now: Moment) {
 pub fn Case.reject(edit self, revision: Int, ruling: Ruling, routes: [Route]) {
   @check_ready_for_ruling(revision, routes, ruling.at)
   @stage = :rejected(ruling)
+}
+
+// Starts the trial, and returns the service that's to run during it.
+pub fn Case.approve(edit self, revision: Int, trial: Trial, routes: [Route]) -> Service {
+  @check_ready_for_ruling(revision, routes, trial.approval.at)
+
+  // The associations were heard on this many vehicles, and no more.
+  asked = @revision.proposal.service
+  if trial.conditions.vehicles > asked.vehicles {
+    fail error.conflict("only {asked.vehicles} vehicles were asked for", code: "too_many_vehicles")
+  }
+
+  @stage = :on_trial(trial)
+  Service { path: asked.path, vehicles: trial.conditions.vehicles }
 }
 
 fn Case.check_ready_for_ruling(self, revision: Int, routes: [Route], now: Moment) {

@@ -33,7 +33,7 @@ pub fn measure_all(
   var overlaps = List<Overlap>(), seen = Set<Text>()
   for route in routes {
     if route.association != applicant and seen.add(route.association) {
-      theirs = routes.filter(each => each.association == route.association).map(path_of)
+      theirs = paths_held(routes, route.association)
       overlaps.push(measure(proposed, route.association, theirs, threshold))
     }
   }
@@ -41,7 +41,14 @@ pub fn measure_all(
   overlaps
 }
 
-fn path_of(route: Route) -> Frozen<Path> { route.service.path }
+// A path that a trial has set aside still counts, or a reversal could put an association back on a
+// road that was given away without its being heard.
+fn paths_held(routes: [Route], association: Str) -> List<Frozen<Path>> {
+  routes
+    .filter(route => route.association == association)
+    .flat_map(route => route.services_held())
+    .map(service => service.path)
+}
 
 // An association passes the threshold if its paths together cover that share of the proposed one,
 // or the proposed one covers that share of any of theirs.

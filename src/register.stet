@@ -1,6 +1,7 @@
 // Reading and keeping the register of roads and routes.
 import error
 import ./coverage { Change }
+import ./hearing { Ruling }
 import ./paths { Junctions, MissingRoad }
 import ./routes { Route, Service, Vehicles }
 import ./state { State }
@@ -40,6 +41,14 @@ pub fn add_route(edit state: State, id: Str, route: Route, now: Moment) {
   serve_late_notices(edit state, route.association, now)
 }
 
+// Replaces, adds or removes a route on the panel's word. Nothing else changes a route's service.
+pub fn carry_out(edit state: State, ruling: Ruling, id: Str, route: Route?) {
+  change_to(state, id, route?.service).check_ruled_on(ruling.unserved_stops)
+  kept = route else return state.routes.remove(id)
+  state.routes.put(id, kept)
+  serve_late_notices(edit state, kept.association, ruling.at)
+}
+
 // Once an association's routes have changed, it may be affected by cases that were filed earlier.
 fn serve_late_notices(edit state: State, association: Str, now: Moment) {
   theirs = state.routes.all_with_key(it => it.association, association).values()
@@ -66,6 +75,6 @@ pub fn save_roads(edit state: State, roads: [(Road, Metres)]) {
 }
 
 fn services_in_use(state: State) -> List<Service> {
-  state.routes.all().values().map(route => route.service)
+  state.routes.all().values().flat_map(route => route.services_held())
     + state.open_cases().map(((_, case)) => case.revision.proposal.service)
 }

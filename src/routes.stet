@@ -8,4 +8,12 @@ pub type Vehicles = Int where 1 <= it <= 10_000
 // all.
 pub data Service { path: Frozen<Path>, vehicles: Vehicles }
 
-pub data Route { association: Text, name: Name, service: Service }
+// A route on trial remembers the service that a reversal would bring back. A new route has none.
+pub type Tenure = settled | on_trial(former: Service?)
+
+pub data Route { association: Text, name: Name, service: Service, tenure: Tenure = :settled }
+
+// What the route runs now, and what it may go back to.
+pub fn Route.services_held(self) -> List<Service> {
+  if @tenure is :on_trial(some(former)) { [@service, former] } else { [@service] }
+}

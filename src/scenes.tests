@@ -110,6 +110,22 @@ pub fn revise_case(applicant: Party, id: Str, path: List<Int>) -> Reply {
   applicant.representative.post("/cases/{id}/revisions", body.finish())
 }
 
+// Approves a trial of 30 days.
+pub fn approve_case(
+  panel: TestClient,
+  id: Str,
+  revision: Int = 1,
+  unserved: List<Int> = [],
+  vehicles: Int = 12,
+) -> Reply {
+  body = json.object()
+    .put("revision", revision)
+    .put("reason", "Worth a try")
+    .put("unserved_stops", unserved)
+    .object("conditions", json.object().put("vehicles", vehicles).put("trial_days", 30))
+  panel.post("/cases/{id}/approval", body.finish())
+}
+
 // The associations that have notice of a case's latest revision.
 pub fn notified(case: Reply) -> List<Text> {
   count = case.int_at("revision.notices.size")

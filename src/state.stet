@@ -39,10 +39,8 @@ pub CaseIndexes is store.Indexes<Text, Case> {
   fn add_keys(edit self, _id: Text, case: Case) {
     @status.add(status_of(case.stage).name)
     @applicant.add(case.applicant)
-    if case.stage is :open {
-      @open_applicant.add(case.applicant)
-      @route_under_way.add_unique(case.route)
-    }
+    if case.stage is :open { @open_applicant.add(case.applicant) }
+    if case.stage is :open | :on_trial(_) { @route_under_way.add_unique(case.route) }
   }
 }
 

@@ -1,7 +1,7 @@
 // A case, as clients see it.
 import error
 import json { Json }
-import /src/hearing { Answer, Revision, Ruling, Status, status_of }
+import /src/hearing { Answer, Conditions, Revision, Ruling, Stage, Status, status_of }
 import /src/paths { Junctions }
 import /src/state { AnswerKey, State }
 import /src/terms { Terms }
@@ -41,6 +41,13 @@ pub fn of_revision(state: State, id: Str, terms: Terms, revision: Revision) -> R
   }
 }
 
+pub data TrialView { approval: Ruling, conditions: Conditions, ends_at: Moment }
+
+fn of_trial(stage: Stage) -> TrialView? {
+  :on_trial(trial) = stage else return none
+  TrialView { approval: trial.approval, conditions: trial.conditions, ends_at: trial.ends_at() }
+}
+
 pub data CaseView {
   id: Text,
   title: Text,
@@ -51,6 +58,7 @@ pub data CaseView {
   hearing_from: Moment?,
   withdrawn_at: Moment?,
   rejection: Ruling?,
+  trial: TrialView?,
   revision: RevisionView,
 }
 
@@ -68,6 +76,7 @@ pub fn of_case(state: State, id: Str) -> CaseView {
     hearing_from: if case.stage is :open { case.hearing_from() } else { none },
     withdrawn_at: if case.stage is :withdrawn(at) { at } else { none },
     rejection: if case.stage is :rejected(ruling) { ruling } else { none },
+    trial: of_trial(case.stage),
     revision: of_revision(state, id, case.terms, case.revision),
   }
 }

@@ -23,6 +23,7 @@ data RouteView is Json {
   path: Junctions,
   metres: Int,
   vehicles: Int,
+  is_on_trial: Bool,
 }
 
 fn view(id: Str, route: Route) -> RouteView {
@@ -33,6 +34,7 @@ fn view(id: Str, route: Route) -> RouteView {
     path: route.service.path.junctions,
     metres: route.service.path.metres(),
     vehicles: route.service.vehicles,
+    is_on_trial: route.tenure is :on_trial(_),
   }
 }
 

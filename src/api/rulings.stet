@@ -5,19 +5,25 @@ import server/saved_state { Tx }
 import server/verbs { Verbs }
 import /src/access
 import /src/docket
-import /src/hearing { Ruling }
+import /src/hearing { Conditions, NamedStops, Ruling, Trial }
 import /src/names { Remarks }
 import /src/state { State, database }
 import ./case_views
 
 pub fn add_routes(edit router: http.Router<Text>) {
   router.write("POST /cases/:id/rejection", reject)
+  router.write("POST /cases/:id/approval", approve)
 }
 
 // Fails with 403 unless the caller sits on the panel.
-fn ruling_by_caller(state: State, tx: Tx, reason: Remarks) -> Ruling {
+fn ruling_by_caller(
+  state: State,
+  tx: Tx,
+  reason: Remarks,
+  unserved_stops: NamedStops = [],
+) -> Ruling {
   access.check_panelist(state, tx.user_id)
-  Ruling { panelist: tx.user_id, at: tx.now, reason }
+  Ruling { panelist: tx.user_id, at: tx.now, reason, unserved_stops }
 }
 
 // It names the revision, so that the panel doesn't rule on one that it hasn't seen.
@@ -26,6 +32,21 @@ data Rejection is Json { revision: Int, reason: Remarks }
 fn reject(caller: SignedIn<Text>, request: Request, id: Str, sent: Rejection) -> Response {
   database.write(request, caller, (state, tx) => {
     docket.reject(edit state, id, sent.revision, ruling_by_caller(state, tx, sent.reason))
+    http.json_of(200, case_views.of_case(state, id))
+  })
+}
+
+data Approval is Json {
+  revision: Int,
+  reason: Remarks,
+  conditions: Conditions,
+  unserved_stops: NamedStops = [],
+}
+
+fn approve(caller: SignedIn<Text>, request: Request, id: Str, sent: Approval) -> Response {
+  database.write(request, caller, (state, tx) => {
+    approval = ruling_by_caller(state, tx, sent.reason, sent.unserved_stops)
+    docket.approve(edit state, id, sent.revision, Trial { approval, conditions: sent.conditions })
     http.json_of(200, case_views.of_case(state, id))
   })
 }

@@ -1,5 +1,8 @@
 import server/scenarios { day, minute, wait }
-import /src/scenes { answer_case, file_case, refusal, revise_case, with_federation }
+import /src/scenes {
+  add_route, answer_case, approve_case, file_case, log_in, notified, refusal, revise_case,
+  with_federation,
+}
 
 test "the panel waits out the whole period, even once everyone has answered" with scenarios {
   with_federation(all => {
@@ -25,5 +28,66 @@ test "the panel can't rule on a revision that has been replaced" with scenarios 
     expect revise_case(all.tondo, id, [1, 2]).status() == 201
     stale = all.panel.post("/cases/{id}/rejection", `{"revision":1,"reason":"No"}`)
     expect refusal(stale) == "409 wrong_revision"
+  })
+}
+
+test "an approval puts the route on trial, with no more vehicles than the panel allows"
+    with scenarios {
+  with_federation(all => {
+    id = file_case(all.tondo, all.route, [1, 2, 3, 4, 5]).text_at("id")
+    expect refusal(approve_case(all.tondo.representative, id)) == "403 no_seat"
+    expect refusal(approve_case(all.panel, id, vehicles: 21)) == "409 too_many_vehicles"
+    expect approve_case(all.panel, id).is_time_near("trial.ends_at", 30 * day)
+
+    route = all.panel.get("/routes/{all.route}")
+    expect route.json_at("path") == "[1,2,3,4,5]" and route.int_at("vehicles") == 12
+    expect route.json_at("is_on_trial") == "true" and route.text_at("name") == "Route"
+    expect refusal(file_case(all.tondo, all.route, [1, 2])) == "409 route_has_case"
+  })
+}
+
+test "the panel has to name exactly the stops that lose their service" with scenarios {
+  with_federation(all => {
+    id = file_case(all.tondo, all.route, [1, 2]).text_at("id")
+    expect refusal(approve_case(all.panel, id)) == "409 stop_not_ruled_on"
+    expect refusal(approve_case(all.panel, id, unserved: [3])) == "409 stop_not_ruled_on"
+    expect refusal(approve_case(all.panel, id, unserved: [2, 3, 4])) == "409 stop_not_unserved"
+    expect all.panel.get("/routes/{all.route}").json_at("path") == "[1,2,3,4]"
+    expect approve_case(all.panel, id, unserved: [4, 3]).status() == 200
+  })
+}
+
+test "two changes that each leave a stop to the other can't strand it between them" with scenarios {
+  with_federation(all => {
+    second_route = add_route(all.clerk, all.tondo.id, [2, 3, 4]).text_at("id")
+    first = file_case(all.tondo, all.route, [1, 2, 3]).text_at("id")
+    second = file_case(all.tondo, second_route, [2, 3]).text_at("id")
+    expect approve_case(all.panel, first).status() == 200
+    expect refusal(approve_case(all.panel, second)) == "409 stop_not_ruled_on"
+  })
+}
+
+test "a trial gives its association a full period in the cases that it now overlaps"
+    with scenarios {
+  with_federation(all => {
+    tondos = file_case(all.tondo, none, [4, 5, 10]).text_at("id")
+    pacos = file_case(all.paco, none, [5, 10]).text_at("id")
+    wait(20 * day)
+    expect approve_case(all.panel, pacos).status() == 200
+    expect notified(all.panel.get("/cases/{tondos}")) == [all.paco.id]
+
+    wait(15 * day - minute)
+    panel = log_in("panel")  // A session lasts 30 days.
+    expect refusal(approve_case(panel, tondos)) == "409 period_running"
+    wait(minute)
+    expect approve_case(panel, tondos).status() == 200
+  })
+}
+
+test "an association is still heard about the road that it has left on trial" with scenarios {
+  with_federation(all => {
+    id = file_case(all.tondo, all.route, [1, 2]).text_at("id")
+    expect approve_case(all.panel, id, unserved: [3, 4]).status() == 200
+    expect notified(file_case(all.paco, none, [3, 4])) == [all.tondo.id]
   })
 }
