@@ -81,7 +81,7 @@ fn new_ruling(was: Case?, case: Case?) -> Ruling? {
   if was?.stage == stage { return none }
   match stage {
     :open | :withdrawn(_) => none
-    :rejected(ruling) => ruling
+    :rejected(ruling) | :confirmed(_, ruling) | :reversed(_, ruling) => ruling
     :on_trial(trial) => trial.approval
   }
 }

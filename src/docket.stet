@@ -56,3 +56,18 @@ pub fn approve(edit state: State, id: Str, revision: Int, trial: Trial) {
 
   register.carry_out(edit state, trial.approval, case.route, route)
 }
+
+pub fn confirm(edit state: State, id: Str, ruling: Ruling) {
+  var case = error.found(state.cases.get(id))
+  case.confirm(ruling)
+  state.cases.put(id, case)
+  route = Route { ..state.route_on_trial(case), tenure: :settled }
+  register.carry_out(edit state, ruling, case.route, route)
+}
+
+pub fn reverse(edit state: State, id: Str, ruling: Ruling) {
+  var case = error.found(state.cases.get(id))
+  case.reverse(ruling)
+  state.cases.put(id, case)
+  register.carry_out(edit state, ruling, case.route, state.route_on_trial(case).reversed())
+}

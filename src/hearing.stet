@@ -39,16 +39,24 @@ pub data Trial { approval: Ruling, conditions: Conditions }
 
 pub fn Trial.ends_at(self) -> Moment { @approval.at + @conditions.trial_days * 24h }
 
-pub type Stage = open | withdrawn(at: Moment) | rejected(Ruling) | on_trial(Trial)
+pub type Stage =
+  | open
+  | withdrawn(at: Moment)
+  | rejected(Ruling)
+  | on_trial(Trial)
+  | confirmed(trial: Trial, ruling: Ruling)
+  | reversed(trial: Trial, ruling: Ruling)
 
 // A stage without its details.
-pub type Status = open | withdrawn | rejected | on_trial
+pub type Status = open | withdrawn | rejected | on_trial | confirmed | reversed
 
 pub table status_of(stage: Stage) -> Status {
-  :open         => :open
-  :withdrawn(_) => :withdrawn
-  :rejected(_)  => :rejected
-  :on_trial(_)  => :on_trial
+  :open            => :open
+  :withdrawn(_)    => :withdrawn
+  :rejected(_)     => :rejected
+  :on_trial(_)     => :on_trial
+  :confirmed(_, _) => :confirmed
+  :reversed(_, _)  => :reversed
 }
 
 // A case keeps the terms that it was filed under, whatever the operator sets later.
@@ -105,6 +113,24 @@ pub fn Case.approve(edit self, revision: Int, trial: Trial, routes: [Route]) -> 
 
   @stage = :on_trial(trial)
   Service { path: asked.path, vehicles: trial.conditions.vehicles }
+}
+
+pub fn Case.confirm(edit self, ruling: Ruling) {
+  trial = @running_trial()
+  if ruling.at < trial.ends_at() {
+    fail error.conflict("the trial runs until {trial.ends_at()}", code: "trial_running")
+  }
+
+  @stage = :confirmed(trial, ruling)
+}
+
+// A trial that's doing harm needn't run its course.
+pub fn Case.reverse(edit self, ruling: Ruling) { @stage = :reversed(@running_trial(), ruling) }
+
+fn Case.running_trial(self) -> Trial {
+  :on_trial(trial) =
+    @stage else fail error.conflict("the case isn't on trial", code: "not_on_trial")
+  trial
 }
 
 fn Case.check_ready_for_ruling(self, revision: Int, routes: [Route], now: Moment) {

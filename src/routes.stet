@@ -17,3 +17,9 @@ pub data Route { association: Text, name: Name, service: Service, tenure: Tenure
 pub fn Route.services_held(self) -> List<Service> {
   if @tenure is :on_trial(some(former)) { [@service, former] } else { [@service] }
 }
+
+// Returns a route on trial as it was before, or none if it was new.
+pub fn Route.reversed(self) -> Route? {
+  :on_trial(former) = @tenure else panic("only a route on trial is reversed")
+  Route { ..self, service: try former, tenure: :settled }
+}

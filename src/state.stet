@@ -70,6 +70,10 @@ pub fn State.open_cases(self) -> List<(Text, Case)> {
   @cases.all_with_key(it => it.status, Status.open.name).to_list()
 }
 
+pub fn State.route_on_trial(self, case: Case) -> Route {
+  @routes.get(case.route) else panic("an approved case's route is on the register")
+}
+
 // Refuses an id that came in a request's body, unless it's an association's.
 pub fn State.check_association(self, id: Str) {
   error.check(@associations.has(id), "there's no such association", code: "unknown_association")

@@ -1,7 +1,7 @@
 // A case, as clients see it.
 import error
 import json { Json }
-import /src/hearing { Answer, Conditions, Revision, Ruling, Stage, Status, status_of }
+import /src/hearing { Answer, Conditions, Revision, Ruling, Stage, Status, Trial, status_of }
 import /src/paths { Junctions }
 import /src/state { AnswerKey, State }
 import /src/terms { Terms }
@@ -41,11 +41,23 @@ pub fn of_revision(state: State, id: Str, terms: Terms, revision: Revision) -> R
   }
 }
 
-pub data TrialView { approval: Ruling, conditions: Conditions, ends_at: Moment }
+pub data TrialView { approval: Ruling, conditions: Conditions, ends_at: Moment, outcome: Ruling? }
 
 fn of_trial(stage: Stage) -> TrialView? {
-  :on_trial(trial) = stage else return none
-  TrialView { approval: trial.approval, conditions: trial.conditions, ends_at: trial.ends_at() }
+  match stage {
+    :open | :withdrawn(_) | :rejected(_) => none
+    :on_trial(trial) => trial_view(trial, none)
+    :confirmed(trial, ruling) | :reversed(trial, ruling) => trial_view(trial, ruling)
+  }
+}
+
+fn trial_view(trial: Trial, outcome: Ruling?) -> TrialView {
+  TrialView {
+    approval: trial.approval,
+    conditions: trial.conditions,
+    ends_at: trial.ends_at(),
+    outcome,
+  }
 }
 
 pub data CaseView {

@@ -1,4 +1,5 @@
 // Reports of what a change would do, measured against the register as it is now.
+import error
 import json { Json }
 import settings
 import server/http { Request, SignedIn }
@@ -13,7 +14,10 @@ import /src/streets { Junction }
 import /src/terms { Terms }
 import /src/trips { BrokenTrips }
 
-pub fn add_routes(edit router: http.Router<Text>) { router.read("POST /previews", preview) }
+pub fn add_routes(edit router: http.Router<Text>) {
+  router.read("POST /previews", preview)
+  router.read("GET /cases/:id/impact", of_case)
+}
 
 data Impact is Json {
   overlaps: List<Overlap>,
@@ -52,5 +56,26 @@ fn preview(_: SignedIn<Text>, request: Request, draft: Draft) -> Impact {
     all_routes = state.routes.all().values()
     overlaps = overlap.measure_all(service.path, draft.association, all_routes, threshold)
     report(register.change_to(state, draft.route, service), overlaps)
+  })
+}
+
+// Reports on what the panel would do next: approving an open case, or reversing one on trial.
+fn of_case(_: SignedIn<Text>, request: Request, id: Str) -> Impact {
+  database.read(request, state => {
+    case = error.found(state.cases.get(id))
+    match case.stage {
+      :open => {
+        (service, all_routes) = (case.revision.proposal.service, state.routes.all().values())
+        overlaps =
+          overlap.measure_all(service.path, case.applicant, all_routes, case.terms.threshold)
+        report(register.change_to(state, case.route, service), overlaps)
+      }
+      :on_trial(_) => {
+        former = state.route_on_trial(case).reversed()
+        report(register.change_to(state, case.route, former?.service), [])
+      }
+      :withdrawn(_) | :rejected(_) | :confirmed(_, _) | :reversed(_, _) =>
+        fail error.conflict("the case is closed", code: "closed")
+    }
   })
 }

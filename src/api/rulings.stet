@@ -13,6 +13,8 @@ import ./case_views
 pub fn add_routes(edit router: http.Router<Text>) {
   router.write("POST /cases/:id/rejection", reject)
   router.write("POST /cases/:id/approval", approve)
+  router.write("POST /cases/:id/confirmation", confirm)
+  router.write("POST /cases/:id/reversal", reverse)
 }
 
 // Fails with 403 unless the caller sits on the panel.
@@ -47,6 +49,24 @@ fn approve(caller: SignedIn<Text>, request: Request, id: Str, sent: Approval) ->
   database.write(request, caller, (state, tx) => {
     approval = ruling_by_caller(state, tx, sent.reason, sent.unserved_stops)
     docket.approve(edit state, id, sent.revision, Trial { approval, conditions: sent.conditions })
+    http.json_of(200, case_views.of_case(state, id))
+  })
+}
+
+data Confirmation is Json { reason: Remarks }
+
+fn confirm(caller: SignedIn<Text>, request: Request, id: Str, sent: Confirmation) -> Response {
+  database.write(request, caller, (state, tx) => {
+    docket.confirm(edit state, id, ruling_by_caller(state, tx, sent.reason))
+    http.json_of(200, case_views.of_case(state, id))
+  })
+}
+
+data Reversal is Json { reason: Remarks, unserved_stops: NamedStops = [] }
+
+fn reverse(caller: SignedIn<Text>, request: Request, id: Str, sent: Reversal) -> Response {
+  database.write(request, caller, (state, tx) => {
+    docket.reverse(edit state, id, ruling_by_caller(state, tx, sent.reason, sent.unserved_stops))
     http.json_of(200, case_views.of_case(state, id))
   })
 }

@@ -1,4 +1,5 @@
-import server/scenarios { day, minute, wait }
+import json
+import server/scenarios { Reply, TestClient, day, minute, wait }
 import /src/scenes {
   add_route, answer_case, approve_case, file_case, log_in, notified, refusal, revise_case,
   with_federation,
@@ -89,5 +90,62 @@ test "an association is still heard about the road that it has left on trial" wi
     id = file_case(all.tondo, all.route, [1, 2]).text_at("id")
     expect approve_case(all.panel, id, unserved: [3, 4]).status() == 200
     expect notified(file_case(all.paco, none, [3, 4])) == [all.tondo.id]
+  })
+}
+
+fn confirm_case(panel: TestClient, id: Str) -> Reply {
+  panel.post("/cases/{id}/confirmation", `{"reason":"It worked"}`)
+}
+
+fn reverse_case(panel: TestClient, id: Str, unserved: List<Int> = []) -> Reply {
+  body = json.object().put("reason", "It didn't work").put("unserved_stops", unserved)
+  panel.post("/cases/{id}/reversal", body.finish())
+}
+
+test "a trial is confirmed only after it has run its course, and for good" with scenarios {
+  with_federation(all => {
+    id = file_case(all.tondo, all.route, [1, 2, 3, 4, 5]).text_at("id")
+    expect refusal(confirm_case(all.panel, id)) == "409 not_on_trial"
+    expect approve_case(all.panel, id).status() == 200
+    expect refusal(confirm_case(all.tondo.representative, id)) == "403 no_seat"
+
+    wait(30 * day - minute)
+    panel = log_in("panel")
+    expect refusal(confirm_case(panel, id)) == "409 trial_running"
+    wait(minute)
+    expect confirm_case(panel, id).text_at("trial.outcome.reason") == "It worked"
+
+    route = panel.get("/routes/{all.route}")
+    expect route.json_at("path") == "[1,2,3,4,5]" and route.json_at("is_on_trial") == "false"
+    expect refusal(reverse_case(panel, id, [5])) == "409 not_on_trial"
+    expect refusal(panel.get("/cases/{id}/impact")) == "409 closed"
+  })
+}
+
+test "a reversal puts back what ran before, once the panel names the stops that it strands"
+    with scenarios {
+  with_federation(all => {
+    before = all.panel.get("/routes/{all.route}").body
+    id = file_case(all.tondo, all.route, [2, 3, 4, 5]).text_at("id")
+    expect all.panel.get("/cases/{id}/impact").json_at("unserved_stops") == "[1]"
+    expect approve_case(all.panel, id, unserved: [1]).status() == 200
+
+    expect all.panel.get("/cases/{id}/impact").json_at("unserved_stops") == "[5]"
+    expect refusal(reverse_case(all.panel, id)) == "409 stop_not_ruled_on"
+    expect refusal(reverse_case(all.paco.representative, id, [5])) == "403 no_seat"
+    expect reverse_case(all.panel, id, [5]).text_at("status") == "reversed"
+    expect all.panel.get("/routes/{all.route}").body == before
+    expect file_case(all.tondo, all.route, [1, 2]).status() == 201
+  })
+}
+
+test "reversing a new route takes it off the register" with scenarios {
+  with_federation(all => {
+    filed = file_case(all.tondo, none, [4, 5])
+    (id, route) = (filed.text_at("id"), "/routes/{filed.text_at("route")}")
+    expect approve_case(all.panel, id).status() == 200
+    expect all.panel.get(route).text_at("name") == "A change"
+    expect reverse_case(all.panel, id, [5]).status() == 200
+    expect all.panel.get(route).status() == 404
   })
 }
