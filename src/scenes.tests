@@ -72,13 +72,13 @@ pub data Federation {
   route: Text,
 }
 
-fn seat(clerk: TestClient, name: Str, body: Str) -> TestClient {
+pub fn seat(clerk: TestClient, name: Str, body: Str) -> TestClient {
   (client, id) = join(name)
   expect clerk.put("/seats/{id}", body).status() == 200
   client
 }
 
-fn add_party(clerk: TestClient, name: Str) -> Party {
+pub fn add_party(clerk: TestClient, name: Str) -> Party {
   id = add_association(clerk, name)
   body = json.object().put("role", "representative").put("association", id).finish()
   Party { id, representative: seat(clerk, name, body) }

@@ -1,0 +1,102 @@
+// Scenes about the whole server: races, failures, and requests that nobody thought of.
+import json
+import tasks
+import server/access_test { Customer }
+import server/request_search
+import server/scenarios { Reply, day, wait }
+import ./scenes {
+  Federation, add_party, add_route, answer_case, approve_case, file_case, lay_out_streets, log_in,
+  notified, revise_case, seat, sign_up, with_federation, with_server,
+}
+
+test "two approvals at once can't strand a stop between them" with scenarios {
+  with_federation(all => {
+    second_route = add_route(all.clerk, all.tondo.id, [2, 3, 4]).text_at("id")
+    ids = [
+      file_case(all.tondo, all.route, [1, 2, 3]).text_at("id"),
+      file_case(all.tondo, second_route, [2, 3]).text_at("id"),
+    ]
+
+    statuses =
+      simulate(only: [], () => tasks.map_index(2, i => approve_case(all.panel, ids[i]).status()))
+    expect statuses.sorted() == [200, 409]
+  })
+}
+
+test "when a revision races an approval, only one of them happens" with scenarios {
+  with_federation(all => {
+    id = file_case(all.tondo, none, [4, 5]).text_at("id")
+    statuses = simulate(only: [], () => tasks.map_index(2, i => {
+      reply = if i == 0 { approve_case(all.panel, id) } else { revise_case(all.tondo, id, [6, 7]) }
+      reply.status()
+    }))
+
+    case = all.panel.get("/cases/{id}")
+    if case.text_at("status") == "on_trial" {
+      expect statuses == [200, 409] and case.json_at("revision.path") == "[4,5]"
+    } else {
+      expect statuses == [409, 201] and notified(case) == [all.paco.id]
+    }
+  })
+}
+
+test "whatever fails, an approval, its route and its notices are saved together, and once"
+    with scenarios {
+  with_federation(all => {
+    tondos = file_case(all.tondo, none, [4, 5, 10]).text_at("id")
+    pacos = file_case(all.paco, none, [5, 10]).text_at("id")
+    panel = all.panel.with_header("idempotency-key", "approval")
+    reply = simulate(() => approve_case(panel, pacos))
+
+    is_saved = all.panel.get("/cases/{pacos}").text_at("status") == "on_trial"
+    if reply.end is :status(200) { expect is_saved }
+    expect all.panel.get("/routes").int_at("routes.size") == if is_saved { 4 } else { 3 }
+    expect notified(all.panel.get("/cases/{tondos}")).has(all.paco.id) == is_saved
+
+    expect approve_case(panel, pacos).status() == 200
+    expect all.panel.get("/routes").int_at("routes.size") == 4
+  })
+}
+
+// Passes through each stage of a case, for the two tests below to vary.
+fn set_up(name: Str) -> Customer {
+  clerk = log_in("clerk")
+  (applicant, rival) = (add_party(clerk, "{name}-applicant"), add_party(clerk, "{name}-rival"))
+  (panel, rider) = (seat(clerk, "{name}-panel", `{"role":"panel"}`), sign_up("{name}-rider"))
+
+  // Everyone is in one federation, so each name gets a street that no other name's routes use.
+  (west, east) = (Int(name[0]), Int(name[0]) + 1_000)
+  street = json.object().put("from", west).put("to", east).put("metres", 500).put("two_way", true)
+  stop = json.object().put("junction", west).put("name", name).put("neighborhood", name)
+  _ = clerk.post("/roads", "\{\"roads\":[{street.finish()}]}")
+  _ = clerk.post("/stops", "\{\"stops\":[{stop.put("capacity", 5).finish()}]}")
+  _ = add_route(clerk, rival.id, [west, east])
+
+  contested = file_case(applicant, none, [west, east]).text_at("id")
+  _ = revise_case(applicant, contested, [west, east, west])
+  _ = answer_case(rival, contested, 2, "object")
+
+  ids = List.filled_by(4, _ => file_case(applicant, none, [east, west]).text_at("id"))
+  _ = applicant.representative.post("/cases/{ids[0]}/withdrawal", "")
+  _ = panel.post("/cases/{ids[1]}/rejection", `{"revision":1,"reason":"No"}`)
+  approval = `{"revision":1,"reason":"Yes","conditions":{"vehicles":2,"trial_days":1}}`
+  for id in ids[2..] { _ = panel.post("/cases/{id}/approval", approval) }
+  _ = panel.post("/cases/{ids[2]}/reversal", `{"reason":"No"}`)
+  wait(day, jumps: 1)
+  _ = panel.post("/cases/{ids[3]}/confirmation", `{"reason":"Yes"}`)
+
+  Customer {
+    people: [clerk, panel, applicant.representative, rival.representative, rider],
+    refused: [(rider, "POST PUT DELETE /* except /join /login /logout /me /previews")],
+  }
+}
+
+test "a guest sees nothing, and a member with no seat changes nothing" with scenarios {
+  set_time_limit(5m)
+  access_test.run(with_server, set_up, [:shared("/*")])
+}
+
+test "no sequence of requests breaks a rule" (seed: request_search.Seed) with scenarios {
+  set_time_limit(5m)
+  request_search.run(with_server, seed, set_up)
+}
