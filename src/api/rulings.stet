@@ -12,7 +12,12 @@ import ./case_views
 
 pub fn add_routes(edit router: http.Router<Text>) {
   router.write("POST /cases/:id/rejection", reject)
-  router.write("POST /cases/:id/approval", approve)
+
+  // Its requirements can be long.
+  router.with(http.Options { max_body: 1 << 20 }, group => {
+    group.write("POST /cases/:id/approval", approve)
+  })
+
   router.write("POST /cases/:id/confirmation", confirm)
   router.write("POST /cases/:id/reversal", reverse)
 }

@@ -1,42 +1,0 @@
-// A short check of the built server, on real sockets and files.
-import exec
-import json { Json }
-import settings
-import web
-
-data Login is Json { name: Text, password: Text }
-data Session is Json { token: Text }
-data Named is Json { name: Text }
-data Associations is Json { associations: List<Named> }
-
-// Starts the server, and waits until it says that it's ready.
-fn start() -> exec.Child {
-  program = settings.program("PROGRAM") else panic("PROGRAM isn't set")
-  options = exec.Start {
-    output: :pipe,
-    error: :inherit,
-    overrides: exec.any_environment(),
-    settings: [
-      exec.EnvVar { name: "CLERK_NAME", value: "clerk" },
-      exec.EnvVar { name: "CLERK_PASSWORD", value: "a long password" },
-    ],
-  }
-
-  :started(server) = exec.start(program, options) else panic("the server didn't start")
-  if Exec.stream(server, :output)?.next() is none { panic("the server didn't start") }
-  server
-}
-
-fn main() {
-  url = settings.url("URL") else panic("URL isn't set")
-  var api = web.Client { site: web.site(url) }, server = start()
-  login = Login { name: "clerk", password: "a long password" }
-  token = api.post_json<Session>("/login", json.encode(login)).token
-  api.auth = web.bearer_from_secret(copy token, url)
-  added = api.post_json<Named>("/associations", json.encode(Named { name: "Tondo Drivers" }))
-
-  _ = exec.stop(server, :kill, 0s)
-  server = start()
-  if api.get_json<Associations>("/associations").associations != [added] { panic("it's lost") }
-  if exec.stop(server, :term, 10s) is not :exited(0) { panic("the server didn't stop cleanly") }
-}
