@@ -26,6 +26,8 @@ fn with_route(others: [Service], route: Service?) -> List<Service> {
 
 // Returns the stops that have service now and would have none, in the order of the old path.
 pub fn Change.unserved_stops(self) -> List<Junction> {
+  claim every at: Junction { result.has(at) == @strands(at) }
+
   before = @before else return []
   still_served = junctions_served(@services_after())
   Set.of(before.path.junctions).filter(at => @stops.has(at) and not still_served.has(at)).keys()
@@ -34,6 +36,8 @@ pub fn Change.unserved_stops(self) -> List<Junction> {
 // Fails unless the panel has named exactly the stops that would lose their service. Naming others
 // is refused too, or a list of every stop would do for any ruling.
 pub fn Change.check_ruled_on(self, named: [Junction]) {
+  claim succeeds == every at: Junction { named.has(at) == @strands(at) }
+
   unserved = @unserved_stops()
   if unserved.first_where(at => not named.has(at)) is some(at) {
     fail error.conflict(
@@ -50,7 +54,20 @@ pub fn Change.check_ruled_on(self, named: [Junction]) {
   }
 }
 
+// Whether there's a stop at this junction, which some route serves now and none would afterward.
+spec fn Change.strands(self, at: Junction) -> Bool {
+  @stops.has(at)
+    and @before is some(before)
+    and before.path.junctions.has(at)
+    and not (@after is some(after) and after.path.junctions.has(at))
+    and not @others.any(other => other.path.junctions.has(at))
+}
+
 fn junctions_served(services: [Service]) -> Set<Junction> {
+  claim every at: Junction {
+    result.has(at) == services.any(service => service.path.junctions.has(at))
+  }
+
   var served = Set<Junction>()
   for service in services { served.extend(service.path.junctions) }
   served

@@ -1,6 +1,6 @@
 // How much road a proposed path shares with each association, and so who may object to it.
 import json { Json }
-import ./paths { Path }
+import ./paths { Leg, Path }
 import ./routes { Route }
 import ./streets { Road }
 
@@ -18,6 +18,10 @@ pub Overlap is Json
 
 // Returns the associations that may object to a proposed path.
 pub fn affected(proposed: Path, applicant: Str, routes: [Route], threshold: Percent) -> List<Text> {
+  claim every association: Text {
+    result.has(association) == is_affected(association, proposed, applicant, routes, threshold)
+  }
+
   measure_all(proposed, applicant, routes, threshold)
     .filter(overlap => overlap.passes_threshold)
     .map(overlap => overlap.association)
@@ -30,8 +34,23 @@ pub fn measure_all(
   routes: [Route],
   threshold: Percent,
 ) -> List<Overlap> {
+  claim every overlap in result { is_right(overlap, proposed, applicant, routes, threshold) }
+  claim every route in routes {
+    route.association == applicant
+      or result.any(overlap => overlap.association == route.association)
+  }
+
   var overlaps = List<Overlap>(), seen = Set<Text>()
-  for route in routes {
+  for done, route in routes {
+    invariant every overlap in overlaps {
+      is_right(overlap, proposed, applicant, routes, threshold)
+    }
+
+    invariant every id in seen { overlaps.any(overlap => overlap.association == id) }
+    invariant every each in routes[..done] {
+      each.association == applicant or seen.has(each.association)
+    }
+
     if route.association != applicant and seen.add(route.association) {
       theirs = paths_held(routes, route.association)
       overlaps.push(measure(proposed, route.association, theirs, threshold))
@@ -44,10 +63,9 @@ pub fn measure_all(
 // A path that a trial has set aside still counts, or a reversal could put an association back on a
 // road that was given away without its being heard.
 fn paths_held(routes: [Route], association: Str) -> List<Frozen<Path>> {
-  routes
-    .filter(route => route.association == association)
-    .flat_map(route => route.services_held())
-    .map(service => service.path)
+  claim result == held_by(association, routes)
+
+  routes.filter(route => route.association == association).flat_map(route => route.paths_held())
 }
 
 // An association passes the threshold if its paths together cover that share of the proposed one,
@@ -58,27 +76,145 @@ fn measure(
   theirs: [Frozen<Path>],
   threshold: Percent,
 ) -> Overlap {
-  var their_roads = Set<Road>()
-  for path in theirs { their_roads.extend(path.roads()) }
-  proposed_roads = Set.of(proposed.roads())
+  claim result.association == association
+  claim result.same_direction_metres == metres_along(proposed, theirs)
+  claim result.opposite_direction_metres == metres_against(proposed, theirs)
+  claim result.passes_threshold == passes(proposed, theirs, threshold)
 
-  same = metres_on(proposed, road => their_roads.has(road))
-  is_one_covered = theirs.any(path => {
-    is_share_of(path, metres_on(path, road => proposed_roads.has(road)), threshold)
-  })
-
+  their_roads = roads_of(theirs)
+  same = proposed.legs.sum(leg => counted(leg, their_roads.has(leg.road)))
+  opposite = proposed.legs.sum(leg => counted(leg, their_roads.has(leg.road.reversed())))
   Overlap {
     association,
     same_direction_metres: same,
-    opposite_direction_metres: metres_on(proposed, road => their_roads.has(road.reversed())),
-    passes_threshold: is_share_of(proposed, same, threshold) or is_one_covered,
+    opposite_direction_metres: opposite,
+    passes_threshold: is_share_of(proposed, same, threshold)
+      or covers_one(proposed, theirs, threshold),
   }
 }
 
-fn metres_on(path: Path, counts: fn(Road) -> Bool) -> Int {
-  path.legs.sum(leg => if counts(leg.road) { Int(leg.metres) } else { 0 })
+fn roads_of(paths: [Frozen<Path>]) -> Set<Road> {
+  claim every road: Road { result.has(road) == paths.any(path => path.travels(road)) }
+
+  var roads = Set<Road>()
+  for done, path in paths {
+    invariant every road: Road {
+      roads.has(road) == paths[..done].any(each => each.travels(road))
+    }
+
+    roads.add_all(path.roads())
+  }
+
+  roads
+}
+
+fn covers_one(proposed: Path, theirs: [Frozen<Path>], share: Percent) -> Bool {
+  claim result == theirs.any(path => is_covered(path, proposed, share))
+
+  roads = proposed.roads()
+  for done, path in theirs {
+    invariant not theirs[..done].any(each => is_covered(each, proposed, share))
+
+    shared = path.legs.sum(leg => counted(leg, roads.has(leg.road)))
+    prove shared == metres_within(path, proposed)
+    if is_share_of(path, shared, share) { return true }
+  }
+
+  false
+}
+
+fn counted(leg: Leg, counts: Bool) -> Int {
+  if counts { leg.metres } else { 0 }
 }
 
 fn is_share_of(path: Path, metres: Int, share: Percent) -> Bool {
   metres * 100 >= path.metres() * share
+}
+
+// The rest of this file states the rule, for the claims here and in hearing.stet.
+pub spec fn is_affected(
+  association: Text,
+  proposed: Path,
+  applicant: Str,
+  routes: [Route],
+  threshold: Int,
+) -> Bool {
+  association != applicant
+    and routes.any(route => route.association == association)
+    and passes(proposed, held_by(association, routes), threshold)
+}
+
+spec fn is_right(
+  overlap: Overlap,
+  proposed: Path,
+  applicant: Str,
+  routes: [Route],
+  threshold: Int,
+) -> Bool {
+  theirs = held_by(overlap.association, routes)
+  overlap.association != applicant
+    and routes.any(route => route.association == overlap.association)
+    and overlap.same_direction_metres == metres_along(proposed, theirs)
+    and overlap.opposite_direction_metres == metres_against(proposed, theirs)
+    and overlap.passes_threshold == passes(proposed, theirs, threshold)
+}
+
+spec fn held_by(association: Text, routes: [Route]) -> [Frozen<Path>] {
+  routes.filter(route => route.association == association).flat_map(route => held_for(route))
+}
+
+spec fn held_for(route: Route) -> [Frozen<Path>] {
+  if route.tenure is :on_trial(some(former)) {
+    [route.service.path, former.path]
+  } else {
+    [route.service.path]
+  }
+}
+
+spec fn passes(proposed: Path, theirs: [Frozen<Path>], threshold: Int) -> Bool {
+  100 * metres_along(proposed, theirs) >= threshold * length(proposed)
+    or theirs.any(path => is_covered(path, proposed, threshold))
+}
+
+spec fn is_covered(path: Path, proposed: Path, threshold: Int) -> Bool {
+  100 * metres_within(path, proposed) >= threshold * length(path)
+}
+
+spec fn metres_along(path: Path, others: [Frozen<Path>]) -> Int {
+  path.legs.sum(leg => if others.any(other => other.travels(leg.road)) {
+    Int(leg.metres)
+  } else {
+    0
+  })
+}
+
+spec fn metres_against(path: Path, others: [Frozen<Path>]) -> Int {
+  path.legs.sum(leg => {
+    back = Road { from: leg.road.to, to: leg.road.from }
+    if others.any(other => other.travels(back)) { Int(leg.metres) } else { 0 }
+  })
+}
+
+spec fn metres_within(path: Path, other: Path) -> Int {
+  path.legs.sum(leg => if other.travels(leg.road) { Int(leg.metres) } else { 0 })
+}
+
+spec fn length(path: Path) -> Int { path.legs.sum(leg => Int(leg.metres)) }
+
+// The harm: an association that never goes the proposal's way along a road gains no say by it,
+// however much of the proposed path it travels in the other direction.
+pub proof fn opposite_travel_never_counts(
+  proposed: Path,
+  theirs: [Frozen<Path>],
+  threshold: Percent,
+) {
+  require every path in theirs {
+    every leg in path.legs { not proposed.travels(leg.road) }
+  }
+
+  claim not passes(proposed, theirs, threshold)
+
+  prove metres_along(proposed, theirs) == 0
+  prove length(proposed) >= 1
+  prove every path in theirs { metres_within(path, proposed) == 0 and length(path) >= 1 }
 }

@@ -12,8 +12,20 @@ pub data MissingRoad { road: Road }
 
 // Follows the junctions through the network, whose roads `length_of` looks up.
 pub fn follow(junctions: Junctions, length_of: fn(Road) -> Metres?) -> Path {
+  claim if succeeds {
+    result.junctions == junctions and every road: Road {
+      result.travels(road) == has_step(junctions, junctions.size, road)
+    }
+  }
+
   var legs = List<Leg>(), seen = Set<Road>()
   for i in 1..junctions.size {
+    invariant every each: Road {
+      seen.has(each) == any leg in legs { leg.road == each }
+    }
+
+    invariant every each: Road { seen.has(each) == has_step(junctions, i, each) }
+
     road = Road { from: junctions[i - 1], to: junctions[i] }
     metres = length_of(road) else fail MissingRoad { road }
     if seen.add(road) { legs.push(Leg { road, metres }) }
@@ -24,4 +36,19 @@ pub fn follow(junctions: Junctions, length_of: fn(Road) -> Metres?) -> Path {
 
 pub fn Path.metres(self) -> Int { @legs.sum(leg => Int(leg.metres)) }
 
-pub fn Path.roads(self) -> List<Road> { @legs.map(leg => leg.road) }
+pub fn Path.roads(self) -> Set<Road> {
+  claim every road: Road { result.has(road) == @travels(road) }
+
+  Set.of(@legs.map(leg => leg.road))
+}
+
+pub spec fn Path.travels(self, road: Road) -> Bool {
+  any leg in @legs { leg.road == road }
+}
+
+// Whether the road leads from one of the first `count` junctions to the next of them.
+spec fn has_step(junctions: [Junction], count: Int, road: Road) -> Bool {
+  any i in 1..min(count, junctions.size) {
+    junctions[i - 1] == road.from and junctions[i] == road.to
+  }
+}

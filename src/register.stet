@@ -2,7 +2,7 @@
 import error
 import ./coverage { Change }
 import ./hearing { Ruling }
-import ./paths { Junctions, MissingRoad }
+import ./paths { Junctions, MissingRoad, Path }
 import ./routes { Route, Service, Vehicles }
 import ./state { State }
 import ./streets { Metres, Road }
@@ -68,13 +68,13 @@ pub fn save_roads(edit state: State, roads: [(Road, Metres)]) {
   }
 
   if corrected.is_empty() { return }
-  for service in services_in_use(state) {
-    road = service.path.legs.first_where(leg => corrected.has(leg.road))?.road else continue
+  for path in paths_in_use(state) {
+    road = path.legs.first_where(leg => corrected.has(leg.road))?.road else continue
     fail error.conflict("the road from {road.from} to {road.to} is in use", code: "road_in_use")
   }
 }
 
-fn services_in_use(state: State) -> List<Service> {
-  state.routes.all().values().flat_map(route => route.services_held())
-    + state.open_cases().map(((_, case)) => case.revision.proposal.service)
+fn paths_in_use(state: State) -> List<Frozen<Path>> {
+  state.routes.all().values().flat_map(route => route.paths_held())
+    + state.open_cases().map(((_, case)) => case.revision.proposal.service.path)
 }

@@ -13,9 +13,9 @@ pub type Tenure = settled | on_trial(former: Service?)
 
 pub data Route { association: Text, name: Name, service: Service, tenure: Tenure = :settled }
 
-// What the route runs now, and what it may go back to.
-pub fn Route.services_held(self) -> List<Service> {
-  if @tenure is :on_trial(some(former)) { [@service, former] } else { [@service] }
+// The path that the route runs now, and any that it may go back to.
+pub fn Route.paths_held(self) -> List<Frozen<Path>> {
+  if @tenure is :on_trial(some(former)) { [@service.path, former.path] } else { [@service.path] }
 }
 
 // Returns a route on trial as it was before, or none if it was new.
