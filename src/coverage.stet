@@ -38,6 +38,15 @@ pub fn Change.unserved_stops(self) -> List<Junction> {
 pub fn Change.check_ruled_on(self, named: [Junction]) {
   claim succeeds == every at: Junction { named.has(at) == @strands(at) }
 
+  // The harm: a stop has a ride today and none tomorrow, and the panel never mentioned it.
+  claim if succeeds {
+    every at, _ in @stops {
+      if @services_before().any(service => service.path.junctions.has(at)) {
+        named.has(at) or @services_after().any(service => service.path.junctions.has(at))
+      }
+    }
+  }
+
   unserved = @unserved_stops()
   if unserved.first_where(at => not named.has(at)) is some(at) {
     fail error.conflict(

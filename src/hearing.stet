@@ -68,10 +68,35 @@ pub type Case {
   pub readonly revision: Revision,
   pub readonly stage: Stage,
 }
+  // A closed case stays closed, and a trial can only end.
+  claim every method {
+    match old @stage {
+      :open => @stage is not (:confirmed(_, _) | :reversed(_, _))
+      :on_trial(trial) =>
+        @stage is (:on_trial(same) | :confirmed(same, _) | :reversed(same, _)) and same == trial
+      :withdrawn(_) | :rejected(_) | :confirmed(_, _) | :reversed(_, _) => identical(self, old self)
+    }
+  }
+
+  // Nothing cuts a period short, or changes a proposal without making it a new revision.
+  claim every method {
+    @terms == old @terms
+      and if @revision.number == old @revision.number {
+        @revision.proposal == old @revision.proposal
+          and every association, served_at in old @revision.notices {
+            @revision.notices.get(association) == served_at
+          }
+      }
+  }
 
 pub Case is store.Row
 
 pub fn Case.file(application: Application, terms: Terms, routes: [Route], now: Moment) -> Case {
+  claim result.stage is :open and result.terms == terms
+  claim result.applicant == application.applicant
+    and result.revision.proposal == application.proposal
+  claim result.has_new_notices(routes, now)
+
   Application { applicant, route, title, proposal } = application
   revision = Revision { number: 1, proposal, filed_at: now, notices: Map() }
   var case = Case { applicant, route, title, terms, revision, stage: :open }
@@ -82,6 +107,13 @@ pub fn Case.file(application: Application, terms: Terms, routes: [Route], now: M
 // Replaces the proposal. Everyone whom the new one affects starts a new period, since an earlier
 // notice was of something else.
 pub fn Case.revise(edit self, proposal: Proposal, routes: [Route], now: Moment) {
+  claim succeeds == (old @stage is :open and old @revision.number < max_revisions)
+  claim if succeeds {
+    @revision.proposal == proposal and @revision.number == old @revision.number + 1
+  }
+
+  claim if succeeds { @has_new_notices(routes, now) }
+
   @check_open()
   if @revision.number >= max_revisions {
     fail error.conflict("a case has at most {max_revisions} revisions", code: "too_many_revisions")
@@ -97,15 +129,26 @@ pub fn Case.withdraw(edit self, now: Moment) {
 }
 
 pub fn Case.reject(edit self, revision: Int, ruling: Ruling, routes: [Route]) {
+  claim if succeeds { (old self).has_heard_everyone(routes, ruling.at) }
+
   @check_ready_for_ruling(revision, routes, ruling.at)
   @stage = :rejected(ruling)
 }
 
 // Starts the trial, and returns the service that's to run during it.
 pub fn Case.approve(edit self, revision: Int, trial: Trial, routes: [Route]) -> Service {
+  claim if succeeds { (old self).has_heard_everyone(routes, trial.approval.at) }
+
+  // The harm: what goes on the road is more than the associations were told of, or the panel
+  // allows.
+  claim if succeeds {
+    revision == @revision.number
+      and result.path == @revision.proposal.service.path
+      and result.vehicles <= min(@revision.proposal.service.vehicles, trial.conditions.vehicles)
+  }
+
   @check_ready_for_ruling(revision, routes, trial.approval.at)
 
-  // The associations were heard on this many vehicles, and no more.
   asked = @revision.proposal.service
   if trial.conditions.vehicles > asked.vehicles {
     fail error.conflict("only {asked.vehicles} vehicles were asked for", code: "too_many_vehicles")
@@ -116,6 +159,10 @@ pub fn Case.approve(edit self, revision: Int, trial: Trial, routes: [Route]) -> 
 }
 
 pub fn Case.confirm(edit self, ruling: Ruling) {
+  claim succeeds
+    == (old @stage is :on_trial(was)
+      and ruling.at >= was.approval.at + was.conditions.trial_days * 24h)
+
   trial = @running_trial()
   if ruling.at < trial.ends_at() {
     fail error.conflict("the trial runs until {trial.ends_at()}", code: "trial_running")
@@ -134,6 +181,14 @@ fn Case.running_trial(self) -> Trial {
 }
 
 fn Case.check_ready_for_ruling(self, revision: Int, routes: [Route], now: Moment) {
+  claim if succeeds { @has_heard_everyone(routes, now) }
+  claim succeeds == (@stage is :open and revision == @revision.number and now >= @hearing_from())
+
+  // The harm: the panel rules while an association could still object.
+  claim if succeeds {
+    every association: Text { not @may_answer(association, now) }
+  }
+
   @check_open()
   @check_revision(revision)
   if not @affected(routes).all(association => @revision.notices.has(association)) {
@@ -150,18 +205,44 @@ fn Case.check_ready_for_ruling(self, revision: Int, routes: [Route], now: Moment
 // revision. `routes` has to have all of an association's routes or none. Returns whether any began.
 pub fn Case.serve_notices(edit self, routes: [Route], now: Moment) -> Bool {
   require @stage is :open
+  claim every association: Text {
+    earlier = (old @revision.notices).get(association)
+    @revision.notices.get(association)
+      == if earlier is none and @affects(association, routes) { some(now) } else { earlier }
+  }
+
+  claim if not result { identical(self, old self) }
 
   unaware = @affected(routes).filter(association => not @revision.notices.has(association))
-  for association in unaware { @revision.notices[association] = now }
+  prove every each: Text {
+    unaware.has(each) == (@affects(each, routes) and not @revision.notices.has(each))
+  }
+
+  edit notices = @revision.notices
+  spec before = notices
+  for done, association in unaware {
+    invariant every each: Text {
+      notices.get(each) == if unaware[..done].has(each) { some(now) } else { before.get(each) }
+    }
+
+    notices[association] = now
+  }
+
   not unaware.is_empty()
 }
 
 fn Case.affected(self, routes: [Route]) -> List<Text> {
+  claim every association: Text { result.has(association) == @affects(association, routes) }
+
   overlap.affected(@revision.proposal.service.path, @applicant, routes, @terms.threshold)
 }
 
 // The moment when the last response period ends, and the panel may rule.
 pub fn Case.hearing_from(self) -> Moment {
+  claim every _, served_at in @revision.notices { result >= served_at + @period() }
+  claim result == @revision.filed_at
+    or any _, served_at in @revision.notices { result == served_at + @period() }
+
   var last = @revision.filed_at
   for _, served_at in @revision.notices { last = max(last, @terms.period_end(served_at)) }
   last
@@ -169,6 +250,8 @@ pub fn Case.hearing_from(self) -> Moment {
 
 // Fails unless an association may answer this revision now.
 pub fn Case.check_answer(self, revision: Int, association: Str, now: Moment) {
+  claim succeeds == (revision == @revision.number and @may_answer(association, now))
+
   @check_open()
   @check_revision(revision)
   served_at = @revision.notices.get(association)
@@ -189,4 +272,34 @@ fn Case.check_revision(self, number: Int) {
   if number != @revision.number {
     fail error.conflict("the latest revision is {@revision.number}", code: "wrong_revision")
   }
+}
+
+// The rest of this file is the terms that the claims use.
+spec fn Case.period(self) -> Duration { @terms.response_days * 24h }
+
+spec fn Case.affects(self, association: Text, routes: [Route]) -> Bool {
+  path = @revision.proposal.service.path
+  overlap.is_affected(association, path, @applicant, routes, @terms.threshold)
+}
+
+// Just the affected associations have notice, and their periods all start now.
+spec fn Case.has_new_notices(self, routes: [Route], now: Moment) -> Bool {
+  every association: Text {
+    @revision.notices.get(association)
+      == if @affects(association, routes) { some(now) } else { none }
+  }
+}
+
+spec fn Case.has_heard_everyone(self, routes: [Route], now: Moment) -> Bool {
+  every association: Text {
+    if @affects(association, routes) {
+      @revision.notices.get(association) is some(served_at) and now >= served_at + @period()
+    }
+  }
+}
+
+spec fn Case.may_answer(self, association: Str, now: Moment) -> Bool {
+  @stage is :open
+    and @revision.notices.get(association) is some(served_at)
+    and now < served_at + @period()
 }
