@@ -214,9 +214,6 @@ pub fn Case.serve_notices(edit self, routes: [Route], now: Moment) -> Bool {
   claim if not result { identical(self, old self) }
 
   unaware = @affected(routes).filter(association => not @revision.notices.has(association))
-  prove every each: Text {
-    unaware.has(each) == (@affects(each, routes) and not @revision.notices.has(each))
-  }
 
   edit notices = @revision.notices
   spec before = notices

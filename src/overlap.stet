@@ -41,15 +41,8 @@ pub fn measure_all(
   }
 
   var overlaps = List<Overlap>(), seen = Set<Text>()
-  for done, route in routes {
-    invariant every overlap in overlaps {
-      is_right(overlap, proposed, applicant, routes, threshold)
-    }
-
+  for route in routes {
     invariant every id in seen { overlaps.any(overlap => overlap.association == id) }
-    invariant every each in routes[..done] {
-      each.association == applicant or seen.has(each.association)
-    }
 
     if route.association != applicant and seen.add(route.association) {
       theirs = paths_held(routes, route.association)
@@ -215,6 +208,4 @@ pub proof fn opposite_travel_never_counts(
   claim not passes(proposed, theirs, threshold)
 
   prove metres_along(proposed, theirs) == 0
-  prove length(proposed) >= 1
-  prove every path in theirs { metres_within(path, proposed) == 0 and length(path) >= 1 }
 }

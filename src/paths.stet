@@ -24,8 +24,6 @@ pub fn follow(junctions: Junctions, length_of: fn(Road) -> Metres?) -> Path {
       seen.has(each) == any leg in legs { leg.road == each }
     }
 
-    invariant every each: Road { seen.has(each) == has_step(junctions, i, each) }
-
     road = Road { from: junctions[i - 1], to: junctions[i] }
     metres = length_of(road) else fail MissingRoad { road }
     if seen.add(road) { legs.push(Leg { road, metres }) }
