@@ -26,12 +26,17 @@ fn add_routes(edit router: http.Router<Text>) {
   associations.add_routes(edit router)
   seats.add_routes(edit router)
   network.add_routes(edit router)
-  routes.add_routes(edit router)
   impact.add_routes(edit router)
-  cases.add_routes(edit router)
   answers.add_routes(edit router)
-  rulings.add_routes(edit router)
   router.health("/healthz", () => true)
+
+  // These measure a path against the whole register inside one change. That takes a fraction of a
+  // second when it's full, and a slow machine mustn't turn a ruling away for it.
+  router.with(http.Options { cpu: 5s }, group => {
+    routes.add_routes(edit group)
+    cases.add_routes(edit group)
+    rulings.add_routes(edit group)
+  })
 }
 
 fn sign_in(request: http.SignInRequest) -> auth.SignIn<Text> {

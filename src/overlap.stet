@@ -40,13 +40,14 @@ pub fn measure_all(
       or result.any(overlap => overlap.association == route.association)
   }
 
+  proposed_roads = Set.of(proposed.roads())
   var overlaps = List<Overlap>(), seen = Set<Text>()
   for route in routes {
     invariant every id in seen { overlaps.any(overlap => overlap.association == id) }
 
     if route.association != applicant and seen.add(route.association) {
       theirs = paths_held(routes, route.association)
-      overlaps.push(measure(proposed, route.association, theirs, threshold))
+      overlaps.push(measure(proposed, proposed_roads, route.association, theirs, threshold))
     }
   }
 
@@ -65,10 +66,12 @@ fn paths_held(routes: [Route], association: Str) -> List<Frozen<Path>> {
 // or the proposed one covers that share of any of theirs.
 fn measure(
   proposed: Path,
+  proposed_roads: Set<Road>,
   association: Str,
   theirs: [Frozen<Path>],
   threshold: Percent,
 ) -> Overlap {
+  proved require are_roads_of(proposed_roads, proposed)
   claim result.association == association
   claim result.same_direction_metres == metres_along(proposed, theirs)
   claim result.opposite_direction_metres == metres_against(proposed, theirs)
@@ -82,7 +85,7 @@ fn measure(
     same_direction_metres: same,
     opposite_direction_metres: opposite,
     passes_threshold: is_share_of(proposed, same, threshold)
-      or covers_one(proposed, theirs, threshold),
+      or covers_one(proposed, proposed_roads, theirs, threshold),
   }
 }
 
@@ -90,21 +93,22 @@ fn roads_of(paths: [Frozen<Path>]) -> Set<Road> {
   claim every road: Road { result.has(road) == paths.any(path => path.travels(road)) }
 
   var roads = Set<Road>()
+  roads.reserve(paths.sum(path => path.legs.size))
   for done, path in paths {
     invariant every road: Road {
       roads.has(road) == paths[..done].any(each => each.travels(road))
     }
 
-    roads.add_all(path.roads())
+    roads.extend(path.roads())
   }
 
   roads
 }
 
-fn covers_one(proposed: Path, theirs: [Frozen<Path>], share: Percent) -> Bool {
+fn covers_one(proposed: Path, roads: Set<Road>, theirs: [Frozen<Path>], share: Percent) -> Bool {
+  proved require are_roads_of(roads, proposed)
   claim result == theirs.any(path => is_covered(path, proposed, share))
 
-  roads = proposed.roads()
   for done, path in theirs {
     invariant not theirs[..done].any(each => is_covered(each, proposed, share))
 
@@ -150,6 +154,10 @@ spec fn is_right(
     and overlap.same_direction_metres == metres_along(proposed, theirs)
     and overlap.opposite_direction_metres == metres_against(proposed, theirs)
     and overlap.passes_threshold == passes(proposed, theirs, threshold)
+}
+
+spec fn are_roads_of(roads: Set<Road>, path: Path) -> Bool {
+  every road: Road { roads.has(road) == path.travels(road) }
 }
 
 spec fn held_by(association: Text, routes: [Route]) -> [Frozen<Path>] {

@@ -34,10 +34,10 @@ pub fn follow(junctions: Junctions, length_of: fn(Road) -> Metres?) -> Path {
 
 pub fn Path.metres(self) -> Int { @legs.sum(leg => Int(leg.metres)) }
 
-pub fn Path.roads(self) -> Set<Road> {
+pub fn Path.roads(self) -> List<Road> {
   claim every road: Road { result.has(road) == @travels(road) }
 
-  Set.of(@legs.map(leg => leg.road))
+  @legs.map(leg => leg.road)
 }
 
 pub spec fn Path.travels(self, road: Road) -> Bool {
