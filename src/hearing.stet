@@ -129,6 +129,7 @@ pub fn Case.withdraw(edit self, now: Moment) {
 }
 
 pub fn Case.reject(edit self, revision: Int, ruling: Ruling, routes: [Route]) {
+  claim succeeds == (old self).is_ready(revision, ruling.at)
   claim if succeeds { (old self).has_heard_everyone(routes, ruling.at) }
 
   @check_ready_for_ruling(revision, routes, ruling.at)
@@ -137,6 +138,9 @@ pub fn Case.reject(edit self, revision: Int, ruling: Ruling, routes: [Route]) {
 
 // Starts the trial, and returns the service that's to run during it.
 pub fn Case.approve(edit self, revision: Int, trial: Trial, routes: [Route]) -> Service {
+  claim succeeds
+    == ((old self).is_ready(revision, trial.approval.at)
+      and trial.conditions.vehicles <= @revision.proposal.service.vehicles)
   claim if succeeds { (old self).has_heard_everyone(routes, trial.approval.at) }
 
   // The harm: what goes on the road is more than the associations were told of, or the panel
@@ -181,13 +185,8 @@ fn Case.running_trial(self) -> Trial {
 }
 
 fn Case.check_ready_for_ruling(self, revision: Int, routes: [Route], now: Moment) {
+  claim succeeds == @is_ready(revision, now)
   claim if succeeds { @has_heard_everyone(routes, now) }
-  claim succeeds == (@stage is :open and revision == @revision.number and now >= @hearing_from())
-
-  // The harm: the panel rules while an association could still object.
-  claim if succeeds {
-    every association: Text { not @may_answer(association, now) }
-  }
 
   @check_open()
   @check_revision(revision)
@@ -287,11 +286,20 @@ spec fn Case.has_new_notices(self, routes: [Route], now: Moment) -> Bool {
   }
 }
 
+spec fn Case.is_ready(self, revision: Int, now: Moment) -> Bool {
+  @stage is :open
+    and revision == @revision.number
+    and now >= @revision.filed_at
+    and every _, served_at in @revision.notices { now >= served_at + @period() }
+}
+
+// Everyone affected has had a whole period, and nobody, affected or not, could still object.
 spec fn Case.has_heard_everyone(self, routes: [Route], now: Moment) -> Bool {
   every association: Text {
-    if @affects(association, routes) {
-      @revision.notices.get(association) is some(served_at) and now >= served_at + @period()
-    }
+    not @may_answer(association, now)
+      and if @affects(association, routes) {
+        @revision.notices.get(association) is some(served_at) and now >= served_at + @period()
+      }
   }
 }
 
