@@ -6,6 +6,9 @@
 - **How long is the response period?** 15 calendar days, unless the operator sets another.
 - **Does a revision restart the period for those who already had notice?** Yes. They answered a different proposal, so their answers don't carry over either.
 - **May the panel rule early once everyone has answered?** No. The spec says "full", and an answer can be changed until the period ends.
+- **How does an association learn of a notice?** It has to look at `/associations/:id/notices`, since nothing is sent. Its period runs even if the clerk has seated nobody for it.
+- **May a route get on the register without a hearing?** The clerk can add one that already runs, at any time, and is trusted on that. The clerk can't change or remove one, even to mend a mistake.
+- **Can a route be closed altogether?** No. The spec has an applicant submit a path, so only the reversal of a new route's trial removes one.
 
 ## Rules that must always hold
 
@@ -15,3 +18,34 @@
 4. Only we answer for our association, and our consent counts only for the revision that we gave it to.
 5. A route on the register changes only by the panel's ruling, and a reversal puts back exactly what ran before.
 6. A trial isn't confirmed before it has run its course, and a closed case stays closed.
+
+## Other rules
+
+**The network**
+- Every route through a stop's junction serves that stop, in either direction.
+- Sending a road or a stop again corrects it, but a road keeps its length while a route or an open case uses it. Neither can be removed.
+- Names that differ only in case or in spaces at either end are the same association or neighborhood.
+
+**Measuring**
+- A road that a path travels twice in one direction counts once. Meeting at a junction isn't overlap.
+- The applicant's own routes give it no notice.
+- During a trial, an association's overlap counts both its trial path and the one that a reversal would bring back. Only the trial path serves stops.
+- A stop's load is all the vehicles of the routes that call there, each route counted once. Crowding informs the panel, and blocks nothing.
+- A trip is an ordered pair of stops, whatever its ridership. Passengers transfer only at stops, as often as they need, and stay on through the terminal of a path that ends where it began.
+- An impact report is worked out from the register as it is now, with the vehicles that were asked for. A closed case has none.
+
+**Hearings**
+- A member has at most one seat. Any one panelist enters the panel's ruling.
+- A route has one case at a time, from its filing to the end of its trial. A new route takes its case's title as its name.
+- A case keeps the threshold and the period that were set when it was filed.
+- An association that a registration or a trial brings over the threshold gets notice of each open case at that moment. A notice stands even if the overlap later goes away.
+- Silence is neither consent nor objection, and an objection isn't a veto. If nobody is affected, the panel may rule at once.
+- The applicant can revise or withdraw until the panel rules.
+- The panel may allow fewer vehicles than were asked for, but not more. Its other requirements are recorded, and not enforced.
+- A trial starts at its approval, and lasts 1 to 365 days. It can be reversed early. Once its time is up, it runs on until the panel rules.
+- A member who closes their account loses their seat. Their answers and rulings stay, under their id.
+
+**Quotas**
+- 200,000 roads, 20,000 stops, 1,000 associations, and 2,000 routes with 30 for one association.
+- 200 open cases. One association can have 10 open and 1,000 in all, and a case 20 revisions.
+- A path has up to 1,000 junctions, a road 100 km, and a route 10,000 vehicles. A name has up to 120 characters, a reason 2,000, and an approval 20 requirements. A batch of roads or stops has up to 1 MiB.

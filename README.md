@@ -1,3 +1,83 @@
 # Jeepney route change hearings
 
 An HTTP service that works out which drivers' associations may object to a route change and which neighborhoods would lose their ride, then carries the change through a hearing.
+
+The federation's **clerk** enters the streets, stops, associations and existing routes, and gives members their seats. An association's **representative** files a case, and each affected association gets a period in which to consent or object. The **panel** then rejects the case, or approves a trial on conditions, and later confirms or reverses it. Anyone who signs up can read the record.
+
+## Running it
+
+    stet build
+    CLERK_NAME=clerk CLERK_PASSWORD='a long password' tmp/main
+
+| Setting | Default | |
+|-|-|-|
+| `CLERK_NAME`, `CLERK_PASSWORD` | | Creates the clerk's account, once for each name |
+| `OVERLAP_PERCENT` | 25 | The overlap at which an association may object |
+| `RESPONSE_DAYS` | 15 | How long it has to answer |
+| `HOST`, `PORT`, `DATA` | 127.0.0.1, 8080, data | Where the service listens, and the folder for its data |
+
+In another shell, this sets up a street with one route, and asks what cutting the route short would do:
+
+    api=127.0.0.1:8080
+    field() { sed "s/.*\"$1\":\"\([^\"]*\)\".*/\1/"; }
+    token=$(curl -s $api/login --json '{"name":"clerk","password":"a long password"}' | field token)
+    post() { curl -s $api$1 -H "Authorization: Bearer $token" --json "$2"; }
+
+    post /roads '{"roads":[{"from":1,"to":2,"metres":900,"two_way":true},
+                           {"from":2,"to":3,"metres":600,"two_way":true}]}'
+    post /stops '{"stops":[{"junction":1,"name":"Pritil","neighborhood":"Tondo","capacity":40},
+                           {"junction":3,"name":"Carriedo","neighborhood":"Quiapo","capacity":40}]}'
+    tondo=$(post /associations '{"name":"Tondo Drivers"}' | field id)
+    route=$(post /routes '{"association":"'$tondo'","name":"Pritil-Quiapo","path":[1,2,3,2,1],"vehicles":30}' | field id)
+    post /previews '{"association":"'$tondo'","route":"'$route'","path":[1,2,1],"vehicles":45}'
+
+The reply says that Quiapo loses all service, that two trips become impossible, and that Pritil would be crowded.
+
+## The API
+
+Bodies are JSON, and `?` marks a field that can be left out. A `path` lists junctions in the order of travel, so a round trip lists both ways. A refusal looks like `{"error":"period_running","message":"…"}`. A write can be retried safely under an `Idempotency-Key` header.
+
+| Who | Request | Body |
+|-|-|-|
+| Anyone | `POST /join`, `POST /login` | `name`, `password`. The reply has the member's `id` and a bearer `token` |
+| Member | `POST /logout`, `DELETE /me` | `password?` to close an account |
+| Clerk | `POST /associations` | `name` |
+| Clerk | `PUT /seats/:member`, `DELETE /seats/:member` | `role` (`panel` or `representative`), `association?` |
+| Clerk | `POST /roads` | `roads`: each with `from`, `to`, `metres`, `two_way` |
+| Clerk | `POST /stops` | `stops`: each with `junction`, `name`, `neighborhood`, `capacity` |
+| Clerk | `POST /routes` | `association`, `name`, `path`, `vehicles` |
+| Member | `POST /previews` | `association`, `route?`, `path`, `vehicles`. It saves nothing |
+| Representative | `POST /cases` | `title`, `route?`, `path`, `vehicles`, `reason`. Without `route`, it's for a new one |
+| Applicant | `POST /cases/:id/revisions` | `path`, `vehicles`, `reason` |
+| Applicant | `POST /cases/:id/withdrawal` | |
+| Affected association | `PUT /cases/:id/answer` | `revision`, `stance` (`consent` or `object`), `reason?` (needed to object) |
+| Panel | `POST /cases/:id/rejection` | `revision`, `reason` |
+| Panel | `POST /cases/:id/approval` | `revision`, `reason`, `unserved_stops?`, `conditions`: `vehicles`, `trial_days`, `requirements?` |
+| Panel | `POST /cases/:id/confirmation` | `reason` |
+| Panel | `POST /cases/:id/reversal` | `reason`, `unserved_stops?` |
+
+Members can `GET` `/associations`, `/associations/:id/notices`, `/seats`, `/roads`, `/stops`, `/routes`, `/routes/:id`, `/cases`, `/cases/:id`, `/cases/:id/revisions/:number` and `/cases/:id/impact`. Roads, stops, routes and cases come in pages: pass `limit`, and a reply's `next` as `from`. `/cases` also takes a `status`, which is `open`, `withdrawn`, `rejected`, `on_trial`, `confirmed` or `reversed`.
+
+A case's impact is that of approving it if it's open, or of reversing it if it's on trial. Like a preview, it has:
+
+- `overlaps`: the metres shared with each association in the same and the opposite direction, and whether that passes the threshold. It's empty for a reversal.
+- `unserved_stops`: the stops that would lose their last route. An approval or a reversal has to name exactly these.
+- `neighborhoods`: where those stops are, and whether any stop there would still have service.
+- `stops`: the vehicles at each stop on the old and new paths, before and after, and whether that's over its capacity.
+- `trips`: from each stop, the destinations that are one ride away today and would need a transfer or be impossible, with totals beside it.
+
+## What's proved, and what isn't
+
+**Proved** for any routes, stops and times:
+
+- The metres shared in each direction are measured exactly, and an association is affected if and only if it passes the threshold. Travel in the opposite direction never passes it.
+- Filing or revising gives notice to just the affected associations, each with a period that starts then. A later notice never moves an earlier one, and a proposal can't change without becoming a new revision.
+- An association may answer just while its period runs, on the latest revision of an open case. The panel can't approve or reject until every affected association has had its whole period, or while any may still answer.
+- The check on a ruling's list of stops passes if and only if it names exactly those that lose their last route.
+- An approval yields the path that was last filed, with no more vehicles than were asked for or allowed. A trial can be confirmed once its time is up, and no sooner. A closed case never changes.
+
+Looking up a path's road lengths, handing those functions the right routes, stops and time, and saving what they return, is only tested.
+
+**Checked on every change,** which is refused if it breaks one of the rules in src/data_rules.stet: every affected association has had its full period before an approval or a rejection; a stop loses service only if the ruling names it; only the panel rules; a registered route changes only with a ruling; an association answers only for itself; and only the clerk keeps the register.
+
+**Only tested:** notice to an association that another route's change brings in, restoring a route on reversal, crowding, neighborhoods, trips, the replies, and what survives races and crashes. Trips and whole histories of hearings are compared with plain models. test/largest.stet fills the register and the open docket, where a ruling or a report takes under half a second and the server about 170 MB.
