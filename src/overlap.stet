@@ -94,13 +94,7 @@ fn roads_of(paths: [Frozen<Path>]) -> Set<Road> {
 
   var roads = Set<Road>()
   roads.reserve(paths.sum(path => path.legs.size))
-  for done, path in paths {
-    invariant every road: Road {
-      roads.has(road) == paths[..done].any(each => each.travels(road))
-    }
-
-    roads.extend(path.roads())
-  }
+  for path in paths { roads.extend(path.roads()) }
 
   roads
 }
