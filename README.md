@@ -72,7 +72,7 @@ A case's impact is that of approving it if it's open, or of reversing it if it's
 
 - The metres shared in each direction are measured exactly, and an association is affected if and only if it passes the threshold. Travel in the opposite direction never passes it.
 - Filing or revising gives notice to just the affected associations, each with a period that starts then. A later notice never moves an earlier one, and a proposal can't change without becoming a new revision.
-- An association may answer just while its period runs, on the latest revision of an open case. The panel can't approve or reject until every affected association has had its whole period, or while any may still answer.
+- An association may answer just while its period runs, on the latest revision of an open case. The panel can't approve or reject until the period of every notice has ended. That each affected association has a notice by then is checked on every ruling.
 - The check on a ruling's list of stops passes if and only if it names exactly those that lose their last route.
 - An approval yields the path that was last filed, with no more vehicles than were asked for or allowed. A trial can be confirmed once its time is up, and no sooner. A closed case never changes.
 
