@@ -211,3 +211,25 @@ pub proof fn opposite_travel_never_counts(
 
   prove metres_along(proposed, theirs) == 0
 }
+
+// The same harm, in terms of the junctions that people send: whatever legs `paths.follow` makes of
+// them, it takes a step from one junction to the next that both paths make in the same order.
+pub proof fn overlap_takes_a_shared_step(
+  proposed: Path,
+  theirs: [Frozen<Path>],
+  threshold: Percent,
+) {
+  require proposed.has_each_road_once(), every path in theirs { path.has_each_road_once() }
+  require every path in theirs {
+    every i in 1..path.junctions.size {
+      every j in 1..proposed.junctions.size {
+        path.junctions[i - 1] != proposed.junctions[j - 1]
+          or path.junctions[i] != proposed.junctions[j]
+      }
+    }
+  }
+
+  claim not passes(proposed, theirs, threshold)
+
+  opposite_travel_never_counts(proposed, theirs, threshold)
+}

@@ -12,10 +12,16 @@ pub data MissingRoad { road: Road }
 
 // Follows the junctions through the network, whose roads `length_of` looks up.
 pub fn follow(junctions: Junctions, length_of: fn(Road) -> Metres?) -> Path {
+  claim succeeds == every i in 1..junctions.size {
+    length_of(Road { from: junctions[i - 1], to: junctions[i] }) is not none
+  }
+
   claim if succeeds {
-    result.junctions == junctions and every road: Road {
-      result.travels(road) == has_step(junctions, junctions.size, road)
-    }
+    result.junctions == junctions and result.has_each_road_once()
+  }
+
+  claim if succeeds {
+    every leg in result.legs { length_of(leg.road) == leg.metres }
   }
 
   var legs = List<Leg>(), seen = Set<Road>()
@@ -23,6 +29,8 @@ pub fn follow(junctions: Junctions, length_of: fn(Road) -> Metres?) -> Path {
     invariant every each: Road {
       seen.has(each) == any leg in legs { leg.road == each }
     }
+
+    invariant are_distinct(legs)
 
     road = Road { from: junctions[i - 1], to: junctions[i] }
     metres = length_of(road) else fail MissingRoad { road }
@@ -42,6 +50,19 @@ pub fn Path.roads(self) -> List<Road> {
 
 pub spec fn Path.travels(self, road: Road) -> Bool {
   any leg in @legs { leg.road == road }
+}
+
+// The legs are just the roads from each junction to the next, and none is there twice.
+pub spec fn Path.has_each_road_once(self) -> Bool {
+  are_distinct(@legs) and every road: Road {
+    @travels(road) == has_step(@junctions, @junctions.size, road)
+  }
+}
+
+spec fn are_distinct(legs: [Leg]) -> Bool {
+  every j in 0..legs.size {
+    every i in 0..j { legs[i].road != legs[j].road }
+  }
 }
 
 // Whether the road leads from one of the first `count` junctions to the next of them.

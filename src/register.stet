@@ -5,10 +5,20 @@ import ./hearing { Ruling }
 import ./paths { Junctions, MissingRoad, Path }
 import ./routes { Route, Service, Vehicles }
 import ./state { State }
-import ./streets { Metres, Road }
+import ./streets { Junction, Metres, Road }
 
 // Fails with 400 unless the network has a road from each junction to the next.
 pub fn plan_service(state: State, junctions: Junctions, vehicles: Vehicles) -> Service {
+  claim succeeds == every i in 1..junctions.size {
+    state.roads.row(Road { from: junctions[i - 1], to: junctions[i] }) is not none
+  }
+
+  claim if succeeds {
+    result.path.junctions == junctions and result.vehicles == vehicles
+  }
+
+  claim if succeeds { state.is_on_network(result.path) }
+
   path = paths.follow(junctions, road => state.roads.get(road)) catch MissingRoad { road } {
     fail error.bad_request("no road leads from junction {road.from} to {road.to}", code: "no_road")
   }
@@ -26,9 +36,16 @@ pub fn check_operator(state: State, route_id: Str, association: Str) {
 
 // Describes running `after` in place of a route. If there's no such route, it's an addition.
 pub fn change_to(state: State, route_id: Text?, after: Service?) -> Change {
-  var change = Change { stops: state.stops.all().to_map(), others: [], before: none, after }
+  claim result.after == after
+  claim result.before == if route_id is some(id) { state.routes.row(id)?.service } else { none }
+  claim every at: Junction { result.stops.get(at) == state.stops.row(at) }
+  claim result.others
+    == state.routes.entries().filter(((id, _)) => id != route_id).map(((_, route)) => route.service)
+
+  before = if route_id is some(id) { state.routes.get(id)?.service } else { none }
+  var change = Change { stops: state.stops.all().to_map(), others: [], before, after }
   for (id, route) in state.routes.all().to_list() {
-    if id == route_id { change.before = route.service } else { change.others.push(route.service) }
+    if id != route_id { change.others.push(route.service) }
   }
 
   change
@@ -43,6 +60,10 @@ pub fn add_route(edit state: State, id: Str, route: Route, now: Moment) {
 
 // Replaces, adds or removes a route on the panel's word. Nothing else changes a route's service.
 pub fn carry_out(edit state: State, ruling: Ruling, id: Str, route: Route?) {
+  claim succeeds == every at: Junction {
+    ruling.unserved_stops.has(at) == loses_service(old state, id, route, at)
+  }
+
   change_to(state, id, route?.service).check_ruled_on(ruling.unserved_stops)
   kept = route else return state.routes.remove(id)
   state.routes.put(id, kept)
@@ -77,4 +98,16 @@ pub fn save_roads(edit state: State, roads: [(Road, Metres)]) {
 fn paths_in_use(state: State) -> List<Frozen<Path>> {
   state.routes.all().values().flat_map(route => route.paths_held())
     + state.open_cases().map(((_, case)) => case.revision.proposal.service.path)
+}
+
+// Whether there's a stop at `at` that only the route `id` serves, and that `route` wouldn't.
+spec fn loses_service(state: State, id: Text, route: Route?, at: Junction) -> Bool {
+  state.stops.row(at) is not none
+    and calls_at(state.routes.row(id), at)
+    and not calls_at(route, at)
+    and every other: Text { other == id or not calls_at(state.routes.row(other), at) }
+}
+
+spec fn calls_at(route: Route?, at: Junction) -> Bool {
+  route is some(running) and running.service.path.junctions.has(at)
 }

@@ -6,6 +6,7 @@ import server/store
 import ./data_rules
 import ./hearing { Answer, Case, Revision, Status, status_of }
 import ./names { Name }
+import ./paths { Path }
 import ./routes { Route }
 import ./streets { Junction, Metres, Road, Stop }
 
@@ -72,6 +73,11 @@ pub fn State.open_cases(self) -> List<(Text, Case)> {
 
 pub fn State.route_on_trial(self, case: Case) -> Route {
   @routes.get(case.route) else panic("an approved case's route is on the register")
+}
+
+// The path has each of its roads once, with the length that the network gives it.
+pub spec fn State.is_on_network(self, path: Path) -> Bool {
+  path.has_each_road_once() and every leg in path.legs { @roads.row(leg.road) == leg.metres }
 }
 
 // Refuses an id that came in a request's body, unless it's an association's.
