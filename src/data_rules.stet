@@ -21,7 +21,9 @@ pub fn guard_all(before: State, after: State, edit tx: Tx) {
   } = after
 
   guard_register(before, after, edit tx)
-  guard_record(before, after, edit tx)
+  guard_cases(before, after, edit tx)
+  guard_revisions(before, after, edit tx)
+  guard_answers(before, after, edit tx)
   guard_rulings(before, after, edit tx)
   guard_routes(before, after, edit tx)
   guard_quotas(before, after, edit tx)
@@ -45,16 +47,66 @@ fn guard_register(before: State, after: State, edit tx: Tx) {
   tx.guard_rule("only the clerk seats a member", seated_by_clerk)
 }
 
-fn guard_record(before: State, after: State, edit tx: Tx) {
+fn guard_cases(before: State, after: State, edit tx: Tx) {
+  cases_stay = after.cases.all_changes(before.cases, (_, was, case) => {
+    saved = case else return false
+    earlier = was else return true
+    saved.applicant == earlier.applicant
+      and saved.route == earlier.route
+      and saved.title == earlier.title
+      and saved.terms == earlier.terms
+  })
+
+  tx.guard_rule("a case stays on the record, as it was filed", cases_stay)
+
+  in_order = after.cases.all_changes(before.cases, (_, was, case) => {
+    match (was?.stage, case?.stage) {
+      (none, stage) => stage is some(:open)
+      (some(:open), stage) => stage is some(:open | :withdrawn(_) | :rejected(_) | :on_trial(_))
+      (some(:on_trial(trial)), some(:confirmed(same, _) | :reversed(same, _))) => same == trial
+      else => was == case
+    }
+  })
+
+  tx.guard_rule("a case only moves forward, and a closed one stays closed", in_order)
+
+  by_applicant = after.cases.all_changes(before.cases, (_, was, case) => {
+    saved = case else return true
+    is_applicants_step = was?.revision.number != saved.revision.number
+      or (saved.stage is :withdrawn(_) and was?.stage != saved.stage)
+    not is_applicants_step or before.seats.get(tx.user_id) == :representative(saved.applicant)
+  })
+
+  tx.guard_rule("only the applicant files, revises or withdraws", by_applicant)
+}
+
+// An answer is saved under a revision's number, so a number has to stand for one proposal for good.
+fn guard_revisions(before: State, after: State, edit tx: Tx) {
+  numbered = after.cases.all_changes(before.cases, (id, was, case) => {
+    saved = case else return true
+    earlier = was?.revision else return saved.revision.number == 1
+    if saved.revision.number == earlier.number {
+      saved.revision.proposal == earlier.proposal
+    } else {
+      saved.stage is :open
+        and saved.revision.number - 1 == earlier.number
+        and after.past_revisions.get((id, earlier.number)) == earlier
+    }
+  })
+
+  tx.guard_rule("a new proposal is the next revision, and the last one is kept", numbered)
+
+  record_stays = after.past_revisions.all_old_rows(before.past_revisions, _ => false)
+  tx.guard_rule("a past revision stays as it was", record_stays)
+}
+
+fn guard_answers(before: State, after: State, edit tx: Tx) {
   own_answers = after.answers.all_changes(before.answers, ((id, revision, association), _, _) => {
     before.seats.get(tx.user_id) == :representative(association)
       and before.cases.get(id)?.revision.number == revision
   })
 
   tx.guard_rule("an association answers for itself, on the latest revision", own_answers)
-
-  record_stays = after.past_revisions.all_old_rows(before.past_revisions, _ => false)
-  tx.guard_rule("a past revision stays as it was", record_stays)
 }
 
 fn guard_rulings(before: State, after: State, edit tx: Tx) {

@@ -1,7 +1,7 @@
 // These tests break each rule on purpose. The handlers never do, so nothing else
 // would notice if a rule were weakened or removed.
 import ./docket
-import ./hearing { Answer, Conditions, NamedStops, Trial }
+import ./hearing { Answer, Application, Conditions, NamedStops, Trial }
 import ./samples { application, on_day, route }
 import ./state { Association }
 import ./streets { Road, Stop }
@@ -80,9 +80,111 @@ test "an association answers for itself, on the latest revision" {
   expect broken_by("ben", before, state => state.answers.put(("case", 2, "paco"), consent)) == rule
 }
 
+fn stored_case(state: State) -> Case { state.cases.get("case") else panic("it was filed") }
+
+// Saves a case as a handler might that forgot all the rest.
+fn edit_case(edit state: State, change: fn(edit Case)) {
+  var case = stored_case(state)
+  change(edit case)
+  state.cases.put("case", case)
+}
+
+// Puts a newly filed case in place of whichever is there.
+fn file_over(edit state: State, asked: Application, day: Int = 0, terms: Terms = Terms {}) {
+  state.cases.put("case", Case.file(asked, terms, state.routes.all().values(), on_day(day)))
+}
+
+// The same case on day 15, at a later stage. Its trial is of 30 days, and ends on day 45.
+fn at_stage(status: Status) -> State {
+  var state = with_open_case()
+  match status {
+    :open => {}
+    :withdrawn => docket.withdraw(edit state, "case", on_day(15))
+    :rejected => docket.reject(edit state, "case", 1, ruling_on(15))
+    :on_trial | :confirmed | :reversed => docket.approve(edit state, "case", 1, trial_from(15))
+  }
+
+  if status is :confirmed { docket.confirm(edit state, "case", ruling_on(45)) }
+  if status is :reversed { docket.reverse(edit state, "case", ruling_on(45)) }
+  state
+}
+
+fn trial_from(day: Int, named: NamedStops = [1, 2]) -> Trial {
+  Trial { approval: ruling_on(day, named), conditions: Conditions { vehicles: 10, trial_days: 30 } }
+}
+
+test "a case is never removed" {
+  expect broken_by("ana", at_stage(each(Status.all)), state => state.cases.remove("case"))
+    == "a case stays on the record, as it was filed"
+}
+
+test "a case keeps its applicant, route, title and terms" {
+  (before, asked) = (with_open_case(), application("tondo", "tondo's", [3, 4]))
+  rule = "a case stays on the record, as it was filed"
+  for other in [
+    Application { ..asked, applicant: "paco" },
+    Application { ..asked, route: "another" },
+    Application { ..asked, title: "Another" },
+  ] {
+    expect broken_by("ana", before, state => file_over(edit state, other)) == rule
+  }
+
+  shorter = Terms { response_days: 1 }
+  expect broken_by("ana", before, state => file_over(edit state, asked, 0, shorter)) == rule
+}
+
+test "a case can't be put back to an earlier stage, or skip one" {
+  rule = "a case only moves forward, and a closed one stays closed"
+  (from, to) = (each(Status.all), each(Status.all))
+  is_fair = from == to
+    or (from, to) is ((:open, :withdrawn | :rejected | :on_trial)
+      | (:on_trial, :confirmed | :reversed))
+  case = stored_case(at_stage(to))
+  expect (broken_by("judge", at_stage(from), state => state.cases.put("case", case)) == rule)
+    == not is_fair
+  expect (broken_by("judge", State {}, state => state.cases.put("case", case)) == rule)
+    == (to is not :open)
+}
+
+test "a trial can't be swapped for another as it runs or ends" {
+  var other = with_open_case()
+  docket.approve(edit other, "case", 1, trial_from(16))
+  if each(true, false) { docket.reverse(edit other, "case", ruling_on(45)) }
+  expect broken_by(
+    "judge",
+    at_stage(:on_trial),
+    state => state.cases.put("case", stored_case(other)),
+    45,
+  ) == "a case only moves forward, and a closed one stays closed"
+}
+
+test "only the applicant files, revises or withdraws" {
+  (before, now, user) = (with_open_case(), on_day(0), each("ana", "ben", "judge", "clerk"))
+  rule = if user == "ana" { "" } else { "only the applicant files, revises or withdraws" }
+  asked = application("tondo", "new", [1, 2])
+  expect broken_by(user, before, state => docket.file(edit state, "next", asked, Terms {}, now))
+    == rule
+  expect broken_by(user, before, state => docket.revise(edit state, "case", asked.proposal, now))
+    == rule
+  expect broken_by(user, before, state => docket.withdraw(edit state, "case", now)) == rule
+}
+
+test "a consent can't be carried over to another proposal" {
+  rule = "a new proposal is the next revision, and the last one is kept"
+  (before, longer) = (with_open_case(), application("tondo", "tondo's", [3, 4, 5]))
+  expect broken_by("ana", before, state => file_over(edit state, longer)) == rule
+  expect broken_by("ana", before, state => {
+    edit_case(edit state, case => case.revise(longer.proposal, [], on_day(0)))
+  }) == rule
+
+  var revised = copy before
+  docket.revise(edit revised, "case", longer.proposal, on_day(0))
+  expect broken_by("ana", revised, state => file_over(edit state, longer)) == rule
+}
+
 test "a past revision stays as it was" {
   var before = with_open_case()
-  before.past_revisions.put(("case", 1), (before.cases.get("case") else panic("filed")).revision)
+  before.past_revisions.put(("case", 1), stored_case(before).revision)
   expect broken_by("ana", before, state => state.past_revisions.remove(("case", 1)))
     == "a past revision stays as it was"
 }
@@ -119,10 +221,7 @@ test "a route is registered by the clerk, or changed by a ruling" {
 
 // Approves the case as a handler might that forgot about the stops.
 fn approve_unchecked(edit state: State, named: NamedStops) {
-  var case = state.cases.get("case") else panic("it was filed")
-  conditions = Conditions { vehicles: 10, trial_days: 30 }
-  _ = case.approve(1, Trial { approval: ruling_on(15, named), conditions }, [])
-  state.cases.put("case", case)
+  edit_case(edit state, case => { _ = case.approve(1, trial_from(15, named), []) })
   state.routes.put("tondo's", route("tondo", [3, 4]))
 }
 
