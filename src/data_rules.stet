@@ -23,6 +23,7 @@ pub fn guard_all(before: State, after: State, edit tx: Tx) {
   guard_register(before, after, edit tx)
   guard_cases(before, after, edit tx)
   guard_revisions(before, after, edit tx)
+  guard_notices(before, after, edit tx)
   guard_answers(before, after, edit tx)
   guard_rulings(before, after, edit tx)
   guard_routes(before, after, edit tx)
@@ -100,6 +101,22 @@ fn guard_revisions(before: State, after: State, edit tx: Tx) {
   tx.guard_rule("a past revision stays as it was", record_stays)
 }
 
+// The rules on answers and rulings count a period from its notice's date, so that has to be true.
+fn guard_notices(before: State, after: State, edit tx: Tx) {
+  truly_dated = after.cases.all_changes(before.cases, (_, was, case) => {
+    saved = case else return true
+    if was is some(earlier) and earlier.revision.number == saved.revision.number {
+      (served, notices) = (earlier.revision.notices, saved.revision.notices)
+      served.all((association, at) => notices.get(association) == at)
+        and notices.all((association, at) => served.has(association) or at == tx.now)
+    } else {
+      saved.revision.notices.all((_, at) => at == tx.now)
+    }
+  })
+
+  tx.guard_rule("a notice is dated when it's served, and then stands", truly_dated)
+}
+
 fn guard_answers(before: State, after: State, edit tx: Tx) {
   own_answers = after.answers.all_changes(before.answers, ((id, revision, association), _, _) => {
     before.seats.get(tx.user_id) == :representative(association)
@@ -107,6 +124,21 @@ fn guard_answers(before: State, after: State, edit tx: Tx) {
   })
 
   tx.guard_rule("an association answers for itself, on the latest revision", own_answers)
+
+  in_time = after.answers.all_changes(before.answers, ((id, _, association), _, _) => {
+    case = before.cases.get(id) else return false
+    case.stage is :open
+      and case.revision.notices.get(association) is some(served_at)
+      and tx.now - served_at < case.terms.response_days * 24h
+  })
+
+  tx.guard_rule("an association answers on an open case, while its period runs", in_time)
+
+  signed = after.answers.all_changes(before.answers, (_, _, answer) => {
+    answer is some(given) and given.member == tx.user_id and given.at == tx.now
+  })
+
+  tx.guard_rule("an answer says who gave it and when, and is never removed", signed)
 }
 
 fn guard_rulings(before: State, after: State, edit tx: Tx) {
@@ -125,6 +157,20 @@ fn guard_rulings(before: State, after: State, edit tx: Tx) {
   })
 
   tx.guard_rule("every affected association gets its full period", all_heard)
+
+  run_in_full = after.cases.all_changes(before.cases, (_, _, case) => {
+    :confirmed(trial, _) = case?.stage else return true
+    tx.now - trial.approval.at >= trial.conditions.trial_days * 24h
+  })
+
+  tx.guard_rule("a trial runs its course before it's confirmed", run_in_full)
+
+  signed = after.cases.all_changes(before.cases, (_, was, case) => {
+    ruling = new_ruling(was, case) else return true
+    ruling.panelist == tx.user_id and ruling.at == tx.now
+  })
+
+  tx.guard_rule("a ruling says who made it and when", signed)
 }
 
 // Returns the ruling that took a case from one stage to another, if one did.
@@ -140,10 +186,9 @@ fn new_ruling(was: Case?, case: Case?) -> Ruling? {
 
 fn has_heard_everyone(state: State, case: Case, now: Moment) -> Bool {
   (path, routes) = (case.revision.proposal.service.path, state.routes.all().values())
-  overlap.affected(path, case.applicant, routes, case.terms.threshold).all(association => {
-    case.revision.notices.get(association) is some(at)
-      and now - at >= case.terms.response_days * 24h
-  })
+  affected = overlap.affected(path, case.applicant, routes, case.terms.threshold)
+  affected.all(association => case.revision.notices.has(association))
+    and case.revision.notices.all((_, at) => now - at >= case.terms.response_days * 24h)
 }
 
 fn guard_routes(before: State, after: State, edit tx: Tx) {

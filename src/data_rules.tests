@@ -2,6 +2,7 @@
 // would notice if a rule were weakened or removed.
 import ./docket
 import ./hearing { Answer, Application, Conditions, NamedStops, Trial }
+import ./register
 import ./samples { application, on_day, route }
 import ./state { Association }
 import ./streets { Road, Stop }
@@ -78,6 +79,69 @@ test "an association answers for itself, on the latest revision" {
   expect broken_by("ben", before, state => state.answers.put(("case", 1, "paco"), consent)) == ""
   expect broken_by("ana", before, state => state.answers.put(("case", 1, "paco"), consent)) == rule
   expect broken_by("ben", before, state => state.answers.put(("case", 2, "paco"), consent)) == rule
+}
+
+fn consent_on(day: Int, member: Str = "ben") -> Answer {
+  Answer { stance: :consent, reason: none, member, at: on_day(day) }
+}
+
+// Returns the rule that Ben breaks by saving Paco's answer on this day.
+fn broken_by_answer(before: State, day: Int, answer: Answer = consent_on(0)) -> Text {
+  broken_by("ben", before, state => state.answers.put(("case", 1, "paco"), answer), day)
+}
+
+test "an answer needs a notice, an open case and a period that's still running" {
+  rule = "an association answers on an open case, while its period runs"
+  expect broken_by_answer(with_open_case(), 14, consent_on(14)) == ""
+  expect broken_by_answer(with_open_case(), 15, consent_on(15)) == rule
+  for status in Status.all {
+    expect broken_by_answer(at_stage(status), 0) == if status is :open { "" } else { rule }
+  }
+
+  expect broken_by("ana", with_open_case(), state => {
+    state.answers.put(("case", 1, "tondo"), consent_on(0, "ana"))
+  }) == rule
+}
+
+test "an answer says who gave it and when, and can be changed but not removed" {
+  rule = "an answer says who gave it and when, and is never removed"
+  var before = with_open_case()
+  before.answers.put(("case", 1, "paco"), consent_on(0))
+  expect broken_by_answer(before, 2, consent_on(2)) == ""
+  expect broken_by_answer(before, 2, consent_on(1)) == rule
+  expect broken_by_answer(before, 2, consent_on(2, "ana")) == rule
+  expect broken_by("ben", before, state => state.answers.remove(("case", 1, "paco"))) == rule
+}
+
+test "a notice is dated at the filing, revision or registration that served it" {
+  var before = with_open_case()
+  before.associations.put("cubao", Association { name: "Cubao" })
+  (asked, day) = (application("tondo", "new", [3, 4]), each(4, 5, 6))
+  rule = if day == 5 { "" } else { "a notice is dated when it's served, and then stands" }
+  dated = on_day(day)
+  expect broken_by(
+    "ana",
+    before,
+    state => docket.file(edit state, "next", asked, Terms {}, dated),
+    5,
+  ) == rule
+  expect broken_by(
+    "ana",
+    before,
+    state => docket.revise(edit state, "case", asked.proposal, dated),
+    5,
+  ) == rule
+  expect broken_by("clerk", before, state => {
+    register.add_route(edit state, "cubao's", route("cubao", [3, 4]), dated)
+  }, 5) == rule
+}
+
+test "a notice can't be moved or taken back" {
+  rule = "a notice is dated when it's served, and then stands"
+  (before, asked) = (with_open_case(), application("tondo", "tondo's", [3, 4]))
+  expect broken_by("ana", before, state => file_over(edit state, asked, 5), 5) == rule
+  unserved = Case.file(asked, Terms {}, [], on_day(0))
+  expect broken_by("ana", before, state => state.cases.put("case", unserved)) == rule
 }
 
 fn stored_case(state: State) -> Case { state.cases.get("case") else panic("it was filed") }
@@ -207,6 +271,49 @@ test "only the panel rules, and only after every period" {
       day,
     ) == rule
   }
+}
+
+test "a period is waited out even if the overlap behind its notice has gone" {
+  var before = with_open_case()
+  before.routes.remove("paco's")
+  expect broken_by(
+    "judge",
+    before,
+    state => docket.reject(edit state, "case", 1, ruling_on(15)),
+    14,
+  ) == "every affected association gets its full period"
+}
+
+test "nobody rules while an affected association has no notice" {
+  var before = with_open_case()
+  before.routes.put("cubao's", route("cubao", [3, 4]))
+  expect broken_by("judge", before, state => {
+    edit_case(edit state, case => case.reject(1, ruling_on(15), []))
+  }, 15) == "every affected association gets its full period"
+}
+
+test "a trial runs its course before it's confirmed" {
+  for (day, rule) in [(44, "a trial runs its course before it's confirmed"), (45, "")] {
+    expect broken_by(
+      "judge",
+      at_stage(:on_trial),
+      state => docket.confirm(edit state, "case", ruling_on(45)),
+      day,
+    ) == rule
+  }
+}
+
+test "a ruling says who made it and when, so a trial can't be backdated" {
+  (open, rule) = (with_open_case(), "a ruling says who made it and when")
+  expect broken_by(
+    "judge",
+    open,
+    state => docket.approve(edit state, "case", 1, trial_from(15)),
+    16,
+  ) == rule
+
+  forged = Ruling { ..ruling_on(15), panelist: "another judge" }
+  expect broken_by("judge", open, state => docket.reject(edit state, "case", 1, forged), 15) == rule
 }
 
 test "a route is registered by the clerk, or changed by a ruling" {
