@@ -4,6 +4,7 @@
 import server/saved_state { Tx }
 import ./hearing { Case, Ruling, Status }
 import ./overlap
+import ./routes { Route, Service }
 import ./state { State, clerk_role }
 import ./streets { Junction }
 
@@ -192,8 +193,9 @@ fn has_heard_everyone(state: State, case: Case, now: Moment) -> Bool {
 }
 
 fn guard_routes(before: State, after: State, edit tx: Tx) {
-  by_ruling = after.routes.all_changes(before.routes, (id, was, _) => {
-    (was is none and tx.role >= clerk_role) or ruling_on_route(before, after, id) is not none
+  by_ruling = after.routes.all_changes(before.routes, (id, was, route) => {
+    (was is none and route?.tenure == :settled and tx.role >= clerk_role)
+      or ruling_on_route(before, after, id) is not none
   })
 
   tx.guard_rule("a route is registered by the clerk, or changed by a ruling", by_ruling)
@@ -208,6 +210,52 @@ fn guard_routes(before: State, after: State, edit tx: Tx) {
   })
 
   tx.guard_rule("a stop loses its service only if the panel names it", none_stranded)
+
+  as_ruled = after.cases.all_changes(before.cases, (_, was, case) => {
+    ruled = case else return true
+    new_ruling(was, case) is none
+      or is_carried_out(ruled, before.routes.get(ruled.route), after.routes.get(ruled.route))
+  })
+
+  tx.guard_rule("a ruling does to its route just what it says", as_ruled)
+
+  own_route = after.cases.all_new_values(
+    before.cases,
+    case => (case.route, case.applicant),
+    ((id, applicant)) => {
+      route = after.routes.get(id) else return true
+      route.association == applicant
+    },
+  )
+
+  tx.guard_rule("a case is about its applicant's own route", own_route)
+}
+
+// Whether a route went from `was` to `route` as its case's latest ruling says. This doesn't call
+// `Route.reversed` or docket.stet, so that it would catch a mistake there.
+fn is_carried_out(case: Case, was: Route?, route: Route?) -> Bool {
+  match case.stage {
+    :open | :withdrawn(_) | :rejected(_) => route == was
+    :on_trial(trial) => {
+      (asked, allowed) = (case.revision.proposal.service, trial.conditions.vehicles)
+      allowed <= asked.vehicles
+        and route == Route {
+          association: was?.association else case.applicant,
+          name: was?.name else case.title,
+          service: Service { path: asked.path, vehicles: allowed },
+          tenure: :on_trial(was?.service),
+        }
+    }
+    :confirmed(_, _) => was is some(tried) and route == Route { ..tried, tenure: :settled }
+    :reversed(_, _) => {
+      tried = was else return false
+      match tried.tenure {
+        :on_trial(some(former)) => route == Route { ..tried, service: former, tenure: :settled }
+        :on_trial(none) => route is none
+        :settled => false
+      }
+    }
+  }
 }
 
 fn ruling_on_route(before: State, after: State, route: Str) -> Ruling? {

@@ -3,7 +3,7 @@
 import ./docket
 import ./hearing { Answer, Application, Conditions, NamedStops, Trial }
 import ./register
-import ./samples { application, on_day, route }
+import ./samples { application, on_day, route, service }
 import ./state { Association }
 import ./streets { Road, Stop }
 import ./terms { Terms }
@@ -321,7 +321,10 @@ test "a route is registered by the clerk, or changed by a ruling" {
   (before, longer) = (with_open_case(), route("tondo", [1, 2, 3]))
   expect broken_by("clerk", before, state => state.routes.put("new", longer)) == ""
   expect broken_by("judge", before, state => state.routes.put("new", longer)) == rule
+  untried = Route { ..longer, tenure: :on_trial(none) }
+  expect broken_by("clerk", before, state => state.routes.put("new", untried)) == rule
   for user in ["clerk", "judge", "ana"] {
+    expect broken_by(user, before, state => state.routes.remove("tondo's")) == rule
     expect broken_by(user, before, state => state.routes.put("tondo's", longer)) == rule
   }
 }
@@ -329,7 +332,8 @@ test "a route is registered by the clerk, or changed by a ruling" {
 // Approves the case as a handler might that forgot about the stops.
 fn approve_unchecked(edit state: State, named: NamedStops) {
   edit_case(edit state, case => { _ = case.approve(1, trial_from(15, named), []) })
-  state.routes.put("tondo's", route("tondo", [3, 4]))
+  on_trial = Route { ..route("tondo", [3, 4]), tenure: :on_trial(service([1, 2])) }
+  state.routes.put("tondo's", on_trial)
 }
 
 test "a stop loses its service only if the panel names it" {
@@ -337,4 +341,80 @@ test "a stop loses its service only if the panel names it" {
   expect broken_by("judge", before, state => approve_unchecked(edit state, [1, 2]), 15) == ""
   expect broken_by("judge", before, state => approve_unchecked(edit state, [1]), 15)
     == "a stop loses its service only if the panel names it"
+}
+
+type Slip =
+  | no_slip
+  | other_path
+  | more_vehicles
+  | other_name
+  | other_association
+  | other_tenure
+  | removed
+
+fn make_slip(edit state: State, slip: Slip) {
+  var saved = state.routes.get("tondo's") else panic("it's on the register")
+  match slip {
+    :no_slip => {}
+    :other_path => saved.service = service([1, 2, 3, 4])
+    :more_vehicles => saved.service.vehicles += 1
+    :other_name => saved.name = "Another"
+    :other_association => saved.association = "paco"
+    :other_tenure => saved.tenure = :on_trial(service([2, 1]))
+    :removed => return state.routes.remove("tondo's")
+  }
+
+  state.routes.put("tondo's", saved)
+}
+
+test "each kind of ruling does to its route just what it says" {
+  (outcome, slip) = (each(Status.rejected, :on_trial, :confirmed, :reversed), each(Slip.all))
+  var before = at_stage(if outcome is :rejected | :on_trial { :open } else { :on_trial })
+  before.routes.put("spare", route("tondo", [1, 2, 1]))  // so that no slip strands a stop
+  broken = broken_by("judge", before, state => {
+    match outcome {
+      :rejected => docket.reject(edit state, "case", 1, ruling_on(45))
+      :on_trial => docket.approve(edit state, "case", 1, trial_from(45, []))
+      :confirmed => docket.confirm(edit state, "case", ruling_on(45))
+      else => docket.reverse(edit state, "case", ruling_on(45))
+    }
+
+    make_slip(edit state, slip)
+  }, 45)
+
+  expect broken
+    == if slip is :no_slip { "" } else { "a ruling does to its route just what it says" }
+}
+
+test "a ruling isn't saved without its effect on the route" {
+  rule = "a ruling does to its route just what it says"
+  for (from, to, day) in [
+    (Status.open, Status.on_trial, 15),
+    (:on_trial, :confirmed, 45),
+    (:on_trial, :reversed, 45),
+  ] {
+    ruled = stored_case(at_stage(to))
+    expect broken_by("judge", at_stage(from), state => state.cases.put("case", ruled), day) == rule
+  }
+}
+
+test "reversing a new route takes it off the register" {
+  var before = with_open_case()
+  docket.file(edit before, "new", application("paco", "new", [3, 4]), Terms {}, on_day(0))
+  docket.approve(edit before, "new", 1, trial_from(15, []))
+  expect broken_by("judge", before, state => docket.reverse(edit state, "new", ruling_on(15)), 15)
+    == ""
+  expect broken_by("judge", before, state => {
+    docket.reverse(edit state, "new", ruling_on(15))
+    state.routes.put("new", route("paco", [3, 4]))
+  }, 15) == "a ruling does to its route just what it says"
+}
+
+test "nobody files a case on another association's route" {
+  asked = application("tondo", "paco's", [1, 2])
+  expect broken_by(
+    "ana",
+    with_open_case(),
+    state => docket.file(edit state, "next", asked, Terms {}, on_day(0)),
+  ) == "a case is about its applicant's own route"
 }
