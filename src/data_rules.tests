@@ -418,3 +418,60 @@ test "nobody files a case on another association's route" {
     state => docket.file(edit state, "next", asked, Terms {}, on_day(0)),
   ) == "a case is about its applicant's own route"
 }
+
+fn file_new_route(edit state: State, applicant: Str, id: Str) {
+  docket.file(edit state, id, application(applicant, id, [1, 2]), Terms {}, on_day(0))
+}
+
+test "an association has at most 1,000 cases, and can still finish the last" {
+  var state = with_open_case()
+  for i in 1..999 {
+    file_new_route(edit state, "tondo", "{i}")
+    docket.withdraw(edit state, "{i}", on_day(0))
+  }
+
+  expect broken_by("ana", state, next => file_new_route(edit next, "tondo", "last")) == ""
+  file_new_route(edit state, "tondo", "last")
+  expect broken_by("ana", state, next => file_new_route(edit next, "tondo", "one more"))
+    == "An association can have 10 open cases, and 1,000 in all."
+  expect broken_by("ben", state, next => file_new_route(edit next, "paco", "one more")) == ""
+  expect broken_by("judge", state, next => docket.approve(edit next, "last", 1, trial_from(0, [])))
+    == ""
+}
+
+test "at most 200 cases are open at once" {
+  var state = with_open_case()
+  for i in 1..199 { file_new_route(edit state, "association {i}", "{i}") }
+  expect broken_by("ben", state, next => file_new_route(edit next, "paco", "last")) == ""
+  file_new_route(edit state, "paco", "last")
+  expect broken_by("ben", state, next => file_new_route(edit next, "paco", "one more"))
+    == "At most 200 cases can be open at once."
+}
+
+fn add_routes(edit state: State, count: Int, associations: Int) {
+  for i in 0..count { state.routes.put("{i}", route("{i % associations}", [1, 2])) }
+}
+
+test "the register has at most 2,000 routes, and 30 for one association" {
+  full = "The register holds at most 2,000 routes, and 30 for one association."
+  for (count, associations, refusal) in [
+    (30, 1, ""),
+    (31, 1, full),
+    (2_000, 100, ""),
+    (2_001, 100, full),
+  ] {
+    expect broken_by("clerk", State {}, state => add_routes(edit state, count, associations))
+      == refusal
+  }
+}
+
+test "the network has at most 200,000 roads and 20,000 stops" {
+  var full = State {}
+  add_stops(edit full, 20_000)
+  for to in 1..200_000 { full.roads.put(Road { from: 0, to }, 5) }
+  last = Road { from: 1, to: 0 }
+  expect broken_by("clerk", full, state => state.roads.put(last, 5)) == ""
+  full.roads.put(last, 5)
+  expect broken_by("clerk", full, state => state.roads.put(Road { from: 2, to: 0 }, 5))
+    == "The network holds at most 200,000 roads and 20,000 stops."
+}
