@@ -8,48 +8,28 @@ import ./routes { Route, Service }
 import ./state { State, clerk_role }
 import ./streets { Junction }
 
-pub fn guard_all(before: State, after: State, edit tx: Tx) {
-  // A new table won't compile until it's listed here. Give it a rule below.
-  State {
-    associations: _,
-    seats: _,
-    roads: _,
-    stops: _,
-    routes: _,
-    cases: _,
-    past_revisions: _,
-    answers: _,
-  } = after
-
-  guard_register(before, after, edit tx)
-  guard_cases(before, after, edit tx)
-  guard_revisions(before, after, edit tx)
-  guard_notices(before, after, edit tx)
-  guard_answers(before, after, edit tx)
-  guard_rulings(before, after, edit tx)
-  guard_routes(before, after, edit tx)
-  guard_quotas(before, after, edit tx)
-}
-
-fn guard_register(before: State, after: State, edit tx: Tx) {
+pub fn guard_register(before: State, after: State, edit tx: Tx) {
   is_clerk = tx.role >= clerk_role
   by_clerk = after.associations.all_changes(before.associations, (_, _, _) => is_clerk)
     and after.roads.all_changes(before.roads, (_, _, _) => is_clerk)
     and after.stops.all_changes(before.stops, (_, _, _) => is_clerk)
-  tx.guard_rule("only the clerk keeps the register", by_clerk)
+  kept_by_clerk = tx.keeps_rule("only the clerk keeps the register", by_clerk)
+  proved require kept_by_clerk
 
   // Otherwise the clerk could take a stop out of the panel's hands.
   stops_stay = after.stops.all_changes(before.stops, (_, _, stop) => stop is not none)
-  tx.guard_rule("a stop is never removed", stops_stay)
+  kept_stops_stay = tx.keeps_rule("a stop is never removed", stops_stay)
+  proved require kept_stops_stay
 
   seated_by_clerk = after.seats.all_changes(before.seats, (member, _, seat) => {
     is_clerk or (seat is none and member == tx.user_id)
   })
 
-  tx.guard_rule("only the clerk seats a member", seated_by_clerk)
+  kept_seated_by_clerk = tx.keeps_rule("only the clerk seats a member", seated_by_clerk)
+  proved require kept_seated_by_clerk
 }
 
-fn guard_cases(before: State, after: State, edit tx: Tx) {
+pub fn guard_cases(before: State, after: State, edit tx: Tx) {
   cases_stay = after.cases.all_changes(before.cases, (_, was, case) => {
     saved = case else return false
     earlier = was else return true
@@ -59,7 +39,8 @@ fn guard_cases(before: State, after: State, edit tx: Tx) {
       and saved.terms == earlier.terms
   })
 
-  tx.guard_rule("a case stays on the record, as it was filed", cases_stay)
+  kept_cases_stay = tx.keeps_rule("a case stays on the record, as it was filed", cases_stay)
+  proved require kept_cases_stay
 
   in_order = after.cases.all_changes(before.cases, (_, was, case) => {
     match (was?.stage, case?.stage) {
@@ -70,7 +51,9 @@ fn guard_cases(before: State, after: State, edit tx: Tx) {
     }
   })
 
-  tx.guard_rule("a case only moves forward, and a closed one stays closed", in_order)
+  kept_in_order =
+    tx.keeps_rule("a case only moves forward, and a closed one stays closed", in_order)
+  proved require kept_in_order
 
   by_applicant = after.cases.all_changes(before.cases, (_, was, case) => {
     saved = case else return true
@@ -79,11 +62,12 @@ fn guard_cases(before: State, after: State, edit tx: Tx) {
     not is_applicants_step or before.seats.get(tx.user_id) == :representative(saved.applicant)
   })
 
-  tx.guard_rule("only the applicant files, revises or withdraws", by_applicant)
+  kept_by_applicant = tx.keeps_rule("only the applicant files, revises or withdraws", by_applicant)
+  proved require kept_by_applicant
 }
 
 // An answer is saved under a revision's number, so a number has to stand for one proposal for good.
-fn guard_revisions(before: State, after: State, edit tx: Tx) {
+pub fn guard_revisions(before: State, after: State, edit tx: Tx) {
   numbered = after.cases.all_changes(before.cases, (id, was, case) => {
     saved = case else return true
     earlier = was?.revision else return saved.revision.number == 1
@@ -96,14 +80,17 @@ fn guard_revisions(before: State, after: State, edit tx: Tx) {
     }
   })
 
-  tx.guard_rule("a new proposal is the next revision, and the last one is kept", numbered)
+  kept_numbered =
+    tx.keeps_rule("a new proposal is the next revision, and the last one is kept", numbered)
+  proved require kept_numbered
 
   record_stays = after.past_revisions.all_old_rows(before.past_revisions, _ => false)
-  tx.guard_rule("a past revision stays as it was", record_stays)
+  kept_record_stays = tx.keeps_rule("a past revision stays as it was", record_stays)
+  proved require kept_record_stays
 }
 
 // The rules on answers and rulings count a period from its notice's date, so that has to be true.
-fn guard_notices(before: State, after: State, edit tx: Tx) {
+pub fn guard_notices(before: State, after: State, edit tx: Tx) {
   truly_dated = after.cases.all_changes(before.cases, (_, was, case) => {
     saved = case else return true
     if was is some(earlier) and earlier.revision.number == saved.revision.number {
@@ -115,16 +102,20 @@ fn guard_notices(before: State, after: State, edit tx: Tx) {
     }
   })
 
-  tx.guard_rule("a notice is dated when it's served, and then stands", truly_dated)
+  kept_truly_dated =
+    tx.keeps_rule("a notice is dated when it's served, and then stands", truly_dated)
+  proved require kept_truly_dated
 }
 
-fn guard_answers(before: State, after: State, edit tx: Tx) {
+pub fn guard_answers(before: State, after: State, edit tx: Tx) {
   own_answers = after.answers.all_changes(before.answers, ((id, revision, association), _, _) => {
     before.seats.get(tx.user_id) == :representative(association)
       and before.cases.get(id)?.revision.number == revision
   })
 
-  tx.guard_rule("an association answers for itself, on the latest revision", own_answers)
+  kept_own_answers =
+    tx.keeps_rule("an association answers for itself, on the latest revision", own_answers)
+  proved require kept_own_answers
 
   in_time = after.answers.all_changes(before.answers, ((id, _, association), _, _) => {
     case = before.cases.get(id) else return false
@@ -133,21 +124,25 @@ fn guard_answers(before: State, after: State, edit tx: Tx) {
       and tx.now - served_at < case.terms.response_days * 24h
   })
 
-  tx.guard_rule("an association answers on an open case, while its period runs", in_time)
+  kept_in_time =
+    tx.keeps_rule("an association answers on an open case, while its period runs", in_time)
+  proved require kept_in_time
 
   signed = after.answers.all_changes(before.answers, (_, _, answer) => {
     answer is some(given) and given.member == tx.user_id and given.at == tx.now
   })
 
-  tx.guard_rule("an answer says who gave it and when, and is never removed", signed)
+  kept_signed = tx.keeps_rule("an answer says who gave it and when, and is never removed", signed)
+  proved require kept_signed
 }
 
-fn guard_rulings(before: State, after: State, edit tx: Tx) {
+pub fn guard_rulings(before: State, after: State, edit tx: Tx) {
   by_panel = after.cases.all_changes(before.cases, (_, was, case) => {
     new_ruling(was, case) is none or before.seats.get(tx.user_id) == :panel
   })
 
-  tx.guard_rule("only the panel rules", by_panel)
+  kept_by_panel = tx.keeps_rule("only the panel rules", by_panel)
+  proved require kept_by_panel
 
   all_heard = after.cases.all_changes(before.cases, (_, was, case) => {
     if was is some(open) and open.stage is :open and new_ruling(was, case) is not none {
@@ -164,14 +159,16 @@ fn guard_rulings(before: State, after: State, edit tx: Tx) {
     tx.now - trial.approval.at >= trial.conditions.trial_days * 24h
   })
 
-  tx.guard_rule("a trial runs its course before it's confirmed", run_in_full)
+  kept_run_in_full = tx.keeps_rule("a trial runs its course before it's confirmed", run_in_full)
+  proved require kept_run_in_full
 
   signed = after.cases.all_changes(before.cases, (_, was, case) => {
     ruling = new_ruling(was, case) else return true
     ruling.panelist == tx.user_id and ruling.at == tx.now
   })
 
-  tx.guard_rule("a ruling says who made it and when", signed)
+  kept_signed = tx.keeps_rule("a ruling says who made it and when", signed)
+  proved require kept_signed
 }
 
 // Returns the ruling that took a case from one stage to another, if one did.
@@ -192,7 +189,7 @@ fn has_heard_everyone(state: State, case: Case, now: Moment) -> Bool {
     and case.revision.notices.all((_, at) => now - at >= case.terms.response_days * 24h)
 }
 
-fn guard_routes(before: State, after: State, edit tx: Tx) {
+pub fn guard_routes(before: State, after: State, edit tx: Tx) {
   by_ruling = after.routes.all_changes(before.routes, (id, was, route) => {
     (was is none and route?.tenure == :settled and tx.role >= clerk_role)
       or ruling_on_route(before, after, id) is not none
@@ -271,7 +268,7 @@ fn junctions_served(state: State) -> Set<Junction> {
 }
 
 // A request may go over a quota. With a message, that gets 409 and not 500.
-fn guard_quotas(before: State, after: State, edit tx: Tx) {
+pub fn guard_quotas(before: State, after: State, edit tx: Tx) {
   State { associations, roads, stops, routes, cases, .. } = after
   tx.guard_rule(
     "the associations' quota",

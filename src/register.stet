@@ -6,6 +6,7 @@ import ./paths { Junctions, MissingRoad, Path }
 import ./routes { Route, Service, Vehicles }
 import ./state { State }
 import ./streets { Junction, Metres, Road }
+import ./validity
 
 // Fails with 400 unless the network has a road from each junction to the next.
 pub fn plan_service(state: State, junctions: Junctions, vehicles: Vehicles) -> Service {
@@ -17,7 +18,7 @@ pub fn plan_service(state: State, junctions: Junctions, vehicles: Vehicles) -> S
     result.path.junctions == junctions and result.vehicles == vehicles
   }
 
-  claim if succeeds { state.is_on_network(result.path) }
+  claim if succeeds { validity.is_on_network(state, result.path) }
 
   path = paths.follow(junctions, road => state.roads.get(road)) catch MissingRoad { road } {
     fail error.bad_request("no road leads from junction {road.from} to {road.to}", code: "no_road")
@@ -82,8 +83,18 @@ fn serve_late_notices(edit state: State, association: Str, now: Moment) {
 // Adds roads, or corrects their lengths. A road that a path uses keeps its length, or two paths
 // would disagree about how much they share.
 pub fn save_roads(edit state: State, roads: [(Road, Metres)]) {
+  claim if succeeds and validity.paths_follow_network(old state) {
+    validity.paths_follow_network(state)
+  }
+
   var corrected = Set<Road>()
   for (road, metres) in roads {
+    invariant every each: Road {
+      if (old state).roads.row(each) is some(was) {
+        corrected.has(each) or state.roads.row(each) == was
+      }
+    }
+
     if state.roads.get(road) is some(earlier) and earlier != metres { _ = corrected.add(road) }
     state.roads.put(road, metres)
   }
@@ -96,6 +107,19 @@ pub fn save_roads(edit state: State, roads: [(Road, Metres)]) {
 }
 
 fn paths_in_use(state: State) -> List<Frozen<Path>> {
+  claim every id: Text {
+    if state.routes.row(id) is some(route) {
+      result.has(route.service.path)
+        and if route.tenure is :on_trial(some(former)) { result.has(former.path) }
+    }
+  }
+
+  claim every id: Text {
+    if state.cases.row(id) is some(case) and case.stage is :open {
+      result.has(case.revision.proposal.service.path)
+    }
+  }
+
   state.routes.all().values().flat_map(route => route.paths_held())
     + state.open_cases().map(((_, case)) => case.revision.proposal.service.path)
 }

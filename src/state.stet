@@ -6,9 +6,9 @@ import server/store
 import ./data_rules
 import ./hearing { Answer, Case, Revision, Status, status_of }
 import ./names { Name }
-import ./paths { Path }
 import ./routes { Route }
 import ./streets { Junction, Metres, Road, Stop }
+import ./validity
 
 // The library's role for the federation's clerk, who keeps the register.
 pub const clerk_role = 1
@@ -75,11 +75,6 @@ pub fn State.route_on_trial(self, case: Case) -> Route {
   @routes.get(case.route) else panic("an approved case's route is on the register")
 }
 
-// The path has each of its roads once, with the length that the network gives it.
-pub spec fn State.is_on_network(self, path: Path) -> Bool {
-  path.has_each_road_once() and every leg in path.legs { @roads.row(leg.road) == leg.metres }
-}
-
 // Refuses an id that came in a request's body, unless it's an association's.
 pub fn State.check_association(self, id: Str) {
   error.check(@associations.has(id), "there's no such association", code: "unknown_association")
@@ -92,6 +87,31 @@ pub State is saved_state.Stored {
   keeps_members = true
 
   fn rules(before: State, after: State, edit tx: Tx) {
-    data_rules.guard_all(before, after, edit tx)
+    // A new table won't compile until it's listed here. Give it a rule in data_rules.stet.
+    State {
+      associations: _,
+      seats: _,
+      roads: _,
+      stops: _,
+      routes: _,
+      cases: _,
+      past_revisions: _,
+      answers: _,
+    } = after
+
+    data_rules.guard_register(before, after, edit tx)
+    data_rules.guard_cases(before, after, edit tx)
+    data_rules.guard_revisions(before, after, edit tx)
+    data_rules.guard_notices(before, after, edit tx)
+    data_rules.guard_answers(before, after, edit tx)
+    data_rules.guard_rulings(before, after, edit tx)
+    data_rules.guard_routes(before, after, edit tx)
+    data_rules.guard_quotas(before, after, edit tx)
+
+    if not tx.skips_proof {
+      proved require if validity.paths_follow_network(before) {
+        validity.paths_follow_network(after)
+      }
+    }
   }
 }
