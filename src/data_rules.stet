@@ -4,9 +4,11 @@
 import server/saved_state { Tx }
 import ./hearing { Case, Ruling, Status }
 import ./overlap
+import ./paths { Path }
 import ./routes { Route, Service }
 import ./state { State, clerk_role }
 import ./streets { Junction }
+import ./validity
 
 pub fn guard_register(before: State, after: State, edit tx: Tx) {
   is_clerk = tx.role >= clerk_role
@@ -152,7 +154,8 @@ pub fn guard_rulings(before: State, after: State, edit tx: Tx) {
     }
   })
 
-  tx.guard_rule("every affected association gets its full period", all_heard)
+  kept_all_heard = tx.keeps_rule("every affected association gets its full period", all_heard)
+  proved require kept_all_heard
 
   run_in_full = after.cases.all_changes(before.cases, (_, _, case) => {
     :confirmed(trial, _) = case?.stage else return true
@@ -195,18 +198,19 @@ pub fn guard_routes(before: State, after: State, edit tx: Tx) {
       or ruling_on_route(before, after, id) is not none
   })
 
-  tx.guard_rule("a route is registered by the clerk, or changed by a ruling", by_ruling)
+  kept_by_ruling =
+    tx.keeps_rule("a route is registered by the clerk, or changed by a ruling", by_ruling)
+  proved require kept_by_ruling
 
   none_stranded = after.routes.all_changes(before.routes, (id, was, _) => {
     old_route = was else return true
     named = ruling_on_route(before, after, id)?.unserved_stops else []
-    served = junctions_served(after)
-    old_route.service.path.junctions.all(
-      at => served.has(at) or named.has(at) or not after.stops.has(at)
-    )
+    strands_only(after, old_route.service.path, named)
   })
 
-  tx.guard_rule("a stop loses its service only if the panel names it", none_stranded)
+  kept_none_stranded =
+    tx.keeps_rule("a stop loses its service only if the panel names it", none_stranded)
+  proved require kept_none_stranded
 
   as_ruled = after.cases.all_changes(before.cases, (_, was, case) => {
     ruled = case else return true
@@ -214,7 +218,8 @@ pub fn guard_routes(before: State, after: State, edit tx: Tx) {
       or is_carried_out(ruled, before.routes.get(ruled.route), after.routes.get(ruled.route))
   })
 
-  tx.guard_rule("a ruling does to its route just what it says", as_ruled)
+  kept_as_ruled = tx.keeps_rule("a ruling does to its route just what it says", as_ruled)
+  proved require kept_as_ruled
 
   own_route = after.cases.all_new_values(
     before.cases,
@@ -225,7 +230,8 @@ pub fn guard_routes(before: State, after: State, edit tx: Tx) {
     },
   )
 
-  tx.guard_rule("a case is about its applicant's own route", own_route)
+  kept_own_route = tx.keeps_rule("a case is about its applicant's own route", own_route)
+  proved require kept_own_route
 }
 
 // Whether a route went from `was` to `route` as its case's latest ruling says. This doesn't call
@@ -256,14 +262,38 @@ fn is_carried_out(case: Case, was: Route?, route: Route?) -> Bool {
 }
 
 fn ruling_on_route(before: State, after: State, route: Str) -> Ruling? {
+  claim every id: Text {
+    if before.cases.row(id) is some(was)
+        and was.route == route
+        and was.stage is :open | :on_trial(_) {
+      result == new_ruling(was, after.cases.row(id))
+    }
+  }
+
   (id, was) = try before.cases.find(it => it.route_under_way, route)
   new_ruling(was, after.cases.get(id))
 }
 
 // This doesn't call coverage.stet, so that it would catch a mistake there.
+fn strands_only(state: State, old_path: Path, named: [Junction]) -> Bool {
+  claim result == validity.is_served_or_named(state, old_path, named)
+
+  served = junctions_served(state)
+  old_path.junctions.all(at => served.has(at) or named.has(at) or not state.stops.has(at))
+}
+
 fn junctions_served(state: State) -> Set<Junction> {
+  claim every at: Junction {
+    result.has(at) == any id: Text { validity.calls_at(state.routes.row(id), at) }
+  }
+
   var served = Set<Junction>()
-  for route in state.routes.all().values() { served.extend(route.service.path.junctions) }
+  routes = state.routes.all().values()
+  for route in routes { served.extend(route.service.path.junctions) }
+  prove every at: Junction {
+    served.has(at) == routes.any(route => route.service.path.junctions.has(at))
+  }
+
   served
 }
 

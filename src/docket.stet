@@ -48,7 +48,7 @@ pub fn approve(edit state: State, id: Str, revision: Int, trial: Trial) {
 
   current = state.routes.get(case.route)
   route = Route {
-    association: case.applicant,
+    association: current?.association else case.applicant,
     name: current?.name else case.title,
     service,
     tenure: :on_trial(current?.service),

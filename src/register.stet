@@ -6,7 +6,7 @@ import ./paths { Junctions, MissingRoad, Path }
 import ./routes { Route, Service, Vehicles }
 import ./state { State }
 import ./streets { Junction, Metres, Road }
-import ./validity
+import ./validity { calls_at }
 
 // Fails with 400 unless the network has a road from each junction to the next.
 pub fn plan_service(state: State, junctions: Junctions, vehicles: Vehicles) -> Service {
@@ -18,7 +18,7 @@ pub fn plan_service(state: State, junctions: Junctions, vehicles: Vehicles) -> S
     result.path.junctions == junctions and result.vehicles == vehicles
   }
 
-  claim if succeeds { validity.is_on_network(state, result.path) }
+  claim if succeeds { validity.is_on_network(state.roads, result.path) }
 
   path = paths.follow(junctions, road => state.roads.get(road)) catch MissingRoad { road } {
     fail error.bad_request("no road leads from junction {road.from} to {road.to}", code: "no_road")
@@ -65,6 +65,21 @@ pub fn carry_out(edit state: State, ruling: Ruling, id: Str, route: Route?) {
     ruling.unserved_stops.has(at) == loses_service(old state, id, route, at)
   }
 
+  claim if succeeds {
+    state.routes.row(id) == route and state.routes.differs_only_at((old state).routes, id)
+  }
+
+  // The harm: a stop on the old path has no ride any more, and the panel never mentioned it.
+  claim if succeeds and (old state).routes.row(id) is some(was) {
+    validity.is_served_or_named(state, was.service.path, ruling.unserved_stops)
+  }
+
+  claim if succeeds
+      and validity.paths_follow_network(old state)
+      and validity.has_paths_on_network(state.roads, route) {
+    validity.paths_follow_network(state)
+  }
+
   change_to(state, id, route?.service).check_ruled_on(ruling.unserved_stops)
   kept = route else return state.routes.remove(id)
   state.routes.put(id, kept)
@@ -73,6 +88,17 @@ pub fn carry_out(edit state: State, ruling: Ruling, id: Str, route: Route?) {
 
 // Once an association's routes have changed, it may be affected by cases that were filed earlier.
 fn serve_late_notices(edit state: State, association: Str, now: Moment) {
+  claim identical(state, State { ..old state, cases: state.cases })
+  claim every id: Text {
+    if (old state).cases.row(id) is some(was) and was.stage is :open {
+      state.cases.row(id) is some(case)
+        and case.stage is :open
+        and identical(case.revision.proposal, was.revision.proposal)
+    } else {
+      identical(state.cases.row(id), (old state).cases.row(id))
+    }
+  }
+
   theirs = state.routes.all_with_key(it => it.association, association).values()
   for (id, stored) in state.open_cases() {
     var case = copy stored
@@ -130,8 +156,4 @@ spec fn loses_service(state: State, id: Text, route: Route?, at: Junction) -> Bo
     and calls_at(state.routes.row(id), at)
     and not calls_at(route, at)
     and every other: Text { other == id or not calls_at(state.routes.row(other), at) }
-}
-
-spec fn calls_at(route: Route?, at: Junction) -> Bool {
-  route is some(running) and running.service.path.junctions.has(at)
 }

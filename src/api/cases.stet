@@ -3,6 +3,7 @@ import error
 import json { Json }
 import settings
 import server/http { Created, Reply, Request, Response, SignedIn }
+import server/saved_state { Tx }
 import server/verbs { Verbs }
 import /src/access
 import /src/docket
@@ -11,7 +12,7 @@ import /src/names { Name, Remarks }
 import /src/paths { Junctions }
 import /src/register
 import /src/routes { Vehicles }
-import /src/state { database }
+import /src/state { State, database }
 import /src/terms { Terms }
 import ./case_views { CaseView, RevisionView }
 import ./paging { PageSize }
@@ -89,7 +90,7 @@ fn file(caller: SignedIn<Text>, request: Request, new: NewCase) -> Response {
     service = register.plan_service(state, new.path, new.vehicles)
     application = Application {
       applicant,
-      route: new.route else tx.new_id(),
+      route: new.route else new_route_id(state, edit tx),
       title: new.title,
       proposal: Proposal { service, reason: new.reason },
     }
@@ -98,6 +99,12 @@ fn file(caller: SignedIn<Text>, request: Request, new: NewCase) -> Response {
     docket.file(edit state, id, application, terms, tx.now)
     Created(case_views.of_case(state, id)).respond()
   })
+}
+
+fn new_route_id(state: State, edit tx: Tx) -> Text {
+  id = tx.new_id()
+  if state.routes.has(id) { panic("a new id isn't in use") }
+  id
 }
 
 data NewRevision is Json { path: Junctions, vehicles: Vehicles, reason: Remarks }
