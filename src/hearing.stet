@@ -273,7 +273,7 @@ fn Case.check_revision(self, number: Int) {
 // The rest of this file is the terms that the claims use.
 spec fn Case.period(self) -> Duration { @terms.response_days * 24h }
 
-spec fn Case.affects(self, association: Text, routes: [Route]) -> Bool {
+pub spec fn Case.affects(self, association: Text, routes: [Route]) -> Bool {
   path = @revision.proposal.service.path
   overlap.is_affected(association, path, @applicant, routes, @terms.threshold)
 }

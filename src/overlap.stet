@@ -196,6 +196,25 @@ spec fn metres_within(path: Path, other: Path) -> Int {
 
 spec fn length(path: Path) -> Int { path.legs.sum(leg => Int(leg.metres)) }
 
+// Whether an association is affected depends only on its own routes, and more of them never take
+// its say away.
+pub proof fn own_routes_decide(
+  association: Text,
+  proposed: Path,
+  applicant: Str,
+  fewer: [Route],
+  more: [Route],
+  threshold: Int,
+) {
+  require every route in fewer { route.association != association or more.has(route) }
+  require is_affected(association, proposed, applicant, fewer, threshold)
+  claim is_affected(association, proposed, applicant, more, threshold)
+
+  (few, many) = (held_by(association, fewer), held_by(association, more))
+  prove every path in few { many.has(path) }
+  prove metres_along(proposed, few) <= metres_along(proposed, many)
+}
+
 // The harm: an association that never goes the proposal's way along a road gains no say by it,
 // however much of the proposed path it travels in the other direction.
 pub proof fn opposite_travel_never_counts(

@@ -54,8 +54,13 @@ pub fn change_to(state: State, route_id: Text?, after: Service?) -> Change {
 
 // Enters a route that already runs under a franchise, and so needs no hearing.
 pub fn add_route(edit state: State, id: Str, route: Route, now: Moment) {
+  claim if succeeds and validity.everyone_has_notice(old state) {
+    validity.everyone_has_notice(state)
+  }
+
   state.check_association(route.association)
   state.routes.insert(id, route)
+  proof validity.others_keep_notices(old state, state, route.association)
   serve_late_notices(edit state, route.association, now)
 }
 
@@ -80,10 +85,14 @@ pub fn carry_out(edit state: State, ruling: Ruling, id: Str, route: Route?) {
     validity.paths_follow_network(state)
   }
 
+  claim if succeeds and validity.everyone_has_notice(old state) {
+    validity.everyone_has_notice(state)
+  }
+
   change_to(state, id, route?.service).check_ruled_on(ruling.unserved_stops)
-  kept = route else return state.routes.remove(id)
-  state.routes.put(id, kept)
-  serve_late_notices(edit state, kept.association, ruling.at)
+  if route is some(kept) { state.routes.put(id, kept) } else { state.routes.remove(id) }
+  proof validity.others_keep_notices(old state, state, route?.association)
+  if route is some(kept) { serve_late_notices(edit state, kept.association, ruling.at) }
 }
 
 // Once an association's routes have changed, it may be affected by cases that were filed earlier.
@@ -99,11 +108,41 @@ fn serve_late_notices(edit state: State, association: Str, now: Moment) {
     }
   }
 
+  claim if validity.others_have_notice(old state, association) {
+    validity.everyone_has_notice(state)
+  }
+
   theirs = state.routes.all_with_key(it => it.association, association).values()
-  for (id, stored) in state.open_cases() {
+  spec all = validity.all_routes(state)
+  prove every route in all { route.association != association or theirs.has(route) }
+  open = state.open_cases()
+  for done, (id, stored) in open {
+    invariant every each: Text {
+      if state.cases.row(each) is some(case) and case.stage is :open {
+        (old state).cases.row(each) is some(was)
+          and was.stage is :open
+          and identical(case.revision.proposal, was.revision.proposal)
+          and case.applicant == was.applicant
+          and case.terms == was.terms
+          and every other, _ in was.revision.notices { case.revision.notices.has(other) }
+      }
+    }
+
+    invariant every i in 0..done {
+      if state.cases.row(open[i].0) is some(case) and case.affects(association, all) {
+        case.revision.notices.has(association)
+      }
+    }
+
+    invariant every i in done..open.size { identical(state.cases.row(open[i].0), some(open[i].1)) }
+
     var case = copy stored
+    proof validity.still_affected(case, association, all, theirs)
     if case.serve_notices(theirs, now) { state.cases.put(id, case) }
   }
+
+  prove identical(validity.all_routes(state), all)
+  prove validity.has_notices(state, association)
 }
 
 // Adds roads, or corrects their lengths. A road that a path uses keeps its length, or two paths

@@ -1,6 +1,8 @@
 // What's true of the stored data as a whole. `State.rules` proves that every change keeps it true,
 // so none of it has to be tested as the server runs, which would take a pass over the register.
 import server/store
+import ./hearing { Case }
+import ./overlap
 import ./paths { Path }
 import ./routes { Route }
 import ./state { State }
@@ -8,7 +10,75 @@ import ./streets { Junction, Metres, Road }
 
 pub type Network = store.Table<Road, Metres>
 
-pub proof fn new_state_is_valid() { claim paths_follow_network(State {}) }
+pub proof fn new_state_is_valid() {
+  claim everyone_has_notice(State {}) and paths_follow_network(State {})
+}
+
+// There's never a saved moment at which an open case affects an association that hasn't been told.
+// So the change that brings one in, whichever route or case it edits, also serves its notice.
+pub spec fn everyone_has_notice(state: State) -> Bool {
+  every association: Text { has_notices(state, association) }
+}
+
+pub spec fn others_have_notice(state: State, changed: Text?) -> Bool {
+  every association: Text { association == changed or has_notices(state, association) }
+}
+
+pub spec fn has_notices(state: State, association: Text) -> Bool {
+  every id: Text {
+    if state.cases.row(id) is some(case)
+        and case.stage is :open
+        and case.affects(association, all_routes(state)) {
+      case.revision.notices.has(association)
+    }
+  }
+}
+
+pub spec fn all_routes(state: State) -> [Route] {
+  state.routes.entries().map(((_, route)) => route)
+}
+
+// A change to the register can only bring in the association whose routes were added or edited.
+pub proof fn others_keep_notices(before: State, after: State, changed: Text?) {
+  require identical(after.cases, before.cases)
+  require every id: Text {
+    if after.routes.row(id) is some(route) and route.association != changed {
+      before.routes.row(id) == route
+    }
+  }
+
+  claim if everyone_has_notice(before) { others_have_notice(after, changed) }
+
+  prove every association: Text {
+    if association != changed and has_notices(before, association) {
+      has_notices(after, association)
+    }
+  } by {
+    prove every route in all_routes(after) {
+      route.association != association or all_routes(before).has(route)
+    }
+
+    prove every id: Text {
+      if after.cases.row(id) is some(case) and case.affects(association, all_routes(after)) {
+        case.affects(association, all_routes(before))
+      }
+    } by {
+      if after.cases.row(id) is some(case) {
+        still_affected(case, association, all_routes(after), all_routes(before))
+      }
+    }
+  }
+}
+
+pub proof fn still_affected(case: Case, association: Text, fewer: [Route], more: [Route]) {
+  require every route in fewer { route.association != association or more.has(route) }
+  claim if case.affects(association, fewer) { case.affects(association, more) }
+
+  if case.affects(association, fewer) {
+    path = case.revision.proposal.service.path
+    overlap.own_routes_decide(association, path, case.applicant, fewer, more, case.terms.threshold)
+  }
+}
 
 // Overlap is measured on the lengths that paths carry, so each path that may still be measured has
 // to agree with the network.
