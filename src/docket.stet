@@ -8,7 +8,7 @@ import ./terms { Terms }
 
 pub fn file(edit state: State, id: Str, application: Application, terms: Terms, now: Moment) {
   case = Case.file(application, terms, state.routes.all().values(), now)
-  if state.cases.has_conflict(id, case) {
+  if state.cases.find(it => it.route_under_way, case.route) is not none {
     fail error.conflict("that route already has a case under way", code: "route_has_case")
   }
 

@@ -109,6 +109,7 @@ pub State is saved_state.Stored {
     data_rules.guard_quotas(before, after, edit tx)
 
     if not tx.skips_proof {
+      proved require if validity.trials_match_routes(before) { validity.trials_match_routes(after) }
       proved require if validity.everyone_has_notice(before) { validity.everyone_has_notice(after) }
       proved require if validity.paths_follow_network(before) {
         validity.paths_follow_network(after)

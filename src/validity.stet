@@ -11,7 +11,9 @@ import ./streets { Junction, Metres, Road }
 pub type Network = store.Table<Road, Metres>
 
 pub proof fn new_state_is_valid() {
-  claim everyone_has_notice(State {}) and paths_follow_network(State {})
+  claim everyone_has_notice(State {})
+    and paths_follow_network(State {})
+    and trials_match_routes(State {})
 }
 
 // There's never a saved moment at which an open case affects an association that hasn't been told.
@@ -103,6 +105,26 @@ pub spec fn is_on_network(roads: Network, path: Path) -> Bool {
   opaque
   path.has_each_road_once() and every leg in path.legs { roads.row(leg.road) == leg.metres }
 }
+
+// A route has one case under way at most, and is on trial for as long as that case is. So no second
+// approval can overwrite the service that a reversal would bring back, and a reversal finds it
+// there.
+pub spec fn trials_match_routes(state: State) -> Bool {
+  every id: Text {
+    if state.cases.row(id) is some(case) and is_under_way(case) {
+      (case.stage is :open or state.routes.row(case.route)?.tenure is some(:on_trial(_)))
+        and every other: Text {
+          if state.cases.row(other) is some(rival)
+              and is_under_way(rival)
+              and rival.route == case.route {
+            other == id
+          }
+        }
+    }
+  }
+}
+
+spec fn is_under_way(case: Case) -> Bool { case.stage is :open | :on_trial(_) }
 
 // Each stop on the path still has a route, or is among those `named`.
 pub spec fn is_served_or_named(state: State, path: Path, named: [Junction]) -> Bool {
