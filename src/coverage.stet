@@ -92,19 +92,68 @@ pub NeighborhoodLoss is Json
 
 // Returns each neighborhood in which a stop would lose its service.
 pub fn Change.neighborhood_losses(self) -> List<NeighborhoodLoss> {
+  claim every at: Junction {
+    if @strands(at) { result.any(loss => loss.unserved_stops.has(at)) }
+  }
+
+  claim every loss in result { @is_real_loss(loss) }
+  claim every loss in result {
+    loss.loses_all_service == not any at, _ in @stops {
+      @is_in(at, loss.name) and @services_after().any(service => service.path.junctions.has(at))
+    }
+  }
+
   var losses = Map<Text, NeighborhoodLoss>()
-  for at in @unserved_stops() {
+  unserved = @unserved_stops()
+  for done, at in unserved {
+    invariant every key, loss in losses {
+      key == unicode.name_key(loss.name) and loss.loses_all_service and @is_real_loss(loss)
+    }
+
+    invariant every each in unserved[..done] {
+      @stops.get(each) is some(stop)
+        and losses.get(unicode.name_key(stop.neighborhood)) is some(loss)
+        and loss.unserved_stops.has(each)
+    }
+
     name = @stops[at].neighborhood
     losses.get_or_insert(unicode.name_key(name), NeighborhoodLoss { name }).unserved_stops.push(at)
   }
 
-  for at in junctions_served(@services_after()) {
+  served = junctions_served(@services_after())
+  for at in served {
+    invariant every key, loss in losses {
+      key == unicode.name_key(loss.name) and @is_real_loss(loss)
+    }
+
+    invariant every each in unserved {
+      @stops.get(each) is some(stop)
+        and losses.get(unicode.name_key(stop.neighborhood)) is some(loss)
+        and loss.unserved_stops.has(each)
+    }
+
+    invariant every _, loss in losses {
+      loss.loses_all_service
+        == not any each in served { not _rest.has(each) and @is_in(each, loss.name) }
+    }
+
     stop = @stops.get(at) else continue
     edit loss = losses.get(unicode.name_key(stop.neighborhood)) else continue
     loss.loses_all_service = false
   }
 
   losses.values()
+}
+
+// It lists at least one stop, and just stops of that neighborhood which lose their service.
+spec fn Change.is_real_loss(self, loss: NeighborhoodLoss) -> Bool {
+  loss.unserved_stops.size > 0
+    and every at in loss.unserved_stops { @strands(at) and @is_in(at, loss.name) }
+}
+
+spec fn Change.is_in(self, at: Junction, neighborhood: Text) -> Bool {
+  @stops.get(at) is some(stop)
+    and unicode.name_key(stop.neighborhood) == unicode.name_key(neighborhood)
 }
 
 pub data StopLoad {
@@ -120,6 +169,19 @@ pub StopLoad is Json
 
 // Returns the load at each stop on the new path, and then at those that are only on the old one.
 pub fn Change.stop_loads(self) -> List<StopLoad> {
+  claim every load in result {
+    @stops.get(load.junction)?.capacity == load.capacity
+      and load.vehicles_before == load_at(@services_before(), load.junction)
+      and load.vehicles_after == load_at(@services_after(), load.junction)
+      and load.is_crowded == (load.vehicles_after > load.capacity)
+  }
+
+  claim every at, _ in @stops {
+    if @after is some(service) and service.path.junctions.has(at) {
+      result.any(load => load.junction == at)
+    }
+  }
+
   (before, after) = (vehicles_at(@services_before()), vehicles_at(@services_after()))
   junctions_served(with_route(with_route([], @after), @before)).filter_map(junction => {
     Stop { name, capacity, .. } = try @stops.get(junction)
@@ -137,10 +199,29 @@ pub fn Change.stop_loads(self) -> List<StopLoad> {
 
 // A route's vehicles count once at a junction, however often its path passes through.
 fn vehicles_at(services: [Service]) -> Map<Junction, Int> {
+  claim every at: Junction { (result.get(at) else 0) == load_at(services, at) }
+
   var vehicles = Map<Junction, Int>()
-  for service in services {
-    for at in Set.of(service.path.junctions) { vehicles.get_or_insert(at, 0) += service.vehicles }
+  for done, service in services {
+    invariant every each: Junction {
+      (vehicles.get(each) else 0) == load_at(services[..done], each)
+    }
+
+    calls_at = Set.of(service.path.junctions)
+    for at in calls_at {
+      invariant every each: Junction {
+        is_counted = service.path.junctions.has(each) and not _rest.has(each)
+        (vehicles.get(each) else 0)
+          == load_at(services[..done], each) + if is_counted { Int(service.vehicles) } else { 0 }
+      }
+
+      vehicles.get_or_insert(at, 0) += service.vehicles
+    }
   }
 
   vehicles
+}
+
+spec fn load_at(services: [Service], at: Junction) -> Int {
+  services.sum(service => if service.path.junctions.has(at) { Int(service.vehicles) } else { 0 })
 }
