@@ -40,6 +40,49 @@ test "when a revision races an approval, only one of them happens" with scenario
   })
 }
 
+test "when a registration races an approval, the newcomer is heard or the case was already ruled on"
+    with scenarios {
+  with_federation(all => {
+    id = file_case(all.tondo, none, [4, 5]).text_at("id")
+    statuses = simulate(only: [], () => tasks.map_index(2, i => {
+      reply = if i == 0 {
+        approve_case(all.panel, id)
+      } else {
+        add_route(all.clerk, all.paco.id, [4, 5])
+      }
+
+      reply.status()
+    }))
+
+    case = all.panel.get("/cases/{id}")
+    if case.text_at("status") == "on_trial" {
+      expect statuses == [200, 201] and notified(case).is_empty()
+    } else {
+      expect statuses == [409, 201] and notified(case) == [all.paco.id]
+    }
+  })
+}
+
+test "when a consent races a revision, it never counts for the new one" with scenarios {
+  with_federation(all => {
+    id = file_case(all.tondo, none, [6, 7]).text_at("id")
+    statuses = simulate(only: [], () => tasks.map_index(2, i => {
+      reply = if i == 0 {
+        answer_case(all.paco, id, 1, "consent")
+      } else {
+        revise_case(all.tondo, id, [6, 7, 8])
+      }
+
+      reply.status()
+    }))
+
+    is_on_record = all.panel.get("/cases/{id}/revisions/1").contains("consent")
+    expect statuses == [if is_on_record { 200 } else { 409 }, 201]
+    latest = all.panel.get("/cases/{id}")
+    expect notified(latest) == [all.paco.id] and not latest.contains("consent")
+  })
+}
+
 test "whatever fails, an approval, its route and its notices are saved together, and once"
     with scenarios {
   with_federation(all => {
