@@ -56,10 +56,6 @@ pub proof fn others_keep_notices(before: State, after: State, changed: Text?) {
       has_notices(after, association)
     }
   } by {
-    prove every route in all_routes(after) {
-      route.association != association or all_routes(before).has(route)
-    }
-
     prove every id: Text {
       if after.cases.row(id) is some(case) and case.affects(association, all_routes(after)) {
         case.affects(association, all_routes(before))
