@@ -15,9 +15,10 @@
 1. If my association's overlap passes the threshold, we get our whole response period before the panel rules, even if it was a revision or another route's change that brought us in.
 2. A jeepney that goes the other way along our road never counts as overlapping us.
 3. My stop never loses its last route unless the panel names that stop in a ruling. That goes for reversing a trial too.
-4. Only we answer for our association, and our consent counts only for the revision that we gave it to.
-5. A route on the register changes only by the panel's ruling, and a reversal puts back exactly what ran before.
-6. A trial isn't confirmed before it has run its course, and a closed case stays closed.
+4. Only we answer for our association, while our period runs, and nobody removes our answer. Our consent counts only for the revision that we gave it to.
+5. A route on the register changes only by the panel's ruling, and only as that says. A reversal puts back exactly what ran before.
+6. A trial isn't confirmed before it has run its course, and a closed case stays closed and on the record.
+7. Only we file a case about our route, and only we revise or withdraw it.
 
 ## Other rules
 

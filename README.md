@@ -68,16 +68,31 @@ A case's impact is that of approving it if it's open, or of reversing it if it's
 
 ## What's proved, and what isn't
 
-**Proved** for any routes, stops and times:
+**Proved for every handler,** including any that's added later. These are the rules in src/data_rules.stet, and the server checks them again on each change:
 
-- The metres shared in each direction are measured exactly, and an association is affected if and only if it passes the threshold. Travel in the opposite direction never passes it.
-- Filing or revising gives notice to just the affected associations, each with a period that starts then. A later notice never moves an earlier one, and a proposal can't change without becoming a new revision.
-- An association may answer just while its period runs, on the latest revision of an open case. The panel can't approve or reject until the period of every notice has ended. That each affected association has a notice by then is checked on every ruling.
-- The check on a ruling's list of stops passes if and only if it names exactly those that lose their last route.
-- An approval yields the path that was last filed, with no more vehicles than were asked for or allowed. A trial can be confirmed once its time is up, and no sooner. A closed case never changes.
+- A notice is dated at the change that served it, and only a new revision replaces it. The panel approves or rejects only once every affected association has a notice, and the period of every notice has ended.
+- A stop loses its last route only by a ruling that names it, and is never removed.
+- An answer comes from the association's own representative, on the latest revision of an open case, while its period runs. It's never removed, and a revision's number always stands for the same proposal.
+- A registered route changes only by a ruling, and only the panel rules. An approval saves the path that was last filed, with the vehicles that the panel allows and no more than were asked for. A rejection leaves the route alone, a confirmation only ends its trial, and a reversal brings back the service that the approval replaced.
+- A ruling is dated when it's made, and a trial is confirmed only after it has run its course. A case is never removed, and a closed one never changes.
+- Only the applicant files, revises or withdraws, and not on another association's route. Only the clerk enters associations, roads, stops and existing routes, or seats a member.
 
-Looking up a path's road lengths, handing those functions the right routes, stops and time, and saving what they return, is only tested.
+**Proved for every handler, but not checked as the server runs** (src/validity.stet). These hold of a new store, and each change keeps them true. Nothing looks for older rows that break them.
 
-**Checked on every change,** which is refused if it breaks one of the rules in src/data_rules.stet: every affected association has had its full period before an approval or a rejection; a stop loses service only if the ruling names it; only the panel rules; a registered route changes only with a ruling; an association answers only for itself; and only the clerk keeps the register.
+- Each association that an open case affects has a notice. So a change to another route that brings one in serves its notice too.
+- Each path of a route or an open case has every road between its junctions once, with the network's length.
+- A route has at most one case under way, and a case on trial has its route on trial.
 
-**Only tested:** notice to an association that another route's change brings in, restoring a route on reversal, crowding, neighborhoods, trips, the replies, and what survives races and crashes. Trips and whole histories of hearings are compared with plain models. test/largest.stet fills the register and the open docket, where a ruling or a report takes under half a second and the server about 170 MB.
+**Proved of the functions that measure and decide:**
+
+- The metres shared in each direction are measured exactly, and an association is affected if and only if it passes the threshold. It never passes unless it goes from some junction to the next in the same direction as the proposal.
+- Filing or revising gives notice to just the affected associations.
+- A path is accepted if and only if the network has its roads. An answer, a revision, a rejection, an approval and a confirmation are each refused by the case just when its rules say so.
+- A ruling's list of stops is accepted if and only if it has exactly those that lose their last route on the stored register.
+- A report lists just those stops, under their neighborhoods, and says rightly whether each of those keeps any service. It has each stop on the new path, with the right number of vehicles and whether that's over capacity.
+
+**Where the proofs stop.** They're about calls that return, so they don't rule out a panic, which saves nothing. They take on trust the store, the sign-in that says who is calling, the library's comparison of names, and the machine's clock. They don't see requests or replies.
+
+**Checked on every change, and not proved:** the quotas on associations, roads, stops, routes and cases.
+
+**Only tested:** that a handler accepts a fair request and saves what was sent, under the operator's terms; that a reply or a report is made from the right rows; trips; and what survives races and crashes. Each rule in src/data_rules.stet is tested to refuse a bad change, and each of its quotas at the limit. Trips and whole histories of hearings are compared with plain models. test/largest.stet fills the register and the open docket, where a ruling or a report takes under half a second and the server about 170 MB.

@@ -1,6 +1,6 @@
 // The rules that every change to the stored data has to follow, whichever handler made it. If one
 // is broken, nothing is saved. Handlers give their own refusals first, so apart from a quota, a
-// broken rule means a bug.
+// broken rule means a bug, and each `proved require` has the prover rule that bug out.
 import server/saved_state { Tx }
 import ./hearing { Case, Ruling, Status }
 import ./overlap

@@ -1,5 +1,6 @@
-// What's true of the stored data as a whole. `State.rules` proves that every change keeps it true,
-// so none of it has to be tested as the server runs, which would take a pass over the register.
+// What's true of the stored data as a whole, and the terms that claims about it use. `State.rules`
+// proves that every change keeps the three facts in `new_state_is_valid` true. They aren't tested
+// as the server runs, since that would measure every open case against the whole register.
 import server/store
 import ./hearing { Case }
 import ./overlap
