@@ -1,0 +1,76 @@
+// What the scripts share: starting the built server, and calling it as a member.
+import exec
+import json { Json }
+import settings
+import web
+
+data Session is Json { id: Text, token: Text }
+data Saved is Json { id: Text }
+data Road is Json { from: Int, to: Int, metres: Int, two_way: Bool }
+
+// Starts the server, and waits until it says that it's ready.
+pub fn start() -> exec.Child {
+  program = settings.program("PROGRAM") else panic("PROGRAM isn't set")
+  options = exec.Start {
+    output: :pipe,
+    overrides: exec.any_environment(),
+    settings: [
+      exec.EnvVar { name: "CLERK_NAME", value: "clerk" },
+      exec.EnvVar { name: "CLERK_PASSWORD", value: "a long password" },
+    ],
+  }
+
+  :started(server) = exec.start(program, options) else panic("the server didn't start")
+  if Exec.stream(server, :output)?.next() is none { panic("the server didn't start") }
+  server
+}
+
+pub data Member { id: Text, api: web.Client }
+
+pub fn enter(path: Url, name: Str) -> Member {
+  url = settings.url("URL") else panic("URL isn't set")
+  var api = web.Client { site: web.site(url) }
+  login = json.object().put("name", name).put("password", "a long password")
+  session = api.post_json<Session>(path, login.finish())
+  api.auth = web.bearer_from_secret(copy session.token, url)
+  Member { id: session.id, api }
+}
+
+// Fails unless the response is a 2xx.
+pub fn Member.send(self, method: Str, path: Url, body: Str) {
+  _ = @api.request(path, web.Request { method, body: :bytes("application/json", copy body.bytes) })
+}
+
+pub fn Member.create(self, path: Url, body: json.Whole) -> Text {
+  @api.post_json<Saved>(path, body).id
+}
+
+// Enters `count` two-way stretches of one long street, from the junction `first` on.
+pub fn lay_street(clerk: Member, first: Int, count: Size) {
+  roads = List.filled_by(count, i => {
+    Road { from: first + i, to: first + i + 1, metres: 100, two_way: true }
+  })
+
+  clerk.send("POST", "/roads", json.object().put("roads", roads).finish())
+}
+
+pub fn add_associations(clerk: Member, count: Size) -> List<Text> {
+  List.filled_by(count, i => {
+    clerk.create("/associations", json.object().put("name", "Association {i}").finish())
+  })
+}
+
+pub fn add_route(clerk: Member, association: Str, path: List<Int>) -> Text {
+  route = json.object().put("association", association).put("name", "Route").put("vehicles", 5)
+  clerk.create("/routes", route.put("path", path).finish())
+}
+
+pub fn seat(clerk: Member, member: Member, association: Str) {
+  body = json.object().put("role", "representative").put("association", association)
+  clerk.send("PUT", "/seats/{member.id}", body.finish())
+}
+
+pub fn longest_path(first: Int) -> List<Int> { List.filled_by(1_000, i => first + i) }
+
+// Its characters take four bytes each.
+pub fn longest_remarks() -> Text { "🚌".repeat(2_000) }
