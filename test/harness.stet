@@ -5,11 +5,11 @@ import settings
 import web
 
 data Session is Json { id: Text, token: Text }
-data Saved is Json { id: Text }
+pub data Saved is Json { id: Text }
 data Road is Json { from: Int, to: Int, metres: Int, two_way: Bool }
 
 // Starts the server, and waits until it says that it's ready.
-pub fn start() -> exec.Child {
+pub fn start(memory: Setting = "1G") -> exec.Child {
   program = settings.program("PROGRAM") else panic("PROGRAM isn't set")
   options = exec.Start {
     output: :pipe,
@@ -17,6 +17,7 @@ pub fn start() -> exec.Child {
     settings: [
       exec.EnvVar { name: "CLERK_NAME", value: "clerk" },
       exec.EnvVar { name: "CLERK_PASSWORD", value: "a long password" },
+      exec.EnvVar { name: "STET_MEMORY", value: memory },
     ],
   }
 
@@ -39,6 +40,12 @@ pub fn enter(path: Url, name: Str) -> Member {
 // Fails unless the response is a 2xx.
 pub fn Member.send(self, method: Str, path: Url, body: Str) {
   _ = @api.request(path, web.Request { method, body: :bytes("application/json", copy body.bytes) })
+}
+
+pub fn Member.try_send(self, method: Str, path: Url, body: Str) -> web.Response {
+  call = web.Request { method, body: :bytes("application/json", copy body.bytes) }
+  :response(response) = @api.send(path, call) else panic("the server didn't respond")
+  response
 }
 
 pub fn Member.create(self, path: Url, body: json.Whole) -> Text {

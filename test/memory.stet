@@ -1,0 +1,56 @@
+// An applicant files all that it can on a server with little memory, while a rival's period runs.
+import exec
+import json
+import ./harness {
+  Member, Saved, add_associations, add_route, enter, lay_street, longest_path, longest_remarks,
+  seat, start,
+}
+
+fn largest_proposal() -> json.Writer {
+  json.object().put("path", longest_path(0)).put("vehicles", 5).put("reason", longest_remarks())
+}
+
+fn largest_case() -> Text { largest_proposal().put("title", "A change").finish() }
+
+// Files cases, revises each for as long as a quota allows, and withdraws it. Returns the status of
+// the refusal that stops it.
+fn file_until_refused(applicant: Member) -> Int {
+  (case, revision) = (largest_case(), largest_proposal().finish())
+  loop {
+    var reply = applicant.try_send("POST", "/cases", case)
+    if not reply.ok() { return reply.status }
+    id = reply.parse_json<Saved>().id
+    while reply.ok() {
+      reply = applicant.try_send("POST", "/cases/{id}/revisions", revision)
+    }
+
+    if reply.status != 409 { return reply.status }
+    reply = applicant.try_send("POST", "/cases/{id}/withdrawal", "")
+    if not reply.ok() { return reply.status }
+  }
+}
+
+fn object_to(rival: Member, case: Str, reason: Str) {
+  objection = json.object().put("revision", 1).put("stance", "object").put("reason", reason)
+  rival.send("PUT", "/cases/{case}/answer", objection.finish())
+}
+
+fn main() {
+  server = start(memory: "256M")
+  (clerk, applicant, rival) =
+    (enter("/login", "clerk"), enter("/join", "ana"), enter("/join", "ben"))
+  lay_street(clerk, 0, 1_000)
+  associations = add_associations(clerk, 20)
+  for association in associations { _ = add_route(clerk, association, [0, 1]) }
+  seat(clerk, applicant, associations[0])
+  seat(clerk, rival, associations[1])
+  case = applicant.try_send("POST", "/cases", largest_case()).parse_json<Saved>().id
+
+  // One association runs into its quotas long before it has filled the server.
+  status = file_until_refused(applicant)
+  object_to(rival, case, longest_remarks())
+  rival.send("POST", "/cases", largest_case())
+  if status != 409 { panic("the applicant wasn't stopped by a quota") }
+
+  if exec.stop(server, :term, 10s) is not :exited(0) { panic("the server didn't stop cleanly") }
+}
