@@ -1,9 +1,10 @@
 // These tests break each rule on purpose. The handlers never do, so nothing else
 // would notice if a rule were weakened or removed.
+import random
 import ./docket
 import ./hearing { Answer, Application, Conditions, NamedStops, Trial }
 import ./register
-import ./samples { application, on_day, route, service }
+import ./samples { application, on_day, proposal, route, service }
 import ./state { Association }
 import ./streets { Road, Stop }
 import ./terms { Terms }
@@ -437,6 +438,63 @@ test "an association has at most 1,000 cases, and can still finish the last" {
   expect broken_by("ben", state, next => file_new_route(edit next, "paco", "one more")) == ""
   expect broken_by("judge", state, next => docket.approve(edit next, "last", 1, trial_from(0, [])))
     == ""
+}
+
+// Adds closed cases to an association's record, with `revised` past revisions between them.
+fn add_history(
+  edit state: State,
+  edit rng: random.Rng,
+  applicant: Str,
+  cases: Size,
+  revised: Size,
+) {
+  var left = revised
+  for i in 0..cases {
+    id = "{applicant} {i}"
+    file_new_route(edit state, applicant, id)
+    count = min(left, rng.below(20))
+    for _ in 0..count { docket.revise(edit state, id, proposal([1, 2]), on_day(0)) }
+    left -= count
+    if rng.below(2) == 0 {
+      docket.withdraw(edit state, id, on_day(0))
+    } else {
+      docket.reject(edit state, id, count + 1, ruling_on(0))
+    }
+  }
+}
+
+// Every proposal is kept in memory for good, as a case or as a past revision.
+test "in any order of steps, an association has room for just 1,000 cases and 1,000 revisions" (
+  seed: u64,
+) {
+  var rng = random.new(seed), state = State {}
+  state.seats.put("ana", :representative("tondo"))
+  add_history(edit state, edit rng, "paco", 3, 20)
+  (others_cases, others_revisions) = (state.cases.size(), state.past_revisions.size())
+  add_history(edit state, edit rng, "tondo", 990 + rng.below(10), 985 + rng.below(16))
+
+  var open = List<Text>()
+  for step in 0..40 {
+    var next = copy state
+    if open.is_empty() or rng.below(4) == 0 {
+      file_new_route(edit next, "tondo", "{step}")
+    } else if rng.below(4) == 0 {
+      docket.withdraw(edit next, open[0], on_day(0))
+    } else {
+      id = open[rng.below(open.size)]
+
+      // That's all that a case may have.
+      if state.past_revisions.count_under(id) == 19 { continue }
+      docket.revise(edit next, id, proposal([1, 2]), on_day(0))
+    }
+
+    has_room = next.cases.size() - others_cases <= 1_000
+      and next.past_revisions.size() - others_revisions <= 1_000
+      and next.open_cases().size <= 10
+    expect (broken_by("ana", state, after => after = copy next) == "") == has_room
+    if has_room { state = next }
+    open = state.open_cases().map(((id, _)) => id)
+  }
 }
 
 test "at most 200 cases are open at once" {
