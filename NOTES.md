@@ -48,5 +48,5 @@
 
 **Quotas**
 - 200,000 roads, 20,000 stops, 1,000 associations, and 2,000 routes with 30 for one association.
-- 200 open cases. One association can have 10 open and 1,000 in all, and a case 20 revisions.
+- 200 open cases. One association can have 10 open and 1,000 in all. A case has up to 20 revisions, and an association can revise 1,000 times in all. After that, it can still withdraw a case and file another.
 - A path has up to 1,000 junctions, a road 100 km, and a route 10,000 vehicles. A name has up to 120 characters, a reason 2,000, and an approval 20 requirements. A batch of roads or stops has up to 1 MiB.

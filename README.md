@@ -15,6 +15,9 @@ The federation's **clerk** enters the streets, stops, associations and existing 
 | `OVERLAP_PERCENT` | 25 | The overlap at which an association may object |
 | `RESPONSE_DAYS` | 15 | How long it has to answer |
 | `HOST`, `PORT`, `DATA` | 127.0.0.1, 8080, data | Where the service listens, and the folder for its data |
+| `STET_MEMORY` | all there is | The memory that it may use, such as `2G` |
+
+The whole record stays in memory, so keep it under half of `STET_MEMORY`. The most that one association can file takes about 90 MB if it affects 20 others, and 270 MB if it affects 1,000. Once three quarters is in use, writes get 507.
 
 In another shell, this sets up a street with one route, and asks what cutting the route short would do:
 

@@ -299,7 +299,7 @@ fn junctions_served(state: State) -> Set<Junction> {
 
 // A request may go over a quota. With a message, that gets 409 and not 500.
 pub fn guard_quotas(before: State, after: State, edit tx: Tx) {
-  State { associations, roads, stops, routes, cases, .. } = after
+  State { associations, roads, stops, routes, cases, past_revisions, .. } = after
   tx.guard_rule(
     "the associations' quota",
     associations.size() <= 1_000,
@@ -336,5 +336,14 @@ pub fn guard_quotas(before: State, after: State, edit tx: Tx) {
       },
     ),
     message: "An association can have 10 open cases, and 1,000 in all.",
+  )
+  tx.guard_rule(
+    "an applicant's quota of revisions",
+    past_revisions.all_changes(before.past_revisions, ((id, _), _, _) => {
+      case = cases.get(id) else return false
+      theirs = cases.all_with_key(it => it.applicant, case.applicant).keys()
+      theirs.sum(each => past_revisions.count_under(each)) <= 1_000
+    }),
+    message: "An association can revise its cases 1,000 times in all.",
   )
 }
