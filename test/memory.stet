@@ -1,4 +1,4 @@
-// An applicant files all that it can on a server with little memory, while a rival's period runs.
+// Applicants file all that they can on a server with little memory, while a rival's period runs.
 import exec
 import json
 import ./harness {
@@ -47,10 +47,21 @@ fn main() {
   case = applicant.try_send("POST", "/cases", largest_case()).parse_json<Saved>().id
 
   // One association runs into its quotas long before it has filled the server.
-  status = file_until_refused(applicant)
+  var status = file_until_refused(applicant)
   object_to(rival, case, longest_remarks())
   rival.send("POST", "/cases", largest_case())
   if status != 409 { panic("the applicant wasn't stopped by a quota") }
+
+  // Several together can fill it. The period doesn't stop for that, so an answer still gets in.
+  for association in associations[2..] {
+    seat(clerk, applicant, association)
+    status = file_until_refused(applicant)
+    if status != 409 { break }
+  }
+
+  if status != 507 { panic("the server didn't fill up") }
+  seat(clerk, rival, associations[2])  // It hasn't answered yet, so this adds a row.
+  object_to(rival, case, "n".repeat(1_000))
 
   if exec.stop(server, :term, 10s) is not :exited(0) { panic("the server didn't stop cleanly") }
 }
