@@ -42,6 +42,7 @@ fn answer(caller: SignedIn<Text>, request: Request, id: Str, new: NewAnswer) -> 
   }
 
   database.write(request, caller, (state, tx) => {
+    tx.allow_when_full()  // The period runs on, even while there's no room for other writes.
     association = access.association_of(state, tx.user_id)
     given = Answer { stance: new.stance, reason: new.reason, member: tx.user_id, at: tx.now }
     docket.answer(edit state, (id, new.revision, association), given)
