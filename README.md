@@ -92,7 +92,7 @@ A case's impact is that of approving it if it's open, or of reversing it if it's
 - Filing or revising gives notice to just the affected associations.
 - A path is accepted if and only if the network has its roads. An answer, a revision, a rejection, an approval and a confirmation are each refused by the case just when its rules say so.
 - A ruling's list of stops is accepted if and only if it has exactly those that lose their last route on the stored register.
-- A report lists just those stops, under their neighborhoods, and says rightly whether each of those keeps any service. It has each stop on the new path, with the right number of vehicles and whether that's over capacity.
+- A report lists just those stops, under their neighborhoods, and says rightly whether each of those keeps any service. It has just the stops on the old and new paths, each with the right number of vehicles before and after, and whether that's over capacity.
 
 **Where the proofs stop.** They're about calls that return, so they don't rule out a panic, which saves nothing. They take on trust the store, the sign-in that says who is calling, the library's comparison of names, and the machine's clock. They don't see requests or replies.
 

@@ -41,9 +41,7 @@ pub fn Change.check_ruled_on(self, named: [Junction]) {
   // The harm: a stop has a ride today and none tomorrow, and the panel never mentioned it.
   claim if succeeds {
     every at, _ in @stops {
-      if @services_before().any(service => service.path.junctions.has(at)) {
-        named.has(at) or @services_after().any(service => service.path.junctions.has(at))
-      }
+      if @is_served(at, @before) { named.has(at) or @is_served(at, @after) }
     }
   }
 
@@ -72,6 +70,15 @@ spec fn Change.strands(self, at: Junction) -> Bool {
     and not @others.any(other => other.path.junctions.has(at))
 }
 
+// Whether anything calls at this junction, with `route` running beside the others.
+spec fn Change.is_served(self, at: Junction, route: Service?) -> Bool {
+  calls_at(route, at) or @others.any(other => other.path.junctions.has(at))
+}
+
+spec fn calls_at(route: Service?, at: Junction) -> Bool {
+  route is some(service) and service.path.junctions.has(at)
+}
+
 fn junctions_served(services: [Service]) -> Set<Junction> {
   claim every at: Junction {
     result.has(at) == services.any(service => service.path.junctions.has(at))
@@ -98,9 +105,8 @@ pub fn Change.neighborhood_losses(self) -> List<NeighborhoodLoss> {
 
   claim every loss in result { @is_real_loss(loss) }
   claim every loss in result {
-    loss.loses_all_service == not any at, _ in @stops {
-      @is_in(at, loss.name) and @services_after().any(service => service.path.junctions.has(at))
-    }
+    loss.loses_all_service
+      == not any at, _ in @stops { @is_in(at, loss.name) and @is_served(at, @after) }
   }
 
   var losses = Map<Text, NeighborhoodLoss>()
@@ -171,15 +177,13 @@ pub StopLoad is Json
 pub fn Change.stop_loads(self) -> List<StopLoad> {
   claim every load in result {
     @stops.get(load.junction)?.capacity == load.capacity
-      and load.vehicles_before == load_at(@services_before(), load.junction)
-      and load.vehicles_after == load_at(@services_after(), load.junction)
+      and load.vehicles_before == @load_with(@before, load.junction)
+      and load.vehicles_after == @load_with(@after, load.junction)
       and load.is_crowded == (load.vehicles_after > load.capacity)
   }
 
   claim every at, _ in @stops {
-    if @after is some(service) and service.path.junctions.has(at) {
-      result.any(load => load.junction == at)
-    }
+    result.any(load => load.junction == at) == (calls_at(@before, at) or calls_at(@after, at))
   }
 
   (before, after) = (vehicles_at(@services_before()), vehicles_at(@services_after()))
@@ -207,8 +211,8 @@ fn vehicles_at(services: [Service]) -> Map<Junction, Int> {
       (vehicles.get(each) else 0) == load_at(services[..done], each)
     }
 
-    calls_at = Set.of(service.path.junctions)
-    for at in calls_at {
+    junctions = Set.of(service.path.junctions)
+    for at in junctions {
       invariant every each: Junction {
         is_counted = service.path.junctions.has(each) and not _rest.has(each)
         (vehicles.get(each) else 0)
@@ -220,6 +224,12 @@ fn vehicles_at(services: [Service]) -> Map<Junction, Int> {
   }
 
   vehicles
+}
+
+// The vehicles that call at this junction, with `route` running beside the others.
+spec fn Change.load_with(self, route: Service?, at: Junction) -> Int {
+  own = if route is some(service) and calls_at(route, at) { Int(service.vehicles) } else { 0 }
+  own + load_at(@others, at)
 }
 
 spec fn load_at(services: [Service], at: Junction) -> Int {
