@@ -1,5 +1,5 @@
 import server/scenarios { day, minute, wait }
-import /src/scenes { answer_case, file_case, refusal, with_federation }
+import /src/scenes { answer_case, file_case, refusal, revise_case, with_federation }
 
 test "an association can answer, and change its mind, until its period ends" with scenarios {
   with_federation(all => {
@@ -35,5 +35,21 @@ test "an association can list the notices that it has been served" with scenario
     expect notices.text_at("notices.0.case") == id
     expect notices.is_time_near("notices.0.notice.closes_at", 15 * day)
     expect all.clerk.get("/associations/{all.cubao.id}/notices").int_at("notices.size") == 0
+  })
+}
+
+test "an association's list of notices has its answer to the latest revision" with scenarios {
+  with_federation(all => {
+    id = file_case(all.tondo, all.route, [1, 6, 7, 8, 9]).text_at("id")
+    notices = "/associations/{all.paco.id}/notices"
+    expect answer_case(all.paco, id, 1, "consent").status() == 200
+    expect revise_case(all.tondo, id, [6, 7]).status() == 201
+    expect not all.panel.get(notices).contains("stance")
+
+    expect answer_case(all.paco, id, 2, "object").status() == 200
+    listed = all.panel.get(notices)
+    expect listed.int_at("notices.0.revision") == 2
+    expect listed.text_at("notices.0.notice.answer.stance") == "object"
+    expect listed.text_at("notices.0.notice.answer.reason") == "Our riders"
   })
 }

@@ -1,6 +1,9 @@
 import json
-import server/scenarios { Reply, TestClient }
-import /src/scenes { add_association, add_route, lay_out_streets, log_in, refusal, with_server }
+import server/scenarios { Reply, TestClient, kill, start }
+import /src/scenes {
+  add_association, add_route, file_case, lay_out_streets, log_in, refusal, with_federation,
+  with_server,
+}
 
 fn preview_of(client: TestClient, association: Str, route: Str, path: List<Int>) -> Reply {
   body = json.object().put("association", association).put("route", route).put("path", path)
@@ -28,5 +31,40 @@ test "a preview shows who may object, and who would lose their ride" with scenar
 
     expect refusal(preview_of(clerk, paco, route, [1, 2])) == "403 not_your_route"
     expect refusal(preview_of(clerk, tondo, "none", [1, 2])) == "400 unknown_route"
+  })
+}
+
+test "a report has both directions but not the applicant, under the threshold that applies to it"
+    with scenarios {
+  with_federation(all => {
+    // It runs 2 km of its 5 with Paco and against Cubao, and 1 km on Tondo's own route.
+    path: List<Int> = [1, 6, 7, 8, 3, 4]
+    expected = [
+      Overlap {
+        association: all.paco.id,
+        same_direction_metres: 2_000,
+        opposite_direction_metres: 0,
+        passes_threshold: false,
+      },
+      Overlap {
+        association: all.cubao.id,
+        same_direction_metres: 0,
+        opposite_direction_metres: 2_000,
+        passes_threshold: false,
+      },
+    ]
+
+    kill()
+    start(["OVERLAP_PERCENT=51"])
+    id = file_case(all.tondo, all.route, path).text_at("id")
+    preview = preview_of(all.panel, all.tondo.id, all.route, path)
+    expect preview.json_at("overlaps") == json.encode(expected)
+
+    // The path covers half of Paco's route.
+    kill()
+    start(["OVERLAP_PERCENT=50"])
+    expect all.panel.get("/cases/{id}/impact").body == preview.body
+    expect preview_of(all.panel, all.tondo.id, all.route, path).json_at("overlaps")
+      == json.encode([Overlap { ..expected[0], passes_threshold: true }, expected[1]])
   })
 }

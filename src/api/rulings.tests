@@ -149,3 +149,28 @@ test "reversing a new route takes it off the register" with scenarios {
     expect all.panel.get(route).status() == 404
   })
 }
+
+test "the record has what the applicant and the panel sent" with scenarios {
+  with_federation(all => {
+    id = file_case(all.tondo, all.route, [1, 2]).text_at("id")
+    revision = `{"path":[2,3,4,5],"vehicles":17,"reason":"A compromise"}`
+    expect all.tondo.representative.post("/cases/{id}/revisions", revision).status() == 201
+    conditions = `{"vehicles":9,"trial_days":45,"requirements":["Post the fares","Run till ten"]}`
+    approval =
+      `{"revision":2,"reason":"Worth a try","unserved_stops":[1],"conditions":` + conditions
+    expect all.panel.post("/cases/{id}/approval", approval + "}").status() == 200
+    expect reverse_case(all.panel, id, [5]).status() == 200
+
+    first = all.clerk.get("/cases/{id}/revisions/1")
+    expect first.int_at("vehicles") == 20 and first.text_at("reason") == "Demand"
+    case = all.clerk.get("/cases/{id}")
+    expect case.text_at("title") == "A change" and case.text_at("applicant") == all.tondo.id
+    expect case.json_at("revision.path") == "[2,3,4,5]" and case.int_at("revision.vehicles") == 17
+    expect case.text_at("revision.reason") == "A compromise"
+    expect case.json_at("trial.conditions") == conditions
+    expect case.text_at("trial.approval.reason") == "Worth a try"
+    expect case.json_at("trial.approval.unserved_stops") == "[1]"
+    expect case.text_at("trial.outcome.reason") == "It didn't work"
+    expect case.json_at("trial.outcome.unserved_stops") == "[5]"
+  })
+}
