@@ -128,8 +128,10 @@ fn set_up(name: Str) -> Customer {
   wait(day, jumps: 1)
   _ = panel.post("/cases/{ids[3]}/confirmation", `{"reason":"Yes"}`)
 
+  // A member who has just logged in can close their account without their password.
+  fresh_panel = log_in("{name}-panel")
   Customer {
-    people: [clerk, panel, applicant.representative, rival.representative, rider],
+    people: [clerk, fresh_panel, applicant.representative, rival.representative, rider],
     refused: [(rider, "POST PUT DELETE /* except /join /login /logout /me /previews")],
   }
 }
