@@ -7,6 +7,12 @@
 - **Does a revision restart the period for those who already had notice?** Yes. They answered a different proposal, so their answers don't carry over either.
 - **May the panel rule early once everyone has answered?** No. The spec says "full", and an answer can be changed until the period ends.
 - **How does an association learn of a notice?** It has to look at `/associations/:id/notices`, since nothing is sent. Its period runs even if the clerk has seated nobody for it.
+- **Should a period be extended when an association couldn't answer?** It isn't, whether it had no representative, the server was down or the disk was full. The panel would have to wait or reject, and neither lets a late answer in. The alternative is to let the panel restart a period.
+- **Is a stop served if jeepneys only arrive there?** Yes. So cutting a round trip down to one way needs no ruling on its last stop, though nobody can ride from it any more. The report shows those trips as impossible, but lists no neighborhood. The alternative is to count only a route that can be boarded there.
+- **May someone rule on a case that they have a stake in?** Nothing stops it. The clerk can seat anyone on the panel, including themselves or the representative who filed the case. The alternative is to refuse a ruling from anyone who has spoken for a party to it.
+- **How is a clerk replaced?** The operator can add another under a new `CLERK_NAME`, but the old one keeps the role until they close their own account. No password can be changed.
+- **What if a street becomes one-way, or closes?** There's no way to say so. Sending it again with `two_way: false` is accepted, and leaves the other direction open to paths.
+- **Should the quotas on an association's cases and revisions ever renew?** They don't, since the record stays in memory for good. One representative can use them up in a minute, and 20 associations can hold all 200 open cases. The alternative is to keep closed cases on disk, with a quota for each year.
 - **May a route get on the register without a hearing?** The clerk can add one that already runs, at any time, and is trusted on that. The clerk can't change or remove one, even to mend a mistake.
 - **Can a route be closed altogether?** No. The spec has an applicant submit a path, so only the reversal of a new route's trial removes one.
 
@@ -19,6 +25,7 @@
 5. A route on the register changes only by the panel's ruling, and only as that says. A reversal puts back exactly what ran before.
 6. A trial isn't confirmed before it has run its course, and a closed case stays closed and on the record.
 7. Only we file a case about our route, and only we revise or withdraw it.
+8. However much other associations file, we can still save our objection while our period runs.
 
 ## Other rules
 
@@ -47,6 +54,6 @@
 - A member who closes their account loses their seat. Their answers and rulings stay, under their id.
 
 **Quotas**
-- 200,000 roads, 20,000 stops, 1,000 associations, and 2,000 routes with 30 for one association.
+- 200,000 roads, 20,000 stops, 1,000 associations, and 2,000 routes with 30 for one association. A case for a route beyond those can be filed and heard, but not approved.
 - 200 open cases. One association can have 10 open and 1,000 in all. A case has up to 20 revisions, and an association can revise 1,000 times in all. After that, it can still withdraw a case and file another.
 - A path has up to 1,000 junctions, a road 100 km, and a route 10,000 vehicles. A name has up to 120 characters, a reason 2,000, and an approval 20 requirements. A batch of roads or stops has up to 1 MiB.
