@@ -25,7 +25,7 @@
 5. A route on the register changes only by the panel's ruling, and only as that says. A reversal puts back exactly what ran before.
 6. A trial isn't confirmed before it has run its course, and a closed case stays closed and on the record.
 7. Only we file a case about our route, and only we revise or withdraw it.
-8. However much other associations file, we can still save our objection while our period runs.
+8. However much memory other associations fill with their filings, we can still save a short objection while our period runs.
 
 ## Other rules
 
