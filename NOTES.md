@@ -2,19 +2,11 @@
 
 ## Open questions about the spec
 
-- **What is the threshold, and what is it a share of?** The spec gives neither. It's 25% unless the operator sets another, and reaching it exactly counts. An association passes it if its routes together share that much of the proposed path, or if the proposed path covers that much of any one of its routes. Without the second test, a long route could swallow a short one unheard.
-- **How long is the response period?** 15 calendar days, unless the operator sets another.
-- **Does a revision restart the period for those who already had notice?** Yes. They answered a different proposal, so their answers don't carry over either.
-- **May the panel rule early once everyone has answered?** No. The spec says "full", and an answer can be changed until the period ends.
-- **How does an association learn of a notice?** It has to look at `/associations/:id/notices`, since nothing is sent. Its period runs even if the clerk has seated nobody for it.
 - **Should a period be extended when an association couldn't answer?** It isn't, whether it had no representative, the server was down or the disk was full. The panel would have to wait or reject, and neither lets a late answer in. The alternative is to let the panel restart a period.
 - **Is a stop served if jeepneys only arrive there?** Yes. So cutting a round trip down to one way needs no ruling on its last stop, though nobody can ride from it any more. The report shows those trips as impossible, but lists no neighborhood. The alternative is to count only a route that can be boarded there.
-- **May someone rule on a case that they have a stake in?** Nothing stops it. The clerk can seat anyone on the panel, including themselves or the representative who filed the case. The alternative is to refuse a ruling from anyone who has spoken for a party to it.
-- **How is a clerk replaced?** The operator can add another under a new `CLERK_NAME`, but the old one keeps the role until they close their own account. No password can be changed.
+- **May someone rule on a case that they have a stake in?** Nothing stops it. The clerk can seat the representative who filed the case on the panel. The alternative is to refuse a ruling from anyone who has spoken for a party to it.
+- **How is a clerk replaced?** The operator can add another under a new `CLERK_NAME`, but the old one keeps the role until they close their own account.
 - **What if a street becomes one-way, or closes?** There's no way to say so. Sending it again with `two_way: false` is accepted, and leaves the other direction open to paths.
-- **Should the quotas on an association's cases and revisions ever renew?** They don't, since the record stays in memory for good. One representative can use them up in a minute, and 20 associations can hold all 200 open cases. The alternative is to keep closed cases on disk, with a quota for each year.
-- **May a route get on the register without a hearing?** The clerk can add one that already runs, at any time, and is trusted on that. The clerk can't change or remove one, even to mend a mistake.
-- **Can a route be closed altogether?** No. The spec has an applicant submit a path, so only the reversal of a new route's trial removes one.
 
 ## Rules that must always hold
 
@@ -32,9 +24,12 @@
 **The network**
 - Every route through a stop's junction serves that stop, in either direction.
 - Sending a road or a stop again corrects it, but a road keeps its length while a route or an open case uses it. Neither can be removed.
+- The clerk can register a route that already runs at any time, with no hearing, but can't change or remove one, even to mend a mistake.
+- A route can't be closed. Only the reversal of a new route's trial removes one.
 - Names that differ only in case or in spaces at either end are the same association or neighborhood.
 
 **Measuring**
+- An association passes the threshold if its routes together share that much of the proposed path, or if the proposed path covers that much of any one of its routes. Reaching it exactly counts.
 - A road that a path travels twice in one direction counts once. Meeting at a junction isn't overlap.
 - The applicant's own routes give it no notice.
 - During a trial, an association's overlap counts both its trial path and the one that a reversal would bring back. Only the trial path serves stops.
@@ -43,17 +38,21 @@
 - An impact report is worked out from the register as it is now, with the vehicles that were asked for. A closed case has none.
 
 **Hearings**
-- A member has at most one seat. Any one panelist enters the panel's ruling.
+- A member has at most one seat, and the clerk may sit on the panel. Any one panelist enters the panel's ruling.
 - A route has one case at a time, from its filing to the end of its trial. A new route takes its case's title as its name.
 - A case keeps the threshold and the period that were set when it was filed.
+- Nothing is sent to an association, which has to look its notices up. Its period is in calendar days, and runs even if it has no representative.
+- A revision restarts everyone's period, and answers don't carry over to it.
+- The panel never rules early, even once everyone has answered.
 - An association that a registration or a trial brings over the threshold gets notice of each open case at that moment. A notice stands even if the overlap later goes away.
 - Silence is neither consent nor objection, and an objection isn't a veto. If nobody is affected, the panel may rule at once.
 - The applicant can revise or withdraw until the panel rules.
 - The panel may allow fewer vehicles than were asked for, but not more. Its other requirements are recorded, and not enforced.
 - A trial starts at its approval, and lasts 1 to 365 days. It can be reversed early. Once its time is up, it runs on until the panel rules.
+- No password can be changed.
 - A member who closes their account loses their seat. Their answers and rulings stay, under their id.
 
 **Quotas**
 - 200,000 roads, 20,000 stops, 1,000 associations, and 2,000 routes with 30 for one association. A case for a route beyond those can be filed and heard, but not approved.
-- 200 open cases. One association can have 10 open and 1,000 in all. A case has up to 20 revisions, and an association can revise 1,000 times in all. After that, it can still withdraw a case and file another.
+- 200 open cases. One association can have 10 open and 1,000 in all. A case has up to 20 revisions, and an association can revise 1,000 times in all. After that, it can still withdraw a case and file another. These quotas never renew.
 - A path has up to 1,000 junctions, a road 100 km, and a route 10,000 vehicles. A name has up to 120 characters, a reason 2,000, and an approval 20 requirements. A batch of roads or stops has up to 1 MiB.
