@@ -99,6 +99,34 @@ pub fn with_federation(scene: fn(Federation)) {
   })
 }
 
+pub data Example { clerk: TestClient, panel: TestClient, tondo: Party, route: Text }
+
+// README.md's example, with one more two-way street. Tondo's `route` follows `path`.
+//
+//     1 - 2 - 3        Stop 1 is in Tondo, and stop 3 in Quiapo.
+//         |
+//         4
+pub fn with_example(path: List<Int> = [1, 2, 3, 2, 1], scene: fn(Example)) {
+  with_server(() => {
+    clerk = log_in("clerk")
+    for (from, to, metres) in [(1, 2, 900), (2, 3, 600), (2, 4, 500)] {
+      expect send_street(clerk, from, to, metres).status() == 204
+    }
+
+    pritil = `{"junction":1,"name":"Pritil","neighborhood":"Tondo","capacity":40}`
+    carriedo = `{"junction":3,"name":"Carriedo","neighborhood":"Quiapo","capacity":40}`
+    expect clerk.post("/stops", "\{\"stops\":[{pritil},{carriedo}]}").status() == 204
+    tondo = add_party(clerk, "tondo")
+    route = add_route(clerk, tondo.id, path).text_at("id")
+    scene(Example { clerk, panel: seat(clerk, "panel", `{"role":"panel"}`), tondo, route })
+  })
+}
+
+pub fn send_street(clerk: TestClient, from: Int, to: Int, metres: Int) -> Reply {
+  street = json.object().put("from", from).put("to", to).put("metres", metres).put("two_way", true)
+  clerk.post("/roads", "\{\"roads\":[{street.finish()}]}")
+}
+
 // Asks for 20 vehicles.
 pub fn file_case(applicant: Party, route: Text?, path: List<Int>) -> Reply {
   body = json.object().put("title", "A change").put("route", route).put("path", path)

@@ -1,8 +1,8 @@
 import json
 import server/scenarios { Reply, TestClient, kill, start }
 import /src/scenes {
-  add_association, add_route, file_case, lay_out_streets, log_in, refusal, with_federation,
-  with_server,
+  add_association, add_route, file_case, lay_out_streets, log_in, refusal, with_example,
+  with_federation, with_server,
 }
 
 fn preview_of(client: TestClient, association: Str, route: Str, path: List<Int>) -> Reply {
@@ -66,5 +66,14 @@ test "a report has both directions but not the applicant, under the threshold th
     expect all.panel.get("/cases/{id}/impact").body == preview.body
     expect preview_of(all.panel, all.tondo.id, all.route, path).json_at("overlaps")
       == json.encode([Overlap { ..expected[0], passes_threshold: true }, expected[1]])
+  })
+}
+
+test "a stop where jeepneys only arrive loses its service when they no longer do" with scenarios {
+  with_example([1, 2, 3], all => {
+    more_vehicles = preview_of(all.panel, all.tondo.id, all.route, [1, 2, 3])
+    expect more_vehicles.json_at("unserved_stops") == "[]"
+    cut_short = preview_of(all.panel, all.tondo.id, all.route, [1, 2, 1])
+    expect cut_short.json_at("unserved_stops") == "[3]"
   })
 }

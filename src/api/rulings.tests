@@ -2,7 +2,7 @@ import json
 import server/scenarios { Reply, TestClient, day, minute, wait }
 import /src/scenes {
   add_route, answer_case, approve_case, file_case, log_in, notified, refusal, revise_case,
-  with_federation,
+  with_example, with_federation,
 }
 
 test "the panel waits out the whole period, even once everyone has answered" with scenarios {
@@ -172,5 +172,27 @@ test "the record has what the applicant and the panel sent" with scenarios {
     expect case.json_at("trial.approval.unserved_stops") == "[1]"
     expect case.text_at("trial.outcome.reason") == "It didn't work"
     expect case.json_at("trial.outcome.unserved_stops") == "[5]"
+  })
+}
+
+test "cutting a round trip to one way needs a ruling on its last stop" with scenarios {
+  with_example(scene: all => {
+    id = file_case(all.tondo, all.route, [1, 2, 3]).text_at("id")
+    impact = all.panel.get("/cases/{id}/impact")
+    expect impact.json_at("unserved_stops") == "[3]"
+    expect impact.json_at("neighborhoods")
+      == `[{"name":"Quiapo","unserved_stops":[3],"loses_all_service":true}]`
+    expect refusal(approve_case(all.panel, id)) == "409 stop_not_ruled_on"
+    expect approve_case(all.panel, id, unserved: [3]).status() == 200
+  })
+}
+
+test "reversing a round trip to one way needs a ruling on its last stop" with scenarios {
+  with_example([1, 2, 3], all => {
+    id = file_case(all.tondo, all.route, [1, 2, 3, 2, 1]).text_at("id")
+    expect approve_case(all.panel, id).status() == 200
+    expect all.panel.get("/cases/{id}/impact").json_at("unserved_stops") == "[3]"
+    expect refusal(reverse_case(all.panel, id)) == "409 stop_not_ruled_on"
+    expect reverse_case(all.panel, id, [3]).status() == 200
   })
 }
