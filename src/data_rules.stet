@@ -278,14 +278,13 @@ fn ruling_on_route(before: State, after: State, route: Str) -> Ruling? {
 fn strands_only(state: State, old_path: Path, named: [Junction]) -> Bool {
   claim result == validity.is_served_or_named(state, old_path, named)
 
-  served = junctions_served(state)
+  (served, pickups) = (junctions_served(state), junctions_picked_up_at(state))
   old_path.junctions.all(at => served.has(at) or named.has(at) or not state.stops.has(at))
+    and old_path.pickups().all(at => pickups.has(at) or named.has(at) or not state.stops.has(at))
 }
 
 fn junctions_served(state: State) -> Set<Junction> {
-  claim every at: Junction {
-    result.has(at) == any id: Text { validity.calls_at(state.routes.row(id), at) }
-  }
+  claim every at: Junction { result.has(at) == validity.is_called_at(state, at) }
 
   var served = Set<Junction>()
   routes = state.routes.all().values()
@@ -295,6 +294,19 @@ fn junctions_served(state: State) -> Set<Junction> {
   }
 
   served
+}
+
+fn junctions_picked_up_at(state: State) -> Set<Junction> {
+  claim every at: Junction { result.has(at) == validity.is_picked_up_at(state, at) }
+
+  var pickups = Set<Junction>()
+  routes = state.routes.all().values()
+  for route in routes { pickups.extend(route.service.path.pickups()) }
+  prove every at: Junction {
+    pickups.has(at) == routes.any(route => route.service.path.picks_up_at(at))
+  }
+
+  pickups
 }
 
 // A request may go over a quota. With a message, that gets 409 and not 500.

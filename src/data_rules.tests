@@ -344,6 +344,17 @@ test "a stop loses its service only if the panel names it" {
     == "a stop loses its service only if the panel names it"
 }
 
+test "a stop loses its last pick-up only if the panel names it" {
+  var before = with_open_case()
+  before.routes.put("cubao's", route("cubao", [0, 1]))  // It only arrives at stop 1.
+  expect broken_by("judge", before, state => approve_unchecked(edit state, [1, 2]), 15) == ""
+  expect broken_by("judge", before, state => approve_unchecked(edit state, [2]), 15)
+    == "a stop loses its service only if the panel names it"
+
+  before.routes.put("cubao's", route("cubao", [0, 1, 0]))
+  expect broken_by("judge", before, state => approve_unchecked(edit state, [2]), 15) == ""
+}
+
 type Slip =
   | no_slip
   | other_path

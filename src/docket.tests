@@ -62,6 +62,11 @@ fn Model.served_stops(self) -> List<Junction> {
   stop_junctions.filter(at => @routes.any(line => line.path.has(at)))
 }
 
+// The stops that some route goes on from.
+fn Model.boarding_stops(self) -> List<Junction> {
+  stop_junctions.filter(at => @routes.any(line => hops(line.path).any(hop => hop.0 == at)))
+}
+
 type Step =
   | register(party: Text, path: Junctions)
   | file(route: Int, party: Text, path: Junctions)
@@ -186,7 +191,11 @@ test "notices, rulings and routes agree with a plain model" (seed: u64) {
       continue
     }
 
-    stranded = model.served_stops().filter(at => not next.served_stops().has(at))
+    stranded = stop_junctions.filter(at => {
+      (model.served_stops().has(at) and not next.served_stops().has(at))
+        or (model.boarding_stops().has(at) and not next.boarding_stops().has(at))
+    })
+
     if not stranded.is_empty() {
       expect try_step(state, model, step, copy stranded[1..]) is none
     }

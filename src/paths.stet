@@ -48,8 +48,20 @@ pub fn Path.roads(self) -> List<Road> {
   @legs.map(leg => leg.road)
 }
 
+// The junctions where passengers can board.
+pub fn Path.pickups(self) -> [Junction] {
+  claim every at: Junction { result.has(at) == @picks_up_at(at) }
+
+  @junctions[..@junctions.size - 1]
+}
+
 pub spec fn Path.travels(self, road: Road) -> Bool {
   any leg in @legs { leg.road == road }
+}
+
+// A route picks up at every position of its path except the last.
+pub spec fn Path.picks_up_at(self, at: Junction) -> Bool {
+  any i in 0..@junctions.size - 1 { @junctions[i] == at }
 }
 
 // The legs are just the roads from each junction to the next, and none is there twice.

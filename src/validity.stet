@@ -123,16 +123,29 @@ pub spec fn trials_match_routes(state: State) -> Bool {
 
 spec fn is_under_way(case: Case) -> Bool { case.stage is :open | :on_trial(_) }
 
-// Each stop on the path still has a route, or is among those `named`.
+// Each stop on the path that isn't among those `named` still has a route. If the path picked up
+// there, so does some route.
 pub spec fn is_served_or_named(state: State, path: Path, named: [Junction]) -> Bool {
   opaque
   every at in path.junctions {
-    named.has(at)
-      or state.stops.row(at) is none
-      or any id: Text { calls_at(state.routes.row(id), at) }
+    if not named.has(at) and state.stops.row(at) is not none {
+      is_called_at(state, at) and if path.picks_up_at(at) { is_picked_up_at(state, at) }
+    }
   }
+}
+
+pub spec fn is_called_at(state: State, at: Junction) -> Bool {
+  any id: Text { calls_at(state.routes.row(id), at) }
+}
+
+pub spec fn is_picked_up_at(state: State, at: Junction) -> Bool {
+  any id: Text { picks_up_at(state.routes.row(id), at) }
 }
 
 pub spec fn calls_at(route: Route?, at: Junction) -> Bool {
   route is some(running) and running.service.path.junctions.has(at)
+}
+
+pub spec fn picks_up_at(route: Route?, at: Junction) -> Bool {
+  route is some(running) and running.service.path.picks_up_at(at)
 }
