@@ -3,7 +3,6 @@
 ## Open questions about the spec
 
 - **Should a period be extended when an association couldn't answer?** It isn't, whether it had no representative, the server was down or the disk was full. The panel would have to wait or reject, and neither lets a late answer in. The alternative is to let the panel restart a period.
-- **Is a stop served if jeepneys only arrive there?** Yes. So cutting a round trip down to one way needs no ruling on its last stop, though nobody can ride from it any more. The report shows those trips as impossible, but lists no neighborhood. The alternative is to count only a route that can be boarded there.
 - **May someone rule on a case that they have a stake in?** Nothing stops it. The clerk can seat the representative who filed the case on the panel. The alternative is to refuse a ruling from anyone who has spoken for a party to it.
 - **How is a clerk replaced?** The operator can add another under a new `CLERK_NAME`, but the old one keeps the role until they close their own account.
 - **What if a street becomes one-way, or closes?** There's no way to say so. Sending it again with `two_way: false` is accepted, and leaves the other direction open to paths.
@@ -12,7 +11,7 @@
 
 1. If my association's overlap passes the threshold, we get our whole response period before the panel rules, even if it was a revision or another route's change that brought us in.
 2. A jeepney that goes the other way along our road never counts as overlapping us.
-3. My stop never loses its last route unless the panel names that stop in a ruling. That goes for reversing a trial too.
+3. My stop never loses its last route, or the last that picks up there, unless the panel names that stop in a ruling. That goes for reversing a trial too.
 4. Only we answer for our association, while our period runs, and nobody removes our answer. Our consent counts only for the revision that we gave it to.
 5. A route on the register changes only by the panel's ruling, and only as that says. A reversal puts back exactly what ran before.
 6. A trial isn't confirmed before it has run its course, and a closed case stays closed and on the record.

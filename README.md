@@ -64,8 +64,8 @@ Members can `GET` `/associations`, `/associations/:id/notices`, `/seats`, `/road
 A case's impact is that of approving it if it's open, or of reversing it if it's on trial. Like a preview, it has:
 
 - `overlaps`: the metres shared with each association in the same and the opposite direction, and whether that passes the threshold. It's empty for a reversal.
-- `unserved_stops`: the stops that would lose their last route. An approval or a reversal has to name exactly these.
-- `neighborhoods`: where those stops are, and whether any stop there would still have service.
+- `unserved_stops`: the stops that would lose their last route, or the last that picks up there. A route picks up at every position of its path except the last. An approval or a reversal has to name exactly these.
+- `neighborhoods`: where those stops are, with `loses_all_service` true if no route would pick up at any stop there.
 - `stops`: the vehicles at each stop on the old and new paths, before and after, and whether that's over its capacity.
 - `trips`: from each stop, the destinations that are one ride away today and would need a transfer or be impossible, with totals beside it.
 
@@ -74,7 +74,7 @@ A case's impact is that of approving it if it's open, or of reversing it if it's
 **Proved for every handler,** including any that's added later. These are the rules in src/data_rules.stet, and the server checks them again on each change:
 
 - A notice is dated at the change that served it, and only a new revision replaces it. The panel approves or rejects only once every affected association has a notice, and the period of every notice has ended.
-- A stop loses its last route only by a ruling that names it, and is never removed.
+- A stop loses its last route, or the last that picks up there, only by a ruling that names it, and is never removed.
 - An answer comes from the association's own representative, on the latest revision of an open case, while its period runs. It's never removed, and a revision's number always stands for the same proposal.
 - A registered route changes only by a ruling, and only the panel rules. An approval saves the path that was last filed, with the vehicles that the panel allows and no more than were asked for. A rejection leaves the route alone, a confirmation only ends its trial, and a reversal brings back the service that the approval replaced.
 - A ruling is dated when it's made, and a trial is confirmed only after it has run its course. A case is never removed, and a closed one never changes.
@@ -91,8 +91,8 @@ A case's impact is that of approving it if it's open, or of reversing it if it's
 - The metres shared in each direction are measured exactly, and an association is affected if and only if it passes the threshold. It never passes unless it goes from some junction to the next in the same direction as the proposal.
 - Filing or revising gives notice to just the affected associations.
 - A path is accepted if and only if the network has its roads. An answer, a revision, a rejection, an approval and a confirmation are each refused by the case just when its rules say so.
-- A ruling's list of stops is accepted if and only if it has exactly those that lose their last route on the stored register.
-- A report lists just those stops, under their neighborhoods, and says rightly whether each of those keeps any service. It has just the stops on the old and new paths, each with the right number of vehicles before and after, and whether that's over capacity.
+- A ruling's list of stops is accepted if and only if it has exactly those that lose their last route or their last pick-up on the stored register.
+- A report lists just those stops, under their neighborhoods, and says rightly whether a route would still pick up in each of those. It has just the stops on the old and new paths, each with the right number of vehicles before and after, and whether that's over capacity.
 
 **Where the proofs stop.** They're about calls that return, so they don't rule out a panic, which saves nothing. They take on trust the store, the sign-in that says who is calling, the library's comparison of names, and the machine's clock. They don't see requests or replies.
 

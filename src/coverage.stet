@@ -24,13 +24,20 @@ fn with_route(others: [Service], route: Service?) -> List<Service> {
   services
 }
 
-// Returns the stops that have service now and would have none, in the order of the old path.
+// Returns the stops that would lose their last route, or the last that picks up there, in the order
+// of the old path.
 pub fn Change.unserved_stops(self) -> List<Junction> {
   claim every at: Junction { result.has(at) == @strands(at) }
 
   before = @before else return []
-  still_served = junctions_served(@services_after())
-  Set.of(before.path.junctions).filter(at => @stops.has(at) and not still_served.has(at)).keys()
+  (after, own_pickups) = (@services_after(), Set.of(before.path.pickups()))
+  (still_served, still_pickups) = (junctions_served(after), pickups_of(after))
+  Set.of(before.path.junctions)
+    .filter(at => {
+      @stops.has(at)
+        and (not still_served.has(at) or (own_pickups.has(at) and not still_pickups.has(at)))
+    })
+    .keys()
 }
 
 // Fails unless the panel has named exactly the stops that would lose their service. Naming others
@@ -41,7 +48,10 @@ pub fn Change.check_ruled_on(self, named: [Junction]) {
   // The harm: a stop has a ride today and none tomorrow, and the panel never mentioned it.
   claim if succeeds {
     every at, _ in @stops {
-      if @is_served(at, @before) { named.has(at) or @is_served(at, @after) }
+      if not named.has(at) {
+        (not @is_served(at, @before) or @is_served(at, @after))
+          and (not @has_pickup(at, @before) or @has_pickup(at, @after))
+      }
     }
   }
 
@@ -61,18 +71,23 @@ pub fn Change.check_ruled_on(self, named: [Junction]) {
   }
 }
 
-// Whether there's a stop at this junction, which some route serves now and none would afterward.
+// Whether there's a stop at this junction, which some route serves now and none would afterward, or
+// where some route picks up now and none would afterward.
 spec fn Change.strands(self, at: Junction) -> Bool {
   @stops.has(at)
-    and @before is some(before)
-    and before.path.junctions.has(at)
-    and not (@after is some(after) and after.path.junctions.has(at))
-    and not @others.any(other => other.path.junctions.has(at))
+    and ((@is_served(at, @before) and not @is_served(at, @after))
+      or (@has_pickup(at, @before) and not @has_pickup(at, @after)))
 }
 
 // Whether anything calls at this junction, with `route` running beside the others.
 spec fn Change.is_served(self, at: Junction, route: Service?) -> Bool {
   calls_at(route, at) or @others.any(other => other.path.junctions.has(at))
+}
+
+// Whether anything picks up at this junction, with `route` running beside the others.
+spec fn Change.has_pickup(self, at: Junction, route: Service?) -> Bool {
+  (route is some(service) and service.path.picks_up_at(at))
+    or @others.any(other => other.path.picks_up_at(at))
 }
 
 spec fn calls_at(route: Service?, at: Junction) -> Bool {
@@ -87,6 +102,16 @@ fn junctions_served(services: [Service]) -> Set<Junction> {
   var served = Set<Junction>()
   for service in services { served.extend(service.path.junctions) }
   served
+}
+
+fn pickups_of(services: [Service]) -> Set<Junction> {
+  claim every at: Junction {
+    result.has(at) == services.any(service => service.path.picks_up_at(at))
+  }
+
+  var pickups = Set<Junction>()
+  for service in services { pickups.extend(service.path.pickups()) }
+  pickups
 }
 
 pub data NeighborhoodLoss {
@@ -106,7 +131,7 @@ pub fn Change.neighborhood_losses(self) -> List<NeighborhoodLoss> {
   claim every loss in result { @is_real_loss(loss) }
   claim every loss in result {
     loss.loses_all_service
-      == not any at, _ in @stops { @is_in(at, loss.name) and @is_served(at, @after) }
+      == not any at, _ in @stops { @is_in(at, loss.name) and @has_pickup(at, @after) }
   }
 
   var losses = Map<Text, NeighborhoodLoss>()
@@ -126,8 +151,8 @@ pub fn Change.neighborhood_losses(self) -> List<NeighborhoodLoss> {
     losses.get_or_insert(unicode.name_key(name), NeighborhoodLoss { name }).unserved_stops.push(at)
   }
 
-  served = junctions_served(@services_after())
-  for at in served {
+  pickups = pickups_of(@services_after())
+  for at in pickups {
     invariant every key, loss in losses {
       key == unicode.name_key(loss.name) and @is_real_loss(loss)
     }
@@ -140,7 +165,7 @@ pub fn Change.neighborhood_losses(self) -> List<NeighborhoodLoss> {
 
     invariant every _, loss in losses {
       loss.loses_all_service
-        == not any each in served { not _rest.has(each) and @is_in(each, loss.name) }
+        == not any each in pickups { not _rest.has(each) and @is_in(each, loss.name) }
     }
 
     stop = @stops.get(at) else continue

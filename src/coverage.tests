@@ -1,9 +1,9 @@
 import ./samples { service, stops }
 
-test "a stop is unserved only if it loses its last route" {
+test "a stop is unserved only if it loses its last route, or the last that picks up there" {
   change = Change {
     stops: stops([1, 2, 3, 4, 9]),  // 5 is a plain junction, and 9 never had service.
-    others: [service([7, 2])],
+    others: [service([7, 2, 8])],
     before: service([1, 2, 3, 4, 5, 4, 3]),
     after: service([1, 6]),
   }
@@ -11,9 +11,12 @@ test "a stop is unserved only if it loses its last route" {
   expect change.unserved_stops() == [3, 4]
   expect Change { ..change, after: none }.unserved_stops() == [1, 3, 4]
   expect Change { ..change, before: none }.unserved_stops() == []
+  expect Change { ..change, others: [service([7, 2])] }.unserved_stops() == [2, 3, 4]
+  expect Change { ..change, after: service([3, 4, 1]) }.unserved_stops() == [1]
+  expect Change { ..change, after: service([1, 4, 3]) }.unserved_stops() == [3]
 }
 
-test "a neighborhood loses all service when none of its stops keeps or gains any" {
+test "a neighborhood loses all service when no route would pick up at any of its stops" {
   var places = stops([1, 2, 3, 4, 5])
   for (at, name) in [(1, "Quiapo"), (2, "Tondo"), (3, "TONDO"), (4, "Paco"), (5, "paco")] {
     places[at].neighborhood = name
@@ -23,13 +26,16 @@ test "a neighborhood loses all service when none of its stops keeps or gains any
     stops: places,
     others: [],
     before: service([1, 2, 3, 4]),
-    after: service([1, 5]),
+    after: service([1, 5, 1]),
   }
 
   expect change.neighborhood_losses() == [
     NeighborhoodLoss { name: "Tondo", unserved_stops: [2, 3], loses_all_service: true },
     NeighborhoodLoss { name: "Paco", unserved_stops: [4], loses_all_service: false },
   ]
+
+  only_arrives = Change { ..change, after: service([1, 5]) }
+  expect only_arrives.neighborhood_losses().map(loss => loss.loses_all_service) == [true, true]
 }
 
 test "a stop is crowded above its capacity, and a route's old vehicles don't count" {

@@ -6,7 +6,7 @@ import ./paths { Junctions, MissingRoad, Path }
 import ./routes { Route, Service, Vehicles }
 import ./state { State }
 import ./streets { Junction, Metres, Road }
-import ./validity { calls_at }
+import ./validity { calls_at, picks_up_at }
 
 // Fails with 400 unless the network has a road from each junction to the next.
 pub fn plan_service(state: State, junctions: Junctions, vehicles: Vehicles) -> Service {
@@ -189,10 +189,14 @@ fn paths_in_use(state: State) -> List<Frozen<Path>> {
     + state.open_cases().map(((_, case)) => case.revision.proposal.service.path)
 }
 
-// Whether there's a stop at `at` that only the route `id` serves, and that `route` wouldn't.
+// Whether there's a stop at `at` where only the route `id` calls and `route` wouldn't, or where
+// only it picks up and `route` wouldn't.
 spec fn loses_service(state: State, id: Text, route: Route?, at: Junction) -> Bool {
-  state.stops.row(at) is not none
-    and calls_at(state.routes.row(id), at)
+  loses_last_route = calls_at(state.routes.row(id), at)
     and not calls_at(route, at)
     and every other: Text { other == id or not calls_at(state.routes.row(other), at) }
+  loses_last_pickup = picks_up_at(state.routes.row(id), at)
+    and not picks_up_at(route, at)
+    and every other: Text { other == id or not picks_up_at(state.routes.row(other), at) }
+  state.stops.row(at) is not none and (loses_last_route or loses_last_pickup)
 }

@@ -22,9 +22,10 @@ test "a preview shows who may object, and who would lose their ride" with scenar
     expect impact.text_at("overlaps.0.association") == paco
     expect impact.int_at("overlaps.0.same_direction_metres") == 2_000
     expect impact.json_at("overlaps.0.passes_threshold") == "true"
-    expect impact.json_at("unserved_stops") == "[4]"
+    expect impact.json_at("unserved_stops") == "[2,4]"  // Paco only arrives at 2.
     expect impact.json_at("neighborhoods")
-      == `[{"name":"Sampaloc","unserved_stops":[4],"loses_all_service":true}]`
+      == `[{"name":"Binondo","unserved_stops":[2],"loses_all_service":false},`
+        + `{"name":"Sampaloc","unserved_stops":[4],"loses_all_service":true}]`
     expect impact.int_at("stops.2.junction") == 7 and impact.json_at("stops.2.is_crowded") == "true"
     expect impact.json_at("trips.0") == `{"from":1,"need_transfer":[2],"impossible":[4]}`
     expect impact.int_at("trips_needing_transfer") == 1 and impact.int_at("trips_impossible") == 4

@@ -51,10 +51,11 @@ test "the panel has to name exactly the stops that lose their service" with scen
   with_federation(all => {
     id = file_case(all.tondo, all.route, [1, 2]).text_at("id")
     expect refusal(approve_case(all.panel, id)) == "409 stop_not_ruled_on"
-    expect refusal(approve_case(all.panel, id, unserved: [3])) == "409 stop_not_ruled_on"
-    expect refusal(approve_case(all.panel, id, unserved: [2, 3, 4])) == "409 stop_not_unserved"
+    expect refusal(approve_case(all.panel, id, unserved: [2, 3])) == "409 stop_not_ruled_on"
+    expect refusal(approve_case(all.panel, id, unserved: [3, 4])) == "409 stop_not_ruled_on"
+    expect refusal(approve_case(all.panel, id, unserved: [1, 2, 3, 4])) == "409 stop_not_unserved"
     expect all.panel.get("/routes/{all.route}").json_at("path") == "[1,2,3,4]"
-    expect approve_case(all.panel, id, unserved: [4, 3]).status() == 200
+    expect approve_case(all.panel, id, unserved: [4, 2, 3]).status() == 200
   })
 }
 
@@ -88,7 +89,7 @@ test "a trial gives its association a full period in the cases that it now overl
 test "an association is still heard about the road that it has left on trial" with scenarios {
   with_federation(all => {
     id = file_case(all.tondo, all.route, [1, 2]).text_at("id")
-    expect approve_case(all.panel, id, unserved: [3, 4]).status() == 200
+    expect approve_case(all.panel, id, unserved: [2, 3, 4]).status() == 200
     expect notified(file_case(all.paco, none, [3, 4])) == [all.tondo.id]
   })
 }
@@ -130,10 +131,10 @@ test "a reversal puts back what ran before, once the panel names the stops that 
     expect all.panel.get("/cases/{id}/impact").json_at("unserved_stops") == "[1]"
     expect approve_case(all.panel, id, unserved: [1]).status() == 200
 
-    expect all.panel.get("/cases/{id}/impact").json_at("unserved_stops") == "[5]"
+    expect all.panel.get("/cases/{id}/impact").json_at("unserved_stops") == "[4,5]"
     expect refusal(reverse_case(all.panel, id)) == "409 stop_not_ruled_on"
-    expect refusal(reverse_case(all.paco.representative, id, [5])) == "403 no_seat"
-    expect reverse_case(all.panel, id, [5]).text_at("status") == "reversed"
+    expect refusal(reverse_case(all.paco.representative, id, [4, 5])) == "403 no_seat"
+    expect reverse_case(all.panel, id, [4, 5]).text_at("status") == "reversed"
     expect all.panel.get("/routes/{all.route}").body == before
     expect file_case(all.tondo, all.route, [1, 2]).status() == 201
   })
@@ -145,7 +146,7 @@ test "reversing a new route takes it off the register" with scenarios {
     (id, route) = (filed.text_at("id"), "/routes/{filed.text_at("route")}")
     expect approve_case(all.panel, id).status() == 200
     expect all.panel.get(route).text_at("name") == "A change"
-    expect reverse_case(all.panel, id, [5]).status() == 200
+    expect reverse_case(all.panel, id, [4, 5]).status() == 200
     expect all.panel.get(route).status() == 404
   })
 }
@@ -159,7 +160,7 @@ test "the record has what the applicant and the panel sent" with scenarios {
     approval =
       `{"revision":2,"reason":"Worth a try","unserved_stops":[1],"conditions":` + conditions
     expect all.panel.post("/cases/{id}/approval", approval + "}").status() == 200
-    expect reverse_case(all.panel, id, [5]).status() == 200
+    expect reverse_case(all.panel, id, [4, 5]).status() == 200
 
     first = all.clerk.get("/cases/{id}/revisions/1")
     expect first.int_at("vehicles") == 20 and first.text_at("reason") == "Demand"
@@ -171,7 +172,7 @@ test "the record has what the applicant and the panel sent" with scenarios {
     expect case.text_at("trial.approval.reason") == "Worth a try"
     expect case.json_at("trial.approval.unserved_stops") == "[1]"
     expect case.text_at("trial.outcome.reason") == "It didn't work"
-    expect case.json_at("trial.outcome.unserved_stops") == "[5]"
+    expect case.json_at("trial.outcome.unserved_stops") == "[4,5]"
   })
 }
 
