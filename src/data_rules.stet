@@ -2,12 +2,13 @@
 // is broken, nothing is saved. Handlers give their own refusals first, so apart from a quota, a
 // broken rule means a bug, and each `proved require` has the prover rule that bug out.
 import server/saved_state { Tx }
-import ./hearing { Case, Ruling, Status }
+import ./hearing { Case, Notice, Ruling, Status }
 import ./overlap
 import ./paths { Path }
 import ./routes { Route, Service }
 import ./state { State, clerk_role }
 import ./streets { Junction }
+import ./terms { Terms }
 import ./validity
 
 pub fn guard_register(before: State, after: State, edit tx: Tx) {
@@ -93,14 +94,15 @@ pub fn guard_revisions(before: State, after: State, edit tx: Tx) {
 
 // The rules on answers and rulings count a period from its notice's date, so that has to be true.
 pub fn guard_notices(before: State, after: State, edit tx: Tx) {
+  new_notice = Notice { served_at: tx.now }
   truly_dated = after.cases.all_changes(before.cases, (_, was, case) => {
     saved = case else return true
     if was is some(earlier) and earlier.revision.number == saved.revision.number {
       (served, notices) = (earlier.revision.notices, saved.revision.notices)
-      served.all((association, at) => notices.get(association) == at)
-        and notices.all((association, at) => served.has(association) or at == tx.now)
+      served.all((association, notice) => notices.get(association) == notice)
+        and notices.all((association, notice) => served.has(association) or notice == new_notice)
     } else {
-      saved.revision.notices.all((_, at) => at == tx.now)
+      saved.revision.notices.all((_, notice) => notice == new_notice)
     }
   })
 
@@ -122,8 +124,8 @@ pub fn guard_answers(before: State, after: State, edit tx: Tx) {
   in_time = after.answers.all_changes(before.answers, ((id, _, association), _, _) => {
     case = before.cases.get(id) else return false
     case.stage is :open
-      and case.revision.notices.get(association) is some(served_at)
-      and tx.now - served_at < case.terms.response_days * 24h
+      and case.revision.notices.get(association) is some(notice)
+      and is_running(notice, case.terms, tx.now)
   })
 
   kept_in_time =
@@ -189,7 +191,12 @@ fn has_heard_everyone(state: State, case: Case, now: Moment) -> Bool {
   (path, routes) = (case.revision.proposal.service.path, state.routes.all().values())
   affected = overlap.affected(path, case.applicant, routes, case.terms.threshold)
   affected.all(association => case.revision.notices.has(association))
-    and case.revision.notices.all((_, at) => now - at >= case.terms.response_days * 24h)
+    and case.revision.notices.all((_, notice) => not is_running(notice, case.terms, now))
+}
+
+// This doesn't call `Notice.closes_at`, so that it would catch a mistake there.
+fn is_running(notice: Notice, terms: Terms, now: Moment) -> Bool {
+  now - notice.served_at < terms.response_days * 24h
 }
 
 pub fn guard_routes(before: State, after: State, edit tx: Tx) {

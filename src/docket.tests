@@ -1,7 +1,7 @@
 // Random histories of a small federation, each played on the real State and on a plain model that's
 // written from the rules and calls none of the code.
 import random
-import ./hearing { Conditions }
+import ./hearing { Conditions, Notice }
 import ./paths { Junctions }
 import ./samples { application, on_day, proposal, route, stops }
 import ./state { Association }
@@ -173,8 +173,9 @@ fn expect_same(state: State, model: Model) {
   }
 
   for i, case in model.cases {
-    expect stored_case(state, i).revision.notices
-      == Map.of_pairs(case.notice_days.map((party, day) => (party, on_day(day))))
+    expect stored_case(state, i).revision.notices == Map.of_pairs(
+      case.notice_days.map((party, day) => (party, Notice { served_at: on_day(day) }))
+    )
   }
 }
 

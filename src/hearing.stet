@@ -15,8 +15,19 @@ pub data Proposal { service: Service, reason: Remarks }
 // What the applicant hands in. `route` is the id of the route to change, or a new one.
 pub data Application { applicant: Text, route: Text, title: Name, proposal: Proposal }
 
-// `notices` says when each affected association was told of this revision.
-pub data Revision { number: Int, proposal: Proposal, filed_at: Moment, notices: Map<Text, Moment> }
+// An association was told of a revision, and its period began.
+pub data Notice { served_at: Moment }
+
+pub Notice is store.Row {
+  version = 2
+  fn upgrade(take served_at: Moment) -> Notice { Notice { served_at } }
+}
+
+// The period includes the moment that it began, and not this one.
+pub fn Notice.closes_at(self, terms: Terms) -> Moment { @served_at + terms.response_days * 24h }
+
+// `notices` has each affected association's.
+pub data Revision { number: Int, proposal: Proposal, filed_at: Moment, notices: Map<Text, Notice> }
 
 pub type Stance = consent | object
 
@@ -83,8 +94,8 @@ pub type Case {
     @terms == old @terms
       and if @revision.number == old @revision.number {
         @revision.proposal == old @revision.proposal
-          and every association, served_at in old @revision.notices {
-            @revision.notices.get(association) == served_at
+          and every association, notice in old @revision.notices {
+            @revision.notices.get(association) == notice
           }
       }
   }
@@ -207,7 +218,7 @@ pub fn Case.serve_notices(edit self, routes: [Route], now: Moment) -> Bool {
   claim every association: Text {
     earlier = (old @revision.notices).get(association)
     @revision.notices.get(association)
-      == if earlier is none and @affects(association, routes) { some(now) } else { earlier }
+      == if earlier is none and @affects(association, routes) { new_notice(now) } else { earlier }
   }
 
   claim if not result { identical(self, old self) }
@@ -218,10 +229,11 @@ pub fn Case.serve_notices(edit self, routes: [Route], now: Moment) -> Bool {
   spec before = notices
   for done, association in unaware {
     invariant every each: Text {
-      notices.get(each) == if unaware[..done].has(each) { some(now) } else { before.get(each) }
+      notices.get(each)
+        == if unaware[..done].has(each) { new_notice(now) } else { before.get(each) }
     }
 
-    notices[association] = now
+    notices[association] = Notice { served_at: now }
   }
 
   not unaware.is_empty()
@@ -235,12 +247,12 @@ fn Case.affected(self, routes: [Route]) -> List<Text> {
 
 // The moment when the last response period ends, and the panel may rule.
 pub fn Case.hearing_from(self) -> Moment {
-  claim every _, served_at in @revision.notices { result >= served_at + @period() }
-  claim result == @revision.filed_at
-    or any _, served_at in @revision.notices { result == served_at + @period() }
+  claim every now: Moment {
+    (now >= result) == (now >= @revision.filed_at and @have_periods_ended(now))
+  }
 
   var last = @revision.filed_at
-  for _, served_at in @revision.notices { last = max(last, @terms.period_end(served_at)) }
+  for _, notice in @revision.notices { last = max(last, notice.closes_at(@terms)) }
   last
 }
 
@@ -250,9 +262,9 @@ pub fn Case.check_answer(self, revision: Int, association: Str, now: Moment) {
 
   @check_open()
   @check_revision(revision)
-  served_at = @revision.notices.get(association)
+  notice = @revision.notices.get(association)
     else fail error.forbidden("your association isn't affected by this revision", code: "no_notice")
-  ends = @terms.period_end(served_at)
+  ends = notice.closes_at(@terms)
   if now >= ends {
     fail error.conflict("the period to answer ended at {ends}", code: "period_over")
   }
@@ -273,6 +285,16 @@ fn Case.check_revision(self, number: Int) {
 // The rest of this file is the terms that the claims use.
 spec fn Case.period(self) -> Duration { @terms.response_days * 24h }
 
+spec fn Case.has_ended(self, notice: Notice, now: Moment) -> Bool {
+  now >= notice.served_at + @period()
+}
+
+spec fn Case.have_periods_ended(self, now: Moment) -> Bool {
+  every _, notice in @revision.notices { @has_ended(notice, now) }
+}
+
+spec fn new_notice(now: Moment) -> Notice? { Notice { served_at: now } }
+
 pub spec fn Case.affects(self, association: Text, routes: [Route]) -> Bool {
   path = @revision.proposal.service.path
   overlap.is_affected(association, path, @applicant, routes, @terms.threshold)
@@ -282,7 +304,7 @@ pub spec fn Case.affects(self, association: Text, routes: [Route]) -> Bool {
 spec fn Case.has_new_notices(self, routes: [Route], now: Moment) -> Bool {
   every association: Text {
     @revision.notices.get(association)
-      == if @affects(association, routes) { some(now) } else { none }
+      == if @affects(association, routes) { new_notice(now) } else { none }
   }
 }
 
@@ -290,7 +312,7 @@ spec fn Case.is_ready(self, revision: Int, now: Moment) -> Bool {
   @stage is :open
     and revision == @revision.number
     and now >= @revision.filed_at
-    and every _, served_at in @revision.notices { now >= served_at + @period() }
+    and @have_periods_ended(now)
 }
 
 // Everyone affected has had a whole period, and nobody, affected or not, could still object.
@@ -298,13 +320,13 @@ spec fn Case.has_heard_everyone(self, routes: [Route], now: Moment) -> Bool {
   every association: Text {
     not @may_answer(association, now)
       and if @affects(association, routes) {
-        @revision.notices.get(association) is some(served_at) and now >= served_at + @period()
+        @revision.notices.get(association) is some(notice) and @has_ended(notice, now)
       }
   }
 }
 
 spec fn Case.may_answer(self, association: Str, now: Moment) -> Bool {
   @stage is :open
-    and @revision.notices.get(association) is some(served_at)
-    and now < served_at + @period()
+    and @revision.notices.get(association) is some(notice)
+    and not @has_ended(notice, now)
 }

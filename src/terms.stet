@@ -6,9 +6,6 @@ pub type Days = Int where 1 <= it <= 365
 
 pub data Terms { threshold: Percent = 25, response_days: Days = 15 }
 
-// A notice's period includes the moment that it was served, and not this one.
-pub fn Terms.period_end(self, served_at: Moment) -> Moment { served_at + @response_days * 24h }
-
 pub fn from_settings() -> Terms {
   usual = Terms {}
   Terms {

@@ -23,9 +23,9 @@ fn list_notices(_: SignedIn<Text>, request: Request, id: Str) -> SummonsList {
   database.read(request, state => {
     _ = error.found(state.associations.get(id))
     notices = state.open_cases().filter_map(((case_id, case)) => {
-      served_at = try case.revision.notices.get(id)
+      served = try case.revision.notices.get(id)
       revision = case.revision.number
-      notice = case_views.of_notice(state, (case_id, revision, id), case.terms, served_at)
+      notice = case_views.of_notice(state, (case_id, revision, id), case.terms, served)
       Summons { case: case_id, title: case.title, revision, notice }
     })
 

@@ -1,18 +1,20 @@
 // A case, as clients see it.
 import error
 import json { Json }
-import /src/hearing { Answer, Conditions, Revision, Ruling, Stage, Status, Trial, status_of }
+import /src/hearing {
+  Answer, Conditions, Notice, Revision, Ruling, Stage, Status, Trial, status_of,
+}
 import /src/paths { Junctions }
 import /src/state { AnswerKey, State }
 import /src/terms { Terms }
 
 pub data NoticeView { association: Text, served_at: Moment, closes_at: Moment, answer: Answer? }
 
-pub fn of_notice(state: State, key: AnswerKey, terms: Terms, served_at: Moment) -> NoticeView {
+pub fn of_notice(state: State, key: AnswerKey, terms: Terms, notice: Notice) -> NoticeView {
   NoticeView {
     association: key.2,
-    served_at,
-    closes_at: terms.period_end(served_at),
+    served_at: notice.served_at,
+    closes_at: notice.closes_at(terms),
     answer: state.answers.get(key),
   }
 }
@@ -35,8 +37,8 @@ pub fn of_revision(state: State, id: Str, terms: Terms, revision: Revision) -> R
     vehicles: revision.proposal.service.vehicles,
     reason: revision.proposal.reason,
     filed_at: revision.filed_at,
-    notices: revision.notices.map((association, served_at) => {
-      of_notice(state, (id, revision.number, association), terms, served_at)
+    notices: revision.notices.map((association, notice) => {
+      of_notice(state, (id, revision.number, association), terms, notice)
     }),
   }
 }

@@ -1,0 +1,38 @@
+// Starts the built server on data that the first release saved, in first_release/.
+//
+// It has README.md's example, with the street 2-4 and Sampaloc's route 1-2-4-2-1. The member tondo
+// filed a case, and Sampaloc's ana objected. Then tondo revised it, and Sampaloc's ben consented.
+import exec
+import io
+import json { Json }
+import ./harness { Member, Saved, enter, start }
+
+const saved_files: [(Str, [u8])] = embed "first_release/"
+
+data Cases is Json { cases: List<Saved> }
+data Answer { stance: Text }
+data Notice { association: Text, served_at: Text, closes_at: Text, answer: Answer }
+data Revision is Json { notices: List<Notice> }
+
+fn notice_of(reader: Member, case: Str, revision: Int) -> Notice {
+  reader.api.get_json<Revision>("/cases/{case}/revisions/{revision}").notices[0]
+}
+
+fn main() {
+  io.make_folders("data")
+  for (name, bytes) in saved_files { io.save("data/{name}", bytes) }
+  server = start()
+  panel = enter("/login", "panel")
+  case = panel.api.get_json<Cases>("/cases").cases[0].id
+
+  for (revision, stance) in [(1, "object"), (2, "consent")] {
+    notice = notice_of(panel, case, revision)
+    if notice.served_at != "2027-01-09T05:44:13.994Z"
+        or notice.closes_at != "2027-01-24T05:44:13.994Z"
+        or notice.answer.stance != stance {
+      panic("a notice doesn't read as it did")
+    }
+  }
+
+  if exec.stop(server, :term, 10s) is not :exited(0) { panic("the server didn't stop cleanly") }
+}
