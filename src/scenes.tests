@@ -78,10 +78,13 @@ pub fn seat(clerk: TestClient, name: Str, body: Str) -> TestClient {
   client
 }
 
+pub fn seat_for(clerk: TestClient, name: Str, association: Str) -> Party {
+  body = json.object().put("role", "representative").put("association", association).finish()
+  Party { id: association, representative: seat(clerk, name, body) }
+}
+
 pub fn add_party(clerk: TestClient, name: Str) -> Party {
-  id = add_association(clerk, name)
-  body = json.object().put("role", "representative").put("association", id).finish()
-  Party { id, representative: seat(clerk, name, body) }
+  seat_for(clerk, name, add_association(clerk, name))
 }
 
 pub fn with_federation(scene: fn(Federation)) {
@@ -120,6 +123,13 @@ pub fn with_example(path: List<Int> = [1, 2, 3, 2, 1], scene: fn(Example)) {
     route = add_route(clerk, tondo.id, path).text_at("id")
     scene(Example { clerk, panel: seat(clerk, "panel", `{"role":"panel"}`), tondo, route })
   })
+}
+
+// Adds a second association to the example, with no representative.
+pub fn Example.add_sampaloc(self) -> Text {
+  id = add_association(@clerk, "Sampaloc")
+  expect add_route(@clerk, id, [1, 2, 4, 2, 1]).status() == 201
+  id
 }
 
 pub fn send_street(clerk: TestClient, from: Int, to: Int, metres: Int) -> Reply {
@@ -163,4 +173,9 @@ pub fn notified(case: Reply) -> List<Text> {
 pub fn answer_case(party: Party, id: Str, revision: Int, stance: Str) -> Reply {
   body = json.object().put("revision", revision).put("stance", stance).put("reason", "Our riders")
   party.representative.put("/cases/{id}/answer", body.finish())
+}
+
+pub fn renew_period(panel: TestClient, id: Str, association: Str, revision: Int = 1) -> Reply {
+  body = json.object().put("revision", revision).put("association", association)
+  panel.post("/cases/{id}/renewals", body.put("reason", "They couldn't answer").finish())
 }

@@ -1,8 +1,8 @@
 import json
 import server/scenarios { Reply, TestClient, day, minute, wait }
 import /src/scenes {
-  add_route, answer_case, approve_case, file_case, log_in, notified, refusal, revise_case,
-  with_example, with_federation,
+  add_route, answer_case, approve_case, file_case, log_in, notified, refusal, renew_period,
+  revise_case, seat_for, with_example, with_federation,
 }
 
 test "the panel waits out the whole period, even once everyone has answered" with scenarios {
@@ -195,5 +195,33 @@ test "reversing a round trip to one way needs a ruling on its last stop" with sc
     expect all.panel.get("/cases/{id}/impact").json_at("unserved_stops") == "[3]"
     expect refusal(reverse_case(all.panel, id)) == "409 stop_not_ruled_on"
     expect reverse_case(all.panel, id, [3]).status() == 200
+  })
+}
+
+test "the panel renews the period of an association that couldn't answer" with scenarios {
+  with_example(scene: all => {
+    sampaloc = all.add_sampaloc()
+    filed = file_case(all.tondo, all.route, [1, 2, 3, 2, 4, 2, 1])
+    id = filed.text_at("id")
+    wait(16 * day)
+    seated = seat_for(all.clerk, "ana", sampaloc)
+    expect refusal(answer_case(seated, id, 1, "object")) == "409 period_over"
+
+    renewed = renew_period(all.panel, id, sampaloc)
+    expect renewed.status() == 200
+    served_at = "revision.notices.0.served_at"
+    expect renewed.text_at(served_at) == filed.text_at(served_at)
+    expect renewed.is_time_near("revision.notices.0.closes_at", 15 * day)
+    expect renewed.text_at("hearing_from") == renewed.text_at("revision.notices.0.closes_at")
+    expect renewed.int_at("revision.notices.0.renewals.size") == 1
+    expect answer_case(seated, id, 1, "object").status() == 200
+    expect refusal(renew_period(all.panel, id, all.tondo.id)) == "409 no_notice"
+
+    wait(15 * day - minute)
+    panel = log_in("panel")
+    expect refusal(approve_case(panel, id)) == "409 period_running"
+    wait(minute)
+    expect refusal(answer_case(seated, id, 1, "consent")) == "409 period_over"
+    expect approve_case(panel, id).status() == 200
   })
 }
