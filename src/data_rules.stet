@@ -92,15 +92,17 @@ pub fn guard_revisions(before: State, after: State, edit tx: Tx) {
   proved require kept_record_stays
 }
 
-// The rules on answers and rulings count a period from its notice's date, so that has to be true.
+// The rules on answers and rulings count a period from its notice's dates, so those have to be
+// true.
 pub fn guard_notices(before: State, after: State, edit tx: Tx) {
   new_notice = Notice { served_at: tx.now }
   truly_dated = after.cases.all_changes(before.cases, (_, was, case) => {
     saved = case else return true
     if was is some(earlier) and earlier.revision.number == saved.revision.number {
       (served, notices) = (earlier.revision.notices, saved.revision.notices)
-      served.all((association, notice) => notices.get(association) == notice)
-        and notices.all((association, notice) => served.has(association) or notice == new_notice)
+      served.all((association, notice) => {
+        notices.get(association) is some(kept) and (kept == notice or is_renewal(notice, kept, tx))
+      }) and notices.all((association, notice) => served.has(association) or notice == new_notice)
     } else {
       saved.revision.notices.all((_, notice) => notice == new_notice)
     }
@@ -109,6 +111,29 @@ pub fn guard_notices(before: State, after: State, edit tx: Tx) {
   kept_truly_dated =
     tx.keeps_rule("a notice is dated when it's served, and then stands", truly_dated)
   proved require kept_truly_dated
+
+  by_panel = after.cases.all_changes(before.cases, (_, was, case) => {
+    not has_new_renewal(was, case)
+      or (before.seats.get(tx.user_id) == :panel and case?.stage is some(:open))
+  })
+
+  kept_by_panel = tx.keeps_rule("only the panel renews a period, in an open case", by_panel)
+  proved require kept_by_panel
+}
+
+// Whether a notice differs from what it was by just one more renewal, which the caller makes now.
+fn is_renewal(was: Notice, notice: Notice, tx: Tx) -> Bool {
+  renewal = notice.renewals.last() else return false
+  notice.served_at == was.served_at
+    and notice.renewals == was.renewals + [renewal]
+    and renewal.panelist == tx.user_id
+    and renewal.at == tx.now
+}
+
+fn has_new_renewal(was: Case?, case: Case?) -> Bool {
+  (earlier, latest) = (was?.revision else return false, case?.revision else return false)
+  earlier.number == latest.number
+    and earlier.notices.any((association, notice) => latest.notices.get(association) != notice)
 }
 
 pub fn guard_answers(before: State, after: State, edit tx: Tx) {
@@ -196,7 +221,8 @@ fn has_heard_everyone(state: State, case: Case, now: Moment) -> Bool {
 
 // This doesn't call `Notice.closes_at`, so that it would catch a mistake there.
 fn is_running(notice: Notice, terms: Terms, now: Moment) -> Bool {
-  now - notice.served_at < terms.response_days * 24h
+  period = terms.response_days * 24h
+  now - notice.served_at < period or notice.renewals.any(renewal => now - renewal.at < period)
 }
 
 pub fn guard_routes(before: State, after: State, edit tx: Tx) {

@@ -2,7 +2,7 @@
 // would notice if a rule were weakened or removed.
 import random
 import ./docket
-import ./hearing { Answer, Application, Conditions, NamedStops, Trial }
+import ./hearing { Answer, Application, Conditions, NamedStops, Renewal, Trial }
 import ./register
 import ./samples { application, on_day, proposal, route, service }
 import ./state { Association }
@@ -283,6 +283,59 @@ test "a period is waited out even if the overlap behind its notice has gone" {
     state => docket.reject(edit state, "case", 1, ruling_on(15)),
     14,
   ) == "every affected association gets its full period"
+}
+
+// Renews Paco's period.
+fn renew_on(edit state: State, day: Int, panelist: Str = "judge") {
+  docket.renew(edit state, "case", 1, "paco", Renewal {
+    panelist,
+    at: on_day(day),
+    reason: "Unheard",
+  })
+}
+
+test "only the panel renews a period, in an open case" {
+  (before, rule) = (with_open_case(), "only the panel renews a period, in an open case")
+  for user in ["judge", "ben", "clerk"] {
+    expect broken_by(user, before, state => renew_on(edit state, 16, user), 16)
+      == if user == "judge" { "" } else { rule }
+  }
+
+  expect broken_by("judge", before, state => {
+    renew_on(edit state, 16)
+    docket.reject(edit state, "case", 1, ruling_on(31))
+  }, 16) == rule
+}
+
+test "a renewal says who made it and when, and can't be replaced or taken back" {
+  (open, rule) = (with_open_case(), "a notice is dated when it's served, and then stands")
+  expect broken_by("judge", open, state => renew_on(edit state, 15), 16) == rule
+  expect broken_by("judge", open, state => renew_on(edit state, 16, "another judge"), 16) == rule
+
+  var renewed = copy open
+  renew_on(edit renewed, 15)
+  expect broken_by("judge", renewed, state => state.cases.put("case", stored_case(open)), 16)
+    == rule
+  expect broken_by("judge", renewed, state => {
+    state.cases.put("case", stored_case(open))
+    renew_on(edit state, 16)
+  }, 16) == rule
+}
+
+test "a renewed period admits an answer, and holds the panel back, for just its length" {
+  var before = with_open_case()
+  renew_on(edit before, 16)
+  expect broken_by_answer(before, 30, consent_on(30)) == ""
+  expect broken_by_answer(before, 31, consent_on(31))
+    == "an association answers on an open case, while its period runs"
+  for (day, rule) in [(30, "every affected association gets its full period"), (31, "")] {
+    expect broken_by(
+      "judge",
+      before,
+      state => docket.reject(edit state, "case", 1, ruling_on(31)),
+      day,
+    ) == rule
+  }
 }
 
 test "nobody rules while an affected association has no notice" {

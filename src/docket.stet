@@ -1,6 +1,6 @@
 // The steps of a case, as changes to the stored data.
 import error
-import ./hearing { Answer, Application, Case, Proposal, Ruling, Trial }
+import ./hearing { Answer, Application, Case, Proposal, Renewal, Ruling, Trial }
 import ./register
 import ./routes { Route }
 import ./state { AnswerKey, State }
@@ -33,6 +33,12 @@ pub fn answer(edit state: State, key: AnswerKey, given: Answer) {
   (id, revision, association) = key
   error.found(state.cases.get(id)).check_answer(revision, association, given.at)
   state.answers.put(key, given)
+}
+
+pub fn renew(edit state: State, id: Str, revision: Int, association: Str, renewal: Renewal) {
+  var case = error.found(state.cases.get(id))
+  case.renew(revision, association, renewal)
+  state.cases.put(id, case)
 }
 
 pub fn reject(edit state: State, id: Str, revision: Int, ruling: Ruling) {

@@ -1,7 +1,7 @@
 // Random histories of a small federation, each played on the real State and on a plain model that's
 // written from the rules and calls none of the code.
 import random
-import ./hearing { Conditions, Notice }
+import ./hearing { Conditions }
 import ./paths { Junctions }
 import ./samples { application, on_day, proposal, route, stops }
 import ./state { Association }
@@ -17,7 +17,8 @@ data PlainRoute { party: Text, path: List<Junction> = [], former: List<Junction>
 
 type PlainStage = open | trial(since: Int) | closed
 
-data PlainCase { route: Int, path: Junctions, stage: PlainStage, notice_days: Map<Text, Int> }
+// `notice_days` has the day of each party's notice, and then those of its renewals.
+data PlainCase { route: Int, path: Junctions, stage: PlainStage, notice_days: Map<Text, List<Int>> }
 
 // A route's or a case's id is its position.
 type Model { day: Int = 0, routes: List<PlainRoute> = [], cases: List<PlainCase> = [] }
@@ -48,14 +49,14 @@ fn Model.give_notices(edit self) {
     case = copy @cases[i]
     for party in parties {
       if case.stage is :open and party != @routes[case.route].party and @is_affected(party, case) {
-        _ = @cases[i].notice_days.get_or_insert(party, @day)
+        _ = @cases[i].notice_days.get_or_insert(party, [@day])
       }
     }
   }
 }
 
 fn Model.is_ready(self, case: PlainCase) -> Bool {
-  case.stage is :open and case.notice_days.all((_, day) => @day >= day + 2)
+  case.stage is :open and case.notice_days.all((_, days) => @day >= days[days.size - 1] + 2)
 }
 
 fn Model.served_stops(self) -> List<Junction> {
@@ -72,6 +73,7 @@ type Step =
   | file(route: Int, party: Text, path: Junctions)
   | revise(case: Int, path: Junctions)
   | withdraw(case: Int)
+  | renew(case: Int, party: Text)
   | reject(case: Int)
   | approve(case: Int)
   | confirm(case: Int)
@@ -95,6 +97,11 @@ fn Model.after(self, step: Step) -> Model? {
       next.cases[i].stage = :closed
     } else {
       return none
+    }
+    :renew(i, party) => {
+      edit days = next.cases[i].notice_days.get(party) else return none
+      if @cases[i].stage is not :open or days.size == 4 { return none }
+      days.push(@day)
     }
     :reject(i) => if @is_ready(@cases[i]) { next.cases[i].stage = :closed } else { return none }
     :approve(i) => {
@@ -121,7 +128,7 @@ fn Model.random_step(self, edit rng: random.Rng) -> Step {
   var path = List<Junction>()
   for _ in 0..2 + rng.below(4) { path.push(Junction(rng.below(7))) }
   (party, line) = (parties[rng.below(3)], rng.below(@routes.size + 1))
-  kind = rng.below(16)
+  kind = rng.below(20)
   if kind == 0 { return :register(party, path) }
   if kind < 4 or @cases.is_empty() {
     return :file(line, @routes.get(line)?.party else party, path)
@@ -134,7 +141,8 @@ fn Model.random_step(self, edit rng: random.Rng) -> Step {
     7 => :reject(case)
     8 | 9 => :confirm(case)
     10 | 11 => :reverse(case)
-    else => :approve(case)
+    12..=15 => :approve(case)
+    else => :renew(case, party)
   }
 }
 
@@ -148,6 +156,10 @@ fn take_step(edit state: State, model: Model, step: Step, named: List<Junction>)
       file(edit state, "{model.cases.size}", application(party, "{line}", path), test_terms, now)
     :revise(i, path) => revise(edit state, "{i}", proposal(path), now)
     :withdraw(i) => withdraw(edit state, "{i}", now)
+    :renew(i, party) => {
+      renewal = Renewal { panelist: "judge", at: now, reason: "Unheard" }
+      renew(edit state, "{i}", stored_case(state, i).revision.number, party, renewal)
+    }
     :reject(i) => reject(edit state, "{i}", stored_case(state, i).revision.number, ruling)
     :approve(i) => {
       trial = Trial { approval: ruling, conditions: Conditions { vehicles: 10, trial_days } }
@@ -173,9 +185,14 @@ fn expect_same(state: State, model: Model) {
   }
 
   for i, case in model.cases {
-    expect stored_case(state, i).revision.notices == Map.of_pairs(
-      case.notice_days.map((party, day) => (party, Notice { served_at: on_day(day) }))
-    )
+    notices = stored_case(state, i).revision.notices
+    expect notices.size == case.notice_days.size
+    for party, days in case.notice_days {
+      notice = notices[party]
+      expect notice.served_at == on_day(days[0])
+      expect notice.renewals.map(renewal => renewal.at) == days[1..].map(day => on_day(day))
+      expect notice.closes_at(test_terms) == on_day(days[days.size - 1] + 2)
+    }
   }
 }
 
@@ -184,7 +201,7 @@ test "notices, rulings and routes agree with a plain model" (seed: u64) {
   for at, stop in stops(stop_junctions) { state.stops.put(at, stop) }
   for party in parties { state.associations.put(party, Association { name: party }) }
 
-  for _ in 0..80 {
+  for _ in 0..100 {
     model.day += rng.below(2)
     step = model.random_step(edit rng)
     next = model.after(step) else {

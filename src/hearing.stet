@@ -9,22 +9,34 @@ import ./streets { Junction }
 import ./terms { Days, Terms }
 
 const max_revisions = 20
+const max_renewals = 3
 
 pub data Proposal { service: Service, reason: Remarks }
 
 // What the applicant hands in. `route` is the id of the route to change, or a new one.
 pub data Application { applicant: Text, route: Text, title: Name, proposal: Proposal }
 
+// The panel gave an association a whole period again.
+pub data Renewal { panelist: Text, at: Moment, reason: Remarks }
+pub Renewal is Json
+
 // An association was told of a revision, and its period began.
-pub data Notice { served_at: Moment }
+pub data Notice { served_at: Moment, renewals: List<Renewal> = [] }
 
 pub Notice is store.Row {
   version = 2
   fn upgrade(take served_at: Moment) -> Notice { Notice { served_at } }
 }
 
-// The period includes the moment that it began, and not this one.
-pub fn Notice.closes_at(self, terms: Terms) -> Moment { @served_at + terms.response_days * 24h }
+// The period includes the moment that it began, and not this one. It counts from the latest date
+// and not from the last renewal, or a clock that was set back could shorten it.
+pub fn Notice.closes_at(self, terms: Terms) -> Moment {
+  claim every now: Moment { (now >= result) == @has_ended(terms, now) }
+
+  var began = @served_at
+  for renewal in @renewals { began = max(began, renewal.at) }
+  began + terms.response_days * 24h
+}
 
 // `notices` has each affected association's.
 pub data Revision { number: Int, proposal: Proposal, filed_at: Moment, notices: Map<Text, Notice> }
@@ -95,7 +107,9 @@ pub type Case {
       and if @revision.number == old @revision.number {
         @revision.proposal == old @revision.proposal
           and every association, notice in old @revision.notices {
-            @revision.notices.get(association) == notice
+            @revision.notices.get(association) is some(kept)
+              and kept.served_at == notice.served_at
+              and every renewal in notice.renewals { kept.renewals.has(renewal) }
           }
       }
   }
@@ -137,6 +151,32 @@ pub fn Case.revise(edit self, proposal: Proposal, routes: [Route], now: Moment) 
 pub fn Case.withdraw(edit self, now: Moment) {
   @check_open()
   @stage = :withdrawn(now)
+}
+
+// Gives an association a whole period from the renewal, whether its own is running or has ended.
+pub fn Case.renew(edit self, revision: Int, association: Str, renewal: Renewal) {
+  claim succeeds
+    == (@stage is :open
+      and revision == @revision.number
+      and (old @revision.notices).get(association) is some(was)
+      and was.renewals.size < 3)
+  claim if succeeds {
+    every each: Text, now: Moment {
+      @may_answer(each, now)
+        == ((old self).may_answer(each, now)
+          or (each == association and now < renewal.at + @terms.response_days * 24h))
+    }
+  }
+
+  @check_open()
+  @check_revision(revision)
+  edit notice = @revision.notices.get(association)
+    else fail error.conflict("that association has no notice of this revision", code: "no_notice")
+  if notice.renewals.size >= max_renewals {
+    fail error.conflict("a notice has at most {max_renewals} renewals", code: "too_many_renewals")
+  }
+
+  notice.renewals.push(renewal)
 }
 
 pub fn Case.reject(edit self, revision: Int, ruling: Ruling, routes: [Route]) {
@@ -283,14 +323,13 @@ fn Case.check_revision(self, number: Int) {
 }
 
 // The rest of this file is the terms that the claims use.
-spec fn Case.period(self) -> Duration { @terms.response_days * 24h }
-
-spec fn Case.has_ended(self, notice: Notice, now: Moment) -> Bool {
-  now >= notice.served_at + @period()
+spec fn Notice.has_ended(self, terms: Terms, now: Moment) -> Bool {
+  period = terms.response_days * 24h
+  now >= @served_at + period and every renewal in @renewals { now >= renewal.at + period }
 }
 
 spec fn Case.have_periods_ended(self, now: Moment) -> Bool {
-  every _, notice in @revision.notices { @has_ended(notice, now) }
+  every _, notice in @revision.notices { notice.has_ended(@terms, now) }
 }
 
 spec fn new_notice(now: Moment) -> Notice? { Notice { served_at: now } }
@@ -320,7 +359,7 @@ spec fn Case.has_heard_everyone(self, routes: [Route], now: Moment) -> Bool {
   every association: Text {
     not @may_answer(association, now)
       and if @affects(association, routes) {
-        @revision.notices.get(association) is some(notice) and @has_ended(notice, now)
+        @revision.notices.get(association) is some(notice) and notice.has_ended(@terms, now)
       }
   }
 }
@@ -328,5 +367,5 @@ spec fn Case.has_heard_everyone(self, routes: [Route], now: Moment) -> Bool {
 spec fn Case.may_answer(self, association: Str, now: Moment) -> Bool {
   @stage is :open
     and @revision.notices.get(association) is some(notice)
-    and not @has_ended(notice, now)
+    and not notice.has_ended(@terms, now)
 }
