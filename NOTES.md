@@ -2,14 +2,13 @@
 
 ## Open questions about the spec
 
-- **Should a period be extended when an association couldn't answer?** It isn't, whether it had no representative, the server was down or the disk was full. The panel would have to wait or reject, and neither lets a late answer in. The alternative is to let the panel restart a period.
 - **May someone rule on a case that they have a stake in?** Nothing stops it. The clerk can seat the representative who filed the case on the panel. The alternative is to refuse a ruling from anyone who has spoken for a party to it.
 - **How is a clerk replaced?** The operator can add another under a new `CLERK_NAME`, but the old one keeps the role until they close their own account.
 - **What if a street becomes one-way, or closes?** There's no way to say so. Sending it again with `two_way: false` is accepted, and leaves the other direction open to paths.
 
 ## Rules that must always hold
 
-1. If my association's overlap passes the threshold, we get our whole response period before the panel rules, even if it was a revision or another route's change that brought us in.
+1. If my association's overlap passes the threshold, we get our whole response period before the panel rules, even if it was a revision or another route's change that brought us in. Nothing shortens our period, and the panel never rules while it runs, renewed or not.
 2. A jeepney that goes the other way along our road never counts as overlapping us.
 3. My stop never loses its last route, or the last that picks up there, unless the panel names that stop in a ruling. That goes for reversing a trial too.
 4. Only we answer for our association, while our period runs, and nobody removes our answer. Our consent counts only for the revision that we gave it to.
@@ -42,6 +41,7 @@
 - A case keeps the threshold and the period that were set when it was filed.
 - Nothing is sent to an association, which has to look its notices up. Its period is in calendar days, and runs even if it has no representative.
 - A revision restarts everyone's period, and answers don't carry over to it.
+- If the clock has been set back, a renewal leaves a period that ends later as it is. It still counts as one of the three.
 - The panel never rules early, even once everyone has answered.
 - An association that a registration or a trial brings over the threshold gets notice of each open case at that moment. A notice stands even if the overlap later goes away.
 - Silence is neither consent nor objection, and an objection isn't a veto. If nobody is affected, the panel may rule at once.

@@ -54,12 +54,15 @@ Bodies are JSON, and `?` marks a field that can be left out. A `path` lists junc
 | Applicant | `POST /cases/:id/revisions` | `path`, `vehicles`, `reason` |
 | Applicant | `POST /cases/:id/withdrawal` | |
 | Affected association | `PUT /cases/:id/answer` | `revision`, `stance` (`consent` or `object`), `reason?` (needed to object) |
+| Panel | `POST /cases/:id/renewals` | `revision`, `association`, `reason` |
 | Panel | `POST /cases/:id/rejection` | `revision`, `reason` |
 | Panel | `POST /cases/:id/approval` | `revision`, `reason`, `unserved_stops?`, `conditions`: `vehicles`, `trial_days`, `requirements?` |
 | Panel | `POST /cases/:id/confirmation` | `reason` |
 | Panel | `POST /cases/:id/reversal` | `reason`, `unserved_stops?` |
 
 Members can `GET` `/associations`, `/associations/:id/notices`, `/seats`, `/roads`, `/stops`, `/routes`, `/routes/:id`, `/cases`, `/cases/:id`, `/cases/:id/revisions/:number` and `/cases/:id/impact`. Roads, stops, routes and cases come in pages: pass `limit`, and a reply's `next` as `from`. `/cases` also takes a `status`, which is `open`, `withdrawn`, `rejected`, `on_trial`, `confirmed` or `reversed`.
+
+A renewal makes one association's period, running or ended, close a whole period from now, under the case's own terms. Its `served_at` and any answer stand, and the panel waits for the new `closes_at`. A notice lists its `renewals`, each with `panelist`, `at` and `reason`. It can have three, while its case is open and its revision is the latest.
 
 A case's impact is that of approving it if it's open, or of reversing it if it's on trial. Like a preview, it has:
 
@@ -73,7 +76,7 @@ A case's impact is that of approving it if it's open, or of reversing it if it's
 
 **Proved for every handler,** including any that's added later. These are the rules in src/data_rules.stet, and the server checks them again on each change:
 
-- A notice is dated at the change that served it, and only a new revision replaces it. The panel approves or rejects only once every affected association has a notice, and the period of every notice has ended.
+- A notice is dated at the change that served it, and only a new revision replaces it. Otherwise it can only gain a renewal, from a panelist, in an open case, dated when it's made. The panel approves or rejects only once every affected association has a notice, and a whole period has passed since every notice and every renewal.
 - A stop loses its last route, or the last that picks up there, only by a ruling that names it, and is never removed.
 - An answer comes from the association's own representative, on the latest revision of an open case, while its period runs. It's never removed, and a revision's number always stands for the same proposal.
 - A registered route changes only by a ruling, and only the panel rules. An approval saves the path that was last filed, with the vehicles that the panel allows and no more than were asked for. A rejection leaves the route alone, a confirmation only ends its trial, and a reversal brings back the service that the approval replaced.
@@ -90,7 +93,8 @@ A case's impact is that of approving it if it's open, or of reversing it if it's
 
 - The metres shared in each direction are measured exactly, and an association is affected if and only if it passes the threshold. It never passes unless it goes from some junction to the next in the same direction as the proposal.
 - Filing or revising gives notice to just the affected associations.
-- A path is accepted if and only if the network has its roads. An answer, a revision, a rejection, an approval and a confirmation are each refused by the case just when its rules say so.
+- A path is accepted if and only if the network has its roads. An answer, a revision, a renewal, a rejection, an approval and a confirmation are each refused by the case just when its rules say so.
+- A renewal lets its association answer for a whole period from then. It takes no time from anyone, and gives none to another association.
 - A ruling's list of stops is accepted if and only if it has exactly those that lose their last route or their last pick-up on the stored register.
 - A report lists just those stops, under their neighborhoods, and says rightly whether a route would still pick up in each of those. It has just the stops on the old and new paths, each with the right number of vehicles before and after, and whether that's over capacity.
 

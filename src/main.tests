@@ -6,7 +6,7 @@ import server/request_search
 import server/scenarios { Reply, day, wait }
 import ./scenes {
   Federation, add_party, add_route, answer_case, approve_case, file_case, lay_out_streets, log_in,
-  notified, revise_case, seat, sign_up, with_federation, with_server,
+  notified, renew_period, revise_case, seat, sign_up, with_federation, with_server,
 }
 
 test "two approvals at once can't strand a stop between them" with scenarios {
@@ -83,6 +83,30 @@ test "when a consent races a revision, it never counts for the new one" with sce
   })
 }
 
+test "when a renewal races an approval, only one of them happens" with scenarios {
+  with_federation(all => {
+    id = file_case(all.tondo, none, [6, 7]).text_at("id")
+    wait(16 * day, jumps: 1)
+    statuses = simulate(only: [], () => tasks.map_index(2, i => {
+      reply = if i == 0 {
+        approve_case(all.panel, id)
+      } else {
+        renew_period(all.panel, id, all.paco.id)
+      }
+
+      reply.status()
+    }))
+
+    case = all.panel.get("/cases/{id}")
+    renewals = case.int_at("revision.notices.0.renewals.size")
+    if case.text_at("status") == "on_trial" {
+      expect statuses == [200, 409] and renewals == 0
+    } else {
+      expect statuses == [409, 200] and renewals == 1
+    }
+  })
+}
+
 test "whatever fails, an approval, its route and its notices are saved together, and once"
     with scenarios {
   with_federation(all => {
@@ -118,6 +142,7 @@ fn set_up(name: Str) -> Customer {
   contested = file_case(applicant, none, [west, east]).text_at("id")
   _ = revise_case(applicant, contested, [west, east, west])
   _ = answer_case(rival, contested, 2, "object")
+  _ = renew_period(panel, contested, rival.id, 2)
 
   ids = List.filled_by(4, _ => file_case(applicant, none, [east, west]).text_at("id"))
   _ = applicant.representative.post("/cases/{ids[0]}/withdrawal", "")

@@ -21,6 +21,8 @@ pub fn sign_up(name: Str) -> TestClient { join(name).0 }
 
 pub fn log_in(name: Str) -> TestClient { as_user(name).with_login(enter("/login", name)) }
 
+pub fn member_id(name: Str) -> Text { enter("/login", name).text_at("id") }
+
 // The status and the error's code, as in "409 name_taken".
 pub fn refusal(reply: Reply) -> Text { "{reply.status()} {reply.text_at("error")}" }
 

@@ -2,19 +2,26 @@
 import error
 import json { Json }
 import /src/hearing {
-  Answer, Conditions, Notice, Revision, Ruling, Stage, Status, Trial, status_of,
+  Answer, Conditions, Notice, Renewal, Revision, Ruling, Stage, Status, Trial, status_of,
 }
 import /src/paths { Junctions }
 import /src/state { AnswerKey, State }
 import /src/terms { Terms }
 
-pub data NoticeView { association: Text, served_at: Moment, closes_at: Moment, answer: Answer? }
+pub data NoticeView {
+  association: Text,
+  served_at: Moment,
+  closes_at: Moment,
+  renewals: List<Renewal>,
+  answer: Answer?,
+}
 
 pub fn of_notice(state: State, key: AnswerKey, terms: Terms, notice: Notice) -> NoticeView {
   NoticeView {
     association: key.2,
     served_at: notice.served_at,
     closes_at: notice.closes_at(terms),
+    renewals: notice.renewals,
     answer: state.answers.get(key),
   }
 }

@@ -1,16 +1,17 @@
-// The panel's rulings. Any panelist enters one on the whole panel's behalf.
+// The panel's rulings and renewals. Any panelist enters one on the whole panel's behalf.
 import json { Json }
 import server/http { Request, Response, SignedIn }
 import server/saved_state { Tx }
 import server/verbs { Verbs }
 import /src/access
 import /src/docket
-import /src/hearing { Conditions, NamedStops, Ruling, Trial }
+import /src/hearing { Conditions, NamedStops, Renewal, Ruling, Trial }
 import /src/names { Remarks }
 import /src/state { State, database }
 import ./case_views
 
 pub fn add_routes(edit router: http.Router<Text>) {
+  router.write("POST /cases/:id/renewals", renew)
   router.write("POST /cases/:id/rejection", reject)
 
   // Its requirements can be long.
@@ -20,6 +21,17 @@ pub fn add_routes(edit router: http.Router<Text>) {
 
   router.write("POST /cases/:id/confirmation", confirm)
   router.write("POST /cases/:id/reversal", reverse)
+}
+
+data NewRenewal is Json { revision: Int, association: Text, reason: Remarks }
+
+fn renew(caller: SignedIn<Text>, request: Request, id: Str, sent: NewRenewal) -> Response {
+  database.write(request, caller, (state, tx) => {
+    access.check_panelist(state, tx.user_id)
+    renewal = Renewal { panelist: tx.user_id, at: tx.now, reason: sent.reason }
+    docket.renew(edit state, id, sent.revision, sent.association, renewal)
+    http.json_of(200, case_views.of_case(state, id))
+  })
 }
 
 // Fails with 403 unless the caller sits on the panel.

@@ -1,8 +1,8 @@
 import json
-import server/scenarios { Reply, TestClient, day, minute, wait }
+import server/scenarios { Reply, TestClient, day, minute, move_clock, start, wait }
 import /src/scenes {
-  add_route, answer_case, approve_case, file_case, log_in, notified, refusal, renew_period,
-  revise_case, seat_for, with_example, with_federation,
+  add_route, answer_case, approve_case, file_case, log_in, member_id, notified, refusal,
+  renew_period, revise_case, seat_for, with_example, with_federation,
 }
 
 test "the panel waits out the whole period, even once everyone has answered" with scenarios {
@@ -223,5 +223,65 @@ test "the panel renews the period of an association that couldn't answer" with s
     wait(minute)
     expect refusal(answer_case(seated, id, 1, "consent")) == "409 period_over"
     expect approve_case(panel, id).status() == 200
+  })
+}
+
+test "a renewal moves one period, keeps the answer, and shows wherever its notice does"
+    with scenarios {
+  with_federation(all => {
+    filed = file_case(all.tondo, none, [6, 7, 8, 7, 6])
+    id = filed.text_at("id")
+    expect filed.json_at("revision.notices.0.renewals") == "[]"
+    expect answer_case(all.paco, id, 1, "object").status() == 200
+    wait(10 * day)
+    start(["RESPONSE_DAYS=3"])  // The case keeps its own terms.
+
+    renewed = renew_period(all.panel, id, all.paco.id)
+    expect renewed.is_time_near("revision.notices.0.closes_at", 15 * day)
+    expect renewed.text_at("revision.notices.0.answer.stance") == "object"
+    expect renewed.json_at("revision.notices.1") == filed.json_at("revision.notices.1")
+    renewal = "revision.notices.0.renewals.0"
+    expect renewed.text_at("{renewal}.panelist") == member_id("panel")
+    expect renewed.is_time_near("{renewal}.at", 0s)
+    expect renewed.text_at("{renewal}.reason") == "They couldn't answer"
+
+    start([])
+    notice = renewed.json_at("revision.notices.0")
+    expect all.clerk.get("/cases/{id}").body == renewed.body
+    expect all.clerk.get("/associations/{all.paco.id}/notices").json_at("notices.0.notice")
+      == notice
+    expect revise_case(all.tondo, id, [6, 7]).json_at("revision.notices.0.renewals") == "[]"
+    expect all.clerk.get("/cases/{id}/revisions/1").json_at("notices.0") == notice
+  })
+}
+
+test "only the panel renews a notice, three times, on the latest revision of an open case"
+    with scenarios {
+  with_federation(all => {
+    (id, paco) = (file_case(all.tondo, none, [6, 7, 8, 7, 6]).text_at("id"), all.paco.id)
+    expect refusal(renew_period(all.paco.representative, id, paco)) == "403 no_seat"
+    expect refusal(renew_period(all.clerk, id, paco)) == "403 no_seat"
+    expect renew_period(all.panel, "none", paco).status() == 404
+    expect refusal(renew_period(all.panel, id, "nobody")) == "409 no_notice"
+    for _ in 0..3 { expect renew_period(all.panel, id, paco).status() == 200 }
+    expect refusal(renew_period(all.panel, id, paco)) == "409 too_many_renewals"
+    expect renew_period(all.panel, id, all.cubao.id).status() == 200
+
+    expect revise_case(all.tondo, id, [6, 7]).status() == 201
+    expect refusal(renew_period(all.panel, id, paco, 1)) == "409 wrong_revision"
+    expect refusal(renew_period(all.panel, id, all.cubao.id, 2)) == "409 no_notice"
+    expect renew_period(all.panel, id, paco, 2).status() == 200
+    expect all.tondo.representative.post("/cases/{id}/withdrawal", "").status() == 200
+    expect refusal(renew_period(all.panel, id, paco, 2)) == "409 not_open"
+  })
+}
+
+test "a renewal doesn't shorten a period when the clock has been set back" with scenarios {
+  with_federation(all => {
+    id = file_case(all.tondo, none, [6, 7]).text_at("id")
+    closes_at = renew_period(all.panel, id, all.paco.id).text_at("revision.notices.0.closes_at")
+    move_clock(-2h)
+    expect renew_period(all.panel, id, all.paco.id).text_at("revision.notices.0.closes_at")
+      == closes_at
   })
 }
