@@ -80,6 +80,10 @@ pub fn seat(clerk: TestClient, name: Str, body: Str) -> TestClient {
   client
 }
 
+pub fn move_to_panel(clerk: TestClient, name: Str) {
+  expect clerk.put("/seats/{member_id(name)}", `{"role":"panel"}`).status() == 200
+}
+
 pub fn seat_for(clerk: TestClient, name: Str, association: Str) -> Party {
   body = json.object().put("role", "representative").put("association", association).finish()
   Party { id: association, representative: seat(clerk, name, body) }

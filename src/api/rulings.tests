@@ -1,8 +1,8 @@
 import json
-import server/scenarios { Reply, TestClient, day, minute, move_clock, start, wait }
+import server/scenarios { Reply, TestClient, day, kill, minute, move_clock, start, wait }
 import /src/scenes {
-  add_route, answer_case, approve_case, file_case, log_in, member_id, notified, refusal,
-  renew_period, revise_case, seat_for, with_example, with_federation,
+  add_route, answer_case, approve_case, file_case, log_in, member_id, move_to_panel, notified,
+  refusal, renew_period, revise_case, seat_for, with_example, with_federation,
 }
 
 test "the panel waits out the whole period, even once everyone has answered" with scenarios {
@@ -283,5 +283,69 @@ test "a renewal doesn't shorten a period when the clock has been set back" with 
     move_clock(-2h)
     expect renew_period(all.panel, id, all.paco.id).text_at("revision.notices.0.closes_at")
       == closes_at
+  })
+}
+
+fn reject_case(panel: TestClient, id: Str, revision: Int = 1) -> Reply {
+  body = json.object().put("revision", revision).put("reason", "Too crowded")
+  panel.post("/cases/{id}/rejection", body.finish())
+}
+
+test "the member who filed a case can't rule on it" with scenarios {
+  with_example(scene: all => {
+    id = file_case(all.tondo, all.route, [1, 2, 3, 2, 4, 2, 1]).text_at("id")
+    move_to_panel(all.clerk, "tondo")
+    expect refusal(approve_case(all.tondo.representative, id)) == "403 party_to_case"
+    expect approve_case(all.panel, id).status() == 200
+    expect refusal(reverse_case(all.tondo.representative, id)) == "403 party_to_case"
+  })
+}
+
+test "a member whose answer was replaced can't rule on the case" with scenarios {
+  with_example(scene: all => {
+    sampaloc = all.add_sampaloc()
+    (ana, ben) = (seat_for(all.clerk, "ana", sampaloc), seat_for(all.clerk, "ben", sampaloc))
+    id = file_case(all.tondo, all.route, [1, 2, 3, 2, 4, 2, 1]).text_at("id")
+    expect answer_case(ana, id, 1, "object").status() == 200
+    expect answer_case(ben, id, 1, "consent").status() == 200
+    move_to_panel(all.clerk, "ana")
+
+    wait(15 * day)
+    expect refusal(reject_case(ana.representative, id)) == "403 party_to_case"
+    kill()
+    start([])
+    expect refusal(reject_case(ana.representative, id)) == "403 party_to_case"
+    expect reject_case(all.panel, id).status() == 200
+  })
+}
+
+test "whoever spoke in a case gets 403 for every ruling and renewal in it, and in no other"
+    with scenarios {
+  with_federation(all => {
+    id = file_case(all.tondo, none, [6, 7]).text_at("id")
+    expect answer_case(all.paco, id, 1, "object").status() == 200
+    reviser = seat_for(all.clerk, "reviser", all.tondo.id)
+    expect revise_case(reviser, id, [6, 7, 6]).status() == 201
+    expect answer_case(all.cubao, id, 2, "consent").status() == 200
+    silent = seat_for(all.clerk, "silent", all.tondo.id)
+
+    for name in ["tondo", "paco", "reviser", "cubao"] {
+      move_to_panel(all.clerk, name)
+      speaker = log_in(name)
+      for reply in [
+        renew_period(speaker, id, all.paco.id, 2),
+        reject_case(speaker, id, 2),
+        approve_case(speaker, id, 2),
+        confirm_case(speaker, id),
+        reverse_case(speaker, id),
+      ] {
+        expect refusal(reply) == "403 party_to_case"
+      }
+
+      expect reject_case(speaker, file_case(silent, none, [1, 2]).text_at("id")).status() == 200
+    }
+
+    move_to_panel(all.clerk, "silent")
+    expect renew_period(silent.representative, id, all.paco.id, 2).status() == 200
   })
 }
