@@ -165,6 +165,28 @@ pub fn guard_answers(before: State, after: State, edit tx: Tx) {
   proved require kept_signed
 }
 
+// An answer names its own member, so these keep everyone who has spoken in a case on the record.
+pub fn guard_speakers(before: State, after: State, edit tx: Tx) {
+  proposers_named = after.cases.all_changes(before.cases, (id, was, case) => {
+    was?.revision.number == case?.revision.number or after.speakers.has((id, tx.user_id))
+  })
+
+  kept_proposers_named = tx.keeps_rule("the record says who filed or revised", proposers_named)
+  proved require kept_proposers_named
+
+  replaced_named = after.answers.all_changes(before.answers, ((id, _, _), was, _) => {
+    replaced = was else return true
+    after.speakers.has((id, replaced.member))
+  })
+
+  kept_replaced_named = tx.keeps_rule("the record says whose answer was replaced", replaced_named)
+  proved require kept_replaced_named
+
+  speakers_stay = after.speakers.all_old_rows(before.speakers, _ => false)
+  kept_speakers_stay = tx.keeps_rule("a speaker stays on the record", speakers_stay)
+  proved require kept_speakers_stay
+}
+
 pub fn guard_rulings(before: State, after: State, edit tx: Tx) {
   by_panel = after.cases.all_changes(before.cases, (_, was, case) => {
     new_ruling(was, case) is none or before.seats.get(tx.user_id) == :panel

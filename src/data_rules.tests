@@ -88,7 +88,10 @@ fn consent_on(day: Int, member: Str = "ben") -> Answer {
 
 // Returns the rule that Ben breaks by saving Paco's answer on this day.
 fn broken_by_answer(before: State, day: Int, answer: Answer = consent_on(0)) -> Text {
-  broken_by("ben", before, state => state.answers.put(("case", 1, "paco"), answer), day)
+  broken_by("ben", before, state => {
+    state.answers.put(("case", 1, "paco"), answer)
+    state.speakers.put(("case", "ben"), ())
+  }, day)
 }
 
 test "an answer needs a notice, an open case and a period that's still running" {
@@ -123,13 +126,13 @@ test "a notice is dated at the filing, revision or registration that served it" 
   expect broken_by(
     "ana",
     before,
-    state => docket.file(edit state, "next", asked, Terms {}, dated),
+    state => docket.file(edit state, "next", "ana", asked, Terms {}, dated),
     5,
   ) == rule
   expect broken_by(
     "ana",
     before,
-    state => docket.revise(edit state, "case", asked.proposal, dated),
+    state => docket.revise(edit state, "case", "ana", asked.proposal, dated),
     5,
   ) == rule
   expect broken_by("clerk", before, state => {
@@ -227,10 +230,16 @@ test "only the applicant files, revises or withdraws" {
   (before, now, user) = (with_open_case(), on_day(0), each("ana", "ben", "judge", "clerk"))
   rule = if user == "ana" { "" } else { "only the applicant files, revises or withdraws" }
   asked = application("tondo", "new", [1, 2])
-  expect broken_by(user, before, state => docket.file(edit state, "next", asked, Terms {}, now))
-    == rule
-  expect broken_by(user, before, state => docket.revise(edit state, "case", asked.proposal, now))
-    == rule
+  expect broken_by(
+    user,
+    before,
+    state => docket.file(edit state, "next", "ana", asked, Terms {}, now),
+  ) == rule
+  expect broken_by(
+    user,
+    before,
+    state => docket.revise(edit state, "case", "ana", asked.proposal, now),
+  ) == rule
   expect broken_by(user, before, state => docket.withdraw(edit state, "case", now)) == rule
 }
 
@@ -243,8 +252,40 @@ test "a consent can't be carried over to another proposal" {
   }) == rule
 
   var revised = copy before
-  docket.revise(edit revised, "case", longer.proposal, on_day(0))
+  docket.revise(edit revised, "case", "ana", longer.proposal, on_day(0))
   expect broken_by("ana", revised, state => file_over(edit state, longer)) == rule
+}
+
+test "whoever files or revises goes on the record, and stays there" {
+  (before, member) = (with_open_case(), each("ana", "ben"))
+  rule = if member == "ana" { "" } else { "the record says who filed or revised" }
+  (asked, now) = (application("tondo", "new", [1, 2]), on_day(0))
+  expect broken_by(
+    "ana",
+    before,
+    state => docket.file(edit state, "next", member, asked, Terms {}, now),
+  ) == rule
+  expect broken_by(
+    "ana",
+    before,
+    state => docket.revise(edit state, "case", member, asked.proposal, now),
+  ) == rule
+
+  var revised = copy before
+  docket.revise(edit revised, "case", member, asked.proposal, now)
+  expect broken_by("clerk", revised, state => state.speakers.remove(("case", member)))
+    == "a speaker stays on the record"
+}
+
+test "a member whose answer is replaced stays on the record" {
+  var before = with_open_case()
+  before.answers.put(("case", 1, "paco"), consent_on(0, "carlo"))
+  expect broken_by_answer(before, 0) == "the record says whose answer was replaced"
+  expect broken_by(
+    "ben",
+    before,
+    state => docket.answer(edit state, ("case", 1, "paco"), consent_on(0)),
+  ) == ""
 }
 
 test "a past revision stays as it was" {
@@ -465,7 +506,7 @@ test "a ruling isn't saved without its effect on the route" {
 
 test "reversing a new route takes it off the register" {
   var before = with_open_case()
-  docket.file(edit before, "new", application("paco", "new", [3, 4]), Terms {}, on_day(0))
+  docket.file(edit before, "new", "ben", application("paco", "new", [3, 4]), Terms {}, on_day(0))
   docket.approve(edit before, "new", 1, trial_from(15, []))
   expect broken_by("judge", before, state => docket.reverse(edit state, "new", ruling_on(15)), 15)
     == ""
@@ -480,12 +521,13 @@ test "nobody files a case on another association's route" {
   expect broken_by(
     "ana",
     with_open_case(),
-    state => docket.file(edit state, "next", asked, Terms {}, on_day(0)),
+    state => docket.file(edit state, "next", "ana", asked, Terms {}, on_day(0)),
   ) == "a case is about its applicant's own route"
 }
 
 fn file_new_route(edit state: State, applicant: Str, id: Str) {
-  docket.file(edit state, id, application(applicant, id, [1, 2]), Terms {}, on_day(0))
+  member = if applicant == "tondo" { "ana" } else { "ben" }
+  docket.file(edit state, id, member, application(applicant, id, [1, 2]), Terms {}, on_day(0))
 }
 
 test "an association has at most 1,000 cases, and can still finish the last" {
@@ -517,7 +559,10 @@ fn add_history(
     id = "{applicant} {i}"
     file_new_route(edit state, applicant, id)
     count = min(left, rng.below(20))
-    for _ in 0..count { docket.revise(edit state, id, proposal([1, 2]), on_day(0)) }
+    for _ in 0..count {
+      docket.revise(edit state, id, "ana", proposal([1, 2]), on_day(0))
+    }
+
     left -= count
     if rng.below(2) == 0 {
       docket.withdraw(edit state, id, on_day(0))
@@ -549,7 +594,7 @@ test "in any order of steps, an association has room for just 1,000 cases and 1,
 
       // That's all that a case may have.
       if state.past_revisions.count_under(id) == 19 { continue }
-      docket.revise(edit next, id, proposal([1, 2]), on_day(0))
+      docket.revise(edit next, id, "ana", proposal([1, 2]), on_day(0))
     }
 
     has_room = next.cases.size() - others_cases <= 1_000

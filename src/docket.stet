@@ -6,20 +6,29 @@ import ./routes { Route }
 import ./state { AnswerKey, State }
 import ./terms { Terms }
 
-pub fn file(edit state: State, id: Str, application: Application, terms: Terms, now: Moment) {
+pub fn file(
+  edit state: State,
+  id: Str,
+  member: Str,
+  application: Application,
+  terms: Terms,
+  now: Moment,
+) {
   case = Case.file(application, terms, state.routes.all().values(), now)
   if state.cases.find(it => it.route_under_way, case.route) is not none {
     fail error.conflict("that route already has a case under way", code: "route_has_case")
   }
 
   state.cases.insert(id, case)
+  state.speakers.put((id, member), ())
 }
 
-pub fn revise(edit state: State, id: Str, proposal: Proposal, now: Moment) {
+pub fn revise(edit state: State, id: Str, member: Str, proposal: Proposal, now: Moment) {
   var case = error.found(state.cases.get(id))
   state.past_revisions.insert((id, case.revision.number), case.revision)
   case.revise(proposal, state.routes.all().values(), now)
   state.cases.put(id, case)
+  state.speakers.put((id, member), ())
 }
 
 pub fn withdraw(edit state: State, id: Str, now: Moment) {
@@ -32,6 +41,7 @@ pub fn withdraw(edit state: State, id: Str, now: Moment) {
 pub fn answer(edit state: State, key: AnswerKey, given: Answer) {
   (id, revision, association) = key
   error.found(state.cases.get(id)).check_answer(revision, association, given.at)
+  if state.answers.get(key) is some(replaced) { state.speakers.put((id, replaced.member), ()) }
   state.answers.put(key, given)
 }
 

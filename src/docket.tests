@@ -152,9 +152,15 @@ fn take_step(edit state: State, model: Model, step: Step, named: List<Junction>)
   match step {
     :register(party, path) =>
       register.add_route(edit state, "{model.routes.size}", route(party, path), now)
-    :file(line, party, path) =>
-      file(edit state, "{model.cases.size}", application(party, "{line}", path), test_terms, now)
-    :revise(i, path) => revise(edit state, "{i}", proposal(path), now)
+    :file(line, party, path) => file(
+      edit state,
+      "{model.cases.size}",
+      "ana",
+      application(party, "{line}", path),
+      test_terms,
+      now,
+    )
+    :revise(i, path) => revise(edit state, "{i}", "ana", proposal(path), now)
     :withdraw(i) => withdraw(edit state, "{i}", now)
     :renew(i, party) => {
       renewal = Renewal { panelist: "judge", at: now, reason: "Unheard" }

@@ -51,6 +51,12 @@ pub type Seat = panel | representative(association: Text)
 // A case, a revision's number and an association.
 pub type AnswerKey = (Text, Int, Text)
 
+pub data AnswerIndexes { case_and_member: store.Index<(Text, Text)> }
+
+pub AnswerIndexes is store.Indexes<AnswerKey, Answer> {
+  fn add_keys(edit self, key: AnswerKey, answer: Answer) { @case_and_member.add((key.0, answer.member)) }
+}
+
 pub type State {
   pub associations: store.Table<Text, Association, store.InMemory, AssociationIndexes> =
     store.Table(),
@@ -60,7 +66,11 @@ pub type State {
   pub routes: store.Table<Text, Route, store.InMemory, RouteIndexes> = store.Table(),
   pub cases: store.Table<Text, Case, store.InMemory, CaseIndexes> = store.Table(),
   pub past_revisions: store.Table<(Text, Int), Revision> = store.Table(),  // by case and number
-  pub answers: store.Table<AnswerKey, Answer> = store.Table(),
+  pub answers: store.Table<AnswerKey, Answer, store.InMemory, AnswerIndexes> = store.Table(),
+
+  // By case and member: those who filed or revised it, or gave an answer that was replaced. It's apart
+  // from the case so that an answer stays a small change, which a full server still takes.
+  pub speakers: store.Table<(Text, Text), ()> = store.Table(),
 }
 
 pub State is store.Tables
@@ -73,6 +83,11 @@ pub fn State.open_cases(self) -> List<(Text, Case)> {
 
 pub fn State.route_on_trial(self, case: Case) -> Route {
   @routes.get(case.route) else panic("an approved case's route is on the register")
+}
+
+// Whether a member has filed, revised or answered in a case.
+pub fn State.has_spoken(self, case: Str, member: Str) -> Bool {
+  @speakers.has((case, member)) or @answers.count_by(it => it.case_and_member, (case, member)) > 0
 }
 
 // Refuses an id that came in a request's body, unless it's an association's.
@@ -97,6 +112,7 @@ pub State is saved_state.Stored {
       cases: _,
       past_revisions: _,
       answers: _,
+      speakers: _,
     } = after
 
     data_rules.guard_register(before, after, edit tx)
@@ -104,6 +120,7 @@ pub State is saved_state.Stored {
     data_rules.guard_revisions(before, after, edit tx)
     data_rules.guard_notices(before, after, edit tx)
     data_rules.guard_answers(before, after, edit tx)
+    data_rules.guard_speakers(before, after, edit tx)
     data_rules.guard_rulings(before, after, edit tx)
     data_rules.guard_routes(before, after, edit tx)
     data_rules.guard_quotas(before, after, edit tx)

@@ -96,7 +96,7 @@ fn file(caller: SignedIn<Text>, request: Request, new: NewCase) -> Response {
     }
 
     id = tx.new_id()
-    docket.file(edit state, id, application, terms, tx.now)
+    docket.file(edit state, id, tx.user_id, application, terms, tx.now)
     Created(case_views.of_case(state, id)).respond()
   })
 }
@@ -113,7 +113,7 @@ fn revise(caller: SignedIn<Text>, request: Request, id: Str, new: NewRevision) -
   database.write(request, caller, (state, tx) => {
     access.check_applicant(state, tx.user_id, id)
     service = register.plan_service(state, new.path, new.vehicles)
-    docket.revise(edit state, id, Proposal { service, reason: new.reason }, tx.now)
+    docket.revise(edit state, id, tx.user_id, Proposal { service, reason: new.reason }, tx.now)
     Created(case_views.of_case(state, id)).respond()
   })
 }
