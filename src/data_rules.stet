@@ -195,6 +195,14 @@ pub fn guard_rulings(before: State, after: State, edit tx: Tx) {
   kept_by_panel = tx.keeps_rule("only the panel rules", by_panel)
   proved require kept_by_panel
 
+  impartial = after.cases.all_changes(before.cases, (id, was, case) => {
+    (new_ruling(was, case) is none and not has_new_renewal(was, case))
+      or not before.has_spoken(id, tx.user_id)
+  })
+
+  kept_impartial = tx.keeps_rule("nobody rules or renews in a case in which they spoke", impartial)
+  proved require kept_impartial
+
   all_heard = after.cases.all_changes(before.cases, (_, was, case) => {
     if was is some(open) and open.stage is :open and new_ruling(was, case) is not none {
       has_heard_everyone(before, open, tx.now)

@@ -387,6 +387,30 @@ test "nobody rules while an affected association has no notice" {
   }, 15) == "every affected association gets its full period"
 }
 
+test "nobody rules or renews in a case in which they spoke" {
+  (outcome, spoke_in) =
+    (each(Status.open, :rejected, :on_trial, :confirmed, :reversed), each("case", "other"))
+  var before = at_stage(if outcome is :confirmed | :reversed { :on_trial } else { :open })
+  if each(true, false) {
+    before.speakers.put((spoke_in, "judge"), ())
+  } else {
+    before.answers.put((spoke_in, 1, "paco"), consent_on(0, "judge"))
+  }
+
+  broken = broken_by("judge", before, state => {
+    match outcome {
+      :rejected => docket.reject(edit state, "case", 1, ruling_on(45))
+      :on_trial => docket.approve(edit state, "case", 1, trial_from(45))
+      :confirmed => docket.confirm(edit state, "case", ruling_on(45))
+      :reversed => docket.reverse(edit state, "case", ruling_on(45))
+      else => renew_on(edit state, 45)
+    }
+  }, 45)
+
+  expect broken
+    == if spoke_in == "case" { "nobody rules or renews in a case in which they spoke" } else { "" }
+}
+
 test "a trial runs its course before it's confirmed" {
   for (day, rule) in [(44, "a trial runs its course before it's confirmed"), (45, "")] {
     expect broken_by(

@@ -87,6 +87,9 @@ pub fn State.route_on_trial(self, case: Case) -> Route {
 
 // Whether a member has filed, revised or answered in a case.
 pub fn State.has_spoken(self, case: Str, member: Str) -> Bool {
+  claim result == (@speakers.row((case, member)) is not none
+    or any key: AnswerKey { key.0 == case and @answers.row(key)?.member == member })
+
   @speakers.has((case, member)) or @answers.count_by(it => it.case_and_member, (case, member)) > 0
 }
 
