@@ -2,7 +2,6 @@
 
 ## Open questions about the spec
 
-- **May someone rule on a case that they have a stake in?** Nothing stops it. The clerk can seat the representative who filed the case on the panel. The alternative is to refuse a ruling from anyone who has spoken for a party to it.
 - **How is a clerk replaced?** The operator can add another under a new `CLERK_NAME`, but the old one keeps the role until they close their own account.
 - **What if a street becomes one-way, or closes?** There's no way to say so. Sending it again with `two_way: false` is accepted, and leaves the other direction open to paths.
 
@@ -16,6 +15,7 @@
 6. A trial isn't confirmed before it has run its course, and a closed case stays closed and on the record.
 7. Only we file a case about our route, and only we revise or withdraw it.
 8. However much memory other associations fill with their filings, we can still save a short objection while our period runs.
+9. Nobody rules on a case in which they spoke for a party, or renews a period in it.
 
 ## Other rules
 

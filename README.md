@@ -64,6 +64,8 @@ Members can `GET` `/associations`, `/associations/:id/notices`, `/seats`, `/road
 
 A renewal makes one association's period, running or ended, close a whole period from now, under the case's own terms. Its `served_at` and any answer stand, and the panel waits for the new `closes_at`. A notice lists its `renewals`, each with `panelist`, `at` and `reason`. It can have three, while its case is open and its revision is the latest.
 
+A member who filed, revised or answered in a case gets 403 for every ruling and renewal in it, even if their answer was replaced or was to an earlier revision. They may rule on other cases. The first release didn't save who filed or revised a case, or who gave an answer that was then replaced. So of those who spoke under it, only the members whose answers it kept are refused.
+
 A case's impact is that of approving it if it's open, or of reversing it if it's on trial. Like a preview, it has:
 
 - `overlaps`: the metres shared with each association in the same and the opposite direction, and whether that passes the threshold. It's empty for a reversal.
@@ -80,6 +82,7 @@ A case's impact is that of approving it if it's open, or of reversing it if it's
 - A stop loses its last route, or the last that picks up there, only by a ruling that names it, and is never removed.
 - An answer comes from the association's own representative, on the latest revision of an open case, while its period runs. It's never removed, and a revision's number always stands for the same proposal.
 - A registered route changes only by a ruling, and only the panel rules. An approval saves the path that was last filed, with the vehicles that the panel allows and no more than were asked for. A rejection leaves the route alone, a confirmation only ends its trial, and a reversal brings back the service that the approval replaced.
+- Whoever files, revises or answers in a case stays on the record as having spoken in it, and nobody on that record rules or renews in that case.
 - A ruling is dated when it's made, and a trial is confirmed only after it has run its course. A case is never removed, and a closed one never changes.
 - Only the applicant files, revises or withdraws, and not on another association's route. Only the clerk enters associations, roads, stops and existing routes, or seats a member.
 

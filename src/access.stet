@@ -17,8 +17,12 @@ pub fn check_applicant(state: State, member: Str, case_id: Str) {
   }
 }
 
-pub fn check_panelist(state: State, member: Str) {
+pub fn check_panelist(state: State, member: Str, case_id: Str) {
   if state.seats.get(member) != :panel {
     fail error.forbidden("only the panel may do that", code: "no_seat")
+  }
+
+  if state.has_spoken(case_id, member) {
+    fail error.forbidden("you spoke for a party to that case", code: "party_to_case")
   }
 }

@@ -54,7 +54,9 @@ pub type AnswerKey = (Text, Int, Text)
 pub data AnswerIndexes { case_and_member: store.Index<(Text, Text)> }
 
 pub AnswerIndexes is store.Indexes<AnswerKey, Answer> {
-  fn add_keys(edit self, key: AnswerKey, answer: Answer) { @case_and_member.add((key.0, answer.member)) }
+  fn add_keys(edit self, key: AnswerKey, answer: Answer) {
+    @case_and_member.add((key.0, answer.member))
+  }
 }
 
 pub type State {
@@ -68,8 +70,8 @@ pub type State {
   pub past_revisions: store.Table<(Text, Int), Revision> = store.Table(),  // by case and number
   pub answers: store.Table<AnswerKey, Answer, store.InMemory, AnswerIndexes> = store.Table(),
 
-  // By case and member: those who filed or revised it, or gave an answer that was replaced. It's apart
-  // from the case so that an answer stays a small change, which a full server still takes.
+  // By case and member: those who filed or revised it, or gave an answer that was replaced. It's
+  // apart from the case so that an answer stays a small change, which a full server still takes.
   pub speakers: store.Table<(Text, Text), ()> = store.Table(),
 }
 
@@ -87,8 +89,9 @@ pub fn State.route_on_trial(self, case: Case) -> Route {
 
 // Whether a member has filed, revised or answered in a case.
 pub fn State.has_spoken(self, case: Str, member: Str) -> Bool {
-  claim result == (@speakers.row((case, member)) is not none
-    or any key: AnswerKey { key.0 == case and @answers.row(key)?.member == member })
+  claim result
+    == (@speakers.row((case, member)) is not none
+      or any key: AnswerKey { key.0 == case and @answers.row(key)?.member == member })
 
   @speakers.has((case, member)) or @answers.count_by(it => it.case_and_member, (case, member)) > 0
 }

@@ -63,5 +63,9 @@ fn main() {
   seat(clerk, rival, associations[2])  // It hasn't answered yet, so this adds a row.
   object_to(rival, case, "n".repeat(1_000))
 
+  // Replacing another member's answer adds a row too, which keeps that member on the record.
+  seat(clerk, applicant, associations[2])
+  object_to(applicant, case, "o".repeat(1_000))
+
   if exec.stop(server, :term, 10s) is not :exited(0) { panic("the server didn't stop cleanly") }
 }

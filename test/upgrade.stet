@@ -5,7 +5,7 @@
 import exec
 import io
 import json { Json }
-import ./harness { Member, Saved, enter, start }
+import ./harness { Member, Saved, enter, seat, start }
 
 const saved_files: [(Str, [u8])] = embed "first_release/"
 
@@ -31,6 +31,22 @@ fn main() {
         or notice.closes_at != "2027-01-24T05:44:13.994Z"
         or notice.answer.stance != stance {
       panic("a notice doesn't read as it did")
+    }
+  }
+
+  // Ben is still a party once his answer has been replaced, and so is Ana, whose answer stands.
+  sampaloc = notice_of(panel, case, 2).association
+  renewal =
+    json.object().put("revision", 2).put("association", sampaloc).put("reason", "Unheard").finish()
+  panel.send("POST", "/cases/{case}/renewals", renewal)
+  (clerk, newcomer) = (enter("/login", "clerk"), enter("/join", "carlo"))
+  seat(clerk, newcomer, sampaloc)
+  newcomer.send("PUT", "/cases/{case}/answer", `{"revision":2,"stance":"consent"}`)
+  for name in ["ana", "ben"] {
+    party = enter("/login", name)
+    clerk.send("PUT", "/seats/{party.id}", `{"role":"panel"}`)
+    if party.try_send("POST", "/cases/{case}/renewals", renewal).status != 403 {
+      panic("a party whom the record names wasn't refused")
     }
   }
 

@@ -27,21 +27,22 @@ data NewRenewal is Json { revision: Int, association: Text, reason: Remarks }
 
 fn renew(caller: SignedIn<Text>, request: Request, id: Str, sent: NewRenewal) -> Response {
   database.write(request, caller, (state, tx) => {
-    access.check_panelist(state, tx.user_id)
+    access.check_panelist(state, tx.user_id, id)
     renewal = Renewal { panelist: tx.user_id, at: tx.now, reason: sent.reason }
     docket.renew(edit state, id, sent.revision, sent.association, renewal)
     http.json_of(200, case_views.of_case(state, id))
   })
 }
 
-// Fails with 403 unless the caller sits on the panel.
+// Fails with 403 unless the caller sits on the panel, and hasn't spoken in the case.
 fn ruling_by_caller(
   state: State,
   tx: Tx,
+  id: Str,
   reason: Remarks,
   unserved_stops: NamedStops = [],
 ) -> Ruling {
-  access.check_panelist(state, tx.user_id)
+  access.check_panelist(state, tx.user_id, id)
   Ruling { panelist: tx.user_id, at: tx.now, reason, unserved_stops }
 }
 
@@ -50,7 +51,7 @@ data Rejection is Json { revision: Int, reason: Remarks }
 
 fn reject(caller: SignedIn<Text>, request: Request, id: Str, sent: Rejection) -> Response {
   database.write(request, caller, (state, tx) => {
-    docket.reject(edit state, id, sent.revision, ruling_by_caller(state, tx, sent.reason))
+    docket.reject(edit state, id, sent.revision, ruling_by_caller(state, tx, id, sent.reason))
     http.json_of(200, case_views.of_case(state, id))
   })
 }
@@ -64,7 +65,7 @@ data Approval is Json {
 
 fn approve(caller: SignedIn<Text>, request: Request, id: Str, sent: Approval) -> Response {
   database.write(request, caller, (state, tx) => {
-    approval = ruling_by_caller(state, tx, sent.reason, sent.unserved_stops)
+    approval = ruling_by_caller(state, tx, id, sent.reason, sent.unserved_stops)
     docket.approve(edit state, id, sent.revision, Trial { approval, conditions: sent.conditions })
     http.json_of(200, case_views.of_case(state, id))
   })
@@ -74,7 +75,7 @@ data Confirmation is Json { reason: Remarks }
 
 fn confirm(caller: SignedIn<Text>, request: Request, id: Str, sent: Confirmation) -> Response {
   database.write(request, caller, (state, tx) => {
-    docket.confirm(edit state, id, ruling_by_caller(state, tx, sent.reason))
+    docket.confirm(edit state, id, ruling_by_caller(state, tx, id, sent.reason))
     http.json_of(200, case_views.of_case(state, id))
   })
 }
@@ -83,7 +84,11 @@ data Reversal is Json { reason: Remarks, unserved_stops: NamedStops = [] }
 
 fn reverse(caller: SignedIn<Text>, request: Request, id: Str, sent: Reversal) -> Response {
   database.write(request, caller, (state, tx) => {
-    docket.reverse(edit state, id, ruling_by_caller(state, tx, sent.reason, sent.unserved_stops))
+    docket.reverse(
+      edit state,
+      id,
+      ruling_by_caller(state, tx, id, sent.reason, sent.unserved_stops),
+    )
     http.json_of(200, case_views.of_case(state, id))
   })
 }
