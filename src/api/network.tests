@@ -1,5 +1,9 @@
-import server/scenarios
-import /src/scenes { log_in, sign_up, with_server }
+import json
+import server/scenarios { Reply, start }
+import /src/scenes {
+  Example, approve_case, file_case, log_in, refusal, revise_case, send_street, sign_up,
+  with_example, with_server,
+}
 
 test "a two-way street is two roads, and a one-way street is one" with scenarios {
   with_server(() => {
@@ -26,6 +30,34 @@ test "a road that makes no sense is refused" with scenarios {
       `{"from":1,"to":2,"metres":400}`,
     ] {
       expect clerk.post("/roads", "\{\"roads\":[{road}]}").status() == 400
+    }
+  })
+}
+
+fn preview_new_route(all: Example, path: List<Int>) -> Reply {
+  body = json.object().put("association", all.tondo.id).put("path", path).put("vehicles", 20)
+  all.panel.post("/previews", body.finish())
+}
+
+test "the clerk closes one direction of a street, and reopens it by sending it again"
+    with scenarios {
+  with_example(scene: all => {
+    one_way = `{"roads":[{"from":2,"to":4,"metres":500,"two_way":false}]}`
+    expect all.clerk.post("/roads", one_way).status() == 204
+    expect preview_new_route(all, [4, 2]).status() == 200
+
+    expect all.clerk.delete("/roads/4/2").status() == 204
+    start([])
+    expect all.clerk.delete("/roads/4/2").status() == 404
+    expect refusal(preview_new_route(all, [4, 2])) == "400 no_road"
+    expect preview_new_route(all, [2, 4]).status() == 200
+    expect refusal(all.clerk.delete("/roads/3/2")) == "409 road_in_use"
+
+    expect send_street(all.clerk, 2, 4, 500).status() == 204
+    expect preview_new_route(all, [4, 2]).status() == 200
+    expect all.panel.delete("/roads/4/2").status() == 403
+    for road in ["1/3", "2/2", "-1/2", "2/x"] {
+      expect all.clerk.delete("/roads/{road}").status() == 404
     }
   })
 }
