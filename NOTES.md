@@ -3,7 +3,6 @@
 ## Open questions about the spec
 
 - **How is a clerk replaced?** The operator can add another under a new `CLERK_NAME`, but the old one keeps the role until they close their own account.
-- **What if a street becomes one-way, or closes?** There's no way to say so. Sending it again with `two_way: false` is accepted, and leaves the other direction open to paths.
 
 ## Rules that must always hold
 
@@ -21,7 +20,7 @@
 
 **The network**
 - Every route through a stop's junction serves that stop, in either direction.
-- Sending a road or a stop again corrects it, but a road keeps its length while a route or an open case uses it. Neither can be removed.
+- Sending a road or a stop again corrects it, but a road keeps its length while a route or an open case uses it. A stop can't be removed.
 - The clerk can register a route that already runs at any time, with no hearing, but can't change or remove one, even to mend a mistake.
 - A route can't be closed. Only the reversal of a new route's trial removes one.
 - Names that differ only in case or in spaces at either end are the same association or neighborhood.

@@ -47,6 +47,7 @@ Bodies are JSON, and `?` marks a field that can be left out. A `path` lists junc
 | Clerk | `POST /associations` | `name` |
 | Clerk | `PUT /seats/:member`, `DELETE /seats/:member` | `role` (`panel` or `representative`), `association?` |
 | Clerk | `POST /roads` | `roads`: each with `from`, `to`, `metres`, `two_way` |
+| Clerk | `DELETE /roads/:from/:to` | |
 | Clerk | `POST /stops` | `stops`: each with `junction`, `name`, `neighborhood`, `capacity` |
 | Clerk | `POST /routes` | `association`, `name`, `path`, `vehicles` |
 | Member | `POST /previews` | `association`, `route?`, `path`, `vehicles`. It saves nothing |
@@ -61,6 +62,8 @@ Bodies are JSON, and `?` marks a field that can be left out. A `path` lists junc
 | Panel | `POST /cases/:id/reversal` | `reason`, `unserved_stops?` |
 
 Members can `GET` `/associations`, `/associations/:id/notices`, `/seats`, `/roads`, `/stops`, `/routes`, `/routes/:id`, `/cases`, `/cases/:id`, `/cases/:id/revisions/:number` and `/cases/:id/impact`. Roads, stops, routes and cases come in pages: pass `limit`, and a reply's `next` as `from`. `/cases` also takes a `status`, which is `open`, `withdrawn`, `rejected`, `on_trial`, `confirmed` or `reversed`.
+
+Sending a road with `two_way: false` never closes the other direction. To make a street one-way, `DELETE` the direction that's closed. That gets 409 while a route uses it, or the path that a reversal would bring back, or an open case's latest revision. Sending the road again reopens it.
 
 A renewal makes one association's period, running or ended, close a whole period from now, under the case's own terms. Its `served_at` and any answer stand, and the panel waits for the new `closes_at`. A notice lists its `renewals`, each with `panelist`, `at` and `reason`. It can have three, while its case is open and its revision is the latest.
 
@@ -89,7 +92,7 @@ A case's impact is that of approving it if it's open, or of reversing it if it's
 **Proved for every handler, but not checked as the server runs** (src/validity.stet). These hold of a new store, and each change keeps them true. Nothing looks for older rows that break them.
 
 - Each association that an open case affects has a notice. So a change to another route that brings one in serves its notice too.
-- Each path of a route or an open case has every road between its junctions once, with the network's length.
+- Each path of a route or an open case has every road between its junctions once, with the network's length. So a road that one of them uses is never closed.
 - A route has at most one case under way, and a case on trial has its route on trial.
 
 **Proved of the functions that measure and decide:**

@@ -6,7 +6,7 @@ import server/request_search
 import server/scenarios { Reply, day, wait }
 import ./scenes {
   Federation, add_party, add_route, answer_case, approve_case, file_case, lay_out_streets, log_in,
-  notified, renew_period, revise_case, seat, sign_up, with_federation, with_server,
+  notified, renew_period, revise_case, seat, send_street, sign_up, with_federation, with_server,
 }
 
 test "two approvals at once can't strand a stop between them" with scenarios {
@@ -107,6 +107,23 @@ test "when a renewal races an approval, only one of them happens" with scenarios
   })
 }
 
+test "when a road's closing races a filing along it, only one of them happens" with scenarios {
+  with_federation(all => {
+    statuses = simulate(only: [], () => tasks.map_index(2, i => {
+      reply = if i == 0 {
+        all.clerk.delete("/roads/4/5")
+      } else {
+        file_case(all.tondo, none, [4, 5])
+      }
+
+      reply.status()
+    }))
+
+    is_filed = all.panel.get("/cases").int_at("cases.size") == 1
+    expect statuses == if is_filed { [409, 201] } else { [204, 400] }
+  })
+}
+
 test "whatever fails, an approval, its route and its notices are saved together, and once"
     with scenarios {
   with_federation(all => {
@@ -133,9 +150,10 @@ fn set_up(name: Str) -> Customer {
 
   // Everyone is in one federation, so each name gets a street that no other name's routes use.
   (west, east) = (Int(name[0]), Int(name[0]) + 1_000)
-  street = json.object().put("from", west).put("to", east).put("metres", 500).put("two_way", true)
   stop = json.object().put("junction", west).put("name", name).put("neighborhood", name)
-  _ = clerk.post("/roads", "\{\"roads\":[{street.finish()}]}")
+  _ = send_street(clerk, west, east, 500)
+  _ = clerk.delete("/roads/{east}/{west}")
+  _ = send_street(clerk, west, east, 500)
   _ = clerk.post("/stops", "\{\"stops\":[{stop.put("capacity", 5).finish()}]}")
   _ = add_route(clerk, rival.id, [west, east])
 

@@ -164,9 +164,24 @@ pub fn save_roads(edit state: State, roads: [(Road, Metres)]) {
     state.roads.put(road, metres)
   }
 
-  if corrected.is_empty() { return }
+  if not corrected.is_empty() { check_unused(state, corrected) }
+}
+
+// Closes one direction of a street. Closed cases and past revisions have their own copy of its
+// length.
+pub fn close_road(edit state: State, road: Road) {
+  claim if succeeds and validity.paths_follow_network(old state) {
+    validity.paths_follow_network(state)
+  }
+
+  if not state.roads.has(road) { fail error.not_found() }
+  check_unused(state, Set.of([road]))
+  state.roads.remove(road)
+}
+
+fn check_unused(state: State, roads: Set<Road>) {
   for path in paths_in_use(state) {
-    road = path.legs.first_where(leg => corrected.has(leg.road))?.road else continue
+    road = path.legs.first_where(leg => roads.has(leg.road))?.road else continue
     fail error.conflict("the road from {road.from} to {road.to} is in use", code: "road_in_use")
   }
 }

@@ -13,6 +13,7 @@ pub fn add_routes(edit router: http.Router<Text>) {
   router.read("GET /stops", list_stops)
   router.with(http.Options { max_body: 1 << 20, cpu: 1s }, group => {
     group.write("POST /roads", save_roads)
+    group.write("DELETE /roads/:from/:to", close_road)
     group.write("POST /stops", save_stops)
   })
 }
@@ -46,6 +47,13 @@ fn save_roads(clerk: Staff<Text>, request: Request, new: NewRoads) -> Response {
 
   database.write(request, clerk, (state, _) => {
     register.save_roads(edit state, roads)
+    http.empty(204)
+  })
+}
+
+fn close_road(clerk: Staff<Text>, request: Request, from: Junction, to: Junction) -> Response {
+  database.write(request, clerk, (state, _) => {
+    register.close_road(edit state, Road { from, to })
     http.empty(204)
   })
 }

@@ -1,5 +1,5 @@
 import json
-import server/scenarios { Reply, start }
+import server/scenarios { Reply, day, start, wait }
 import /src/scenes {
   Example, approve_case, file_case, log_in, refusal, revise_case, send_street, sign_up,
   with_example, with_server,
@@ -58,6 +58,42 @@ test "the clerk closes one direction of a street, and reopens it by sending it a
     expect all.panel.delete("/roads/4/2").status() == 403
     for road in ["1/3", "2/2", "-1/2", "2/x"] {
       expect all.clerk.delete("/roads/{road}").status() == 404
+    }
+  })
+}
+
+test "a road stays open for an open case's latest revision, and the record outlasts it"
+    with scenarios {
+  with_example(scene: all => {
+    id = file_case(all.tondo, none, [4, 2]).text_at("id")
+    expect refusal(all.clerk.delete("/roads/4/2")) == "409 road_in_use"
+    expect revise_case(all.tondo, id, [2, 4]).status() == 201
+    first = all.panel.get("/cases/{id}/revisions/1").body
+    expect all.clerk.delete("/roads/4/2").status() == 204
+    expect refusal(all.clerk.delete("/roads/2/4")) == "409 road_in_use"
+
+    withdrawn = all.tondo.representative.post("/cases/{id}/withdrawal", "").body
+    expect all.clerk.delete("/roads/2/4").status() == 204
+    expect all.panel.get("/cases/{id}").body == withdrawn
+    expect all.panel.get("/cases/{id}/revisions/1").body == first
+  })
+}
+
+test "a road stays open for the path that a reversal would bring back" with scenarios {
+  with_example(scene: all => {
+    id = file_case(all.tondo, all.route, [1, 2, 4, 2, 1]).text_at("id")
+    expect approve_case(all.panel, id, unserved: [3]).status() == 200
+    for road in ["3/2", "4/2"] {
+      expect refusal(all.clerk.delete("/roads/{road}")) == "409 road_in_use"
+    }
+
+    if each(true, false) {
+      expect all.panel.post("/cases/{id}/reversal", `{"reason":"No"}`).status() == 200
+      expect all.clerk.delete("/roads/4/2").status() == 204
+    } else {
+      wait(30 * day, jumps: 1)
+      expect log_in("panel").post("/cases/{id}/confirmation", `{"reason":"Yes"}`).status() == 200
+      expect log_in("clerk").delete("/roads/3/2").status() == 204
     }
   })
 }
