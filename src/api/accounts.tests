@@ -1,5 +1,5 @@
 import server/scenarios { TestClient, start }
-import /src/scenes { member_id, move_to_panel, with_server }
+import /src/scenes { member_id, move_to_panel, sign_up, with_server }
 
 fn start_under(name: Str) {
   start(["CLERK_NAME={name}", "CLERK_PASSWORD={name} password"])
@@ -19,6 +19,26 @@ test "a replaced clerk becomes an ordinary member, and keeps their seat" with sc
       expect try_adding(scenes.log_in("successor"), name) == 201
       expect former.put("/seats/{member_id("successor")}", `{"role":"panel"}`).status() == 403
       expect former.get("/seats").text_at("seats.0.name") == "clerk"
+    }
+  })
+}
+
+// A name may be new, an earlier clerk's, or that of a member who joined by themselves.
+test "after any series of starts, the only clerk is the one who was created last" with scenarios {
+  with_server(() => {
+    var clients = Map.of_pairs([("clerk", scenes.log_in("clerk")), ("rider", sign_up("rider"))])
+    var latest = "clerk"
+    for round in 0..3 {
+      name = each("clerk", "rider", "second", "third")
+      start_under(name)
+      if not clients.has(name) {
+        clients[name] = scenes.log_in(name)
+        latest = name
+      }
+
+      for member, client in clients {
+        expect try_adding(client, "{member} {round}") == if member == latest { 201 } else { 403 }
+      }
     }
   })
 }
