@@ -2,7 +2,7 @@
 
 ## Open questions about the spec
 
-- **How is a clerk replaced?** The operator can add another under a new `CLERK_NAME`, but the old one keeps the role until they close their own account.
+None.
 
 ## Rules that must always hold
 
@@ -47,6 +47,7 @@
 - The applicant can revise or withdraw until the panel rules.
 - The panel may allow fewer vehicles than were asked for, but not more. Its other requirements are recorded, and not enforced.
 - A trial starts at its approval, and lasts 1 to 365 days. It can be reversed early. Once its time is up, it runs on until the panel rules.
+- Having spoken in a case goes by the account. Holding a party's seat without filing, revising or answering doesn't count.
 - No password can be changed.
 - A member who closes their account loses their seat. Their answers and rulings stay, under their id.
 

@@ -11,7 +11,7 @@ The federation's **clerk** enters the streets, stops, associations and existing 
 
 | Setting | Default | |
 |-|-|-|
-| `CLERK_NAME`, `CLERK_PASSWORD` | | Creates the clerk's account, once for each name |
+| `CLERK_NAME`, `CLERK_PASSWORD` | | Creates the clerk's account, once for each name. Every earlier clerk then becomes an ordinary member, and keeps any seat. A start that creates nobody changes nothing, so a store that already has two clerks needs a third name |
 | `OVERLAP_PERCENT` | 25 | The overlap at which an association may object |
 | `RESPONSE_DAYS` | 15 | How long it has to answer |
 | `HOST`, `PORT`, `DATA` | 127.0.0.1, 8080, data | Where the service listens, and the folder for its data |

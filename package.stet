@@ -6,5 +6,7 @@ limits src/main.stet
   may read $BACKUP_SENT
   // `including` lets an operator link a subfolder to another disk, which they name in MORE_DATA.
   may edit ($DATA or data) including $MORE_DATA
+  // Only the operator replaces a clerk, at a start.
+  only src/main may use members.allowed_by_app
   // Otherwise a handler could opt out of the proofs in State.rules.
   nobody may use saved_state.Tx.skip_proof

@@ -43,6 +43,24 @@ fn sign_in(request: http.SignInRequest) -> auth.SignIn<Text> {
   members.identify_caller(request, database.members())
 }
 
+// Creates a clerk if the operator has set a new name. The same change makes every earlier clerk an
+// ordinary member, so a crash can't leave both in office.
+fn add_clerk() {
+  members.add_admin_from_env_with(
+    "CLERK_NAME",
+    "CLERK_PASSWORD",
+    database,
+    clerk_role,
+    (draft, clerk) => {
+      for member in draft.tx.members.list().items {
+        if member.role >= clerk_role and member.id != clerk.id {
+          members.set_role(edit draft.tx, member.id, 0, members.allowed_by_app(), database)
+        }
+      }
+    },
+  )
+}
+
 pub fn main() {
   system.private_file_modes()  // so that this machine's other users can't read what it saves
   host = settings.host("HOST") else "127.0.0.1"
@@ -53,7 +71,7 @@ pub fn main() {
   // Check the settings first, since opening the data may upgrade it, and that can't be undone.
   http_config.validate(host)
   with saved_state.Store = database.open(), settings.Given = settings.give(hearing_terms) {
-    members.add_admin_from_env("CLERK_NAME", "CLERK_PASSWORD", database, clerk_role)
+    add_clerk()
     cores.each(config.core_count(port), _ => {
       http.serve(
         host,
