@@ -1,8 +1,8 @@
 // The rules that every change to the stored data has to follow, whichever handler made it. If one
 // is broken, nothing is saved. Handlers give their own refusals first, so apart from a quota, a
 // broken rule means a bug, and each `proved require` has the prover rule that bug out.
-import server/saved_state { Tx }
-import ./hearing { Case, Notice, Ruling, Status }
+import server/saved_state { ChangeTime, Tx }
+import ./hearing { Case, Notice, Revision, Ruling, Status }
 import ./overlap
 import ./paths { Path }
 import ./routes { Route, Service }
@@ -95,16 +95,12 @@ pub fn guard_revisions(before: State, after: State, edit tx: Tx) {
 // The rules on answers and rulings count a period from its notice's dates, so those have to be
 // true.
 pub fn guard_notices(before: State, after: State, edit tx: Tx) {
-  new_notice = Notice { served_at: tx.now }
   truly_dated = after.cases.all_changes(before.cases, (_, was, case) => {
     saved = case else return true
     if was is some(earlier) and earlier.revision.number == saved.revision.number {
-      (served, notices) = (earlier.revision.notices, saved.revision.notices)
-      served.all((association, notice) => {
-        notices.get(association) is some(kept) and (kept == notice or is_renewal(notice, kept, tx))
-      }) and notices.all((association, notice) => served.has(association) or notice == new_notice)
+      keeps_notices(earlier.revision, saved.revision, tx)
     } else {
-      saved.revision.notices.all((_, notice) => notice == new_notice)
+      saved.revision.notices.all((_, notice) => notice == Notice { served_at: tx.now })
     }
   })
 
@@ -119,6 +115,19 @@ pub fn guard_notices(before: State, after: State, edit tx: Tx) {
 
   kept_by_panel = tx.keeps_rule("only the panel renews a period, in an open case", by_panel)
   proved require kept_by_panel
+}
+
+// Whether each notice that a revision had stands or is renewed, and each other is served now.
+fn keeps_notices(was: Revision, revision: Revision, tx: Tx) -> Bool {
+  claim if identical(revision, was) or revision.only_adds_notices(was, tx.now) { result }
+
+  (served, notices) = (was.notices, revision.notices)
+  served.all((association, notice) => {
+    notices.get(association) is some(kept) and (kept == notice or is_renewal(notice, kept, tx))
+  })
+    and notices.all((association, notice) => {
+      served.has(association) or notice == Notice { served_at: tx.now }
+    })
 }
 
 // Whether a notice differs from what it was by just one more renewal, which the caller makes now.
@@ -242,7 +251,11 @@ fn new_ruling(was: Case?, case: Case?) -> Ruling? {
   }
 }
 
-fn has_heard_everyone(state: State, case: Case, now: Moment) -> Bool {
+fn has_heard_everyone(state: State, case: Case, now: ChangeTime) -> Bool {
+  claim if case.stage is :open and case.has_heard_everyone(validity.all_routes(state), now) {
+    result
+  }
+
   (path, routes) = (case.revision.proposal.service.path, state.routes.all().values())
   affected = overlap.affected(path, case.applicant, routes, case.terms.threshold)
   affected.all(association => case.revision.notices.has(association))
@@ -250,7 +263,9 @@ fn has_heard_everyone(state: State, case: Case, now: Moment) -> Bool {
 }
 
 // This doesn't call `Notice.closes_at`, so that it would catch a mistake there.
-fn is_running(notice: Notice, terms: Terms, now: Moment) -> Bool {
+fn is_running(notice: Notice, terms: Terms, now: ChangeTime) -> Bool {
+  claim result == not notice.has_ended(terms, now)
+
   period = terms.response_days * 24h
   now - notice.served_at < period or notice.renewals.any(renewal => now - renewal.at < period)
 }

@@ -323,7 +323,7 @@ fn Case.check_revision(self, number: Int) {
 }
 
 // The rest of this file is the terms that the claims use.
-spec fn Notice.has_ended(self, terms: Terms, now: Moment) -> Bool {
+pub spec fn Notice.has_ended(self, terms: Terms, now: Moment) -> Bool {
   period = terms.response_days * 24h
   now >= @served_at + period and every renewal in @renewals { now >= renewal.at + period }
 }
@@ -337,6 +337,14 @@ spec fn new_notice(now: Moment) -> Notice? { Notice { served_at: now } }
 pub spec fn Case.affects(self, association: Text, routes: [Route]) -> Bool {
   path = @revision.proposal.service.path
   overlap.is_affected(association, path, @applicant, routes, @terms.threshold)
+}
+
+// It's the same revision, with the notices that it had and perhaps others that are served now.
+pub spec fn Revision.only_adds_notices(self, was: Revision, now: Moment) -> Bool {
+  @number == was.number and every association: Text {
+    (earlier, notice) = (was.notices.get(association), @notices.get(association))
+    notice == earlier or (earlier is none and notice == new_notice(now))
+  }
 }
 
 // Just the affected associations have notice, and their periods all start now.
@@ -355,7 +363,7 @@ spec fn Case.is_ready(self, revision: Int, now: Moment) -> Bool {
 }
 
 // Everyone affected has had a whole period, and nobody, affected or not, could still object.
-spec fn Case.has_heard_everyone(self, routes: [Route], now: Moment) -> Bool {
+pub spec fn Case.has_heard_everyone(self, routes: [Route], now: Moment) -> Bool {
   every association: Text {
     not @may_answer(association, now)
       and if @affects(association, routes) {

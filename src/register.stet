@@ -103,6 +103,7 @@ fn serve_late_notices(edit state: State, association: Str, now: Moment) {
       state.cases.row(id) is some(case)
         and case.stage is :open
         and identical(case.revision.proposal, was.revision.proposal)
+        and case.revision.only_adds_notices(was.revision, now)
     } else {
       identical(state.cases.row(id), (old state).cases.row(id))
     }
@@ -124,7 +125,7 @@ fn serve_late_notices(edit state: State, association: Str, now: Moment) {
           and identical(case.revision.proposal, was.revision.proposal)
           and case.applicant == was.applicant
           and case.terms == was.terms
-          and every other, _ in was.revision.notices { case.revision.notices.has(other) }
+          and case.revision.only_adds_notices(was.revision, now)
       }
     }
 
@@ -164,7 +165,8 @@ pub fn save_roads(edit state: State, roads: [(Road, Metres)]) {
     state.roads.put(road, metres)
   }
 
-  if not corrected.is_empty() { check_unused(state, corrected) }
+  if corrected.is_empty() { return }
+  check_unused(paths_in_use(state), corrected)
 }
 
 // Closes one direction of a street. Closed cases and past revisions have their own copy of its
@@ -175,12 +177,16 @@ pub fn close_road(edit state: State, road: Road) {
   }
 
   if not state.roads.has(road) { fail error.not_found() }
-  check_unused(state, Set.of([road]))
+  check_unused(paths_in_use(state), Set.of([road]))
   state.roads.remove(road)
 }
 
-fn check_unused(state: State, roads: Set<Road>) {
-  for path in paths_in_use(state) {
+fn check_unused(in_use: [Frozen<Path>], roads: Set<Road>) {
+  claim succeeds == every path in in_use {
+    every leg in path.legs { not roads.has(leg.road) }
+  }
+
+  for path in in_use {
     road = path.legs.first_where(leg => roads.has(leg.road))?.road else continue
     fail error.conflict("the road from {road.from} to {road.to} is in use", code: "road_in_use")
   }
