@@ -17,7 +17,9 @@ The federation's **clerk** enters the streets, stops, associations and existing 
 | `HOST`, `PORT`, `DATA` | 127.0.0.1, 8080, data | Where the service listens, and the folder for its data |
 | `STET_MEMORY` | all there is | The memory that it may use, such as `2G` |
 
-The whole record stays in memory, so keep it under half of `STET_MEMORY`. The most that one association can file takes about 90 MB if it affects 20 others, and 270 MB if it affects 1,000. A report on a full register can take another 150 MB while it runs. Once three quarters is in use, writes get 507, but an answer whose reason has up to 1,000 bytes still gets in.
+The whole record stays in memory, so keep it under half of `STET_MEMORY`. The most that one association can file takes about 90 MB if it affects 20 others, and 340 MB if it affects 1,000. The panel's renewals can add 24 MB to a revision that affects 1,000. A report on a full register can take another 150 MB while it runs. Once three quarters is in use, writes get 507, but an answer whose reason has up to 1,000 bytes still gets in.
+
+Data that the first release saved still opens, but that release can't start on it afterward, so take a backup before you upgrade.
 
 In another shell, this sets up a street with one route, and asks what cutting the route short would do:
 
@@ -108,4 +110,4 @@ A case's impact is that of approving it if it's open, or of reversing it if it's
 
 **Checked on every change, and not proved:** the quotas on associations, roads, stops, routes, cases and revisions.
 
-**Only tested:** that a handler accepts a fair request and saves what was sent, under the operator's terms; that a reply or a report is made from the right rows; trips; and what survives races and crashes. Each rule in src/data_rules.stet is tested to refuse a bad change, and each of its quotas at the limit. Trips and whole histories of hearings are compared with plain models. test/largest.stet fills the register and the open docket, where a ruling or a report takes under half a second and the server about 170 MB. test/memory.stet has associations file until their quotas or the memory run out, and checks that a rival can still object.
+**Only tested:** that a handler accepts a fair request and saves what was sent, under the operator's terms; that a reply or a report is made from the right rows; trips; that a road which nothing uses can be closed; that a new clerk replaces the earlier ones; and what survives races and crashes. Each rule in src/data_rules.stet is tested to refuse a bad change, and each of its quotas at the limit. Trips and whole histories of hearings are compared with plain models. test/largest.stet fills the register and the open docket, where a ruling or a report takes under half a second and the server about 190 MB. test/memory.stet has associations file until their quotas or the memory run out, and checks that a rival can still object. test/upgrade.stet starts the server on data that the first release saved.

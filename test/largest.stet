@@ -65,9 +65,23 @@ fn main() {
   // everyone.
   seat(clerk, speaker, associations[0])
   case = file_case(speaker, route, 30_000)
+  var others = List<Text>()
   for i in 0..199 {
     if i % 10 == 0 { seat(clerk, speaker, associations[1 + i / 10]) }
-    _ = file_case(speaker, none, if i % 2 == 0 { i } else { 30_000 + i })
+    others.push(file_case(speaker, none, if i % 2 == 0 { i } else { 30_000 + i }))
+  }
+
+  // A road is closed only once every path has been searched for it.
+  clerk.send("DELETE", "/roads/50000/50001", "")
+  if clerk.try_send("DELETE", "/roads/31195/31196", "").status != 409 {
+    panic("a road that an open case uses was closed")
+  }
+
+  // The first of the other cases has 999 notices.
+  for association in associations[2..102] {
+    renewal = json.object().put("revision", 1).put("association", association)
+    body = renewal.put("reason", longest_remarks()).finish()
+    for _ in 0..3 { panel.send("POST", "/cases/{others[0]}/renewals", body) }
   }
 
   impact = panel.api.get_json<Impact>("/cases/{case}/impact")
