@@ -26,7 +26,7 @@ None.
 - Names that differ only in case or in spaces at either end are the same association or neighborhood.
 
 **Measuring**
-- An association passes the threshold if its routes together share that much of the proposed path, or if the proposed path covers that much of any one of its routes. Reaching it exactly counts.
+- The threshold is 25%, unless the operator sets another. An association passes it if its routes together share that much of the proposed path, or if the proposed path covers that much of any one of its routes. Reaching it exactly counts.
 - A road that a path travels twice in one direction counts once. Meeting at a junction isn't overlap.
 - The applicant's own routes give it no notice.
 - During a trial, an association's overlap counts both its trial path and the one that a reversal would bring back. Only the trial path serves stops.
@@ -38,8 +38,8 @@ None.
 - A member has at most one seat, and the clerk may sit on the panel. Any one panelist enters the panel's ruling.
 - A route has one case at a time, from its filing to the end of its trial. A new route takes its case's title as its name.
 - A case keeps the threshold and the period that were set when it was filed.
-- Nothing is sent to an association, which has to look its notices up. Its period is in calendar days, and runs even if it has no representative.
-- A revision restarts everyone's period, and answers don't carry over to it.
+- Nothing is sent to an association, which has to look its notices up. Its period is 15 calendar days unless the operator sets another, and runs even if it has no representative.
+- A revision restarts everyone's period, and answers and renewals don't carry over to it. An association that it no longer affects has no notice of it, and isn't waited for.
 - If the clock has been set back, a renewal leaves a period that ends later as it is. It still counts as one of the three.
 - The panel never rules early, even once everyone has answered.
 - An association that a registration or a trial brings over the threshold gets notice of each open case at that moment. A notice stands even if the overlap later goes away.
