@@ -2,7 +2,7 @@
 
 ## Open questions about the spec
 
-None.
+1. A complaint that's upheld after the fifth amendment can never be followed by another, so that trial can only be reversed. Both rules are kept as the ticket gives them. Should the panel get one more amendment in that case?
 
 ## Rules that must always hold
 
@@ -13,8 +13,12 @@ None.
 5. A route on the register changes only by the panel's ruling, and only as that says. A reversal puts back exactly what ran before.
 6. A trial isn't confirmed before it has run its course, and a closed case stays closed and on the record.
 7. Only we file a case about our route, and only we revise or withdraw it.
-8. However much memory other associations fill with their filings, we can still save a short objection while our period runs.
-9. Nobody rules on a case in which they spoke for a party, or renews a period in it.
+8. However much memory other associations fill with their filings, we can still save a short objection while our period runs, a short complaint while a trial runs, and a short reply to a complaint against us.
+9. Nobody rules on a case in which they spoke for a party, or renews a period in it. A complaint or a reply is speaking, and a finding or an amendment is a ruling.
+10. A trial is never confirmed while our complaint is pending. If ours is upheld, the trial isn't confirmed until it has been amended and has run its course again.
+11. The panel makes no finding on a complaint against us until we've replied, or have had our whole period to.
+12. No amendment shortens a trial, changes its path, or allows more vehicles than were asked for.
+13. Only we complain or reply for our association, and no complaint, reply or finding is ever changed or removed.
 
 ## Other rules
 
@@ -32,7 +36,7 @@ None.
 - During a trial, an association's overlap counts both its trial path and the one that a reversal would bring back. Only the trial path serves stops.
 - A stop's load is all the vehicles of the routes that call there, each route counted once. Crowding informs the panel, and blocks nothing.
 - A trip is an ordered pair of stops, whatever its ridership. Passengers transfer only at stops, as often as they need, and stay on through the terminal of a path that ends where it began.
-- An impact report is worked out from the register as it is now, with the vehicles that were asked for. A closed case has none.
+- An impact report is worked out from the register as it is now, with the vehicles that were asked for, or for a trial those that it now allows. A closed case has none.
 
 **Hearings**
 - A member has at most one seat, and the clerk may sit on the panel. Any one panelist enters the panel's ruling.
@@ -45,13 +49,21 @@ None.
 - An association that a registration or a trial brings over the threshold gets notice of each open case at that moment. A notice stands even if the overlap later goes away.
 - Silence is neither consent nor objection, and an objection isn't a veto. If nobody is affected, the panel may rule at once.
 - The applicant can revise or withdraw until the panel rules.
-- The panel may allow fewer vehicles than were asked for, but not more. Its other requirements are recorded, and not enforced.
-- A trial starts at its approval, and lasts 1 to 365 days. It can be reversed early. Once its time is up, it runs on until the panel rules.
-- Having spoken in a case goes by the account. Holding a party's seat without filing, revising or answering doesn't count.
+- The panel may allow fewer vehicles than were asked for, but not more. Its other requirements are recorded for complaints to cite, and not enforced.
+- A trial starts at its approval, and lasts 1 to 365 days from that or from any amendment, whichever ends last. It can be reversed early. Once its time is up, it runs on until the panel rules.
+- Having spoken in a case goes by the account. Holding a party's seat without filing, revising, answering, complaining or replying doesn't count.
 - No password can be changed.
-- A member who closes their account loses their seat. Their answers and rulings stay, under their id.
+- A member who closes their account loses their seat. Their answers, complaints, replies and rulings stay, under their id.
+
+**Trials**
+- An association's standing to complain is judged before the case's stage, on the latest revision. So one without it gets 403 even when the case isn't on trial.
+- Standing by overlap lasts only as long as the overlap does. A complaint that was already made stays pending.
+- An association that has three complaints pending still has the trial among its `trials`.
+- Whether an amendment followed a finding goes by the order in which they were made, whatever the clock said. Any amendment counts, even one to the same conditions, and it counts for every complaint that was upheld before it.
+- An amendment replaces all the conditions, so one that leaves out `requirements` has none. It decides no complaint.
+- A refused confirmation names the oldest complaint that's in the way, unless the trial's time is still running.
 
 **Quotas**
 - 200,000 roads, 20,000 stops, 1,000 associations, and 2,000 routes with 30 for one association. A case for a route beyond those can be filed and heard, but not approved.
 - 200 open cases. One association can have 10 open and 1,000 in all. A case has up to 20 revisions, and an association can revise 1,000 times in all. After that, it can still withdraw a case and file another. These quotas never renew.
-- A path has up to 1,000 junctions, a road 100 km, and a route 10,000 vehicles. A name has up to 120 characters, a reason 2,000, and an approval 20 requirements. A batch of roads or stops has up to 1 MiB.
+- A path has up to 1,000 junctions, a road 100 km, and a route 10,000 vehicles. A name has up to 120 characters, a reason 2,000, and an approval or an amendment 20 requirements. A batch of roads or stops has up to 1 MiB.
