@@ -4,6 +4,7 @@ import /src/scenes {
   add_route, answer_case, approve_case, file_case, log_in, member_id, move_to_panel, notified,
   refusal, renew_period, revise_case, seat_for, with_example, with_federation,
 }
+import /src/trial_scenes { first_conditions, look_up, with_new_or_saved_trial }
 
 test "the panel waits out the whole period, even once everyone has answered" with scenarios {
   with_federation(all => {
@@ -347,5 +348,17 @@ test "whoever spoke in a case gets 403 for every ruling and renewal in it, and i
 
     move_to_panel(all.clerk, "silent")
     expect renew_period(silent.representative, id, all.paco.id, 2).status() == 200
+  })
+}
+
+test "a trial that the second release saved runs on as a new one does" with scenarios {
+  with_new_or_saved_trial(tried => {
+    case = look_up("/cases/{tried.case}")
+    expect case.json_at("trial.conditions") == first_conditions
+    expect case.is_time_near("trial.ends_at", 30 * day)
+    expect refusal(tried.confirm()) == "409 trial_running"
+    expect tried.reverse().status() == 200
+    route = look_up("/routes/{tried.route}")
+    expect route.json_at("path") == "[1,2,3,2,1]" and route.int_at("vehicles") == 30
   })
 }

@@ -1,0 +1,2 @@
+
+169776074 9303 6 3 8369
