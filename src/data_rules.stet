@@ -2,7 +2,7 @@
 // is broken, nothing is saved. Handlers give their own refusals first, so apart from a quota, a
 // broken rule means a bug, and each `proved require` has the prover rule that bug out.
 import server/saved_state { ChangeTime, Tx }
-import ./hearing { Case, Notice, Revision, Ruling, Status }
+import ./hearing { Case, Notice, Revision, Ruling, Status, Trial }
 import ./overlap
 import ./paths { Path }
 import ./routes { Route, Service }
@@ -48,7 +48,9 @@ pub fn guard_cases(before: State, after: State, edit tx: Tx) {
   in_order = after.cases.all_changes(before.cases, (_, was, case) => {
     match (was?.stage, case?.stage) {
       (none, stage) => stage is some(:open)
-      (some(:open), stage) => stage is some(:open | :withdrawn(_) | :rejected(_) | :on_trial(_))
+      (some(:open), some(:on_trial(trial))) => trial.amendments.is_empty()
+      (some(:open), stage) => stage is some(:open | :withdrawn(_) | :rejected(_))
+      (some(:on_trial(trial)), some(:on_trial(next))) => was == case or is_amendment(trial, next)
       (some(:on_trial(trial)), some(:confirmed(same, _) | :reversed(same, _))) => same == trial
       else => was == case
     }
@@ -67,6 +69,14 @@ pub fn guard_cases(before: State, after: State, edit tx: Tx) {
 
   kept_by_applicant = tx.keeps_rule("only the applicant files, revises or withdraws", by_applicant)
   proved require kept_by_applicant
+}
+
+// Whether a trial differs from what it was by just one more amendment.
+fn is_amendment(was: Trial, trial: Trial) -> Bool {
+  amendment = trial.amendments.last() else return false
+  trial.approval == was.approval
+    and trial.first_conditions == was.first_conditions
+    and trial.amendments == was.amendments + [amendment]
 }
 
 // An answer is saved under a revision's number, so a number has to stand for one proposal for good.
@@ -225,7 +235,7 @@ pub fn guard_rulings(before: State, after: State, edit tx: Tx) {
 
   run_in_full = after.cases.all_changes(before.cases, (_, _, case) => {
     :confirmed(trial, _) = case?.stage else return true
-    tx.now - trial.approval.at >= trial.conditions.trial_days * 24h
+    is_time_up(trial, tx.now)
   })
 
   kept_run_in_full = tx.keeps_rule("a trial runs its course before it's confirmed", run_in_full)
@@ -240,15 +250,23 @@ pub fn guard_rulings(before: State, after: State, edit tx: Tx) {
   proved require kept_signed
 }
 
-// Returns the ruling that took a case from one stage to another, if one did.
+// Returns the ruling that took a case from one stage to another or amended it, if one did.
 fn new_ruling(was: Case?, case: Case?) -> Ruling? {
   stage = try case?.stage
   if was?.stage == stage { return none }
   match stage {
     :open | :withdrawn(_) => none
     :rejected(ruling) | :confirmed(_, ruling) | :reversed(_, ruling) => ruling
-    :on_trial(trial) => trial.approval
+    :on_trial(trial) => trial.amendments.last()?.ruling else trial.approval
   }
+}
+
+// This doesn't call `Trial.ends_at`, so that it would catch a mistake there.
+fn is_time_up(trial: Trial, now: ChangeTime) -> Bool {
+  claim result == trial.has_run_its_course(now)
+
+  now - trial.approval.at >= trial.first_conditions.trial_days * 24h
+    and trial.amendments.all(each => now - each.ruling.at >= each.conditions.trial_days * 24h)
 }
 
 fn has_heard_everyone(state: State, case: Case, now: ChangeTime) -> Bool {
@@ -317,8 +335,13 @@ pub fn guard_routes(before: State, after: State, edit tx: Tx) {
 fn is_carried_out(case: Case, was: Route?, route: Route?) -> Bool {
   match case.stage {
     :open | :withdrawn(_) | :rejected(_) => route == was
+    :on_trial(trial) if trial.amendments.last() is some(amendment) => {
+      (tried, allowed) = (was else return false, amendment.conditions.vehicles)
+      allowed <= case.revision.proposal.service.vehicles
+        and route == Route { ..tried, service: Service { ..tried.service, vehicles: allowed } }
+    }
     :on_trial(trial) => {
-      (asked, allowed) = (case.revision.proposal.service, trial.conditions.vehicles)
+      (asked, allowed) = (case.revision.proposal.service, trial.first_conditions.vehicles)
       allowed <= asked.vehicles
         and route == Route {
           association: was?.association else case.applicant,

@@ -1,11 +1,13 @@
 // These tests break each rule on purpose. The handlers never do, so nothing else
 // would notice if a rule were weakened or removed.
+import error
 import random
 import ./docket
-import ./hearing { Answer, Application, Conditions, NamedStops, Renewal, Trial }
+import ./hearing { Amendment, Answer, Application, Conditions, NamedStops, Renewal, Trial }
 import ./register
 import ./samples { application, on_day, proposal, route, service }
 import ./state { Association }
+import ./routes { Vehicles }
 import ./streets { Road, Stop }
 import ./terms { Terms }
 
@@ -178,7 +180,10 @@ fn at_stage(status: Status) -> State {
 }
 
 fn trial_from(day: Int, named: NamedStops = [1, 2]) -> Trial {
-  Trial { approval: ruling_on(day, named), conditions: Conditions { vehicles: 10, trial_days: 30 } }
+  Trial {
+    approval: ruling_on(day, named),
+    first_conditions: Conditions { vehicles: 10, trial_days: 30 },
+  }
 }
 
 test "a case is never removed" {
@@ -435,6 +440,65 @@ test "a ruling says who made it and when, so a trial can't be backdated" {
   expect broken_by("judge", open, state => docket.reject(edit state, "case", 1, forged), 15) == rule
 }
 
+// Its trial is of 10 days.
+fn amendment_on(day: Int, vehicles: Vehicles = 8) -> Amendment {
+  Amendment { ruling: ruling_on(day), conditions: Conditions { vehicles, trial_days: 10 } }
+}
+
+fn amend_on(edit state: State, day: Int) { docket.amend(edit state, "case", amendment_on(day)) }
+
+test "an amendment is a ruling" {
+  var before = at_stage(:on_trial)
+  for (user, day, rule) in [
+    ("judge", 20, ""),
+    ("ana", 20, "only the panel rules"),
+    ("judge", 21, "a ruling says who made it and when"),
+  ] {
+    expect broken_by(user, before, state => amend_on(edit state, 20), day) == rule
+  }
+
+  before.speakers.put(("case", "judge"), ())
+  expect broken_by("judge", before, state => amend_on(edit state, 20), 20)
+    == "nobody rules or renews in a case in which they spoke"
+}
+
+test "amendments come one at a time after the approval, and can't be replaced or taken back" {
+  (tried, rule) = (at_stage(:on_trial), "a case only moves forward, and a closed one stays closed")
+  var amended = copy tried
+  amend_on(edit amended, 40)
+  expect broken_by("judge", with_open_case(), state => state = copy amended, 40) == rule
+  expect broken_by("judge", amended, state => state = copy tried, 40) == rule
+  for count in 1..=2 {
+    expect broken_by("judge", amended, state => {
+      state = copy tried
+      for _ in 0..count { amend_on(edit state, 41) }
+    }, 41) == rule
+  }
+}
+
+test "an amended trial runs to the latest of its ends" {
+  (amended_on, ends_on) = each((20, 45), (40, 50), (60, 70))
+  var before = at_stage(:on_trial)
+  amend_on(edit before, amended_on)
+  amend_on(edit before, 16)  // The clock has been set back.
+  for (day, rule) in [
+    (ends_on - 1, "a trial runs its course before it's confirmed"),
+    (ends_on, ""),
+  ] {
+    expect broken_by(
+      "judge",
+      before,
+      state => docket.confirm(edit state, "case", ruling_on(ends_on)),
+      day,
+    ) == rule
+  }
+
+  expect docket.confirm(edit before, "case", ruling_on(ends_on - 1)) fails error.Error {
+    status: 409,
+    ..,
+  }
+}
+
 test "a route is registered by the clerk, or changed by a ruling" {
   rule = "a route is registered by the clerk, or changed by a ruling"
   (before, longer) = (with_open_case(), route("tondo", [1, 2, 3]))
@@ -514,6 +578,16 @@ test "each kind of ruling does to its route just what it says" {
 
   expect broken
     == if slip is :no_slip { "" } else { "a ruling does to its route just what it says" }
+}
+
+test "an amendment changes its route's vehicles, and nothing else" {
+  (slip, rule) = (each(Slip.all), "a ruling does to its route just what it says")
+  var before = at_stage(:on_trial)
+  before.routes.put("spare", route("tondo", [1, 2, 1]))  // so that no slip strands a stop
+  expect broken_by("judge", before, state => {
+    amend_on(edit state, 20)
+    make_slip(edit state, slip)
+  }, 20) == if slip is :no_slip { "" } else { rule }
 }
 
 test "a ruling isn't saved without its effect on the route" {

@@ -1,6 +1,6 @@
 // The steps of a case, as changes to the stored data.
 import error
-import ./hearing { Answer, Application, Case, Proposal, Renewal, Ruling, Trial }
+import ./hearing { Amendment, Answer, Application, Case, Proposal, Renewal, Ruling, Trial }
 import ./register
 import ./routes { Route }
 import ./state { AnswerKey, State }
@@ -71,6 +71,16 @@ pub fn approve(edit state: State, id: Str, revision: Int, trial: Trial) {
   }
 
   register.carry_out(edit state, trial.approval, case.route, route)
+}
+
+pub fn amend(edit state: State, id: Str, amendment: Amendment) {
+  var case = error.found(state.cases.get(id))
+  case.amend(amendment)
+  state.cases.put(id, case)
+
+  var route = state.route_on_trial(case)
+  route.service.vehicles = amendment.conditions.vehicles
+  register.carry_out(edit state, amendment.ruling, case.route, route)
 }
 
 pub fn confirm(edit state: State, id: Str, ruling: Ruling) {

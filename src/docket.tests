@@ -168,7 +168,7 @@ fn take_step(edit state: State, model: Model, step: Step, named: List<Junction>)
     }
     :reject(i) => reject(edit state, "{i}", stored_case(state, i).revision.number, ruling)
     :approve(i) => {
-      trial = Trial { approval: ruling, conditions: Conditions { vehicles: 10, trial_days } }
+      trial = Trial { approval: ruling, first_conditions: Conditions { vehicles: 10, trial_days } }
       approve(edit state, "{i}", stored_case(state, i).revision.number, trial)
     }
     :confirm(i) => confirm(edit state, "{i}", ruling)

@@ -10,6 +10,7 @@ import ./terms { Days, Terms }
 
 const max_revisions = 20
 const max_renewals = 3
+const max_amendments = 5
 
 pub data Proposal { service: Service, reason: Remarks }
 
@@ -58,9 +59,27 @@ pub type Requirements = List<Remarks> where it.size <= 20, "can have at most 20 
 pub data Conditions { vehicles: Vehicles, trial_days: Days, requirements: Requirements = [] }
 pub Conditions is Json
 
-pub data Trial { approval: Ruling, conditions: Conditions }
+// The panel replaced a trial's conditions.
+pub data Amendment { ruling: Ruling, conditions: Conditions }
 
-pub fn Trial.ends_at(self) -> Moment { @approval.at + @conditions.trial_days * 24h }
+pub data Trial { approval: Ruling, first_conditions: Conditions, amendments: List<Amendment> = [] }
+pub Trial is store.Row { first_conditions as "conditions" }
+
+// The conditions in force.
+pub fn Trial.conditions(self) -> Conditions {
+  @amendments.last()?.conditions else @first_conditions
+}
+
+pub fn Trial.ends_at(self) -> Moment {
+  claim every now: Moment { (now >= result) == @has_run_its_course(now) }
+
+  var end = @approval.at + @first_conditions.trial_days * 24h
+  for amendment in @amendments {
+    end = max(end, amendment.ruling.at + amendment.conditions.trial_days * 24h)
+  }
+
+  end
+}
 
 pub type Stage =
   | open
@@ -91,12 +110,15 @@ pub type Case {
   pub readonly revision: Revision,
   pub readonly stage: Stage,
 }
-  // A closed case stays closed, and a trial can only end.
+  // A closed case stays closed, and a trial can only be amended or end.
   claim every method {
     match old @stage {
       :open => @stage is not (:confirmed(_, _) | :reversed(_, _))
-      :on_trial(trial) =>
-        @stage is (:on_trial(same) | :confirmed(same, _) | :reversed(same, _)) and same == trial
+      :on_trial(trial) => (@stage is (:on_trial(same) | :confirmed(same, _) | :reversed(same, _))
+          and same == trial)
+        or (@stage is :on_trial(next)
+          and next.amendments.last() is some(last)
+          and next.is_amended(trial, last))
       :withdrawn(_) | :rejected(_) | :confirmed(_, _) | :reversed(_, _) => identical(self, old self)
     }
   }
@@ -191,7 +213,7 @@ pub fn Case.reject(edit self, revision: Int, ruling: Ruling, routes: [Route]) {
 pub fn Case.approve(edit self, revision: Int, trial: Trial, routes: [Route]) -> Service {
   claim succeeds
     == ((old self).is_ready(revision, trial.approval.at)
-      and trial.conditions.vehicles <= @revision.proposal.service.vehicles)
+      and trial.first_conditions.vehicles <= @revision.proposal.service.vehicles)
   claim if succeeds { (old self).has_heard_everyone(routes, trial.approval.at) }
 
   // The harm: what goes on the road is more than the associations were told of, or the panel
@@ -199,24 +221,57 @@ pub fn Case.approve(edit self, revision: Int, trial: Trial, routes: [Route]) -> 
   claim if succeeds {
     revision == @revision.number
       and result.path == @revision.proposal.service.path
-      and result.vehicles <= min(@revision.proposal.service.vehicles, trial.conditions.vehicles)
+      and result.vehicles
+        <= min(@revision.proposal.service.vehicles, trial.first_conditions.vehicles)
   }
 
   @check_ready_for_ruling(revision, routes, trial.approval.at)
+  @check_vehicles(trial.first_conditions)
+  @stage = :on_trial(trial)
+  Service { path: @revision.proposal.service.path, vehicles: trial.first_conditions.vehicles }
+}
 
-  asked = @revision.proposal.service
-  if trial.conditions.vehicles > asked.vehicles {
-    fail error.conflict("only {asked.vehicles} vehicles were asked for", code: "too_many_vehicles")
+// Replaces a trial's conditions, even if its time is up.
+pub fn Case.amend(edit self, amendment: Amendment) {
+  claim succeeds
+    == (old @stage is :on_trial(was)
+      and was.amendments.size < 5
+      and amendment.conditions.vehicles <= @revision.proposal.service.vehicles)
+  claim if succeeds {
+    old @stage is :on_trial(was) and @stage is :on_trial(next) and next.is_amended(was, amendment)
   }
 
+  // The harm: the trial ends sooner than it would have, or than the amendment says.
+  claim if succeeds and old @stage is :on_trial(was) and @stage is :on_trial(next) {
+    every now: Moment {
+      next.has_run_its_course(now)
+        == (was.has_run_its_course(now)
+          and now >= amendment.ruling.at + amendment.conditions.trial_days * 24h)
+    }
+  }
+
+  var trial = @running_trial()
+  if trial.amendments.size >= max_amendments {
+    fail error.conflict(
+      "a trial has at most {max_amendments} amendments",
+      code: "too_many_amendments",
+    )
+  }
+
+  @check_vehicles(amendment.conditions)
+  trial.amendments.push(amendment)
   @stage = :on_trial(trial)
-  Service { path: asked.path, vehicles: trial.conditions.vehicles }
+}
+
+fn Case.check_vehicles(self, conditions: Conditions) {
+  asked = @revision.proposal.service.vehicles
+  if conditions.vehicles > asked {
+    fail error.conflict("only {asked} vehicles were asked for", code: "too_many_vehicles")
+  }
 }
 
 pub fn Case.confirm(edit self, ruling: Ruling) {
-  claim succeeds
-    == (old @stage is :on_trial(was)
-      and ruling.at >= was.approval.at + was.conditions.trial_days * 24h)
+  claim succeeds == (old @stage is :on_trial(was) and was.has_run_its_course(ruling.at))
 
   trial = @running_trial()
   if ruling.at < trial.ends_at() {
@@ -326,6 +381,17 @@ fn Case.check_revision(self, number: Int) {
 pub spec fn Notice.has_ended(self, terms: Terms, now: Moment) -> Bool {
   period = terms.response_days * 24h
   now >= @served_at + period and every renewal in @renewals { now >= renewal.at + period }
+}
+
+pub spec fn Trial.has_run_its_course(self, now: Moment) -> Bool {
+  now >= @approval.at + @first_conditions.trial_days * 24h
+    and every each in @amendments { now >= each.ruling.at + each.conditions.trial_days * 24h }
+}
+
+spec fn Trial.is_amended(self, was: Trial, amendment: Amendment) -> Bool {
+  @approval == was.approval
+    and @first_conditions == was.first_conditions
+    and @amendments == was.amendments + [amendment]
 }
 
 spec fn Case.have_periods_ended(self, now: Moment) -> Bool {

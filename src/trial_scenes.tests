@@ -84,3 +84,19 @@ pub fn Tried.confirm(self) -> Reply { @post("panel", "confirmation", `{"reason":
 pub fn Tried.reverse(self, member: Str = "panel") -> Reply {
   @post(member, "reversal", `{"reason":"It didn't work"}`)
 }
+
+pub fn Tried.amend(
+  self,
+  vehicles: Int,
+  trial_days: Int,
+  requirements: List<Text> = [],
+  member: Str = "panel",
+) -> Reply {
+  conditions = json.object().put("vehicles", vehicles).put("trial_days", trial_days)
+  body = json.object().put("reason", "A second try")
+  @post(
+    member,
+    "amendments",
+    body.object("conditions", conditions.put("requirements", requirements)).finish(),
+  )
+}

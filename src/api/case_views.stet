@@ -50,7 +50,16 @@ pub fn of_revision(state: State, id: Str, terms: Terms, revision: Revision) -> R
   }
 }
 
-pub data TrialView { approval: Ruling, conditions: Conditions, ends_at: Moment, outcome: Ruling? }
+pub data AmendmentView { panelist: Text, at: Moment, reason: Text, conditions: Conditions }
+
+pub data TrialView {
+  approval: Ruling,
+  conditions: Conditions,
+  ends_at: Moment,
+  first_conditions: Conditions,
+  amendments: List<AmendmentView>,
+  outcome: Ruling?,
+}
 
 fn of_trial(stage: Stage) -> TrialView? {
   match stage {
@@ -63,8 +72,13 @@ fn of_trial(stage: Stage) -> TrialView? {
 fn trial_view(trial: Trial, outcome: Ruling?) -> TrialView {
   TrialView {
     approval: trial.approval,
-    conditions: trial.conditions,
+    conditions: trial.conditions(),
     ends_at: trial.ends_at(),
+    first_conditions: trial.first_conditions,
+    amendments: trial.amendments.map(amendment => {
+      Ruling { panelist, at, reason, .. } = amendment.ruling
+      AmendmentView { panelist, at, reason, conditions: amendment.conditions }
+    }),
     outcome,
   }
 }

@@ -5,7 +5,7 @@ import server/saved_state { Tx }
 import server/verbs { Verbs }
 import /src/access
 import /src/docket
-import /src/hearing { Conditions, NamedStops, Renewal, Ruling, Trial }
+import /src/hearing { Amendment, Conditions, NamedStops, Renewal, Ruling, Trial }
 import /src/names { Remarks }
 import /src/state { State, database }
 import ./case_views
@@ -14,9 +14,10 @@ pub fn add_routes(edit router: http.Router<Text>) {
   router.write("POST /cases/:id/renewals", renew)
   router.write("POST /cases/:id/rejection", reject)
 
-  // Its requirements can be long.
+  // Their requirements can be long.
   router.with(http.Options { max_body: 1 << 20 }, group => {
     group.write("POST /cases/:id/approval", approve)
+    group.write("POST /cases/:id/amendments", amend)
   })
 
   router.write("POST /cases/:id/confirmation", confirm)
@@ -66,7 +67,18 @@ data Approval is Json {
 fn approve(caller: SignedIn<Text>, request: Request, id: Str, sent: Approval) -> Response {
   database.write(request, caller, (state, tx) => {
     approval = ruling_by_caller(state, tx, id, sent.reason, sent.unserved_stops)
-    docket.approve(edit state, id, sent.revision, Trial { approval, conditions: sent.conditions })
+    trial = Trial { approval, first_conditions: sent.conditions }
+    docket.approve(edit state, id, sent.revision, trial)
+    http.json_of(200, case_views.of_case(state, id))
+  })
+}
+
+data NewAmendment is Json { reason: Remarks, conditions: Conditions }
+
+fn amend(caller: SignedIn<Text>, request: Request, id: Str, sent: NewAmendment) -> Response {
+  database.write(request, caller, (state, tx) => {
+    ruling = ruling_by_caller(state, tx, id, sent.reason)
+    docket.amend(edit state, id, Amendment { ruling, conditions: sent.conditions })
     http.json_of(200, case_views.of_case(state, id))
   })
 }

@@ -4,7 +4,7 @@ import /src/scenes {
   add_route, answer_case, approve_case, file_case, log_in, member_id, move_to_panel, notified,
   refusal, renew_period, revise_case, seat_for, with_example, with_federation,
 }
-import /src/trial_scenes { first_conditions, look_up, with_new_or_saved_trial }
+import /src/trial_scenes { first_conditions, look_up, with_new_or_saved_trial, with_trial }
 
 test "the panel waits out the whole period, even once everyone has answered" with scenarios {
   with_federation(all => {
@@ -355,10 +355,59 @@ test "a trial that the second release saved runs on as a new one does" with scen
   with_new_or_saved_trial(tried => {
     case = look_up("/cases/{tried.case}")
     expect case.json_at("trial.conditions") == first_conditions
+    expect case.json_at("trial.first_conditions") == first_conditions
+    expect case.json_at("trial.amendments") == "[]"
     expect case.is_time_near("trial.ends_at", 30 * day)
     expect refusal(tried.confirm()) == "409 trial_running"
     expect tried.reverse().status() == 200
     route = look_up("/routes/{tried.route}")
     expect route.json_at("path") == "[1,2,3,2,1]" and route.int_at("vehicles") == 30
+  })
+}
+
+test "five amendments change a trial's vehicles, and neither shorten it nor alter its reversal"
+    with scenarios {
+  with_new_or_saved_trial(tried => {
+    ends_at = look_up("/cases/{tried.case}").text_at("trial.ends_at")
+    wait(5 * day)
+    expect refusal(tried.amend(41, 1)) == "409 too_many_vehicles"
+    amended = tried.amend(40, 1)
+    expect amended.status() == 200 and amended.text_at("trial.ends_at") == ends_at
+    impact = look_up("/cases/{tried.case}/impact")
+    expect impact.text_at("stops.0.name") == "Pritil"
+    expect impact.int_at("stops.0.vehicles_before") == 70
+    expect impact.int_at("stops.0.vehicles_after") == 60
+
+    for _ in 0..4 { expect tried.amend(10, 1).status() == 200 }
+    expect refusal(tried.amend(10, 1)) == "409 too_many_amendments"
+    expect tried.reverse().int_at("trial.amendments.size") == 5
+    route = look_up("/routes/{tried.route}")
+    expect route.json_at("path") == "[1,2,3,2,1]" and route.int_at("vehicles") == 30
+    expect refusal(tried.amend(10, 1)) == "409 not_on_trial"
+  })
+}
+
+test "the record has each amendment that the panel sent, and the conditions in force"
+    with scenarios {
+  with_trial(tried => {
+    expect refusal(tried.amend(15, 10, member: "tondo")) == "403 no_seat"
+    wait(35 * day)
+    expect tried.amend(15, 10, ["Last trip at 22:00"]).status() == 200
+    amended = tried.amend(12, 2)
+    expect amended.is_time_near("trial.ends_at", 10 * day)
+    expect amended.json_at("trial.conditions") == `{"vehicles":12,"trial_days":2,"requirements":[]}`
+    expect amended.json_at("trial.first_conditions") == first_conditions
+    first = "trial.amendments.0"
+    expect amended.text_at("{first}.panelist") == member_id("panel")
+    expect amended.is_time_near("{first}.at", 0s)
+    expect amended.text_at("{first}.reason") == "A second try"
+    expect amended.json_at("{first}.conditions")
+      == `{"vehicles":15,"trial_days":10,"requirements":["Last trip at 22:00"]}`
+
+    start([])
+    expect look_up("/cases/{tried.case}").body == amended.body
+    route = look_up("/routes/{tried.route}")
+    expect route.json_at("path") == "[1,2,3,2,4,2,1]" and route.int_at("vehicles") == 12
+    expect route.json_at("is_on_trial") == "true"
   })
 }
