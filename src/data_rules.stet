@@ -184,6 +184,33 @@ pub fn guard_answers(before: State, after: State, edit tx: Tx) {
   proved require kept_signed
 }
 
+pub fn guard_complaints(before: State, after: State, edit tx: Tx) {
+  signed = after.complaints.all_changes(before.complaints, (_, was, complaint) => {
+    was is none and complaint is some(made) and made.member == tx.user_id and made.at == tx.now
+  })
+
+  kept_signed = tx.keeps_rule("a complaint says who made it and when, and then stands", signed)
+  proved require kept_signed
+
+  with_standing = after.complaints.all_changes(before.complaints, ((id, _), _, complaint) => {
+    association = complaint?.association else return true
+    before.seats.get(tx.user_id) == :representative(association)
+      and before.cases.get(id) is some(case)
+      and before.has_standing(association, case)
+  })
+
+  kept_with_standing =
+    tx.keeps_rule("an association complains for itself, where it has standing", with_standing)
+  proved require kept_with_standing
+
+  in_time = after.complaints.all_changes(before.complaints, ((id, _), _, _) => {
+    after.cases.get(id)?.stage is some(:on_trial(trial)) and not is_time_up(trial, tx.now)
+  })
+
+  kept_in_time = tx.keeps_rule("a complaint comes while its trial's time runs", in_time)
+  proved require kept_in_time
+}
+
 // An answer names its own member, so these keep everyone who has spoken in a case on the record.
 pub fn guard_speakers(before: State, after: State, edit tx: Tx) {
   proposers_named = after.cases.all_changes(before.cases, (id, was, case) => {
@@ -200,6 +227,13 @@ pub fn guard_speakers(before: State, after: State, edit tx: Tx) {
 
   kept_replaced_named = tx.keeps_rule("the record says whose answer was replaced", replaced_named)
   proved require kept_replaced_named
+
+  complainants_named = after.complaints.all_changes(before.complaints, ((id, _), _, _) => {
+    after.speakers.has((id, tx.user_id))
+  })
+
+  kept_complainants_named = tx.keeps_rule("the record says who complained", complainants_named)
+  proved require kept_complainants_named
 
   speakers_stay = after.speakers.all_old_rows(before.speakers, _ => false)
   kept_speakers_stay = tx.keeps_rule("a speaker stays on the record", speakers_stay)

@@ -2,6 +2,7 @@
 // would notice if a rule were weakened or removed.
 import error
 import random
+import ./complaints { Complaint }
 import ./docket
 import ./hearing { Amendment, Answer, Application, Conditions, NamedStops, Renewal, Trial }
 import ./register
@@ -497,6 +498,59 @@ test "an amended trial runs to the latest of its ends" {
     status: 409,
     ..,
   }
+}
+
+fn complaint_on(day: Int, member: Str = "ben", association: Str = "paco") -> Complaint {
+  Complaint { association, member, at: on_day(day), reason: "Blocked" }
+}
+
+// Returns the rule that `user` breaks by saving this as the case's first complaint.
+fn broken_by_complaint(user: Str, before: State, day: Int, complaint: Complaint) -> Text {
+  broken_by(user, before, state => {
+    state.complaints.put(("case", 1), complaint)
+    state.speakers.put(("case", user), ())
+  }, day)
+}
+
+// Paco complained about the trial on day 40, so Tondo can reply until day 55.
+fn with_complaint() -> State {
+  var state = at_stage(:on_trial)
+  _ = docket.complain(edit state, "case", complaint_on(40), none)
+  state
+}
+
+test "a complaint says who made it and when, and is never changed or removed" {
+  (tried, rule) = (at_stage(:on_trial), "a complaint says who made it and when, and then stands")
+  expect broken_by_complaint("ben", tried, 20, complaint_on(20)) == ""
+  expect broken_by_complaint("ben", tried, 21, complaint_on(20)) == rule
+  expect broken_by_complaint("ben", tried, 20, complaint_on(20, "carlo")) == rule
+  expect broken_by_complaint("ben", with_complaint(), 41, complaint_on(41)) == rule
+  expect broken_by("ben", with_complaint(), state => state.complaints.remove(("case", 1))) == rule
+  expect broken_by("ben", tried, state => state.complaints.put(("case", 1), complaint_on(20)), 20)
+    == "the record says who complained"
+}
+
+test "an association complains for itself, where it has standing" {
+  rule = "an association complains for itself, where it has standing"
+  var before = at_stage(:on_trial)
+  before.seats.put("carlo", :representative("cubao"))
+  before.routes.put("cubao's", route("cubao", [4, 3]))
+  for (user, association) in [("carlo", "paco"), ("carlo", "cubao"), ("ana", "tondo")] {
+    expect broken_by_complaint(user, before, 20, complaint_on(20, user, association)) == rule
+  }
+
+  before.routes.put("cubao's", route("cubao", [3, 4]))
+  expect broken_by_complaint("carlo", before, 20, complaint_on(20, "carlo", "cubao")) == ""
+}
+
+test "a complaint comes while its trial's time runs" {
+  (status, day) = (each(Status.all), each(44, 45))
+  expect broken_by_complaint("ben", at_stage(status), day, complaint_on(day))
+    == if status is :on_trial and day == 44 {
+      ""
+    } else {
+      "a complaint comes while its trial's time runs"
+    }
 }
 
 test "a route is registered by the clerk, or changed by a ruling" {

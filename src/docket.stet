@@ -1,10 +1,13 @@
 // The steps of a case, as changes to the stored data.
 import error
+import ./complaints { Complaint }
 import ./hearing { Amendment, Answer, Application, Case, Proposal, Renewal, Ruling, Trial }
 import ./register
 import ./routes { Route }
 import ./state { AnswerKey, State }
 import ./terms { Terms }
+
+const max_pending_complaints = 3
 
 pub fn file(
   edit state: State,
@@ -71,6 +74,36 @@ pub fn approve(edit state: State, id: Str, revision: Int, trial: Trial) {
   }
 
   register.carry_out(edit state, trial.approval, case.route, route)
+}
+
+// Saves a complaint, which cites the `requirement` at that position, and returns its number.
+pub fn complain(edit state: State, id: Str, made: Complaint, requirement: Int?) -> Int {
+  case = error.found(state.cases.get(id))
+  if not state.has_standing(made.association, case) {
+    fail error.forbidden("your association can't complain in that case", code: "no_standing")
+  }
+
+  trial = case.running_trial()
+  if made.at >= trial.ends_at() {
+    fail error.conflict("the trial's time ended at {trial.ends_at()}", code: "trial_over")
+  }
+
+  citation = requirement.map(position => complaints.cite(trial, position))
+  theirs = state.pending_complaints(id).count(key => {
+    state.complaints.read(key, earlier => earlier.association == made.association) == true
+  })
+
+  if theirs >= max_pending_complaints {
+    fail error.conflict(
+      "an association has at most {max_pending_complaints} pending complaints in a case",
+      code: "too_many_complaints",
+    )
+  }
+
+  number = state.complaints.count_under(id) + 1
+  state.complaints.insert((id, number), Complaint { ..made, citation })
+  state.speakers.put((id, made.member), ())
+  number
 }
 
 pub fn amend(edit state: State, id: Str, amendment: Amendment) {

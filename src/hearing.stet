@@ -284,7 +284,23 @@ pub fn Case.confirm(edit self, ruling: Ruling) {
 // A trial that's doing harm needn't run its course.
 pub fn Case.reverse(edit self, ruling: Ruling) { @stage = :reversed(@running_trial(), ruling) }
 
-fn Case.running_trial(self) -> Trial {
+// Whether an association may complain about the trial. `routes` has to have all of its own.
+pub fn Case.gives_standing(self, association: Str, routes: [Route]) -> Bool {
+  claim result == @has_standing(association, routes)
+
+  association != @applicant
+    and (@revision.notices.has(association) or @affected(routes).has(association))
+}
+
+// The case's trial, whether it's under way or over.
+pub fn Case.trial(self) -> read Trial? {
+  match @stage {
+    :open | :withdrawn(_) | :rejected(_) => none
+    :on_trial(trial) | :confirmed(trial, _) | :reversed(trial, _) => trial
+  }
+}
+
+pub fn Case.running_trial(self) -> Trial {
   :on_trial(trial) =
     @stage else fail error.conflict("the case isn't on trial", code: "not_on_trial")
   trial
@@ -403,6 +419,11 @@ spec fn new_notice(now: Moment) -> Notice? { Notice { served_at: now } }
 pub spec fn Case.affects(self, association: Text, routes: [Route]) -> Bool {
   path = @revision.proposal.service.path
   overlap.is_affected(association, path, @applicant, routes, @terms.threshold)
+}
+
+pub spec fn Case.has_standing(self, association: Text, routes: [Route]) -> Bool {
+  association != @applicant
+    and (@revision.notices.has(association) or @affects(association, routes))
 }
 
 // It's the same revision, with the notices that it had and perhaps others that are served now.

@@ -17,6 +17,7 @@ import ./api/routes
 import ./api/impact
 import ./api/cases
 import ./api/answers
+import ./api/complaints
 import ./api/rulings
 import ./state { clerk_role, database }
 import ./terms
@@ -28,6 +29,7 @@ fn add_routes(edit router: http.Router<Text>) {
   network.add_routes(edit router)
   impact.add_routes(edit router)
   answers.add_routes(edit router)
+  complaints.add_routes(edit router)
   router.health("/healthz", () => true)
 
   // These measure a path against the whole register inside one change. That takes a fraction of a

@@ -167,6 +167,11 @@ fn set_up(name: Str) -> Customer {
   _ = panel.post("/cases/{ids[1]}/rejection", `{"revision":1,"reason":"No"}`)
   approval = `{"revision":1,"reason":"Yes","conditions":{"vehicles":2,"trial_days":1}}`
   for id in ids[2..] { _ = panel.post("/cases/{id}/approval", approval) }
+  _ = add_route(clerk, rival.id, [east, west])
+  complaints = "/cases/{ids[2]}/complaints"
+  _ = rival.representative.post(complaints, `{"reason":"Blocked"}`)
+  amendment = `{"reason":"Fewer","conditions":{"vehicles":1,"trial_days":1}}`
+  _ = panel.post("/cases/{ids[2]}/amendments", amendment)
   _ = panel.post("/cases/{ids[2]}/reversal", `{"reason":"No"}`)
   wait(day, jumps: 1)
   _ = panel.post("/cases/{ids[3]}/confirmation", `{"reason":"Yes"}`)

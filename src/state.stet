@@ -3,6 +3,7 @@ import error
 import unicode
 import server/saved_state { Tx }
 import server/store
+import ./complaints { Complaint }
 import ./data_rules
 import ./hearing { Answer, Case, Revision, Status, status_of }
 import ./names { Name }
@@ -59,6 +60,9 @@ pub AnswerIndexes is store.Indexes<AnswerKey, Answer> {
   }
 }
 
+// A case and a complaint's number.
+pub type ComplaintKey = (Text, Int)
+
 pub type State {
   pub associations: store.Table<Text, Association, store.InMemory, AssociationIndexes> =
     store.Table(),
@@ -70,9 +74,12 @@ pub type State {
   pub past_revisions: store.Table<(Text, Int), Revision> = store.Table(),  // by case and number
   pub answers: store.Table<AnswerKey, Answer, store.InMemory, AnswerIndexes> = store.Table(),
 
-  // By case and member: those who filed or revised it, or gave an answer that was replaced. It's
-  // apart from the case so that an answer stays a small change, which a full server still takes.
+  // By case and member: those who filed, revised or complained, or gave an answer that was
+  // replaced. It's apart from the case so that an answer stays a small change, which a full server
+  // still takes.
   pub speakers: store.Table<(Text, Text), ()> = store.Table(),
+
+  pub complaints: store.Table<ComplaintKey, Complaint> = store.Table(),
 }
 
 pub State is store.Tables
@@ -87,7 +94,18 @@ pub fn State.route_on_trial(self, case: Case) -> Route {
   @routes.get(case.route) else panic("an approved case's route is on the register")
 }
 
-// Whether a member has filed, revised or answered in a case.
+pub fn State.has_standing(self, association: Str, case: Case) -> Bool {
+  claim result == case.has_standing(association, validity.all_routes(self))
+
+  case.gives_standing(association, @routes.all_with_key(it => it.association, association).values())
+}
+
+// Those of a trial that's under way, oldest first.
+pub fn State.pending_complaints(self, case: Str) -> List<ComplaintKey> {
+  @complaints.all().under(case).keys()
+}
+
+// Whether a member has filed, revised, answered or complained in a case.
 pub fn State.has_spoken(self, case: Str, member: Str) -> Bool {
   claim result
     == (@speakers.row((case, member)) is not none
@@ -119,6 +137,7 @@ pub State is saved_state.Stored {
       past_revisions: _,
       answers: _,
       speakers: _,
+      complaints: _,
     } = after
 
     data_rules.guard_register(before, after, edit tx)
@@ -126,6 +145,7 @@ pub State is saved_state.Stored {
     data_rules.guard_revisions(before, after, edit tx)
     data_rules.guard_notices(before, after, edit tx)
     data_rules.guard_answers(before, after, edit tx)
+    data_rules.guard_complaints(before, after, edit tx)
     data_rules.guard_speakers(before, after, edit tx)
     data_rules.guard_rulings(before, after, edit tx)
     data_rules.guard_routes(before, after, edit tx)

@@ -100,3 +100,10 @@ pub fn Tried.amend(
     body.object("conditions", conditions.put("requirements", requirements)).finish(),
   )
 }
+
+pub fn Tried.complain(self, member: Str = "sampaloc", requirement: Int? = none) -> Reply {
+  body = json.object().put("reason", "They block our stand").put("requirement", requirement)
+  @post(member, "complaints", body.finish())
+}
+
+pub fn Tried.complaints(self) -> Reply { look_up("/cases/{@case}/complaints") }

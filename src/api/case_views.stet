@@ -2,10 +2,10 @@
 import error
 import json { Json }
 import /src/hearing {
-  Answer, Conditions, Notice, Renewal, Revision, Ruling, Stage, Status, Trial, status_of,
+  Answer, Case, Conditions, Notice, Renewal, Revision, Ruling, Stage, Status, Trial, status_of,
 }
 import /src/paths { Junctions }
-import /src/state { AnswerKey, State }
+import /src/state { AnswerKey, ComplaintKey, State }
 import /src/terms { Terms }
 
 pub data NoticeView {
@@ -80,6 +80,37 @@ fn trial_view(trial: Trial, outcome: Ruling?) -> TrialView {
       AmendmentView { panelist, at, reason, conditions: amendment.conditions }
     }),
     outcome,
+  }
+}
+
+pub type ComplaintStatus = pending | lapsed
+
+pub data ComplaintView {
+  number: Int,
+  association: Text,
+  member: Text,
+  at: Moment,
+  reason: Text,
+  requirement_text: Text?,
+  reply_by: Moment,
+  status: ComplaintStatus,
+}
+
+pub ComplaintView is Json
+
+pub fn of_complaint(state: State, key: ComplaintKey, case: Case) -> ComplaintView {
+  complaint = error.found(state.complaints.get(key))
+  ComplaintView {
+    number: key.1,
+    association: complaint.association,
+    member: complaint.member,
+    at: complaint.at,
+    reason: complaint.reason,
+    requirement_text: complaint.citation.map(
+      citation => citation.text_in(case.trial() else panic("a complaint is about a trial"))
+    ),
+    reply_by: complaint.reply_by(case.terms),
+    status: if case.stage is :on_trial(_) { :pending } else { :lapsed },
   }
 }
 

@@ -1,0 +1,46 @@
+// Associations complain about a trial.
+import error
+import json { Json }
+import server/http { Created, Reply, Request, Response, SignedIn }
+import server/verbs { Verbs }
+import /src/access
+import /src/complaints { Complaint }
+import /src/docket
+import /src/names { Remarks }
+import /src/state { ComplaintKey, State, database }
+import ./case_views { ComplaintView }
+import ./paging { PageWanted }
+
+pub fn add_routes(edit router: http.Router<Text>) {
+  router.read("GET /cases/:id/complaints", list)
+  router.write("POST /cases/:id/complaints", complain)
+}
+
+data ComplaintPage is Json { complaints: List<ComplaintView>, next: Text? }
+
+// Lists the oldest first.
+fn list(_: SignedIn<Text>, request: Request, id: Str, wanted: PageWanted) -> ComplaintPage {
+  database.read(request, state => {
+    case = error.found(state.cases.get(id))
+    page = state.complaints.all()
+      .under(id)
+      .page(wanted.from, wanted.limit, (key, _) => { case_views.of_complaint(state, key, case) })
+
+    ComplaintPage { complaints: page.items, next: page.next }
+  })
+}
+
+fn view(state: State, key: ComplaintKey) -> ComplaintView {
+  case_views.of_complaint(state, key, error.found(state.cases.get(key.0)))
+}
+
+data NewComplaint is Json { reason: Remarks, requirement: Int? }
+
+fn complain(caller: SignedIn<Text>, request: Request, id: Str, new: NewComplaint) -> Response {
+  database.write(request, caller, (state, tx) => {
+    association = access.association_of(state, tx.user_id)
+    made = Complaint { association, member: tx.user_id, at: tx.now, reason: new.reason }
+    number = docket.complain(edit state, id, made, new.requirement)
+    Created(view(state, (id, number))).respond()
+  })
+}

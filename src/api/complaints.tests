@@ -1,0 +1,110 @@
+import server/scenarios { day, minute, start, wait }
+import /src/scenes {
+  add_party, approve_case, file_case, log_in, member_id, refusal, with_federation,
+}
+import /src/trial_scenes { Tried, look_up, register_route, with_trial }
+
+test "the record has each complaint, with its requirement as it read then" with scenarios {
+  with_trial(tried => {
+    start(["RESPONSE_DAYS=3"])  // The case keeps its own terms.
+    made = tried.complain(requirement: 1)
+    expect made.status() == 201 and made.int_at("number") == 1
+    expect made.text_at("association") == tried.sampaloc
+    expect made.text_at("member") == member_id("sampaloc")
+    expect made.is_time_near("at", 0s) and made.is_time_near("reply_by", 15 * day)
+    expect made.text_at("reason") == "They block our stand" and made.text_at("status") == "pending"
+    expect made.text_at("requirement_text") == "No waiting at Pritil"
+
+    expect tried.amend(20, 10, ["Post the fares", "Last trip at 22:00"]).status() == 200
+    for position in [-1, 0, 3] {
+      expect refusal(tried.complain(requirement: position)) == "400 no_requirement"
+    }
+
+    expect tried.complain(requirement: 2).status() == 201
+    expect not tried.complain().contains("requirement_text")
+    expect tried.amend(20, 10).status() == 200
+
+    start([])
+    listed = tried.complaints()
+    expect listed.json_at("complaints.0") == made.body
+    expect listed.text_at("complaints.1.requirement_text") == "Last trip at 22:00"
+  })
+}
+
+test "an association that the trial overlaps now may complain, and no other" with scenarios {
+  with_trial(tried => {
+    wait(5 * day)
+    start(["OVERLAP_PERCENT=26"])  // The case keeps its own terms.
+    _ = register_route(add_party(log_in("clerk"), "paco").id, [2, 4, 5])
+    _ = register_route(add_party(log_in("clerk"), "malate").id, [2, 4, 5, 4])
+    expect tried.complain("paco").status() == 201
+    expect refusal(tried.complain("malate")) == "403 no_standing"
+    expect refusal(tried.complain("tondo")) == "403 no_standing"
+    expect refusal(tried.complain("panel")) == "403 no_seat"
+    expect refusal(tried.complain(requirement: 2)) == "400 no_requirement"
+  })
+}
+
+test "a notice gives standing for good, and an overlap only while it lasts" with scenarios {
+  with_federation(all => {
+    pacos = file_case(all.paco, none, [4, 5]).text_at("id")
+    expect approve_case(all.panel, pacos).status() == 200
+    filed = file_case(all.tondo, none, [4, 5, 10])
+    tried = Tried {
+      case: filed.text_at("id"),
+      route: filed.text_at("route"),
+      tondo: all.tondo.id,
+      sampaloc: "",
+    }
+
+    expect refusal(tried.complain("paco")) == "409 not_on_trial"
+    wait(15 * day)
+    expect approve_case(all.panel, tried.case).status() == 200
+    expect all.panel.post("/cases/{pacos}/reversal", `{"reason":"No"}`).status() == 200
+    expect tried.complain("paco").int_at("number") == 1
+
+    expect refusal(tried.complain("cubao")) == "403 no_standing"
+    cubaos = file_case(all.cubao, none, [5, 10]).text_at("id")
+    wait(15 * day)
+    expect approve_case(log_in("panel"), cubaos).status() == 200
+    expect tried.complain("cubao").int_at("number") == 2
+    expect Tried { ..tried, case: cubaos }.complain("tondo").int_at("number") == 1
+    expect Tried { ..tried, case: cubaos }.reverse().status() == 200
+    expect refusal(tried.complain("cubao")) == "403 no_standing"
+    expect tried.complaints().text_at("complaints.1.status") == "pending"
+  })
+}
+
+test "a trial takes complaints until its time is up, and again once it's amended" with scenarios {
+  with_trial(tried => {
+    wait(30 * day - minute)
+    expect tried.complain().status() == 201
+    wait(minute)
+    expect refusal(tried.complain()) == "409 trial_over"
+    expect tried.amend(20, 1).status() == 200
+    expect tried.complain().status() == 201
+    expect tried.reverse().status() == 200
+    expect refusal(tried.complain()) == "409 not_on_trial"
+  })
+}
+
+test "complaints are listed oldest first, in pages, also once the case is closed" with scenarios {
+  with_trial(tried => {
+    expect tried.complaints().body == `{"complaints":[]}`
+    _ = register_route(add_party(log_in("clerk"), "paco").id, [2, 4, 5])
+    for _ in 0..3 { expect tried.complain().status() == 201 }
+    expect refusal(tried.complain()) == "409 too_many_complaints"
+    expect tried.complain("paco").int_at("number") == 4
+    expect tried.reverse().status() == 200
+
+    pages = "/cases/{tried.case}/complaints?limit=3"
+    first = look_up(pages)
+    expect first.int_at("complaints.size") == 3 and first.int_at("complaints.0.number") == 1
+    last = look_up("{pages}&from={first.text_at("next")}")
+    expect last.int_at("complaints.size") == 1 and not last.contains("next")
+    expect last.int_at("complaints.0.number") == 4
+    expect last.text_at("complaints.0.status") == "lapsed"
+    expect look_up("/cases/none/complaints").status() == 404
+    expect Tried { ..tried, case: "none" }.complain().status() == 404
+  })
+}
