@@ -1,6 +1,7 @@
 // Complaints about a trial, and what comes of them. Nothing here reads the store or the clock.
 import error
-import ./hearing { Trial }
+import json { Json }
+import ./hearing { Case, Trial }
 import ./names { Remarks }
 import ./terms { Terms }
 
@@ -42,4 +43,44 @@ pub fn Citation.text_in(self, trial: Trial) -> Text {
   }
 
   conditions.requirements[@position - 1]
+}
+
+pub data Reply { member: Text, at: Moment, reason: Remarks }
+pub Reply is Json
+
+// A complaint, with what has come of it so far.
+pub data Dispute { complaint: Complaint, reply: Reply? }
+
+pub type Status = pending | lapsed
+
+pub fn Dispute.status(self, case: Case) -> Status {
+  if case.stage is :on_trial(_) { :pending } else { :lapsed }
+}
+
+// Fails unless the applicant may reply now. The trial's own end makes no difference.
+pub fn Dispute.check_reply(self, case: Case, now: Moment) {
+  claim succeeds == (@is_pending(case) and @awaits_reply(case.terms, now))
+
+  @check_pending(case)
+  if @reply is not none {
+    fail error.conflict("the complaint already has a reply", code: "already_replied")
+  }
+
+  ends = @complaint.reply_by(case.terms)
+  if now >= ends {
+    fail error.conflict("the period to reply ended at {ends}", code: "period_over")
+  }
+}
+
+fn Dispute.check_pending(self, case: Case) {
+  if @status(case) is not :pending {
+    fail error.conflict("the complaint is no longer pending", code: "not_pending")
+  }
+}
+
+// The rest of this file is the terms that the claims use.
+spec fn Dispute.is_pending(self, case: Case) -> Bool { case.stage is :on_trial(_) }
+
+spec fn Dispute.awaits_reply(self, terms: Terms, now: Moment) -> Bool {
+  @reply is none and now < @complaint.at + terms.response_days * 24h
 }

@@ -6,7 +6,7 @@ import ./hearing { Case, Notice, Revision, Ruling, Status, Trial }
 import ./overlap
 import ./paths { Path }
 import ./routes { Route, Service }
-import ./state { State, clerk_role }
+import ./state { ComplaintKey, State, clerk_role }
 import ./streets { Junction }
 import ./terms { Terms }
 import ./validity
@@ -211,6 +211,41 @@ pub fn guard_complaints(before: State, after: State, edit tx: Tx) {
   proved require kept_in_time
 }
 
+pub fn guard_replies(before: State, after: State, edit tx: Tx) {
+  signed = after.replies.all_changes(before.replies, (_, was, reply) => {
+    was is none and reply is some(given) and given.member == tx.user_id and given.at == tx.now
+  })
+
+  kept_signed = tx.keeps_rule("a reply says who gave it and when, and then stands", signed)
+  proved require kept_signed
+
+  by_applicant = after.replies.all_changes(before.replies, ((id, _), _, _) => {
+    case = before.cases.get(id) else return false
+    before.seats.get(tx.user_id) == :representative(case.applicant)
+  })
+
+  kept_by_applicant = tx.keeps_rule("only the applicant replies", by_applicant)
+  proved require kept_by_applicant
+
+  in_time = after.replies.all_changes(before.replies, (key, _, _) => {
+    is_pending(before, key) and is_reply_period(before, key, tx.now)
+  })
+
+  kept_in_time = tx.keeps_rule("a reply is to a pending complaint, within the period", in_time)
+  proved require kept_in_time
+}
+
+// These two don't call complaints.stet, so that they would catch a mistake there.
+fn is_pending(state: State, key: ComplaintKey) -> Bool {
+  state.complaints.has(key) and state.cases.get(key.0)?.stage is some(:on_trial(_))
+}
+
+fn is_reply_period(state: State, key: ComplaintKey, now: ChangeTime) -> Bool {
+  state.complaints.get(key) is some(complaint)
+    and state.cases.get(key.0) is some(case)
+    and now - complaint.at < case.terms.response_days * 24h
+}
+
 // An answer names its own member, so these keep everyone who has spoken in a case on the record.
 pub fn guard_speakers(before: State, after: State, edit tx: Tx) {
   proposers_named = after.cases.all_changes(before.cases, (id, was, case) => {
@@ -234,6 +269,13 @@ pub fn guard_speakers(before: State, after: State, edit tx: Tx) {
 
   kept_complainants_named = tx.keeps_rule("the record says who complained", complainants_named)
   proved require kept_complainants_named
+
+  repliers_named = after.replies.all_changes(before.replies, ((id, _), _, _) => {
+    after.speakers.has((id, tx.user_id))
+  })
+
+  kept_repliers_named = tx.keeps_rule("the record says who replied", repliers_named)
+  proved require kept_repliers_named
 
   speakers_stay = after.speakers.all_old_rows(before.speakers, _ => false)
   kept_speakers_stay = tx.keeps_rule("a speaker stays on the record", speakers_stay)

@@ -2,7 +2,7 @@
 // would notice if a rule were weakened or removed.
 import error
 import random
-import ./complaints { Complaint }
+import ./complaints { Complaint, Reply }
 import ./docket
 import ./hearing { Amendment, Answer, Application, Conditions, NamedStops, Renewal, Trial }
 import ./register
@@ -551,6 +551,43 @@ test "a complaint comes while its trial's time runs" {
     } else {
       "a complaint comes while its trial's time runs"
     }
+}
+
+fn reply_on(day: Int, member: Str = "ana") -> Reply {
+  Reply { member, at: on_day(day), reason: "Once" }
+}
+
+// Returns the rule that `user` breaks by saving this as the reply to the first complaint.
+fn broken_by_reply(user: Str, before: State, day: Int, reply: Reply) -> Text {
+  broken_by(user, before, state => {
+    state.replies.put(("case", 1), reply)
+    state.speakers.put(("case", user), ())
+  }, day)
+}
+
+test "a reply says who gave it and when, and is never changed or removed" {
+  rule = "a reply says who gave it and when, and then stands"
+  var before = with_complaint()
+  expect broken_by_reply("ana", before, 42, reply_on(41)) == rule
+  expect broken_by_reply("ana", before, 41, reply_on(41, "carlo")) == rule
+  expect broken_by("ana", before, state => state.replies.put(("case", 1), reply_on(41)), 41)
+    == "the record says who replied"
+
+  docket.reply(edit before, ("case", 1), reply_on(41))
+  expect broken_by_reply("ana", before, 42, reply_on(42)) == rule
+  expect broken_by("ana", before, state => state.replies.remove(("case", 1))) == rule
+}
+
+test "only the applicant replies, to a pending complaint, within the period" {
+  rule = "a reply is to a pending complaint, within the period"
+  var before = with_complaint()
+  expect broken_by_reply("ana", before, 54, reply_on(54)) == ""
+  expect broken_by_reply("ben", before, 54, reply_on(54, "ben")) == "only the applicant replies"
+  expect broken_by_reply("ana", before, 55, reply_on(55)) == rule
+  expect broken_by_reply("ana", at_stage(:on_trial), 41, reply_on(41)) == rule
+
+  docket.reverse(edit before, "case", ruling_on(41))
+  expect broken_by_reply("ana", before, 41, reply_on(41)) == rule
 }
 
 test "a route is registered by the clerk, or changed by a ruling" {

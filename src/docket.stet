@@ -1,10 +1,10 @@
 // The steps of a case, as changes to the stored data.
 import error
-import ./complaints { Complaint }
+import ./complaints { Complaint, Reply }
 import ./hearing { Amendment, Answer, Application, Case, Proposal, Renewal, Ruling, Trial }
 import ./register
 import ./routes { Route }
-import ./state { AnswerKey, State }
+import ./state { AnswerKey, ComplaintKey, State }
 import ./terms { Terms }
 
 const max_pending_complaints = 3
@@ -104,6 +104,12 @@ pub fn complain(edit state: State, id: Str, made: Complaint, requirement: Int?) 
   state.complaints.insert((id, number), Complaint { ..made, citation })
   state.speakers.put((id, made.member), ())
   number
+}
+
+pub fn reply(edit state: State, key: ComplaintKey, given: Reply) {
+  state.dispute(key).check_reply(error.found(state.cases.get(key.0)), given.at)
+  state.replies.insert(key, given)
+  state.speakers.put((key.0, given.member), ())
 }
 
 pub fn amend(edit state: State, id: Str, amendment: Amendment) {

@@ -167,14 +167,24 @@ fn set_up(name: Str) -> Customer {
   _ = panel.post("/cases/{ids[1]}/rejection", `{"revision":1,"reason":"No"}`)
   approval = `{"revision":1,"reason":"Yes","conditions":{"vehicles":2,"trial_days":1}}`
   for id in ids[2..] { _ = panel.post("/cases/{id}/approval", approval) }
-  _ = add_route(clerk, rival.id, [east, west])
-  complaints = "/cases/{ids[2]}/complaints"
-  _ = rival.representative.post(complaints, `{"reason":"Blocked"}`)
-  amendment = `{"reason":"Fewer","conditions":{"vehicles":1,"trial_days":1}}`
-  _ = panel.post("/cases/{ids[2]}/amendments", amendment)
   _ = panel.post("/cases/{ids[2]}/reversal", `{"reason":"No"}`)
   wait(day, jumps: 1)
   _ = panel.post("/cases/{ids[3]}/confirmation", `{"reason":"Yes"}`)
+
+  // This trial is left running. It has a street of its own, or the rival's new route would hold up
+  // the cases above when they're replayed.
+  lane: List<Int> = [east, east + 1_000]
+  _ = send_street(clerk, lane[0], lane[1], 500)
+  tried = "/cases/{file_case(applicant, none, lane).text_at("id")}"
+  conditions = `"conditions":{"vehicles":2,"trial_days":365,"requirements":["No waiting"]}}`
+  _ = panel.post("{tried}/approval", `{"revision":1,"reason":"Yes",` + conditions)
+  _ = add_route(clerk, rival.id, lane)
+  for _ in 0..2 {
+    _ = rival.representative.post("{tried}/complaints", `{"reason":"Blocked","requirement":1}`)
+  }
+
+  _ = applicant.representative.post("{tried}/complaints/1/reply", `{"reason":"Once"}`)
+  _ = panel.post("{tried}/amendments", `{"reason":"Again",` + conditions)
 
   // A member who has just logged in can close their account without their password.
   fresh_panel = log_in("{name}-panel")

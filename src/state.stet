@@ -3,7 +3,7 @@ import error
 import unicode
 import server/saved_state { Tx }
 import server/store
-import ./complaints { Complaint }
+import ./complaints { Complaint, Dispute, Reply }
 import ./data_rules
 import ./hearing { Answer, Case, Revision, Status, status_of }
 import ./names { Name }
@@ -74,12 +74,14 @@ pub type State {
   pub past_revisions: store.Table<(Text, Int), Revision> = store.Table(),  // by case and number
   pub answers: store.Table<AnswerKey, Answer, store.InMemory, AnswerIndexes> = store.Table(),
 
-  // By case and member: those who filed, revised or complained, or gave an answer that was
+  // By case and member: those who filed, revised, complained or replied, or gave an answer that was
   // replaced. It's apart from the case so that an answer stays a small change, which a full server
   // still takes.
   pub speakers: store.Table<(Text, Text), ()> = store.Table(),
 
+  // A reply is apart from its complaint, so that it's a small change however long that was.
   pub complaints: store.Table<ComplaintKey, Complaint> = store.Table(),
+  pub replies: store.Table<ComplaintKey, Reply> = store.Table(),
 }
 
 pub State is store.Tables
@@ -100,12 +102,17 @@ pub fn State.has_standing(self, association: Str, case: Case) -> Bool {
   case.gives_standing(association, @routes.all_with_key(it => it.association, association).values())
 }
 
+// Fails with 404 if there's no such complaint.
+pub fn State.dispute(self, key: ComplaintKey) -> Dispute {
+  Dispute { complaint: error.found(@complaints.get(key)), reply: @replies.get(key) }
+}
+
 // Those of a trial that's under way, oldest first.
 pub fn State.pending_complaints(self, case: Str) -> List<ComplaintKey> {
   @complaints.all().under(case).keys()
 }
 
-// Whether a member has filed, revised, answered or complained in a case.
+// Whether a member has filed, revised, answered, complained or replied in a case.
 pub fn State.has_spoken(self, case: Str, member: Str) -> Bool {
   claim result
     == (@speakers.row((case, member)) is not none
@@ -138,6 +145,7 @@ pub State is saved_state.Stored {
       answers: _,
       speakers: _,
       complaints: _,
+      replies: _,
     } = after
 
     data_rules.guard_register(before, after, edit tx)
@@ -146,6 +154,7 @@ pub State is saved_state.Stored {
     data_rules.guard_notices(before, after, edit tx)
     data_rules.guard_answers(before, after, edit tx)
     data_rules.guard_complaints(before, after, edit tx)
+    data_rules.guard_replies(before, after, edit tx)
     data_rules.guard_speakers(before, after, edit tx)
     data_rules.guard_rulings(before, after, edit tx)
     data_rules.guard_routes(before, after, edit tx)

@@ -107,3 +107,7 @@ pub fn Tried.complain(self, member: Str = "sampaloc", requirement: Int? = none) 
 }
 
 pub fn Tried.complaints(self) -> Reply { look_up("/cases/{@case}/complaints") }
+
+pub fn Tried.reply(self, number: Int, member: Str = "tondo") -> Reply {
+  @post(member, "complaints/{number}/reply", `{"reason":"It was once"}`)
+}

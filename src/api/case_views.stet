@@ -1,6 +1,7 @@
 // A case, as clients see it.
 import error
 import json { Json }
+import /src/complaints { Reply }
 import /src/hearing {
   Answer, Case, Conditions, Notice, Renewal, Revision, Ruling, Stage, Status, Trial, status_of,
 }
@@ -83,8 +84,6 @@ fn trial_view(trial: Trial, outcome: Ruling?) -> TrialView {
   }
 }
 
-pub type ComplaintStatus = pending | lapsed
-
 pub data ComplaintView {
   number: Int,
   association: Text,
@@ -93,13 +92,15 @@ pub data ComplaintView {
   reason: Text,
   requirement_text: Text?,
   reply_by: Moment,
-  status: ComplaintStatus,
+  status: complaints.Status,
+  reply: Reply?,
 }
 
 pub ComplaintView is Json
 
 pub fn of_complaint(state: State, key: ComplaintKey, case: Case) -> ComplaintView {
-  complaint = error.found(state.complaints.get(key))
+  dispute = state.dispute(key)
+  complaint = dispute.complaint
   ComplaintView {
     number: key.1,
     association: complaint.association,
@@ -110,7 +111,8 @@ pub fn of_complaint(state: State, key: ComplaintKey, case: Case) -> ComplaintVie
       citation => citation.text_in(case.trial() else panic("a complaint is about a trial"))
     ),
     reply_by: complaint.reply_by(case.terms),
-    status: if case.stage is :on_trial(_) { :pending } else { :lapsed },
+    status: dispute.status(case),
+    reply: dispute.reply,
   }
 }
 

@@ -1,4 +1,4 @@
-// Associations complain about a trial.
+// Associations complain about a trial, and its applicant replies.
 import error
 import json { Json }
 import server/http { Created, Reply, Request, Response, SignedIn }
@@ -14,6 +14,7 @@ import ./paging { PageWanted }
 pub fn add_routes(edit router: http.Router<Text>) {
   router.read("GET /cases/:id/complaints", list)
   router.write("POST /cases/:id/complaints", complain)
+  router.write("POST /cases/:id/complaints/:number/reply", reply)
 }
 
 data ComplaintPage is Json { complaints: List<ComplaintView>, next: Text? }
@@ -42,5 +43,22 @@ fn complain(caller: SignedIn<Text>, request: Request, id: Str, new: NewComplaint
     made = Complaint { association, member: tx.user_id, at: tx.now, reason: new.reason }
     number = docket.complain(edit state, id, made, new.requirement)
     Created(view(state, (id, number))).respond()
+  })
+}
+
+data NewReply is Json { reason: Remarks }
+
+fn reply(
+  caller: SignedIn<Text>,
+  request: Request,
+  id: Str,
+  number: Int,
+  new: NewReply,
+) -> Response {
+  database.write(request, caller, (state, tx) => {
+    access.check_applicant(state, tx.user_id, id)
+    given = complaints.Reply { member: tx.user_id, at: tx.now, reason: new.reason }
+    docket.reply(edit state, (id, number), given)
+    http.json_of(200, view(state, (id, number)))
   })
 }

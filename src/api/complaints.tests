@@ -42,6 +42,8 @@ test "an association that the trial overlaps now may complain, and no other" wit
     expect refusal(tried.complain("tondo")) == "403 no_standing"
     expect refusal(tried.complain("panel")) == "403 no_seat"
     expect refusal(tried.complain(requirement: 2)) == "400 no_requirement"
+    expect refusal(tried.reply(1, "sampaloc")) == "403 not_your_case"
+    expect tried.reply(2).status() == 404
   })
 }
 
@@ -106,5 +108,24 @@ test "complaints are listed oldest first, in pages, also once the case is closed
     expect last.text_at("complaints.0.status") == "lapsed"
     expect look_up("/cases/none/complaints").status() == 404
     expect Tried { ..tried, case: "none" }.complain().status() == 404
+  })
+}
+
+test "the applicant has a whole period to reply, once, even past the trial's end" with scenarios {
+  with_trial(tried => {
+    wait(20 * day)
+    for _ in 0..2 { expect tried.complain().status() == 201 }
+    start(["RESPONSE_DAYS=3"])  // The case keeps its own terms.
+    wait(15 * day - minute)
+    expect refusal(tried.reply(1, "panel")) == "403 no_seat"
+    replied = tried.reply(1)
+    expect replied.status() == 200 and replied.text_at("status") == "pending"
+    expect replied.text_at("reply.member") == member_id("tondo")
+    expect replied.is_time_near("reply.at", 0s) and replied.text_at("reply.reason") == "It was once"
+    expect refusal(tried.reply(1)) == "409 already_replied"
+
+    wait(minute)
+    expect refusal(tried.reply(2)) == "409 period_over"
+    expect tried.complaints().json_at("complaints.0") == replied.body
   })
 }
