@@ -1,7 +1,7 @@
 // Complaints about a trial, and what comes of them. Nothing here reads the store or the clock.
 import error
 import json { Json }
-import ./hearing { Case, Trial }
+import ./hearing { Case, Ruling, Trial }
 import ./names { Remarks }
 import ./terms { Terms }
 
@@ -48,12 +48,21 @@ pub fn Citation.text_in(self, trial: Trial) -> Text {
 pub data Reply { member: Text, at: Moment, reason: Remarks }
 pub Reply is Json
 
+// `amendments_before` is how many amendments the trial had then. Their dates couldn't say which
+// came later, since two changes can share a moment, and a clock can be set back.
+pub data Finding { upheld: Bool, ruling: Ruling, amendments_before: Size }
+
 // A complaint, with what has come of it so far.
-pub data Dispute { complaint: Complaint, reply: Reply? }
+pub data Dispute { complaint: Complaint, reply: Reply?, finding: Finding? }
 
-pub type Status = pending | lapsed
+pub type Status = pending | upheld | dismissed | lapsed
 
+// A lapse isn't saved, so a reversal takes no longer however many complaints are pending.
 pub fn Dispute.status(self, case: Case) -> Status {
+  if @finding is some(finding) {
+    return if finding.upheld { :upheld } else { :dismissed }
+  }
+
   if case.stage is :on_trial(_) { :pending } else { :lapsed }
 }
 
@@ -72,15 +81,46 @@ pub fn Dispute.check_reply(self, case: Case, now: Moment) {
   }
 }
 
+// Fails unless the panel may make a finding now.
+pub fn Dispute.check_finding(self, case: Case, now: Moment) {
+  claim succeeds == (@is_pending(case) and not @awaits_reply(case.terms, now))
+
+  @check_pending(case)
+  ends = @complaint.reply_by(case.terms)
+  if @reply is none and now < ends {
+    fail error.conflict("the applicant may reply until {ends}", code: "period_running")
+  }
+}
+
 fn Dispute.check_pending(self, case: Case) {
   if @status(case) is not :pending {
     fail error.conflict("the complaint is no longer pending", code: "not_pending")
   }
 }
 
+// Fails if the complaint with this number and finding is in the way of the trial's confirmation.
+pub fn check_settled(number: Int, finding: Finding?, trial: Trial) {
+  claim succeeds == is_settled(finding, trial)
+
+  found =
+    finding else fail error.conflict("complaint {number} is pending", code: "complaint_pending")
+  if found.upheld and trial.amendments.size <= found.amendments_before {
+    fail error.conflict(
+      "complaint {number} was upheld, and no amendment has followed",
+      code: "complaint_upheld",
+    )
+  }
+}
+
 // The rest of this file is the terms that the claims use.
-spec fn Dispute.is_pending(self, case: Case) -> Bool { case.stage is :on_trial(_) }
+spec fn Dispute.is_pending(self, case: Case) -> Bool {
+  @finding is none and case.stage is :on_trial(_)
+}
 
 spec fn Dispute.awaits_reply(self, terms: Terms, now: Moment) -> Bool {
   @reply is none and now < @complaint.at + terms.response_days * 24h
+}
+
+pub spec fn is_settled(finding: Finding?, trial: Trial) -> Bool {
+  finding is some(found) and (not found.upheld or trial.amendments.size > found.amendments_before)
 }

@@ -235,9 +235,54 @@ pub fn guard_replies(before: State, after: State, edit tx: Tx) {
   proved require kept_in_time
 }
 
+pub fn guard_findings(before: State, after: State, edit tx: Tx) {
+  signed = after.findings.all_changes(before.findings, ((id, _), was, finding) => {
+    was is none
+      and finding is some(made)
+      and made.ruling.panelist == tx.user_id
+      and made.ruling.at == tx.now
+      and after.cases.get(id)?.stage is some(:on_trial(trial))
+      and made.amendments_before == trial.amendments.size
+  })
+
+  kept_signed =
+    tx.keeps_rule("a finding says who made it and when in the trial, and then stands", signed)
+  proved require kept_signed
+
+  impartial = after.findings.all_changes(before.findings, ((id, _), _, _) => {
+    before.seats.get(tx.user_id) == :panel and not before.has_spoken(id, tx.user_id)
+  })
+
+  kept_impartial =
+    tx.keeps_rule("a finding is by a panelist who hasn't spoken in the case", impartial)
+  proved require kept_impartial
+
+  heard = after.findings.all_changes(before.findings, (key, _, _) => {
+    is_pending(before, key)
+      and (before.replies.has(key) or not is_reply_period(before, key, tx.now))
+  })
+
+  kept_heard = tx.keeps_rule("a finding waits for the reply, or its whole period", heard)
+  proved require kept_heard
+
+  settled = after.cases.all_changes(before.cases, (id, _, case) => {
+    :confirmed(trial, _) = case?.stage else return true
+    after.complaints.all().under(id).keys().all(key => {
+      after.findings.get(key) is some(finding)
+        and (not finding.upheld or trial.amendments.size > finding.amendments_before)
+    })
+  })
+
+  kept_settled =
+    tx.keeps_rule("a confirmation waits for each finding, and an amendment if it upholds", settled)
+  proved require kept_settled
+}
+
 // These two don't call complaints.stet, so that they would catch a mistake there.
 fn is_pending(state: State, key: ComplaintKey) -> Bool {
-  state.complaints.has(key) and state.cases.get(key.0)?.stage is some(:on_trial(_))
+  state.complaints.has(key)
+    and not state.findings.has(key)
+    and state.cases.get(key.0)?.stage is some(:on_trial(_))
 }
 
 fn is_reply_period(state: State, key: ComplaintKey, now: ChangeTime) -> Bool {

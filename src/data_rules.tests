@@ -2,7 +2,7 @@
 // would notice if a rule were weakened or removed.
 import error
 import random
-import ./complaints { Complaint, Reply }
+import ./complaints { Complaint, Finding, Reply }
 import ./docket
 import ./hearing { Amendment, Answer, Application, Conditions, NamedStops, Renewal, Trial }
 import ./register
@@ -586,8 +586,83 @@ test "only the applicant replies, to a pending complaint, within the period" {
   expect broken_by_reply("ana", before, 55, reply_on(55)) == rule
   expect broken_by_reply("ana", at_stage(:on_trial), 41, reply_on(41)) == rule
 
-  docket.reverse(edit before, "case", ruling_on(41))
+  if each(true, false) {
+    docket.reverse(edit before, "case", ruling_on(41))
+  } else {
+    docket.make_finding(edit before, ("case", 1), false, ruling_on(55))
+  }
+
   expect broken_by_reply("ana", before, 41, reply_on(41)) == rule
+}
+
+fn finding_on(day: Int, upheld: Bool = true) -> Finding {
+  Finding { upheld, ruling: ruling_on(day), amendments_before: 0 }
+}
+
+// Returns the rule that the judge breaks by saving this as the finding on the first complaint.
+fn broken_by_finding(before: State, day: Int, finding: Finding) -> Text {
+  broken_by("judge", before, state => state.findings.put(("case", 1), finding), day)
+}
+
+test "a finding says who made it and when in the trial, and is never changed or removed" {
+  rule = "a finding says who made it and when in the trial, and then stands"
+  var before = with_complaint(), forged = finding_on(55)
+  forged.ruling.panelist = "another judge"
+  expect broken_by_finding(before, 55, forged) == rule
+  expect broken_by_finding(before, 56, finding_on(55)) == rule
+  amend_on(edit before, 41)
+  expect broken_by_finding(before, 55, finding_on(55)) == rule
+
+  docket.make_finding(edit before, ("case", 1), true, ruling_on(55))
+  expect broken_by_finding(before, 55, Finding { ..finding_on(55, false), amendments_before: 1 })
+    == rule
+  expect broken_by("judge", before, state => state.findings.remove(("case", 1))) == rule
+}
+
+test "a finding is by a panelist who hasn't spoken in the case" {
+  var before = with_complaint()
+  if each(true, false) {
+    before.seats.remove("judge")
+  } else {
+    before.speakers.put(("case", "judge"), ())
+  }
+
+  expect broken_by_finding(before, 55, finding_on(55))
+    == "a finding is by a panelist who hasn't spoken in the case"
+}
+
+test "a finding waits for the reply, or its whole period" {
+  rule = "a finding waits for the reply, or its whole period"
+  var before = with_complaint()
+  expect broken_by_finding(before, 54, finding_on(54)) == rule
+  expect broken_by_finding(before, 55, finding_on(55)) == ""
+  expect broken_by_finding(at_stage(:on_trial), 55, finding_on(55)) == rule
+  docket.reply(edit before, ("case", 1), reply_on(40))
+  expect broken_by_finding(before, 40, finding_on(40)) == ""
+}
+
+test "a confirmation waits for each finding, and an amendment if it upholds" {
+  (upheld, amended_after) = (each<Bool?>(none, true, false), each(true, false))
+  var before = with_complaint()
+  amend_on(edit before, 55)
+  if upheld is some(outcome) {
+    docket.make_finding(edit before, ("case", 1), outcome, ruling_on(55))
+  }
+
+  if amended_after { amend_on(edit before, 55) }
+
+  broken = broken_by("judge", before, state => {
+    edit_case(edit state, case => case.confirm(ruling_on(65)))
+    _ = state.routes.update("tondo's", tried => { tried.tenure = :settled })
+  }, 65)
+
+  is_fair = upheld == false or (upheld == true and amended_after)
+  expect broken
+    == if is_fair {
+      ""
+    } else {
+      "a confirmation waits for each finding, and an amendment if it upholds"
+    }
 }
 
 test "a route is registered by the clerk, or changed by a ruling" {

@@ -1,6 +1,6 @@
 // The steps of a case, as changes to the stored data.
 import error
-import ./complaints { Complaint, Reply }
+import ./complaints { Complaint, Finding, Reply }
 import ./hearing { Amendment, Answer, Application, Case, Proposal, Renewal, Ruling, Trial }
 import ./register
 import ./routes { Route }
@@ -112,6 +112,13 @@ pub fn reply(edit state: State, key: ComplaintKey, given: Reply) {
   state.speakers.put((key.0, given.member), ())
 }
 
+pub fn make_finding(edit state: State, key: ComplaintKey, upheld: Bool, ruling: Ruling) {
+  case = error.found(state.cases.get(key.0))
+  state.dispute(key).check_finding(case, ruling.at)
+  amendments_before = case.running_trial().amendments.size
+  state.findings.insert(key, Finding { upheld, ruling, amendments_before })
+}
+
 pub fn amend(edit state: State, id: Str, amendment: Amendment) {
   var case = error.found(state.cases.get(id))
   case.amend(amendment)
@@ -124,10 +131,24 @@ pub fn amend(edit state: State, id: Str, amendment: Amendment) {
 
 pub fn confirm(edit state: State, id: Str, ruling: Ruling) {
   var case = error.found(state.cases.get(id))
+  trial = case.running_trial()
   case.confirm(ruling)
+  check_complaints_settled(state, id, trial)
   state.cases.put(id, case)
   route = Route { ..state.route_on_trial(case), tenure: :settled }
   register.carry_out(edit state, ruling, case.route, route)
+}
+
+fn check_complaints_settled(state: State, id: Str, trial: Trial) {
+  claim succeeds == every key: ComplaintKey {
+    if key.0 == id and state.complaints.row(key) is not none {
+      complaints.is_settled(state.findings.row(key), trial)
+    }
+  }
+
+  for key in state.complaints.all().under(id).keys() {
+    complaints.check_settled(key.1, state.findings.get(key), trial)
+  }
 }
 
 pub fn reverse(edit state: State, id: Str, ruling: Ruling) {

@@ -179,11 +179,15 @@ fn set_up(name: Str) -> Customer {
   conditions = `"conditions":{"vehicles":2,"trial_days":365,"requirements":["No waiting"]}}`
   _ = panel.post("{tried}/approval", `{"revision":1,"reason":"Yes",` + conditions)
   _ = add_route(clerk, rival.id, lane)
-  for _ in 0..2 {
+  for _ in 0..3 {
     _ = rival.representative.post("{tried}/complaints", `{"reason":"Blocked","requirement":1}`)
   }
 
-  _ = applicant.representative.post("{tried}/complaints/1/reply", `{"reason":"Once"}`)
+  for number in 1..=2 {
+    _ = applicant.representative.post("{tried}/complaints/{number}/reply", `{"reason":"Once"}`)
+  }
+
+  _ = panel.post("{tried}/complaints/1/finding", `{"upheld":true,"reason":"Seen"}`)
   _ = panel.post("{tried}/amendments", `{"reason":"Again",` + conditions)
 
   // A member who has just logged in can close their account without their password.

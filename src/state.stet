@@ -3,7 +3,7 @@ import error
 import unicode
 import server/saved_state { Tx }
 import server/store
-import ./complaints { Complaint, Dispute, Reply }
+import ./complaints { Complaint, Dispute, Finding, Reply }
 import ./data_rules
 import ./hearing { Answer, Case, Revision, Status, status_of }
 import ./names { Name }
@@ -82,6 +82,7 @@ pub type State {
   // A reply is apart from its complaint, so that it's a small change however long that was.
   pub complaints: store.Table<ComplaintKey, Complaint> = store.Table(),
   pub replies: store.Table<ComplaintKey, Reply> = store.Table(),
+  pub findings: store.Table<ComplaintKey, Finding> = store.Table(),
 }
 
 pub State is store.Tables
@@ -104,12 +105,16 @@ pub fn State.has_standing(self, association: Str, case: Case) -> Bool {
 
 // Fails with 404 if there's no such complaint.
 pub fn State.dispute(self, key: ComplaintKey) -> Dispute {
-  Dispute { complaint: error.found(@complaints.get(key)), reply: @replies.get(key) }
+  Dispute {
+    complaint: error.found(@complaints.get(key)),
+    reply: @replies.get(key),
+    finding: @findings.get(key),
+  }
 }
 
 // Those of a trial that's under way, oldest first.
 pub fn State.pending_complaints(self, case: Str) -> List<ComplaintKey> {
-  @complaints.all().under(case).keys()
+  @complaints.all().under(case).keys().filter(key => not @findings.has(key))
 }
 
 // Whether a member has filed, revised, answered, complained or replied in a case.
@@ -146,6 +151,7 @@ pub State is saved_state.Stored {
       speakers: _,
       complaints: _,
       replies: _,
+      findings: _,
     } = after
 
     data_rules.guard_register(before, after, edit tx)
@@ -155,6 +161,7 @@ pub State is saved_state.Stored {
     data_rules.guard_answers(before, after, edit tx)
     data_rules.guard_complaints(before, after, edit tx)
     data_rules.guard_replies(before, after, edit tx)
+    data_rules.guard_findings(before, after, edit tx)
     data_rules.guard_speakers(before, after, edit tx)
     data_rules.guard_rulings(before, after, edit tx)
     data_rules.guard_routes(before, after, edit tx)

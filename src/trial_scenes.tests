@@ -111,3 +111,8 @@ pub fn Tried.complaints(self) -> Reply { look_up("/cases/{@case}/complaints") }
 pub fn Tried.reply(self, number: Int, member: Str = "tondo") -> Reply {
   @post(member, "complaints/{number}/reply", `{"reason":"It was once"}`)
 }
+
+pub fn Tried.find(self, number: Int, upheld: Bool, member: Str = "panel") -> Reply {
+  body = json.object().put("upheld", upheld).put("reason", "We looked")
+  @post(member, "complaints/{number}/finding", body.finish())
+}

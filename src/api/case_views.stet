@@ -84,6 +84,8 @@ fn trial_view(trial: Trial, outcome: Ruling?) -> TrialView {
   }
 }
 
+pub data FindingView { upheld: Bool, panelist: Text, at: Moment, reason: Text }
+
 pub data ComplaintView {
   number: Int,
   association: Text,
@@ -94,11 +96,17 @@ pub data ComplaintView {
   reply_by: Moment,
   status: complaints.Status,
   reply: Reply?,
+  finding: FindingView?,
 }
 
 pub ComplaintView is Json
 
-pub fn of_complaint(state: State, key: ComplaintKey, case: Case) -> ComplaintView {
+pub fn of_complaint(state: State, key: ComplaintKey) -> ComplaintView {
+  of_complaint_in(state, key, error.found(state.cases.get(key.0)))
+}
+
+// For a list, which reads the case just once.
+pub fn of_complaint_in(state: State, key: ComplaintKey, case: Case) -> ComplaintView {
   dispute = state.dispute(key)
   complaint = dispute.complaint
   ComplaintView {
@@ -113,6 +121,10 @@ pub fn of_complaint(state: State, key: ComplaintKey, case: Case) -> ComplaintVie
     reply_by: complaint.reply_by(case.terms),
     status: dispute.status(case),
     reply: dispute.reply,
+    finding: dispute.finding.map(finding => {
+      Ruling { panelist, at, reason, .. } = finding.ruling
+      FindingView { upheld: finding.upheld, panelist, at, reason }
+    }),
   }
 }
 

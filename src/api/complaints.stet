@@ -7,7 +7,7 @@ import /src/access
 import /src/complaints { Complaint }
 import /src/docket
 import /src/names { Remarks }
-import /src/state { ComplaintKey, State, database }
+import /src/state { database }
 import ./case_views { ComplaintView }
 import ./paging { PageWanted }
 
@@ -25,14 +25,10 @@ fn list(_: SignedIn<Text>, request: Request, id: Str, wanted: PageWanted) -> Com
     case = error.found(state.cases.get(id))
     page = state.complaints.all()
       .under(id)
-      .page(wanted.from, wanted.limit, (key, _) => { case_views.of_complaint(state, key, case) })
+      .page(wanted.from, wanted.limit, (key, _) => { case_views.of_complaint_in(state, key, case) })
 
     ComplaintPage { complaints: page.items, next: page.next }
   })
-}
-
-fn view(state: State, key: ComplaintKey) -> ComplaintView {
-  case_views.of_complaint(state, key, error.found(state.cases.get(key.0)))
 }
 
 data NewComplaint is Json { reason: Remarks, requirement: Int? }
@@ -42,7 +38,7 @@ fn complain(caller: SignedIn<Text>, request: Request, id: Str, new: NewComplaint
     association = access.association_of(state, tx.user_id)
     made = Complaint { association, member: tx.user_id, at: tx.now, reason: new.reason }
     number = docket.complain(edit state, id, made, new.requirement)
-    Created(view(state, (id, number))).respond()
+    Created(case_views.of_complaint(state, (id, number))).respond()
   })
 }
 
@@ -59,6 +55,6 @@ fn reply(
     access.check_applicant(state, tx.user_id, id)
     given = complaints.Reply { member: tx.user_id, at: tx.now, reason: new.reason }
     docket.reply(edit state, (id, number), given)
-    http.json_of(200, view(state, (id, number)))
+    http.json_of(200, case_views.of_complaint(state, (id, number)))
   })
 }

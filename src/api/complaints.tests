@@ -1,8 +1,9 @@
-import server/scenarios { day, minute, start, wait }
+import server/scenarios { day, kill, minute, move_clock, start, wait }
 import /src/scenes {
-  add_party, approve_case, file_case, log_in, member_id, refusal, with_federation,
+  add_party, approve_case, file_case, log_in, member_id, move_to_panel, refusal, seat_for,
+  with_federation,
 }
-import /src/trial_scenes { Tried, look_up, register_route, with_trial }
+import /src/trial_scenes { Tried, look_up, register_route, with_new_or_saved_trial, with_trial }
 
 test "the record has each complaint, with its requirement as it read then" with scenarios {
   with_trial(tried => {
@@ -127,5 +128,123 @@ test "the applicant has a whole period to reply, once, even past the trial's end
     wait(minute)
     expect refusal(tried.reply(2)) == "409 period_over"
     expect tried.complaints().json_at("complaints.0") == replied.body
+  })
+}
+
+test "a pending complaint holds up a confirmation until it's dismissed" with scenarios {
+  with_new_or_saved_trial(tried => {
+    expect tried.complaints().int_at("complaints.size") == 0
+    wait(20 * day)
+    made = tried.complain(requirement: 1)
+    expect made.status() == 201 and made.int_at("number") == 1
+    expect made.text_at("status") == "pending" and made.is_time_near("reply_by", 15 * day)
+    expect made.text_at("requirement_text") == "No waiting at Pritil"
+
+    wait(10 * day)
+    refused = tried.confirm()
+    expect refusal(refused) == "409 complaint_pending" and refused.contains("complaint 1 ")
+    expect refusal(tried.find(1, false)) == "409 period_running"
+    expect refusal(tried.complain()) == "409 trial_over"
+
+    wait(5 * day)
+    expect refusal(tried.reply(1)) == "409 period_over"
+    expect tried.find(1, false).status() == 200
+    expect tried.confirm().status() == 200
+    expect tried.complaints().text_at("complaints.0.status") == "dismissed"
+  })
+}
+
+test "after a complaint is upheld, the trial has to be amended and run again" with scenarios {
+  with_new_or_saved_trial(tried => {
+    wait(5 * day)
+    expect tried.complain().status() == 201
+    wait(day)
+    expect tried.reply(1).status() == 200
+    expect refusal(tried.reply(1)) == "409 already_replied"
+    found = tried.find(1, true)
+    expect found.status() == 200 and found.text_at("status") == "upheld"
+    expect found.json_at("finding.upheld") == "true" and found.is_time_near("finding.at", 0s)
+    expect found.text_at("finding.panelist") == member_id("panel")
+    expect found.text_at("finding.reason") == "We looked"
+    expect refusal(tried.find(1, false)) == "409 not_pending"
+    expect tried.find(2, false).status() == 404
+
+    wait(24 * day)
+    refused = tried.confirm()
+    expect refusal(refused) == "409 complaint_upheld" and refused.contains("complaint 1 ")
+    amended = tried.amend(15, 10)
+    expect amended.is_time_near("trial.ends_at", 10 * day)
+    expect amended.int_at("trial.first_conditions.vehicles") == 20
+    expect look_up("/routes/{tried.route}").int_at("vehicles") == 15
+
+    wait(9 * day)
+    expect refusal(tried.confirm()) == "409 trial_running"
+    wait(day)
+    expect tried.confirm().status() == 200
+    expect look_up("/routes/{tried.route}").int_at("vehicles") == 15
+    expect tried.complaints().json_at("complaints.0") == found.body
+  })
+}
+
+test "an amendment that came before a finding doesn't answer it, whatever the clock said"
+    with scenarios {
+  with_trial(tried => {
+    wait(5 * day)
+    expect tried.complain(requirement: 1).status() == 201 and tried.reply(1).status() == 200
+    wait(day)
+    expect tried.amend(20, 10, ["Last trip at 22:00"]).status() == 200
+    if each(true, false) { wait(day) } else { move_clock(-2h) }
+    expect tried.find(1, true).text_at("requirement_text") == "No waiting at Pritil"
+
+    wait(25 * day)
+    expect refusal(tried.confirm()) == "409 complaint_upheld"
+    move_clock(-26 * day)
+    expect tried.amend(20, 10).status() == 200
+    wait(26 * day)
+    expect tried.confirm().status() == 200
+  })
+}
+
+test "a finding makes room for a fourth complaint, and a reversal lets the rest lapse"
+    with scenarios {
+  with_trial(tried => {
+    wait(5 * day)
+    for _ in 0..3 { expect tried.complain().status() == 201 }
+    expect refusal(tried.complain()) == "409 too_many_complaints"
+    expect tried.reply(1).status() == 200
+    expect refusal(tried.complain()) == "409 too_many_complaints"
+    expect tried.find(1, false).status() == 200
+    expect tried.complain().int_at("number") == 4
+    expect tried.reverse().status() == 200
+
+    listed = tried.complaints()
+    expect List.filled_by(4, i => listed.text_at("complaints.{i}.status"))
+      == ["dismissed", "lapsed", "lapsed", "lapsed"]
+    expect refusal(tried.reply(2)) == "409 not_pending"
+    wait(15 * day)
+    expect refusal(tried.find(2, true)) == "409 not_pending"
+  })
+}
+
+test "a member who complained or replied can't rule in the case" with scenarios {
+  with_trial(tried => {
+    clerk = log_in("clerk")
+    _ = (seat_for(clerk, "ana", tried.sampaloc), seat_for(clerk, "ben", tried.tondo))
+    expect tried.complain("ana").status() == 201 and tried.reply(1, "ben").status() == 200
+    expect refusal(tried.find(1, true, "sampaloc")) == "403 no_seat"
+    for name in ["ana", "ben"] { move_to_panel(clerk, name) }
+
+    for _ in 0..2 {
+      for name in ["ana", "ben"] {
+        expect refusal(tried.find(1, true, name)) == "403 party_to_case"
+        expect refusal(tried.amend(20, 10, member: name)) == "403 party_to_case"
+        expect refusal(tried.reverse(name)) == "403 party_to_case"
+      }
+
+      kill()
+      start([])
+    }
+
+    expect tried.find(1, true).status() == 200
   })
 }

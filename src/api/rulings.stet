@@ -20,6 +20,7 @@ pub fn add_routes(edit router: http.Router<Text>) {
     group.write("POST /cases/:id/amendments", amend)
   })
 
+  router.write("POST /cases/:id/complaints/:number/finding", make_finding)
   router.write("POST /cases/:id/confirmation", confirm)
   router.write("POST /cases/:id/reversal", reverse)
 }
@@ -80,6 +81,22 @@ fn amend(caller: SignedIn<Text>, request: Request, id: Str, sent: NewAmendment) 
     ruling = ruling_by_caller(state, tx, id, sent.reason)
     docket.amend(edit state, id, Amendment { ruling, conditions: sent.conditions })
     http.json_of(200, case_views.of_case(state, id))
+  })
+}
+
+data NewFinding is Json { upheld: Bool, reason: Remarks }
+
+fn make_finding(
+  caller: SignedIn<Text>,
+  request: Request,
+  id: Str,
+  number: Int,
+  sent: NewFinding,
+) -> Response {
+  database.write(request, caller, (state, tx) => {
+    ruling = ruling_by_caller(state, tx, id, sent.reason)
+    docket.make_finding(edit state, (id, number), sent.upheld, ruling)
+    http.json_of(200, case_views.of_complaint(state, (id, number)))
   })
 }
 
