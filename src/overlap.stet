@@ -54,6 +54,11 @@ pub fn measure_all(
   overlaps
 }
 
+// A path that has none of these roads can't affect the association.
+pub fn roads_held(routes: [Route], association: Str) -> Set<Road> {
+  roads_of(paths_held(routes, association))
+}
+
 // A path that a trial has set aside still counts, or a reversal could put an association back on a
 // road that was given away without its being heard.
 fn paths_held(routes: [Route], association: Str) -> List<Frozen<Path>> {

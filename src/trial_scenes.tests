@@ -116,3 +116,5 @@ pub fn Tried.find(self, number: Int, upheld: Bool, member: Str = "panel") -> Rep
   body = json.object().put("upheld", upheld).put("reason", "We looked")
   @post(member, "complaints/{number}/finding", body.finish())
 }
+
+pub fn notices_of(association: Str) -> Reply { look_up("/associations/{association}/notices") }

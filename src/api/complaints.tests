@@ -3,7 +3,9 @@ import /src/scenes {
   add_party, approve_case, file_case, log_in, member_id, move_to_panel, refusal, seat_for,
   with_federation,
 }
-import /src/trial_scenes { Tried, look_up, register_route, with_new_or_saved_trial, with_trial }
+import /src/trial_scenes {
+  Tried, look_up, notices_of, register_route, with_new_or_saved_trial, with_trial,
+}
 
 test "the record has each complaint, with its requirement as it read then" with scenarios {
   with_trial(tried => {
@@ -36,8 +38,11 @@ test "an association that the trial overlaps now may complain, and no other" wit
   with_trial(tried => {
     wait(5 * day)
     start(["OVERLAP_PERCENT=26"])  // The case keeps its own terms.
-    _ = register_route(add_party(log_in("clerk"), "paco").id, [2, 4, 5])
-    _ = register_route(add_party(log_in("clerk"), "malate").id, [2, 4, 5, 4])
+    (paco, malate) = (add_party(log_in("clerk"), "paco"), add_party(log_in("clerk"), "malate"))
+    _ = register_route(paco.id, [2, 4, 5])
+    _ = register_route(malate.id, [2, 4, 5, 4])
+    expect notices_of(paco.id).text_at("trials.0.case") == tried.case
+    expect notices_of(malate.id).json_at("trials") == "[]"
     expect tried.complain("paco").status() == 201
     expect refusal(tried.complain("malate")) == "403 no_standing"
     expect refusal(tried.complain("tondo")) == "403 no_standing"
@@ -65,6 +70,7 @@ test "a notice gives standing for good, and an overlap only while it lasts" with
     expect approve_case(all.panel, tried.case).status() == 200
     expect all.panel.post("/cases/{pacos}/reversal", `{"reason":"No"}`).status() == 200
     expect tried.complain("paco").int_at("number") == 1
+    expect notices_of(all.paco.id).text_at("trials.0.case") == tried.case
 
     expect refusal(tried.complain("cubao")) == "403 no_standing"
     cubaos = file_case(all.cubao, none, [5, 10]).text_at("id")
@@ -85,6 +91,7 @@ test "a trial takes complaints until its time is up, and again once it's amended
     wait(minute)
     expect refusal(tried.complain()) == "409 trial_over"
     expect tried.amend(20, 1).status() == 200
+    expect notices_of(tried.sampaloc).is_time_near("trials.0.ends_at", day)
     expect tried.complain().status() == 201
     expect tried.reverse().status() == 200
     expect refusal(tried.complain()) == "409 not_on_trial"
@@ -140,7 +147,19 @@ test "a pending complaint holds up a confirmation until it's dismissed" with sce
     expect made.text_at("status") == "pending" and made.is_time_near("reply_by", 15 * day)
     expect made.text_at("requirement_text") == "No waiting at Pritil"
 
+    (tondos, sampalocs) = (notices_of(tried.tondo), notices_of(tried.sampaloc))
+    expect tondos.int_at("complaints.size") == 1 and tondos.json_at("trials") == "[]"
+    expect tondos.text_at("complaints.0.case") == tried.case
+    expect tondos.text_at("complaints.0.title") == "A change"
+    expect tondos.json_at("complaints.0.complaint") == made.body
+    expect sampalocs.int_at("trials.size") == 1 and sampalocs.json_at("complaints") == "[]"
+    expect sampalocs.text_at("trials.0.case") == tried.case
+    expect sampalocs.text_at("trials.0.title") == "A change"
+    expect sampalocs.is_time_near("trials.0.ends_at", 10 * day)
+
     wait(10 * day)
+    expect notices_of(tried.sampaloc).json_at("trials") == "[]"
+    expect notices_of(tried.tondo).int_at("complaints.size") == 1
     refused = tried.confirm()
     expect refusal(refused) == "409 complaint_pending" and refused.contains("complaint 1 ")
     expect refusal(tried.find(1, false)) == "409 period_running"
@@ -215,7 +234,14 @@ test "a finding makes room for a fourth complaint, and a reversal lets the rest 
     expect refusal(tried.complain()) == "409 too_many_complaints"
     expect tried.find(1, false).status() == 200
     expect tried.complain().int_at("number") == 4
+    pending = notices_of(tried.tondo)
+    expect pending.int_at("complaints.size") == 3
+    expect pending.int_at("complaints.0.complaint.number") == 2
+    expect notices_of(tried.sampaloc).int_at("trials.size") == 1
     expect tried.reverse().status() == 200
+    for association in [tried.tondo, tried.sampaloc] {
+      expect notices_of(association).body == `{"notices":[],"trials":[],"complaints":[]}`
+    }
 
     listed = tried.complaints()
     expect List.filled_by(4, i => listed.text_at("complaints.{i}.status"))
