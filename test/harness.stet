@@ -38,8 +38,12 @@ pub fn enter(path: Url, name: Str) -> Member {
 }
 
 // Fails unless the response is a 2xx.
-pub fn Member.send(self, method: Str, path: Url, body: Str) {
-  _ = @api.request(path, web.Request { method, body: :bytes("application/json", copy body.bytes) })
+pub fn Member.send(self, method: Str, path: Url, body: Str, headers: [(Str, Str)] = []) {
+  _ = @api.request(path, web.Request {
+    method,
+    headers,
+    body: :bytes("application/json", copy body.bytes),
+  })
 }
 
 pub fn Member.try_send(self, method: Str, path: Url, body: Str) -> web.Response {
@@ -81,3 +85,35 @@ pub fn longest_path(first: Int) -> List<Int> { List.filled_by(1_000, i => first 
 
 // Its characters take four bytes each.
 pub fn longest_remarks() -> Text { "🚌".repeat(2_000) }
+
+// Has the most text that conditions may, for an approval or an amendment.
+pub fn with_largest_conditions(take ruling: json.Writer) -> Text {
+  conditions = json.object().put("vehicles", 5).put("trial_days", 365)
+  requirements = List.filled(20, longest_remarks())
+  ruling.put("reason", longest_remarks())
+    .object("conditions", conditions.put("requirements", requirements))
+    .finish()
+}
+
+// Files a case on a path that affects nobody, and returns its id once the panel has approved it.
+pub fn start_trial(applicant: Member, panel: Member, path: List<Int>) -> Text {
+  case = json.object().put("title", "A trial").put("path", path).put("vehicles", 5)
+  id = applicant.create("/cases", case.put("reason", "Demand").finish())
+  panel.send(
+    "POST",
+    "/cases/{id}/approval",
+    with_largest_conditions(json.object().put("revision", 1)),
+  )
+  id
+}
+
+// It cites the last requirement.
+pub fn Member.complain(self, case: Str, reason: Str, headers: [(Str, Str)] = []) {
+  complaint = json.object().put("reason", reason).put("requirement", 20)
+  @send("POST", "/cases/{case}/complaints", complaint.finish(), headers)
+}
+
+pub fn Member.reply(self, case: Str, number: Int, reason: Str, headers: [(Str, Str)] = []) {
+  reply = json.object().put("reason", reason)
+  @send("POST", "/cases/{case}/complaints/{number}/reply", reply.finish(), headers)
+}

@@ -1,9 +1,10 @@
-// Applicants file all that they can on a server with little memory, while a rival's period runs.
+// Applicants file all that they can on a server with little memory, while a rival's period and a
+// trial run.
 import exec
 import json
 import ./harness {
   Member, Saved, add_associations, add_route, enter, lay_street, longest_path, longest_remarks,
-  seat, start,
+  seat, start, start_trial,
 }
 
 fn largest_proposal() -> json.Writer {
@@ -46,6 +47,12 @@ fn main() {
   seat(clerk, rival, associations[1])
   case = applicant.try_send("POST", "/cases", largest_case()).parse_json<Saved>().id
 
+  clerk.send("PUT", "/seats/{clerk.id}", `{"role":"panel"}`)
+  trial = start_trial(applicant, clerk, [1, 0])
+  for association in associations[1..3] { _ = add_route(clerk, association, [1, 0]) }
+  rival.complain(trial, longest_remarks())
+  newcomers = [enter("/join", "carlo"), enter("/join", "dina")]
+
   // One association runs into its quotas long before it has filled the server.
   var status = file_until_refused(applicant)
   object_to(rival, case, longest_remarks())
@@ -66,6 +73,13 @@ fn main() {
   // Replacing another member's answer adds a row too, which keeps that member on the record.
   seat(clerk, applicant, associations[2])
   object_to(applicant, case, "o".repeat(1_000))
+
+  // So does a complaint that cites the longest requirement, and a reply to the longest complaint.
+  // Each puts a new speaker on the record, and has a long response to keep for a retry.
+  seat(clerk, newcomers[0], associations[2])
+  newcomers[0].complain(trial, "c".repeat(1_000), [("idempotency-key", "complaint")])
+  seat(clerk, newcomers[1], associations[0])
+  newcomers[1].reply(trial, 1, "r".repeat(1_000), [("idempotency-key", "reply")])
 
   if exec.stop(server, :term, 10s) is not :exited(0) { panic("the server didn't stop cleanly") }
 }

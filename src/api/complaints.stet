@@ -35,6 +35,7 @@ data NewComplaint is Json { reason: Remarks, requirement: Int? }
 
 fn complain(caller: SignedIn<Text>, request: Request, id: Str, new: NewComplaint) -> Response {
   database.write(request, caller, (state, tx) => {
+    tx.allow_when_full()  // The trial runs on, even while there's no room for other writes.
     association = access.association_of(state, tx.user_id)
     made = Complaint { association, member: tx.user_id, at: tx.now, reason: new.reason }
     number = docket.complain(edit state, id, made, new.requirement)
@@ -52,6 +53,7 @@ fn reply(
   new: NewReply,
 ) -> Response {
   database.write(request, caller, (state, tx) => {
+    tx.allow_when_full()  // The period runs on too.
     access.check_applicant(state, tx.user_id, id)
     given = complaints.Reply { member: tx.user_id, at: tx.now, reason: new.reason }
     docket.reply(edit state, (id, number), given)
