@@ -1,11 +1,13 @@
 // Random histories of a small federation, each played on the real State and on a plain model that's
 // written from the rules and calls none of the code.
 import random
+import ./complaints { Status }
 import ./hearing { Conditions }
 import ./paths { Junctions }
 import ./samples { application, on_day, proposal, route, stops }
 import ./state { Association }
 import ./streets { Junction }
+import ./terms { Days }
 
 const parties: List<Text> = ["tondo", "paco", "cubao"]
 const stop_junctions: List<Junction> = [0, 1, 2, 3, 4, 5]  // Junction 6 has no stop.
@@ -15,10 +17,26 @@ const trial_days = 3
 // A route that isn't running has an empty `path`, as a route that isn't on trial has no `former`.
 data PlainRoute { party: Text, path: List<Junction> = [], former: List<Junction> = [] }
 
-type PlainStage = open | trial(since: Int) | closed
+type PlainStage = open | trial(ends: Int) | closed
+
+// `wants_amendment` is true from the finding that upholds it until the next amendment.
+data PlainComplaint {
+  party: Text,
+  day: Int,
+  status: Status = :pending,
+  has_reply: Bool = false,
+  wants_amendment: Bool = false,
+}
 
 // `notice_days` has the day of each party's notice, and then those of its renewals.
-data PlainCase { route: Int, path: Junctions, stage: PlainStage, notice_days: Map<Text, List<Int>> }
+data PlainCase {
+  route: Int,
+  path: Junctions,
+  stage: PlainStage,
+  notice_days: Map<Text, List<Int>>,
+  amendments: Int = 0,
+  complaints: List<PlainComplaint> = [],
+}
 
 // A route's or a case's id is its position.
 type Model { day: Int = 0, routes: List<PlainRoute> = [], cases: List<PlainCase> = [] }
@@ -59,6 +77,10 @@ fn Model.is_ready(self, case: PlainCase) -> Bool {
   case.stage is :open and case.notice_days.all((_, days) => @day >= days[days.size - 1] + 2)
 }
 
+fn Model.has_standing(self, party: Str, case: PlainCase) -> Bool {
+  party != @routes[case.route].party and (case.notice_days.has(party) or @is_affected(party, case))
+}
+
 fn Model.served_stops(self) -> List<Junction> {
   stop_junctions.filter(at => @routes.any(line => line.path.has(at)))
 }
@@ -76,6 +98,10 @@ type Step =
   | renew(case: Int, party: Text)
   | reject(case: Int)
   | approve(case: Int)
+  | complain(case: Int, party: Text)
+  | reply(case: Int, complaint: Int)
+  | find(case: Int, complaint: Int, upheld: Bool)
+  | amend(case: Int, days: Days)
   | confirm(case: Int)
   | reverse(case: Int)
 
@@ -106,13 +132,42 @@ fn Model.after(self, step: Step) -> Model? {
     :reject(i) => if @is_ready(@cases[i]) { next.cases[i].stage = :closed } else { return none }
     :approve(i) => {
       if not @is_ready(@cases[i]) { return none }
-      next.cases[i].stage = :trial(@day)
+      next.cases[i].stage = :trial(@day + trial_days)
       edit line = next.routes[@cases[i].route]
       line.former = replace(edit line.path, @cases[i].path)
     }
+    :complain(i, party) => {
+      :trial(ends) = @cases[i].stage else return none
+      pending = @cases[i].complaints.count(made => made.party == party and made.status is :pending)
+      if not @has_standing(party, @cases[i]) or @day >= ends or pending == 3 { return none }
+      next.cases[i].complaints.push(PlainComplaint { party, day: @day })
+    }
+    :reply(i, n) => {
+      edit made = next.cases[i].complaints[n]
+      if made.status is not :pending or made.has_reply or @day >= made.day + 2 { return none }
+      made.has_reply = true
+    }
+    :find(i, n, upheld) => {
+      edit made = next.cases[i].complaints[n]
+      if made.status is not :pending or not (made.has_reply or @day >= made.day + 2) { return none }
+      made.status = if upheld { :upheld } else { :dismissed }
+      made.wants_amendment = upheld
+    }
+    :amend(i, days) => {
+      :trial(ends) = @cases[i].stage else return none
+      if @cases[i].amendments == 5 { return none }
+      next.cases[i].stage = :trial(max(ends, @day + days))
+      next.cases[i].amendments += 1
+      for edit made in next.cases[i].complaints { made.wants_amendment = false }
+    }
     :confirm(i) | :reverse(i) => {
-      :trial(since) = @cases[i].stage else return none
-      if step is :confirm(_) and @day < since + trial_days { return none }
+      :trial(ends) = @cases[i].stage else return none
+      is_held_up = @cases[i].complaints.any(made => made.status is :pending or made.wants_amendment)
+      if step is :confirm(_) and (@day < ends or is_held_up) { return none }
+      for edit made in next.cases[i].complaints {
+        if made.status is :pending { made.status = :lapsed }
+      }
+
       next.cases[i].stage = :closed
       edit line = next.routes[@cases[i].route]
       former = replace(edit line.former, [])
@@ -146,6 +201,21 @@ fn Model.random_step(self, edit rng: random.Rng) -> Step {
   }
 }
 
+// Returns a step in a trial, mostly one that's under way.
+fn Model.random_trial_step(self, edit rng: random.Rng) -> Step? {
+  tried = List.filled_by(@cases.size, i => i).filter(i => {
+    @cases[i].stage is :trial(_) or (not @cases[i].complaints.is_empty() and rng.below(8) == 0)
+  })
+
+  case = try rng.choice(tried)
+  (kind, made) = (rng.below(10), @cases[case].complaints.size)
+  if kind == 0 { return :amend(case, Days(1 + rng.below(4))) }
+  if kind == 1 and made > 0 { return :confirm(case) }
+  if kind < 6 or made == 0 { return :complain(case, parties[rng.below(3)]) }
+  complaint = made - 1 - rng.below(min(made, 4))
+  if kind < 8 { :reply(case, complaint) } else { :find(case, complaint, rng.below(2) == 0) }
+}
+
 fn take_step(edit state: State, model: Model, step: Step, named: List<Junction>) {
   now = on_day(model.day)
   ruling = Ruling { panelist: "judge", at: now, reason: "Heard", unserved_stops: named }
@@ -171,6 +241,18 @@ fn take_step(edit state: State, model: Model, step: Step, named: List<Junction>)
       trial = Trial { approval: ruling, first_conditions: Conditions { vehicles: 10, trial_days } }
       approve(edit state, "{i}", stored_case(state, i).revision.number, trial)
     }
+    :complain(i, party) => {
+      made = Complaint { association: party, member: "ben", at: now, reason: "Blocked" }
+      number = complain(edit state, "{i}", made, none)
+      expect number == model.cases[i].complaints.size + 1
+    }
+    :reply(i, n) =>
+      reply(edit state, ("{i}", n + 1), Reply { member: "ana", at: now, reason: "Once" })
+    :find(i, n, upheld) => make_finding(edit state, ("{i}", n + 1), upheld, ruling)
+    :amend(i, days) => {
+      conditions = Conditions { vehicles: 5, trial_days: days }
+      amend(edit state, "{i}", Amendment { ruling, conditions })
+    }
     :confirm(i) => confirm(edit state, "{i}", ruling)
     :reverse(i) => reverse(edit state, "{i}", ruling)
   }
@@ -181,7 +263,12 @@ fn stored_case(state: State, i: Int) -> Case { state.cases.get("{i}") else panic
 // Returns the State after a step, or none if the step is refused.
 fn try_step(state: State, model: Model, step: Step, named: List<Junction>) -> State? {
   var next = copy state
-  take_step(edit next, model, step, named) catch error.Error { status: 409, .. } { return none }
+  is_stranger = step is :complain(i, party) and not model.has_standing(party, model.cases[i])
+  take_step(edit next, model, step, named) catch error.Error(refusal) {
+    expect refusal.status == if is_stranger { 403 } else { 409 }
+    return none
+  }
+
   next
 }
 
@@ -191,7 +278,13 @@ fn expect_same(state: State, model: Model) {
   }
 
   for i, case in model.cases {
-    notices = stored_case(state, i).revision.notices
+    stored = stored_case(state, i)
+    if case.stage is :trial(ends) { expect stored.running_trial().ends_at() == on_day(ends) }
+    for n, made in case.complaints {
+      expect state.dispute(("{i}", n + 1)).status(stored) == made.status
+    }
+
+    notices = stored.revision.notices
     expect notices.size == case.notice_days.size
     for party, days in case.notice_days {
       notice = notices[party]
@@ -202,30 +295,38 @@ fn expect_same(state: State, model: Model) {
   }
 }
 
-test "notices, rulings and routes agree with a plain model" (seed: u64) {
+// Takes a step in both, unless the model refuses it.
+fn play(edit state: State, edit model: Model, step: Step) {
+  next = model.after(step) else {
+    expect try_step(state, model, step, []) is none
+    return
+  }
+
+  stranded = stop_junctions.filter(at => {
+    (model.served_stops().has(at) and not next.served_stops().has(at))
+      or (model.boarding_stops().has(at) and not next.boarding_stops().has(at))
+  })
+
+  if not stranded.is_empty() {
+    expect try_step(state, model, step, copy stranded[1..]) is none
+  }
+
+  state = try_step(state, model, step, stranded) else panic("a fair step was refused")
+  model = next
+  expect_same(state, model)
+}
+
+test "notices, rulings, complaints and routes agree with a plain model" (seed: u64) {
   var rng = random.new(seed), model = Model {}, state = State {}
   for at, stop in stops(stop_junctions) { state.stops.put(at, stop) }
   for party in parties { state.associations.put(party, Association { name: party }) }
 
+  trial_steps = rng.below(5)
   for _ in 0..100 {
     model.day += rng.below(2)
-    step = model.random_step(edit rng)
-    next = model.after(step) else {
-      expect try_step(state, model, step, []) is none
-      continue
+    play(edit state, edit model, model.random_step(edit rng))
+    for _ in 0..trial_steps {
+      play(edit state, edit model, model.random_trial_step(edit rng) else break)
     }
-
-    stranded = stop_junctions.filter(at => {
-      (model.served_stops().has(at) and not next.served_stops().has(at))
-        or (model.boarding_stops().has(at) and not next.boarding_stops().has(at))
-    })
-
-    if not stranded.is_empty() {
-      expect try_step(state, model, step, copy stranded[1..]) is none
-    }
-
-    state = try_step(state, model, step, stranded) else panic("a fair step was refused")
-    model = next
-    expect_same(state, model)
   }
 }

@@ -8,6 +8,7 @@ import ./scenes {
   Federation, add_party, add_route, answer_case, approve_case, file_case, lay_out_streets, log_in,
   notified, renew_period, revise_case, seat, send_street, sign_up, with_federation, with_server,
 }
+import ./trial_scenes { look_up, with_trial }
 
 test "two approvals at once can't strand a stop between them" with scenarios {
   with_federation(all => {
@@ -121,6 +122,58 @@ test "when a road's closing races a filing along it, only one of them happens" w
 
     is_filed = all.panel.get("/cases").int_at("cases.size") == 1
     expect statuses == if is_filed { [409, 201] } else { [204, 400] }
+  })
+}
+
+test "complaints made at once get their own numbers, and only three are pending" with scenarios {
+  with_trial(tried => {
+    (sampaloc, path) = (log_in("sampaloc"), "/cases/{tried.case}/complaints")
+    numbers = simulate(only: [], () => tasks.map_index(4, _ => {
+      reply = sampaloc.post(path, `{"reason":"Blocked"}`)
+      if reply.status() == 201 { "{reply.int_at("number")}" } else { scenes.refusal(reply) }
+    }))
+
+    expect numbers.sorted() == ["1", "2", "3", "409 too_many_complaints"]
+  })
+}
+
+test "when a confirmation races an amendment and a complaint, it never leaves one pending"
+    with scenarios {
+  with_trial(tried => {
+    wait(30 * day, jumps: 1)
+    (panel, sampaloc, case) = (log_in("panel"), log_in("sampaloc"), "/cases/{tried.case}")
+    amendment = `{"reason":"Fewer","conditions":{"vehicles":5,"trial_days":1}}`
+    statuses = simulate(only: [], () => tasks.map_index(3, i => {
+      reply = match i {
+        0 => panel.post("{case}/confirmation", `{"reason":"It worked"}`)
+        1 => panel.post("{case}/amendments", amendment)
+        else => sampaloc.post("{case}/complaints", `{"reason":"Blocked"}`)
+      }
+
+      reply.status()
+    }))
+
+    has_complaint = tried.complaints().int_at("complaints.size") == 1
+    if look_up(case).text_at("status") == "confirmed" {
+      expect statuses == [200, 409, 409] and not has_complaint
+    } else {
+      expect statuses == [409, 200, if has_complaint { 201 } else { 409 }]
+    }
+  })
+}
+
+test "whatever fails, a complaint and its speaker are saved together, and once" with scenarios {
+  with_trial(tried => {
+    sampaloc = log_in("sampaloc").with_header("idempotency-key", "complaint")
+    (path, body) = ("/cases/{tried.case}/complaints", `{"reason":"Blocked"}`)
+    reply = simulate(() => sampaloc.post(path, body))
+
+    is_saved = tried.complaints().int_at("complaints.size") == 1
+    if reply.end is :status(201) { expect is_saved }
+    expect scenarios.stored_rows("speakers").size == if is_saved { 2 } else { 1 }
+
+    expect sampaloc.post(path, body).int_at("number") == 1
+    expect tried.complaints().int_at("complaints.size") == 1
   })
 }
 
