@@ -4,7 +4,7 @@ import exec
 import json { Json }
 import ./harness {
   Member, add_associations, add_route, enter, lay_street, longest_path, longest_remarks, seat,
-  start,
+  start, with_largest_conditions,
 }
 
 data Impact is Json { unserved_stops: List<Int>, trips_impossible: Int }
@@ -36,14 +36,7 @@ fn file_case(applicant: Member, route: Text?, first: Int) -> Text {
 
 // Has the most text that a ruling may.
 fn largest_approval(unserved: List<Int>) -> Text {
-  remarks = longest_remarks()
-  conditions = json.object().put("vehicles", 5).put("trial_days", 365)
-  json.object()
-    .put("revision", 1)
-    .put("reason", remarks)
-    .put("unserved_stops", unserved)
-    .object("conditions", conditions.put("requirements", List.filled(20, remarks)))
-    .finish()
+  with_largest_conditions(json.object().put("revision", 1).put("unserved_stops", unserved))
 }
 
 fn main() {
@@ -90,6 +83,10 @@ fn main() {
   }
 
   panel.send("POST", "/cases/{case}/approval", largest_approval(impact.unserved_stops))
+  for _ in 0..5 {
+    panel.send("POST", "/cases/{case}/amendments", with_largest_conditions(json.object()))
+  }
+
   _ = exec.stop(server, :kill, 0s)
   server = start()
   if panel.api.get_json<Route>("/routes/{route}")
