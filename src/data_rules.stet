@@ -267,10 +267,7 @@ pub fn guard_findings(before: State, after: State, edit tx: Tx) {
 
   settled = after.cases.all_changes(before.cases, (id, _, case) => {
     :confirmed(trial, _) = case?.stage else return true
-    after.complaints.all().under(id).keys().all(key => {
-      after.findings.get(key) is some(finding)
-        and (not finding.upheld or trial.amendments.size > finding.amendments_before)
-    })
+    are_settled(after, id, trial)
   })
 
   kept_settled =
@@ -278,7 +275,16 @@ pub fn guard_findings(before: State, after: State, edit tx: Tx) {
   proved require kept_settled
 }
 
-// These two don't call complaints.stet, so that they would catch a mistake there.
+// These three don't call complaints.stet, so that they would catch a mistake there.
+fn are_settled(state: State, id: Str, trial: Trial) -> Bool {
+  claim result == validity.are_settled(state.complaints, state.findings, id, trial)
+
+  state.complaints.all().under(id).keys().all(key => {
+    state.findings.get(key) is some(finding)
+      and (not finding.upheld or trial.amendments.size > finding.amendments_before)
+  })
+}
+
 fn is_pending(state: State, key: ComplaintKey) -> Bool {
   state.complaints.has(key)
     and not state.findings.has(key)

@@ -6,6 +6,7 @@ import ./register
 import ./routes { Route }
 import ./state { AnswerKey, ComplaintKey, State }
 import ./terms { Terms }
+import ./validity
 
 const max_pending_complaints = 3
 
@@ -140,11 +141,7 @@ pub fn confirm(edit state: State, id: Str, ruling: Ruling) {
 }
 
 fn check_complaints_settled(state: State, id: Str, trial: Trial) {
-  claim succeeds == every key: ComplaintKey {
-    if key.0 == id and state.complaints.row(key) is not none {
-      complaints.is_settled(state.findings.row(key), trial)
-    }
-  }
+  claim succeeds == validity.are_settled(state.complaints, state.findings, id, trial)
 
   for key in state.complaints.all().under(id).keys() {
     complaints.check_settled(key.1, state.findings.get(key), trial)

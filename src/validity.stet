@@ -2,11 +2,12 @@
 // proves that every change keeps the three facts in `new_state_is_valid` true. They aren't tested
 // as the server runs, since that would measure every open case against the whole register.
 import server/store
-import ./hearing { Case }
+import ./complaints { Complaint, Finding }
+import ./hearing { Case, Trial }
 import ./overlap
 import ./paths { Path }
 import ./routes { Route }
-import ./state { State }
+import ./state { ComplaintKey, State }
 import ./streets { Junction, Metres, Road }
 
 pub type Network = store.Table<Road, Metres>
@@ -122,6 +123,21 @@ pub spec fn trials_match_routes(state: State) -> Bool {
 }
 
 spec fn is_under_way(case: Case) -> Bool { case.stage is :open | :on_trial(_) }
+
+// Each complaint in the case has a finding, and an amendment has followed each that upholds one.
+pub spec fn are_settled(
+  made: store.Table<ComplaintKey, Complaint>,
+  findings: store.Table<ComplaintKey, Finding>,
+  case: Text,
+  trial: Trial,
+) -> Bool {
+  opaque
+  every key: ComplaintKey {
+    if key.0 == case and made.row(key) is not none {
+      complaints.is_settled(findings.row(key), trial)
+    }
+  }
+}
 
 // Each stop on the path that isn't among those `named` still has a route. If the path picked up
 // there, so does some route.
