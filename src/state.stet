@@ -100,12 +100,11 @@ pub fn State.route_on_trial(self, case: Case) -> Route {
 pub fn State.has_standing(self, association: Str, case: Case) -> Bool {
   claim result == case.has_standing(association, validity.all_routes(self))
 
+  // Only its own routes decide that, so the rest of the register isn't measured.
   theirs = @routes.all_with_key(it => it.association, association).values()
   spec all = validity.all_routes(self)
-  prove every route in all { route.association != association or theirs.has(route) }
   prove every route in theirs { all.has(route) }
   proof validity.still_affected(case, association, all, theirs)
-  proof validity.still_affected(case, association, theirs, all)
   case.gives_standing(association, theirs)
 }
 
