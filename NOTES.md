@@ -3,6 +3,7 @@
 ## Open questions about the spec
 
 1. A complaint that's upheld after the fifth amendment can never be followed by another, so that trial can only be reversed. Both rules are kept as the ticket gives them. Should the panel get one more amendment in that case?
+2. An association's notices list every complaint that's pending against it in full, with no pages. With 6,000 of the longest, that lookup gets 507, and its notices have to be read from the cases. It takes dozens of associations complaining together. Should the list come in pages?
 
 ## Rules that must always hold
 

@@ -2,7 +2,7 @@
 
 An HTTP service that works out which drivers' associations may object to a route change and which neighborhoods would lose their ride, then carries the change through a hearing.
 
-The federation's **clerk** enters the streets, stops, associations and existing routes, and gives members their seats. An association's **representative** files a case, and each affected association gets a period in which to consent or object. The **panel** then rejects the case, or approves a trial on conditions, and later confirms or reverses it. Anyone who signs up can read the record.
+The federation's **clerk** enters the streets, stops, associations and existing routes, and gives members their seats. An association's **representative** files a case, and each affected association gets a period in which to consent or object. The **panel** then rejects the case, or approves a trial on conditions. Associations can complain about the trial, the applicant replies, and the panel makes a finding on each complaint. It may amend the conditions, and in the end confirms or reverses the trial. Anyone who signs up can read the record.
 
 ## Running it
 
@@ -13,13 +13,13 @@ The federation's **clerk** enters the streets, stops, associations and existing 
 |-|-|-|
 | `CLERK_NAME`, `CLERK_PASSWORD` | | Creates the clerk's account, once for each name. Every earlier clerk then becomes an ordinary member, and keeps any seat. A start that creates nobody changes nothing, so a store that already has two clerks needs a third name |
 | `OVERLAP_PERCENT` | 25 | The overlap at which an association may object |
-| `RESPONSE_DAYS` | 15 | How long it has to answer |
+| `RESPONSE_DAYS` | 15 | How long it has to answer, and an applicant to reply to a complaint |
 | `HOST`, `PORT`, `DATA` | 127.0.0.1, 8080, data | Where the service listens, and the folder for its data |
 | `STET_MEMORY` | all there is | The memory that it may use, such as `2G` |
 
-The whole record stays in memory, so keep it under half of `STET_MEMORY`. The most that one association can file takes about 90 MB if it affects 20 others, and 340 MB if it affects 1,000. The panel's renewals can add 24 MB to a revision that affects 1,000. A report on a full register can take another 150 MB while it runs. Once three quarters is in use, writes get 507, but an answer whose reason has up to 1,000 bytes still gets in.
+The whole record stays in memory, so keep it under half of `STET_MEMORY`. The most that one association can file takes about 90 MB if it affects 20 others, and 340 MB if it affects 1,000. The panel's renewals can add 24 MB to a revision that affects 1,000. The most complaints that can be pending in one trial take about 50 MB with their replies. A report on a full register can take another 150 MB while it runs. Once three quarters is in use, writes get 507, but an answer, a complaint or a reply whose reason has up to 1,000 bytes still gets in.
 
-Data that the first release saved still opens, but that release can't start on it afterward, so take a backup before you upgrade.
+Data that earlier releases saved still opens, but they may not start on it afterward, so take a backup before you upgrade.
 
 In another shell, this sets up a street with one route, and asks what cutting the route short would do:
 
@@ -60,16 +60,26 @@ Bodies are JSON, and `?` marks a field that can be left out. A `path` lists junc
 | Panel | `POST /cases/:id/renewals` | `revision`, `association`, `reason` |
 | Panel | `POST /cases/:id/rejection` | `revision`, `reason` |
 | Panel | `POST /cases/:id/approval` | `revision`, `reason`, `unserved_stops?`, `conditions`: `vehicles`, `trial_days`, `requirements?` |
+| Association with standing | `POST /cases/:id/complaints` | `reason`, `requirement?` |
+| Applicant | `POST /cases/:id/complaints/:number/reply` | `reason` |
+| Panel | `POST /cases/:id/complaints/:number/finding` | `upheld`, `reason` |
+| Panel | `POST /cases/:id/amendments` | `reason`, `conditions` |
 | Panel | `POST /cases/:id/confirmation` | `reason` |
 | Panel | `POST /cases/:id/reversal` | `reason`, `unserved_stops?` |
 
-Members can `GET` `/associations`, `/associations/:id/notices`, `/seats`, `/roads`, `/stops`, `/routes`, `/routes/:id`, `/cases`, `/cases/:id`, `/cases/:id/revisions/:number` and `/cases/:id/impact`. Roads, stops, routes and cases come in pages: pass `limit`, and a reply's `next` as `from`. `/cases` also takes a `status`, which is `open`, `withdrawn`, `rejected`, `on_trial`, `confirmed` or `reversed`.
+Members can `GET` `/associations`, `/associations/:id/notices`, `/seats`, `/roads`, `/stops`, `/routes`, `/routes/:id`, `/cases`, `/cases/:id`, `/cases/:id/revisions/:number`, `/cases/:id/complaints` and `/cases/:id/impact`. Roads, stops, routes, cases and complaints come in pages: pass `limit`, and a reply's `next` as `from`. `/cases` also takes a `status`, which is `open`, `withdrawn`, `rejected`, `on_trial`, `confirmed` or `reversed`.
 
 Sending a road with `two_way: false` never closes the other direction. To make a street one-way, `DELETE` the direction that's closed. That gets 409 while a route uses it, or the path that a reversal would bring back, or an open case's latest revision. Sending the road again reopens it.
 
 A renewal makes one association's period, running or ended, close a whole period from now, under the case's own terms. Its `served_at` and any answer stand, and the panel waits for the new `closes_at`. A notice lists its `renewals`, each with `panelist`, `at` and `reason`. It can have three, while its case is open and its revision is the latest.
 
-A member who filed, revised or answered in a case gets 403 for every ruling and renewal in it, even if their answer was replaced or was to an earlier revision. They may rule on other cases. The first release didn't save who filed or revised a case, or who gave an answer that was then replaced. So of those who spoke under it, only the members whose answers it kept are refused.
+An association other than the applicant has standing to complain if it has notice of the approved revision, or if its overlap with the trial path passes the case's threshold now. It can complain until the trial's `ends_at`, and have three complaints pending in a case. `requirement` is a position from 1 among those in force. A complaint has its `number`, `association`, `member`, `at`, `reason`, `requirement_text?` as it read then, `reply_by`, `status`, `reply?` and `finding?`. The applicant can reply once, before `reply_by`, even past the trial's end. The panel's finding waits for that reply or that moment, and takes the status from `pending` to `upheld` or `dismissed`. A reversal waits for nothing, and leaves pending complaints `lapsed`.
+
+An amendment replaces the conditions in force, and the route's vehicles change at once. The trial then ends `trial_days` from the amendment, unless it was to end later. It can have five, even once its time is up. A case's `trial` has the `conditions` and `ends_at` in force, its `first_conditions`, and its `amendments`, each with `panelist`, `at`, `reason` and `conditions`. A confirmation gets 409, which names the complaint, while one is pending or was upheld with no amendment since.
+
+`/associations/:id/notices` has three lists: its `notices` in open cases, the running `trials` in which it has standing, and the `complaints` that are pending against its own trials. They don't come in pages. One trial's worth of the longest complaints and replies fits (2,997 of them, or 73 MB), but twice that gets 507, and they then have to be read case by case.
+
+A member who filed, revised, answered, complained or replied in a case gets 403 for every ruling, finding, amendment and renewal in it, even if their answer was replaced or was to an earlier revision. They may rule on other cases. The first release didn't save who filed or revised a case, or who gave an answer that was then replaced. So of those who spoke under it, only the members whose answers it kept are refused.
 
 A case's impact is that of approving it if it's open, or of reversing it if it's on trial. Like a preview, it has:
 
@@ -86,9 +96,10 @@ A case's impact is that of approving it if it's open, or of reversing it if it's
 - A notice is dated at the change that served it, and only a new revision replaces it. Otherwise it can only gain a renewal, from a panelist, in an open case, dated when it's made. The panel approves or rejects only once every affected association has a notice, and a whole period has passed since every notice and every renewal.
 - A stop loses its last route, or the last that picks up there, only by a ruling that names it, and is never removed.
 - An answer comes from the association's own representative, on the latest revision of an open case, while its period runs. It's never removed, and a revision's number always stands for the same proposal.
-- A registered route changes only by a ruling, and only the panel rules. An approval saves the path that was last filed, with the vehicles that the panel allows and no more than were asked for. A rejection leaves the route alone, a confirmation only ends its trial, and a reversal brings back the service that the approval replaced.
-- Whoever files, revises or answers in a case stays on the record as having spoken in it, and nobody on that record rules or renews in that case.
-- A ruling is dated when it's made, and a trial is confirmed only after it has run its course. A case is never removed, and a closed one never changes.
+- A registered route changes only by a ruling, and only the panel rules. An approval saves the path that was last filed, with the vehicles that the panel allows and no more than were asked for. An amendment changes only the route's vehicles, again to no more than were asked for. A rejection leaves the route alone, a confirmation only ends its trial, and a reversal brings back the service that the approval replaced.
+- A complaint comes from the representative of an association with standing, while the trial's time runs. A reply comes from the applicant's, to a pending complaint, within the period. Only the panel makes a finding, on a pending complaint that has a reply or whose whole period has passed. Each says who made it and when, and is never changed or removed.
+- Whoever files, revises, answers, complains or replies in a case stays on the record as having spoken in it, and nobody on that record rules, makes a finding, amends or renews in that case.
+- A ruling is dated when it's made, and no amendment is changed or removed. A trial is confirmed only once the days of its approval and of each amendment have run, every complaint has a finding, and an amendment has followed each finding that upholds one. A case is never removed, and a closed one never changes.
 - Only the applicant files, revises or withdraws, and not on another association's route. Only the clerk enters associations, roads, stops and existing routes, or seats a member.
 
 **Proved for every handler, but not checked as the server runs** (src/validity.stet). These hold of a new store, and each change keeps them true. Nothing looks for older rows that break them.
@@ -101,13 +112,15 @@ A case's impact is that of approving it if it's open, or of reversing it if it's
 
 - The metres shared in each direction are measured exactly, and an association is affected if and only if it passes the threshold. It never passes unless it goes from some junction to the next in the same direction as the proposal.
 - Filing or revising gives notice to just the affected associations.
-- A path is accepted if and only if the network has its roads. An answer, a revision, a renewal, a rejection, an approval and a confirmation are each refused by the case just when its rules say so.
+- A path is accepted if and only if the network has its roads. An answer, a revision, a renewal, a rejection, an approval, an amendment and a confirmation are each refused by the case just when its rules say so. So are a reply and a finding by their complaint, and a confirmation by the case's complaints.
+- An association has standing if and only if it isn't the applicant, and has notice or passes the threshold on the stored register.
+- An amendment never brings a trial's end forward, and puts it off only as far as its own days reach.
 - A renewal lets its association answer for a whole period from then. It takes no time from anyone, and gives none to another association.
 - A ruling's list of stops is accepted if and only if it has exactly those that lose their last route or their last pick-up on the stored register.
 - A report lists just those stops, under their neighborhoods, and says rightly whether a route would still pick up in each of those. It has just the stops on the old and new paths, each with the right number of vehicles before and after, and whether that's over capacity.
 
-**Where the proofs stop.** They're about calls that return, so they don't rule out a panic, which saves nothing. They take on trust the store, the sign-in that says who is calling, the library's comparison of names, and the machine's clock. They don't see requests or replies.
+**Where the proofs stop.** They're about calls that return, so they don't rule out a panic, which saves nothing. They take on trust the store, the sign-in that says who is calling, the library's comparison of names, and the machine's clock. They don't see requests or responses.
 
 **Checked on every change, and not proved:** the quotas on associations, roads, stops, routes, cases and revisions.
 
-**Only tested:** that a handler accepts a fair request and saves what was sent, under the operator's terms; that a reply or a report is made from the right rows; trips; that a road which nothing uses can be closed; that a new clerk replaces the earlier ones; and what survives races and crashes. Each rule in src/data_rules.stet is tested to refuse a bad change, and each of its quotas at the limit. Trips and whole histories of hearings are compared with plain models. test/largest.stet fills the register and the open docket, where a ruling or a report takes under half a second and the server about 190 MB. test/memory.stet has associations file until their quotas or the memory run out, and checks that a rival can still object. test/upgrade.stet starts the server on data that the first release saved.
+**Only tested:** that a handler accepts a fair request and saves what was sent, under the operator's terms; that a response or a report is made from the right rows, including a complaint's status and requirement, the conditions in force and the lists of trials and complaints; the limit of three pending complaints; trips; that a road which nothing uses can be closed; that a new clerk replaces the earlier ones; and what survives races and crashes. Each rule in src/data_rules.stet is tested to refuse a bad change, and each of its quotas at the limit. Trips and whole histories of hearings are compared with plain models. test/largest.stet fills the register and the open docket, where a ruling or a report takes under half a second and the server about 190 MB. test/largest_trial.stet gives one trial the most amendments and pending complaints. test/memory.stet has associations file until their quotas or the memory run out, and checks that a short objection, complaint and reply still get in. test/upgrade.stet starts the server on data that the first release saved, and several scenes also run on a trial that the second saved.
