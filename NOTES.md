@@ -2,16 +2,15 @@
 
 ## Open questions about the spec
 
-1. A complaint that's upheld after the fifth amendment can never be followed by another, so that trial can only be reversed. Both rules are kept as the ticket gives them. Should the panel get one more amendment in that case?
-2. An association's notices list every complaint that's pending against it in full, with no pages. With 6,000 of the longest, that lookup gets 507, and its notices have to be read from the cases. It takes dozens of associations complaining together. Should the list come in pages?
+1. Should the panel be able to strike off a mistaken route that's a stop's last? The ticket on striking off doesn't mention stops, and SPEC.md says that leaving one with no service always takes the panel's ruling (rule 3). So the clerk gets 409 for such a route. That's no obstacle to a duplicate, or to a route under the wrong association once the right one is registered. But one on the wrong streets, which alone serves a stop there, stays until another route serves that stop, or its association files a case to move it.
 
 ## Rules that must always hold
 
 1. If my association's overlap passes the threshold, we get our whole response period before the panel rules, even if it was a revision or another route's change that brought us in. Nothing shortens our period, and the panel never rules while it runs, renewed or not.
 2. A jeepney that goes the other way along our road never counts as overlapping us.
-3. My stop never loses its last route, or the last that picks up there, unless the panel names that stop in a ruling. That goes for reversing a trial too.
+3. My stop never loses its last route, or the last that picks up there, unless the panel names that stop in a ruling. That goes for reversing a trial too, and the clerk can't strike such a route off.
 4. Only we answer for our association, while our period runs, and nobody removes our answer. Our consent counts only for the revision that we gave it to.
-5. A route on the register changes only by the panel's ruling, and only as that says. A reversal puts back exactly what ran before.
+5. A route's path and vehicles change only by the panel's ruling, and only as that says. A route leaves the register only by a ruling, or by the clerk striking it off. A reversal puts back exactly what ran before.
 6. A trial isn't confirmed before it has run its course, and a closed case stays closed and on the record.
 7. Only we file a case about our route, and only we revise or withdraw it.
 8. However much memory other associations fill with their filings, we can still save a short objection while our period runs, a short complaint while a trial runs, and a short reply to a complaint against us.
@@ -20,14 +19,17 @@
 11. The panel makes no finding on a complaint against us until we've replied, or have had our whole period to.
 12. No amendment shortens a trial, changes its path, or allows more vehicles than were asked for.
 13. Only we complain or reply for our association, and no complaint, reply or finding is ever changed or removed.
+14. Our route is never struck off while our case about it is under way, or once the panel has confirmed it.
 
 ## Other rules
 
 **The network**
 - Every route through a stop's junction serves that stop, in either direction.
 - Sending a road or a stop again corrects it, but a road keeps its length while a route or an open case uses it. A stop can't be removed.
-- The clerk can register a route that already runs at any time, with no hearing, but can't change or remove one, even to mend a mistake.
-- A route can't be closed. Only the reversal of a new route's trial removes one.
+- The clerk can register a route that already runs at any time, with no hearing, but can't edit one. To mend a mistake, they register the right route and then strike off the wrong one.
+- No case can ask to close a route. The only ruling that removes one is the reversal of a new route's trial.
+- A confirmation bars striking off its route for good, whatever becomes of later cases about it.
+- Nothing records who struck a route off, or what it was. A closed case about it keeps its id.
 - Names that differ only in case or in spaces at either end are the same association or neighborhood.
 
 **Measuring**
@@ -47,7 +49,7 @@
 - A revision restarts everyone's period, and answers and renewals don't carry over to it. An association that it no longer affects has no notice of it, and isn't waited for.
 - If the clock has been set back, a renewal leaves a period that ends later as it is. It still counts as one of the three.
 - The panel never rules early, even once everyone has answered.
-- An association that a registration or a trial brings over the threshold gets notice of each open case at that moment. A notice stands even if the overlap later goes away.
+- An association that a registration or a trial brings over the threshold gets notice of each open case at that moment. A notice stands even if the overlap later goes away, as when the route is struck off. Its association can still answer, and complain about the trial.
 - Silence is neither consent nor objection, and an objection isn't a veto. If nobody is affected, the panel may rule at once.
 - The applicant can revise or withdraw until the panel rules.
 - The panel may allow fewer vehicles than were asked for, but not more. Its other requirements are recorded for complaints to cite, and not enforced.
