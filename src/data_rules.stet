@@ -417,13 +417,23 @@ fn is_running(notice: Notice, terms: Terms, now: ChangeTime) -> Bool {
 
 pub fn guard_routes(before: State, after: State, edit tx: Tx) {
   by_ruling = after.routes.all_changes(before.routes, (id, was, route) => {
-    (was is none and route?.tenure == :settled and tx.role >= clerk_role)
-      or ruling_on_route(before, after, id) is not none
+    is_clerks_step = route is none or (was is none and route?.tenure == :settled)
+    (is_clerks_step and tx.role >= clerk_role) or ruling_on_route(before, after, id) is not none
   })
 
   kept_by_ruling =
-    tx.keeps_rule("a route is registered by the clerk, or changed by a ruling", by_ruling)
+    tx.keeps_rule("the clerk registers or strikes off a route, or a ruling changes it", by_ruling)
   proved require kept_by_ruling
+
+  held_stay = after.routes.all_changes(before.routes, (id, _, route) => {
+    route is not none
+      or ruling_on_route(before, after, id) is not none
+      or not (is_held_by_case(before, id) or is_held_by_case(after, id))
+  })
+
+  kept_held_stay =
+    tx.keeps_rule("a route isn't struck off if its case is under way or confirmed", held_stay)
+  proved require kept_held_stay
 
   none_stranded = after.routes.all_changes(before.routes, (id, was, _) => {
     old_route = was else return true
@@ -500,6 +510,13 @@ fn ruling_on_route(before: State, after: State, route: Str) -> Ruling? {
 
   (id, was) = try before.cases.find(it => it.route_under_way, route)
   new_ruling(was, after.cases.get(id))
+}
+
+fn is_held_by_case(state: State, route: Str) -> Bool {
+  claim result == validity.is_held_by_case(state.cases, route)
+
+  state.cases.count_by(it => it.route_under_way, route) > 0
+    or state.cases.count_by(it => it.route_confirmed, route) > 0
 }
 
 // This doesn't call coverage.stet, so that it would catch a mistake there.

@@ -5,6 +5,7 @@ import random
 import ./complaints { Complaint, Finding, Reply }
 import ./docket
 import ./hearing { Amendment, Answer, Application, Conditions, NamedStops, Renewal, Trial }
+import ./paths { Junctions }
 import ./register
 import ./samples { application, on_day, proposal, route, service }
 import ./state { Association }
@@ -666,16 +667,63 @@ test "a confirmation waits for each finding, and an amendment if it upholds" {
 }
 
 test "a route is registered by the clerk, or changed by a ruling" {
-  rule = "a route is registered by the clerk, or changed by a ruling"
+  rule = "the clerk registers or strikes off a route, or a ruling changes it"
   (before, longer) = (with_open_case(), route("tondo", [1, 2, 3]))
   expect broken_by("clerk", before, state => state.routes.put("new", longer)) == ""
   expect broken_by("judge", before, state => state.routes.put("new", longer)) == rule
   untried = Route { ..longer, tenure: :on_trial(none) }
   expect broken_by("clerk", before, state => state.routes.put("new", untried)) == rule
   for user in ["clerk", "judge", "ana"] {
-    expect broken_by(user, before, state => state.routes.remove("tondo's")) == rule
+    expect broken_by(user, before, state => state.routes.remove("tondo's"))
+      == if user == "clerk" { held_rule } else { rule }
     expect broken_by(user, before, state => state.routes.put("tondo's", longer)) == rule
   }
+}
+
+const held_rule = "a route isn't struck off if its case is under way or confirmed"
+
+test "only the clerk strikes off a route, and even they can't edit it" {
+  rule = "the clerk registers or strikes off a route, or a ruling changes it"
+  var before = with_open_case()
+  before.routes.put("copy", route("tondo", [1, 2]))
+  for user in ["clerk", "judge", "ana"] {
+    expect broken_by(user, before, state => state.routes.remove("copy"))
+      == if user == "clerk" { "" } else { rule }
+    expect broken_by(user, before, state => state.routes.put("copy", route("tondo", [1, 2, 3])))
+      == rule
+  }
+}
+
+test "a route isn't struck off if its case is under way or confirmed" {
+  status = each(Status.all)
+  var before = at_stage(status)
+  before.routes.put("spare", route("tondo", [1, 2, 3, 4]))  // so that no stop is stranded
+  expect broken_by("clerk", before, state => state.routes.remove("tondo's"))
+    == if status is :withdrawn | :rejected | :reversed { "" } else { held_rule }
+}
+
+test "a route isn't struck off in the change that files or withdraws its case" {
+  var before = with_open_case()
+  before.seats.put("clerk", :representative("tondo"))
+  before.routes.put("copy", route("tondo", [1, 2]))
+  expect broken_by("clerk", before, state => {
+    docket.withdraw(edit state, "case", on_day(0))
+    state.routes.remove("tondo's")
+  }) == held_rule
+
+  asked = application("tondo", "copy", [1, 2])
+  expect broken_by("clerk", before, state => {
+    docket.file(edit state, "next", "clerk", asked, Terms {}, on_day(0))
+    state.routes.remove("copy")
+  }) == held_rule
+}
+
+test "the clerk can't strike off a stop's last route, or the last that picks up there" {
+  var before = with_open_case()
+  (other, is_fair) = each<(Junctions, Bool)>(([2, 3], false), ([4, 3], false), ([3, 4], true))
+  before.routes.put("cubao's", route("cubao", other))
+  expect broken_by("clerk", before, state => state.routes.remove("paco's"))
+    == if is_fair { "" } else { "a stop loses its service only if the panel names it" }
 }
 
 // Approves the case as a handler might that forgot about the stops.

@@ -64,6 +64,48 @@ pub fn add_route(edit state: State, id: Str, route: Route, now: Moment) {
   serve_late_notices(edit state, route.association, now)
 }
 
+// Removes a route that was entered by mistake. The notices that it brought its association stand.
+pub fn strike_off(edit state: State, id: Str) {
+  claim succeeds
+    == ((old state).routes.row(id) is not none
+      and not validity.is_held_by_case((old state).cases, id)
+      and every at: Junction { not loses_service(old state, id, none, at) })
+
+  claim if succeeds {
+    state.routes.row(id) is none and state.routes.differs_only_at((old state).routes, id)
+  }
+
+  claim identical(state, State { ..old state, routes: state.routes })
+
+  // The harm: a stop on its path has no ride any more.
+  claim if succeeds and (old state).routes.row(id) is some(was) {
+    validity.is_served_or_named(state, was.service.path, [])
+  }
+
+  claim if succeeds and validity.everyone_has_notice(old state) {
+    validity.everyone_has_notice(state)
+  }
+
+  if not state.routes.has(id) { fail error.not_found() }
+  if state.cases.find(it => it.route_under_way, id) is not none {
+    fail error.conflict("that route has a case under way", code: "route_has_case")
+  }
+
+  if state.cases.count_by(it => it.route_confirmed, id) > 0 {
+    fail error.conflict("the panel has confirmed that route", code: "route_confirmed")
+  }
+
+  if change_to(state, id, none).unserved_stops().first() is some(at) {
+    fail error.conflict(
+      "stop {at} would have no service, which only the panel can allow",
+      code: "stop_not_ruled_on",
+    )
+  }
+
+  state.routes.remove(id)
+  proof validity.others_keep_notices(old state, state, none)
+}
+
 // Replaces, adds or removes a route on the panel's word. Nothing else changes a route's service.
 pub fn carry_out(edit state: State, ruling: Ruling, id: Str, route: Route?) {
   claim succeeds == every at: Junction {

@@ -35,6 +35,7 @@ pub data CaseIndexes {
   applicant: store.Index<Text>,
   open_applicant: store.Index<Text>,
   route_under_way: store.Index<Text>,
+  route_confirmed: store.Index<Text>,
 }
 
 pub CaseIndexes is store.Indexes<Text, Case> {
@@ -43,6 +44,7 @@ pub CaseIndexes is store.Indexes<Text, Case> {
     @applicant.add(case.applicant)
     if case.stage is :open { @open_applicant.add(case.applicant) }
     if case.stage is :open | :on_trial(_) { @route_under_way.add_unique(case.route) }
+    if case.stage is :confirmed(_, _) { @route_confirmed.add(case.route) }
   }
 }
 

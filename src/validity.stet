@@ -7,7 +7,7 @@ import ./hearing { Case, Trial }
 import ./overlap
 import ./paths { Path }
 import ./routes { Route }
-import ./state { ComplaintKey, State }
+import ./state { CaseIndexes, ComplaintKey, State }
 import ./streets { Junction, Metres, Road }
 
 pub type Network = store.Table<Road, Metres>
@@ -123,6 +123,18 @@ pub spec fn trials_match_routes(state: State) -> Bool {
 }
 
 spec fn is_under_way(case: Case) -> Bool { case.stage is :open | :on_trial(_) }
+
+// Some case about the route is under way, or has been confirmed.
+pub spec fn is_held_by_case(
+  cases: store.Table<Text, Case, store.InMemory, CaseIndexes>,
+  route: Text,
+) -> Bool {
+  any id: Text {
+    cases.row(id) is some(case)
+      and case.route == route
+      and case.stage is :open | :on_trial(_) | :confirmed(_, _)
+  }
+}
 
 // Each complaint in the case has a finding, and an amendment has followed each that upholds one.
 pub spec fn are_settled(

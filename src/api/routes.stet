@@ -14,6 +14,7 @@ pub fn add_routes(edit router: http.Router<Text>) {
   router.read("GET /routes", list)
   router.read("GET /routes/:id", show)
   router.write("POST /routes", create)
+  router.write("DELETE /routes/:id", strike_off)
 }
 
 data RouteView is Json {
@@ -59,5 +60,12 @@ fn create(clerk: Staff<Text>, request: Request, new: NewRoute) -> Response {
     (id, route) = (tx.new_id(), Route { association: new.association, name: new.name, service })
     register.add_route(edit state, id, route, tx.now)
     Created(view(id, route)).respond()
+  })
+}
+
+fn strike_off(clerk: Staff<Text>, request: Request, id: Str) -> Response {
+  database.write(request, clerk, (state, _) => {
+    register.strike_off(edit state, id)
+    http.empty(204)
   })
 }

@@ -1,5 +1,10 @@
-import server/scenarios { kill, start }
-import /src/scenes { add_association, add_route, lay_out_streets, log_in, refusal, with_server }
+import server/scenarios { day, kill, start, wait }
+import /src/rival_scenes { loads, preview, strike, with_rivals }
+import /src/scenes {
+  add_association, add_route, answer_case, approve_case, file_case, lay_out_streets, log_in,
+  notified, refusal, with_server,
+}
+import /src/trial_scenes { look_up, register_route }
 
 test "the clerk registers a route that follows the streets" with scenarios {
   with_server(() => {
@@ -28,5 +33,124 @@ test "a road's length can be corrected until a route uses it" with scenarios {
     expect clerk.post("/roads", against_it).status() == 204
     expect refusal(clerk.post("/roads", against_it.replace("false", "true"))) == "409 road_in_use"
     lay_out_streets(clerk)  // Sending a road again as it is does no harm.
+  })
+}
+
+test "only the clerk strikes off a copy, which then adds to no load" with scenarios {
+  with_rivals(all => {
+    twin = register_route(all.tondo.id, [1, 2, 3, 2, 1])
+    expect loads(all.preview()) == ["Pritil 90", "Carriedo 60"]
+    for member in ["tondo", "panel"] { expect strike(twin, member).status() == 403 }
+    expect strike(twin).status() == 204
+    expect loads(all.preview()) == ["Pritil 60", "Carriedo 30"]
+
+    kill()
+    start([])
+    expect look_up("/routes/{twin}").status() == 404
+    expect strike(twin).status() == 404
+    expect strike(twin, "tondo").status() == 403
+    routes = look_up("/routes")
+    expect routes.int_at("routes.size") == 2 and not routes.contains(twin)
+    expect refusal(preview(all.tondo, twin, [1, 2])) == "400 unknown_route"
+  })
+}
+
+test "a route that's struck off overlaps nothing, and keeps no road in use" with scenarios {
+  with_rivals(all => {
+    clerk = log_in("clerk")
+    expect all.preview().text_at("overlaps.0.association") == all.sampaloc.id
+    expect all.preview().int_at("overlaps.0.same_direction_metres") == 1_800
+    expect refusal(clerk.delete("/roads/2/4")) == "409 road_in_use"
+
+    expect strike(all.sampalocs).status() == 204
+    expect all.preview().json_at("overlaps") == "[]"
+    expect clerk.delete("/roads/2/4").status() == 204
+  })
+}
+
+test "a notice, its answer and its period outlast the route that brought them" with scenarios {
+  with_rivals(all => {
+    id = file_case(all.tondo, all.tondos, [1, 2, 3, 2, 4, 2, 1]).text_at("id")
+    expect answer_case(all.sampaloc, id, 1, "object").status() == 200
+    expect strike(all.sampalocs).status() == 204
+
+    case = look_up("/cases/{id}")
+    expect notified(case) == [all.sampaloc.id]
+    expect case.text_at("revision.notices.0.answer.stance") == "object"
+    wait(14 * day, jumps: 1)
+    expect refusal(approve_case(log_in("panel"), id)) == "409 period_running"
+    wait(day, jumps: 1)
+    expect approve_case(log_in("panel"), id).status() == 200
+  })
+}
+
+test "an open case keeps its route on the register, until it's withdrawn or rejected"
+    with scenarios {
+  with_rivals(all => {
+    id = all.ask_for_more().text_at("id")
+    expect refusal(strike(all.sampalocs)) == "409 route_has_case"
+    status = each("withdrawn", "rejected")
+    ending = if status == "withdrawn" {
+      all.sampaloc.representative.post("/cases/{id}/withdrawal", "")
+    } else {
+      wait(15 * day, jumps: 1)
+      log_in("panel").post("/cases/{id}/rejection", `{"revision":1,"reason":"No"}`)
+    }
+
+    expect ending.status() == 200
+    expect strike(all.sampalocs).status() == 204
+    case = look_up("/cases/{id}")
+    expect case.text_at("status") == status and case.json_at("revision.path") == "[1,2,4,2,1]"
+    expect refusal(all.ask_for_more()) == "400 unknown_route"
+  })
+}
+
+test "a trial keeps its route on the register, for good if it's confirmed" with scenarios {
+  with_rivals(all => {
+    id = all.ask_for_more().text_at("id")
+    wait(15 * day, jumps: 1)
+    expect approve_case(log_in("panel"), id, vehicles: 35).status() == 200
+    expect refusal(strike(all.sampalocs)) == "409 route_has_case"
+    wait(30 * day, jumps: 1)
+    expect refusal(strike(all.sampalocs)) == "409 route_has_case"
+
+    ending = each("confirmation", "reversal")
+    expect log_in("panel").post("/cases/{id}/{ending}", `{"reason":"Heard"}`).status() == 200
+    if ending == "reversal" {
+      expect strike(all.sampalocs).status() == 204
+      expect look_up("/cases/{id}").text_at("status") == "reversed"
+      return
+    }
+
+    expect refusal(strike(all.sampalocs)) == "409 route_confirmed"
+
+    // Neither a later case nor a restart frees it.
+    later = all.ask_for_more().text_at("id")
+    expect log_in("sampaloc").post("/cases/{later}/withdrawal", "").status() == 200
+    kill()
+    start([])
+    expect refusal(strike(all.sampalocs)) == "409 route_confirmed"
+  })
+}
+
+test "striking off a route makes room in the quota" with scenarios {
+  with_rivals(all => {
+    clerk = log_in("clerk")
+    ids = List.filled_by(29, _ => add_route(clerk, all.sampaloc.id, [2, 4, 2]).text_at("id"))
+    expect add_route(clerk, all.sampaloc.id, [2, 4, 2]).status() == 409
+    expect strike(ids[0]).status() == 204
+    expect add_route(clerk, all.sampaloc.id, [2, 4, 2]).status() == 201
+  })
+}
+
+test "a stop's last route, or last pick-up, isn't struck off until another takes over"
+    with scenarios {
+  with_rivals(all => {
+    refused = strike(all.tondos)
+    expect refusal(refused) == "409 stop_not_ruled_on" and refused.contains("stop 3 ")
+    _ = register_route(all.sampaloc.id, [1, 2, 3])  // It only arrives at Carriedo.
+    expect refusal(strike(all.tondos)) == "409 stop_not_ruled_on"
+    _ = register_route(all.sampaloc.id, [3, 2, 1])
+    expect strike(all.tondos).status() == 204
   })
 }
