@@ -15,7 +15,12 @@ const test_terms = Terms { threshold: 50, response_days: 2 }
 const trial_days = 3
 
 // A route that isn't running has an empty `path`, as a route that isn't on trial has no `former`.
-data PlainRoute { party: Text, path: List<Junction> = [], former: List<Junction> = [] }
+data PlainRoute {
+  party: Text,
+  path: List<Junction> = [],
+  former: List<Junction> = [],
+  is_confirmed: Bool = false,
+}
 
 type PlainStage = open | trial(ends: Int) | closed
 
@@ -73,6 +78,10 @@ fn Model.give_notices(edit self) {
   }
 }
 
+fn Model.has_case(self, line: Int) -> Bool {
+  @cases.any(case => case.route == line and case.stage is not :closed)
+}
+
 fn Model.is_ready(self, case: PlainCase) -> Bool {
   case.stage is :open and case.notice_days.all((_, days) => @day >= days[days.size - 1] + 2)
 }
@@ -92,6 +101,7 @@ fn Model.boarding_stops(self) -> List<Junction> {
 
 type Step =
   | register(party: Text, path: Junctions)
+  | strike_off(route: Int)
   | file(route: Int, party: Text, path: Junctions)
   | revise(case: Int, path: Junctions)
   | withdraw(case: Int)
@@ -110,8 +120,18 @@ fn Model.after(self, step: Step) -> Model? {
   var next = copy self
   match step {
     :register(party, path) => next.routes.push(PlainRoute { party, path })
+    :strike_off(line) => {
+      if @routes[line].path.is_empty() or @routes[line].is_confirmed or @has_case(line) {
+        return none
+      }
+
+      next.routes[line].path = []
+      if next.served_stops() != @served_stops() or next.boarding_stops() != @boarding_stops() {
+        return none
+      }
+    }
     :file(line, party, path) => {
-      if @cases.any(case => case.route == line and case.stage is not :closed) { return none }
+      if @has_case(line) { return none }
       if line == @routes.size { next.routes.push(PlainRoute { party }) }
       next.cases.push(PlainCase { route: line, path, stage: :open, notice_days: Map() })
     }
@@ -171,7 +191,7 @@ fn Model.after(self, step: Step) -> Model? {
       next.cases[i].stage = :closed
       edit line = next.routes[@cases[i].route]
       former = replace(edit line.former, [])
-      if step is :reverse(_) { line.path = former }
+      if step is :reverse(_) { line.path = former } else { line.is_confirmed = true }
     }
   }
 
@@ -222,6 +242,7 @@ fn take_step(edit state: State, model: Model, step: Step, named: List<Junction>)
   match step {
     :register(party, path) =>
       register.add_route(edit state, "{model.routes.size}", route(party, path), now)
+    :strike_off(line) => register.strike_off(edit state, "{line}")
     :file(line, party, path) => file(
       edit state,
       "{model.cases.size}",
@@ -264,8 +285,9 @@ fn stored_case(state: State, i: Int) -> Case { state.cases.get("{i}") else panic
 fn try_step(state: State, model: Model, step: Step, named: List<Junction>) -> State? {
   var next = copy state
   is_stranger = step is :complain(i, party) and not model.has_standing(party, model.cases[i])
+  is_missing = step is :strike_off(line) and model.routes[line].path.is_empty()
   take_step(edit next, model, step, named) catch error.Error(refusal) {
-    expect refusal.status == if is_stranger { 403 } else { 409 }
+    expect refusal.status == if is_stranger { 403 } else if is_missing { 404 } else { 409 }
     return none
   }
 
@@ -325,6 +347,10 @@ test "notices, rulings, complaints and routes agree with a plain model" (seed: u
   for _ in 0..100 {
     model.day += rng.below(2)
     play(edit state, edit model, model.random_step(edit rng))
+    if not model.routes.is_empty() and rng.below(5) == 0 {
+      play(edit state, edit model, :strike_off(rng.below(model.routes.size)))
+    }
+
     for _ in 0..trial_steps {
       play(edit state, edit model, model.random_trial_step(edit rng) else break)
     }

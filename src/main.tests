@@ -4,11 +4,12 @@ import tasks
 import server/access_test { Customer }
 import server/request_search
 import server/scenarios { Reply, day, wait }
+import ./rival_scenes { with_rivals }
 import ./scenes {
   Federation, add_party, add_route, answer_case, approve_case, file_case, lay_out_streets, log_in,
   notified, renew_period, revise_case, seat, send_street, sign_up, with_federation, with_server,
 }
-import ./trial_scenes { look_up, with_trial }
+import ./trial_scenes { look_up, register_route, with_trial }
 
 test "two approvals at once can't strand a stop between them" with scenarios {
   with_federation(all => {
@@ -125,6 +126,35 @@ test "when a road's closing races a filing along it, only one of them happens" w
   })
 }
 
+test "when striking off a route races a filing about it, only one of them happens" with scenarios {
+  with_rivals(all => {
+    clerk = log_in("clerk")
+    statuses = simulate(only: [], () => tasks.map_index(2, i => {
+      reply = if i == 0 {
+        clerk.delete("/routes/{all.sampalocs}")
+      } else {
+        file_case(all.sampaloc, all.sampalocs, [1, 2, 4])
+      }
+
+      reply.status()
+    }))
+
+    is_filed = clerk.get("/cases").int_at("cases.size") == 1
+    expect statuses == if is_filed { [409, 201] } else { [204, 400] }
+    expect clerk.get("/routes/{all.sampalocs}").status() == if is_filed { 200 } else { 404 }
+  })
+}
+
+test "striking off a route and its copy at once can't strand a stop between them" with scenarios {
+  with_rivals(all => {
+    (clerk, ids) = (log_in("clerk"), [all.tondos, register_route(all.tondo.id, [1, 2, 3, 2, 1])])
+    statuses =
+      simulate(only: [], () => tasks.map_index(2, i => clerk.delete("/routes/{ids[i]}").status()))
+    expect statuses.sorted() == [204, 409]
+    expect clerk.get("/routes").int_at("routes.size") == 2
+  })
+}
+
 test "complaints made at once get their own numbers, and only three are pending" with scenarios {
   with_trial(tried => {
     (sampaloc, path) = (log_in("sampaloc"), "/cases/{tried.case}/complaints")
@@ -208,7 +238,10 @@ fn set_up(name: Str) -> Customer {
   _ = clerk.delete("/roads/{east}/{west}")
   _ = send_street(clerk, west, east, 500)
   _ = clerk.post("/stops", "\{\"stops\":[{stop.put("capacity", 5).finish()}]}")
-  _ = add_route(clerk, rival.id, [west, east])
+
+  // Two copies are left, so that either can be struck off without stranding the stop.
+  copies = List.filled_by(3, _ => add_route(clerk, rival.id, [west, east]).text_at("id"))
+  _ = clerk.delete("/routes/{copies[2]}")
 
   contested = file_case(applicant, none, [west, east]).text_at("id")
   _ = revise_case(applicant, contested, [west, east, west])

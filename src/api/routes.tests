@@ -1,10 +1,10 @@
 import server/scenarios { day, kill, start, wait }
 import /src/rival_scenes { loads, preview, strike, with_rivals }
 import /src/scenes {
-  add_association, add_route, answer_case, approve_case, file_case, lay_out_streets, log_in,
-  notified, refusal, with_server,
+  add_association, add_party, add_route, answer_case, approve_case, file_case, lay_out_streets,
+  log_in, notified, refusal, with_server,
 }
-import /src/trial_scenes { look_up, register_route }
+import /src/trial_scenes { look_up, notices_of, register_route, with_new_or_saved_trial }
 
 test "the clerk registers a route that follows the streets" with scenarios {
   with_server(() => {
@@ -152,5 +152,45 @@ test "a stop's last route, or last pick-up, isn't struck off until another takes
     expect refusal(strike(all.tondos)) == "409 stop_not_ruled_on"
     _ = register_route(all.sampaloc.id, [3, 2, 1])
     expect strike(all.tondos).status() == 204
+  })
+}
+
+test "a complaint, and standing by a notice, outlast the route behind them" with scenarios {
+  with_new_or_saved_trial(tried => {
+    expect tried.complain().status() == 201
+    expect refusal(strike(tried.route)) == "409 route_has_case"
+    routes = look_up("/routes")
+    ids = List.filled_by(2, i => routes.text_at("routes.{i}.id"))
+    sampalocs = ids.first_where(id => id != tried.route) else panic("Sampaloc has a route")
+    expect strike(sampalocs).status() == 204
+
+    expect tried.complaints().text_at("complaints.0.status") == "pending"
+    expect notices_of(tried.sampaloc).text_at("trials.0.case") == tried.case
+    expect tried.complain().status() == 201
+  })
+}
+
+test "standing by overlap goes with the route, and a complaint already made stays" with scenarios {
+  with_new_or_saved_trial(tried => {
+    paco = add_party(log_in("clerk"), "paco")
+    pacos = register_route(paco.id, [1, 2, 3])
+    expect tried.complain("paco").status() == 201
+    expect strike(pacos).status() == 204
+
+    expect refusal(tried.complain("paco")) == "403 no_standing"
+    expect notices_of(paco.id).int_at("trials.size") == 0
+    wait(30 * day, jumps: 1)
+    expect tried.confirm().status() == 409
+    expect tried.find(1, false).status() == 200
+    expect tried.confirm().status() == 200
+  })
+}
+
+test "a route that's struck off carries no trip" with scenarios {
+  with_rivals(all => {
+    twin = register_route(all.sampaloc.id, [1, 2, 3, 2, 1])
+    expect preview(all.tondo, all.tondos, [1, 2, 1]).int_at("trips_impossible") == 0
+    expect strike(twin).status() == 204
+    expect preview(all.tondo, all.tondos, [1, 2, 1]).int_at("trips_impossible") == 2
   })
 }
