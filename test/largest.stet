@@ -49,7 +49,7 @@ fn main() {
 
   // One route has 1,000 stops to itself, and all the others crowd the start of the street.
   route = add_route(clerk, associations[0], longest_path(19_000))
-  for i in 1..30 { _ = add_route(clerk, associations[0], longest_path(i)) }
+  spares = List.filled_by(29, i => add_route(clerk, associations[0], longest_path(1 + i)))
   for i in 0..1_970 {
     _ = add_route(clerk, associations[1 + i % 999], longest_path(i % 500))
   }
@@ -69,6 +69,10 @@ fn main() {
   if clerk.try_send("DELETE", "/roads/31195/31196", "").status != 409 {
     panic("a road that an open case uses was closed")
   }
+
+  // Striking off a route searches every other path for its stops, and makes room for another.
+  clerk.send("DELETE", "/routes/{spares[0]}", "")
+  _ = add_route(clerk, associations[0], longest_path(1))
 
   // The first of the other cases has 999 notices.
   for association in associations[2..102] {
@@ -97,6 +101,10 @@ fn main() {
   panel.send("POST", "/cases/{case}/reversal", `{"reason":"Nobody rides it"}`)
   if panel.api.get_json<Route>("/routes/{route}").path != longest_path(19_000) {
     panic("the route wasn't put back")
+  }
+
+  if clerk.try_send("DELETE", "/routes/{route}", "").status != 409 {
+    panic("the last route of 1,000 stops was struck off")
   }
 
   if exec.stop(server, :term, 10s) is not :exited(0) { panic("the server didn't stop cleanly") }

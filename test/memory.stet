@@ -42,7 +42,7 @@ fn main() {
     (enter("/login", "clerk"), enter("/join", "ana"), enter("/join", "ben"))
   lay_street(clerk, 0, 1_000)
   associations = add_associations(clerk, 20)
-  for association in associations { _ = add_route(clerk, association, [0, 1]) }
+  routes = associations.map(association => add_route(clerk, association, [0, 1]))
   seat(clerk, applicant, associations[0])
   seat(clerk, rival, associations[1])
   case = applicant.try_send("POST", "/cases", largest_case()).parse_json<Saved>().id
@@ -80,6 +80,9 @@ fn main() {
   newcomers[0].complain(trial, "c".repeat(1_000), [("idempotency-key", "complaint")])
   seat(clerk, newcomers[1], associations[0])
   newcomers[1].reply(trial, 1, "r".repeat(1_000), [("idempotency-key", "reply")])
+
+  // The clerk can still strike off a route.
+  clerk.send("DELETE", "/routes/{routes[19]}", "")
 
   if exec.stop(server, :term, 10s) is not :exited(0) { panic("the server didn't stop cleanly") }
 }

@@ -10,6 +10,8 @@ import ./harness { Member, Saved, enter, seat, start }
 const saved_files: [(Str, [u8])] = embed "first_release/"
 
 data Cases is Json { cases: List<Saved> }
+data Route { id: Text, association: Text }
+data Routes is Json { routes: List<Route> }
 data Answer { stance: Text }
 data Notice { association: Text, served_at: Text, closes_at: Text, answer: Answer }
 data Revision is Json { notices: List<Notice> }
@@ -49,6 +51,16 @@ fn main() {
       panic("a party whom the record names wasn't refused")
     }
   }
+
+  // Sampaloc's route can be struck off, while Tondo's has its case.
+  for route in clerk.api.get_json<Routes>("/routes").routes {
+    status = clerk.try_send("DELETE", "/routes/{route.id}", "").status
+    if status != if route.association == sampaloc { 204 } else { 409 } {
+      panic("striking off a saved route got {status}")
+    }
+  }
+
+  if clerk.api.get_json<Routes>("/routes").routes.size != 1 { panic("just Tondo's should be left") }
 
   if exec.stop(server, :term, 10s) is not :exited(0) { panic("the server didn't stop cleanly") }
 }
