@@ -96,6 +96,7 @@ pub fn strike_off(edit state: State, id: Str) {
   }
 
   if change_to(state, id, none).unserved_stops().first() is some(at) {
+    prove loses_service(state, id, none, at)
     fail error.conflict(
       "stop {at} would have no service, which only the panel can allow",
       code: "stop_not_ruled_on",
