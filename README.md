@@ -2,7 +2,7 @@
 
 An HTTP service that works out which drivers' associations may object to a route change and which neighborhoods would lose their ride, then carries the change through a hearing.
 
-The federation's **clerk** enters the streets, stops, associations and existing routes, and gives members their seats. An association's **representative** files a case, and each affected association gets a period in which to consent or object. The **panel** then rejects the case, or approves a trial on conditions. Associations can complain about the trial, the applicant replies, and the panel makes a finding on each complaint. It may amend the conditions, and in the end confirms or reverses the trial. Anyone who signs up can read the record.
+The federation's **clerk** enters the streets, stops, associations and existing routes, strikes off a route that was entered by mistake, and gives members their seats. An association's **representative** files a case, and each affected association gets a period in which to consent or object. The **panel** then rejects the case, or approves a trial on conditions. Associations can complain about the trial, the applicant replies, and the panel makes a finding on each complaint. It may amend the conditions, and in the end confirms or reverses the trial. Anyone who signs up can read the record.
 
 ## Running it
 
@@ -52,6 +52,7 @@ Bodies are JSON, and `?` marks a field that can be left out. A `path` lists junc
 | Clerk | `DELETE /roads/:from/:to` | |
 | Clerk | `POST /stops` | `stops`: each with `junction`, `name`, `neighborhood`, `capacity` |
 | Clerk | `POST /routes` | `association`, `name`, `path`, `vehicles` |
+| Clerk | `DELETE /routes/:id` | |
 | Member | `POST /previews` | `association`, `route?`, `path`, `vehicles`. It saves nothing |
 | Representative | `POST /cases` | `title`, `route?`, `path`, `vehicles`, `reason`. Without `route`, it's for a new one |
 | Applicant | `POST /cases/:id/revisions` | `path`, `vehicles`, `reason` |
@@ -71,11 +72,13 @@ Members can `GET` `/associations`, `/associations/:id/notices`, `/seats`, `/road
 
 Sending a road with `two_way: false` never closes the other direction. To make a street one-way, `DELETE` the direction that's closed. That gets 409 while a route uses it, or the path that a reversal would bring back, or an open case's latest revision. Sending the road again reopens it.
 
+The clerk can't edit a route, so they register the right one and then `DELETE` the wrong one. It goes at once, from the list, every report and the quotas, and no longer keeps a road in use. Notices, answers, complaints and closed cases stand. Striking off gets 409 while a case about the route is open or on trial (`route_has_case`), and once one has been confirmed (`route_confirmed`). It also gets 409 if a stop would lose its last route, or the last that picks up there (`stop_not_ruled_on`), since only the panel can allow that.
+
 A renewal makes one association's period, running or ended, close a whole period from now, under the case's own terms. Its `served_at` and any answer stand, and the panel waits for the new `closes_at`. A notice lists its `renewals`, each with `panelist`, `at` and `reason`. It can have three, while its case is open and its revision is the latest.
 
 An association other than the applicant has standing to complain if it has notice of the approved revision, or if its overlap with the trial path passes the case's threshold now. It can complain until the trial's `ends_at`, and have three complaints pending in a case. `requirement` is a position from 1 among those in force. A complaint has its `number`, `association`, `member`, `at`, `reason`, `requirement_text?` as it read then, `reply_by`, `status`, `reply?` and `finding?`. The applicant can reply once, before `reply_by`, even past the trial's end. The panel's finding waits for that reply or that moment, and takes the status from `pending` to `upheld` or `dismissed`. A reversal waits for nothing, and leaves pending complaints `lapsed`.
 
-An amendment replaces the conditions in force, and the route's vehicles change at once. The trial then ends `trial_days` from the amendment, unless it was to end later. It can have five, even once its time is up. A case's `trial` has the `conditions` and `ends_at` in force, its `first_conditions`, and its `amendments`, each with `panelist`, `at`, `reason` and `conditions`. A confirmation gets 409, which names the complaint, while one is pending or was upheld with no amendment since.
+An amendment replaces the conditions in force, and the route's vehicles change at once. The trial then ends `trial_days` from the amendment, unless it was to end later. It can have five, even once its time is up. A case's `trial` has the `conditions` and `ends_at` in force, its `first_conditions`, and its `amendments`, each with `panelist`, `at`, `reason` and `conditions`. A confirmation gets 409, which names the complaint, while one is pending or was upheld with no amendment since. So a complaint that's upheld after the fifth amendment leaves reversal as the only end of that trial.
 
 `/associations/:id/notices` has three lists: its `notices` in open cases, the running `trials` in which it has standing, and the `complaints` that are pending against its own trials. They don't come in pages. One trial's worth of the longest complaints and replies fits (2,997 of them, or 73 MB), but twice that gets 507, and they then have to be read case by case.
 
@@ -96,7 +99,8 @@ A case's impact is that of approving it if it's open, or of reversing it if it's
 - A notice is dated at the change that served it, and only a new revision replaces it. Otherwise it can only gain a renewal, from a panelist, in an open case, dated when it's made. The panel approves or rejects only once every affected association has a notice, and a whole period has passed since every notice and every renewal.
 - A stop loses its last route, or the last that picks up there, only by a ruling that names it, and is never removed.
 - An answer comes from the association's own representative, on the latest revision of an open case, while its period runs. It's never removed, and a revision's number always stands for the same proposal.
-- A registered route changes only by a ruling, and only the panel rules. An approval saves the path that was last filed, with the vehicles that the panel allows and no more than were asked for. An amendment changes only the route's vehicles, again to no more than were asked for. A rejection leaves the route alone, a confirmation only ends its trial, and a reversal brings back the service that the approval replaced.
+- A route leaves the register only by a ruling, or by the clerk striking it off. It's never struck off while a case about it is open or on trial, or once one has been confirmed.
+- A route that stays on the register changes only by a ruling, and only the panel rules. An approval saves the path that was last filed, with the vehicles that the panel allows and no more than were asked for. An amendment changes only the route's vehicles, again to no more than were asked for. A rejection leaves the route alone, a confirmation only ends its trial, and a reversal brings back the service that the approval replaced.
 - A complaint comes from the representative of an association with standing, while the trial's time runs. A reply comes from the applicant's, to a pending complaint, within the period. Only the panel makes a finding, on a pending complaint that has a reply or whose whole period has passed. Each says who made it and when, and is never changed or removed.
 - Whoever files, revises, answers, complains or replies in a case stays on the record as having spoken in it, and nobody on that record rules, makes a finding, amends or renews in that case.
 - A ruling is dated when it's made, and no amendment is changed or removed. A trial is confirmed only once the days of its approval and of each amendment have run, every complaint has a finding, and an amendment has followed each finding that upholds one. A case is never removed, and a closed one never changes.
@@ -118,9 +122,10 @@ A case's impact is that of approving it if it's open, or of reversing it if it's
 - A renewal lets its association answer for a whole period from then. It takes no time from anyone, and gives none to another association.
 - A ruling's list of stops is accepted if and only if it has exactly those that lose their last route or their last pick-up on the stored register.
 - A report lists just those stops, under their neighborhoods, and says rightly whether a route would still pick up in each of those. It has just the stops on the old and new paths, each with the right number of vehicles before and after, and whether that's over capacity.
+- Striking off is refused just when the route isn't on the register, has a case that's under way or confirmed, or is a stop's last route or last pick-up. It removes that route, and changes nothing else.
 
 **Where the proofs stop.** They're about calls that return, so they don't rule out a panic, which saves nothing. They take on trust the store, the sign-in that says who is calling, the library's comparison of names, and the machine's clock. They don't see requests or responses.
 
 **Checked on every change, and not proved:** the quotas on associations, roads, stops, routes, cases and revisions.
 
-**Only tested:** that a handler accepts a fair request and saves what was sent, under the operator's terms; that a response or a report is made from the right rows, including a complaint's status and requirement, the conditions in force and the lists of trials and complaints; the limit of three pending complaints; trips; that a road which nothing uses can be closed; that a new clerk replaces the earlier ones; and what survives races and crashes. Each rule in src/data_rules.stet is tested to refuse a bad change, and each of its quotas at the limit. Trips and whole histories of hearings are compared with plain models. test/largest.stet fills the register and the open docket, where a ruling or a report takes under half a second and the server about 190 MB. test/largest_trial.stet gives one trial the most amendments and pending complaints. test/memory.stet has associations file until their quotas or the memory run out, and checks that a short objection, complaint and reply still get in. test/upgrade.stet starts the server on data that the first release saved, and several scenes also run on a trial that the second saved.
+**Only tested:** that a handler accepts a fair request and saves what was sent, under the operator's terms; that a response or a report is made from the right rows, including a complaint's status and requirement, the conditions in force and the lists of trials and complaints; the limit of three pending complaints; trips; that a road which nothing uses can be closed; that a new clerk replaces the earlier ones; and what survives races and crashes. Each rule in src/data_rules.stet is tested to refuse a bad change, and each of its quotas at the limit. Trips and whole histories of hearings are compared with plain models. test/largest.stet fills the register and the open docket, where a ruling, a report or striking off a route takes under half a second and the server about 190 MB. test/largest_trial.stet gives one trial the most amendments and pending complaints. test/memory.stet has associations file until their quotas or the memory run out, and checks that a short objection, complaint and reply still get in. test/upgrade.stet starts the server on data that the first release saved and strikes off a route there, and several scenes also run on a trial that the second saved.
