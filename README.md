@@ -96,13 +96,15 @@ A case's impact is that of approving it if it's open, or of reversing it if it's
 
 **Proved for every handler,** including any that's added later. These are the rules in src/data_rules.stet, and the server checks them again on each change:
 
-- A notice is dated at the change that served it, and only a new revision replaces it. Otherwise it can only gain a renewal, from a panelist, in an open case, dated when it's made. The panel approves or rejects only once every affected association has a notice, and a whole period has passed since every notice and every renewal.
-- A stop loses its last route, or the last that picks up there, only by a ruling that names it, and is never removed.
-- An answer comes from the association's own representative, on the latest revision of an open case, while its period runs. It's never removed, and a revision's number always stands for the same proposal.
+- The panel approves or rejects only once every affected association has notice of the latest revision, and a whole period has passed since each of that revision's notices and renewals. It doesn't wait for an earlier revision's periods, even renewed ones.
+- A notice is dated when it's served, and stands until the next revision. Only a panelist renews it, in an open case, and the renewal is dated when it's made.
+- A stop loses its last route, or the last that picks up there, only by a ruling that names it. No stop is ever removed. Any route on the register counts here, even one that was entered by mistake, or that goes on from there to no other stop.
+- An answer comes from the association's own representative, on the latest revision of an open case, while its period runs. Nobody else can change or remove it. The association can answer again, and then only its later answer is kept. A revision's number always stands for the same proposal.
 - A route leaves the register only by a ruling, or by the clerk striking it off. It's never struck off while a case about it is open or on trial, or once one has been confirmed.
-- A route that stays on the register changes only by a ruling, and only the panel rules. An approval saves the path that was last filed, with the vehicles that the panel allows and no more than were asked for. An amendment changes only the route's vehicles, again to no more than were asked for. A rejection leaves the route alone, a confirmation only ends its trial, and a reversal brings back the service that the approval replaced.
+- A route that stays on the register changes only by a ruling, and only the panel rules. But the clerk needs no ruling to register another route in place of one that they strike off.
+- An approval saves the path that was last filed, with the vehicles that the panel allows and no more than were asked for. An amendment changes only the route's vehicles, again to no more than were asked for. A rejection leaves the route alone, a confirmation only ends its trial, and a reversal brings back the path and vehicles from before the approval, or removes the route if it was new.
 - A complaint comes from the representative of an association with standing, while the trial's time runs. A reply comes from the applicant's, to a pending complaint, within the period. Only the panel makes a finding, on a pending complaint that has a reply or whose whole period has passed. Each says who made it and when, and is never changed or removed.
-- Whoever files, revises, answers, complains or replies in a case stays on the record as having spoken in it, and nobody on that record rules, makes a finding, amends or renews in that case.
+- Whoever files, revises, answers, complains or replies in a case stays on the record as having spoken in it, and nobody on that record rules, makes a finding, amends or renews in that case. This goes by account, so it doesn't stop a person who has two. In cases that the first release saved, it misses the speakers whom that release didn't record.
 - A ruling is dated when it's made, and no amendment is changed or removed. A trial is confirmed only once the days of its approval and of each amendment have run, every complaint has a finding, and an amendment has followed each finding that upholds one. A case is never removed, and a closed one never changes.
 - Only the applicant files, revises or withdraws, and not on another association's route. Only the clerk enters associations, roads, stops and existing routes, or seats a member.
 
@@ -114,13 +116,14 @@ A case's impact is that of approving it if it's open, or of reversing it if it's
 
 **Proved of the functions that measure and decide:**
 
-- The metres shared in each direction are measured exactly, and an association is affected if and only if it passes the threshold. It never passes unless it goes from some junction to the next in the same direction as the proposal.
+- The metres shared in each direction are measured exactly. An association other than the applicant is affected if and only if it passes the threshold, and travel in the opposite direction never makes it pass.
 - Filing or revising gives notice to just the affected associations.
-- A path is accepted if and only if the network has its roads. An answer, a revision, a renewal, a rejection, an approval, an amendment and a confirmation are each refused by the case just when its rules say so. So are a reply and a finding by their complaint, and a confirmation by the case's complaints.
-- An association has standing if and only if it isn't the applicant, and has notice or passes the threshold on the stored register.
+- A path is accepted if and only if the network has its roads.
+- The checks on a case's stage, revision, periods, vehicles and complaints refuse just what they should, for an answer, a revision, a renewal, a rejection, an approval, an amendment, a reply, a finding or a confirmation. A request that passes them can still be refused for another reason, such as a quota or a full server.
+- An association has standing if and only if it isn't the applicant, and has notice or passes the threshold with the routes that it has now.
 - An amendment never brings a trial's end forward, and puts it off only as far as its own days reach.
 - A renewal lets its association answer for a whole period from then. It takes no time from anyone, and gives none to another association.
-- A ruling's list of stops is accepted if and only if it has exactly those that lose their last route or their last pick-up on the stored register.
+- A ruling's list of stops is accepted if and only if it has exactly those that lose their last route or their last pick-up.
 - A report lists just those stops, under their neighborhoods, and says rightly whether a route would still pick up in each of those. It has just the stops on the old and new paths, each with the right number of vehicles before and after, and whether that's over capacity.
 - Striking off is refused just when the route isn't on the register, has a case that's under way or confirmed, or is a stop's last route or last pick-up. It removes that route, and changes nothing else.
 
