@@ -1,4 +1,5 @@
-// What the scenes about striking off a route share. It's README.md's example, with one more street.
+// What the scenes about striking off a route, and about lost rides, share. It's README.md's
+// example, with one more street.
 //
 //     1 - 2 - 3        The stops are Pritil at 1 and Carriedo at 3. Tondo runs 1-2-3-2-1, and
 //         |            Sampaloc runs 1-2-4-2-1, with 30 vehicles each.
@@ -28,6 +29,15 @@ pub fn with_rivals(scene: fn(Rivals)) {
     tondos = register_route(tondo.id, [1, 2, 3, 2, 1])
     sampalocs = register_route(sampaloc.id, [1, 2, 4, 2, 1])
     scene(Rivals { tondo, sampaloc, tondos, sampalocs })
+  })
+}
+
+// Adds a stop at 4, so that Pritil has rides whatever becomes of Tondo's route.
+pub fn with_third_stop(scene: fn(Rivals)) {
+  with_rivals(all => {
+    espana = `{"junction":4,"name":"España","neighborhood":"Sampaloc","capacity":40}`
+    expect log_in("clerk").post("/stops", "\{\"stops\":[{espana}]}").status() == 204
+    scene(all)
   })
 }
 

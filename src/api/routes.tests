@@ -1,5 +1,5 @@
 import server/scenarios { day, kill, start, wait }
-import /src/rival_scenes { loads, preview, strike, with_rivals }
+import /src/rival_scenes { loads, preview, strike, with_rivals, with_third_stop }
 import /src/scenes {
   add_association, add_party, add_route, answer_case, approve_case, file_case, lay_out_streets,
   log_in, notified, refusal, with_server,
@@ -152,6 +152,13 @@ test "a stop's last route, or last pick-up, isn't struck off until another takes
     expect refusal(strike(all.tondos)) == "409 stop_not_ruled_on"
     _ = register_route(all.sampaloc.id, [3, 2, 1])
     expect strike(all.tondos).status() == 204
+  })
+}
+
+test "a route that reaches no other stop doesn't take over from a stop's last" with scenarios {
+  with_third_stop(all => {
+    _ = register_route(all.sampaloc.id, [2, 3, 2])
+    expect refusal(strike(all.tondos)) == "409 stop_not_ruled_on"
   })
 }
 

@@ -1,8 +1,9 @@
 import json
 import server/scenarios { Reply, TestClient, day, kill, minute, move_clock, start, wait }
+import /src/rival_scenes { preview, with_third_stop }
 import /src/scenes {
-  add_route, answer_case, approve_case, file_case, log_in, member_id, move_to_panel, notified,
-  refusal, renew_period, revise_case, seat_for, with_example, with_federation,
+  Party, add_route, answer_case, approve_case, file_case, log_in, member_id, move_to_panel,
+  notified, refusal, renew_period, revise_case, seat_for, with_example, with_federation,
 }
 import /src/trial_scenes { first_conditions, look_up, with_new_or_saved_trial, with_trial }
 
@@ -409,5 +410,45 @@ test "the record has each amendment that the panel sent, and the conditions in f
     route = look_up("/routes/{tried.route}")
     expect route.json_at("path") == "[1,2,3,2,4,2,1]" and route.int_at("vehicles") == 12
     expect route.json_at("is_on_trial") == "true"
+  })
+}
+
+test "the panel has to name a stop that loses its last ride to or from another" with scenarios {
+  with_third_stop(all => {
+    (path, is_cut_off) = each<(List<Int>, Bool)>(([1, 2, 3, 2], true), ([3, 2, 1, 2], false))
+    id = file_case(all.tondo, all.tondos, path).text_at("id")
+    impact = look_up("/cases/{id}/impact")
+    expect impact.json_at("unserved_stops") == "[3]"
+    expect impact.json_at("neighborhoods")
+      == `[{"name":"Quiapo","unserved_stops":[3],"loses_all_service":` + "{is_cut_off}}]"
+
+    wait(15 * day, jumps: 1)
+    expect refusal(approve_case(log_in("panel"), id)) == "409 stop_not_ruled_on"
+    expect approve_case(log_in("panel"), id, unserved: [3]).status() == 200
+  })
+}
+
+test "a stop keeps its rides if passengers can stay on through a terminal" with scenarios {
+  with_third_stop(all => {
+    expect preview(all.tondo, all.tondos, [2, 1, 2, 3, 2]).json_at("unserved_stops") == "[]"
+  })
+}
+
+test "a reversal has to name a stop that only the trial gave a ride from" with scenarios {
+  with_third_stop(all => {
+    cut = file_case(all.tondo, all.tondos, [1, 2, 3, 2]).text_at("id")
+    wait(15 * day, jumps: 1)
+    expect approve_case(log_in("panel"), cut, unserved: [3]).status() == 200
+    wait(30 * day, jumps: 1)
+    expect confirm_case(log_in("panel"), cut).status() == 200
+    expect preview(all.tondo, all.tondos, [1, 2, 3, 2]).json_at("unserved_stops") == "[]"
+
+    tondo = Party { ..all.tondo, representative: log_in("tondo") }
+    restored = file_case(tondo, all.tondos, [1, 2, 3, 2, 1]).text_at("id")
+    wait(15 * day, jumps: 1)
+    panel = log_in("panel")
+    expect approve_case(panel, restored).status() == 200
+    expect refusal(reverse_case(panel, restored)) == "409 stop_not_ruled_on"
+    expect reverse_case(panel, restored, [3]).status() == 200
   })
 }
