@@ -55,6 +55,16 @@ pub fn Change.check_ruled_on(self, named: [Junction]) {
     }
   }
 
+  // Nor does a stop lose its last ride to another, or its last from one.
+  claim if succeeds {
+    every from: Junction, to: Junction {
+      if @has_ride(from, to, @before) {
+        (named.has(from) or any other: Junction { @has_ride(from, other, @after) })
+          and (named.has(to) or any other: Junction { @has_ride(other, to, @after) })
+      }
+    }
+  }
+
   unserved = @unserved_stops()
   if unserved.first_where(at => not named.has(at)) is some(at) {
     fail error.conflict(
@@ -88,6 +98,14 @@ spec fn Change.is_served(self, at: Junction, route: Service?) -> Bool {
 spec fn Change.has_pickup(self, at: Junction, route: Service?) -> Bool {
   (route is some(service) and service.path.picks_up_at(at))
     or @others.any(other => other.path.picks_up_at(at))
+}
+
+// Whether anything carries passengers between these stops, with `route` running beside the others.
+spec fn Change.has_ride(self, from: Junction, to: Junction, route: Service?) -> Bool {
+  @stops.has(from)
+    and @stops.has(to)
+    and ((route is some(service) and service.path.carries(from, to))
+      or @others.any(other => other.path.carries(from, to)))
 }
 
 spec fn calls_at(route: Service?, at: Junction) -> Bool {

@@ -4,10 +4,10 @@
 import server/saved_state { ChangeTime, Tx }
 import ./hearing { Case, Notice, Revision, Ruling, Status, Trial }
 import ./overlap
-import ./paths { Path }
+import ./paths { Offer, Path }
 import ./routes { Route, Service }
 import ./state { ComplaintKey, State, clerk_role }
-import ./streets { Junction }
+import ./streets { Junction, Stop }
 import ./terms { Terms }
 import ./validity
 
@@ -523,35 +523,27 @@ fn is_held_by_case(state: State, route: Str) -> Bool {
 fn strands_only(state: State, old_path: Path, named: [Junction]) -> Bool {
   claim result == validity.is_served_or_named(state, old_path, named)
 
-  (served, pickups) = (junctions_served(state), junctions_picked_up_at(state))
-  old_path.junctions.all(at => served.has(at) or named.has(at) or not state.stops.has(at))
-    and old_path.pickups().all(at => pickups.has(at) or named.has(at) or not state.stops.has(at))
+  stops = state.stops.all().to_map()
+  Offer.all.all(offer => {
+    served = junctions_offered(state, stops, offer)
+    old_path.stretch_with(offer, stops)
+      .all(at => served.has(at) or named.has(at) or not stops.has(at))
+  })
 }
 
-fn junctions_served(state: State) -> Set<Junction> {
-  claim every at: Junction { result.has(at) == validity.is_called_at(state, at) }
+fn junctions_offered(state: State, stops: Map<Junction, Stop>, offer: Offer) -> Set<Junction> {
+  proved require every at: Junction { stops.has(at) == validity.is_stop(state, at) }
+  claim every at, _ in stops { result.has(at) == validity.is_offered(state, offer, at) }
 
   var served = Set<Junction>()
   routes = state.routes.all().values()
-  for route in routes { served.extend(route.service.path.junctions) }
-  prove every at: Junction {
-    served.has(at) == routes.any(route => route.service.path.junctions.has(at))
+  for route in routes { served.extend(route.service.path.stretch_with(offer, stops)) }
+  prove every at, _ in stops {
+    served.has(at)
+      == routes.any(route => validity.path_offers(state, route.service.path, offer, at))
   }
 
   served
-}
-
-fn junctions_picked_up_at(state: State) -> Set<Junction> {
-  claim every at: Junction { result.has(at) == validity.is_picked_up_at(state, at) }
-
-  var pickups = Set<Junction>()
-  routes = state.routes.all().values()
-  for route in routes { pickups.extend(route.service.path.pickups()) }
-  prove every at: Junction {
-    pickups.has(at) == routes.any(route => route.service.path.picks_up_at(at))
-  }
-
-  pickups
 }
 
 // A request may go over a quota. With a message, that gets 409 and not 500.

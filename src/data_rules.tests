@@ -729,8 +729,8 @@ test "the clerk can't strike off a stop's last route, or the last that picks up 
 // Approves the case as a handler might that forgot about the stops.
 fn approve_unchecked(edit state: State, named: NamedStops) {
   edit_case(edit state, case => { _ = case.approve(1, trial_from(15, named), []) })
-  on_trial = Route { ..route("tondo", [3, 4]), tenure: :on_trial(service([1, 2])) }
-  state.routes.put("tondo's", on_trial)
+  former = state.routes.get("tondo's")?.service
+  state.routes.put("tondo's", Route { ..route("tondo", [3, 4]), tenure: :on_trial(former) })
 }
 
 test "a stop loses its service only if the panel names it" {
@@ -749,6 +749,26 @@ test "a stop loses its last pick-up only if the panel names it" {
 
   before.routes.put("cubao's", route("cubao", [0, 1, 0]))
   expect broken_by("judge", before, state => approve_unchecked(edit state, [2]), 15) == ""
+}
+
+test "a stop loses its last ride to or from another only if the panel names it" {
+  var before = with_open_case()
+  before.routes.put("tondo's", route("tondo", [1, 2, 1]))
+
+  // Each of these calls and picks up at stop 1. Junctions 8 and 9 have no stop.
+  (other, is_fair) = each<(Junctions, Bool)>(
+    ([0, 1, 9], false),
+    ([9, 1, 0], false),
+    ([9, 1, 9], false),
+    ([1, 8, 1, 9], false),
+    ([0, 1, 0, 9], true),
+    ([9, 0, 1, 9], true),
+  )
+
+  before.routes.put("cubao's", route("cubao", other))
+  expect broken_by("judge", before, state => approve_unchecked(edit state, [1, 2]), 15) == ""
+  expect broken_by("judge", before, state => approve_unchecked(edit state, [2]), 15)
+    == if is_fair { "" } else { "a stop loses its service only if the panel names it" }
 }
 
 type Slip =

@@ -99,6 +99,38 @@ fn Model.boarding_stops(self) -> List<Junction> {
   stop_junctions.filter(at => @routes.any(line => hops(line.path).any(hop => hop.0 == at)))
 }
 
+// Every trip between two stops that's possible, with any number of transfers.
+fn Model.trips(self) -> List<(Junction, Junction)> {
+  var trips = Set<(Junction, Junction)>()
+  for line in @routes {
+    ride = if line.path.first() == line.path.last() { line.path + line.path } else { line.path }
+    for i, from in ride {
+      for to in ride[i + 1..] { trips.add((from, to)) }
+    }
+  }
+
+  for via in stop_junctions {
+    for from in stop_junctions.filter(from => trips.has((from, via))) {
+      for to in stop_junctions.filter(to => trips.has((via, to))) { trips.add((from, to)) }
+    }
+  }
+
+  trips.keys().filter(((from, to)) => {
+    from != to and stop_junctions.has(from) and stop_junctions.has(to)
+  })
+}
+
+// The stops that lose their service on the way to `next`.
+fn Model.stranded_by(self, next: Model) -> List<Junction> {
+  (before, after) = (@trips(), next.trips())
+  stop_junctions.filter(at => {
+    (@served_stops().has(at) and not next.served_stops().has(at))
+      or (@boarding_stops().has(at) and not next.boarding_stops().has(at))
+      or (before.any(trip => trip.0 == at) and not after.any(trip => trip.0 == at))
+      or (before.any(trip => trip.1 == at) and not after.any(trip => trip.1 == at))
+  })
+}
+
 type Step =
   | register(party: Text, path: Junctions)
   | strike_off(route: Int)
@@ -126,9 +158,7 @@ fn Model.after(self, step: Step) -> Model? {
       }
 
       next.routes[line].path = []
-      if next.served_stops() != @served_stops() or next.boarding_stops() != @boarding_stops() {
-        return none
-      }
+      if not @stranded_by(next).is_empty() { return none }
     }
     :file(line, party, path) => {
       if @has_case(line) { return none }
@@ -324,11 +354,7 @@ fn play(edit state: State, edit model: Model, step: Step) {
     return
   }
 
-  stranded = stop_junctions.filter(at => {
-    (model.served_stops().has(at) and not next.served_stops().has(at))
-      or (model.boarding_stops().has(at) and not next.boarding_stops().has(at))
-  })
-
+  stranded = model.stranded_by(next)
   if not stranded.is_empty() {
     expect try_step(state, model, step, copy stranded[1..]) is none
   }

@@ -1,5 +1,5 @@
 // A path through the street network.
-import ./streets { Junction, Metres, Road }
+import ./streets { Junction, Metres, Road, Stop }
 
 pub type Junctions = List<Junction> where 2 <= it.size <= 1_000, "must have 2 to 1,000 junctions"
 
@@ -53,6 +53,68 @@ pub fn Path.pickups(self) -> [Junction] {
   claim every at: Junction { result.has(at) == @picks_up_at(at) }
 
   @junctions[..@junctions.size - 1]
+}
+
+// What a path can offer a stop. A ride is from that stop to another, or to it from another.
+pub type Offer = call | pickup | ride_from | ride_to
+
+// Returns a stretch of the path whose stops are just those that get the offer.
+pub fn Path.stretch_with(self, offer: Offer, stops: Map<Junction, Stop>) -> [Junction] {
+  claim every at, _ in stops {
+    result.has(at) == @offers(offer, at, each => stops.has(each))
+  }
+
+  match offer {
+    :call => @junctions[..]
+    :pickup => @pickups()
+    :ride_from => @ride_starts(stops)
+    :ride_to => @ride_ends(stops)
+  }
+}
+
+// No ride starts once the only stop that's left is the last, except on a loop.
+fn Path.ride_starts(self, stops: Map<Junction, Stop>) -> [Junction] {
+  claim every at, _ in stops {
+    result.has(at) == any to: Junction { stops.has(to) and @carries(at, to) }
+  }
+
+  last = @junctions.last_where(at => stops.has(at)) else return []
+  other = @junctions.find_last_where(at => at != last and stops.has(at)) else return []
+  if @is_loop() { @junctions[..] } else { @junctions[..other + 1] }
+}
+
+// No ride ends while the only stop so far is the first, except on a loop.
+fn Path.ride_ends(self, stops: Map<Junction, Stop>) -> [Junction] {
+  claim every at, _ in stops {
+    result.has(at) == any from: Junction { stops.has(from) and @carries(from, at) }
+  }
+
+  first = @junctions.first_where(at => stops.has(at)) else return []
+  other = @junctions.find_where(at => at != first and stops.has(at)) else return []
+  if @is_loop() { @junctions[..] } else { @junctions[other..] }
+}
+
+// On a path that ends where it began, passengers stay on through the terminal.
+pub fn Path.is_loop(self) -> Bool { @junctions.first() == @junctions.last() }
+
+pub spec fn Path.offers(self, offer: Offer, at: Junction, is_stop: fn(Junction) -> Bool) -> Bool {
+  match offer {
+    :call => @junctions.has(at)
+    :pickup => @picks_up_at(at)
+    :ride_from => any to: Junction { is_stop(to) and @carries(at, to) }
+    :ride_to => any from: Junction { is_stop(from) and @carries(from, at) }
+  }
+}
+
+// Whether a passenger can ride from one junction to another. A trip with transfers begins and ends
+// with such a ride, so a stop that has no ride has no trip either.
+pub spec fn Path.carries(self, from: Junction, to: Junction) -> Bool {
+  stays_on = @junctions[0] == @junctions[@junctions.size - 1]
+  from != to and any i in 0..@junctions.size {
+    any j in 0..@junctions.size {
+      @junctions[i] == from and @junctions[j] == to and (i < j or stays_on)
+    }
+  }
 }
 
 pub spec fn Path.travels(self, road: Road) -> Bool {

@@ -5,7 +5,7 @@ import server/store
 import ./complaints { Complaint, Finding }
 import ./hearing { Case, Trial }
 import ./overlap
-import ./paths { Path }
+import ./paths { Offer, Path }
 import ./routes { Route }
 import ./state { CaseIndexes, ComplaintKey, State }
 import ./streets { Junction, Metres, Road }
@@ -151,24 +151,29 @@ pub spec fn are_settled(
   }
 }
 
-// Each stop on the path that isn't among those `named` still has a route. If the path picked up
-// there, so does some route.
+// Whatever the path offered a stop that isn't among those `named`, some route still does.
 pub spec fn is_served_or_named(state: State, path: Path, named: [Junction]) -> Bool {
   opaque
-  every at in path.junctions {
-    if not named.has(at) and state.stops.row(at) is not none {
-      is_called_at(state, at) and if path.picks_up_at(at) { is_picked_up_at(state, at) }
+  every offer: Offer, at: Junction {
+    if is_stop(state, at) and not named.has(at) and path_offers(state, path, offer, at) {
+      is_offered(state, offer, at)
     }
   }
 }
 
-pub spec fn is_called_at(state: State, at: Junction) -> Bool {
-  any id: Text { calls_at(state.routes.row(id), at) }
+pub spec fn is_offered(state: State, offer: Offer, at: Junction) -> Bool {
+  any id: Text { route_offers(state, state.routes.row(id), offer, at) }
 }
 
-pub spec fn is_picked_up_at(state: State, at: Junction) -> Bool {
-  any id: Text { picks_up_at(state.routes.row(id), at) }
+pub spec fn route_offers(state: State, route: Route?, offer: Offer, at: Junction) -> Bool {
+  route is some(running) and path_offers(state, running.service.path, offer, at)
 }
+
+pub spec fn path_offers(state: State, path: Path, offer: Offer, at: Junction) -> Bool {
+  path.offers(offer, at, each => is_stop(state, each))
+}
+
+pub spec fn is_stop(state: State, at: Junction) -> Bool { state.stops.row(at) is not none }
 
 pub spec fn calls_at(route: Route?, at: Junction) -> Bool {
   route is some(running) and running.service.path.junctions.has(at)
