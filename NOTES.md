@@ -2,13 +2,13 @@
 
 ## Open questions about the spec
 
-1. Should the panel be able to strike off a mistaken route that's a stop's last? The ticket on striking off doesn't mention stops, and SPEC.md says that leaving one with no service always takes the panel's ruling (rule 3). So the clerk gets 409 for such a route. That's no obstacle to a duplicate, or to a route under the wrong association once the right one is registered. But one on the wrong streets, which alone serves a stop there, stays until another route serves that stop, or its association files a case to move it.
+None.
 
 ## Rules that must always hold
 
 1. If my association's overlap passes the threshold, we get our whole response period before the panel rules, even if it was a revision or another route's change that brought us in. Nothing shortens our period, and the panel never rules while it runs, renewed or not.
 2. A jeepney that goes the other way along our road never counts as overlapping us.
-3. My stop never loses its last route, or the last that picks up there, unless the panel names that stop in a ruling. That goes for reversing a trial too, and the clerk can't strike such a route off.
+3. My stop never loses its last ride to another stop, its last ride from one, its last route or the last that picks up there, unless the panel names that stop in a ruling. That goes for reversing a trial too, and the clerk can't strike such a route off.
 4. Only we answer for our association, while our period runs, and nobody removes our answer. Our consent counts only for the revision that we gave it to.
 5. A route's path and vehicles change only by the panel's ruling, and only as that says. A route leaves the register only by a ruling, or by the clerk striking it off. A reversal puts back exactly what ran before.
 6. A trial isn't confirmed before it has run its course, and a closed case stays closed and on the record.

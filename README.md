@@ -36,7 +36,7 @@ In another shell, this sets up a street with one route, and asks what cutting th
     route=$(post /routes '{"association":"'$tondo'","name":"Pritil-Quiapo","path":[1,2,3,2,1],"vehicles":30}' | field id)
     post /previews '{"association":"'$tondo'","route":"'$route'","path":[1,2,1],"vehicles":45}'
 
-The reply says that Quiapo loses all service, that two trips become impossible, and that Pritil would be crowded.
+The reply names both stops as unserved, since nobody could ride between them. It says that Tondo and Quiapo lose all service, that two trips become impossible, and that Pritil would be crowded.
 
 ## The API
 
@@ -72,7 +72,7 @@ Members can `GET` `/associations`, `/associations/:id/notices`, `/seats`, `/road
 
 Sending a road with `two_way: false` never closes the other direction. To make a street one-way, `DELETE` the direction that's closed. That gets 409 while a route uses it, or the path that a reversal would bring back, or an open case's latest revision. Sending the road again reopens it.
 
-The clerk can't edit a route, so they register the right one and then `DELETE` the wrong one. It goes at once, from the list, every report and the quotas, and no longer keeps a road in use. Notices, answers, complaints and closed cases stand. Striking off gets 409 while a case about the route is open or on trial (`route_has_case`), and once one has been confirmed (`route_confirmed`). It also gets 409 if a stop would lose its last route, or the last that picks up there (`stop_not_ruled_on`), since only the panel can allow that.
+The clerk can't edit a route, so they register the right one and then `DELETE` the wrong one. It goes at once, from the list, every report and the quotas, and no longer keeps a road in use. Notices, answers, complaints and closed cases stand. Striking off gets 409 while a case about the route is open or on trial (`route_has_case`), and once one has been confirmed (`route_confirmed`). It also gets 409 if it would leave a stop unserved (`stop_not_ruled_on`), since only the panel can allow that. So a mistaken route that's a stop's last can't be struck off: its association files a case to move it, and the panel names the stop.
 
 A renewal makes one association's period, running or ended, close a whole period from now, under the case's own terms. Its `served_at` and any answer stand, and the panel waits for the new `closes_at`. A notice lists its `renewals`, each with `panelist`, `at` and `reason`. It can have three, while its case is open and its revision is the latest.
 
@@ -87,8 +87,8 @@ A member who filed, revised, answered, complained or replied in a case gets 403 
 A case's impact is that of approving it if it's open, or of reversing it if it's on trial. Like a preview, it has:
 
 - `overlaps`: the metres shared with each association in the same and the opposite direction, and whether that passes the threshold. It's empty for a reversal.
-- `unserved_stops`: the stops that would lose their last route, or the last that picks up there. A route picks up at every position of its path except the last. An approval or a reversal has to name exactly these.
-- `neighborhoods`: where those stops are, with `loses_all_service` true if no route would pick up at any stop there.
+- `unserved_stops`: the stops that would lose their last trip to another stop, their last trip from one, their last route, or the last that picks up there. A route picks up at every position of its path except the last. An approval or a reversal has to name exactly these.
+- `neighborhoods`: where those stops are, with `loses_all_service` true if no trip could start at any stop there.
 - `stops`: the vehicles at each stop on the old and new paths, before and after, and whether that's over its capacity.
 - `trips`: from each stop, the destinations that are one ride away today and would need a transfer or be impossible, with totals beside it.
 
@@ -98,7 +98,7 @@ A case's impact is that of approving it if it's open, or of reversing it if it's
 
 - The panel approves or rejects only once every affected association has notice of the latest revision, and a whole period has passed since each of that revision's notices and renewals. It doesn't wait for an earlier revision's periods, even renewed ones.
 - A notice is dated when it's served, and stands until the next revision. Only a panelist renews it, in an open case, and the renewal is dated when it's made.
-- A stop loses its last route, or the last that picks up there, only by a ruling that names it. No stop is ever removed. Any route on the register counts here, even one that was entered by mistake, or that goes on from there to no other stop.
+- A stop loses its last ride to another stop, its last ride from one, its last route or the last that picks up there only by a ruling that names it. No stop is ever removed. Any route on the register counts here, even one that was entered by mistake.
 - An answer comes from the association's own representative, on the latest revision of an open case, while its period runs. Nobody else can change or remove it. The association can answer again, and then only its later answer is kept. A revision's number always stands for the same proposal.
 - A route leaves the register only by a ruling, or by the clerk striking it off. It's never struck off while a case about it is open or on trial, or once one has been confirmed.
 - A route that stays on the register changes only by a ruling, and only the panel rules. But the clerk needs no ruling to register another route in place of one that they strike off.
@@ -123,9 +123,9 @@ A case's impact is that of approving it if it's open, or of reversing it if it's
 - An association has standing if and only if it isn't the applicant, and has notice or passes the threshold with the routes that it has now.
 - An amendment never brings a trial's end forward, and puts it off only as far as its own days reach.
 - A renewal lets its association answer for a whole period from then. It takes no time from anyone, and gives none to another association.
-- A ruling's list of stops is accepted if and only if it has exactly those that lose their last route or their last pick-up.
-- A report lists just those stops, under their neighborhoods, and says rightly whether a route would still pick up in each of those. It has just the stops on the old and new paths, each with the right number of vehicles before and after, and whether that's over capacity.
-- Striking off is refused just when the route isn't on the register, has a case that's under way or confirmed, or is a stop's last route or last pick-up. It removes that route, and changes nothing else.
+- A ruling's list of stops is accepted if and only if it has exactly those that lose their last route, pick-up, ride to another stop or ride from one.
+- A report lists just those stops, under their neighborhoods, and says rightly whether a ride could still start in each of those. It has just the stops on the old and new paths, each with the right number of vehicles before and after, and whether that's over capacity.
+- Striking off is refused just when the route isn't on the register, has a case that's under way or confirmed, or is a stop's last in any of those four ways. It removes that route, and changes nothing else.
 
 **Where the proofs stop.** They're about calls that return, so they don't rule out a panic, which saves nothing. They take on trust the store, the sign-in that says who is calling, the library's comparison of names, and the machine's clock. They don't see requests or responses.
 

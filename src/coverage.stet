@@ -2,6 +2,7 @@
 import error
 import json { Json }
 import unicode
+import ./paths { Offer }
 import ./routes { Service }
 import ./streets { Junction, Stop }
 
@@ -24,20 +25,22 @@ fn with_route(others: [Service], route: Service?) -> List<Service> {
   services
 }
 
-// Returns the stops that would lose their last route, or the last that picks up there, in the order
-// of the old path.
+// Returns the stops that would lose their last route, pick-up, ride to another stop or ride from
+// one, in the order of the old path.
 pub fn Change.unserved_stops(self) -> List<Junction> {
   claim every at: Junction { result.has(at) == @strands(at) }
 
   before = @before else return []
-  (after, own_pickups) = (@services_after(), Set.of(before.path.pickups()))
-  (still_served, still_pickups) = (junctions_served(after), pickups_of(after))
-  Set.of(before.path.junctions)
-    .filter(at => {
-      @stops.has(at)
-        and (not still_served.has(at) or (own_pickups.has(at) and not still_pickups.has(at)))
-    })
-    .keys()
+  lost = Offer.all.flat_map(offer => @stops_losing(offer))
+  Set.of(before.path.junctions).filter(at => lost.has(at)).keys()
+}
+
+fn Change.stops_losing(self, offer: Offer) -> List<Junction> {
+  claim every at: Junction { result.has(at) == @loses(offer, at) }
+
+  before = @before else return []
+  kept = @junctions_offered(offer, @services_after())
+  before.path.stretch_with(offer, @stops).filter(at => @stops.has(at) and not kept.has(at))
 }
 
 // Fails unless the panel has named exactly the stops that would lose their service. Naming others
@@ -49,8 +52,8 @@ pub fn Change.check_ruled_on(self, named: [Junction]) {
   claim if succeeds {
     every at, _ in @stops {
       if not named.has(at) {
-        (not @is_served(at, @before) or @is_served(at, @after))
-          and (not @has_pickup(at, @before) or @has_pickup(at, @after))
+        (not @is_offered(:call, at, @before) or @is_offered(:call, at, @after))
+          and (not @is_offered(:pickup, at, @before) or @is_offered(:pickup, at, @after))
       }
     }
   }
@@ -81,23 +84,23 @@ pub fn Change.check_ruled_on(self, named: [Junction]) {
   }
 }
 
-// Whether there's a stop at this junction, which some route serves now and none would afterward, or
-// where some route picks up now and none would afterward.
 spec fn Change.strands(self, at: Junction) -> Bool {
-  @stops.has(at)
-    and ((@is_served(at, @before) and not @is_served(at, @after))
-      or (@has_pickup(at, @before) and not @has_pickup(at, @after)))
+  any offer: Offer { @loses(offer, at) }
 }
 
-// Whether anything calls at this junction, with `route` running beside the others.
-spec fn Change.is_served(self, at: Junction, route: Service?) -> Bool {
-  calls_at(route, at) or @others.any(other => other.path.junctions.has(at))
+// Whether there's a stop at this junction, which gets the offer now and wouldn't afterward.
+spec fn Change.loses(self, offer: Offer, at: Junction) -> Bool {
+  @stops.has(at) and @is_offered(offer, at, @before) and not @is_offered(offer, at, @after)
 }
 
-// Whether anything picks up at this junction, with `route` running beside the others.
-spec fn Change.has_pickup(self, at: Junction, route: Service?) -> Bool {
-  (route is some(service) and service.path.picks_up_at(at))
-    or @others.any(other => other.path.picks_up_at(at))
+// Whether anything makes the offer at this junction, with `route` running beside the others.
+spec fn Change.is_offered(self, offer: Offer, at: Junction, route: Service?) -> Bool {
+  (route is some(service) and @offers(service, offer, at))
+    or @others.any(other => @offers(other, offer, at))
+}
+
+spec fn Change.offers(self, service: Service, offer: Offer, at: Junction) -> Bool {
+  service.path.offers(offer, at, each => @stops.has(each))
 }
 
 // Whether anything carries passengers between these stops, with `route` running beside the others.
@@ -112,24 +115,15 @@ spec fn calls_at(route: Service?, at: Junction) -> Bool {
   route is some(service) and service.path.junctions.has(at)
 }
 
-fn junctions_served(services: [Service]) -> Set<Junction> {
-  claim every at: Junction {
-    result.has(at) == services.any(service => service.path.junctions.has(at))
+// The stops among these junctions are just those to which one of the services makes the offer.
+fn Change.junctions_offered(self, offer: Offer, services: [Service]) -> Set<Junction> {
+  claim every at, _ in @stops {
+    result.has(at) == services.any(service => @offers(service, offer, at))
   }
 
   var served = Set<Junction>()
-  for service in services { served.extend(service.path.junctions) }
+  for service in services { served.extend(service.path.stretch_with(offer, @stops)) }
   served
-}
-
-fn pickups_of(services: [Service]) -> Set<Junction> {
-  claim every at: Junction {
-    result.has(at) == services.any(service => service.path.picks_up_at(at))
-  }
-
-  var pickups = Set<Junction>()
-  for service in services { pickups.extend(service.path.pickups()) }
-  pickups
 }
 
 pub data NeighborhoodLoss {
@@ -148,8 +142,9 @@ pub fn Change.neighborhood_losses(self) -> List<NeighborhoodLoss> {
 
   claim every loss in result { @is_real_loss(loss) }
   claim every loss in result {
-    loss.loses_all_service
-      == not any at, _ in @stops { @is_in(at, loss.name) and @has_pickup(at, @after) }
+    loss.loses_all_service == not any at, _ in @stops {
+      @is_in(at, loss.name) and @is_offered(:ride_from, at, @after)
+    }
   }
 
   var losses = Map<Text, NeighborhoodLoss>()
@@ -169,8 +164,8 @@ pub fn Change.neighborhood_losses(self) -> List<NeighborhoodLoss> {
     losses.get_or_insert(unicode.name_key(name), NeighborhoodLoss { name }).unserved_stops.push(at)
   }
 
-  pickups = pickups_of(@services_after())
-  for at in pickups {
+  starts = @junctions_offered(:ride_from, @services_after())
+  for at in starts {
     invariant every key, loss in losses {
       key == unicode.name_key(loss.name) and @is_real_loss(loss)
     }
@@ -183,7 +178,7 @@ pub fn Change.neighborhood_losses(self) -> List<NeighborhoodLoss> {
 
     invariant every _, loss in losses {
       loss.loses_all_service
-        == not any each in pickups { not _rest.has(each) and @is_in(each, loss.name) }
+        == not any each in starts { not _rest.has(each) and @is_in(each, loss.name) }
     }
 
     stop = @stops.get(at) else continue
@@ -230,7 +225,7 @@ pub fn Change.stop_loads(self) -> List<StopLoad> {
   }
 
   (before, after) = (vehicles_at(@services_before()), vehicles_at(@services_after()))
-  junctions_served(with_route(with_route([], @after), @before)).filter_map(junction => {
+  @junctions_offered(:call, with_route(with_route([], @after), @before)).filter_map(junction => {
     Stop { name, capacity, .. } = try @stops.get(junction)
     vehicles_after = after.get(junction) else 0
     StopLoad {

@@ -49,7 +49,7 @@ pub fn Path.roads(self) -> List<Road> {
 }
 
 // The junctions where passengers can board.
-pub fn Path.pickups(self) -> [Junction] {
+fn Path.pickups(self) -> [Junction] {
   claim every at: Junction { result.has(at) == @picks_up_at(at) }
 
   @junctions[..@junctions.size - 1]

@@ -2,11 +2,11 @@
 import error
 import ./coverage { Change }
 import ./hearing { Ruling }
-import ./paths { Junctions, MissingRoad, Path }
+import ./paths { Junctions, MissingRoad, Offer, Path }
 import ./routes { Route, Service, Vehicles }
 import ./state { State }
 import ./streets { Junction, Metres, Road }
-import ./validity { calls_at, picks_up_at }
+import ./validity { route_offers }
 
 // Fails with 400 unless the network has a road from each junction to the next.
 pub fn plan_service(state: State, junctions: Junctions, vehicles: Vehicles) -> Service {
@@ -253,14 +253,14 @@ fn paths_in_use(state: State) -> List<Frozen<Path>> {
     + state.open_cases().map(((_, case)) => case.revision.proposal.service.path)
 }
 
-// Whether there's a stop at `at` where only the route `id` calls and `route` wouldn't, or where
-// only it picks up and `route` wouldn't.
+// Whether there's a stop at `at` to which only the route `id` makes some offer that `route`
+// wouldn't.
 spec fn loses_service(state: State, id: Text, route: Route?, at: Junction) -> Bool {
-  loses_last_route = calls_at(state.routes.row(id), at)
-    and not calls_at(route, at)
-    and every other: Text { other == id or not calls_at(state.routes.row(other), at) }
-  loses_last_pickup = picks_up_at(state.routes.row(id), at)
-    and not picks_up_at(route, at)
-    and every other: Text { other == id or not picks_up_at(state.routes.row(other), at) }
-  state.stops.row(at) is not none and (loses_last_route or loses_last_pickup)
+  validity.is_stop(state, at) and any offer: Offer {
+    route_offers(state, state.routes.row(id), offer, at)
+      and not route_offers(state, route, offer, at)
+      and every other: Text {
+        other == id or not route_offers(state, state.routes.row(other), offer, at)
+      }
+  }
 }

@@ -42,11 +42,8 @@ pub fn broken_by(change: Change) -> List<BrokenTrips> {
 type Ride { calls: List<Size> }
 
 fn Ride.of(service: Service, numbers: Map<Junction, Size>) -> Ride {
-  junctions = service.path.junctions
-  calls = junctions.filter_map(at => numbers.get(at))
-
-  // On a route that ends where it began, passengers stay on through the terminal.
-  Ride { calls: if junctions.first() == junctions.last() { calls + calls } else { calls } }
+  calls = service.path.junctions.filter_map(at => numbers.get(at))
+  Ride { calls: if service.path.is_loop() { calls + calls } else { calls } }
 }
 
 // For each of the first `count` stops, returns those among them that one ride reaches.

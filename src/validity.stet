@@ -174,11 +174,3 @@ pub spec fn path_offers(state: State, path: Path, offer: Offer, at: Junction) ->
 }
 
 pub spec fn is_stop(state: State, at: Junction) -> Bool { state.stops.row(at) is not none }
-
-pub spec fn calls_at(route: Route?, at: Junction) -> Bool {
-  route is some(running) and running.service.path.junctions.has(at)
-}
-
-pub spec fn picks_up_at(route: Route?, at: Junction) -> Bool {
-  route is some(running) and running.service.path.picks_up_at(at)
-}

@@ -75,6 +75,6 @@ test "a stop where jeepneys only arrive loses its service when they no longer do
     more_vehicles = preview_of(all.panel, all.tondo.id, all.route, [1, 2, 3])
     expect more_vehicles.json_at("unserved_stops") == "[]"
     cut_short = preview_of(all.panel, all.tondo.id, all.route, [1, 2, 1])
-    expect cut_short.json_at("unserved_stops") == "[3]"
+    expect cut_short.json_at("unserved_stops") == "[1,3]"  // Pritil has nowhere to ride to.
   })
 }

@@ -82,7 +82,7 @@ test "a road stays open for an open case's latest revision, and the record outla
 test "a road stays open for the path that a reversal would bring back" with scenarios {
   with_example(scene: all => {
     id = file_case(all.tondo, all.route, [1, 2, 4, 2, 1]).text_at("id")
-    expect approve_case(all.panel, id, unserved: [3]).status() == 200
+    expect approve_case(all.panel, id, unserved: [1, 3]).status() == 200
     for road in ["3/2", "4/2"] {
       expect refusal(all.clerk.delete("/roads/{road}")) == "409 road_in_use"
     }

@@ -145,7 +145,7 @@ test "striking off a route makes room in the quota" with scenarios {
 
 test "a stop's last route, or last pick-up, isn't struck off until another takes over"
     with scenarios {
-  with_rivals(all => {
+  with_third_stop(all => {
     refused = strike(all.tondos)
     expect refusal(refused) == "409 stop_not_ruled_on" and refused.contains("stop 3 ")
     _ = register_route(all.sampaloc.id, [1, 2, 3])  // It only arrives at Carriedo.

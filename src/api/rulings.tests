@@ -130,8 +130,8 @@ test "a reversal puts back what ran before, once the panel names the stops that 
   with_federation(all => {
     before = all.panel.get("/routes/{all.route}").body
     id = file_case(all.tondo, all.route, [2, 3, 4, 5]).text_at("id")
-    expect all.panel.get("/cases/{id}/impact").json_at("unserved_stops") == "[1]"
-    expect approve_case(all.panel, id, unserved: [1]).status() == 200
+    expect all.panel.get("/cases/{id}/impact").json_at("unserved_stops") == "[1,2]"
+    expect approve_case(all.panel, id, unserved: [1, 2]).status() == 200
 
     expect all.panel.get("/cases/{id}/impact").json_at("unserved_stops") == "[4,5]"
     expect refusal(reverse_case(all.panel, id)) == "409 stop_not_ruled_on"
@@ -160,7 +160,7 @@ test "the record has what the applicant and the panel sent" with scenarios {
     expect all.tondo.representative.post("/cases/{id}/revisions", revision).status() == 201
     conditions = `{"vehicles":9,"trial_days":45,"requirements":["Post the fares","Run till ten"]}`
     approval =
-      `{"revision":2,"reason":"Worth a try","unserved_stops":[1],"conditions":` + conditions
+      `{"revision":2,"reason":"Worth a try","unserved_stops":[1,2],"conditions":` + conditions
     expect all.panel.post("/cases/{id}/approval", approval + "}").status() == 200
     expect reverse_case(all.panel, id, [4, 5]).status() == 200
 
@@ -172,31 +172,32 @@ test "the record has what the applicant and the panel sent" with scenarios {
     expect case.text_at("revision.reason") == "A compromise"
     expect case.json_at("trial.conditions") == conditions
     expect case.text_at("trial.approval.reason") == "Worth a try"
-    expect case.json_at("trial.approval.unserved_stops") == "[1]"
+    expect case.json_at("trial.approval.unserved_stops") == "[1,2]"
     expect case.text_at("trial.outcome.reason") == "It didn't work"
     expect case.json_at("trial.outcome.unserved_stops") == "[4,5]"
   })
 }
 
-test "cutting a round trip to one way needs a ruling on its last stop" with scenarios {
+test "cutting a round trip to one way needs a ruling on both its ends" with scenarios {
   with_example(scene: all => {
     id = file_case(all.tondo, all.route, [1, 2, 3]).text_at("id")
     impact = all.panel.get("/cases/{id}/impact")
-    expect impact.json_at("unserved_stops") == "[3]"
+    expect impact.json_at("unserved_stops") == "[1,3]"
     expect impact.json_at("neighborhoods")
-      == `[{"name":"Quiapo","unserved_stops":[3],"loses_all_service":true}]`
+      == `[{"name":"Tondo","unserved_stops":[1],"loses_all_service":false},`
+        + `{"name":"Quiapo","unserved_stops":[3],"loses_all_service":true}]`
     expect refusal(approve_case(all.panel, id)) == "409 stop_not_ruled_on"
-    expect approve_case(all.panel, id, unserved: [3]).status() == 200
+    expect approve_case(all.panel, id, unserved: [1, 3]).status() == 200
   })
 }
 
-test "reversing a round trip to one way needs a ruling on its last stop" with scenarios {
+test "reversing a round trip to one way needs a ruling on both its ends" with scenarios {
   with_example([1, 2, 3], all => {
     id = file_case(all.tondo, all.route, [1, 2, 3, 2, 1]).text_at("id")
     expect approve_case(all.panel, id).status() == 200
-    expect all.panel.get("/cases/{id}/impact").json_at("unserved_stops") == "[3]"
+    expect all.panel.get("/cases/{id}/impact").json_at("unserved_stops") == "[1,3]"
     expect refusal(reverse_case(all.panel, id)) == "409 stop_not_ruled_on"
-    expect reverse_case(all.panel, id, [3]).status() == 200
+    expect reverse_case(all.panel, id, [1, 3]).status() == 200
   })
 }
 
