@@ -117,3 +117,34 @@ pub fn Member.reply(self, case: Str, number: Int, reason: Str, headers: [(Str, S
   reply = json.object().put("reason", reason)
   @send("POST", "/cases/{case}/complaints/{number}/reply", reply.finish(), headers)
 }
+
+pub fn Member.object_to(self, case: Str, reason: Str, headers: [(Str, Str)] = []) {
+  objection = json.object().put("revision", 1).put("stance", "object").put("reason", reason)
+  @send("PUT", "/cases/{case}/answer", objection.finish(), headers)
+}
+
+fn largest_proposal(path: List<Int>) -> json.Writer {
+  json.object().put("path", path).put("vehicles", 5).put("reason", longest_remarks())
+}
+
+pub fn largest_case(path: List<Int>) -> Text {
+  largest_proposal(path).put("title", "A change").finish()
+}
+
+// Files cases, revises each for as long as a quota allows, and withdraws it. Returns the status of
+// the refusal that stops it.
+pub fn file_until_refused(applicant: Member, path: List<Int>) -> Int {
+  (case, revision) = (largest_case(path), largest_proposal(path).finish())
+  loop {
+    var reply = applicant.try_send("POST", "/cases", case)
+    if not reply.ok() { return reply.status }
+    id = reply.parse_json<Saved>().id
+    while reply.ok() {
+      reply = applicant.try_send("POST", "/cases/{id}/revisions", revision)
+    }
+
+    if reply.status != 409 { return reply.status }
+    reply = applicant.try_send("POST", "/cases/{id}/withdrawal", "")
+    if not reply.ok() { return reply.status }
+  }
+}

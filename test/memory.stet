@@ -1,39 +1,9 @@
 // Applicants file all that they can on a server with little memory, while a rival's period and a
 // trial run.
 import exec
-import json
 import ./harness {
-  Member, Saved, add_associations, add_route, enter, lay_street, longest_path, longest_remarks,
-  seat, start, start_trial,
-}
-
-fn largest_proposal() -> json.Writer {
-  json.object().put("path", longest_path(0)).put("vehicles", 5).put("reason", longest_remarks())
-}
-
-fn largest_case() -> Text { largest_proposal().put("title", "A change").finish() }
-
-// Files cases, revises each for as long as a quota allows, and withdraws it. Returns the status of
-// the refusal that stops it.
-fn file_until_refused(applicant: Member) -> Int {
-  (case, revision) = (largest_case(), largest_proposal().finish())
-  loop {
-    var reply = applicant.try_send("POST", "/cases", case)
-    if not reply.ok() { return reply.status }
-    id = reply.parse_json<Saved>().id
-    while reply.ok() {
-      reply = applicant.try_send("POST", "/cases/{id}/revisions", revision)
-    }
-
-    if reply.status != 409 { return reply.status }
-    reply = applicant.try_send("POST", "/cases/{id}/withdrawal", "")
-    if not reply.ok() { return reply.status }
-  }
-}
-
-fn object_to(rival: Member, case: Str, reason: Str) {
-  objection = json.object().put("revision", 1).put("stance", "object").put("reason", reason)
-  rival.send("PUT", "/cases/{case}/answer", objection.finish())
+  Member, Saved, add_associations, add_route, enter, file_until_refused, largest_case, lay_street,
+  longest_path, longest_remarks, seat, start, start_trial,
 }
 
 fn main() {
@@ -45,7 +15,7 @@ fn main() {
   routes = associations.map(association => add_route(clerk, association, [0, 1]))
   seat(clerk, applicant, associations[0])
   seat(clerk, rival, associations[1])
-  case = applicant.try_send("POST", "/cases", largest_case()).parse_json<Saved>().id
+  case = applicant.try_send("POST", "/cases", largest_case(longest_path(0))).parse_json<Saved>().id
 
   clerk.send("PUT", "/seats/{clerk.id}", `{"role":"panel"}`)
   trial = start_trial(applicant, clerk, [1, 0])
@@ -54,25 +24,25 @@ fn main() {
   newcomers = [enter("/join", "carlo"), enter("/join", "dina")]
 
   // One association runs into its quotas long before it has filled the server.
-  var status = file_until_refused(applicant)
-  object_to(rival, case, longest_remarks())
-  rival.send("POST", "/cases", largest_case())
+  var status = file_until_refused(applicant, longest_path(0))
+  rival.object_to(case, longest_remarks())
+  rival.send("POST", "/cases", largest_case(longest_path(0)))
   if status != 409 { panic("the applicant wasn't stopped by a quota") }
 
   // Several together can fill it. The period doesn't stop for that, so an answer still gets in.
   for association in associations[2..] {
     seat(clerk, applicant, association)
-    status = file_until_refused(applicant)
+    status = file_until_refused(applicant, longest_path(0))
     if status != 409 { break }
   }
 
   if status != 507 { panic("the server didn't fill up") }
   seat(clerk, rival, associations[2])  // It hasn't answered yet, so this adds a row.
-  object_to(rival, case, "n".repeat(1_000))
+  rival.object_to(case, "n".repeat(1_000))
 
   // Replacing another member's answer adds a row too, which keeps that member on the record.
   seat(clerk, applicant, associations[2])
-  object_to(applicant, case, "o".repeat(1_000))
+  applicant.object_to(case, "o".repeat(1_000))
 
   // So does a complaint that cites the longest requirement, and a reply to the longest complaint.
   // Each puts a new speaker on the record, and has a long response to keep for a retry.
