@@ -27,24 +27,32 @@ data SummonsList is Json {
 }
 
 // Lists the open cases in which an association has notice, the trials that it can complain about,
-// and the complaints that are pending against its own.
+// and the complaints that are pending against its own. It reads each case where it is, since a full
+// server has no room for a copy of the docket.
 fn list_notices(_: SignedIn<Text>, request: Request, id: Str) -> SummonsList {
   now = Clock.now()
   database.read(request, state => {
     _ = error.found(state.associations.get(id))
-    notices = state.open_cases().filter_map(((case_id, case)) => {
-      served = try case.revision.notices.get(id)
-      revision = case.revision.number
-      notice = case_views.of_notice(state, (case_id, revision, id), case.terms, served)
-      Summons { case: case_id, title: case.title, revision, notice }
-    })
-
     SummonsList {
-      notices,
+      notices: notices_served_on(state, id),
       trials: trials_open_to(state, id, now),
       complaints: pending_against(state, id),
     }
   })
+}
+
+fn notices_served_on(state: State, association: Str) -> List<Summons> {
+  var notices = List<Summons>()
+  for row in state.cases.all_with_key(it => it.status, Status.open.name) {
+    row.read(case => {
+      served = case.revision.notices.get(association) else return
+      (id, revision) = (row.key(), case.revision.number)
+      notice = case_views.of_notice(state, (id, revision, association), case.terms, served)
+      notices.push(Summons { case: id, title: case.title, revision, notice })
+    })
+  }
+
+  notices
 }
 
 fn trials_open_to(state: State, association: Str, now: Moment) -> List<OpenTrial> {
@@ -52,17 +60,17 @@ fn trials_open_to(state: State, association: Str, now: Moment) -> List<OpenTrial
   their_roads = overlap.roads_held(theirs, association)
   var trials = List<OpenTrial>()
   for row in state.cases.all_with_key(it => it.status, Status.on_trial.name) {
-    case = row.value()
+    row.read(case => {
+      // Measuring every trial could take seconds, and most share no road with the association.
+      may_have_standing = case.revision.notices.has(association)
+        or case.revision.proposal.service.path.legs.any(leg => their_roads.has(leg.road))
+      if not may_have_standing { return }
 
-    // Measuring every trial could take seconds, and most share no road with the association.
-    may_have_standing = case.revision.notices.has(association)
-      or case.revision.proposal.service.path.legs.any(leg => their_roads.has(leg.road))
-    if not may_have_standing { continue }
-
-    ends_at = case.trial()?.ends_at() else panic("the case is on trial")
-    if now < ends_at and case.gives_standing(association, theirs) {
-      trials.push(OpenTrial { case: row.key(), title: case.title, ends_at })
-    }
+      ends_at = case.trial()?.ends_at() else panic("the case is on trial")
+      if now < ends_at and case.gives_standing(association, theirs) {
+        trials.push(OpenTrial { case: row.key(), title: case.title, ends_at })
+      }
+    })
   }
 
   trials
@@ -70,13 +78,14 @@ fn trials_open_to(state: State, association: Str, now: Moment) -> List<OpenTrial
 
 fn pending_against(state: State, association: Str) -> List<Charge> {
   var charges = List<Charge>()
-  for row in state.cases.all_with_key(it => it.applicant, association) {
-    case = row.value()
-    if case.stage is not :on_trial(_) { continue }
-    for key in state.pending_complaints(row.key()) {
-      complaint = case_views.of_complaint_in(state, key, case)
-      charges.push(Charge { case: key.0, title: case.title, complaint })
-    }
+  for id in state.cases.all_with_key(it => it.applicant, association).keys() {
+    _ = state.cases.read(id, case => {
+      if case.stage is not :on_trial(_) { return }
+      for key in state.pending_complaints(id) {
+        complaint = case_views.of_complaint_in(state, key, case)
+        charges.push(Charge { case: id, title: case.title, complaint })
+      }
+    })
   }
 
   charges
