@@ -89,7 +89,7 @@ spec fn Change.strands(self, at: Junction) -> Bool {
 }
 
 // Whether there's a stop at this junction, which gets the offer now and wouldn't afterward.
-spec fn Change.loses(self, offer: Offer, at: Junction) -> Bool {
+pub spec fn Change.loses(self, offer: Offer, at: Junction) -> Bool {
   @stops.has(at) and @is_offered(offer, at, @before) and not @is_offered(offer, at, @after)
 }
 
@@ -99,7 +99,8 @@ spec fn Change.is_offered(self, offer: Offer, at: Junction, route: Service?) -> 
     or @others.any(other => @offers(other, offer, at))
 }
 
-spec fn Change.offers(self, service: Service, offer: Offer, at: Junction) -> Bool {
+pub spec fn Change.offers(self, service: Service, offer: Offer, at: Junction) -> Bool {
+  opaque
   service.path.offers(offer, at, each => @stops.has(each))
 }
 

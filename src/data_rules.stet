@@ -524,11 +524,22 @@ fn strands_only(state: State, old_path: Path, named: [Junction]) -> Bool {
   claim result == validity.is_served_or_named(state, old_path, named)
 
   stops = state.stops.all().to_map()
-  Offer.all.all(offer => {
-    served = junctions_offered(state, stops, offer)
-    old_path.stretch_with(offer, stops)
-      .all(at => served.has(at) or named.has(at) or not stops.has(at))
-  })
+  Offer.all.all(offer => keeps_offer(state, stops, offer, old_path, named))
+}
+
+fn keeps_offer(
+  state: State,
+  stops: Map<Junction, Stop>,
+  offer: Offer,
+  old_path: Path,
+  named: [Junction],
+) -> Bool {
+  proved require every at: Junction { stops.has(at) == validity.is_stop(state, at) }
+  claim result == validity.keeps_offer(state, old_path, named, offer)
+
+  served = junctions_offered(state, stops, offer)
+  old_path.stretch_with(offer, stops)
+    .all(at => served.has(at) or named.has(at) or not stops.has(at))
 }
 
 fn junctions_offered(state: State, stops: Map<Junction, Stop>, offer: Offer) -> Set<Junction> {
@@ -540,7 +551,7 @@ fn junctions_offered(state: State, stops: Map<Junction, Stop>, offer: Offer) -> 
   for route in routes { served.extend(route.service.path.stretch_with(offer, stops)) }
   prove every at, _ in stops {
     served.has(at)
-      == routes.any(route => validity.path_offers(state, route.service.path, offer, at))
+      == routes.any(route => validity.path_offers(state.stops, route.service.path, offer, at))
   }
 
   served

@@ -109,6 +109,7 @@ pub spec fn Path.offers(self, offer: Offer, at: Junction, is_stop: fn(Junction) 
 // Whether a passenger can ride from one junction to another. A trip with transfers begins and ends
 // with such a ride, so a stop that has no ride has no trip either.
 pub spec fn Path.carries(self, from: Junction, to: Junction) -> Bool {
+  opaque
   stays_on = @junctions[0] == @junctions[@junctions.size - 1]
   from != to and any i in 0..@junctions.size {
     any j in 0..@junctions.size {

@@ -6,7 +6,7 @@ import ./paths { Junctions, MissingRoad, Offer, Path }
 import ./routes { Route, Service, Vehicles }
 import ./state { State }
 import ./streets { Junction, Metres, Road }
-import ./validity { route_offers }
+import ./validity { path_offers, route_offers }
 
 // Fails with 400 unless the network has a road from each junction to the next.
 pub fn plan_service(state: State, junctions: Junctions, vehicles: Vehicles) -> Service {
@@ -42,6 +42,9 @@ pub fn change_to(state: State, route_id: Text?, after: Service?) -> Change {
   claim every at: Junction { result.stops.get(at) == state.stops.row(at) }
   claim result.others
     == state.routes.entries().filter(((id, _)) => id != route_id).map(((_, route)) => route.service)
+  claim every service: Service, offer: Offer, at: Junction {
+    result.offers(service, offer, at) == path_offers(state.stops, service.path, offer, at)
+  }
 
   before = if route_id is some(id) { state.routes.get(id)?.service } else { none }
   var change = Change { stops: state.stops.all().to_map(), others: [], before, after }
@@ -95,6 +98,7 @@ pub fn strike_off(edit state: State, id: Str) {
     fail error.conflict("the panel has confirmed that route", code: "route_confirmed")
   }
 
+  proof change_has_the_losses(state, id, none)
   if change_to(state, id, none).unserved_stops().first() is some(at) {
     prove loses_service(state, id, none, at)
     fail error.conflict(
@@ -132,6 +136,7 @@ pub fn carry_out(edit state: State, ruling: Ruling, id: Str, route: Route?) {
     validity.everyone_has_notice(state)
   }
 
+  proof change_has_the_losses(state, id, route?.service)
   change_to(state, id, route?.service).check_ruled_on(ruling.unserved_stops)
   if route is some(kept) { state.routes.put(id, kept) } else { state.routes.remove(id) }
   proof validity.others_keep_notices(old state, state, route?.association)
@@ -253,14 +258,23 @@ fn paths_in_use(state: State) -> List<Frozen<Path>> {
     + state.open_cases().map(((_, case)) => case.revision.proposal.service.path)
 }
 
-// Whether there's a stop at `at` to which only the route `id` makes some offer that `route`
-// wouldn't.
-spec fn loses_service(state: State, id: Text, route: Route?, at: Junction) -> Bool {
-  validity.is_stop(state, at) and any offer: Offer {
-    route_offers(state, state.routes.row(id), offer, at)
-      and not route_offers(state, route, offer, at)
-      and every other: Text {
-        other == id or not route_offers(state, state.routes.row(other), offer, at)
-      }
+proof fn change_has_the_losses(state: State, id: Text, after: Service?) {
+  claim every offer: Offer, at: Junction {
+    change_to(state, id, after).loses(offer, at) == loses_offer(state, id, after, offer, at)
   }
+}
+
+spec fn loses_service(state: State, id: Text, route: Route?, at: Junction) -> Bool {
+  any offer: Offer { loses_offer(state, id, route?.service, offer, at) }
+}
+
+// Whether `at` is a stop to which only the route `id` makes the offer, and `after` wouldn't.
+spec fn loses_offer(state: State, id: Text, after: Service?, offer: Offer, at: Junction) -> Bool {
+  opaque
+  validity.is_stop(state, at)
+    and route_offers(state, state.routes.row(id), offer, at)
+    and not (after is some(service) and path_offers(state.stops, service.path, offer, at))
+    and every other: Text {
+      other == id or not route_offers(state, state.routes.row(other), offer, at)
+    }
 }
