@@ -1,4 +1,5 @@
-// On a full server, short answers, complaints and replies get in under an idempotency key.
+// On a full server, short answers, complaints and replies get in under an idempotency key, and a
+// repeat gets the first response and saves nothing.
 import exec
 import json { Json }
 import uuid
@@ -27,33 +28,50 @@ fn send(by: Member, method: Str, path: Url, take body: json.Writer, status: Int)
   sent = Sent { by, method, path, body: body.finish(), key: "{uuid.v4(Random.bytes(16))}" }
   response = sent.send()
   if not response.starts_with("{status} ") { panic("a write got the wrong status") }
+  if sent.send() != response { panic("a repeat got another response") }
   Sent { ..sent, response }
 }
 
 fn main() {
-  server = start(memory: "256M")
+  var server = start(memory: "256M")
   rival = enter("/join", "ben")
   all = crowd.fill_server(20)
   Crowd { clerk, applicant, affected, trial, cases, .. } = all
   all.use_up_memory()
 
   // Memory in use varies a little, and these keep it over the line at which writes are refused.
-  for association in affected[16..] {
+  for association in affected[..4] {
     seat(clerk, rival, association)
     for case in cases { rival.object_to(case, "n".repeat(1_000)) }
   }
 
-  for i, size in [400, 500, 700, 1_000] {
-    seat(clerk, rival, affected[i])
-    said = json.object().put("reason", "n".repeat(size))
-    objection = (copy said).put("revision", 1).put("stance", "object")
-    _ = send(rival, "PUT", "/cases/{cases[0]}/answer", objection, 200)
-    complaint = send(rival, "POST", "/cases/{trial}/complaints", copy said, 201)
-    if complaint.send() != complaint.response { panic("a repeat got another response") }
-    _ = send(applicant, "POST", "/cases/{trial}/complaints/{i + 1}/reply", said, 200)
+  // Each association has its own size of reason, from 50 bytes to 1,000.
+  var writes = List<Sent>(), made = 0
+  for i, association in affected {
+    seat(clerk, rival, association)
+    size = 50 * (i + 1)
+    longest_requirement: Int? = if size % 100 == 0 { none } else { 20 }
+
+    // The last of these takes six times as much room in JSON.
+    for reason in ["n".repeat(size), "🚌".repeat(size / 4), "\u{1}".repeat(size)] {
+      said = json.object().put("reason", reason)
+      objection = (copy said).put("revision", 1).put("stance", "object")
+      writes.push(send(rival, "PUT", "/cases/{cases[0]}/answer", objection, 200))
+      complaint = (copy said).put("requirement", longest_requirement)
+      writes.push(send(rival, "POST", "/cases/{trial}/complaints", complaint, 201))
+      made += 1
+      writes.push(send(applicant, "POST", "/cases/{trial}/complaints/{made}/reply", said, 200))
+    }
   }
 
-  if rival.api.get_json<Page>("/cases/{trial}/complaints").complaints.size != 4 {
+  // By now, each complaint has a reply and most answers have been replaced.
+  _ = exec.stop(server, :kill, 0s)
+  server = start(memory: "256M")
+  for sent in writes {
+    if sent.send() != sent.response { panic("a late repeat got another response") }
+  }
+
+  if rival.api.get_json<Page>("/cases/{trial}/complaints").complaints.size != made {
     panic("a repeat added a complaint")
   }
 
