@@ -40,7 +40,7 @@ The reply names both stops as unserved, since nobody could ride between them. It
 
 ## The API
 
-Bodies are JSON, and `?` marks a field that can be left out. A `path` lists junctions in the order of travel, so a round trip lists both ways. A refusal looks like `{"error":"period_running","message":"…"}`. A write can be retried safely under an `Idempotency-Key` header.
+Bodies are JSON, and `?` marks a field that can be left out. A `path` lists junctions in the order of travel, so a round trip lists both ways. A refusal looks like `{"error":"period_running","message":"…"}`. A write can be retried safely under an `Idempotency-Key` header. A repeat gets the first response, or 409 `already_done` if that was too long to keep, which an answer's, a complaint's or a reply's never is.
 
 | Who | Request | Body |
 |-|-|-|

@@ -10,6 +10,7 @@ import /src/names { Remarks }
 import /src/overlap
 import /src/state { State, database }
 import ./case_views { ComplaintView, NoticeView }
+import ./receipts
 
 pub fn add_routes(edit router: http.Router<Text>) {
   router.read("GET /associations/:id/notices", list_notices)
@@ -93,17 +94,23 @@ fn pending_against(state: State, association: Str) -> List<Charge> {
 
 // It names the revision, so that nobody consents to one that was filed after they last looked.
 data NewAnswer is Json { revision: Int, stance: Stance, reason: Remarks? }
+data Answered is Json { at: Moment }
 
 fn answer(caller: SignedIn<Text>, request: Request, id: Str, new: NewAnswer) -> Response {
   if new.stance is :object {
     _ = error.check_field("reason", new.reason, "is needed to object")
   }
 
-  database.write(request, caller, (state, tx) => {
+  saved = database.write(request, caller, (state, tx) => {
     tx.allow_when_full()  // The period runs on, even while there's no room for other writes.
     association = access.association_of(state, tx.user_id)
     given = Answer { stance: new.stance, reason: new.reason, member: tx.user_id, at: tx.now }
     docket.answer(edit state, (id, new.revision, association), given)
-    http.json_of(200, given)
+    http.json_of(200, Answered { at: given.at })
   })
+
+  // A repeat has the same caller and body as the first request, whose answer may since have been
+  // replaced.
+  at = receipts.read<Answered>(saved).at
+  receipts.respond(saved, Answer { stance: new.stance, reason: new.reason, member: caller.id, at })
 }

@@ -1,5 +1,5 @@
 import server/scenarios { day, minute, wait }
-import /src/scenes { answer_case, file_case, refusal, revise_case, with_federation }
+import /src/scenes { Party, answer_case, file_case, refusal, revise_case, with_federation }
 
 test "an association can answer, and change its mind, until its period ends" with scenarios {
   with_federation(all => {
@@ -51,5 +51,23 @@ test "an association's list of notices has its answer to the latest revision" wi
     expect listed.int_at("notices.0.revision") == 2
     expect listed.text_at("notices.0.notice.answer.stance") == "object"
     expect listed.text_at("notices.0.notice.answer.reason") == "Our riders"
+  })
+}
+
+test "a repeat gets the first response, and doesn't bring back an answer that was replaced"
+    with scenarios {
+  with_federation(all => {
+    id = file_case(all.tondo, all.route, [1, 6, 7, 8, 9]).text_at("id")
+    keyed = all.paco.representative.with_header("idempotency-key", "answer")
+    paco = Party { ..all.paco, representative: keyed }
+    first = answer_case(paco, id, 1, "consent")
+    expect first.body == all.panel.get("/cases/{id}").json_at("revision.notices.0.answer")
+
+    wait(minute)
+    expect answer_case(all.paco, id, 1, "object").status() == 200
+    repeat = answer_case(paco, id, 1, "consent")
+    expect repeat.body == first.body and repeat.status() == 200
+    expect refusal(answer_case(paco, id, 1, "object")) == "409 key_reused"
+    expect all.panel.get("/cases/{id}").text_at("revision.notices.0.answer.stance") == "object"
   })
 }

@@ -7,9 +7,10 @@ import /src/access
 import /src/complaints { Complaint }
 import /src/docket
 import /src/names { Remarks }
-import /src/state { database }
+import /src/state { ComplaintKey, database }
 import ./case_views { ComplaintView }
 import ./paging { PageWanted }
+import ./receipts
 
 pub fn add_routes(edit router: http.Router<Text>) {
   router.read("GET /cases/:id/complaints", list)
@@ -32,15 +33,28 @@ fn list(_: SignedIn<Text>, request: Request, id: Str, wanted: PageWanted) -> Com
 }
 
 data NewComplaint is Json { reason: Remarks, requirement: Int? }
+data Numbered is Json { number: Int }
 
 fn complain(caller: SignedIn<Text>, request: Request, id: Str, new: NewComplaint) -> Response {
-  database.write(request, caller, (state, tx) => {
+  saved = database.write(request, caller, (state, tx) => {
     tx.allow_when_full()  // The trial runs on, even while there's no room for other writes.
     association = access.association_of(state, tx.user_id)
     made = Complaint { association, member: tx.user_id, at: tx.now, reason: new.reason }
     number = docket.complain(edit state, id, made, new.requirement)
-    Created(case_views.of_complaint(state, (id, number))).respond()
+    Created(Numbered { number }).respond()
   })
+
+  pending = as_pending((id, receipts.read<Numbered>(saved).number))
+  receipts.respond(saved, ComplaintView { ..pending, reply: none })
+}
+
+// Leaves out what has become of a complaint, so that a repeat gets the first response.
+fn as_pending(key: ComplaintKey) -> ComplaintView {
+  ComplaintView {
+    ..case_views.of_complaint(database.state(), key),
+    status: :pending,
+    finding: none,
+  }
 }
 
 data NewReply is Json { reason: Remarks }
@@ -52,11 +66,13 @@ fn reply(
   number: Int,
   new: NewReply,
 ) -> Response {
-  database.write(request, caller, (state, tx) => {
+  saved = database.write(request, caller, (state, tx) => {
     tx.allow_when_full()  // The period runs on too.
     access.check_applicant(state, tx.user_id, id)
     given = complaints.Reply { member: tx.user_id, at: tx.now, reason: new.reason }
     docket.reply(edit state, (id, number), given)
-    http.json_of(200, case_views.of_complaint(state, (id, number)))
+    http.json_of(200, Numbered { number })
   })
+
+  receipts.respond(saved, as_pending((id, number)))
 }

@@ -274,3 +274,30 @@ test "a member who complained or replied can't rule in the case" with scenarios 
     expect tried.find(1, true).status() == 200
   })
 }
+
+test "a repeat gets the first response, whatever has become of the complaint" with scenarios {
+  with_trial(tried => {
+    path = "/cases/{tried.case}/complaints"
+    sampaloc = log_in("sampaloc").with_header("idempotency-key", "complaint")
+    tondo = log_in("tondo").with_header("idempotency-key", "reply")
+    (complaint, reply) = (`{"reason":"Blocked","requirement":1}`, `{"reason":"Once"}`)
+    made = sampaloc.post(path, complaint)
+    replied = tondo.post("{path}/1/reply", reply)
+    expect replied.body == tried.complaints().json_at("complaints.0")
+    expect not made.contains("x-already-done") and not replied.contains("x-already-done")
+
+    expect tried.amend(20, 10).status() == 200
+    ending = if each(true, false) { tried.find(1, true) } else { tried.reverse() }
+    expect ending.status() == 200
+    for (first, repeat) in [
+      (made, sampaloc.post(path, complaint)),
+      (replied, tondo.post("{path}/1/reply", reply)),
+    ] {
+      expect repeat.status() == first.status() and repeat.body == first.body
+      expect repeat.header("x-already-done") == "1"
+    }
+
+    expect refusal(sampaloc.post(path, `{"reason":"Another"}`)) == "409 key_reused"
+    expect tried.complaints().int_at("complaints.size") == 1
+  })
+}
