@@ -2,6 +2,7 @@
 // trial. Others then file until there's no room, which mustn't cost any of them their say.
 import exec
 import json { Json }
+import tasks
 import ./crowd { Crowd }
 import ./harness { Member, enter, seat, start }
 
@@ -16,10 +17,21 @@ fn check_lists(reader: Member, association: Str, sizes: (Int, Int, Int)) {
   }
 }
 
+// Several members take turns to speak for the associations, which object to every case.
+fn object_to_all(all: Crowd, members: [Member]) {
+  tasks.each_index(members.size, first => {
+    for i in first..all.affected.size by members.size {
+      seat(all.clerk, members[first], all.affected[i])
+      for case in all.cases { members[first].object_to(case, "n".repeat(1_000)) }
+    }
+  })
+}
+
 fn main() {
   var server = start(memory: "256M")
-  rival = enter("/join", "ben")
-  Crowd { clerk, affected, idle, cases, .. } = crowd.fill_server(200)
+  members = List.filled_by(8, i => enter("/join", "rival-{i}"))
+  (all, rival) = (crowd.fill_server(200), members[0])
+  Crowd { clerk, applicant, affected, idle, trial, cases, .. } = all
 
   check_lists(rival, affected[0], (190, 1, 0))
   check_lists(rival, idle, (0, 0, 0))
@@ -29,6 +41,10 @@ fn main() {
   check_lists(rival, idle, (0, 0, 0))
   check_lists(rival, affected[0], (190, 1, 0))
   rival.object_to(cases[0], "n".repeat(1_000))
+
+  object_to_all(all, members)
+  rival.complain(trial, "c".repeat(1_000))
+  applicant.reply(trial, 1, "r".repeat(1_000))
 
   if exec.stop(server, :term, 10s) is not :exited(0) { panic("the server didn't stop cleanly") }
 }
