@@ -4,7 +4,7 @@ import exec
 import json { Json }
 import tasks
 import ./crowd { Crowd }
-import ./harness { Member, enter, seat, start }
+import ./harness { Member, enter, longest_remarks, seat, start }
 
 data Entry { case: Text }
 data Lists is Json { notices: List<Entry>, trials: List<Entry>, complaints: List<Entry> }
@@ -17,12 +17,34 @@ fn check_lists(reader: Member, association: Str, sizes: (Int, Int, Int)) {
   }
 }
 
-// Several members take turns to speak for the associations, which object to every case.
+// Sends the longest objections for as long as they get in. They're from the last associations, so
+// `object_to_all` doesn't replace them until it has nearly finished.
+fn fill_with_long_reasons(all: Crowd, member: Member) {
+  said = json.object().put("revision", 1).put("stance", "object")
+  objection = said.put("reason", longest_remarks()).finish()
+  for _, association in reverse all.affected {
+    seat(all.clerk, member, association)
+    for case in all.cases {
+      status = member.try_send("PUT", "/cases/{case}/answer", objection).status
+      if status == 507 { return }
+      if status != 200 { panic("a long objection got {status}") }
+    }
+  }
+
+  panic("the server didn't fill up")
+}
+
+// Several members take turns to speak for the associations, which object to every case. Most send
+// a key, which takes more memory.
 fn object_to_all(all: Crowd, members: [Member]) {
   tasks.each_index(members.size, first => {
     for i in first..all.affected.size by members.size {
       seat(all.clerk, members[first], all.affected[i])
-      for case in all.cases { members[first].object_to(case, "n".repeat(1_000)) }
+      for case in all.cases {
+        key = "{i}-{case}"
+        headers: List<(Str, Str)> = if i % 20 == 0 { [] } else { [("idempotency-key", key)] }
+        members[first].object_to(case, "n".repeat(1_000), headers)
+      }
     }
   })
 }
@@ -42,9 +64,18 @@ fn main() {
   check_lists(rival, affected[0], (190, 1, 0))
   rival.object_to(cases[0], "n".repeat(1_000))
 
+  // Whatever the others have saved, every notice can be answered, and every complaint replied to.
+  fill_with_long_reasons(all, rival)
   object_to_all(all, members)
-  rival.complain(trial, "c".repeat(1_000))
-  applicant.reply(trial, 1, "r".repeat(1_000))
+  for i, association in affected {
+    seat(clerk, rival, association)
+    for number in 3 * i + 1..=3 * i + 3 {
+      rival.complain(trial, "c".repeat(1_000), [("idempotency-key", "complaint-{number}")])
+      applicant.reply(trial, number, "r".repeat(1_000), [("idempotency-key", "reply-{number}")])
+    }
+  }
+
+  check_lists(applicant, all.tried, (0, 0, 600))
 
   if exec.stop(server, :term, 10s) is not :exited(0) { panic("the server didn't stop cleanly") }
 }
