@@ -13,7 +13,7 @@ None.
 5. A route's path and vehicles change only by the panel's ruling, and only as that says. A route leaves the register only by a ruling, or by the clerk striking it off. A reversal puts back exactly what ran before.
 6. A trial isn't confirmed before it has run its course, and a closed case stays closed and on the record.
 7. Only we file a case about our route, and only we revise or withdraw it.
-8. However much memory other associations fill with their filings, we can still save a short objection while our period runs, a short complaint while a trial runs, and a short reply to a complaint against us.
+8. However much other associations file, we can still look up our notices, and save a short objection while our period runs, a short complaint while a trial runs, and a short reply to a complaint against us, with or without an idempotency key. Memory is finite, so one limit remains: beyond the room for one short answer to each notice, only 15% of it is sure to be free, which holds about 70 short complaints or replies for each MB. README.md says what else can take that.
 9. Nobody rules on a case in which they spoke for a party, or renews a period in it. A complaint or a reply is speaking, and a finding or an amendment is a ruling.
 10. A trial is never confirmed while our complaint is pending. If ours is upheld, the trial isn't confirmed until it has been amended and has run its course again.
 11. The panel makes no finding on a complaint against us until we've replied, or have had our whole period to.

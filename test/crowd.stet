@@ -12,6 +12,7 @@ pub data Crowd {
   panel: Member,
   applicant: Member,
   affected: List<Text>,
+  routes: List<Text>,
   tried: Text,
   idle: Text,
   trial: Text,
@@ -28,16 +29,16 @@ pub fn fill_server(affected_count: Size) -> Crowd {
 
   seat(clerk, applicant, tried)
   trial = start_trial(applicant, panel, [0, 1])
-  for association in affected { _ = add_route(clerk, association, [0, 1]) }
+  routes = affected.map(association => add_route(clerk, association, [0, 1]))
   cases = file_cases(clerk, applicant, associations[2..21])
   fill_with_filings(clerk, applicant, associations[21..40])
   seat(clerk, applicant, tried)
-  Crowd { clerk, panel, applicant, affected, tried, idle, trial, cases }
+  Crowd { clerk, panel, applicant, affected, routes, tried, idle, trial, cases }
 }
 
-// A refused filing leaves some room, which the panel's renewals take.
+// Filings leave room, which the panel's renewals can take until the store itself refuses them.
 pub fn Crowd.use_up_memory(self) {
-  for association in @affected {
+  for association in @affected + @affected {
     renewal = json.object().put("revision", 1).put("association", association)
     body = renewal.put("reason", longest_remarks()).finish()
     for case in @cases {

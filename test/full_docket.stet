@@ -75,7 +75,12 @@ fn main() {
     }
   }
 
-  check_lists(applicant, all.tried, (0, 0, 600))
+  check_lists(applicant, all.tried, (190, 0, 600))  // Its route on trial is 0-1 too.
+
+  // The lists still come once the rest of the memory has gone too.
+  all.use_up_memory()
+  check_lists(rival, affected[199], (190, 1, 0))
+  check_lists(rival, idle, (0, 0, 0))
 
   if exec.stop(server, :term, 10s) is not :exited(0) { panic("the server didn't stop cleanly") }
 }

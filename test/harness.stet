@@ -123,7 +123,7 @@ pub fn Member.object_to(self, case: Str, reason: Str, headers: [(Str, Str)] = []
   @send("PUT", "/cases/{case}/answer", objection.finish(), headers)
 }
 
-fn largest_proposal(path: List<Int>) -> json.Writer {
+pub fn largest_proposal(path: List<Int>) -> json.Writer {
   json.object().put("path", path).put("vehicles", 5).put("reason", longest_remarks())
 }
 

@@ -40,16 +40,17 @@ fn main() {
   all.use_up_memory()
 
   // Memory in use varies a little, and these keep it over the line at which writes are refused.
-  for association in affected[..4] {
+  for association in affected[16..] {
     seat(clerk, rival, association)
     for case in cases { rival.object_to(case, "n".repeat(1_000)) }
   }
 
-  // Each association has its own size of reason, from 50 bytes to 1,000.
+  // Each association has its own size of reason, from 1,000 bytes down to 50. The first complaint
+  // and reply also put a new speaker on the record.
   var writes = List<Sent>(), made = 0
   for i, association in affected {
     seat(clerk, rival, association)
-    size = 50 * (i + 1)
+    size = 1_000 - 50 * i
     longest_requirement: Int? = if size % 100 == 0 { none } else { 20 }
 
     // The last of these takes six times as much room in JSON.
@@ -63,6 +64,11 @@ fn main() {
       writes.push(send(applicant, "POST", "/cases/{trial}/complaints/{made}/reply", said, 200))
     }
   }
+
+  // Another member's answer can still be replaced, and the clerk can still strike off a route.
+  seat(clerk, applicant, affected[19])
+  applicant.object_to(cases[1], "o".repeat(1_000), [("idempotency-key", "replacement")])
+  clerk.send("DELETE", "/routes/{all.routes[19]}", "")
 
   // By now, each complaint has a reply and most answers have been replaced.
   _ = exec.stop(server, :kill, 0s)

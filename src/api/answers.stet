@@ -8,6 +8,7 @@ import /src/docket
 import /src/hearing { Answer, Stance, Status }
 import /src/names { Remarks }
 import /src/overlap
+import /src/room
 import /src/state { State, database }
 import ./case_views { ComplaintView, NoticeView }
 import ./receipts
@@ -101,11 +102,13 @@ fn answer(caller: SignedIn<Text>, request: Request, id: Str, new: NewAnswer) -> 
     _ = error.check_field("reason", new.reason, "is needed to object")
   }
 
+  left = room.measure()
   saved = database.write(request, caller, (state, tx) => {
     tx.allow_when_full()  // The period runs on, even while there's no room for other writes.
     association = access.association_of(state, tx.user_id)
     given = Answer { stance: new.stance, reason: new.reason, member: tx.user_id, at: tx.now }
     docket.answer(edit state, (id, new.revision, association), given)
+    if new.reason is some(reason) { left.check_reason(state, reason) }
     http.json_of(200, Answered { at: given.at })
   })
 

@@ -11,6 +11,7 @@ import /src/hearing { Application, Case, Proposal, Status, status_of }
 import /src/names { Name, Remarks }
 import /src/paths { Junctions }
 import /src/register
+import /src/room
 import /src/routes { Vehicles }
 import /src/state { State, database }
 import /src/terms { Terms }
@@ -83,7 +84,7 @@ data NewCase is Json {
 }
 
 fn file(caller: SignedIn<Text>, request: Request, new: NewCase) -> Response {
-  terms = settings.Given<Terms>.get()
+  (terms, left) = (settings.Given<Terms>.get(), room.measure())
   database.write(request, caller, (state, tx) => {
     applicant = access.association_of(state, tx.user_id)
     if new.route is some(route) { register.check_operator(state, route, applicant) }
@@ -97,6 +98,7 @@ fn file(caller: SignedIn<Text>, request: Request, new: NewCase) -> Response {
 
     id = tx.new_id()
     docket.file(edit state, id, tx.user_id, application, terms, tx.now)
+    left.check(state)
     Created(case_views.of_case(state, id)).respond()
   })
 }
@@ -110,10 +112,12 @@ fn new_route_id(state: State, edit tx: Tx) -> Text {
 data NewRevision is Json { path: Junctions, vehicles: Vehicles, reason: Remarks }
 
 fn revise(caller: SignedIn<Text>, request: Request, id: Str, new: NewRevision) -> Response {
+  left = room.measure()
   database.write(request, caller, (state, tx) => {
     access.check_applicant(state, tx.user_id, id)
     service = register.plan_service(state, new.path, new.vehicles)
     docket.revise(edit state, id, tx.user_id, Proposal { service, reason: new.reason }, tx.now)
+    left.check(state)
     Created(case_views.of_case(state, id)).respond()
   })
 }

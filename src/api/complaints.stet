@@ -7,6 +7,7 @@ import /src/access
 import /src/complaints { Complaint }
 import /src/docket
 import /src/names { Remarks }
+import /src/room
 import /src/state { ComplaintKey, database }
 import ./case_views { ComplaintView }
 import ./paging { PageWanted }
@@ -36,11 +37,13 @@ data NewComplaint is Json { reason: Remarks, requirement: Int? }
 data Numbered is Json { number: Int }
 
 fn complain(caller: SignedIn<Text>, request: Request, id: Str, new: NewComplaint) -> Response {
+  left = room.measure()
   saved = database.write(request, caller, (state, tx) => {
     tx.allow_when_full()  // The trial runs on, even while there's no room for other writes.
     association = access.association_of(state, tx.user_id)
     made = Complaint { association, member: tx.user_id, at: tx.now, reason: new.reason }
     number = docket.complain(edit state, id, made, new.requirement)
+    left.check_reason(state, new.reason)
     Created(Numbered { number }).respond()
   })
 
@@ -66,11 +69,13 @@ fn reply(
   number: Int,
   new: NewReply,
 ) -> Response {
+  left = room.measure()
   saved = database.write(request, caller, (state, tx) => {
     tx.allow_when_full()  // The period runs on too.
     access.check_applicant(state, tx.user_id, id)
     given = complaints.Reply { member: tx.user_id, at: tx.now, reason: new.reason }
     docket.reply(edit state, (id, number), given)
+    left.check_reason(state, new.reason)
     http.json_of(200, Numbered { number })
   })
 
