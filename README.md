@@ -19,7 +19,7 @@ The federation's **clerk** enters the streets, stops, associations and existing 
 
 The whole record stays in memory, so keep it under half of `STET_MEMORY`. The most that one association can file takes about 90 MB if it affects 20 others, and 340 MB if it affects 1,000. The panel's renewals can add 24 MB to a revision that affects 1,000. The most complaints that can be pending in one trial take about 50 MB with their replies. A report on a full register can take another 150 MB while it runs.
 
-An answer, a complaint or a reply is *short* if its reason has up to 1,000 bytes, and the server keeps room for those, with or without an `Idempotency-Key`. It sets aside 2,000 bytes for each notice in an open case, answered or not. A filing, a revision or a longer reason gets 507 if the memory in use and that room would come to over 60% of `STET_MEMORY`. Other writes get 507 from 75%, and short ones from about 77%.
+An answer, a complaint or a reply is *short* if its reason has up to 1,000 bytes, and the server keeps room for those, with or without an `Idempotency-Key`. It sets aside 2,000 bytes for each notice in an open case, answered or not. A filing, a revision or a longer reason gets 507 if the memory in use and that room would come to over 60% of `STET_MEMORY`. Other writes get 507 from 75%, and short ones from about 77%, or 76% under a key if their member has used 1,000 keys within a day.
 
 So one limit remains. Whatever associations have filed, each notice has room for its short answer, and at least 15% of the memory is left for the rest. That holds about 70 short complaints or replies for each MB of `STET_MEMORY`, or 18,000 at `256M`. It's shared with the keys of changed answers, which last a day, with answers to notices that a later route brings, and with whatever the clerk, the panel and new members add. An earlier release may have filled a server past 60%, and it then has less. Raise `STET_MEMORY` once filings get 507.
 
