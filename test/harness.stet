@@ -7,6 +7,7 @@ import web
 data Session is Json { id: Text, token: Text }
 pub data Saved is Json { id: Text }
 data Road is Json { from: Int, to: Int, metres: Int, two_way: Bool }
+data Stop is Json { junction: Int, name: Text, neighborhood: Text, capacity: Int }
 
 // Starts the server, and waits until it says that it's ready.
 pub fn start(memory: Setting = "1G") -> exec.Child {
@@ -63,6 +64,24 @@ pub fn lay_street(clerk: Member, first: Int, count: Size) {
   })
 
   clerk.send("POST", "/roads", json.object().put("roads", roads).finish())
+}
+
+// The network is one long street, with a stop at each of its first 20,000 junctions.
+pub fn lay_out_network(clerk: Member, last_junction: Int) {
+  for first in 0..last_junction by 10_000 { lay_street(clerk, first, 10_000) }
+
+  for first in 0..20_000 by 10_000 {
+    stops = List.filled_by(10_000, i => {
+      Stop {
+        junction: first + i,
+        name: "Stop",
+        neighborhood: "Barangay {(first + i) / 20}",
+        capacity: 50,
+      }
+    })
+
+    clerk.send("POST", "/stops", json.object().put("stops", stops).finish())
+  }
 }
 
 pub fn add_associations(clerk: Member, count: Size) -> List<Text> {

@@ -3,31 +3,12 @@
 import exec
 import json { Json }
 import ./harness {
-  Member, add_associations, add_route, enter, lay_street, longest_path, longest_remarks, seat,
+  Member, add_associations, add_route, enter, lay_out_network, longest_path, longest_remarks, seat,
   start, with_largest_conditions,
 }
 
 data Impact is Json { unserved_stops: List<Int>, trips_impossible: Int }
 data Route is Json { path: List<Int>, is_on_trial: Bool }
-data Stop is Json { junction: Int, name: Text, neighborhood: Text, capacity: Int }
-
-// The network is one long street, with a stop at each of its first 20,000 junctions.
-fn lay_out_network(clerk: Member) {
-  for first in 0..100_000 by 10_000 { lay_street(clerk, first, 10_000) }
-
-  for first in 0..20_000 by 10_000 {
-    stops = List.filled_by(10_000, i => {
-      Stop {
-        junction: first + i,
-        name: "Stop",
-        neighborhood: "Barangay {(first + i) / 20}",
-        capacity: 50,
-      }
-    })
-
-    clerk.send("POST", "/stops", json.object().put("stops", stops).finish())
-  }
-}
 
 fn file_case(applicant: Member, route: Text?, first: Int) -> Text {
   case = json.object().put("title", "A change").put("route", route).put("reason", "Demand")
@@ -44,7 +25,7 @@ fn main() {
   (clerk, panel, speaker) =
     (enter("/login", "clerk"), enter("/join", "panel"), enter("/join", "ana"))
   clerk.send("PUT", "/seats/{panel.id}", `{"role":"panel"}`)
-  lay_out_network(clerk)
+  lay_out_network(clerk, 100_000)
   associations = add_associations(clerk, 1_000)
 
   // One route has 1,000 stops to itself, and all the others crowd the start of the street.
