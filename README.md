@@ -135,4 +135,4 @@ A case's impact is that of approving it if it's open, or of reversing it if it's
 
 **Checked on every change, and not proved:** the quotas on associations, roads, stops, routes, cases and revisions.
 
-**Only tested:** that a handler accepts a fair request and saves what was sent, under the operator's terms; that a response or a report is made from the right rows, including a complaint's status and requirement, the conditions in force and the lists of trials and complaints; the limit of three pending complaints; trips; that a road which nothing uses can be closed; that a new clerk replaces the earlier ones; and what survives races and crashes. Each rule in src/data_rules.stet is tested to refuse a bad change, and each of its quotas at the limit. Trips and whole histories of hearings are compared with plain models. test/largest.stet fills the register and the open docket, where a ruling, a report or striking off a route takes under half a second and the server about 190 MB. test/largest_trial.stet gives one trial the most amendments and pending complaints. test/memory.stet has associations file until their quotas or the memory run out, and checks that a short objection, complaint and reply still get in. On a server that's filled in that way, test/full_docket.stet looks up notices and saves 38,000 short objections, test/repeats.stet repeats short writes of many sizes under their keys, and test/rush.stet has the revisions come all at once. test/upgrade.stet starts the server on data that the first release saved and strikes off a route there, and several scenes also run on a trial that the second saved.
+**Only tested:** that a handler accepts a fair request and saves what was sent, under the operator's terms; that a response or a report is made from the right rows, including a complaint's status and requirement, the conditions in force and the lists of trials and complaints; the limit of three pending complaints; trips; that a road which nothing uses can be closed; that a new clerk replaces the earlier ones; and what survives races and crashes. Each rule in src/data_rules.stet is tested to refuse a bad change, and each of its quotas at the limit. Trips and whole histories of hearings are compared with plain models. test/largest.stet fills the register and the open docket, where a ruling, a report or striking off a route takes under half a second and the server about 190 MB. test/reports.stet asks for a large report many times as the register grows. test/largest_trial.stet gives one trial the most amendments and pending complaints. test/memory.stet has associations file until their quotas or the memory run out, and checks that a short objection, complaint and reply still get in. On a server that's filled in that way, test/full_docket.stet looks up notices and saves 38,000 short objections, test/repeats.stet repeats short writes of many sizes under their keys, and test/rush.stet has the revisions come all at once. test/upgrade.stet starts the server on data that the first release saved and strikes off a route there, and several scenes also run on a trial that the second saved.

@@ -27,14 +27,15 @@ fn add_routes(edit router: http.Router<Text>) {
   associations.add_routes(edit router)
   seats.add_routes(edit router)
   network.add_routes(edit router)
-  impact.add_routes(edit router)
-  answers.add_routes(edit router)
-  complaints.add_routes(edit router)
   router.health("/healthz", () => true)
 
-  // These measure a path against the whole register inside one change. That takes a fraction of a
-  // second when it's full, and a slow machine mustn't turn a ruling away for it.
+  // These can measure a path against the whole register, or send megabytes. That takes a fraction
+  // of a second when it's full, and a slow machine mustn't turn a ruling or a report away for it.
+  // Only the work inside `database.read` may run past this limit, and encoding a response can't.
   router.with(http.Options { cpu: 5s }, group => {
+    impact.add_routes(edit group)
+    answers.add_routes(edit group)
+    complaints.add_routes(edit group)
     routes.add_routes(edit group)
     cases.add_routes(edit group)
     rulings.add_routes(edit group)
