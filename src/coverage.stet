@@ -37,6 +37,7 @@ pub fn Change.unserved_stops(self) -> List<Junction> {
 
 fn Change.stops_losing(self, offer: Offer) -> List<Junction> {
   claim every at: Junction { result.has(at) == @loses(offer, at) }
+  claim every at in result { calls_at(@before, at) }
 
   before = @before else return []
   kept = @junctions_offered(offer, @services_after())

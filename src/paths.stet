@@ -64,6 +64,8 @@ pub fn Path.stretch_with(self, offer: Offer, stops: Map<Junction, Stop>) -> [Jun
     result.has(at) == @offers(offer, at, each => stops.has(each))
   }
 
+  claim every at in result { @junctions.has(at) }
+
   match offer {
     :call => @junctions[..]
     :pickup => @pickups()
