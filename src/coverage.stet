@@ -32,6 +32,12 @@ pub fn Change.unserved_stops(self) -> List<Junction> {
 
   before = @before else return []
   lost = Offer.all.flat_map(offer => @stops_losing(offer))
+  prove every offer: Offer, at: Junction {
+    if @loses(offer, at) { lost.has(at) }
+  } by {
+    cases offer
+  }
+
   Set.of(before.path.junctions).filter(at => lost.has(at)).keys()
 }
 
