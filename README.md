@@ -19,7 +19,7 @@ The federation's **clerk** enters the streets, stops, associations and existing 
 
 The whole record stays in memory, so keep it under half of `STET_MEMORY`. The most that one association can file takes about 90 MB if it affects 20 others, and 340 MB if it affects 1,000. The panel's renewals can add 24 MB to a revision that affects 1,000. The most complaints that can be pending in one trial take about 50 MB with their replies. A report on a full register can take another 150 MB while it runs.
 
-An answer, a complaint or a reply is *short* if its reason has up to 1,000 bytes, and the server keeps room for those, with or without an `Idempotency-Key`. It sets aside 2,000 bytes for each notice in an open case, answered or not. A filing, a revision or a longer reason gets 507 if the memory in use and that room would come to over 60% of `STET_MEMORY`. Other writes get 507 from 75%, and short ones from about 77%, or 76% under a key if their member has used 1,000 keys within a day.
+An answer, a complaint or a reply is *short* if its reason has up to 1,000 bytes, and the server keeps room for those, with or without an `Idempotency-Key`. It sets aside 2,000 bytes for each notice in an open case, answered or not. A filing, a revision, or one of those three that isn't short gets 507 if the memory in use and that room would come to over 60% of `STET_MEMORY`. Other writes get 507 from 75%, and short ones from about 77%, or 76% under a key if their member has used 1,000 keys within a day.
 
 So one limit remains. Whatever associations have filed, each notice has room for its short answer, and at least 15% of the memory is left for the rest. That holds about 70 short complaints or replies for each MB of `STET_MEMORY`, or 18,000 at `256M`. It's shared with the keys of changed answers, which last a day, with answers to notices that a later route brings, and with whatever the clerk, the panel and new members add. An earlier release may have filled a server past 60%, and it then has less. Raise `STET_MEMORY` once filings get 507.
 
@@ -135,4 +135,4 @@ A case's impact is that of approving it if it's open, or of reversing it if it's
 
 **Checked on every change, and not proved:** the quotas on associations, roads, stops, routes, cases and revisions.
 
-**Only tested:** that a handler accepts a fair request and saves what was sent, under the operator's terms; that a response or a report is made from the right rows, including a complaint's status and requirement, the conditions in force and the lists of trials and complaints; the limit of three pending complaints; trips; that a road which nothing uses can be closed; that a new clerk replaces the earlier ones; and what survives races and crashes. Each rule in src/data_rules.stet is tested to refuse a bad change, and each of its quotas at the limit. Trips and whole histories of hearings are compared with plain models. test/largest.stet fills the register and the open docket, where a ruling, a report or striking off a route takes under half a second and the server about 190 MB. test/reports.stet asks for a large report many times as the register grows. test/largest_trial.stet gives one trial the most amendments and pending complaints. test/memory.stet has associations file until their quotas or the memory run out, and checks that a short objection, complaint and reply still get in. On a server that's filled in that way, test/full_docket.stet looks up notices and saves 38,000 short objections, test/repeats.stet repeats short writes of many sizes under their keys, and test/rush.stet has the revisions come all at once. test/upgrade.stet starts the server on data that the first release saved and strikes off a route there, and several scenes also run on a trial that the second saved.
+**Only tested:** that a handler accepts a fair request and saves what was sent, under the operator's terms; that a response or a report is made from the right rows, including a complaint's status and requirement, the conditions in force and the lists of trials and complaints; the limit of three pending complaints; trips, and that a stop has one just when it has a ride; the room that's kept for short writes, and the response to a repeat; that a road which nothing uses can be closed; that a new clerk replaces the earlier ones; and what survives races and crashes. Each rule in src/data_rules.stet is tested to refuse a bad change, and each of its quotas at the limit. Trips and whole histories of hearings are compared with plain models. test/largest.stet fills the register and the open docket, where a ruling, a report or striking off a route takes under half a second and the server about 190 MB. test/reports.stet asks for a large report many times as the register grows. test/largest_trial.stet gives one trial the most amendments and pending complaints. test/memory.stet has associations file until their quotas or the memory run out, and checks that a short objection, complaint and reply still get in. On a server that's filled in that way, test/full_docket.stet looks up notices and saves 38,000 short objections, test/repeats.stet repeats short writes of many sizes under their keys, and test/rush.stet has the revisions come all at once. test/upgrade.stet starts the server on data that the first release saved and strikes off a route there, and several scenes also run on a trial that the second saved.

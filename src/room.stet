@@ -1,5 +1,5 @@
 // Keeps memory back for short answers, complaints and replies, since their time runs on while a
-// server is full. Whatever else an association writes has to leave that room.
+// server is full. Filings, revisions and longer reasons have to leave that room.
 import error
 import runtime
 import ./hearing { Status }

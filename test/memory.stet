@@ -45,7 +45,7 @@ fn main() {
   applicant.object_to(case, "o".repeat(1_000))
 
   // So does a complaint that cites the longest requirement, and a reply to the longest complaint.
-  // Each puts a new speaker on the record, and has a long response to keep for a retry.
+  // Each puts a new speaker on the record, and has a key and a long response.
   seat(clerk, newcomers[0], associations[2])
   newcomers[0].complain(trial, "c".repeat(1_000), [("idempotency-key", "complaint")])
   seat(clerk, newcomers[1], associations[0])
