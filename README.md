@@ -76,7 +76,9 @@ Members can `GET` `/associations`, `/associations/:id/notices`, `/seats`, `/road
 
 Sending a road with `two_way: false` never closes the other direction. To make a street one-way, `DELETE` the direction that's closed. That gets 409 while a route uses it, or the path that a reversal would bring back, or an open case's latest revision. Sending the road again reopens it.
 
-The clerk can't edit a route, so they register the right one and then `DELETE` the wrong one. It goes at once, from the list, every report and the quotas, and no longer keeps a road in use. Notices, answers, complaints and closed cases stand. Striking off gets 409 while a case about the route is open or on trial (`route_has_case`), and once one has been confirmed (`route_confirmed`). It also gets 409 if it would leave a stop unserved (`stop_not_ruled_on`), since only the panel can allow that. So a mistaken route that's a stop's last can't be struck off: its association files a case to move it, and the panel names the stop.
+The clerk can register a route that already runs at any time, with no hearing. They can't edit one, so they register the right one and then `DELETE` the wrong one. It goes at once, from the list, every report and the quotas, and no longer keeps a road in use. Notices, answers, complaints and closed cases stand. Striking off gets 409 while a case about the route is open or on trial (`route_has_case`), and once one has been confirmed (`route_confirmed`). It also gets 409 if it would leave a stop unserved (`stop_not_ruled_on`), since only the panel can allow that. So a mistaken route that's a stop's last can't be struck off: its association files a case to move it, and the panel names the stop.
+
+No case can ask to close a route, and no request changes a password. Nothing is sent to an association, which has to look its notices up. If a case affects nobody, the panel may rule at once.
 
 A renewal makes one association's period, running or ended, close a whole period from now, under the case's own terms. Its `served_at` and any answer stand, and the panel waits for the new `closes_at`. A notice lists its `renewals`, each with `panelist`, `at` and `reason`. It can have three, while its case is open and its revision is the latest.
 
