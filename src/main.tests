@@ -1,22 +1,26 @@
 // Scenes about the whole server: races, failures, and requests that nobody thought of.
-import json
 import tasks
 import server/access_test { Customer }
 import server/request_search
 import server/scenarios { Reply, day, wait }
+import ./requests {
+  NewStop, add_route, amend_trial, answer_case, approve_case, confirm_trial, file_case,
+  make_complaint, reject_case, renew_period, reply_to_complaint, reverse_trial, revise_case,
+  rule_on_complaint, send_stops, send_streets, strike_route, withdraw_case,
+}
 import ./rival_scenes { with_rivals }
 import ./scenes {
-  Federation, add_party, add_route, answer_case, approve_case, file_case, lay_out_streets, log_in,
-  notified, renew_period, revise_case, seat, send_street, sign_up, with_federation, with_server,
+  add_panelist, add_party, complaints_in, log_in, look_up, notified, refusal, sign_up,
+  with_federation, with_server,
 }
-import ./trial_scenes { look_up, register_route, with_trial }
+import ./trial_scenes { with_trial }
 
 test "two approvals at once can't strand a stop between them" with scenarios {
   with_federation(all => {
     second_route = add_route(all.clerk, all.tondo.id, [2, 3, 4]).text_at("id")
     ids = [
-      file_case(all.tondo, all.route, [1, 2, 3]).text_at("id"),
-      file_case(all.tondo, second_route, [2, 3]).text_at("id"),
+      file_case(all.tondo.representative, all.route, [1, 2, 3]).text_at("id"),
+      file_case(all.tondo.representative, second_route, [2, 3]).text_at("id"),
     ]
 
     statuses =
@@ -27,9 +31,14 @@ test "two approvals at once can't strand a stop between them" with scenarios {
 
 test "when a revision races an approval, only one of them happens" with scenarios {
   with_federation(all => {
-    id = file_case(all.tondo, none, [4, 5]).text_at("id")
+    id = file_case(all.tondo.representative, none, [4, 5]).text_at("id")
     statuses = simulate(only: [], () => tasks.map_index(2, i => {
-      reply = if i == 0 { approve_case(all.panel, id) } else { revise_case(all.tondo, id, [6, 7]) }
+      reply = if i == 0 {
+        approve_case(all.panel, id)
+      } else {
+        revise_case(all.tondo.representative, id, [6, 7])
+      }
+
       reply.status()
     }))
 
@@ -45,7 +54,7 @@ test "when a revision races an approval, only one of them happens" with scenario
 test "when a registration races an approval, the newcomer is heard or the case was already ruled on"
     with scenarios {
   with_federation(all => {
-    id = file_case(all.tondo, none, [4, 5]).text_at("id")
+    id = file_case(all.tondo.representative, none, [4, 5]).text_at("id")
     statuses = simulate(only: [], () => tasks.map_index(2, i => {
       reply = if i == 0 {
         approve_case(all.panel, id)
@@ -67,12 +76,12 @@ test "when a registration races an approval, the newcomer is heard or the case w
 
 test "when a consent races a revision, it never counts for the new one" with scenarios {
   with_federation(all => {
-    id = file_case(all.tondo, none, [6, 7]).text_at("id")
+    id = file_case(all.tondo.representative, none, [6, 7]).text_at("id")
     statuses = simulate(only: [], () => tasks.map_index(2, i => {
       reply = if i == 0 {
-        answer_case(all.paco, id, 1, "consent")
+        answer_case(all.paco.representative, id, 1, "consent")
       } else {
-        revise_case(all.tondo, id, [6, 7, 8])
+        revise_case(all.tondo.representative, id, [6, 7, 8])
       }
 
       reply.status()
@@ -87,7 +96,7 @@ test "when a consent races a revision, it never counts for the new one" with sce
 
 test "when a renewal races an approval, only one of them happens" with scenarios {
   with_federation(all => {
-    id = file_case(all.tondo, none, [6, 7]).text_at("id")
+    id = file_case(all.tondo.representative, none, [6, 7]).text_at("id")
     wait(16 * day, jumps: 1)
     statuses = simulate(only: [], () => tasks.map_index(2, i => {
       reply = if i == 0 {
@@ -115,7 +124,7 @@ test "when a road's closing races a filing along it, only one of them happens" w
       reply = if i == 0 {
         all.clerk.delete("/roads/4/5")
       } else {
-        file_case(all.tondo, none, [4, 5])
+        file_case(all.tondo.representative, none, [4, 5])
       }
 
       reply.status()
@@ -131,9 +140,9 @@ test "when striking off a route races a filing about it, only one of them happen
     clerk = log_in("clerk")
     statuses = simulate(only: [], () => tasks.map_index(2, i => {
       reply = if i == 0 {
-        clerk.delete("/routes/{all.sampalocs}")
+        strike_route(clerk, all.sampalocs)
       } else {
-        file_case(all.sampaloc, all.sampalocs, [1, 2, 4])
+        file_case(all.sampaloc.representative, all.sampalocs, [1, 2, 4])
       }
 
       reply.status()
@@ -147,9 +156,10 @@ test "when striking off a route races a filing about it, only one of them happen
 
 test "striking off a route and its copy at once can't strand a stop between them" with scenarios {
   with_rivals(all => {
-    (clerk, ids) = (log_in("clerk"), [all.tondos, register_route(all.tondo.id, [1, 2, 3, 2, 1])])
+    clerk = log_in("clerk")
+    ids = [all.tondos, add_route(clerk, all.tondo.id, [1, 2, 3, 2, 1]).text_at("id")]
     statuses =
-      simulate(only: [], () => tasks.map_index(2, i => clerk.delete("/routes/{ids[i]}").status()))
+      simulate(only: [], () => tasks.map_index(2, i => strike_route(clerk, ids[i]).status()))
     expect statuses.sorted() == [204, 409]
     expect clerk.get("/routes").int_at("routes.size") == 2
   })
@@ -157,10 +167,10 @@ test "striking off a route and its copy at once can't strand a stop between them
 
 test "complaints made at once get their own numbers, and only three are pending" with scenarios {
   with_trial(tried => {
-    (sampaloc, path) = (log_in("sampaloc"), "/cases/{tried.case}/complaints")
+    sampaloc = log_in("sampaloc")
     numbers = simulate(only: [], () => tasks.map_index(4, _ => {
-      reply = sampaloc.post(path, `{"reason":"Blocked"}`)
-      if reply.status() == 201 { "{reply.int_at("number")}" } else { scenes.refusal(reply) }
+      reply = make_complaint(sampaloc, tried.case)
+      if reply.status() == 201 { "{reply.int_at("number")}" } else { refusal(reply) }
     }))
 
     expect numbers.sorted() == ["1", "2", "3", "409 too_many_complaints"]
@@ -171,20 +181,19 @@ test "when a confirmation races an amendment and a complaint, it never leaves on
     with scenarios {
   with_trial(tried => {
     wait(30 * day, jumps: 1)
-    (panel, sampaloc, case) = (log_in("panel"), log_in("sampaloc"), "/cases/{tried.case}")
-    amendment = `{"reason":"Fewer","conditions":{"vehicles":5,"trial_days":1}}`
+    (panel, sampaloc) = (log_in("panel"), log_in("sampaloc"))
     statuses = simulate(only: [], () => tasks.map_index(3, i => {
       reply = match i {
-        0 => panel.post("{case}/confirmation", `{"reason":"It worked"}`)
-        1 => panel.post("{case}/amendments", amendment)
-        else => sampaloc.post("{case}/complaints", `{"reason":"Blocked"}`)
+        0 => confirm_trial(panel, tried.case)
+        1 => amend_trial(panel, tried.case, 5, 1)
+        else => make_complaint(sampaloc, tried.case)
       }
 
       reply.status()
     }))
 
-    has_complaint = tried.complaints().int_at("complaints.size") == 1
-    if look_up(case).text_at("status") == "confirmed" {
+    has_complaint = complaints_in(tried.case).int_at("complaints.size") == 1
+    if look_up("/cases/{tried.case}").text_at("status") == "confirmed" {
       expect statuses == [200, 409, 409] and not has_complaint
     } else {
       expect statuses == [409, 200, if has_complaint { 201 } else { 409 }]
@@ -195,23 +204,22 @@ test "when a confirmation races an amendment and a complaint, it never leaves on
 test "whatever fails, a complaint and its speaker are saved together, and once" with scenarios {
   with_trial(tried => {
     sampaloc = log_in("sampaloc").with_header("idempotency-key", "complaint")
-    (path, body) = ("/cases/{tried.case}/complaints", `{"reason":"Blocked"}`)
-    reply = simulate(() => sampaloc.post(path, body))
+    reply = simulate(() => make_complaint(sampaloc, tried.case))
 
-    is_saved = tried.complaints().int_at("complaints.size") == 1
+    is_saved = complaints_in(tried.case).int_at("complaints.size") == 1
     if reply.end is :status(201) { expect is_saved }
     expect scenarios.stored_rows("speakers").size == if is_saved { 2 } else { 1 }
 
-    expect sampaloc.post(path, body).int_at("number") == 1
-    expect tried.complaints().int_at("complaints.size") == 1
+    expect make_complaint(sampaloc, tried.case).int_at("number") == 1
+    expect complaints_in(tried.case).int_at("complaints.size") == 1
   })
 }
 
 test "whatever fails, an approval, its route and its notices are saved together, and once"
     with scenarios {
   with_federation(all => {
-    tondos = file_case(all.tondo, none, [4, 5, 10]).text_at("id")
-    pacos = file_case(all.paco, none, [5, 10]).text_at("id")
+    tondos = file_case(all.tondo.representative, none, [4, 5, 10]).text_at("id")
+    pacos = file_case(all.paco.representative, none, [5, 10]).text_at("id")
     panel = all.panel.with_header("idempotency-key", "approval")
     reply = simulate(() => approve_case(panel, pacos))
 
@@ -229,52 +237,52 @@ test "whatever fails, an approval, its route and its notices are saved together,
 fn set_up(name: Str) -> Customer {
   clerk = log_in("clerk")
   (applicant, rival) = (add_party(clerk, "{name}-applicant"), add_party(clerk, "{name}-rival"))
-  (panel, rider) = (seat(clerk, "{name}-panel", `{"role":"panel"}`), sign_up("{name}-rider"))
+  (panel, rider) = (add_panelist(clerk, "{name}-panel"), sign_up("{name}-rider"))
 
   // Everyone is in one federation, so each name gets a street that no other name's routes use.
   (west, east) = (Int(name[0]), Int(name[0]) + 1_000)
-  stop = json.object().put("junction", west).put("name", name).put("neighborhood", name)
-  _ = send_street(clerk, west, east, 500)
+  _ = send_streets(clerk, [(west, east, 500)])
   _ = clerk.delete("/roads/{east}/{west}")
-  _ = send_street(clerk, west, east, 500)
-  _ = clerk.post("/stops", "\{\"stops\":[{stop.put("capacity", 5).finish()}]}")
+  _ = send_streets(clerk, [(west, east, 500)])
+  _ = send_stops(clerk, [NewStop { junction: west, name, neighborhood: name, capacity: 5 }])
 
   // Two copies are left, so that either can be struck off without stranding the stop.
   copies = List.filled_by(3, _ => add_route(clerk, rival.id, [west, east]).text_at("id"))
-  _ = clerk.delete("/routes/{copies[2]}")
+  _ = strike_route(clerk, copies[2])
 
-  contested = file_case(applicant, none, [west, east]).text_at("id")
-  _ = revise_case(applicant, contested, [west, east, west])
-  _ = answer_case(rival, contested, 2, "object")
+  contested = file_case(applicant.representative, none, [west, east]).text_at("id")
+  _ = revise_case(applicant.representative, contested, [west, east, west])
+  _ = answer_case(rival.representative, contested, 2, "object")
   _ = renew_period(panel, contested, rival.id, 2)
 
-  ids = List.filled_by(4, _ => file_case(applicant, none, [east, west]).text_at("id"))
-  _ = applicant.representative.post("/cases/{ids[0]}/withdrawal", "")
-  _ = panel.post("/cases/{ids[1]}/rejection", `{"revision":1,"reason":"No"}`)
-  approval = `{"revision":1,"reason":"Yes","conditions":{"vehicles":2,"trial_days":1}}`
-  for id in ids[2..] { _ = panel.post("/cases/{id}/approval", approval) }
-  _ = panel.post("/cases/{ids[2]}/reversal", `{"reason":"No"}`)
+  ids = List.filled_by(
+    4,
+    _ => file_case(applicant.representative, none, [east, west]).text_at("id"),
+  )
+  _ = withdraw_case(applicant.representative, ids[0])
+  _ = reject_case(panel, ids[1])
+  for id in ids[2..] { _ = approve_case(panel, id, vehicles: 2, trial_days: 1) }
+  _ = reverse_trial(panel, ids[2])
   wait(day, jumps: 1)
-  _ = panel.post("/cases/{ids[3]}/confirmation", `{"reason":"Yes"}`)
+  _ = confirm_trial(panel, ids[3])
 
   // This trial is left running. It has a street of its own, or the rival's new route would hold up
   // the cases above when they're replayed.
   lane: List<Int> = [east, east + 1_000]
-  _ = send_street(clerk, lane[0], lane[1], 500)
-  tried = "/cases/{file_case(applicant, none, lane).text_at("id")}"
-  conditions = `"conditions":{"vehicles":2,"trial_days":365,"requirements":["No waiting"]}}`
-  _ = panel.post("{tried}/approval", `{"revision":1,"reason":"Yes",` + conditions)
+  _ = send_streets(clerk, [(lane[0], lane[1], 500)])
+  tried = file_case(applicant.representative, none, lane).text_at("id")
+  _ = approve_case(panel, tried, vehicles: 2, trial_days: 365, requirements: ["No waiting"])
   _ = add_route(clerk, rival.id, lane)
   for _ in 0..3 {
-    _ = rival.representative.post("{tried}/complaints", `{"reason":"Blocked","requirement":1}`)
+    _ = make_complaint(rival.representative, tried, requirement: 1)
   }
 
   for number in 1..=2 {
-    _ = applicant.representative.post("{tried}/complaints/{number}/reply", `{"reason":"Once"}`)
+    _ = reply_to_complaint(applicant.representative, tried, number)
   }
 
-  _ = panel.post("{tried}/complaints/1/finding", `{"upheld":true,"reason":"Seen"}`)
-  _ = panel.post("{tried}/amendments", `{"reason":"Again",` + conditions)
+  _ = rule_on_complaint(panel, tried, 1, true)
+  _ = amend_trial(panel, tried, 2, 365, ["No waiting"])
 
   // A member who has just logged in can close their account without their password.
   fresh_panel = log_in("{name}-panel")

@@ -1,12 +1,9 @@
-import server/scenarios { TestClient, start }
+import server/scenarios { start }
+import /src/requests { add_association, seat_on_panel }
 import /src/scenes { member_id, move_to_panel, sign_up, with_server }
 
 fn start_under(name: Str) {
   start(["CLERK_NAME={name}", "CLERK_PASSWORD={name} password"])
-}
-
-fn try_adding(client: TestClient, name: Str) -> Int {
-  client.post("/associations", "\{\"name\":\"{name}\"}").status()
 }
 
 test "a replaced clerk becomes an ordinary member, and keeps their seat" with scenarios {
@@ -15,9 +12,10 @@ test "a replaced clerk becomes an ordinary member, and keeps their seat" with sc
     move_to_panel(former, "clerk")
     for name in ["successor", "clerk"] {
       start_under(name)
-      expect try_adding(former, name) == 403 and try_adding(scenes.log_in("clerk"), name) == 403
-      expect try_adding(scenes.log_in("successor"), name) == 201
-      expect former.put("/seats/{member_id("successor")}", `{"role":"panel"}`).status() == 403
+      expect add_association(former, name).status() == 403
+        and add_association(scenes.log_in("clerk"), name).status() == 403
+      expect add_association(scenes.log_in("successor"), name).status() == 201
+      expect seat_on_panel(former, member_id("successor")).status() == 403
       expect former.get("/seats").text_at("seats.0.name") == "clerk"
     }
   })
@@ -37,7 +35,8 @@ test "after any series of starts, the only clerk is the one who was created last
       }
 
       for member, client in clients {
-        expect try_adding(client, "{member} {round}") == if member == latest { 201 } else { 403 }
+        expect add_association(client, "{member} {round}").status()
+          == if member == latest { 201 } else { 403 }
       }
     }
   })

@@ -1,25 +1,26 @@
 import server/scenarios { day, minute, wait }
-import /src/scenes { Party, answer_case, file_case, refusal, revise_case, with_federation }
+import /src/requests { answer_case, file_case, revise_case }
+import /src/scenes { refusal, with_federation }
 
 test "an association can answer, and change its mind, until its period ends" with scenarios {
   with_federation(all => {
-    id = file_case(all.tondo, all.route, [1, 6, 7, 8, 9]).text_at("id")
-    expect answer_case(all.paco, id, 1, "consent").status() == 200
+    id = file_case(all.tondo.representative, all.route, [1, 6, 7, 8, 9]).text_at("id")
+    expect answer_case(all.paco.representative, id, 1, "consent").status() == 200
     wait(15 * day - minute)
-    expect answer_case(all.paco, id, 1, "object").status() == 200
+    expect answer_case(all.paco.representative, id, 1, "object").status() == 200
     wait(minute)
-    expect refusal(answer_case(all.paco, id, 1, "consent")) == "409 period_over"
+    expect refusal(answer_case(all.paco.representative, id, 1, "consent")) == "409 period_over"
     expect all.panel.get("/cases/{id}").text_at("revision.notices.0.answer.stance") == "object"
   })
 }
 
 test "only an association with notice answers, and an objection needs a reason" with scenarios {
   with_federation(all => {
-    id = file_case(all.tondo, all.route, [1, 6, 7, 8, 9]).text_at("id")
-    expect refusal(answer_case(all.cubao, id, 1, "object")) == "403 no_notice"
-    expect refusal(answer_case(all.tondo, id, 1, "consent")) == "403 no_notice"
-    expect refusal(answer_case(all.paco, id, 2, "consent")) == "409 wrong_revision"
-    expect answer_case(all.paco, "none", 1, "consent").status() == 404
+    id = file_case(all.tondo.representative, all.route, [1, 6, 7, 8, 9]).text_at("id")
+    expect refusal(answer_case(all.cubao.representative, id, 1, "object")) == "403 no_notice"
+    expect refusal(answer_case(all.tondo.representative, id, 1, "consent")) == "403 no_notice"
+    expect refusal(answer_case(all.paco.representative, id, 2, "consent")) == "409 wrong_revision"
+    expect answer_case(all.paco.representative, "none", 1, "consent").status() == 404
 
     bare = `{"revision":1,"stance":"object"}`
     expect refusal(all.clerk.put("/cases/{id}/answer", bare.replace("object", "consent")))
@@ -30,7 +31,7 @@ test "only an association with notice answers, and an objection needs a reason" 
 
 test "an association can list the notices that it has been served" with scenarios {
   with_federation(all => {
-    id = file_case(all.tondo, all.route, [1, 6, 7, 8, 9]).text_at("id")
+    id = file_case(all.tondo.representative, all.route, [1, 6, 7, 8, 9]).text_at("id")
     notices = all.paco.representative.get("/associations/{all.paco.id}/notices")
     expect notices.text_at("notices.0.case") == id
     expect notices.is_time_near("notices.0.notice.closes_at", 15 * day)
@@ -40,13 +41,13 @@ test "an association can list the notices that it has been served" with scenario
 
 test "an association's list of notices has its answer to the latest revision" with scenarios {
   with_federation(all => {
-    id = file_case(all.tondo, all.route, [1, 6, 7, 8, 9]).text_at("id")
+    id = file_case(all.tondo.representative, all.route, [1, 6, 7, 8, 9]).text_at("id")
     notices = "/associations/{all.paco.id}/notices"
-    expect answer_case(all.paco, id, 1, "consent").status() == 200
-    expect revise_case(all.tondo, id, [6, 7]).status() == 201
+    expect answer_case(all.paco.representative, id, 1, "consent").status() == 200
+    expect revise_case(all.tondo.representative, id, [6, 7]).status() == 201
     expect not all.panel.get(notices).contains("stance")
 
-    expect answer_case(all.paco, id, 2, "object").status() == 200
+    expect answer_case(all.paco.representative, id, 2, "object").status() == 200
     listed = all.panel.get(notices)
     expect listed.int_at("notices.0.revision") == 2
     expect listed.text_at("notices.0.notice.answer.stance") == "object"
@@ -57,14 +58,13 @@ test "an association's list of notices has its answer to the latest revision" wi
 test "a repeat gets the first response, and doesn't bring back an answer that was replaced"
     with scenarios {
   with_federation(all => {
-    id = file_case(all.tondo, all.route, [1, 6, 7, 8, 9]).text_at("id")
-    keyed = all.paco.representative.with_header("idempotency-key", "answer")
-    paco = Party { ..all.paco, representative: keyed }
+    id = file_case(all.tondo.representative, all.route, [1, 6, 7, 8, 9]).text_at("id")
+    paco = all.paco.representative.with_header("idempotency-key", "answer")
     first = answer_case(paco, id, 1, "consent")
     expect first.body == all.panel.get("/cases/{id}").json_at("revision.notices.0.answer")
 
     wait(minute)
-    expect answer_case(all.paco, id, 1, "object").status() == 200
+    expect answer_case(all.paco.representative, id, 1, "object").status() == 200
     repeat = answer_case(paco, id, 1, "consent")
     expect repeat.body == first.body and repeat.status() == 200
     expect refusal(answer_case(paco, id, 1, "object")) == "409 key_reused"

@@ -1,12 +1,13 @@
 import server/scenarios { anonymous, kill, start }
+import /src/requests { add_association }
 import /src/scenes { log_in, refusal, sign_up, with_server }
 
 test "the clerk registers an association once, and it outlasts a crash" with scenarios {
   with_server(() => {
     (clerk, rider) = (log_in("clerk"), sign_up("rider"))
-    expect clerk.post("/associations", `{"name":"Tondo Drivers"}`).status() == 201
-    expect refusal(clerk.post("/associations", `{"name":"TONDO drivers "}`)) == "409 name_taken"
-    expect rider.post("/associations", `{"name":"Mine"}`).status() == 403
+    expect add_association(clerk, "Tondo Drivers").status() == 201
+    expect refusal(add_association(clerk, "TONDO drivers ")) == "409 name_taken"
+    expect add_association(rider, "Mine").status() == 403
 
     kill()
     start([])

@@ -1,12 +1,11 @@
 import server/scenarios { day, kill, start, wait }
-import /src/scenes {
-  add_route, answer_case, file_case, notified, refusal, revise_case, with_federation,
-}
+import /src/requests { add_route, answer_case, file_case, revise_case, withdraw_case }
+import /src/scenes { notified, refusal, with_federation }
 
 test "filing gives notice to those who overlap, and not to those who go the other way"
     with scenarios {
   with_federation(all => {
-    filed = file_case(all.tondo, all.route, [1, 6, 7, 8, 9])
+    filed = file_case(all.tondo.representative, all.route, [1, 6, 7, 8, 9])
     expect filed.status() == 201
     expect notified(filed) == [all.paco.id]
     expect filed.is_time_near("revision.notices.0.closes_at", 15 * day)
@@ -16,20 +15,20 @@ test "filing gives notice to those who overlap, and not to those who go the othe
 
 test "only a route's own association files on it, one case at a time" with scenarios {
   with_federation(all => {
-    expect refusal(file_case(all.paco, all.route, [1, 2])) == "403 not_your_route"
-    body = `{"title":"Ours","path":[1,2],"vehicles":5,"reason":"Demand"}`
-    expect refusal(all.panel.post("/cases", body)) == "403 no_seat"
-    expect refusal(all.clerk.post("/cases", body)) == "403 no_seat"
-    expect refusal(file_case(all.tondo, all.route, [1, 3])) == "400 no_road"
-    expect file_case(all.tondo, all.route, [1, 2]).status() == 201
-    expect refusal(file_case(all.tondo, all.route, [1, 2, 3])) == "409 route_has_case"
-    expect file_case(all.tondo, none, [1, 2, 3]).status() == 201
+    expect refusal(file_case(all.paco.representative, all.route, [1, 2])) == "403 not_your_route"
+    expect refusal(file_case(all.panel, none, [1, 2])) == "403 no_seat"
+    expect refusal(file_case(all.clerk, none, [1, 2])) == "403 no_seat"
+    expect refusal(file_case(all.tondo.representative, all.route, [1, 3])) == "400 no_road"
+    expect file_case(all.tondo.representative, all.route, [1, 2]).status() == 201
+    expect refusal(file_case(all.tondo.representative, all.route, [1, 2, 3]))
+      == "409 route_has_case"
+    expect file_case(all.tondo.representative, none, [1, 2, 3]).status() == 201
   })
 }
 
 test "a route that's registered during a case earns its association a full period" with scenarios {
   with_federation(all => {
-    id = file_case(all.tondo, all.route, [1, 6, 7, 8, 9]).text_at("id")
+    id = file_case(all.tondo.representative, all.route, [1, 6, 7, 8, 9]).text_at("id")
     wait(10 * day)
     for association in [all.paco, all.cubao] { _ = add_route(all.clerk, association.id, [1, 6]) }
 
@@ -42,23 +41,24 @@ test "a route that's registered during a case earns its association a full perio
 
 test "new terms apply to new cases only" with scenarios {
   with_federation(all => {
-    earlier = file_case(all.tondo, all.route, [1, 6, 7, 8, 9])
+    earlier = file_case(all.tondo.representative, all.route, [1, 6, 7, 8, 9])
     kill()
     start(["RESPONSE_DAYS=3", "OVERLAP_PERCENT=80"])
     expect all.panel.get("/cases/{earlier.text_at("id")}").body == earlier.body
-    expect notified(file_case(all.tondo, none, [1, 6, 7, 8, 3])).is_empty()
-    expect file_case(all.tondo, none, [6, 7, 8]).is_time_near("hearing_from", 3 * day)
+    expect notified(file_case(all.tondo.representative, none, [1, 6, 7, 8, 3])).is_empty()
+    expect file_case(all.tondo.representative, none, [6, 7, 8])
+      .is_time_near("hearing_from", 3 * day)
   })
 }
 
 test "a revision starts a full period for the newly affected, and again for the rest"
     with scenarios {
   with_federation(all => {
-    id = file_case(all.tondo, all.route, [1, 6, 7, 8, 9]).text_at("id")
-    expect answer_case(all.paco, id, 1, "consent").status() == 200
+    id = file_case(all.tondo.representative, all.route, [1, 6, 7, 8, 9]).text_at("id")
+    expect answer_case(all.paco.representative, id, 1, "consent").status() == 200
     wait(14 * day)
 
-    revised = revise_case(all.tondo, id, [1, 6, 7, 8, 7, 6, 1])
+    revised = revise_case(all.tondo.representative, id, [1, 6, 7, 8, 7, 6, 1])
     expect notified(revised) == [all.paco.id, all.cubao.id]
     expect revised.is_time_near("revision.notices.0.closes_at", 15 * day)
     expect revised.is_time_near("revision.notices.1.closes_at", 15 * day)
@@ -69,35 +69,35 @@ test "a revision starts a full period for the newly affected, and again for the 
     expect first.text_at("notices.0.answer.stance") == "consent"
     expect first.json_at("path") == "[1,6,7,8,9]"
     expect all.panel.get("/cases/{id}/revisions/3").status() == 404
-    expect refusal(answer_case(all.paco, id, 1, "object")) == "409 wrong_revision"
+    expect refusal(answer_case(all.paco.representative, id, 1, "object")) == "409 wrong_revision"
   })
 }
 
 test "only the applicant revises a case, up to 20 revisions" with scenarios {
   with_federation(all => {
-    id = file_case(all.tondo, all.route, [1, 2]).text_at("id")
-    expect refusal(revise_case(all.paco, id, [1, 2, 3])) == "403 not_your_case"
+    id = file_case(all.tondo.representative, all.route, [1, 2]).text_at("id")
+    expect refusal(revise_case(all.paco.representative, id, [1, 2, 3])) == "403 not_your_case"
     for number in 2..=20 {
-      expect revise_case(all.tondo, id, [1, 2, 3]).int_at("revision.number") == number
+      expect revise_case(all.tondo.representative, id, [1, 2, 3]).int_at("revision.number")
+        == number
     }
 
-    expect refusal(revise_case(all.tondo, id, [1, 2])) == "409 too_many_revisions"
+    expect refusal(revise_case(all.tondo.representative, id, [1, 2])) == "409 too_many_revisions"
   })
 }
 
 test "a withdrawn case takes no more steps, and frees its route" with scenarios {
   with_federation(all => {
-    id = file_case(all.tondo, all.route, [1, 6, 7, 8, 9]).text_at("id")
-    withdrawal = "/cases/{id}/withdrawal"
-    expect refusal(all.paco.representative.post(withdrawal, "")) == "403 not_your_case"
-    expect all.tondo.representative.post(withdrawal, "").text_at("status") == "withdrawn"
+    id = file_case(all.tondo.representative, all.route, [1, 6, 7, 8, 9]).text_at("id")
+    expect refusal(withdraw_case(all.paco.representative, id)) == "403 not_your_case"
+    expect withdraw_case(all.tondo.representative, id).text_at("status") == "withdrawn"
 
-    expect refusal(all.tondo.representative.post(withdrawal, "")) == "409 not_open"
-    expect refusal(revise_case(all.tondo, id, [1, 2])) == "409 not_open"
-    expect refusal(answer_case(all.paco, id, 1, "object")) == "409 not_open"
+    expect refusal(withdraw_case(all.tondo.representative, id)) == "409 not_open"
+    expect refusal(revise_case(all.tondo.representative, id, [1, 2])) == "409 not_open"
+    expect refusal(answer_case(all.paco.representative, id, 1, "object")) == "409 not_open"
     expect all.clerk.get("/associations/{all.paco.id}/notices").int_at("notices.size") == 0
 
-    next = file_case(all.tondo, all.route, [1, 2]).text_at("id")
+    next = file_case(all.tondo.representative, all.route, [1, 2]).text_at("id")
     expect all.panel.get("/cases").int_at("cases.size") == 2
     open = all.panel.get("/cases?status=open")
     expect open.int_at("cases.size") == 1 and open.text_at("cases.0.id") == next
@@ -106,10 +106,10 @@ test "a withdrawn case takes no more steps, and frees its route" with scenarios 
 
 test "an association has at most 10 open cases" with scenarios {
   with_federation(all => {
-    ids = List.filled_by(10, _ => file_case(all.tondo, none, [1, 2]).text_at("id"))
-    expect file_case(all.tondo, none, [1, 2]).status() == 409
-    expect file_case(all.paco, none, [1, 2]).status() == 201
-    expect all.tondo.representative.post("/cases/{ids[0]}/withdrawal", "").status() == 200
-    expect file_case(all.tondo, none, [1, 2]).status() == 201
+    ids = List.filled_by(10, _ => file_case(all.tondo.representative, none, [1, 2]).text_at("id"))
+    expect file_case(all.tondo.representative, none, [1, 2]).status() == 409
+    expect file_case(all.paco.representative, none, [1, 2]).status() == 201
+    expect withdraw_case(all.tondo.representative, ids[0]).status() == 200
+    expect file_case(all.tondo.representative, none, [1, 2]).status() == 201
   })
 }

@@ -1,24 +1,18 @@
 import json
 import server/scenarios { Reply, TestClient, kill, start }
-import /src/scenes {
-  add_association, add_route, file_case, lay_out_streets, log_in, refusal, with_example,
-  with_federation, with_server,
-}
-
-fn preview_of(client: TestClient, association: Str, route: Str, path: List<Int>) -> Reply {
-  body = json.object().put("association", association).put("route", route).put("path", path)
-  client.post("/previews", body.put("vehicles", 20).finish())
-}
+import /src/requests { add_association, add_route, file_case, preview_route }
+import /src/scenes { lay_out_streets, log_in, refusal, with_example, with_federation, with_server }
 
 test "a preview shows who may object, and who would lose their ride" with scenarios {
   with_server(() => {
     clerk = log_in("clerk")
     lay_out_streets(clerk)
-    (tondo, paco) = (add_association(clerk, "Tondo"), add_association(clerk, "Paco"))
+    (tondo, paco) =
+      (add_association(clerk, "Tondo").text_at("id"), add_association(clerk, "Paco").text_at("id"))
     route = add_route(clerk, tondo, [1, 2, 3, 4]).text_at("id")
     _ = add_route(clerk, paco, [7, 8, 3, 2])
 
-    impact = preview_of(clerk, tondo, route, [1, 6, 7, 8, 3])
+    impact = preview_route(clerk, tondo, route, [1, 6, 7, 8, 3])
     expect impact.text_at("overlaps.0.association") == paco
     expect impact.int_at("overlaps.0.same_direction_metres") == 2_000
     expect impact.json_at("overlaps.0.passes_threshold") == "true"
@@ -30,8 +24,8 @@ test "a preview shows who may object, and who would lose their ride" with scenar
     expect impact.json_at("trips.0") == `{"from":1,"need_transfer":[2],"impossible":[4]}`
     expect impact.int_at("trips_needing_transfer") == 1 and impact.int_at("trips_impossible") == 4
 
-    expect refusal(preview_of(clerk, paco, route, [1, 2])) == "403 not_your_route"
-    expect refusal(preview_of(clerk, tondo, "none", [1, 2])) == "400 unknown_route"
+    expect refusal(preview_route(clerk, paco, route, [1, 2])) == "403 not_your_route"
+    expect refusal(preview_route(clerk, tondo, "none", [1, 2])) == "400 unknown_route"
   })
 }
 
@@ -57,24 +51,24 @@ test "a report has both directions but not the applicant, under the threshold th
 
     kill()
     start(["OVERLAP_PERCENT=51"])
-    id = file_case(all.tondo, all.route, path).text_at("id")
-    preview = preview_of(all.panel, all.tondo.id, all.route, path)
+    id = file_case(all.tondo.representative, all.route, path).text_at("id")
+    preview = preview_route(all.panel, all.tondo.id, all.route, path)
     expect preview.json_at("overlaps") == json.encode(expected)
 
     // The path covers half of Paco's route.
     kill()
     start(["OVERLAP_PERCENT=50"])
     expect all.panel.get("/cases/{id}/impact").body == preview.body
-    expect preview_of(all.panel, all.tondo.id, all.route, path).json_at("overlaps")
+    expect preview_route(all.panel, all.tondo.id, all.route, path).json_at("overlaps")
       == json.encode([Overlap { ..expected[0], passes_threshold: true }, expected[1]])
   })
 }
 
 test "a stop where jeepneys only arrive loses its service when they no longer do" with scenarios {
   with_example([1, 2, 3], all => {
-    more_vehicles = preview_of(all.panel, all.tondo.id, all.route, [1, 2, 3])
+    more_vehicles = preview_route(all.panel, all.tondo.id, all.route, [1, 2, 3])
     expect more_vehicles.json_at("unserved_stops") == "[]"
-    cut_short = preview_of(all.panel, all.tondo.id, all.route, [1, 2, 1])
+    cut_short = preview_route(all.panel, all.tondo.id, all.route, [1, 2, 1])
     expect cut_short.json_at("unserved_stops") == "[1,3]"  // Pritil has nowhere to ride to.
   })
 }

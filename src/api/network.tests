@@ -1,9 +1,9 @@
-import json
 import server/scenarios { Reply, day, start, wait }
-import /src/scenes {
-  Example, approve_case, file_case, log_in, refusal, revise_case, send_street, sign_up,
-  with_example, with_server,
+import /src/requests {
+  approve_case, confirm_trial, file_case, preview_route, reverse_trial, revise_case, send_streets,
+  withdraw_case,
 }
+import /src/scenes { log_in, refusal, sign_up, with_example, with_server }
 
 test "a two-way street is two roads, and a one-way street is one" with scenarios {
   with_server(() => {
@@ -34,27 +34,22 @@ test "a road that makes no sense is refused" with scenarios {
   })
 }
 
-fn preview_new_route(all: Example, path: List<Int>) -> Reply {
-  body = json.object().put("association", all.tondo.id).put("path", path).put("vehicles", 20)
-  all.panel.post("/previews", body.finish())
-}
-
 test "the clerk closes one direction of a street, and reopens it by sending it again"
     with scenarios {
   with_example(scene: all => {
     one_way = `{"roads":[{"from":2,"to":4,"metres":500,"two_way":false}]}`
     expect all.clerk.post("/roads", one_way).status() == 204
-    expect preview_new_route(all, [4, 2]).status() == 200
+    expect preview_route(all.panel, all.tondo.id, none, [4, 2]).status() == 200
 
     expect all.clerk.delete("/roads/4/2").status() == 204
     start([])
     expect all.clerk.delete("/roads/4/2").status() == 404
-    expect refusal(preview_new_route(all, [4, 2])) == "400 no_road"
-    expect preview_new_route(all, [2, 4]).status() == 200
+    expect refusal(preview_route(all.panel, all.tondo.id, none, [4, 2])) == "400 no_road"
+    expect preview_route(all.panel, all.tondo.id, none, [2, 4]).status() == 200
     expect refusal(all.clerk.delete("/roads/3/2")) == "409 road_in_use"
 
-    expect send_street(all.clerk, 2, 4, 500).status() == 204
-    expect preview_new_route(all, [4, 2]).status() == 200
+    expect send_streets(all.clerk, [(2, 4, 500)]).status() == 204
+    expect preview_route(all.panel, all.tondo.id, none, [4, 2]).status() == 200
     expect all.panel.delete("/roads/4/2").status() == 403
     for road in ["1/3", "2/2", "-1/2", "2/x"] {
       expect all.clerk.delete("/roads/{road}").status() == 404
@@ -65,14 +60,14 @@ test "the clerk closes one direction of a street, and reopens it by sending it a
 test "a road stays open for an open case's latest revision, and the record outlasts it"
     with scenarios {
   with_example(scene: all => {
-    id = file_case(all.tondo, none, [4, 2]).text_at("id")
+    id = file_case(all.tondo.representative, none, [4, 2]).text_at("id")
     expect refusal(all.clerk.delete("/roads/4/2")) == "409 road_in_use"
-    expect revise_case(all.tondo, id, [2, 4]).status() == 201
+    expect revise_case(all.tondo.representative, id, [2, 4]).status() == 201
     first = all.panel.get("/cases/{id}/revisions/1").body
     expect all.clerk.delete("/roads/4/2").status() == 204
     expect refusal(all.clerk.delete("/roads/2/4")) == "409 road_in_use"
 
-    withdrawn = all.tondo.representative.post("/cases/{id}/withdrawal", "").body
+    withdrawn = withdraw_case(all.tondo.representative, id).body
     expect all.clerk.delete("/roads/2/4").status() == 204
     expect all.panel.get("/cases/{id}").body == withdrawn
     expect all.panel.get("/cases/{id}/revisions/1").body == first
@@ -81,18 +76,18 @@ test "a road stays open for an open case's latest revision, and the record outla
 
 test "a road stays open for the path that a reversal would bring back" with scenarios {
   with_example(scene: all => {
-    id = file_case(all.tondo, all.route, [1, 2, 4, 2, 1]).text_at("id")
+    id = file_case(all.tondo.representative, all.route, [1, 2, 4, 2, 1]).text_at("id")
     expect approve_case(all.panel, id, unserved: [1, 3]).status() == 200
     for road in ["3/2", "4/2"] {
       expect refusal(all.clerk.delete("/roads/{road}")) == "409 road_in_use"
     }
 
     if each(true, false) {
-      expect all.panel.post("/cases/{id}/reversal", `{"reason":"No"}`).status() == 200
+      expect reverse_trial(all.panel, id).status() == 200
       expect all.clerk.delete("/roads/4/2").status() == 204
     } else {
       wait(30 * day, jumps: 1)
-      expect log_in("panel").post("/cases/{id}/confirmation", `{"reason":"Yes"}`).status() == 200
+      expect confirm_trial(log_in("panel"), id).status() == 200
       expect log_in("clerk").delete("/roads/3/2").status() == 204
     }
   })

@@ -1,16 +1,20 @@
 import server/scenarios { day, kill, start, wait }
-import /src/rival_scenes { loads, preview, strike, with_rivals, with_third_stop }
-import /src/scenes {
-  add_association, add_party, add_route, answer_case, approve_case, file_case, lay_out_streets,
-  log_in, notified, refusal, with_server,
+import /src/requests {
+  add_association, add_route, answer_case, approve_case, confirm_trial, file_case, make_complaint,
+  preview_route, reject_case, reverse_trial, rule_on_complaint, strike_route, withdraw_case,
 }
-import /src/trial_scenes { look_up, notices_of, register_route, with_new_or_saved_trial }
+import /src/rival_scenes { loads, with_rivals, with_third_stop }
+import /src/scenes {
+  add_party, complaints_in, lay_out_streets, log_in, look_up, notices_of, notified, refusal,
+  with_server,
+}
+import /src/trial_scenes { with_new_or_saved_trial }
 
 test "the clerk registers a route that follows the streets" with scenarios {
   with_server(() => {
     clerk = log_in("clerk")
     lay_out_streets(clerk)
-    tondo = add_association(clerk, "Tondo")
+    tondo = add_association(clerk, "Tondo").text_at("id")
     id = add_route(clerk, tondo, [1, 2, 3, 2, 1]).text_at("id")
     expect refusal(add_route(clerk, tondo, [1, 3])) == "400 no_road"
     expect refusal(add_route(clerk, "nobody", [1, 2])) == "400 unknown_association"
@@ -28,7 +32,7 @@ test "a road's length can be corrected until a route uses it" with scenarios {
   with_server(() => {
     clerk = log_in("clerk")
     lay_out_streets(clerk)
-    _ = add_route(clerk, add_association(clerk, "Tondo"), [1, 2])
+    _ = add_route(clerk, add_association(clerk, "Tondo").text_at("id"), [1, 2])
     against_it = `{"roads":[{"from":2,"to":1,"metres":900,"two_way":false}]}`
     expect clerk.post("/roads", against_it).status() == 204
     expect refusal(clerk.post("/roads", against_it.replace("false", "true"))) == "409 road_in_use"
@@ -38,20 +42,21 @@ test "a road's length can be corrected until a route uses it" with scenarios {
 
 test "only the clerk strikes off a copy, which then adds to no load" with scenarios {
   with_rivals(all => {
-    twin = register_route(all.tondo.id, [1, 2, 3, 2, 1])
+    twin = add_route(log_in("clerk"), all.tondo.id, [1, 2, 3, 2, 1], 30).text_at("id")
     expect loads(all.preview()) == ["Pritil 90", "Carriedo 60"]
-    for member in ["tondo", "panel"] { expect strike(twin, member).status() == 403 }
-    expect strike(twin).status() == 204
+    for member in ["tondo", "panel"] { expect strike_route(log_in(member), twin).status() == 403 }
+    expect strike_route(log_in("clerk"), twin).status() == 204
     expect loads(all.preview()) == ["Pritil 60", "Carriedo 30"]
 
     kill()
     start([])
     expect look_up("/routes/{twin}").status() == 404
-    expect strike(twin).status() == 404
-    expect strike(twin, "tondo").status() == 403
+    expect strike_route(log_in("clerk"), twin).status() == 404
+    expect strike_route(log_in("tondo"), twin).status() == 403
     routes = look_up("/routes")
     expect routes.int_at("routes.size") == 2 and not routes.contains(twin)
-    expect refusal(preview(all.tondo, twin, [1, 2])) == "400 unknown_route"
+    expect refusal(preview_route(log_in("clerk"), all.tondo.id, twin, [1, 2]))
+      == "400 unknown_route"
   })
 }
 
@@ -62,7 +67,7 @@ test "a route that's struck off overlaps nothing, and keeps no road in use" with
     expect all.preview().int_at("overlaps.0.same_direction_metres") == 1_800
     expect refusal(clerk.delete("/roads/2/4")) == "409 road_in_use"
 
-    expect strike(all.sampalocs).status() == 204
+    expect strike_route(log_in("clerk"), all.sampalocs).status() == 204
     expect all.preview().json_at("overlaps") == "[]"
     expect clerk.delete("/roads/2/4").status() == 204
   })
@@ -70,9 +75,9 @@ test "a route that's struck off overlaps nothing, and keeps no road in use" with
 
 test "a notice, its answer and its period outlast the route that brought them" with scenarios {
   with_rivals(all => {
-    id = file_case(all.tondo, all.tondos, [1, 2, 3, 2, 4, 2, 1]).text_at("id")
-    expect answer_case(all.sampaloc, id, 1, "object").status() == 200
-    expect strike(all.sampalocs).status() == 204
+    id = file_case(all.tondo.representative, all.tondos, [1, 2, 3, 2, 4, 2, 1]).text_at("id")
+    expect answer_case(all.sampaloc.representative, id, 1, "object").status() == 200
+    expect strike_route(log_in("clerk"), all.sampalocs).status() == 204
 
     case = look_up("/cases/{id}")
     expect notified(case) == [all.sampaloc.id]
@@ -88,17 +93,17 @@ test "an open case keeps its route on the register, until it's withdrawn or reje
     with scenarios {
   with_rivals(all => {
     id = all.ask_for_more().text_at("id")
-    expect refusal(strike(all.sampalocs)) == "409 route_has_case"
+    expect refusal(strike_route(log_in("clerk"), all.sampalocs)) == "409 route_has_case"
     status = each("withdrawn", "rejected")
     ending = if status == "withdrawn" {
-      all.sampaloc.representative.post("/cases/{id}/withdrawal", "")
+      withdraw_case(all.sampaloc.representative, id)
     } else {
       wait(15 * day, jumps: 1)
-      log_in("panel").post("/cases/{id}/rejection", `{"revision":1,"reason":"No"}`)
+      reject_case(log_in("panel"), id)
     }
 
     expect ending.status() == 200
-    expect strike(all.sampalocs).status() == 204
+    expect strike_route(log_in("clerk"), all.sampalocs).status() == 204
     case = look_up("/cases/{id}")
     expect case.text_at("status") == status and case.json_at("revision.path") == "[1,2,4,2,1]"
     expect refusal(all.ask_for_more()) == "400 unknown_route"
@@ -110,26 +115,26 @@ test "a trial keeps its route on the register, for good if it's confirmed" with 
     id = all.ask_for_more().text_at("id")
     wait(15 * day, jumps: 1)
     expect approve_case(log_in("panel"), id, vehicles: 35).status() == 200
-    expect refusal(strike(all.sampalocs)) == "409 route_has_case"
+    expect refusal(strike_route(log_in("clerk"), all.sampalocs)) == "409 route_has_case"
     wait(30 * day, jumps: 1)
-    expect refusal(strike(all.sampalocs)) == "409 route_has_case"
+    expect refusal(strike_route(log_in("clerk"), all.sampalocs)) == "409 route_has_case"
 
-    ending = each("confirmation", "reversal")
-    expect log_in("panel").post("/cases/{id}/{ending}", `{"reason":"Heard"}`).status() == 200
-    if ending == "reversal" {
-      expect strike(all.sampalocs).status() == 204
+    if each(true, false) {
+      expect reverse_trial(log_in("panel"), id).status() == 200
+      expect strike_route(log_in("clerk"), all.sampalocs).status() == 204
       expect look_up("/cases/{id}").text_at("status") == "reversed"
       return
     }
 
-    expect refusal(strike(all.sampalocs)) == "409 route_confirmed"
+    expect confirm_trial(log_in("panel"), id).status() == 200
+    expect refusal(strike_route(log_in("clerk"), all.sampalocs)) == "409 route_confirmed"
 
     // Neither a later case nor a restart frees it.
     later = all.ask_for_more().text_at("id")
-    expect log_in("sampaloc").post("/cases/{later}/withdrawal", "").status() == 200
+    expect withdraw_case(log_in("sampaloc"), later).status() == 200
     kill()
     start([])
-    expect refusal(strike(all.sampalocs)) == "409 route_confirmed"
+    expect refusal(strike_route(log_in("clerk"), all.sampalocs)) == "409 route_confirmed"
   })
 }
 
@@ -138,7 +143,7 @@ test "striking off a route makes room in the quota" with scenarios {
     clerk = log_in("clerk")
     ids = List.filled_by(29, _ => add_route(clerk, all.sampaloc.id, [2, 4, 2]).text_at("id"))
     expect add_route(clerk, all.sampaloc.id, [2, 4, 2]).status() == 409
-    expect strike(ids[0]).status() == 204
+    expect strike_route(log_in("clerk"), ids[0]).status() == 204
     expect add_route(clerk, all.sampaloc.id, [2, 4, 2]).status() == 201
   })
 }
@@ -146,58 +151,62 @@ test "striking off a route makes room in the quota" with scenarios {
 test "a stop's last route, or last pick-up, isn't struck off until another takes over"
     with scenarios {
   with_third_stop(all => {
-    refused = strike(all.tondos)
+    refused = strike_route(log_in("clerk"), all.tondos)
     expect refusal(refused) == "409 stop_not_ruled_on" and refused.contains("stop 3 ")
-    _ = register_route(all.sampaloc.id, [1, 2, 3])  // It only arrives at Carriedo.
-    expect refusal(strike(all.tondos)) == "409 stop_not_ruled_on"
-    _ = register_route(all.sampaloc.id, [3, 2, 1])
-    expect strike(all.tondos).status() == 204
+    _ = add_route(log_in("clerk"), all.sampaloc.id, [1, 2, 3])  // It only arrives at Carriedo.
+    expect refusal(strike_route(log_in("clerk"), all.tondos)) == "409 stop_not_ruled_on"
+    _ = add_route(log_in("clerk"), all.sampaloc.id, [3, 2, 1])
+    expect strike_route(log_in("clerk"), all.tondos).status() == 204
   })
 }
 
 test "a route that reaches no other stop doesn't take over from a stop's last" with scenarios {
   with_third_stop(all => {
-    _ = register_route(all.sampaloc.id, [2, 3, 2])
-    expect refusal(strike(all.tondos)) == "409 stop_not_ruled_on"
+    _ = add_route(log_in("clerk"), all.sampaloc.id, [2, 3, 2])
+    expect refusal(strike_route(log_in("clerk"), all.tondos)) == "409 stop_not_ruled_on"
   })
 }
 
 test "a complaint, and standing by a notice, outlast the route behind them" with scenarios {
   with_new_or_saved_trial(tried => {
-    expect tried.complain().status() == 201
-    expect refusal(strike(tried.route)) == "409 route_has_case"
+    expect make_complaint(log_in("sampaloc"), tried.case).status() == 201
+    expect refusal(strike_route(log_in("clerk"), tried.route)) == "409 route_has_case"
     routes = look_up("/routes")
     ids = List.filled_by(2, i => routes.text_at("routes.{i}.id"))
     sampalocs = ids.first_where(id => id != tried.route) else panic("Sampaloc has a route")
-    expect strike(sampalocs).status() == 204
+    expect strike_route(log_in("clerk"), sampalocs).status() == 204
 
-    expect tried.complaints().text_at("complaints.0.status") == "pending"
+    expect complaints_in(tried.case).text_at("complaints.0.status") == "pending"
     expect notices_of(tried.sampaloc).text_at("trials.0.case") == tried.case
-    expect tried.complain().status() == 201
+    expect make_complaint(log_in("sampaloc"), tried.case).status() == 201
   })
 }
 
 test "standing by overlap goes with the route, and a complaint already made stays" with scenarios {
   with_new_or_saved_trial(tried => {
     paco = add_party(log_in("clerk"), "paco")
-    pacos = register_route(paco.id, [1, 2, 3])
-    expect tried.complain("paco").status() == 201
-    expect strike(pacos).status() == 204
+    pacos = add_route(log_in("clerk"), paco.id, [1, 2, 3]).text_at("id")
+    expect make_complaint(log_in("paco"), tried.case).status() == 201
+    expect strike_route(log_in("clerk"), pacos).status() == 204
 
-    expect refusal(tried.complain("paco")) == "403 no_standing"
+    expect refusal(make_complaint(log_in("paco"), tried.case)) == "403 no_standing"
     expect notices_of(paco.id).int_at("trials.size") == 0
     wait(30 * day, jumps: 1)
-    expect tried.confirm().status() == 409
-    expect tried.find(1, false).status() == 200
-    expect tried.confirm().status() == 200
+    expect confirm_trial(log_in("panel"), tried.case).status() == 409
+    expect rule_on_complaint(log_in("panel"), tried.case, 1, false).status() == 200
+    expect confirm_trial(log_in("panel"), tried.case).status() == 200
   })
 }
 
 test "a route that's struck off carries no trip" with scenarios {
   with_rivals(all => {
-    twin = register_route(all.sampaloc.id, [1, 2, 3, 2, 1])
-    expect preview(all.tondo, all.tondos, [1, 2, 1]).int_at("trips_impossible") == 0
-    expect strike(twin).status() == 204
-    expect preview(all.tondo, all.tondos, [1, 2, 1]).int_at("trips_impossible") == 2
+    twin = add_route(log_in("clerk"), all.sampaloc.id, [1, 2, 3, 2, 1]).text_at("id")
+    expect preview_route(log_in("clerk"), all.tondo.id, all.tondos, [1, 2, 1])
+        .int_at("trips_impossible")
+      == 0
+    expect strike_route(log_in("clerk"), twin).status() == 204
+    expect preview_route(log_in("clerk"), all.tondo.id, all.tondos, [1, 2, 1])
+        .int_at("trips_impossible")
+      == 2
   })
 }

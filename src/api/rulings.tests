@@ -1,43 +1,44 @@
-import json
 import server/scenarios { Reply, TestClient, day, kill, minute, move_clock, start, wait }
-import /src/rival_scenes { preview, with_third_stop }
-import /src/scenes {
-  Party, add_route, answer_case, approve_case, file_case, log_in, member_id, move_to_panel,
-  notified, refusal, renew_period, revise_case, seat_for, with_example, with_federation,
+import /src/requests {
+  add_route, amend_trial, answer_case, approve_case, confirm_trial, file_case, preview_route,
+  reject_case, renew_period, reverse_trial, revise_case, withdraw_case,
 }
-import /src/trial_scenes { first_conditions, look_up, with_new_or_saved_trial, with_trial }
+import /src/rival_scenes { with_third_stop }
+import /src/scenes {
+  add_representative, log_in, look_up, member_id, move_to_panel, notified, refusal, with_example,
+  with_federation,
+}
+import /src/trial_scenes { first_conditions, with_new_or_saved_trial, with_trial }
 
 test "the panel waits out the whole period, even once everyone has answered" with scenarios {
   with_federation(all => {
-    id = file_case(all.tondo, all.route, [1, 6, 7, 8, 9]).text_at("id")
-    (rejection, body) = ("/cases/{id}/rejection", `{"revision":1,"reason":"Too crowded"}`)
-    expect answer_case(all.paco, id, 1, "object").status() == 200
+    id = file_case(all.tondo.representative, all.route, [1, 6, 7, 8, 9]).text_at("id")
+    expect answer_case(all.paco.representative, id, 1, "object").status() == 200
     wait(15 * day - minute)
-    expect refusal(all.panel.post(rejection, body)) == "409 period_running"
+    expect refusal(reject_case(all.panel, id)) == "409 period_running"
 
     wait(minute)
-    expect refusal(all.clerk.post(rejection, body)) == "403 no_seat"
-    expect refusal(all.paco.representative.post(rejection, body)) == "403 no_seat"
-    rejected = all.panel.post(rejection, body)
+    expect refusal(reject_case(all.clerk, id)) == "403 no_seat"
+    expect refusal(reject_case(all.paco.representative, id)) == "403 no_seat"
+    rejected = reject_case(all.panel, id)
     expect rejected.text_at("status") == "rejected"
     expect rejected.text_at("rejection.reason") == "Too crowded"
-    expect refusal(all.panel.post(rejection, body)) == "409 not_open"
+    expect refusal(reject_case(all.panel, id)) == "409 not_open"
   })
 }
 
 test "the panel can't rule on a revision that has been replaced" with scenarios {
   with_federation(all => {
-    id = file_case(all.tondo, all.route, [1, 2, 3]).text_at("id")
-    expect revise_case(all.tondo, id, [1, 2]).status() == 201
-    stale = all.panel.post("/cases/{id}/rejection", `{"revision":1,"reason":"No"}`)
-    expect refusal(stale) == "409 wrong_revision"
+    id = file_case(all.tondo.representative, all.route, [1, 2, 3]).text_at("id")
+    expect revise_case(all.tondo.representative, id, [1, 2]).status() == 201
+    expect refusal(reject_case(all.panel, id, 1)) == "409 wrong_revision"
   })
 }
 
 test "an approval puts the route on trial, with no more vehicles than the panel allows"
     with scenarios {
   with_federation(all => {
-    id = file_case(all.tondo, all.route, [1, 2, 3, 4, 5]).text_at("id")
+    id = file_case(all.tondo.representative, all.route, [1, 2, 3, 4, 5]).text_at("id")
     expect refusal(approve_case(all.tondo.representative, id)) == "403 no_seat"
     expect refusal(approve_case(all.panel, id, vehicles: 21)) == "409 too_many_vehicles"
     expect approve_case(all.panel, id).is_time_near("trial.ends_at", 30 * day)
@@ -45,14 +46,15 @@ test "an approval puts the route on trial, with no more vehicles than the panel 
     route = all.panel.get("/routes/{all.route}")
     expect route.json_at("path") == "[1,2,3,4,5]" and route.int_at("vehicles") == 12
     expect route.json_at("is_on_trial") == "true" and route.text_at("name") == "Route"
-    expect refusal(file_case(all.tondo, all.route, [1, 2])) == "409 route_has_case"
+    expect refusal(file_case(all.tondo.representative, all.route, [1, 2])) == "409 route_has_case"
   })
 }
 
 test "the panel has to name exactly the stops that lose their service" with scenarios {
   with_federation(all => {
-    id = file_case(all.tondo, all.route, [1, 2]).text_at("id")
+    id = file_case(all.tondo.representative, all.route, [1, 2]).text_at("id")
     expect refusal(approve_case(all.panel, id)) == "409 stop_not_ruled_on"
+    expect refusal(approve_case(all.panel, id, unserved: [])) == "409 stop_not_ruled_on"
     expect refusal(approve_case(all.panel, id, unserved: [2, 3])) == "409 stop_not_ruled_on"
     expect refusal(approve_case(all.panel, id, unserved: [3, 4])) == "409 stop_not_ruled_on"
     expect refusal(approve_case(all.panel, id, unserved: [1, 2, 3, 4])) == "409 stop_not_unserved"
@@ -64,8 +66,8 @@ test "the panel has to name exactly the stops that lose their service" with scen
 test "two changes that each leave a stop to the other can't strand it between them" with scenarios {
   with_federation(all => {
     second_route = add_route(all.clerk, all.tondo.id, [2, 3, 4]).text_at("id")
-    first = file_case(all.tondo, all.route, [1, 2, 3]).text_at("id")
-    second = file_case(all.tondo, second_route, [2, 3]).text_at("id")
+    first = file_case(all.tondo.representative, all.route, [1, 2, 3]).text_at("id")
+    second = file_case(all.tondo.representative, second_route, [2, 3]).text_at("id")
     expect approve_case(all.panel, first).status() == 200
     expect refusal(approve_case(all.panel, second)) == "409 stop_not_ruled_on"
   })
@@ -74,8 +76,8 @@ test "two changes that each leave a stop to the other can't strand it between th
 test "a trial gives its association a full period in the cases that it now overlaps"
     with scenarios {
   with_federation(all => {
-    tondos = file_case(all.tondo, none, [4, 5, 10]).text_at("id")
-    pacos = file_case(all.paco, none, [5, 10]).text_at("id")
+    tondos = file_case(all.tondo.representative, none, [4, 5, 10]).text_at("id")
+    pacos = file_case(all.paco.representative, none, [5, 10]).text_at("id")
     wait(20 * day)
     expect approve_case(all.panel, pacos).status() == 200
     expect notified(all.panel.get("/cases/{tondos}")) == [all.paco.id]
@@ -90,37 +92,28 @@ test "a trial gives its association a full period in the cases that it now overl
 
 test "an association is still heard about the road that it has left on trial" with scenarios {
   with_federation(all => {
-    id = file_case(all.tondo, all.route, [1, 2]).text_at("id")
+    id = file_case(all.tondo.representative, all.route, [1, 2]).text_at("id")
     expect approve_case(all.panel, id, unserved: [2, 3, 4]).status() == 200
-    expect notified(file_case(all.paco, none, [3, 4])) == [all.tondo.id]
+    expect notified(file_case(all.paco.representative, none, [3, 4])) == [all.tondo.id]
   })
-}
-
-fn confirm_case(panel: TestClient, id: Str) -> Reply {
-  panel.post("/cases/{id}/confirmation", `{"reason":"It worked"}`)
-}
-
-fn reverse_case(panel: TestClient, id: Str, unserved: List<Int> = []) -> Reply {
-  body = json.object().put("reason", "It didn't work").put("unserved_stops", unserved)
-  panel.post("/cases/{id}/reversal", body.finish())
 }
 
 test "a trial is confirmed only after it has run its course, and for good" with scenarios {
   with_federation(all => {
-    id = file_case(all.tondo, all.route, [1, 2, 3, 4, 5]).text_at("id")
-    expect refusal(confirm_case(all.panel, id)) == "409 not_on_trial"
+    id = file_case(all.tondo.representative, all.route, [1, 2, 3, 4, 5]).text_at("id")
+    expect refusal(confirm_trial(all.panel, id)) == "409 not_on_trial"
     expect approve_case(all.panel, id).status() == 200
-    expect refusal(confirm_case(all.tondo.representative, id)) == "403 no_seat"
+    expect refusal(confirm_trial(all.tondo.representative, id)) == "403 no_seat"
 
     wait(30 * day - minute)
     panel = log_in("panel")
-    expect refusal(confirm_case(panel, id)) == "409 trial_running"
+    expect refusal(confirm_trial(panel, id)) == "409 trial_running"
     wait(minute)
-    expect confirm_case(panel, id).text_at("trial.outcome.reason") == "It worked"
+    expect confirm_trial(panel, id).text_at("trial.outcome.reason") == "It worked"
 
     route = panel.get("/routes/{all.route}")
     expect route.json_at("path") == "[1,2,3,4,5]" and route.json_at("is_on_trial") == "false"
-    expect refusal(reverse_case(panel, id, [5])) == "409 not_on_trial"
+    expect refusal(reverse_trial(panel, id, [5])) == "409 not_on_trial"
     expect refusal(panel.get("/cases/{id}/impact")) == "409 closed"
   })
 }
@@ -129,40 +122,47 @@ test "a reversal puts back what ran before, once the panel names the stops that 
     with scenarios {
   with_federation(all => {
     before = all.panel.get("/routes/{all.route}").body
-    id = file_case(all.tondo, all.route, [2, 3, 4, 5]).text_at("id")
+    id = file_case(all.tondo.representative, all.route, [2, 3, 4, 5]).text_at("id")
     expect all.panel.get("/cases/{id}/impact").json_at("unserved_stops") == "[1,2]"
     expect approve_case(all.panel, id, unserved: [1, 2]).status() == 200
 
     expect all.panel.get("/cases/{id}/impact").json_at("unserved_stops") == "[4,5]"
-    expect refusal(reverse_case(all.panel, id)) == "409 stop_not_ruled_on"
-    expect refusal(reverse_case(all.paco.representative, id, [4, 5])) == "403 no_seat"
-    expect reverse_case(all.panel, id, [4, 5]).text_at("status") == "reversed"
+    expect refusal(reverse_trial(all.panel, id)) == "409 stop_not_ruled_on"
+    expect refusal(reverse_trial(all.panel, id, [])) == "409 stop_not_ruled_on"
+    expect refusal(reverse_trial(all.paco.representative, id, [4, 5])) == "403 no_seat"
+    expect reverse_trial(all.panel, id, [4, 5]).text_at("status") == "reversed"
     expect all.panel.get("/routes/{all.route}").body == before
-    expect file_case(all.tondo, all.route, [1, 2]).status() == 201
+    expect file_case(all.tondo.representative, all.route, [1, 2]).status() == 201
   })
 }
 
 test "reversing a new route takes it off the register" with scenarios {
   with_federation(all => {
-    filed = file_case(all.tondo, none, [4, 5])
+    filed = file_case(all.tondo.representative, none, [4, 5])
     (id, route) = (filed.text_at("id"), "/routes/{filed.text_at("route")}")
     expect approve_case(all.panel, id).status() == 200
     expect all.panel.get(route).text_at("name") == "A change"
-    expect reverse_case(all.panel, id, [4, 5]).status() == 200
+    expect reverse_trial(all.panel, id, [4, 5]).status() == 200
     expect all.panel.get(route).status() == 404
   })
 }
 
 test "the record has what the applicant and the panel sent" with scenarios {
   with_federation(all => {
-    id = file_case(all.tondo, all.route, [1, 2]).text_at("id")
-    revision = `{"path":[2,3,4,5],"vehicles":17,"reason":"A compromise"}`
-    expect all.tondo.representative.post("/cases/{id}/revisions", revision).status() == 201
-    conditions = `{"vehicles":9,"trial_days":45,"requirements":["Post the fares","Run till ten"]}`
-    approval =
-      `{"revision":2,"reason":"Worth a try","unserved_stops":[1,2],"conditions":` + conditions
-    expect all.panel.post("/cases/{id}/approval", approval + "}").status() == 200
-    expect reverse_case(all.panel, id, [4, 5]).status() == 200
+    id = file_case(all.tondo.representative, all.route, [1, 2]).text_at("id")
+    expect revise_case(all.tondo.representative, id, [2, 3, 4, 5], vehicles: 17).status() == 201
+    requirements: List<Text> = ["Post the fares", "Run till ten"]
+    approved = approve_case(
+      all.panel,
+      id,
+      2,
+      [1, 2],
+      vehicles: 9,
+      trial_days: 45,
+      requirements: requirements,
+    )
+    expect approved.status() == 200
+    expect reverse_trial(all.panel, id, [4, 5]).status() == 200
 
     first = all.clerk.get("/cases/{id}/revisions/1")
     expect first.int_at("vehicles") == 20 and first.text_at("reason") == "Demand"
@@ -170,7 +170,8 @@ test "the record has what the applicant and the panel sent" with scenarios {
     expect case.text_at("title") == "A change" and case.text_at("applicant") == all.tondo.id
     expect case.json_at("revision.path") == "[2,3,4,5]" and case.int_at("revision.vehicles") == 17
     expect case.text_at("revision.reason") == "A compromise"
-    expect case.json_at("trial.conditions") == conditions
+    expect case.json_at("trial.conditions")
+      == `{"vehicles":9,"trial_days":45,"requirements":["Post the fares","Run till ten"]}`
     expect case.text_at("trial.approval.reason") == "Worth a try"
     expect case.json_at("trial.approval.unserved_stops") == "[1,2]"
     expect case.text_at("trial.outcome.reason") == "It didn't work"
@@ -180,7 +181,7 @@ test "the record has what the applicant and the panel sent" with scenarios {
 
 test "cutting a round trip to one way needs a ruling on both its ends" with scenarios {
   with_example(scene: all => {
-    id = file_case(all.tondo, all.route, [1, 2, 3]).text_at("id")
+    id = file_case(all.tondo.representative, all.route, [1, 2, 3]).text_at("id")
     impact = all.panel.get("/cases/{id}/impact")
     expect impact.json_at("unserved_stops") == "[1,3]"
     expect impact.json_at("neighborhoods")
@@ -193,21 +194,21 @@ test "cutting a round trip to one way needs a ruling on both its ends" with scen
 
 test "reversing a round trip to one way needs a ruling on both its ends" with scenarios {
   with_example([1, 2, 3], all => {
-    id = file_case(all.tondo, all.route, [1, 2, 3, 2, 1]).text_at("id")
+    id = file_case(all.tondo.representative, all.route, [1, 2, 3, 2, 1]).text_at("id")
     expect approve_case(all.panel, id).status() == 200
     expect all.panel.get("/cases/{id}/impact").json_at("unserved_stops") == "[1,3]"
-    expect refusal(reverse_case(all.panel, id)) == "409 stop_not_ruled_on"
-    expect reverse_case(all.panel, id, [1, 3]).status() == 200
+    expect refusal(reverse_trial(all.panel, id)) == "409 stop_not_ruled_on"
+    expect reverse_trial(all.panel, id, [1, 3]).status() == 200
   })
 }
 
 test "the panel renews the period of an association that couldn't answer" with scenarios {
   with_example(scene: all => {
     sampaloc = all.add_sampaloc()
-    filed = file_case(all.tondo, all.route, [1, 2, 3, 2, 4, 2, 1])
+    filed = file_case(all.tondo.representative, all.route, [1, 2, 3, 2, 4, 2, 1])
     id = filed.text_at("id")
     wait(16 * day)
-    seated = seat_for(all.clerk, "ana", sampaloc)
+    seated = add_representative(all.clerk, "ana", sampaloc)
     expect refusal(answer_case(seated, id, 1, "object")) == "409 period_over"
 
     renewed = renew_period(all.panel, id, sampaloc)
@@ -232,10 +233,10 @@ test "the panel renews the period of an association that couldn't answer" with s
 test "a renewal moves one period, keeps the answer, and shows wherever its notice does"
     with scenarios {
   with_federation(all => {
-    filed = file_case(all.tondo, none, [6, 7, 8, 7, 6])
+    filed = file_case(all.tondo.representative, none, [6, 7, 8, 7, 6])
     id = filed.text_at("id")
     expect filed.json_at("revision.notices.0.renewals") == "[]"
-    expect answer_case(all.paco, id, 1, "object").status() == 200
+    expect answer_case(all.paco.representative, id, 1, "object").status() == 200
     wait(10 * day)
     start(["RESPONSE_DAYS=3"])  // The case keeps its own terms.
 
@@ -253,7 +254,8 @@ test "a renewal moves one period, keeps the answer, and shows wherever its notic
     expect all.clerk.get("/cases/{id}").body == renewed.body
     expect all.clerk.get("/associations/{all.paco.id}/notices").json_at("notices.0.notice")
       == notice
-    expect revise_case(all.tondo, id, [6, 7]).json_at("revision.notices.0.renewals") == "[]"
+    expect revise_case(all.tondo.representative, id, [6, 7]).json_at("revision.notices.0.renewals")
+      == "[]"
     expect all.clerk.get("/cases/{id}/revisions/1").json_at("notices.0") == notice
   })
 }
@@ -261,7 +263,8 @@ test "a renewal moves one period, keeps the answer, and shows wherever its notic
 test "only the panel renews a notice, three times, on the latest revision of an open case"
     with scenarios {
   with_federation(all => {
-    (id, paco) = (file_case(all.tondo, none, [6, 7, 8, 7, 6]).text_at("id"), all.paco.id)
+    (id, paco) =
+      (file_case(all.tondo.representative, none, [6, 7, 8, 7, 6]).text_at("id"), all.paco.id)
     expect refusal(renew_period(all.paco.representative, id, paco)) == "403 no_seat"
     expect refusal(renew_period(all.clerk, id, paco)) == "403 no_seat"
     expect renew_period(all.panel, "none", paco).status() == 404
@@ -270,18 +273,18 @@ test "only the panel renews a notice, three times, on the latest revision of an 
     expect refusal(renew_period(all.panel, id, paco)) == "409 too_many_renewals"
     expect renew_period(all.panel, id, all.cubao.id).status() == 200
 
-    expect revise_case(all.tondo, id, [6, 7]).status() == 201
+    expect revise_case(all.tondo.representative, id, [6, 7]).status() == 201
     expect refusal(renew_period(all.panel, id, paco, 1)) == "409 wrong_revision"
     expect refusal(renew_period(all.panel, id, all.cubao.id, 2)) == "409 no_notice"
     expect renew_period(all.panel, id, paco, 2).status() == 200
-    expect all.tondo.representative.post("/cases/{id}/withdrawal", "").status() == 200
+    expect withdraw_case(all.tondo.representative, id).status() == 200
     expect refusal(renew_period(all.panel, id, paco, 2)) == "409 not_open"
   })
 }
 
 test "a renewal doesn't shorten a period when the clock has been set back" with scenarios {
   with_federation(all => {
-    id = file_case(all.tondo, none, [6, 7]).text_at("id")
+    id = file_case(all.tondo.representative, none, [6, 7]).text_at("id")
     closes_at = renew_period(all.panel, id, all.paco.id).text_at("revision.notices.0.closes_at")
     move_clock(-2h)
     expect renew_period(all.panel, id, all.paco.id).text_at("revision.notices.0.closes_at")
@@ -289,35 +292,33 @@ test "a renewal doesn't shorten a period when the clock has been set back" with 
   })
 }
 
-fn reject_case(panel: TestClient, id: Str, revision: Int = 1) -> Reply {
-  body = json.object().put("revision", revision).put("reason", "Too crowded")
-  panel.post("/cases/{id}/rejection", body.finish())
-}
-
 test "the member who filed a case can't rule on it" with scenarios {
   with_example(scene: all => {
-    id = file_case(all.tondo, all.route, [1, 2, 3, 2, 4, 2, 1]).text_at("id")
+    id = file_case(all.tondo.representative, all.route, [1, 2, 3, 2, 4, 2, 1]).text_at("id")
     move_to_panel(all.clerk, "tondo")
     expect refusal(approve_case(all.tondo.representative, id)) == "403 party_to_case"
     expect approve_case(all.panel, id).status() == 200
-    expect refusal(reverse_case(all.tondo.representative, id)) == "403 party_to_case"
+    expect refusal(reverse_trial(all.tondo.representative, id)) == "403 party_to_case"
   })
 }
 
 test "a member whose answer was replaced can't rule on the case" with scenarios {
   with_example(scene: all => {
     sampaloc = all.add_sampaloc()
-    (ana, ben) = (seat_for(all.clerk, "ana", sampaloc), seat_for(all.clerk, "ben", sampaloc))
-    id = file_case(all.tondo, all.route, [1, 2, 3, 2, 4, 2, 1]).text_at("id")
+    (ana, ben) = (
+      add_representative(all.clerk, "ana", sampaloc),
+      add_representative(all.clerk, "ben", sampaloc),
+    )
+    id = file_case(all.tondo.representative, all.route, [1, 2, 3, 2, 4, 2, 1]).text_at("id")
     expect answer_case(ana, id, 1, "object").status() == 200
     expect answer_case(ben, id, 1, "consent").status() == 200
     move_to_panel(all.clerk, "ana")
 
     wait(15 * day)
-    expect refusal(reject_case(ana.representative, id)) == "403 party_to_case"
+    expect refusal(reject_case(ana, id)) == "403 party_to_case"
     kill()
     start([])
-    expect refusal(reject_case(ana.representative, id)) == "403 party_to_case"
+    expect refusal(reject_case(ana, id)) == "403 party_to_case"
     expect reject_case(all.panel, id).status() == 200
   })
 }
@@ -325,12 +326,12 @@ test "a member whose answer was replaced can't rule on the case" with scenarios 
 test "whoever spoke in a case gets 403 for every ruling and renewal in it, and in no other"
     with scenarios {
   with_federation(all => {
-    id = file_case(all.tondo, none, [6, 7]).text_at("id")
-    expect answer_case(all.paco, id, 1, "object").status() == 200
-    reviser = seat_for(all.clerk, "reviser", all.tondo.id)
+    id = file_case(all.tondo.representative, none, [6, 7]).text_at("id")
+    expect answer_case(all.paco.representative, id, 1, "object").status() == 200
+    reviser = add_representative(all.clerk, "reviser", all.tondo.id)
     expect revise_case(reviser, id, [6, 7, 6]).status() == 201
-    expect answer_case(all.cubao, id, 2, "consent").status() == 200
-    silent = seat_for(all.clerk, "silent", all.tondo.id)
+    expect answer_case(all.cubao.representative, id, 2, "consent").status() == 200
+    silent = add_representative(all.clerk, "silent", all.tondo.id)
 
     for name in ["tondo", "paco", "reviser", "cubao"] {
       move_to_panel(all.clerk, name)
@@ -339,8 +340,8 @@ test "whoever spoke in a case gets 403 for every ruling and renewal in it, and i
         renew_period(speaker, id, all.paco.id, 2),
         reject_case(speaker, id, 2),
         approve_case(speaker, id, 2),
-        confirm_case(speaker, id),
-        reverse_case(speaker, id),
+        confirm_trial(speaker, id),
+        reverse_trial(speaker, id),
       ] {
         expect refusal(reply) == "403 party_to_case"
       }
@@ -349,7 +350,7 @@ test "whoever spoke in a case gets 403 for every ruling and renewal in it, and i
     }
 
     move_to_panel(all.clerk, "silent")
-    expect renew_period(silent.representative, id, all.paco.id, 2).status() == 200
+    expect renew_period(silent, id, all.paco.id, 2).status() == 200
   })
 }
 
@@ -360,8 +361,8 @@ test "a trial that the second release saved runs on as a new one does" with scen
     expect case.json_at("trial.first_conditions") == first_conditions
     expect case.json_at("trial.amendments") == "[]"
     expect case.is_time_near("trial.ends_at", 30 * day)
-    expect refusal(tried.confirm()) == "409 trial_running"
-    expect tried.reverse().status() == 200
+    expect refusal(confirm_trial(log_in("panel"), tried.case)) == "409 trial_running"
+    expect reverse_trial(log_in("panel"), tried.case).status() == 200
     route = look_up("/routes/{tried.route}")
     expect route.json_at("path") == "[1,2,3,2,1]" and route.int_at("vehicles") == 30
   })
@@ -372,30 +373,33 @@ test "five amendments change a trial's vehicles, and neither shorten it nor alte
   with_new_or_saved_trial(tried => {
     ends_at = look_up("/cases/{tried.case}").text_at("trial.ends_at")
     wait(5 * day)
-    expect refusal(tried.amend(41, 1)) == "409 too_many_vehicles"
-    amended = tried.amend(40, 1)
+    expect refusal(amend_trial(log_in("panel"), tried.case, 41, 1)) == "409 too_many_vehicles"
+    amended = amend_trial(log_in("panel"), tried.case, 40, 1)
     expect amended.status() == 200 and amended.text_at("trial.ends_at") == ends_at
     impact = look_up("/cases/{tried.case}/impact")
     expect impact.text_at("stops.0.name") == "Pritil"
     expect impact.int_at("stops.0.vehicles_before") == 70
     expect impact.int_at("stops.0.vehicles_after") == 60
 
-    for _ in 0..4 { expect tried.amend(10, 1).status() == 200 }
-    expect refusal(tried.amend(10, 1)) == "409 too_many_amendments"
-    expect tried.reverse().int_at("trial.amendments.size") == 5
+    for _ in 0..4 {
+      expect amend_trial(log_in("panel"), tried.case, 10, 1).status() == 200
+    }
+
+    expect refusal(amend_trial(log_in("panel"), tried.case, 10, 1)) == "409 too_many_amendments"
+    expect reverse_trial(log_in("panel"), tried.case).int_at("trial.amendments.size") == 5
     route = look_up("/routes/{tried.route}")
     expect route.json_at("path") == "[1,2,3,2,1]" and route.int_at("vehicles") == 30
-    expect refusal(tried.amend(10, 1)) == "409 not_on_trial"
+    expect refusal(amend_trial(log_in("panel"), tried.case, 10, 1)) == "409 not_on_trial"
   })
 }
 
 test "the record has each amendment that the panel sent, and the conditions in force"
     with scenarios {
   with_trial(tried => {
-    expect refusal(tried.amend(15, 10, member: "tondo")) == "403 no_seat"
+    expect refusal(amend_trial(log_in("tondo"), tried.case, 15, 10)) == "403 no_seat"
     wait(35 * day)
-    expect tried.amend(15, 10, ["Last trip at 22:00"]).status() == 200
-    amended = tried.amend(12, 2)
+    expect amend_trial(log_in("panel"), tried.case, 15, 10, ["Last trip at 22:00"]).status() == 200
+    amended = amend_trial(log_in("panel"), tried.case, 12, 2, [])
     expect amended.is_time_near("trial.ends_at", 10 * day)
     expect amended.json_at("trial.conditions") == `{"vehicles":12,"trial_days":2,"requirements":[]}`
     expect amended.json_at("trial.first_conditions") == first_conditions
@@ -417,7 +421,7 @@ test "the record has each amendment that the panel sent, and the conditions in f
 test "the panel has to name a stop that loses its last ride to or from another" with scenarios {
   with_third_stop(all => {
     (path, is_cut_off) = each<(List<Int>, Bool)>(([1, 2, 3, 2], true), ([3, 2, 1, 2], false))
-    id = file_case(all.tondo, all.tondos, path).text_at("id")
+    id = file_case(all.tondo.representative, all.tondos, path).text_at("id")
     impact = look_up("/cases/{id}/impact")
     expect impact.json_at("unserved_stops") == "[3]"
     expect impact.json_at("neighborhoods")
@@ -431,25 +435,28 @@ test "the panel has to name a stop that loses its last ride to or from another" 
 
 test "a stop keeps its rides if passengers can stay on through a terminal" with scenarios {
   with_third_stop(all => {
-    expect preview(all.tondo, all.tondos, [2, 1, 2, 3, 2]).json_at("unserved_stops") == "[]"
+    expect preview_route(log_in("clerk"), all.tondo.id, all.tondos, [2, 1, 2, 3, 2])
+        .json_at("unserved_stops")
+      == "[]"
   })
 }
 
 test "a reversal has to name a stop that only the trial gave a ride from" with scenarios {
   with_third_stop(all => {
-    cut = file_case(all.tondo, all.tondos, [1, 2, 3, 2]).text_at("id")
+    cut = file_case(all.tondo.representative, all.tondos, [1, 2, 3, 2]).text_at("id")
     wait(15 * day, jumps: 1)
     expect approve_case(log_in("panel"), cut, unserved: [3]).status() == 200
     wait(30 * day, jumps: 1)
-    expect confirm_case(log_in("panel"), cut).status() == 200
-    expect preview(all.tondo, all.tondos, [1, 2, 3, 2]).json_at("unserved_stops") == "[]"
+    expect confirm_trial(log_in("panel"), cut).status() == 200
+    expect preview_route(log_in("clerk"), all.tondo.id, all.tondos, [1, 2, 3, 2])
+        .json_at("unserved_stops")
+      == "[]"
 
-    tondo = Party { ..all.tondo, representative: log_in("tondo") }
-    restored = file_case(tondo, all.tondos, [1, 2, 3, 2, 1]).text_at("id")
+    restored = file_case(log_in("tondo"), all.tondos, [1, 2, 3, 2, 1]).text_at("id")
     wait(15 * day, jumps: 1)
     panel = log_in("panel")
     expect approve_case(panel, restored).status() == 200
-    expect refusal(reverse_case(panel, restored)) == "409 stop_not_ruled_on"
-    expect reverse_case(panel, restored, [3]).status() == 200
+    expect refusal(reverse_trial(panel, restored)) == "409 stop_not_ruled_on"
+    expect reverse_trial(panel, restored, [3]).status() == 200
   })
 }
