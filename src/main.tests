@@ -3,17 +3,16 @@ import tasks
 import server/access_test { Customer }
 import server/request_search
 import server/scenarios { Reply, day, wait }
+import ./federation { with_federation }
 import ./requests {
   NewStop, add_route, amend_trial, answer_case, approve_case, confirm_trial, file_case,
   make_complaint, reject_case, renew_period, reply_to_complaint, reverse_trial, revise_case,
   rule_on_complaint, send_stops, send_streets, strike_route, withdraw_case,
 }
-import ./rival_scenes { with_rivals }
 import ./scenes {
-  add_panelist, add_party, complaints_in, log_in, look_up, notified, refusal, sign_up,
-  with_federation, with_server,
+  add_panelist, add_party, complaints_in, log_in, look_up, notified, refusal, sign_up, with_server,
 }
-import ./trial_scenes { with_trial }
+import ./town { with_town, with_trial }
 
 test "two approvals at once can't strand a stop between them" with scenarios {
   with_federation(all => {
@@ -136,40 +135,40 @@ test "when a road's closing races a filing along it, only one of them happens" w
 }
 
 test "when striking off a route races a filing about it, only one of them happens" with scenarios {
-  with_rivals(all => {
-    clerk = log_in("clerk")
+  with_town(scene: town => {
+    sampalocs = town.add_sampalocs_route()
     statuses = simulate(only: [], () => tasks.map_index(2, i => {
       reply = if i == 0 {
-        strike_route(clerk, all.sampalocs)
+        strike_route(town.clerk, sampalocs)
       } else {
-        file_case(all.sampaloc.representative, all.sampalocs, [1, 2, 4])
+        file_case(town.sampaloc.representative, sampalocs, [1, 2, 4])
       }
 
       reply.status()
     }))
 
-    is_filed = clerk.get("/cases").int_at("cases.size") == 1
+    is_filed = town.clerk.get("/cases").int_at("cases.size") == 1
     expect statuses == if is_filed { [409, 201] } else { [204, 400] }
-    expect clerk.get("/routes/{all.sampalocs}").status() == if is_filed { 200 } else { 404 }
+    expect town.clerk.get("/routes/{sampalocs}").status() == if is_filed { 200 } else { 404 }
   })
 }
 
 test "striking off a route and its copy at once can't strand a stop between them" with scenarios {
-  with_rivals(all => {
-    clerk = log_in("clerk")
-    ids = [all.tondos, add_route(clerk, all.tondo.id, [1, 2, 3, 2, 1]).text_at("id")]
+  with_town(scene: town => {
+    _ = town.add_sampalocs_route()
+    ids = [town.route, add_route(town.clerk, town.tondo.id, [1, 2, 3, 2, 1]).text_at("id")]
     statuses =
-      simulate(only: [], () => tasks.map_index(2, i => strike_route(clerk, ids[i]).status()))
+      simulate(only: [], () => tasks.map_index(2, i => strike_route(town.clerk, ids[i]).status()))
     expect statuses.sorted() == [204, 409]
-    expect clerk.get("/routes").int_at("routes.size") == 2
+    expect town.clerk.get("/routes").int_at("routes.size") == 2
   })
 }
 
 test "complaints made at once get their own numbers, and only three are pending" with scenarios {
-  with_trial(tried => {
+  with_trial((_, case) => {
     sampaloc = log_in("sampaloc")
     numbers = simulate(only: [], () => tasks.map_index(4, _ => {
-      reply = make_complaint(sampaloc, tried.case)
+      reply = make_complaint(sampaloc, case)
       if reply.status() == 201 { "{reply.int_at("number")}" } else { refusal(reply) }
     }))
 
@@ -179,21 +178,21 @@ test "complaints made at once get their own numbers, and only three are pending"
 
 test "when a confirmation races an amendment and a complaint, it never leaves one pending"
     with scenarios {
-  with_trial(tried => {
+  with_trial((_, case) => {
     wait(30 * day, jumps: 1)
     (panel, sampaloc) = (log_in("panel"), log_in("sampaloc"))
     statuses = simulate(only: [], () => tasks.map_index(3, i => {
       reply = match i {
-        0 => confirm_trial(panel, tried.case)
-        1 => amend_trial(panel, tried.case, 5, 1)
-        else => make_complaint(sampaloc, tried.case)
+        0 => confirm_trial(panel, case)
+        1 => amend_trial(panel, case, 5, 1)
+        else => make_complaint(sampaloc, case)
       }
 
       reply.status()
     }))
 
-    has_complaint = complaints_in(tried.case).int_at("complaints.size") == 1
-    if look_up("/cases/{tried.case}").text_at("status") == "confirmed" {
+    has_complaint = complaints_in(case).int_at("complaints.size") == 1
+    if look_up("/cases/{case}").text_at("status") == "confirmed" {
       expect statuses == [200, 409, 409] and not has_complaint
     } else {
       expect statuses == [409, 200, if has_complaint { 201 } else { 409 }]
@@ -202,16 +201,16 @@ test "when a confirmation races an amendment and a complaint, it never leaves on
 }
 
 test "whatever fails, a complaint and its speaker are saved together, and once" with scenarios {
-  with_trial(tried => {
+  with_trial((_, case) => {
     sampaloc = log_in("sampaloc").with_header("idempotency-key", "complaint")
-    reply = simulate(() => make_complaint(sampaloc, tried.case))
+    reply = simulate(() => make_complaint(sampaloc, case))
 
-    is_saved = complaints_in(tried.case).int_at("complaints.size") == 1
+    is_saved = complaints_in(case).int_at("complaints.size") == 1
     if reply.end is :status(201) { expect is_saved }
     expect scenarios.stored_rows("speakers").size == if is_saved { 2 } else { 1 }
 
-    expect make_complaint(sampaloc, tried.case).int_at("number") == 1
-    expect complaints_in(tried.case).int_at("complaints.size") == 1
+    expect make_complaint(sampaloc, case).int_at("number") == 1
+    expect complaints_in(case).int_at("complaints.size") == 1
   })
 }
 

@@ -1,6 +1,7 @@
 import server/scenarios { day, minute, wait }
+import /src/federation { with_federation }
 import /src/requests { answer_case, file_case, revise_case }
-import /src/scenes { refusal, with_federation }
+import /src/scenes { refusal }
 
 test "an association can answer, and change its mind, until its period ends" with scenarios {
   with_federation(all => {

@@ -1,6 +1,7 @@
 import server/scenarios { day, kill, start, wait }
+import /src/federation { with_federation }
 import /src/requests { add_route, answer_case, file_case, revise_case, withdraw_case }
-import /src/scenes { notified, refusal, with_federation }
+import /src/scenes { notified, refusal }
 
 test "filing gives notice to those who overlap, and not to those who go the other way"
     with scenarios {

@@ -1,7 +1,9 @@
 import json
 import server/scenarios { Reply, TestClient, kill, start }
+import /src/federation { lay_out_streets, with_federation }
 import /src/requests { add_association, add_route, file_case, preview_route }
-import /src/scenes { lay_out_streets, log_in, refusal, with_example, with_federation, with_server }
+import /src/scenes { log_in, refusal, with_server }
+import /src/town { with_town }
 
 test "a preview shows who may object, and who would lose their ride" with scenarios {
   with_server(() => {
@@ -65,10 +67,10 @@ test "a report has both directions but not the applicant, under the threshold th
 }
 
 test "a stop where jeepneys only arrive loses its service when they no longer do" with scenarios {
-  with_example([1, 2, 3], all => {
-    more_vehicles = preview_route(all.panel, all.tondo.id, all.route, [1, 2, 3])
+  with_town([1, 2, 3], town => {
+    more_vehicles = preview_route(town.panel, town.tondo.id, town.route, [1, 2, 3])
     expect more_vehicles.json_at("unserved_stops") == "[]"
-    cut_short = preview_route(all.panel, all.tondo.id, all.route, [1, 2, 1])
+    cut_short = preview_route(town.panel, town.tondo.id, town.route, [1, 2, 1])
     expect cut_short.json_at("unserved_stops") == "[1,3]"  // Pritil has nowhere to ride to.
   })
 }

@@ -3,7 +3,8 @@ import /src/requests {
   approve_case, confirm_trial, file_case, preview_route, reverse_trial, revise_case, send_streets,
   withdraw_case,
 }
-import /src/scenes { log_in, refusal, sign_up, with_example, with_server }
+import /src/scenes { log_in, refusal, sign_up, with_server }
+import /src/town { with_town }
 
 test "a two-way street is two roads, and a one-way street is one" with scenarios {
   with_server(() => {
@@ -36,55 +37,55 @@ test "a road that makes no sense is refused" with scenarios {
 
 test "the clerk closes one direction of a street, and reopens it by sending it again"
     with scenarios {
-  with_example(scene: all => {
+  with_town(scene: town => {
     one_way = `{"roads":[{"from":2,"to":4,"metres":500,"two_way":false}]}`
-    expect all.clerk.post("/roads", one_way).status() == 204
-    expect preview_route(all.panel, all.tondo.id, none, [4, 2]).status() == 200
+    expect town.clerk.post("/roads", one_way).status() == 204
+    expect preview_route(town.panel, town.tondo.id, none, [4, 2]).status() == 200
 
-    expect all.clerk.delete("/roads/4/2").status() == 204
+    expect town.clerk.delete("/roads/4/2").status() == 204
     start([])
-    expect all.clerk.delete("/roads/4/2").status() == 404
-    expect refusal(preview_route(all.panel, all.tondo.id, none, [4, 2])) == "400 no_road"
-    expect preview_route(all.panel, all.tondo.id, none, [2, 4]).status() == 200
-    expect refusal(all.clerk.delete("/roads/3/2")) == "409 road_in_use"
+    expect town.clerk.delete("/roads/4/2").status() == 404
+    expect refusal(preview_route(town.panel, town.tondo.id, none, [4, 2])) == "400 no_road"
+    expect preview_route(town.panel, town.tondo.id, none, [2, 4]).status() == 200
+    expect refusal(town.clerk.delete("/roads/3/2")) == "409 road_in_use"
 
-    expect send_streets(all.clerk, [(2, 4, 500)]).status() == 204
-    expect preview_route(all.panel, all.tondo.id, none, [4, 2]).status() == 200
-    expect all.panel.delete("/roads/4/2").status() == 403
+    expect send_streets(town.clerk, [(2, 4, 500)]).status() == 204
+    expect preview_route(town.panel, town.tondo.id, none, [4, 2]).status() == 200
+    expect town.panel.delete("/roads/4/2").status() == 403
     for road in ["1/3", "2/2", "-1/2", "2/x"] {
-      expect all.clerk.delete("/roads/{road}").status() == 404
+      expect town.clerk.delete("/roads/{road}").status() == 404
     }
   })
 }
 
 test "a road stays open for an open case's latest revision, and the record outlasts it"
     with scenarios {
-  with_example(scene: all => {
-    id = file_case(all.tondo.representative, none, [4, 2]).text_at("id")
-    expect refusal(all.clerk.delete("/roads/4/2")) == "409 road_in_use"
-    expect revise_case(all.tondo.representative, id, [2, 4]).status() == 201
-    first = all.panel.get("/cases/{id}/revisions/1").body
-    expect all.clerk.delete("/roads/4/2").status() == 204
-    expect refusal(all.clerk.delete("/roads/2/4")) == "409 road_in_use"
+  with_town(scene: town => {
+    id = file_case(town.tondo.representative, none, [4, 2]).text_at("id")
+    expect refusal(town.clerk.delete("/roads/4/2")) == "409 road_in_use"
+    expect revise_case(town.tondo.representative, id, [2, 4]).status() == 201
+    first = town.panel.get("/cases/{id}/revisions/1").body
+    expect town.clerk.delete("/roads/4/2").status() == 204
+    expect refusal(town.clerk.delete("/roads/2/4")) == "409 road_in_use"
 
-    withdrawn = withdraw_case(all.tondo.representative, id).body
-    expect all.clerk.delete("/roads/2/4").status() == 204
-    expect all.panel.get("/cases/{id}").body == withdrawn
-    expect all.panel.get("/cases/{id}/revisions/1").body == first
+    withdrawn = withdraw_case(town.tondo.representative, id).body
+    expect town.clerk.delete("/roads/2/4").status() == 204
+    expect town.panel.get("/cases/{id}").body == withdrawn
+    expect town.panel.get("/cases/{id}/revisions/1").body == first
   })
 }
 
 test "a road stays open for the path that a reversal would bring back" with scenarios {
-  with_example(scene: all => {
-    id = file_case(all.tondo.representative, all.route, [1, 2, 4, 2, 1]).text_at("id")
-    expect approve_case(all.panel, id, unserved: [1, 3]).status() == 200
+  with_town(scene: town => {
+    id = file_case(town.tondo.representative, town.route, [1, 2, 4, 2, 1]).text_at("id")
+    expect approve_case(town.panel, id, unserved: [1, 3]).status() == 200
     for road in ["3/2", "4/2"] {
-      expect refusal(all.clerk.delete("/roads/{road}")) == "409 road_in_use"
+      expect refusal(town.clerk.delete("/roads/{road}")) == "409 road_in_use"
     }
 
     if each(true, false) {
-      expect reverse_trial(all.panel, id).status() == 200
-      expect all.clerk.delete("/roads/4/2").status() == 204
+      expect reverse_trial(town.panel, id).status() == 200
+      expect town.clerk.delete("/roads/4/2").status() == 204
     } else {
       wait(30 * day, jumps: 1)
       expect confirm_trial(log_in("panel"), id).status() == 200

@@ -1,14 +1,15 @@
 import server/scenarios { Reply, TestClient, day, kill, minute, move_clock, start, wait }
+import /src/federation { with_federation }
 import /src/requests {
-  add_route, amend_trial, answer_case, approve_case, confirm_trial, file_case, preview_route,
-  reject_case, renew_period, reverse_trial, revise_case, withdraw_case,
+  add_association, add_route, amend_trial, answer_case, approve_case, confirm_trial, file_case,
+  preview_route, reject_case, renew_period, reverse_trial, revise_case, withdraw_case,
 }
-import /src/rival_scenes { with_third_stop }
 import /src/scenes {
-  add_representative, log_in, look_up, member_id, move_to_panel, notified, refusal, with_example,
-  with_federation,
+  add_representative, log_in, look_up, member_id, move_to_panel, notified, refusal,
 }
-import /src/trial_scenes { first_conditions, with_new_or_saved_trial, with_trial }
+import /src/town {
+  first_conditions, sampalocs_path, with_new_or_saved_trial, with_third_stop, with_town, with_trial,
+}
 
 test "the panel waits out the whole period, even once everyone has answered" with scenarios {
   with_federation(all => {
@@ -83,7 +84,7 @@ test "a trial gives its association a full period in the cases that it now overl
     expect notified(all.panel.get("/cases/{tondos}")) == [all.paco.id]
 
     wait(15 * day - minute)
-    panel = log_in("panel")  // A session lasts 30 days.
+    panel = log_in("panel")
     expect refusal(approve_case(panel, tondos)) == "409 period_running"
     wait(minute)
     expect approve_case(panel, tondos).status() == 200
@@ -180,38 +181,39 @@ test "the record has what the applicant and the panel sent" with scenarios {
 }
 
 test "cutting a round trip to one way needs a ruling on both its ends" with scenarios {
-  with_example(scene: all => {
-    id = file_case(all.tondo.representative, all.route, [1, 2, 3]).text_at("id")
-    impact = all.panel.get("/cases/{id}/impact")
+  with_town(scene: town => {
+    id = file_case(town.tondo.representative, town.route, [1, 2, 3]).text_at("id")
+    impact = town.panel.get("/cases/{id}/impact")
     expect impact.json_at("unserved_stops") == "[1,3]"
     expect impact.json_at("neighborhoods")
       == `[{"name":"Tondo","unserved_stops":[1],"loses_all_service":false},`
         + `{"name":"Quiapo","unserved_stops":[3],"loses_all_service":true}]`
-    expect refusal(approve_case(all.panel, id)) == "409 stop_not_ruled_on"
-    expect approve_case(all.panel, id, unserved: [1, 3]).status() == 200
+    expect refusal(approve_case(town.panel, id)) == "409 stop_not_ruled_on"
+    expect approve_case(town.panel, id, unserved: [1, 3]).status() == 200
   })
 }
 
 test "reversing a round trip to one way needs a ruling on both its ends" with scenarios {
-  with_example([1, 2, 3], all => {
-    id = file_case(all.tondo.representative, all.route, [1, 2, 3, 2, 1]).text_at("id")
-    expect approve_case(all.panel, id).status() == 200
-    expect all.panel.get("/cases/{id}/impact").json_at("unserved_stops") == "[1,3]"
-    expect refusal(reverse_trial(all.panel, id)) == "409 stop_not_ruled_on"
-    expect reverse_trial(all.panel, id, [1, 3]).status() == 200
+  with_town([1, 2, 3], town => {
+    id = file_case(town.tondo.representative, town.route, [1, 2, 3, 2, 1]).text_at("id")
+    expect approve_case(town.panel, id).status() == 200
+    expect town.panel.get("/cases/{id}/impact").json_at("unserved_stops") == "[1,3]"
+    expect refusal(reverse_trial(town.panel, id)) == "409 stop_not_ruled_on"
+    expect reverse_trial(town.panel, id, [1, 3]).status() == 200
   })
 }
 
 test "the panel renews the period of an association that couldn't answer" with scenarios {
-  with_example(scene: all => {
-    sampaloc = all.add_sampaloc()
-    filed = file_case(all.tondo.representative, all.route, [1, 2, 3, 2, 4, 2, 1])
+  with_town(scene: town => {
+    paco = add_association(town.clerk, "Paco").text_at("id")  // It has no representative yet.
+    expect add_route(town.clerk, paco, sampalocs_path).status() == 201
+    filed = file_case(town.tondo.representative, town.route, [1, 2, 3, 2, 4, 2, 1])
     id = filed.text_at("id")
     wait(16 * day)
-    seated = add_representative(all.clerk, "ana", sampaloc)
+    seated = add_representative(town.clerk, "ana", paco)
     expect refusal(answer_case(seated, id, 1, "object")) == "409 period_over"
 
-    renewed = renew_period(all.panel, id, sampaloc)
+    renewed = renew_period(town.panel, id, paco)
     expect renewed.status() == 200
     served_at = "revision.notices.0.served_at"
     expect renewed.text_at(served_at) == filed.text_at(served_at)
@@ -219,7 +221,7 @@ test "the panel renews the period of an association that couldn't answer" with s
     expect renewed.text_at("hearing_from") == renewed.text_at("revision.notices.0.closes_at")
     expect renewed.int_at("revision.notices.0.renewals.size") == 1
     expect answer_case(seated, id, 1, "object").status() == 200
-    expect refusal(renew_period(all.panel, id, all.tondo.id)) == "409 no_notice"
+    expect refusal(renew_period(town.panel, id, town.tondo.id)) == "409 no_notice"
 
     wait(15 * day - minute)
     panel = log_in("panel")
@@ -293,33 +295,31 @@ test "a renewal doesn't shorten a period when the clock has been set back" with 
 }
 
 test "the member who filed a case can't rule on it" with scenarios {
-  with_example(scene: all => {
-    id = file_case(all.tondo.representative, all.route, [1, 2, 3, 2, 4, 2, 1]).text_at("id")
-    move_to_panel(all.clerk, "tondo")
-    expect refusal(approve_case(all.tondo.representative, id)) == "403 party_to_case"
-    expect approve_case(all.panel, id).status() == 200
-    expect refusal(reverse_trial(all.tondo.representative, id)) == "403 party_to_case"
+  with_town(scene: town => {
+    id = file_case(town.tondo.representative, town.route, [1, 2, 3, 2, 4, 2, 1]).text_at("id")
+    move_to_panel(town.clerk, "tondo")
+    expect refusal(approve_case(town.tondo.representative, id)) == "403 party_to_case"
+    expect approve_case(town.panel, id).status() == 200
+    expect refusal(reverse_trial(town.tondo.representative, id)) == "403 party_to_case"
   })
 }
 
 test "a member whose answer was replaced can't rule on the case" with scenarios {
-  with_example(scene: all => {
-    sampaloc = all.add_sampaloc()
-    (ana, ben) = (
-      add_representative(all.clerk, "ana", sampaloc),
-      add_representative(all.clerk, "ben", sampaloc),
-    )
-    id = file_case(all.tondo.representative, all.route, [1, 2, 3, 2, 4, 2, 1]).text_at("id")
+  with_town(scene: town => {
+    _ = town.add_sampalocs_route()
+    ana = add_representative(town.clerk, "ana", town.sampaloc.id)
+    ben = add_representative(town.clerk, "ben", town.sampaloc.id)
+    id = file_case(town.tondo.representative, town.route, [1, 2, 3, 2, 4, 2, 1]).text_at("id")
     expect answer_case(ana, id, 1, "object").status() == 200
     expect answer_case(ben, id, 1, "consent").status() == 200
-    move_to_panel(all.clerk, "ana")
+    move_to_panel(town.clerk, "ana")
 
     wait(15 * day)
     expect refusal(reject_case(ana, id)) == "403 party_to_case"
     kill()
     start([])
     expect refusal(reject_case(ana, id)) == "403 party_to_case"
-    expect reject_case(all.panel, id).status() == 200
+    expect reject_case(town.panel, id).status() == 200
   })
 }
 
@@ -355,51 +355,51 @@ test "whoever spoke in a case gets 403 for every ruling and renewal in it, and i
 }
 
 test "a trial that the second release saved runs on as a new one does" with scenarios {
-  with_new_or_saved_trial(tried => {
-    case = look_up("/cases/{tried.case}")
-    expect case.json_at("trial.conditions") == first_conditions
-    expect case.json_at("trial.first_conditions") == first_conditions
-    expect case.json_at("trial.amendments") == "[]"
-    expect case.is_time_near("trial.ends_at", 30 * day)
-    expect refusal(confirm_trial(log_in("panel"), tried.case)) == "409 trial_running"
-    expect reverse_trial(log_in("panel"), tried.case).status() == 200
-    route = look_up("/routes/{tried.route}")
+  with_new_or_saved_trial((town, case) => {
+    shown = look_up("/cases/{case}")
+    expect shown.json_at("trial.conditions") == first_conditions
+    expect shown.json_at("trial.first_conditions") == first_conditions
+    expect shown.json_at("trial.amendments") == "[]"
+    expect shown.is_time_near("trial.ends_at", 30 * day)
+    expect refusal(confirm_trial(log_in("panel"), case)) == "409 trial_running"
+    expect reverse_trial(log_in("panel"), case).status() == 200
+    route = look_up("/routes/{town.route}")
     expect route.json_at("path") == "[1,2,3,2,1]" and route.int_at("vehicles") == 30
   })
 }
 
 test "five amendments change a trial's vehicles, and neither shorten it nor alter its reversal"
     with scenarios {
-  with_new_or_saved_trial(tried => {
-    ends_at = look_up("/cases/{tried.case}").text_at("trial.ends_at")
+  with_new_or_saved_trial((town, case) => {
+    ends_at = look_up("/cases/{case}").text_at("trial.ends_at")
     wait(5 * day)
-    expect refusal(amend_trial(log_in("panel"), tried.case, 41, 1)) == "409 too_many_vehicles"
-    amended = amend_trial(log_in("panel"), tried.case, 40, 1)
+    expect refusal(amend_trial(log_in("panel"), case, 41, 1)) == "409 too_many_vehicles"
+    amended = amend_trial(log_in("panel"), case, 40, 1)
     expect amended.status() == 200 and amended.text_at("trial.ends_at") == ends_at
-    impact = look_up("/cases/{tried.case}/impact")
+    impact = look_up("/cases/{case}/impact")
     expect impact.text_at("stops.0.name") == "Pritil"
     expect impact.int_at("stops.0.vehicles_before") == 70
     expect impact.int_at("stops.0.vehicles_after") == 60
 
     for _ in 0..4 {
-      expect amend_trial(log_in("panel"), tried.case, 10, 1).status() == 200
+      expect amend_trial(log_in("panel"), case, 10, 1).status() == 200
     }
 
-    expect refusal(amend_trial(log_in("panel"), tried.case, 10, 1)) == "409 too_many_amendments"
-    expect reverse_trial(log_in("panel"), tried.case).int_at("trial.amendments.size") == 5
-    route = look_up("/routes/{tried.route}")
+    expect refusal(amend_trial(log_in("panel"), case, 10, 1)) == "409 too_many_amendments"
+    expect reverse_trial(log_in("panel"), case).int_at("trial.amendments.size") == 5
+    route = look_up("/routes/{town.route}")
     expect route.json_at("path") == "[1,2,3,2,1]" and route.int_at("vehicles") == 30
-    expect refusal(amend_trial(log_in("panel"), tried.case, 10, 1)) == "409 not_on_trial"
+    expect refusal(amend_trial(log_in("panel"), case, 10, 1)) == "409 not_on_trial"
   })
 }
 
 test "the record has each amendment that the panel sent, and the conditions in force"
     with scenarios {
-  with_trial(tried => {
-    expect refusal(amend_trial(log_in("tondo"), tried.case, 15, 10)) == "403 no_seat"
+  with_trial((town, case) => {
+    expect refusal(amend_trial(log_in("tondo"), case, 15, 10)) == "403 no_seat"
     wait(35 * day)
-    expect amend_trial(log_in("panel"), tried.case, 15, 10, ["Last trip at 22:00"]).status() == 200
-    amended = amend_trial(log_in("panel"), tried.case, 12, 2, [])
+    expect amend_trial(log_in("panel"), case, 15, 10, ["Last trip at 22:00"]).status() == 200
+    amended = amend_trial(log_in("panel"), case, 12, 2, [])
     expect amended.is_time_near("trial.ends_at", 10 * day)
     expect amended.json_at("trial.conditions") == `{"vehicles":12,"trial_days":2,"requirements":[]}`
     expect amended.json_at("trial.first_conditions") == first_conditions
@@ -411,48 +411,48 @@ test "the record has each amendment that the panel sent, and the conditions in f
       == `{"vehicles":15,"trial_days":10,"requirements":["Last trip at 22:00"]}`
 
     start([])
-    expect look_up("/cases/{tried.case}").body == amended.body
-    route = look_up("/routes/{tried.route}")
+    expect look_up("/cases/{case}").body == amended.body
+    route = look_up("/routes/{town.route}")
     expect route.json_at("path") == "[1,2,3,2,4,2,1]" and route.int_at("vehicles") == 12
     expect route.json_at("is_on_trial") == "true"
   })
 }
 
 test "the panel has to name a stop that loses its last ride to or from another" with scenarios {
-  with_third_stop(all => {
+  with_third_stop(town => {
     (path, is_cut_off) = each<(List<Int>, Bool)>(([1, 2, 3, 2], true), ([3, 2, 1, 2], false))
-    id = file_case(all.tondo.representative, all.tondos, path).text_at("id")
+    id = file_case(town.tondo.representative, town.route, path).text_at("id")
     impact = look_up("/cases/{id}/impact")
     expect impact.json_at("unserved_stops") == "[3]"
     expect impact.json_at("neighborhoods")
       == `[{"name":"Quiapo","unserved_stops":[3],"loses_all_service":` + "{is_cut_off}}]"
 
     wait(15 * day, jumps: 1)
-    expect refusal(approve_case(log_in("panel"), id)) == "409 stop_not_ruled_on"
-    expect approve_case(log_in("panel"), id, unserved: [3]).status() == 200
+    expect refusal(approve_case(town.panel, id)) == "409 stop_not_ruled_on"
+    expect approve_case(town.panel, id, unserved: [3]).status() == 200
   })
 }
 
 test "a stop keeps its rides if passengers can stay on through a terminal" with scenarios {
-  with_third_stop(all => {
-    expect preview_route(log_in("clerk"), all.tondo.id, all.tondos, [2, 1, 2, 3, 2])
+  with_third_stop(town => {
+    expect preview_route(town.clerk, town.tondo.id, town.route, [2, 1, 2, 3, 2])
         .json_at("unserved_stops")
       == "[]"
   })
 }
 
 test "a reversal has to name a stop that only the trial gave a ride from" with scenarios {
-  with_third_stop(all => {
-    cut = file_case(all.tondo.representative, all.tondos, [1, 2, 3, 2]).text_at("id")
+  with_third_stop(town => {
+    cut = file_case(town.tondo.representative, town.route, [1, 2, 3, 2]).text_at("id")
     wait(15 * day, jumps: 1)
     expect approve_case(log_in("panel"), cut, unserved: [3]).status() == 200
     wait(30 * day, jumps: 1)
     expect confirm_trial(log_in("panel"), cut).status() == 200
-    expect preview_route(log_in("clerk"), all.tondo.id, all.tondos, [1, 2, 3, 2])
+    expect preview_route(log_in("clerk"), town.tondo.id, town.route, [1, 2, 3, 2])
         .json_at("unserved_stops")
       == "[]"
 
-    restored = file_case(log_in("tondo"), all.tondos, [1, 2, 3, 2, 1]).text_at("id")
+    restored = file_case(log_in("tondo"), town.route, [1, 2, 3, 2, 1]).text_at("id")
     wait(15 * day, jumps: 1)
     panel = log_in("panel")
     expect approve_case(panel, restored).status() == 200
