@@ -2,6 +2,7 @@ import server/scenarios { day, kill, start, wait }
 import /src/federation { with_federation }
 import /src/requests { add_route, answer_case, file_case, revise_case, withdraw_case }
 import /src/scenes { notified, refusal }
+import /src/town { with_town }
 
 test "filing gives notice to those who overlap, and not to those who go the other way"
     with scenarios {
@@ -112,5 +113,41 @@ test "an association has at most 10 open cases" with scenarios {
     expect file_case(all.paco.representative, none, [1, 2]).status() == 201
     expect withdraw_case(all.tondo.representative, ids[0]).status() == 200
     expect file_case(all.tondo.representative, none, [1, 2]).status() == 201
+  })
+}
+
+test "a reason has 1 to 2,000 characters, however many bytes they take" with scenarios {
+  with_town(scene: town => {
+    for (reason, status) in [
+      (" ".repeat(3), 400),
+      ("ñ".repeat(2_001), 400),
+      ("ñ".repeat(2_000), 201),
+    ] {
+      expect file_case(town.tondo.representative, none, [4, 2], reason: reason).status() == status
+    }
+  })
+}
+
+fn titles(page: scenarios.Reply) -> List<Text> {
+  List.filled_by(page.int_at("cases.size"), i => page.text_at("cases.{i}.title"))
+}
+
+test "cases are listed newest first, in pages, with or without a status" with scenarios {
+  with_town(scene: town => {
+    tondo = town.tondo.representative
+    ids = ["A", "B", "C"].map(title => file_case(tondo, none, [4, 2], title: title).text_at("id"))
+    expect withdraw_case(tondo, ids[1]).status() == 200
+
+    first = tondo.get("/cases?limit=2")
+    last = tondo.get("/cases?limit=2&from={first.text_at("next")}")
+    expect titles(first) == ["C", "B"] and titles(last) == ["A"] and not last.contains("next")
+
+    first_open = tondo.get("/cases?status=open&limit=1")
+    next_open = tondo.get("/cases?status=open&limit=1&from={first_open.text_at("next")}")
+    expect titles(first_open) == ["C"] and titles(next_open) == ["A"]
+
+    for query in ["limit=0", "limit=1001", "status=closed"] {
+      expect tondo.get("/cases?{query}").status() == 400
+    }
   })
 }

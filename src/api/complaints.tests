@@ -210,6 +210,28 @@ test "after a complaint is upheld, the trial has to be amended and run again" wi
   })
 }
 
+test "a refused confirmation names the oldest complaint that's in the way" with scenarios {
+  with_trial((_, case) => {
+    for number in 1..=3 {
+      expect make_complaint(log_in("sampaloc"), case).status() == 201
+      expect reply_to_complaint(log_in("tondo"), case, number).status() == 200
+    }
+
+    expect rule_on_complaint(log_in("panel"), case, 1, false).status() == 200
+    expect rule_on_complaint(log_in("panel"), case, 2, true).status() == 200
+    expect refusal(confirm_trial(log_in("panel"), case)) == "409 trial_running"
+
+    wait(30 * day, jumps: 1)
+    upheld = confirm_trial(log_in("panel"), case)
+    expect refusal(upheld) == "409 complaint_upheld" and upheld.contains("complaint 2 ")
+    expect amend_trial(log_in("panel"), case, 20, 1).status() == 200
+
+    wait(day, jumps: 1)
+    pending = confirm_trial(log_in("panel"), case)
+    expect refusal(pending) == "409 complaint_pending" and pending.contains("complaint 3 ")
+  })
+}
+
 test "an amendment that came before a finding doesn't answer it, whatever the clock said"
     with scenarios {
   with_trial((_, case) => {

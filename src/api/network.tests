@@ -3,7 +3,7 @@ import /src/requests {
   approve_case, confirm_trial, file_case, preview_route, reverse_trial, revise_case, send_streets,
   withdraw_case,
 }
-import /src/scenes { log_in, refusal, sign_up, with_server }
+import /src/scenes { log_in, look_up, refusal, sign_up, with_server }
 import /src/town { with_town }
 
 test "a two-way street is two roads, and a one-way street is one" with scenarios {
@@ -94,6 +94,28 @@ test "a road stays open for the path that a reversal would bring back" with scen
   })
 }
 
+// Each road, as its two junctions and its length.
+fn all_roads() -> List<(Int, Int, Int)> {
+  page = look_up("/roads")
+  List.filled_by(page.int_at("roads.size"), i => {
+    (page.int_at("roads.{i}.from"), page.int_at("roads.{i}.to"), page.int_at("roads.{i}.metres"))
+  })
+}
+
+test "a batch that would correct a road in use saves none of its roads" with scenarios {
+  with_town(scene: town => {
+    id = file_case(town.tondo.representative, none, [4, 2]).text_at("id")
+    batch = [(4, 5, 300), (2, 4, 550)]
+    expect refusal(send_streets(town.clerk, batch)) == "409 road_in_use"
+    expect all_roads().filter(road => road.0 >= 4 or road.1 >= 4) == [(2, 4, 500), (4, 2, 500)]
+
+    expect withdraw_case(town.tondo.representative, id).status() == 200
+    expect send_streets(town.clerk, batch).status() == 204
+    expect all_roads().filter(road => road.0 >= 4 or road.1 >= 4)
+      == [(2, 4, 550), (4, 2, 550), (4, 5, 300), (5, 4, 300)]
+  })
+}
+
 test "only the clerk enters and corrects stops" with scenarios {
   with_server(() => {
     (clerk, rider) = (log_in("clerk"), sign_up("rider"))
@@ -104,5 +126,14 @@ test "only the clerk enters and corrects stops" with scenarios {
     corrected = stops.replace("40", "45")
     expect clerk.post("/stops", corrected).status() == 204
     expect rider.get("/stops").body == corrected
+  })
+}
+
+test "stops are listed in pages" with scenarios {
+  with_town(scene: town => {
+    first = town.panel.get("/stops?limit=1")
+    second = town.panel.get("/stops?limit=1&from={first.text_at("next")}")
+    expect first.int_at("stops.size") == 1 and first.text_at("stops.0.name") == "Pritil"
+    expect second.int_at("stops.size") == 1 and second.text_at("stops.0.name") == "Carriedo"
   })
 }

@@ -2,7 +2,7 @@ import server/scenarios { Reply, TestClient, day, kill, minute, move_clock, star
 import /src/federation { with_federation }
 import /src/requests {
   add_association, add_route, amend_trial, answer_case, approve_case, confirm_trial, file_case,
-  preview_route, reject_case, renew_period, reverse_trial, revise_case, withdraw_case,
+  preview_route, reject_case, renew_period, reverse_trial, revise_case, strike_route, withdraw_case,
 }
 import /src/scenes {
   add_representative, log_in, look_up, member_id, move_to_panel, notified, refusal,
@@ -48,6 +48,31 @@ test "an approval puts the route on trial, with no more vehicles than the panel 
     expect route.json_at("path") == "[1,2,3,4,5]" and route.int_at("vehicles") == 12
     expect route.json_at("is_on_trial") == "true" and route.text_at("name") == "Route"
     expect refusal(file_case(all.tondo.representative, all.route, [1, 2])) == "409 route_has_case"
+  })
+}
+
+test "an approval has at most 20 requirements" with scenarios {
+  with_town(scene: town => {
+    id = file_case(town.tondo.representative, none, [4, 2]).text_at("id")
+    for (count, status) in [(21, 400), (20, 200)] {
+      requirements = List.filled_by(count, i => "Requirement {i}")
+      expect approve_case(town.panel, id, requirements: requirements).status() == status
+    }
+  })
+}
+
+test "a route beyond its association's quota can be filed, and approved once there's room"
+    with scenarios {
+  with_town(scene: town => {
+    extras = List.filled_by(29, _ => add_route(town.clerk, town.tondo.id, [1, 2, 1]).text_at("id"))
+    filed = file_case(town.tondo.representative, none, [4, 2])
+    expect filed.status() == 201
+    id = filed.text_at("id")
+    expect approve_case(town.panel, id).status() == 409
+    expect look_up("/cases/{id}").text_at("status") == "open"
+
+    expect strike_route(town.clerk, extras[0]).status() == 204
+    expect approve_case(town.panel, id).status() == 200
   })
 }
 
