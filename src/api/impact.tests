@@ -3,7 +3,7 @@ import server/scenarios { Reply, TestClient, kill, start }
 import /src/federation { lay_out_streets, with_federation }
 import /src/requests { add_association, add_route, file_case, preview_route }
 import /src/scenes { log_in, refusal, with_server }
-import /src/town { with_town }
+import /src/town { with_third_stop, with_town }
 
 test "a preview shows who may object, and who would lose their ride" with scenarios {
   with_server(() => {
@@ -72,5 +72,13 @@ test "a stop where jeepneys only arrive loses its service when they no longer do
     expect more_vehicles.json_at("unserved_stops") == "[]"
     cut_short = preview_route(town.panel, town.tondo.id, town.route, [1, 2, 1])
     expect cut_short.json_at("unserved_stops") == "[1,3]"  // Pritil has nowhere to ride to.
+  })
+}
+
+test "a stop keeps its rides if passengers can stay on through a terminal" with scenarios {
+  with_third_stop(town => {
+    expect preview_route(town.clerk, town.tondo.id, town.route, [2, 1, 2, 3, 2])
+        .json_at("unserved_stops")
+      == "[]"
   })
 }

@@ -11,6 +11,8 @@ import /src/town {
   first_conditions, sampalocs_path, with_new_or_saved_trial, with_third_stop, with_town, with_trial,
 }
 
+// When the panel may rule.
+
 test "the panel waits out the whole period, even once everyone has answered" with scenarios {
   with_federation(all => {
     id = file_case(all.tondo.representative, all.route, [1, 6, 7, 8, 9]).text_at("id")
@@ -33,69 +35,6 @@ test "the panel can't rule on a revision that has been replaced" with scenarios 
     id = file_case(all.tondo.representative, all.route, [1, 2, 3]).text_at("id")
     expect revise_case(all.tondo.representative, id, [1, 2]).status() == 201
     expect refusal(reject_case(all.panel, id, 1)) == "409 wrong_revision"
-  })
-}
-
-test "an approval puts the route on trial, with no more vehicles than the panel allows"
-    with scenarios {
-  with_federation(all => {
-    id = file_case(all.tondo.representative, all.route, [1, 2, 3, 4, 5]).text_at("id")
-    expect refusal(approve_case(all.tondo.representative, id)) == "403 no_seat"
-    expect refusal(approve_case(all.panel, id, vehicles: 21)) == "409 too_many_vehicles"
-    expect approve_case(all.panel, id).is_time_near("trial.ends_at", 30 * day)
-
-    route = all.panel.get("/routes/{all.route}")
-    expect route.json_at("path") == "[1,2,3,4,5]" and route.int_at("vehicles") == 12
-    expect route.json_at("is_on_trial") == "true" and route.text_at("name") == "Route"
-    expect refusal(file_case(all.tondo.representative, all.route, [1, 2])) == "409 route_has_case"
-  })
-}
-
-test "an approval has at most 20 requirements" with scenarios {
-  with_town(scene: town => {
-    id = file_case(town.tondo.representative, none, [4, 2]).text_at("id")
-    for (count, status) in [(21, 400), (20, 200)] {
-      requirements = List.filled_by(count, i => "Requirement {i}")
-      expect approve_case(town.panel, id, requirements: requirements).status() == status
-    }
-  })
-}
-
-test "a route beyond its association's quota can be filed, and approved once there's room"
-    with scenarios {
-  with_town(scene: town => {
-    extras = List.filled_by(29, _ => add_route(town.clerk, town.tondo.id, [1, 2, 1]).text_at("id"))
-    filed = file_case(town.tondo.representative, none, [4, 2])
-    expect filed.status() == 201
-    id = filed.text_at("id")
-    expect approve_case(town.panel, id).status() == 409
-    expect look_up("/cases/{id}").text_at("status") == "open"
-
-    expect strike_route(town.clerk, extras[0]).status() == 204
-    expect approve_case(town.panel, id).status() == 200
-  })
-}
-
-test "the panel has to name exactly the stops that lose their service" with scenarios {
-  with_federation(all => {
-    id = file_case(all.tondo.representative, all.route, [1, 2]).text_at("id")
-    expect refusal(approve_case(all.panel, id)) == "409 stop_not_ruled_on"
-    expect refusal(approve_case(all.panel, id, unserved: [])) == "409 stop_not_ruled_on"
-    expect refusal(approve_case(all.panel, id, unserved: [2, 3])) == "409 stop_not_ruled_on"
-    expect refusal(approve_case(all.panel, id, unserved: [3, 4])) == "409 stop_not_ruled_on"
-    expect refusal(approve_case(all.panel, id, unserved: [1, 2, 3, 4])) == "409 stop_not_unserved"
-    expect all.panel.get("/routes/{all.route}").json_at("path") == "[1,2,3,4]"
-    expect approve_case(all.panel, id, unserved: [4, 2, 3]).status() == 200
-  })
-}
-
-test "two changes that each leave a stop to the other can't strand it between them" with scenarios {
-  with_federation(all => {
-    second_route = add_route(all.clerk, all.tondo.id, [2, 3, 4]).text_at("id")
-    first = file_case(all.tondo.representative, all.route, [1, 2, 3]).text_at("id")
-    second = file_case(all.tondo.representative, second_route, [2, 3]).text_at("id")
-    expect approve_case(all.panel, first).status() == 200
-    expect refusal(approve_case(all.panel, second)) == "409 stop_not_ruled_on"
   })
 }
 
@@ -124,109 +63,69 @@ test "an association is still heard about the road that it has left on trial" wi
   })
 }
 
-test "a trial is confirmed only after it has run its course, and for good" with scenarios {
-  with_federation(all => {
-    id = file_case(all.tondo.representative, all.route, [1, 2, 3, 4, 5]).text_at("id")
-    expect refusal(confirm_trial(all.panel, id)) == "409 not_on_trial"
-    expect approve_case(all.panel, id).status() == 200
-    expect refusal(confirm_trial(all.tondo.representative, id)) == "403 no_seat"
+// Who may rule.
 
-    wait(30 * day - minute)
-    panel = log_in("panel")
-    expect refusal(confirm_trial(panel, id)) == "409 trial_running"
-    wait(minute)
-    expect confirm_trial(panel, id).text_at("trial.outcome.reason") == "It worked"
-
-    route = panel.get("/routes/{all.route}")
-    expect route.json_at("path") == "[1,2,3,4,5]" and route.json_at("is_on_trial") == "false"
-    expect refusal(reverse_trial(panel, id, [5])) == "409 not_on_trial"
-    expect refusal(panel.get("/cases/{id}/impact")) == "409 closed"
+test "the member who filed a case can't rule on it" with scenarios {
+  with_town(scene: town => {
+    id = file_case(town.tondo.representative, town.route, [1, 2, 3, 2, 4, 2, 1]).text_at("id")
+    move_to_panel(town.clerk, "tondo")
+    expect refusal(approve_case(town.tondo.representative, id)) == "403 party_to_case"
+    expect approve_case(town.panel, id).status() == 200
+    expect refusal(reverse_trial(town.tondo.representative, id)) == "403 party_to_case"
   })
 }
 
-test "a reversal puts back what ran before, once the panel names the stops that it strands"
+test "a member whose answer was replaced can't rule on the case" with scenarios {
+  with_town(scene: town => {
+    _ = town.add_sampalocs_route()
+    ana = add_representative(town.clerk, "ana", town.sampaloc.id)
+    ben = add_representative(town.clerk, "ben", town.sampaloc.id)
+    id = file_case(town.tondo.representative, town.route, [1, 2, 3, 2, 4, 2, 1]).text_at("id")
+    expect answer_case(ana, id, 1, "object").status() == 200
+    expect answer_case(ben, id, 1, "consent").status() == 200
+    move_to_panel(town.clerk, "ana")
+
+    wait(15 * day)
+    expect refusal(reject_case(ana, id)) == "403 party_to_case"
+    kill()
+    start([])
+    expect refusal(reject_case(ana, id)) == "403 party_to_case"
+    expect reject_case(town.panel, id).status() == 200
+  })
+}
+
+test "whoever spoke in a case gets 403 for every ruling and renewal in it, and in no other"
     with scenarios {
   with_federation(all => {
-    before = all.panel.get("/routes/{all.route}").body
-    id = file_case(all.tondo.representative, all.route, [2, 3, 4, 5]).text_at("id")
-    expect all.panel.get("/cases/{id}/impact").json_at("unserved_stops") == "[1,2]"
-    expect approve_case(all.panel, id, unserved: [1, 2]).status() == 200
+    id = file_case(all.tondo.representative, none, [6, 7]).text_at("id")
+    expect answer_case(all.paco.representative, id, 1, "object").status() == 200
+    reviser = add_representative(all.clerk, "reviser", all.tondo.id)
+    expect revise_case(reviser, id, [6, 7, 6]).status() == 201
+    expect answer_case(all.cubao.representative, id, 2, "consent").status() == 200
+    silent = add_representative(all.clerk, "silent", all.tondo.id)
 
-    expect all.panel.get("/cases/{id}/impact").json_at("unserved_stops") == "[4,5]"
-    expect refusal(reverse_trial(all.panel, id)) == "409 stop_not_ruled_on"
-    expect refusal(reverse_trial(all.panel, id, [])) == "409 stop_not_ruled_on"
-    expect refusal(reverse_trial(all.paco.representative, id, [4, 5])) == "403 no_seat"
-    expect reverse_trial(all.panel, id, [4, 5]).text_at("status") == "reversed"
-    expect all.panel.get("/routes/{all.route}").body == before
-    expect file_case(all.tondo.representative, all.route, [1, 2]).status() == 201
+    for name in ["tondo", "paco", "reviser", "cubao"] {
+      move_to_panel(all.clerk, name)
+      speaker = log_in(name)
+      for reply in [
+        renew_period(speaker, id, all.paco.id, 2),
+        reject_case(speaker, id, 2),
+        approve_case(speaker, id, 2),
+        confirm_trial(speaker, id),
+        reverse_trial(speaker, id),
+      ] {
+        expect refusal(reply) == "403 party_to_case"
+      }
+
+      expect reject_case(speaker, file_case(silent, none, [1, 2]).text_at("id")).status() == 200
+    }
+
+    move_to_panel(all.clerk, "silent")
+    expect renew_period(silent, id, all.paco.id, 2).status() == 200
   })
 }
 
-test "reversing a new route takes it off the register" with scenarios {
-  with_federation(all => {
-    filed = file_case(all.tondo.representative, none, [4, 5])
-    (id, route) = (filed.text_at("id"), "/routes/{filed.text_at("route")}")
-    expect approve_case(all.panel, id).status() == 200
-    expect all.panel.get(route).text_at("name") == "A change"
-    expect reverse_trial(all.panel, id, [4, 5]).status() == 200
-    expect all.panel.get(route).status() == 404
-  })
-}
-
-test "the record has what the applicant and the panel sent" with scenarios {
-  with_federation(all => {
-    id = file_case(all.tondo.representative, all.route, [1, 2]).text_at("id")
-    expect revise_case(all.tondo.representative, id, [2, 3, 4, 5], vehicles: 17).status() == 201
-    requirements: List<Text> = ["Post the fares", "Run till ten"]
-    approved = approve_case(
-      all.panel,
-      id,
-      2,
-      [1, 2],
-      vehicles: 9,
-      trial_days: 45,
-      requirements: requirements,
-    )
-    expect approved.status() == 200
-    expect reverse_trial(all.panel, id, [4, 5]).status() == 200
-
-    first = all.clerk.get("/cases/{id}/revisions/1")
-    expect first.int_at("vehicles") == 20 and first.text_at("reason") == "Demand"
-    case = all.clerk.get("/cases/{id}")
-    expect case.text_at("title") == "A change" and case.text_at("applicant") == all.tondo.id
-    expect case.json_at("revision.path") == "[2,3,4,5]" and case.int_at("revision.vehicles") == 17
-    expect case.text_at("revision.reason") == "A compromise"
-    expect case.json_at("trial.conditions")
-      == `{"vehicles":9,"trial_days":45,"requirements":["Post the fares","Run till ten"]}`
-    expect case.text_at("trial.approval.reason") == "Worth a try"
-    expect case.json_at("trial.approval.unserved_stops") == "[1,2]"
-    expect case.text_at("trial.outcome.reason") == "It didn't work"
-    expect case.json_at("trial.outcome.unserved_stops") == "[4,5]"
-  })
-}
-
-test "cutting a round trip to one way needs a ruling on both its ends" with scenarios {
-  with_town(scene: town => {
-    id = file_case(town.tondo.representative, town.route, [1, 2, 3]).text_at("id")
-    impact = town.panel.get("/cases/{id}/impact")
-    expect impact.json_at("unserved_stops") == "[1,3]"
-    expect impact.json_at("neighborhoods")
-      == `[{"name":"Tondo","unserved_stops":[1],"loses_all_service":false},`
-        + `{"name":"Quiapo","unserved_stops":[3],"loses_all_service":true}]`
-    expect refusal(approve_case(town.panel, id)) == "409 stop_not_ruled_on"
-    expect approve_case(town.panel, id, unserved: [1, 3]).status() == 200
-  })
-}
-
-test "reversing a round trip to one way needs a ruling on both its ends" with scenarios {
-  with_town([1, 2, 3], town => {
-    id = file_case(town.tondo.representative, town.route, [1, 2, 3, 2, 1]).text_at("id")
-    expect approve_case(town.panel, id).status() == 200
-    expect town.panel.get("/cases/{id}/impact").json_at("unserved_stops") == "[1,3]"
-    expect refusal(reverse_trial(town.panel, id)) == "409 stop_not_ruled_on"
-    expect reverse_trial(town.panel, id, [1, 3]).status() == 200
-  })
-}
+// Renewals.
 
 test "the panel renews the period of an association that couldn't answer" with scenarios {
   with_town(scene: town => {
@@ -319,79 +218,81 @@ test "a renewal doesn't shorten a period when the clock has been set back" with 
   })
 }
 
-test "the member who filed a case can't rule on it" with scenarios {
-  with_town(scene: town => {
-    id = file_case(town.tondo.representative, town.route, [1, 2, 3, 2, 4, 2, 1]).text_at("id")
-    move_to_panel(town.clerk, "tondo")
-    expect refusal(approve_case(town.tondo.representative, id)) == "403 party_to_case"
-    expect approve_case(town.panel, id).status() == 200
-    expect refusal(reverse_trial(town.tondo.representative, id)) == "403 party_to_case"
-  })
-}
+// Approvals.
 
-test "a member whose answer was replaced can't rule on the case" with scenarios {
-  with_town(scene: town => {
-    _ = town.add_sampalocs_route()
-    ana = add_representative(town.clerk, "ana", town.sampaloc.id)
-    ben = add_representative(town.clerk, "ben", town.sampaloc.id)
-    id = file_case(town.tondo.representative, town.route, [1, 2, 3, 2, 4, 2, 1]).text_at("id")
-    expect answer_case(ana, id, 1, "object").status() == 200
-    expect answer_case(ben, id, 1, "consent").status() == 200
-    move_to_panel(town.clerk, "ana")
-
-    wait(15 * day)
-    expect refusal(reject_case(ana, id)) == "403 party_to_case"
-    kill()
-    start([])
-    expect refusal(reject_case(ana, id)) == "403 party_to_case"
-    expect reject_case(town.panel, id).status() == 200
-  })
-}
-
-test "whoever spoke in a case gets 403 for every ruling and renewal in it, and in no other"
+test "an approval puts the route on trial, with no more vehicles than the panel allows"
     with scenarios {
   with_federation(all => {
-    id = file_case(all.tondo.representative, none, [6, 7]).text_at("id")
-    expect answer_case(all.paco.representative, id, 1, "object").status() == 200
-    reviser = add_representative(all.clerk, "reviser", all.tondo.id)
-    expect revise_case(reviser, id, [6, 7, 6]).status() == 201
-    expect answer_case(all.cubao.representative, id, 2, "consent").status() == 200
-    silent = add_representative(all.clerk, "silent", all.tondo.id)
+    id = file_case(all.tondo.representative, all.route, [1, 2, 3, 4, 5]).text_at("id")
+    expect refusal(approve_case(all.tondo.representative, id)) == "403 no_seat"
+    expect refusal(approve_case(all.panel, id, vehicles: 21)) == "409 too_many_vehicles"
+    expect approve_case(all.panel, id).is_time_near("trial.ends_at", 30 * day)
 
-    for name in ["tondo", "paco", "reviser", "cubao"] {
-      move_to_panel(all.clerk, name)
-      speaker = log_in(name)
-      for reply in [
-        renew_period(speaker, id, all.paco.id, 2),
-        reject_case(speaker, id, 2),
-        approve_case(speaker, id, 2),
-        confirm_trial(speaker, id),
-        reverse_trial(speaker, id),
-      ] {
-        expect refusal(reply) == "403 party_to_case"
-      }
+    route = all.panel.get("/routes/{all.route}")
+    expect route.json_at("path") == "[1,2,3,4,5]" and route.int_at("vehicles") == 12
+    expect route.json_at("is_on_trial") == "true" and route.text_at("name") == "Route"
+    expect refusal(file_case(all.tondo.representative, all.route, [1, 2])) == "409 route_has_case"
+  })
+}
 
-      expect reject_case(speaker, file_case(silent, none, [1, 2]).text_at("id")).status() == 200
+test "an approval has at most 20 requirements" with scenarios {
+  with_town(scene: town => {
+    id = file_case(town.tondo.representative, none, [4, 2]).text_at("id")
+    for (count, status) in [(21, 400), (20, 200)] {
+      requirements = List.filled_by(count, i => "Requirement {i}")
+      expect approve_case(town.panel, id, requirements: requirements).status() == status
     }
-
-    move_to_panel(all.clerk, "silent")
-    expect renew_period(silent, id, all.paco.id, 2).status() == 200
   })
 }
 
-test "a trial that the second release saved runs on as a new one does" with scenarios {
-  with_new_or_saved_trial((town, case) => {
-    shown = look_up("/cases/{case}")
-    expect shown.json_at("trial.conditions") == first_conditions
-    expect shown.json_at("trial.first_conditions") == first_conditions
-    expect shown.json_at("trial.amendments") == "[]"
-    expect shown.is_time_near("trial.ends_at", 30 * day)
-    expect refusal(confirm_trial(log_in("panel"), case)) == "409 trial_running"
-    expect reverse_trial(log_in("panel"), case).status() == 200
-    route = look_up("/routes/{town.route}")
-    expect route.json_at("path") == "[1,2,3,2,1]" and route.int_at("vehicles") == 30
+test "a route beyond its association's quota can be filed, and approved once there's room"
+    with scenarios {
+  with_town(scene: town => {
+    extras = List.filled_by(29, _ => add_route(town.clerk, town.tondo.id, [1, 2, 1]).text_at("id"))
+    filed = file_case(town.tondo.representative, none, [4, 2])
+    expect filed.status() == 201
+    id = filed.text_at("id")
+    expect approve_case(town.panel, id).status() == 409
+    expect look_up("/cases/{id}").text_at("status") == "open"
+
+    expect strike_route(town.clerk, extras[0]).status() == 204
+    expect approve_case(town.panel, id).status() == 200
   })
 }
+
+test "the record has what the applicant and the panel sent" with scenarios {
+  with_federation(all => {
+    id = file_case(all.tondo.representative, all.route, [1, 2]).text_at("id")
+    expect revise_case(all.tondo.representative, id, [2, 3, 4, 5], vehicles: 17).status() == 201
+    requirements: List<Text> = ["Post the fares", "Run till ten"]
+    approved = approve_case(
+      all.panel,
+      id,
+      2,
+      [1, 2],
+      vehicles: 9,
+      trial_days: 45,
+      requirements: requirements,
+    )
+    expect approved.status() == 200
+    expect reverse_trial(all.panel, id, [4, 5]).status() == 200
+
+    first = all.clerk.get("/cases/{id}/revisions/1")
+    expect first.int_at("vehicles") == 20 and first.text_at("reason") == "Demand"
+    case = all.clerk.get("/cases/{id}")
+    expect case.text_at("title") == "A change" and case.text_at("applicant") == all.tondo.id
+    expect case.json_at("revision.path") == "[2,3,4,5]" and case.int_at("revision.vehicles") == 17
+    expect case.text_at("revision.reason") == "A compromise"
+    expect case.json_at("trial.conditions")
+      == `{"vehicles":9,"trial_days":45,"requirements":["Post the fares","Run till ten"]}`
+    expect case.text_at("trial.approval.reason") == "Worth a try"
+    expect case.json_at("trial.approval.unserved_stops") == "[1,2]"
+    expect case.text_at("trial.outcome.reason") == "It didn't work"
+    expect case.json_at("trial.outcome.unserved_stops") == "[4,5]"
+  })
+}
+
+// Amendments.
 
 test "five amendments change a trial's vehicles, and neither shorten it nor alter its reversal"
     with scenarios {
@@ -443,6 +344,119 @@ test "the record has each amendment that the panel sent, and the conditions in f
   })
 }
 
+// The end of a trial.
+
+test "a trial is confirmed only after it has run its course, and for good" with scenarios {
+  with_federation(all => {
+    id = file_case(all.tondo.representative, all.route, [1, 2, 3, 4, 5]).text_at("id")
+    expect refusal(confirm_trial(all.panel, id)) == "409 not_on_trial"
+    expect approve_case(all.panel, id).status() == 200
+    expect refusal(confirm_trial(all.tondo.representative, id)) == "403 no_seat"
+
+    wait(30 * day - minute)
+    panel = log_in("panel")
+    expect refusal(confirm_trial(panel, id)) == "409 trial_running"
+    wait(minute)
+    expect confirm_trial(panel, id).text_at("trial.outcome.reason") == "It worked"
+
+    route = panel.get("/routes/{all.route}")
+    expect route.json_at("path") == "[1,2,3,4,5]" and route.json_at("is_on_trial") == "false"
+    expect refusal(reverse_trial(panel, id, [5])) == "409 not_on_trial"
+    expect refusal(panel.get("/cases/{id}/impact")) == "409 closed"
+  })
+}
+
+test "a reversal puts back what ran before, once the panel names the stops that it strands"
+    with scenarios {
+  with_federation(all => {
+    before = all.panel.get("/routes/{all.route}").body
+    id = file_case(all.tondo.representative, all.route, [2, 3, 4, 5]).text_at("id")
+    expect all.panel.get("/cases/{id}/impact").json_at("unserved_stops") == "[1,2]"
+    expect approve_case(all.panel, id, unserved: [1, 2]).status() == 200
+
+    expect all.panel.get("/cases/{id}/impact").json_at("unserved_stops") == "[4,5]"
+    expect refusal(reverse_trial(all.panel, id)) == "409 stop_not_ruled_on"
+    expect refusal(reverse_trial(all.panel, id, [])) == "409 stop_not_ruled_on"
+    expect refusal(reverse_trial(all.paco.representative, id, [4, 5])) == "403 no_seat"
+    expect reverse_trial(all.panel, id, [4, 5]).text_at("status") == "reversed"
+    expect all.panel.get("/routes/{all.route}").body == before
+    expect file_case(all.tondo.representative, all.route, [1, 2]).status() == 201
+  })
+}
+
+test "reversing a new route takes it off the register" with scenarios {
+  with_federation(all => {
+    filed = file_case(all.tondo.representative, none, [4, 5])
+    (id, route) = (filed.text_at("id"), "/routes/{filed.text_at("route")}")
+    expect approve_case(all.panel, id).status() == 200
+    expect all.panel.get(route).text_at("name") == "A change"
+    expect reverse_trial(all.panel, id, [4, 5]).status() == 200
+    expect all.panel.get(route).status() == 404
+  })
+}
+
+test "a trial that the second release saved runs on as a new one does" with scenarios {
+  with_new_or_saved_trial((town, case) => {
+    shown = look_up("/cases/{case}")
+    expect shown.json_at("trial.conditions") == first_conditions
+    expect shown.json_at("trial.first_conditions") == first_conditions
+    expect shown.json_at("trial.amendments") == "[]"
+    expect shown.is_time_near("trial.ends_at", 30 * day)
+    expect refusal(confirm_trial(log_in("panel"), case)) == "409 trial_running"
+    expect reverse_trial(log_in("panel"), case).status() == 200
+    route = look_up("/routes/{town.route}")
+    expect route.json_at("path") == "[1,2,3,2,1]" and route.int_at("vehicles") == 30
+  })
+}
+
+// The stops that a ruling leaves unserved.
+
+test "the panel has to name exactly the stops that lose their service" with scenarios {
+  with_federation(all => {
+    id = file_case(all.tondo.representative, all.route, [1, 2]).text_at("id")
+    expect refusal(approve_case(all.panel, id)) == "409 stop_not_ruled_on"
+    expect refusal(approve_case(all.panel, id, unserved: [])) == "409 stop_not_ruled_on"
+    expect refusal(approve_case(all.panel, id, unserved: [2, 3])) == "409 stop_not_ruled_on"
+    expect refusal(approve_case(all.panel, id, unserved: [3, 4])) == "409 stop_not_ruled_on"
+    expect refusal(approve_case(all.panel, id, unserved: [1, 2, 3, 4])) == "409 stop_not_unserved"
+    expect all.panel.get("/routes/{all.route}").json_at("path") == "[1,2,3,4]"
+    expect approve_case(all.panel, id, unserved: [4, 2, 3]).status() == 200
+  })
+}
+
+test "two changes that each leave a stop to the other can't strand it between them" with scenarios {
+  with_federation(all => {
+    second_route = add_route(all.clerk, all.tondo.id, [2, 3, 4]).text_at("id")
+    first = file_case(all.tondo.representative, all.route, [1, 2, 3]).text_at("id")
+    second = file_case(all.tondo.representative, second_route, [2, 3]).text_at("id")
+    expect approve_case(all.panel, first).status() == 200
+    expect refusal(approve_case(all.panel, second)) == "409 stop_not_ruled_on"
+  })
+}
+
+test "cutting a round trip to one way needs a ruling on both its ends" with scenarios {
+  with_town(scene: town => {
+    id = file_case(town.tondo.representative, town.route, [1, 2, 3]).text_at("id")
+    impact = town.panel.get("/cases/{id}/impact")
+    expect impact.json_at("unserved_stops") == "[1,3]"
+    expect impact.json_at("neighborhoods")
+      == `[{"name":"Tondo","unserved_stops":[1],"loses_all_service":false},`
+        + `{"name":"Quiapo","unserved_stops":[3],"loses_all_service":true}]`
+    expect refusal(approve_case(town.panel, id)) == "409 stop_not_ruled_on"
+    expect approve_case(town.panel, id, unserved: [1, 3]).status() == 200
+  })
+}
+
+test "reversing a round trip to one way needs a ruling on both its ends" with scenarios {
+  with_town([1, 2, 3], town => {
+    id = file_case(town.tondo.representative, town.route, [1, 2, 3, 2, 1]).text_at("id")
+    expect approve_case(town.panel, id).status() == 200
+    expect town.panel.get("/cases/{id}/impact").json_at("unserved_stops") == "[1,3]"
+    expect refusal(reverse_trial(town.panel, id)) == "409 stop_not_ruled_on"
+    expect reverse_trial(town.panel, id, [1, 3]).status() == 200
+  })
+}
+
 test "the panel has to name a stop that loses its last ride to or from another" with scenarios {
   with_third_stop(town => {
     (path, is_cut_off) = each<(List<Int>, Bool)>(([1, 2, 3, 2], true), ([3, 2, 1, 2], false))
@@ -455,14 +469,6 @@ test "the panel has to name a stop that loses its last ride to or from another" 
     wait(15 * day, jumps: 1)
     expect refusal(approve_case(town.panel, id)) == "409 stop_not_ruled_on"
     expect approve_case(town.panel, id, unserved: [3]).status() == 200
-  })
-}
-
-test "a stop keeps its rides if passengers can stay on through a terminal" with scenarios {
-  with_third_stop(town => {
-    expect preview_route(town.clerk, town.tondo.id, town.route, [2, 1, 2, 3, 2])
-        .json_at("unserved_stops")
-      == "[]"
   })
 }
 
