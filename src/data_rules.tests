@@ -13,6 +13,8 @@ import ./routes { Vehicles }
 import ./streets { Road, Stop }
 import ./terms { Terms }
 
+// The fixtures that several subjects share. Each subject's own are at its top.
+
 // Returns the rule that `user` breaks by making this edit, or "" if it's allowed.
 fn broken_by(user: Str, before: State, make_edit: fn(edit State), day: Int = 0) -> Text {
   role = if user == "clerk" { clerk_role } else { 0 }
@@ -22,45 +24,10 @@ fn broken_by(user: Str, before: State, make_edit: fn(edit State), day: Int = 0) 
   if tx.broken_rule is some(rule) { "{rule.text()}" } else { "" }
 }
 
-fn add_associations(edit state: State, count: Int) {
-  for i in 0..count {
-    state.associations.put("{i}", Association { name: "Association {i}" })
-  }
-}
-
-test "only the clerk registers associations, up to the quota" {
-  expect broken_by("clerk", State {}, state => add_associations(edit state, 1_000)) == ""
-  expect broken_by("clerk", State {}, state => add_associations(edit state, 1_001))
-    == "The register holds at most 1,000 associations."
-  expect broken_by("ana", State {}, state => add_associations(edit state, 1))
-    == "only the clerk keeps the register"
-}
-
-test "a member may leave their seat, but not take one" {
-  var before = State {}
-  before.seats.put("ana", :representative("tondo"))
-  rule = "only the clerk seats a member"
-  expect broken_by("ana", before, state => state.seats.remove("ana")) == ""
-  expect broken_by("ana", before, state => state.seats.put("ana", :panel)) == rule
-  expect broken_by("ben", before, state => state.seats.remove("ana")) == rule
-}
-
 fn add_stops(edit state: State, count: Int) {
   for i in 0..count {
     state.stops.put(i, Stop { name: "Stop", neighborhood: "Tondo", capacity: 1 })
   }
-}
-
-test "only the clerk enters the network, up to the quota, and nobody removes a stop" {
-  rule = "only the clerk keeps the register"
-  expect broken_by("ana", State {}, state => add_stops(edit state, 1)) == rule
-  expect broken_by("ana", State {}, state => state.roads.put(Road { from: 1, to: 2 }, 5)) == rule
-  expect broken_by("clerk", State {}, state => add_stops(edit state, 20_001))
-    == "The network holds at most 200,000 roads and 20,000 stops."
-
-  var before = State {}
-  add_stops(edit before, 1)
-  expect broken_by("clerk", before, state => state.stops.remove(0)) == "a stop is never removed"
 }
 
 // Tondo asks to move its route from 1-2 to Paco's 3-4. Ana speaks for Tondo, and Ben for Paco.
@@ -77,93 +44,15 @@ fn with_open_case() -> State {
   state
 }
 
-test "an association answers for itself, on the latest revision" {
-  rule = "an association answers for itself, on the latest revision"
-  before = with_open_case()
-  consent = Answer { stance: :consent, reason: none, member: "ben", at: Moment.epoch() }
-  expect broken_by("ben", before, state => state.answers.put(("case", 1, "paco"), consent)) == ""
-  expect broken_by("ana", before, state => state.answers.put(("case", 1, "paco"), consent)) == rule
-  expect broken_by("ben", before, state => state.answers.put(("case", 2, "paco"), consent)) == rule
+fn ruling_on(day: Int, unserved_stops: NamedStops = []) -> Ruling {
+  Ruling { panelist: "judge", at: on_day(day), reason: "Heard", unserved_stops }
 }
 
-fn consent_on(day: Int, member: Str = "ben") -> Answer {
-  Answer { stance: :consent, reason: none, member, at: on_day(day) }
-}
-
-// Returns the rule that Ben breaks by saving Paco's answer on this day.
-fn broken_by_answer(before: State, day: Int, answer: Answer = consent_on(0)) -> Text {
-  broken_by("ben", before, state => {
-    state.answers.put(("case", 1, "paco"), answer)
-    state.speakers.put(("case", "ben"), ())
-  }, day)
-}
-
-test "an answer needs a notice, an open case and a period that's still running" {
-  rule = "an association answers on an open case, while its period runs"
-  expect broken_by_answer(with_open_case(), 14, consent_on(14)) == ""
-  expect broken_by_answer(with_open_case(), 15, consent_on(15)) == rule
-  for status in Status.all {
-    expect broken_by_answer(at_stage(status), 0) == if status is :open { "" } else { rule }
+fn trial_from(day: Int, named: NamedStops = [1, 2]) -> Trial {
+  Trial {
+    approval: ruling_on(day, named),
+    first_conditions: Conditions { vehicles: 10, trial_days: 30 },
   }
-
-  expect broken_by("ana", with_open_case(), state => {
-    state.answers.put(("case", 1, "tondo"), consent_on(0, "ana"))
-  }) == rule
-}
-
-test "an answer says who gave it and when, and can be changed but not removed" {
-  rule = "an answer says who gave it and when, and is never removed"
-  var before = with_open_case()
-  before.answers.put(("case", 1, "paco"), consent_on(0))
-  expect broken_by_answer(before, 2, consent_on(2)) == ""
-  expect broken_by_answer(before, 2, consent_on(1)) == rule
-  expect broken_by_answer(before, 2, consent_on(2, "ana")) == rule
-  expect broken_by("ben", before, state => state.answers.remove(("case", 1, "paco"))) == rule
-}
-
-test "a notice is dated at the filing, revision or registration that served it" {
-  var before = with_open_case()
-  before.associations.put("cubao", Association { name: "Cubao" })
-  (asked, day) = (application("tondo", "new", [3, 4]), each(4, 5, 6))
-  rule = if day == 5 { "" } else { "a notice is dated when it's served, and then stands" }
-  dated = on_day(day)
-  expect broken_by(
-    "ana",
-    before,
-    state => docket.file(edit state, "next", "ana", asked, Terms {}, dated),
-    5,
-  ) == rule
-  expect broken_by(
-    "ana",
-    before,
-    state => docket.revise(edit state, "case", "ana", asked.proposal, dated),
-    5,
-  ) == rule
-  expect broken_by("clerk", before, state => {
-    register.add_route(edit state, "cubao's", route("cubao", [3, 4]), dated)
-  }, 5) == rule
-}
-
-test "a notice can't be moved or taken back" {
-  rule = "a notice is dated when it's served, and then stands"
-  (before, asked) = (with_open_case(), application("tondo", "tondo's", [3, 4]))
-  expect broken_by("ana", before, state => file_over(edit state, asked, 5), 5) == rule
-  unserved = Case.file(asked, Terms {}, [], on_day(0))
-  expect broken_by("ana", before, state => state.cases.put("case", unserved)) == rule
-}
-
-fn stored_case(state: State) -> Case { state.cases.get("case") else panic("it was filed") }
-
-// Saves a case as a handler might that forgot all the rest.
-fn edit_case(edit state: State, change: fn(edit Case)) {
-  var case = stored_case(state)
-  change(edit case)
-  state.cases.put("case", case)
-}
-
-// Puts a newly filed case in place of whichever is there.
-fn file_over(edit state: State, asked: Application, day: Int = 0, terms: Terms = Terms {}) {
-  state.cases.put("case", Case.file(asked, terms, state.routes.all().values(), on_day(day)))
 }
 
 // The same case on day 15, at a later stage. Its trial is of 30 days, and ends on day 45.
@@ -181,12 +70,97 @@ fn at_stage(status: Status) -> State {
   state
 }
 
-fn trial_from(day: Int, named: NamedStops = [1, 2]) -> Trial {
-  Trial {
-    approval: ruling_on(day, named),
-    first_conditions: Conditions { vehicles: 10, trial_days: 30 },
+fn stored_case(state: State) -> Case { state.cases.get("case") else panic("it was filed") }
+
+// Saves a case as a handler might that forgot all the rest.
+fn edit_case(edit state: State, change: fn(edit Case)) {
+  var case = stored_case(state)
+  change(edit case)
+  state.cases.put("case", case)
+}
+
+// Puts a newly filed case in place of whichever is there.
+fn file_over(edit state: State, asked: Application, day: Int = 0, terms: Terms = Terms {}) {
+  state.cases.put("case", Case.file(asked, terms, state.routes.all().values(), on_day(day)))
+}
+
+fn consent_on(day: Int, member: Str = "ben") -> Answer {
+  Answer { stance: :consent, reason: none, member, at: on_day(day) }
+}
+
+// Returns the rule that Ben breaks by saving Paco's answer on this day.
+fn broken_by_answer(before: State, day: Int, answer: Answer = consent_on(0)) -> Text {
+  broken_by("ben", before, state => {
+    state.answers.put(("case", 1, "paco"), answer)
+    state.speakers.put(("case", "ben"), ())
+  }, day)
+}
+
+// Renews Paco's period.
+fn renew_on(edit state: State, day: Int, panelist: Str = "judge") {
+  docket.renew(edit state, "case", 1, "paco", Renewal {
+    panelist,
+    at: on_day(day),
+    reason: "Unheard",
+  })
+}
+
+// Its trial is of 10 days.
+fn amendment_on(day: Int, vehicles: Vehicles = 8) -> Amendment {
+  Amendment { ruling: ruling_on(day), conditions: Conditions { vehicles, trial_days: 10 } }
+}
+
+fn amend_on(edit state: State, day: Int) { docket.amend(edit state, "case", amendment_on(day)) }
+
+fn complaint_on(day: Int, member: Str = "ben", association: Str = "paco") -> Complaint {
+  Complaint { association, member, at: on_day(day), reason: "Blocked" }
+}
+
+// Paco complained about the trial on day 40, so Tondo can reply until day 55.
+fn with_complaint() -> State {
+  var state = at_stage(:on_trial)
+  _ = docket.complain(edit state, "case", complaint_on(40), none)
+  state
+}
+
+// The register and the seats.
+
+fn add_associations(edit state: State, count: Int) {
+  for i in 0..count {
+    state.associations.put("{i}", Association { name: "Association {i}" })
   }
 }
+
+test "only the clerk registers associations, up to the quota" {
+  expect broken_by("clerk", State {}, state => add_associations(edit state, 1_000)) == ""
+  expect broken_by("clerk", State {}, state => add_associations(edit state, 1_001))
+    == "The register holds at most 1,000 associations."
+  expect broken_by("ana", State {}, state => add_associations(edit state, 1))
+    == "only the clerk keeps the register"
+}
+
+test "only the clerk enters the network, up to the quota, and nobody removes a stop" {
+  rule = "only the clerk keeps the register"
+  expect broken_by("ana", State {}, state => add_stops(edit state, 1)) == rule
+  expect broken_by("ana", State {}, state => state.roads.put(Road { from: 1, to: 2 }, 5)) == rule
+  expect broken_by("clerk", State {}, state => add_stops(edit state, 20_001))
+    == "The network holds at most 200,000 roads and 20,000 stops."
+
+  var before = State {}
+  add_stops(edit before, 1)
+  expect broken_by("clerk", before, state => state.stops.remove(0)) == "a stop is never removed"
+}
+
+test "a member may leave their seat, but not take one" {
+  var before = State {}
+  before.seats.put("ana", :representative("tondo"))
+  rule = "only the clerk seats a member"
+  expect broken_by("ana", before, state => state.seats.remove("ana")) == ""
+  expect broken_by("ana", before, state => state.seats.put("ana", :panel)) == rule
+  expect broken_by("ben", before, state => state.seats.remove("ana")) == rule
+}
+
+// Cases and their revisions.
 
 test "a case is never removed" {
   expect broken_by("ana", at_stage(each(Status.all)), state => state.cases.remove("case"))
@@ -250,6 +224,15 @@ test "only the applicant files, revises or withdraws" {
   expect broken_by(user, before, state => docket.withdraw(edit state, "case", now)) == rule
 }
 
+test "nobody files a case on another association's route" {
+  asked = application("tondo", "paco's", [1, 2])
+  expect broken_by(
+    "ana",
+    with_open_case(),
+    state => docket.file(edit state, "next", "ana", asked, Terms {}, on_day(0)),
+  ) == "a case is about its applicant's own route"
+}
+
 test "a consent can't be carried over to another proposal" {
   rule = "a new proposal is the next revision, and the last one is kept"
   (before, longer) = (with_open_case(), application("tondo", "tondo's", [3, 4, 5]))
@@ -263,38 +246,6 @@ test "a consent can't be carried over to another proposal" {
   expect broken_by("ana", revised, state => file_over(edit state, longer)) == rule
 }
 
-test "whoever files or revises goes on the record, and stays there" {
-  (before, member) = (with_open_case(), each("ana", "ben"))
-  rule = if member == "ana" { "" } else { "the record says who filed or revised" }
-  (asked, now) = (application("tondo", "new", [1, 2]), on_day(0))
-  expect broken_by(
-    "ana",
-    before,
-    state => docket.file(edit state, "next", member, asked, Terms {}, now),
-  ) == rule
-  expect broken_by(
-    "ana",
-    before,
-    state => docket.revise(edit state, "case", member, asked.proposal, now),
-  ) == rule
-
-  var revised = copy before
-  docket.revise(edit revised, "case", member, asked.proposal, now)
-  expect broken_by("clerk", revised, state => state.speakers.remove(("case", member)))
-    == "a speaker stays on the record"
-}
-
-test "a member whose answer is replaced stays on the record" {
-  var before = with_open_case()
-  before.answers.put(("case", 1, "paco"), consent_on(0, "carlo"))
-  expect broken_by_answer(before, 0) == "the record says whose answer was replaced"
-  expect broken_by(
-    "ben",
-    before,
-    state => docket.answer(edit state, ("case", 1, "paco"), consent_on(0)),
-  ) == ""
-}
-
 test "a past revision stays as it was" {
   var before = with_open_case()
   before.past_revisions.put(("case", 1), stored_case(before).revision)
@@ -302,44 +253,37 @@ test "a past revision stays as it was" {
     == "a past revision stays as it was"
 }
 
-fn ruling_on(day: Int, unserved_stops: NamedStops = []) -> Ruling {
-  Ruling { panelist: "judge", at: on_day(day), reason: "Heard", unserved_stops }
-}
+// Notices and renewals.
 
-test "only the panel rules, and only after every period" {
-  before = with_open_case()
-  for (user, day, rule) in [
-    ("judge", 15, ""),
-    ("ben", 15, "only the panel rules"),
-    ("judge", 14, "every affected association gets its full period"),
-  ] {
-    expect broken_by(
-      user,
-      before,
-      state => docket.reject(edit state, "case", 1, ruling_on(15)),
-      day,
-    ) == rule
-  }
-}
-
-test "a period is waited out even if the overlap behind its notice has gone" {
+test "a notice is dated at the filing, revision or registration that served it" {
   var before = with_open_case()
-  before.routes.remove("paco's")
+  before.associations.put("cubao", Association { name: "Cubao" })
+  (asked, day) = (application("tondo", "new", [3, 4]), each(4, 5, 6))
+  rule = if day == 5 { "" } else { "a notice is dated when it's served, and then stands" }
+  dated = on_day(day)
   expect broken_by(
-    "judge",
+    "ana",
     before,
-    state => docket.reject(edit state, "case", 1, ruling_on(15)),
-    14,
-  ) == "every affected association gets its full period"
+    state => docket.file(edit state, "next", "ana", asked, Terms {}, dated),
+    5,
+  ) == rule
+  expect broken_by(
+    "ana",
+    before,
+    state => docket.revise(edit state, "case", "ana", asked.proposal, dated),
+    5,
+  ) == rule
+  expect broken_by("clerk", before, state => {
+    register.add_route(edit state, "cubao's", route("cubao", [3, 4]), dated)
+  }, 5) == rule
 }
 
-// Renews Paco's period.
-fn renew_on(edit state: State, day: Int, panelist: Str = "judge") {
-  docket.renew(edit state, "case", 1, "paco", Renewal {
-    panelist,
-    at: on_day(day),
-    reason: "Unheard",
-  })
+test "a notice can't be moved or taken back" {
+  rule = "a notice is dated when it's served, and then stands"
+  (before, asked) = (with_open_case(), application("tondo", "tondo's", [3, 4]))
+  expect broken_by("ana", before, state => file_over(edit state, asked, 5), 5) == rule
+  unserved = Case.file(asked, Terms {}, [], on_day(0))
+  expect broken_by("ana", before, state => state.cases.put("case", unserved)) == rule
 }
 
 test "only the panel renews a period, in an open case" {
@@ -386,124 +330,41 @@ test "a renewed period admits an answer, and holds the panel back, for just its 
   }
 }
 
-test "nobody rules while an affected association has no notice" {
+// Answers.
+
+test "an association answers for itself, on the latest revision" {
+  rule = "an association answers for itself, on the latest revision"
+  before = with_open_case()
+  consent = Answer { stance: :consent, reason: none, member: "ben", at: Moment.epoch() }
+  expect broken_by("ben", before, state => state.answers.put(("case", 1, "paco"), consent)) == ""
+  expect broken_by("ana", before, state => state.answers.put(("case", 1, "paco"), consent)) == rule
+  expect broken_by("ben", before, state => state.answers.put(("case", 2, "paco"), consent)) == rule
+}
+
+test "an answer needs a notice, an open case and a period that's still running" {
+  rule = "an association answers on an open case, while its period runs"
+  expect broken_by_answer(with_open_case(), 14, consent_on(14)) == ""
+  expect broken_by_answer(with_open_case(), 15, consent_on(15)) == rule
+  for status in Status.all {
+    expect broken_by_answer(at_stage(status), 0) == if status is :open { "" } else { rule }
+  }
+
+  expect broken_by("ana", with_open_case(), state => {
+    state.answers.put(("case", 1, "tondo"), consent_on(0, "ana"))
+  }) == rule
+}
+
+test "an answer says who gave it and when, and can be changed but not removed" {
+  rule = "an answer says who gave it and when, and is never removed"
   var before = with_open_case()
-  before.routes.put("cubao's", route("cubao", [3, 4]))
-  expect broken_by("judge", before, state => {
-    edit_case(edit state, case => case.reject(1, ruling_on(15), []))
-  }, 15) == "every affected association gets its full period"
+  before.answers.put(("case", 1, "paco"), consent_on(0))
+  expect broken_by_answer(before, 2, consent_on(2)) == ""
+  expect broken_by_answer(before, 2, consent_on(1)) == rule
+  expect broken_by_answer(before, 2, consent_on(2, "ana")) == rule
+  expect broken_by("ben", before, state => state.answers.remove(("case", 1, "paco"))) == rule
 }
 
-test "nobody rules or renews in a case in which they spoke" {
-  (outcome, spoke_in) =
-    (each(Status.open, :rejected, :on_trial, :confirmed, :reversed), each("case", "other"))
-  var before = at_stage(if outcome is :confirmed | :reversed { :on_trial } else { :open })
-  if each(true, false) {
-    before.speakers.put((spoke_in, "judge"), ())
-  } else {
-    before.answers.put((spoke_in, 1, "paco"), consent_on(0, "judge"))
-  }
-
-  broken = broken_by("judge", before, state => {
-    match outcome {
-      :rejected => docket.reject(edit state, "case", 1, ruling_on(45))
-      :on_trial => docket.approve(edit state, "case", 1, trial_from(45))
-      :confirmed => docket.confirm(edit state, "case", ruling_on(45))
-      :reversed => docket.reverse(edit state, "case", ruling_on(45))
-      else => renew_on(edit state, 45)
-    }
-  }, 45)
-
-  expect broken
-    == if spoke_in == "case" { "nobody rules or renews in a case in which they spoke" } else { "" }
-}
-
-test "a trial runs its course before it's confirmed" {
-  for (day, rule) in [(44, "a trial runs its course before it's confirmed"), (45, "")] {
-    expect broken_by(
-      "judge",
-      at_stage(:on_trial),
-      state => docket.confirm(edit state, "case", ruling_on(45)),
-      day,
-    ) == rule
-  }
-}
-
-test "a ruling says who made it and when, so a trial can't be backdated" {
-  (open, rule) = (with_open_case(), "a ruling says who made it and when")
-  expect broken_by(
-    "judge",
-    open,
-    state => docket.approve(edit state, "case", 1, trial_from(15)),
-    16,
-  ) == rule
-
-  forged = Ruling { ..ruling_on(15), panelist: "another judge" }
-  expect broken_by("judge", open, state => docket.reject(edit state, "case", 1, forged), 15) == rule
-}
-
-// Its trial is of 10 days.
-fn amendment_on(day: Int, vehicles: Vehicles = 8) -> Amendment {
-  Amendment { ruling: ruling_on(day), conditions: Conditions { vehicles, trial_days: 10 } }
-}
-
-fn amend_on(edit state: State, day: Int) { docket.amend(edit state, "case", amendment_on(day)) }
-
-test "an amendment is a ruling" {
-  var before = at_stage(:on_trial)
-  for (user, day, rule) in [
-    ("judge", 20, ""),
-    ("ana", 20, "only the panel rules"),
-    ("judge", 21, "a ruling says who made it and when"),
-  ] {
-    expect broken_by(user, before, state => amend_on(edit state, 20), day) == rule
-  }
-
-  before.speakers.put(("case", "judge"), ())
-  expect broken_by("judge", before, state => amend_on(edit state, 20), 20)
-    == "nobody rules or renews in a case in which they spoke"
-}
-
-test "amendments come one at a time after the approval, and can't be replaced or taken back" {
-  (tried, rule) = (at_stage(:on_trial), "a case only moves forward, and a closed one stays closed")
-  var amended = copy tried
-  amend_on(edit amended, 40)
-  expect broken_by("judge", with_open_case(), state => state = copy amended, 40) == rule
-  expect broken_by("judge", amended, state => state = copy tried, 40) == rule
-  for count in 1..=2 {
-    expect broken_by("judge", amended, state => {
-      state = copy tried
-      for _ in 0..count { amend_on(edit state, 41) }
-    }, 41) == rule
-  }
-}
-
-test "an amended trial runs to the latest of its ends" {
-  (amended_on, ends_on) = each((20, 45), (40, 50), (60, 70))
-  var before = at_stage(:on_trial)
-  amend_on(edit before, amended_on)
-  amend_on(edit before, 16)  // The clock has been set back.
-  for (day, rule) in [
-    (ends_on - 1, "a trial runs its course before it's confirmed"),
-    (ends_on, ""),
-  ] {
-    expect broken_by(
-      "judge",
-      before,
-      state => docket.confirm(edit state, "case", ruling_on(ends_on)),
-      day,
-    ) == rule
-  }
-
-  expect docket.confirm(edit before, "case", ruling_on(ends_on - 1)) fails error.Error {
-    status: 409,
-    ..,
-  }
-}
-
-fn complaint_on(day: Int, member: Str = "ben", association: Str = "paco") -> Complaint {
-  Complaint { association, member, at: on_day(day), reason: "Blocked" }
-}
+// Complaints.
 
 // Returns the rule that `user` breaks by saving this as the case's first complaint.
 fn broken_by_complaint(user: Str, before: State, day: Int, complaint: Complaint) -> Text {
@@ -511,13 +372,6 @@ fn broken_by_complaint(user: Str, before: State, day: Int, complaint: Complaint)
     state.complaints.put(("case", 1), complaint)
     state.speakers.put(("case", user), ())
   }, day)
-}
-
-// Paco complained about the trial on day 40, so Tondo can reply until day 55.
-fn with_complaint() -> State {
-  var state = at_stage(:on_trial)
-  _ = docket.complain(edit state, "case", complaint_on(40), none)
-  state
 }
 
 test "a complaint says who made it and when, and is never changed or removed" {
@@ -553,6 +407,8 @@ test "a complaint comes while its trial's time runs" {
       "a complaint comes while its trial's time runs"
     }
 }
+
+// Replies.
 
 fn reply_on(day: Int, member: Str = "ana") -> Reply {
   Reply { member, at: on_day(day), reason: "Once" }
@@ -595,6 +451,8 @@ test "only the applicant replies, to a pending complaint, within the period" {
 
   expect broken_by_reply("ana", before, 41, reply_on(41)) == rule
 }
+
+// Findings.
 
 fn finding_on(day: Int, upheld: Bool = true) -> Finding {
   Finding { upheld, ruling: ruling_on(day), amendments_before: 0 }
@@ -642,6 +500,42 @@ test "a finding waits for the reply, or its whole period" {
   expect broken_by_finding(before, 40, finding_on(40)) == ""
 }
 
+// Confirmations.
+
+test "a trial runs its course before it's confirmed" {
+  for (day, rule) in [(44, "a trial runs its course before it's confirmed"), (45, "")] {
+    expect broken_by(
+      "judge",
+      at_stage(:on_trial),
+      state => docket.confirm(edit state, "case", ruling_on(45)),
+      day,
+    ) == rule
+  }
+}
+
+test "an amended trial runs to the latest of its ends" {
+  (amended_on, ends_on) = each((20, 45), (40, 50), (60, 70))
+  var before = at_stage(:on_trial)
+  amend_on(edit before, amended_on)
+  amend_on(edit before, 16)  // The clock has been set back.
+  for (day, rule) in [
+    (ends_on - 1, "a trial runs its course before it's confirmed"),
+    (ends_on, ""),
+  ] {
+    expect broken_by(
+      "judge",
+      before,
+      state => docket.confirm(edit state, "case", ruling_on(ends_on)),
+      day,
+    ) == rule
+  }
+
+  expect docket.confirm(edit before, "case", ruling_on(ends_on - 1)) fails error.Error {
+    status: 409,
+    ..,
+  }
+}
+
 test "a confirmation waits for each finding, and an amendment if it upholds" {
   (upheld, amended_after) = (each<Bool?>(none, true, false), each(true, false))
   var before = with_complaint()
@@ -666,6 +560,147 @@ test "a confirmation waits for each finding, and an amendment if it upholds" {
     }
 }
 
+// Who has spoken in a case.
+
+test "whoever files or revises goes on the record, and stays there" {
+  (before, member) = (with_open_case(), each("ana", "ben"))
+  rule = if member == "ana" { "" } else { "the record says who filed or revised" }
+  (asked, now) = (application("tondo", "new", [1, 2]), on_day(0))
+  expect broken_by(
+    "ana",
+    before,
+    state => docket.file(edit state, "next", member, asked, Terms {}, now),
+  ) == rule
+  expect broken_by(
+    "ana",
+    before,
+    state => docket.revise(edit state, "case", member, asked.proposal, now),
+  ) == rule
+
+  var revised = copy before
+  docket.revise(edit revised, "case", member, asked.proposal, now)
+  expect broken_by("clerk", revised, state => state.speakers.remove(("case", member)))
+    == "a speaker stays on the record"
+}
+
+test "a member whose answer is replaced stays on the record" {
+  var before = with_open_case()
+  before.answers.put(("case", 1, "paco"), consent_on(0, "carlo"))
+  expect broken_by_answer(before, 0) == "the record says whose answer was replaced"
+  expect broken_by(
+    "ben",
+    before,
+    state => docket.answer(edit state, ("case", 1, "paco"), consent_on(0)),
+  ) == ""
+}
+
+test "nobody rules or renews in a case in which they spoke" {
+  (outcome, spoke_in) =
+    (each(Status.open, :rejected, :on_trial, :confirmed, :reversed), each("case", "other"))
+  var before = at_stage(if outcome is :confirmed | :reversed { :on_trial } else { :open })
+  if each(true, false) {
+    before.speakers.put((spoke_in, "judge"), ())
+  } else {
+    before.answers.put((spoke_in, 1, "paco"), consent_on(0, "judge"))
+  }
+
+  broken = broken_by("judge", before, state => {
+    match outcome {
+      :rejected => docket.reject(edit state, "case", 1, ruling_on(45))
+      :on_trial => docket.approve(edit state, "case", 1, trial_from(45))
+      :confirmed => docket.confirm(edit state, "case", ruling_on(45))
+      :reversed => docket.reverse(edit state, "case", ruling_on(45))
+      else => renew_on(edit state, 45)
+    }
+  }, 45)
+
+  expect broken
+    == if spoke_in == "case" { "nobody rules or renews in a case in which they spoke" } else { "" }
+}
+
+// Rulings and amendments.
+
+test "only the panel rules, and only after every period" {
+  before = with_open_case()
+  for (user, day, rule) in [
+    ("judge", 15, ""),
+    ("ben", 15, "only the panel rules"),
+    ("judge", 14, "every affected association gets its full period"),
+  ] {
+    expect broken_by(
+      user,
+      before,
+      state => docket.reject(edit state, "case", 1, ruling_on(15)),
+      day,
+    ) == rule
+  }
+}
+
+test "a period is waited out even if the overlap behind its notice has gone" {
+  var before = with_open_case()
+  before.routes.remove("paco's")
+  expect broken_by(
+    "judge",
+    before,
+    state => docket.reject(edit state, "case", 1, ruling_on(15)),
+    14,
+  ) == "every affected association gets its full period"
+}
+
+test "nobody rules while an affected association has no notice" {
+  var before = with_open_case()
+  before.routes.put("cubao's", route("cubao", [3, 4]))
+  expect broken_by("judge", before, state => {
+    edit_case(edit state, case => case.reject(1, ruling_on(15), []))
+  }, 15) == "every affected association gets its full period"
+}
+
+test "a ruling says who made it and when, so a trial can't be backdated" {
+  (open, rule) = (with_open_case(), "a ruling says who made it and when")
+  expect broken_by(
+    "judge",
+    open,
+    state => docket.approve(edit state, "case", 1, trial_from(15)),
+    16,
+  ) == rule
+
+  forged = Ruling { ..ruling_on(15), panelist: "another judge" }
+  expect broken_by("judge", open, state => docket.reject(edit state, "case", 1, forged), 15) == rule
+}
+
+test "an amendment is a ruling" {
+  var before = at_stage(:on_trial)
+  for (user, day, rule) in [
+    ("judge", 20, ""),
+    ("ana", 20, "only the panel rules"),
+    ("judge", 21, "a ruling says who made it and when"),
+  ] {
+    expect broken_by(user, before, state => amend_on(edit state, 20), day) == rule
+  }
+
+  before.speakers.put(("case", "judge"), ())
+  expect broken_by("judge", before, state => amend_on(edit state, 20), 20)
+    == "nobody rules or renews in a case in which they spoke"
+}
+
+test "amendments come one at a time after the approval, and can't be replaced or taken back" {
+  (tried, rule) = (at_stage(:on_trial), "a case only moves forward, and a closed one stays closed")
+  var amended = copy tried
+  amend_on(edit amended, 40)
+  expect broken_by("judge", with_open_case(), state => state = copy amended, 40) == rule
+  expect broken_by("judge", amended, state => state = copy tried, 40) == rule
+  for count in 1..=2 {
+    expect broken_by("judge", amended, state => {
+      state = copy tried
+      for _ in 0..count { amend_on(edit state, 41) }
+    }, 41) == rule
+  }
+}
+
+// Registering and striking off a route.
+
+const held_rule = "a route isn't struck off if its case is under way or confirmed"
+
 test "a route is registered by the clerk, or changed by a ruling" {
   rule = "the clerk registers or strikes off a route, or a ruling changes it"
   (before, longer) = (with_open_case(), route("tondo", [1, 2, 3]))
@@ -679,8 +714,6 @@ test "a route is registered by the clerk, or changed by a ruling" {
     expect broken_by(user, before, state => state.routes.put("tondo's", longer)) == rule
   }
 }
-
-const held_rule = "a route isn't struck off if its case is under way or confirmed"
 
 test "only the clerk strikes off a route, and even they can't edit it" {
   rule = "the clerk registers or strikes off a route, or a ruling changes it"
@@ -718,13 +751,7 @@ test "a route isn't struck off in the change that files or withdraws its case" {
   }) == held_rule
 }
 
-test "the clerk can't strike off a stop's last route, or the last that picks up there" {
-  var before = with_open_case()
-  (other, is_fair) = each<(Junctions, Bool)>(([2, 3], false), ([4, 3], false), ([3, 4], true))
-  before.routes.put("cubao's", route("cubao", other))
-  expect broken_by("clerk", before, state => state.routes.remove("paco's"))
-    == if is_fair { "" } else { "a stop loses its service only if the panel names it" }
-}
+// The stops that a change leaves unserved.
 
 // Approves the case as a handler might that forgot about the stops.
 fn approve_unchecked(edit state: State, named: NamedStops) {
@@ -770,6 +797,16 @@ test "a stop loses its last ride to or from another only if the panel names it" 
   expect broken_by("judge", before, state => approve_unchecked(edit state, [2]), 15)
     == if is_fair { "" } else { "a stop loses its service only if the panel names it" }
 }
+
+test "the clerk can't strike off a stop's last route, or the last that picks up there" {
+  var before = with_open_case()
+  (other, is_fair) = each<(Junctions, Bool)>(([2, 3], false), ([4, 3], false), ([3, 4], true))
+  before.routes.put("cubao's", route("cubao", other))
+  expect broken_by("clerk", before, state => state.routes.remove("paco's"))
+    == if is_fair { "" } else { "a stop loses its service only if the panel names it" }
+}
+
+// What a ruling does to its route.
 
 type Slip =
   | no_slip
@@ -848,34 +885,11 @@ test "reversing a new route takes it off the register" {
   }, 15) == "a ruling does to its route just what it says"
 }
 
-test "nobody files a case on another association's route" {
-  asked = application("tondo", "paco's", [1, 2])
-  expect broken_by(
-    "ana",
-    with_open_case(),
-    state => docket.file(edit state, "next", "ana", asked, Terms {}, on_day(0)),
-  ) == "a case is about its applicant's own route"
-}
+// Quotas.
 
 fn file_new_route(edit state: State, applicant: Str, id: Str) {
   member = if applicant == "tondo" { "ana" } else { "ben" }
   docket.file(edit state, id, member, application(applicant, id, [1, 2]), Terms {}, on_day(0))
-}
-
-test "an association has at most 1,000 cases, and can still finish the last" {
-  var state = with_open_case()
-  for i in 1..999 {
-    file_new_route(edit state, "tondo", "{i}")
-    docket.withdraw(edit state, "{i}", on_day(0))
-  }
-
-  expect broken_by("ana", state, next => file_new_route(edit next, "tondo", "last")) == ""
-  file_new_route(edit state, "tondo", "last")
-  expect broken_by("ana", state, next => file_new_route(edit next, "tondo", "one more"))
-    == "An association can have 10 open cases, and 1,000 in all."
-  expect broken_by("ben", state, next => file_new_route(edit next, "paco", "one more")) == ""
-  expect broken_by("judge", state, next => docket.approve(edit next, "last", 1, trial_from(0, [])))
-    == ""
 }
 
 // Adds closed cases to an association's record, with `revised` past revisions between them.
@@ -902,6 +916,59 @@ fn add_history(
       docket.reject(edit state, id, count + 1, ruling_on(0))
     }
   }
+}
+
+fn add_routes(edit state: State, count: Int, associations: Int) {
+  for i in 0..count { state.routes.put("{i}", route("{i % associations}", [1, 2])) }
+}
+
+test "the network has at most 200,000 roads and 20,000 stops" {
+  var full = State {}
+  add_stops(edit full, 20_000)
+  for to in 1..200_000 { full.roads.put(Road { from: 0, to }, 5) }
+  last = Road { from: 1, to: 0 }
+  expect broken_by("clerk", full, state => state.roads.put(last, 5)) == ""
+  full.roads.put(last, 5)
+  expect broken_by("clerk", full, state => state.roads.put(Road { from: 2, to: 0 }, 5))
+    == "The network holds at most 200,000 roads and 20,000 stops."
+}
+
+test "the register has at most 2,000 routes, and 30 for one association" {
+  full = "The register holds at most 2,000 routes, and 30 for one association."
+  for (count, associations, refusal) in [
+    (30, 1, ""),
+    (31, 1, full),
+    (2_000, 100, ""),
+    (2_001, 100, full),
+  ] {
+    expect broken_by("clerk", State {}, state => add_routes(edit state, count, associations))
+      == refusal
+  }
+}
+
+test "at most 200 cases are open at once" {
+  var state = with_open_case()
+  for i in 1..199 { file_new_route(edit state, "association {i}", "{i}") }
+  expect broken_by("ben", state, next => file_new_route(edit next, "paco", "last")) == ""
+  file_new_route(edit state, "paco", "last")
+  expect broken_by("ben", state, next => file_new_route(edit next, "paco", "one more"))
+    == "At most 200 cases can be open at once."
+}
+
+test "an association has at most 1,000 cases, and can still finish the last" {
+  var state = with_open_case()
+  for i in 1..999 {
+    file_new_route(edit state, "tondo", "{i}")
+    docket.withdraw(edit state, "{i}", on_day(0))
+  }
+
+  expect broken_by("ana", state, next => file_new_route(edit next, "tondo", "last")) == ""
+  file_new_route(edit state, "tondo", "last")
+  expect broken_by("ana", state, next => file_new_route(edit next, "tondo", "one more"))
+    == "An association can have 10 open cases, and 1,000 in all."
+  expect broken_by("ben", state, next => file_new_route(edit next, "paco", "one more")) == ""
+  expect broken_by("judge", state, next => docket.approve(edit next, "last", 1, trial_from(0, [])))
+    == ""
 }
 
 // Every proposal is kept in memory for good, as a case or as a past revision.
@@ -936,41 +1003,4 @@ test "in any order of steps, an association has room for just 1,000 cases and 1,
     if has_room { state = next }
     open = state.open_cases().map(((id, _)) => id)
   }
-}
-
-test "at most 200 cases are open at once" {
-  var state = with_open_case()
-  for i in 1..199 { file_new_route(edit state, "association {i}", "{i}") }
-  expect broken_by("ben", state, next => file_new_route(edit next, "paco", "last")) == ""
-  file_new_route(edit state, "paco", "last")
-  expect broken_by("ben", state, next => file_new_route(edit next, "paco", "one more"))
-    == "At most 200 cases can be open at once."
-}
-
-fn add_routes(edit state: State, count: Int, associations: Int) {
-  for i in 0..count { state.routes.put("{i}", route("{i % associations}", [1, 2])) }
-}
-
-test "the register has at most 2,000 routes, and 30 for one association" {
-  full = "The register holds at most 2,000 routes, and 30 for one association."
-  for (count, associations, refusal) in [
-    (30, 1, ""),
-    (31, 1, full),
-    (2_000, 100, ""),
-    (2_001, 100, full),
-  ] {
-    expect broken_by("clerk", State {}, state => add_routes(edit state, count, associations))
-      == refusal
-  }
-}
-
-test "the network has at most 200,000 roads and 20,000 stops" {
-  var full = State {}
-  add_stops(edit full, 20_000)
-  for to in 1..200_000 { full.roads.put(Road { from: 0, to }, 5) }
-  last = Road { from: 1, to: 0 }
-  expect broken_by("clerk", full, state => state.roads.put(last, 5)) == ""
-  full.roads.put(last, 5)
-  expect broken_by("clerk", full, state => state.roads.put(Road { from: 2, to: 0 }, 5))
-    == "The network holds at most 200,000 roads and 20,000 stops."
 }
