@@ -1,4 +1,4 @@
-// What changing one route does to the stops: which lose their service, and which get crowded.
+// What changing one route does to the stops: which it leaves unserved, and which get crowded.
 import error
 import json { Json }
 import unicode
@@ -28,12 +28,12 @@ fn with_route(others: [Service], route: Service?) -> List<Service> {
 // Returns the stops that would lose their last route, pick-up, ride to another stop or ride from
 // one, in the order of the old path.
 pub fn Change.unserved_stops(self) -> List<Junction> {
-  claim every at: Junction { result.has(at) == @strands(at) }
+  claim every at: Junction { result.has(at) == @leaves_unserved(at) }
 
   before = @before else return []
   lost = Offer.all.flat_map(offer => @stops_losing(offer))
   prove every offer: Offer, at: Junction {
-    if @loses(offer, at) { lost.has(at) }
+    if @loses_offer(offer, at) { lost.has(at) }
   } by {
     cases offer
   }
@@ -42,7 +42,7 @@ pub fn Change.unserved_stops(self) -> List<Junction> {
 }
 
 fn Change.stops_losing(self, offer: Offer) -> List<Junction> {
-  claim every at: Junction { result.has(at) == @loses(offer, at) }
+  claim every at: Junction { result.has(at) == @loses_offer(offer, at) }
   claim every at in result { calls_at(@before, at) }
 
   before = @before else return []
@@ -50,12 +50,12 @@ fn Change.stops_losing(self, offer: Offer) -> List<Junction> {
   before.path.stretch_with(offer, @stops).filter(at => @stops.has(at) and not kept.has(at))
 }
 
-// Fails unless the panel has named exactly the stops that would lose their service. Naming others
-// is refused too, or a list of every stop would do for any ruling.
+// Fails unless the panel has named exactly the stops that would be unserved. Naming others is
+// refused too, or a list of every stop would do for any ruling.
 pub fn Change.check_ruled_on(self, named: [Junction]) {
-  claim succeeds == every at: Junction { named.has(at) == @strands(at) }
+  claim succeeds == every at: Junction { named.has(at) == @leaves_unserved(at) }
 
-  // The harm: a stop has a ride today and none tomorrow, and the panel never mentioned it.
+  // The harm: no route calls or picks up at a stop any more, and the panel never mentioned it.
   claim if succeeds {
     every at, _ in @stops {
       if not named.has(at) {
@@ -65,7 +65,7 @@ pub fn Change.check_ruled_on(self, named: [Junction]) {
     }
   }
 
-  // Nor does a stop lose its last ride to another, or its last from one.
+  // Or a stop has a ride to another today and none tomorrow, or likewise from one.
   claim if succeeds {
     every from: Junction, to: Junction {
       if @has_ride(from, to, @before) {
@@ -91,38 +91,6 @@ pub fn Change.check_ruled_on(self, named: [Junction]) {
   }
 }
 
-spec fn Change.strands(self, at: Junction) -> Bool {
-  any offer: Offer { @loses(offer, at) }
-}
-
-// Whether there's a stop at this junction, which gets the offer now and wouldn't afterward.
-pub spec fn Change.loses(self, offer: Offer, at: Junction) -> Bool {
-  @stops.has(at) and @is_offered(offer, at, @before) and not @is_offered(offer, at, @after)
-}
-
-// Whether anything makes the offer at this junction, with `route` running beside the others.
-spec fn Change.is_offered(self, offer: Offer, at: Junction, route: Service?) -> Bool {
-  (route is some(service) and @offers(service, offer, at))
-    or @others.any(other => @offers(other, offer, at))
-}
-
-pub spec fn Change.offers(self, service: Service, offer: Offer, at: Junction) -> Bool {
-  opaque
-  service.path.offers(offer, at, each => @stops.has(each))
-}
-
-// Whether anything carries passengers between these stops, with `route` running beside the others.
-spec fn Change.has_ride(self, from: Junction, to: Junction, route: Service?) -> Bool {
-  @stops.has(from)
-    and @stops.has(to)
-    and ((route is some(service) and service.path.carries(from, to))
-      or @others.any(other => other.path.carries(from, to)))
-}
-
-spec fn calls_at(route: Service?, at: Junction) -> Bool {
-  route is some(service) and service.path.junctions.has(at)
-}
-
 // The stops among these junctions are just those to which one of the services makes the offer.
 fn Change.junctions_offered(self, offer: Offer, services: [Service]) -> Set<Junction> {
   claim every at, _ in @stops {
@@ -142,10 +110,10 @@ pub data NeighborhoodLoss {
 
 pub NeighborhoodLoss is Json
 
-// Returns each neighborhood in which a stop would lose its service.
+// Returns each neighborhood in which a stop would be unserved.
 pub fn Change.neighborhood_losses(self) -> List<NeighborhoodLoss> {
   claim every at: Junction {
-    if @strands(at) { result.any(loss => loss.unserved_stops.has(at)) }
+    if @leaves_unserved(at) { result.any(loss => loss.unserved_stops.has(at)) }
   }
 
   claim every loss in result { @is_real_loss(loss) }
@@ -197,17 +165,6 @@ pub fn Change.neighborhood_losses(self) -> List<NeighborhoodLoss> {
   losses.values()
 }
 
-// It lists at least one stop, and just stops of that neighborhood which lose their service.
-spec fn Change.is_real_loss(self, loss: NeighborhoodLoss) -> Bool {
-  loss.unserved_stops.size > 0
-    and every at in loss.unserved_stops { @strands(at) and @is_in(at, loss.name) }
-}
-
-spec fn Change.is_in(self, at: Junction, neighborhood: Text) -> Bool {
-  @stops.get(at) is some(stop)
-    and unicode.name_key(stop.neighborhood) == unicode.name_key(neighborhood)
-}
-
 pub data StopLoad {
   junction: Junction,
   name: Text,
@@ -233,7 +190,11 @@ pub fn Change.stop_loads(self) -> List<StopLoad> {
   }
 
   (before, after) = (vehicles_at(@services_before()), vehicles_at(@services_after()))
-  @junctions_offered(:call, with_route(with_route([], @after), @before)).filter_map(junction => {
+  var new_then_old = List<Service>()
+  if @after is some(service) { new_then_old.push(service) }
+  if @before is some(service) { new_then_old.push(service) }
+
+  @junctions_offered(:call, new_then_old).filter_map(junction => {
     Stop { name, capacity, .. } = try @stops.get(junction)
     vehicles_after = after.get(junction) else 0
     StopLoad {
@@ -270,6 +231,51 @@ fn vehicles_at(services: [Service]) -> Map<Junction, Int> {
   }
 
   vehicles
+}
+
+// The rest of this file is the terms that the claims use. coverage_spec.stet says how they fit with
+// those about a path and about the register.
+spec fn Change.leaves_unserved(self, at: Junction) -> Bool {
+  any offer: Offer { @loses_offer(offer, at) }
+}
+
+// Whether there's a stop at this junction, which gets the offer now and wouldn't afterward.
+pub spec fn Change.loses_offer(self, offer: Offer, at: Junction) -> Bool {
+  @stops.has(at) and @is_offered(offer, at, @before) and not @is_offered(offer, at, @after)
+}
+
+// Whether anything makes the offer at this junction, with `route` running beside the others.
+spec fn Change.is_offered(self, offer: Offer, at: Junction, route: Service?) -> Bool {
+  (route is some(service) and @offers(service, offer, at))
+    or @others.any(other => @offers(other, offer, at))
+}
+
+pub spec fn Change.offers(self, service: Service, offer: Offer, at: Junction) -> Bool {
+  opaque
+  service.path.offers(offer, at, each => @stops.has(each))
+}
+
+// Whether anything carries passengers between these stops, with `route` running beside the others.
+spec fn Change.has_ride(self, from: Junction, to: Junction, route: Service?) -> Bool {
+  @stops.has(from)
+    and @stops.has(to)
+    and ((route is some(service) and service.path.carries(from, to))
+      or @others.any(other => other.path.carries(from, to)))
+}
+
+spec fn calls_at(route: Service?, at: Junction) -> Bool {
+  route is some(service) and service.path.junctions.has(at)
+}
+
+// It lists at least one stop, and just stops of that neighborhood which would be unserved.
+spec fn Change.is_real_loss(self, loss: NeighborhoodLoss) -> Bool {
+  loss.unserved_stops.size > 0
+    and every at in loss.unserved_stops { @leaves_unserved(at) and @is_in(at, loss.name) }
+}
+
+spec fn Change.is_in(self, at: Junction, neighborhood: Text) -> Bool {
+  @stops.get(at) is some(stop)
+    and unicode.name_key(stop.neighborhood) == unicode.name_key(neighborhood)
 }
 
 // The vehicles that call at this junction, with `route` running beside the others.

@@ -2,6 +2,7 @@
 // is broken, nothing is saved. Handlers give their own refusals first, so apart from a quota, a
 // broken rule means a bug, and each `proved require` has the prover rule that bug out.
 import server/saved_state { ChangeTime, Tx }
+import ./coverage_spec
 import ./hearing { Case, Notice, Revision, Ruling, Status, Trial }
 import ./overlap
 import ./paths { Offer, Path }
@@ -435,15 +436,15 @@ pub fn guard_routes(before: State, after: State, edit tx: Tx) {
     tx.keeps_rule("a route isn't struck off if its case is under way or confirmed", held_stay)
   proved require kept_held_stay
 
-  none_stranded = after.routes.all_changes(before.routes, (id, was, _) => {
+  unserved_named = after.routes.all_changes(before.routes, (id, was, _) => {
     old_route = was else return true
     named = ruling_on_route(before, after, id)?.unserved_stops else []
-    strands_only(after, old_route.service.path, named)
+    unserved_are_named(after, old_route.service.path, named)
   })
 
-  kept_none_stranded =
-    tx.keeps_rule("a stop loses its service only if the panel names it", none_stranded)
-  proved require kept_none_stranded
+  kept_unserved_named =
+    tx.keeps_rule("a stop loses its service only if the panel names it", unserved_named)
+  proved require kept_unserved_named
 
   as_ruled = after.cases.all_changes(before.cases, (_, was, case) => {
     ruled = case else return true
@@ -520,8 +521,8 @@ fn is_held_by_case(state: State, route: Str) -> Bool {
 }
 
 // This doesn't call coverage.stet, so that it would catch a mistake there.
-fn strands_only(state: State, old_path: Path, named: [Junction]) -> Bool {
-  claim result == validity.is_served_or_named(state, old_path, named)
+fn unserved_are_named(state: State, old_path: Path, named: [Junction]) -> Bool {
+  claim result == coverage_spec.unserved_are_named(state, old_path, named)
 
   stops = state.stops.all().to_map()
   Offer.all.all(offer => keeps_offer(state, stops, offer, old_path, named))
@@ -534,8 +535,8 @@ fn keeps_offer(
   old_path: Path,
   named: [Junction],
 ) -> Bool {
-  proved require every at: Junction { stops.has(at) == validity.is_stop(state, at) }
-  claim result == validity.keeps_offer(state, old_path, named, offer)
+  proved require every at: Junction { stops.has(at) == coverage_spec.is_stop(state, at) }
+  claim result == coverage_spec.keeps_offer(state, old_path, named, offer)
 
   served = junctions_offered(state, stops, offer)
   old_path.stretch_with(offer, stops)
@@ -543,15 +544,15 @@ fn keeps_offer(
 }
 
 fn junctions_offered(state: State, stops: Map<Junction, Stop>, offer: Offer) -> Set<Junction> {
-  proved require every at: Junction { stops.has(at) == validity.is_stop(state, at) }
-  claim every at, _ in stops { result.has(at) == validity.is_offered(state, offer, at) }
+  proved require every at: Junction { stops.has(at) == coverage_spec.is_stop(state, at) }
+  claim every at, _ in stops { result.has(at) == coverage_spec.is_offered(state, offer, at) }
 
   var served = Set<Junction>()
   routes = state.routes.all().values()
   for route in routes { served.extend(route.service.path.stretch_with(offer, stops)) }
   prove every at, _ in stops {
     served.has(at)
-      == routes.any(route => validity.path_offers(state.stops, route.service.path, offer, at))
+      == routes.any(route => coverage_spec.path_offers(state.stops, route.service.path, offer, at))
   }
 
   served

@@ -730,7 +730,7 @@ test "only the clerk strikes off a route, and even they can't edit it" {
 test "a route isn't struck off if its case is under way or confirmed" {
   status = each(Status.all)
   var before = at_stage(status)
-  before.routes.put("spare", route("tondo", [1, 2, 3, 4]))  // so that no stop is stranded
+  before.routes.put("spare", route("tondo", [1, 2, 3, 4]))  // so that no stop is left unserved
   expect broken_by("clerk", before, state => state.routes.remove("tondo's"))
     == if status is :withdrawn | :rejected | :reversed { "" } else { held_rule }
 }
@@ -835,7 +835,7 @@ fn make_slip(edit state: State, slip: Slip) {
 test "each kind of ruling does to its route just what it says" {
   (outcome, slip) = (each(Status.rejected, :on_trial, :confirmed, :reversed), each(Slip.all))
   var before = at_stage(if outcome is :rejected | :on_trial { :open } else { :on_trial })
-  before.routes.put("spare", route("tondo", [1, 2, 1]))  // so that no slip strands a stop
+  before.routes.put("spare", route("tondo", [1, 2, 1]))  // so that no slip leaves a stop unserved
   broken = broken_by("judge", before, state => {
     match outcome {
       :rejected => docket.reject(edit state, "case", 1, ruling_on(45))
@@ -854,7 +854,7 @@ test "each kind of ruling does to its route just what it says" {
 test "an amendment changes its route's vehicles, and nothing else" {
   (slip, rule) = (each(Slip.all), "a ruling does to its route just what it says")
   var before = at_stage(:on_trial)
-  before.routes.put("spare", route("tondo", [1, 2, 1]))  // so that no slip strands a stop
+  before.routes.put("spare", route("tondo", [1, 2, 1]))  // so that no slip leaves a stop unserved
   expect broken_by("judge", before, state => {
     amend_on(edit state, 20)
     make_slip(edit state, slip)

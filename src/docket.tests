@@ -103,9 +103,9 @@ fn Model.boarding_stops(self) -> List<Junction> {
 fn Model.trips(self) -> List<(Junction, Junction)> {
   var trips = Set<(Junction, Junction)>()
   for line in @routes {
-    ride = if line.path.first() == line.path.last() { line.path + line.path } else { line.path }
-    for i, from in ride {
-      for to in ride[i + 1..] { trips.add((from, to)) }
+    calls = if line.path.first() == line.path.last() { line.path + line.path } else { line.path }
+    for i, from in calls {
+      for to in calls[i + 1..] { trips.add((from, to)) }
     }
   }
 
@@ -120,8 +120,8 @@ fn Model.trips(self) -> List<(Junction, Junction)> {
   })
 }
 
-// The stops that lose their service on the way to `next`.
-fn Model.stranded_by(self, next: Model) -> List<Junction> {
+// The stops that are left unserved on the way to `next`.
+fn Model.unserved_by(self, next: Model) -> List<Junction> {
   (before, after) = (@trips(), next.trips())
   stop_junctions.filter(at => {
     (@served_stops().has(at) and not next.served_stops().has(at))
@@ -158,7 +158,7 @@ fn Model.after(self, step: Step) -> Model? {
       }
 
       next.routes[line].path = []
-      if not @stranded_by(next).is_empty() { return none }
+      if not @unserved_by(next).is_empty() { return none }
     }
     :file(line, party, path) => {
       if @has_case(line) { return none }
@@ -354,12 +354,12 @@ fn play(edit state: State, edit model: Model, step: Step) {
     return
   }
 
-  stranded = model.stranded_by(next)
-  if not stranded.is_empty() {
-    expect try_step(state, model, step, copy stranded[1..]) is none
+  unserved = model.unserved_by(next)
+  if not unserved.is_empty() {
+    expect try_step(state, model, step, copy unserved[1..]) is none
   }
 
-  state = try_step(state, model, step, stranded) else panic("a fair step was refused")
+  state = try_step(state, model, step, unserved) else panic("a fair step was refused")
   model = next
   expect_same(state, model)
 }

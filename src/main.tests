@@ -14,7 +14,7 @@ import ./scenes {
 }
 import ./town { with_town, with_trial }
 
-test "two approvals at once can't strand a stop between them" with scenarios {
+test "two approvals at once can't leave a stop unserved" with scenarios {
   with_federation(all => {
     second_route = add_route(all.clerk, all.tondo.id, [2, 3, 4]).text_at("id")
     ids = [
@@ -153,7 +153,7 @@ test "when striking off a route races a filing about it, only one of them happen
   })
 }
 
-test "striking off a route and its copy at once can't strand a stop between them" with scenarios {
+test "striking off a route and its copy at once can't leave a stop unserved" with scenarios {
   with_town(scene: town => {
     _ = town.add_sampalocs_route()
     ids = [town.route, add_route(town.clerk, town.tondo.id, [1, 2, 3, 2, 1]).text_at("id")]
@@ -245,7 +245,7 @@ fn set_up(name: Str) -> Customer {
   _ = send_streets(clerk, [(west, east, 500)])
   _ = send_stops(clerk, [NewStop { junction: west, name, neighborhood: name, capacity: 5 }])
 
-  // Two copies are left, so that either can be struck off without stranding the stop.
+  // Two copies are left, so that either can be struck off without leaving the stop unserved.
   copies = List.filled_by(3, _ => add_route(clerk, rival.id, [west, east]).text_at("id"))
   _ = strike_route(clerk, copies[2])
 

@@ -56,6 +56,7 @@ fn Path.pickups(self) -> [Junction] {
 }
 
 // What a path can offer a stop. A ride is from that stop to another, or to it from another.
+// coverage_spec.stet explains how these make up a stop's service.
 pub type Offer = call | pickup | ride_from | ride_to
 
 // Returns a stretch of the path whose stops are just those that get the offer.

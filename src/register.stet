@@ -1,12 +1,13 @@
 // Reading and keeping the register of roads and routes.
 import error
 import ./coverage { Change }
+import ./coverage_spec { change_has_the_losses, leaves_unserved, path_offers, unserved_are_named }
 import ./hearing { Ruling }
 import ./paths { Junctions, MissingRoad, Offer, Path }
 import ./routes { Route, Service, Vehicles }
 import ./state { State }
 import ./streets { Junction, Metres, Road }
-import ./validity { path_offers, route_offers }
+import ./validity
 
 // Fails with 400 unless the network has a road from each junction to the next.
 pub fn plan_service(state: State, junctions: Junctions, vehicles: Vehicles) -> Service {
@@ -72,7 +73,7 @@ pub fn strike_off(edit state: State, id: Str) {
   claim succeeds
     == ((old state).routes.row(id) is not none
       and not validity.is_held_by_case((old state).cases, id)
-      and every at: Junction { not loses_service(old state, id, none, at) })
+      and every at: Junction { not leaves_unserved(old state, id, none, at) })
 
   claim if succeeds {
     state.routes.row(id) is none and state.routes.differs_only_at((old state).routes, id)
@@ -80,9 +81,9 @@ pub fn strike_off(edit state: State, id: Str) {
 
   claim identical(state, State { ..old state, routes: state.routes })
 
-  // The harm: a stop on its path has no ride any more.
+  // The harm: a stop on its path is unserved.
   claim if succeeds and (old state).routes.row(id) is some(was) {
-    validity.is_served_or_named(state, was.service.path, [])
+    unserved_are_named(state, was.service.path, [])
   }
 
   claim if succeeds and validity.everyone_has_notice(old state) {
@@ -100,7 +101,7 @@ pub fn strike_off(edit state: State, id: Str) {
 
   proof change_has_the_losses(state, id, none)
   if change_to(state, id, none).unserved_stops().first() is some(at) {
-    prove loses_service(state, id, none, at)
+    prove leaves_unserved(state, id, none, at)
     fail error.conflict(
       "stop {at} would have no service, which only the panel can allow",
       code: "stop_not_ruled_on",
@@ -114,16 +115,16 @@ pub fn strike_off(edit state: State, id: Str) {
 // Replaces, adds or removes a route on the panel's word. Nothing else changes a route's service.
 pub fn carry_out(edit state: State, ruling: Ruling, id: Str, route: Route?) {
   claim succeeds == every at: Junction {
-    ruling.unserved_stops.has(at) == loses_service(old state, id, route, at)
+    ruling.unserved_stops.has(at) == leaves_unserved(old state, id, route, at)
   }
 
   claim if succeeds {
     state.routes.row(id) == route and state.routes.differs_only_at((old state).routes, id)
   }
 
-  // The harm: a stop on the old path has no ride any more, and the panel never mentioned it.
+  // The harm: a stop on the old path is unserved, and the panel never mentioned it.
   claim if succeeds and (old state).routes.row(id) is some(was) {
-    validity.is_served_or_named(state, was.service.path, ruling.unserved_stops)
+    unserved_are_named(state, was.service.path, ruling.unserved_stops)
   }
 
   claim if succeeds
@@ -256,25 +257,4 @@ fn paths_in_use(state: State) -> List<Frozen<Path>> {
 
   state.routes.all().values().flat_map(route => route.paths_held())
     + state.open_cases().map(((_, case)) => case.revision.proposal.service.path)
-}
-
-proof fn change_has_the_losses(state: State, id: Text, after: Service?) {
-  claim every offer: Offer, at: Junction {
-    change_to(state, id, after).loses(offer, at) == loses_offer(state, id, after, offer, at)
-  }
-}
-
-spec fn loses_service(state: State, id: Text, route: Route?, at: Junction) -> Bool {
-  any offer: Offer { loses_offer(state, id, route?.service, offer, at) }
-}
-
-// Whether `at` is a stop to which only the route `id` makes the offer, and `after` wouldn't.
-spec fn loses_offer(state: State, id: Text, after: Service?, offer: Offer, at: Junction) -> Bool {
-  opaque
-  validity.is_stop(state, at)
-    and route_offers(state, state.routes.row(id), offer, at)
-    and not (after is some(service) and path_offers(state.stops, service.path, offer, at))
-    and every other: Text {
-      other == id or not route_offers(state, state.routes.row(other), offer, at)
-    }
 }

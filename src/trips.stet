@@ -19,10 +19,10 @@ pub fn broken_by(change: Change) -> List<BrokenTrips> {
   var numbers = Map<Junction, Size>()
   for at in ends + change.stops.keys() { _ = numbers.get_or_insert(at, numbers.size) }
 
-  rides = change.services_after().map(service => Ride.of(service, numbers))
-  was_direct = direct_destinations([Ride.of(before, numbers)], ends.size)
-  is_direct = direct_destinations(rides, ends.size)
-  is_possible = all_destinations(rides, ends.size, numbers.size)
+  itineraries = change.services_after().map(service => Itinerary.of(service, numbers))
+  was_direct = direct_destinations([Itinerary.of(before, numbers)], ends.size)
+  is_direct = direct_destinations(itineraries, ends.size)
+  is_possible = all_destinations(itineraries, ends.size, numbers.size)
 
   var broken = List<BrokenTrips>()
   for start, from in ends {
@@ -38,20 +38,21 @@ pub fn broken_by(change: Change) -> List<BrokenTrips> {
   broken
 }
 
-// The numbers of the stops that a passenger passes, in order.
-type Ride { calls: List<Size> }
+// The numbers of the stops that a route calls at, in order. A loop's come twice, since passengers
+// stay on through its terminal.
+type Itinerary { calls: List<Size> }
 
-fn Ride.of(service: Service, numbers: Map<Junction, Size>) -> Ride {
+fn Itinerary.of(service: Service, numbers: Map<Junction, Size>) -> Itinerary {
   calls = service.path.junctions.filter_map(at => numbers.get(at))
-  Ride { calls: if service.path.is_loop() { calls + calls } else { calls } }
+  Itinerary { calls: if service.path.is_loop() { calls + calls } else { calls } }
 }
 
 // For each of the first `count` stops, returns those among them that one ride reaches.
-fn direct_destinations(rides: [Ride], count: Size) -> List<BitSet> {
+fn direct_destinations(itineraries: [Itinerary], count: Size) -> List<BitSet> {
   var destinations = List.filled(count, BitSet.new())
-  for ride in rides {
+  for itinerary in itineraries {
     var ahead = BitSet.new()
-    for _, stop in reverse ride.calls {
+    for _, stop in reverse itinerary.calls {
       if stop >= count { continue }
       destinations[stop].add_all(ahead)
       ahead.add(stop)
@@ -62,10 +63,10 @@ fn direct_destinations(rides: [Ride], count: Size) -> List<BitSet> {
 }
 
 // The same with any number of transfers, which may be made at any of the `stop_count` stops.
-fn all_destinations(rides: [Ride], count: Size, stop_count: Size) -> List<BitSet> {
+fn all_destinations(itineraries: [Itinerary], count: Size, stop_count: Size) -> List<BitSet> {
   var next_stops = List.filled(stop_count, List<Int>())
-  for ride in rides {
-    for i in 1..ride.calls.size { next_stops[ride.calls[i - 1]].push(ride.calls[i]) }
+  for itinerary in itineraries {
+    for i in 1..itinerary.calls.size { next_stops[itinerary.calls[i - 1]].push(itinerary.calls[i]) }
   }
 
   hops = Graph.of_lists(next_stops)

@@ -5,13 +5,12 @@ import server/store
 import ./complaints { Complaint, Finding }
 import ./hearing { Case, Trial }
 import ./overlap
-import ./paths { Offer, Path }
+import ./paths { Path }
 import ./routes { Route }
 import ./state { CaseIndexes, ComplaintKey, State }
-import ./streets { Junction, Metres, Road, Stop }
+import ./streets { Metres, Road }
 
 pub type Network = store.Table<Road, Metres>
-pub type Stops = store.Table<Junction, Stop>
 
 pub proof fn new_state_is_valid() {
   claim everyone_has_notice(State {})
@@ -151,33 +150,3 @@ pub spec fn are_settled(
     }
   }
 }
-
-// Whatever the path offered a stop that isn't among those `named`, some route still does.
-pub spec fn is_served_or_named(state: State, path: Path, named: [Junction]) -> Bool {
-  opaque
-  every offer: Offer { keeps_offer(state, path, named, offer) }
-}
-
-pub spec fn keeps_offer(state: State, path: Path, named: [Junction], offer: Offer) -> Bool {
-  opaque
-  every at: Junction {
-    if is_stop(state, at) and not named.has(at) and path_offers(state.stops, path, offer, at) {
-      is_offered(state, offer, at)
-    }
-  }
-}
-
-pub spec fn is_offered(state: State, offer: Offer, at: Junction) -> Bool {
-  any id: Text { route_offers(state, state.routes.row(id), offer, at) }
-}
-
-pub spec fn route_offers(state: State, route: Route?, offer: Offer, at: Junction) -> Bool {
-  route is some(running) and path_offers(state.stops, running.service.path, offer, at)
-}
-
-pub spec fn path_offers(stops: Stops, path: Path, offer: Offer, at: Junction) -> Bool {
-  opaque
-  path.offers(offer, at, each => stops.row(each) is not none)
-}
-
-pub spec fn is_stop(state: State, at: Junction) -> Bool { state.stops.row(at) is not none }

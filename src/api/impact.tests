@@ -66,7 +66,7 @@ test "a report has both directions but not the applicant, under the threshold th
   })
 }
 
-test "a stop where jeepneys only arrive loses its service when they no longer do" with scenarios {
+test "a stop where jeepneys only arrive is unserved when they no longer do" with scenarios {
   with_town([1, 2, 3], town => {
     more_vehicles = preview_route(town.panel, town.tondo.id, town.route, [1, 2, 3])
     expect more_vehicles.json_at("unserved_stops") == "[]"
@@ -77,8 +77,7 @@ test "a stop where jeepneys only arrive loses its service when they no longer do
 
 test "a stop keeps its rides if passengers can stay on through a terminal" with scenarios {
   with_third_stop(town => {
-    expect preview_route(town.clerk, town.tondo.id, town.route, [2, 1, 2, 3, 2])
-        .json_at("unserved_stops")
-      == "[]"
+    impact = preview_route(town.clerk, town.tondo.id, town.route, [2, 1, 2, 3, 2])
+    expect impact.json_at("unserved_stops") == "[]"
   })
 }

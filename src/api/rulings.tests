@@ -366,7 +366,7 @@ test "a trial is confirmed only after it has run its course, and for good" with 
   })
 }
 
-test "a reversal puts back what ran before, once the panel names the stops that it strands"
+test "a reversal puts back what ran before, once the panel names the unserved stops"
     with scenarios {
   with_federation(all => {
     before = all.panel.get("/routes/{all.route}").body
@@ -411,7 +411,7 @@ test "a trial that the second release saved runs on as a new one does" with scen
 
 // The stops that a ruling leaves unserved.
 
-test "the panel has to name exactly the stops that lose their service" with scenarios {
+test "the panel has to name exactly the stops that are left unserved" with scenarios {
   with_federation(all => {
     id = file_case(all.tondo.representative, all.route, [1, 2]).text_at("id")
     expect refusal(approve_case(all.panel, id)) == "409 stop_not_ruled_on"
@@ -424,7 +424,7 @@ test "the panel has to name exactly the stops that lose their service" with scen
   })
 }
 
-test "two changes that each leave a stop to the other can't strand it between them" with scenarios {
+test "two changes that each count on the other's route can't leave a stop unserved" with scenarios {
   with_federation(all => {
     second_route = add_route(all.clerk, all.tondo.id, [2, 3, 4]).text_at("id")
     first = file_case(all.tondo.representative, all.route, [1, 2, 3]).text_at("id")
@@ -479,9 +479,8 @@ test "a reversal has to name a stop that only the trial gave a ride from" with s
     expect approve_case(log_in("panel"), cut, unserved: [3]).status() == 200
     wait(30 * day, jumps: 1)
     expect confirm_trial(log_in("panel"), cut).status() == 200
-    expect preview_route(log_in("clerk"), town.tondo.id, town.route, [1, 2, 3, 2])
-        .json_at("unserved_stops")
-      == "[]"
+    unchanged = preview_route(log_in("clerk"), town.tondo.id, town.route, [1, 2, 3, 2])
+    expect unchanged.json_at("unserved_stops") == "[]"
 
     restored = file_case(log_in("tondo"), town.route, [1, 2, 3, 2, 1]).text_at("id")
     wait(15 * day, jumps: 1)
