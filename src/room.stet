@@ -1,5 +1,6 @@
 // Keeps memory back for short answers, complaints and replies, since their time runs on while a
 // server is full. Filings, revisions and longer reasons have to leave that room.
+// api/short_writes.stet is how the short ones get in.
 import error
 import runtime
 import ./hearing { Status }

@@ -8,10 +8,9 @@ import /src/docket
 import /src/hearing { Answer, Stance, Status }
 import /src/names { Remarks }
 import /src/overlap
-import /src/room
 import /src/state { State, database }
 import ./case_views { ComplaintView, NoticeView }
-import ./receipts
+import ./short_writes
 
 pub fn add_routes(edit router: http.Router<Text>) {
   router.read("GET /associations/:id/notices", list_notices)
@@ -102,18 +101,21 @@ fn answer(caller: SignedIn<Text>, request: Request, id: Str, new: NewAnswer) -> 
     _ = error.check_field("reason", new.reason, "is needed to object")
   }
 
-  left = room.measure()
-  saved = database.write(request, caller, (state, tx) => {
-    tx.allow_when_full()  // The period runs on, even while there's no room for other writes.
-    association = access.association_of(state, tx.user_id)
-    given = Answer { stance: new.stance, reason: new.reason, member: tx.user_id, at: tx.now }
-    docket.answer(edit state, (id, new.revision, association), given)
-    if new.reason is some(reason) { left.check_reason(state, reason) }
-    http.json_of(200, Answered { at: given.at })
-  })
-
-  // A repeat has the same caller and body as the first request, whose answer may since have been
-  // replaced.
-  at = receipts.read<Answered>(saved).at
-  receipts.respond(saved, Answer { stance: new.stance, reason: new.reason, member: caller.id, at })
+  short_writes.save(
+    request,
+    caller,
+    new.reason,
+    status: 200,
+    change: (state, tx) => {
+      association = access.association_of(state, tx.user_id)
+      given = Answer { stance: new.stance, reason: new.reason, member: tx.user_id, at: tx.now }
+      docket.answer(edit state, (id, new.revision, association), given)
+      Answered { at: given.at }
+    },
+    // A repeat has the same caller and body as the first request, whose answer may since have been
+    // replaced.
+    describe: receipt => {
+      Answer { stance: new.stance, reason: new.reason, member: caller.id, at: receipt.at }
+    },
+  )
 }

@@ -1,17 +1,16 @@
 // Associations complain about a trial, and its applicant replies.
 import error
 import json { Json }
-import server/http { Created, Reply, Request, Response, SignedIn }
+import server/http { Request, Response, SignedIn }
 import server/verbs { Verbs }
 import /src/access
-import /src/complaints { Complaint }
+import /src/complaints { Complaint, Reply }
 import /src/docket
 import /src/names { Remarks }
-import /src/room
 import /src/state { ComplaintKey, database }
 import ./case_views { ComplaintView }
 import ./paging { PageWanted }
-import ./receipts
+import ./short_writes
 
 pub fn add_routes(edit router: http.Router<Text>) {
   router.read("GET /cases/:id/complaints", list)
@@ -37,27 +36,18 @@ data NewComplaint is Json { reason: Remarks, requirement: Int? }
 data Numbered is Json { number: Int }
 
 fn complain(caller: SignedIn<Text>, request: Request, id: Str, new: NewComplaint) -> Response {
-  left = room.measure()
-  saved = database.write(request, caller, (state, tx) => {
-    tx.allow_when_full()  // The trial runs on, even while there's no room for other writes.
-    association = access.association_of(state, tx.user_id)
-    made = Complaint { association, member: tx.user_id, at: tx.now, reason: new.reason }
-    number = docket.complain(edit state, id, made, new.requirement)
-    left.check_reason(state, new.reason)
-    Created(Numbered { number }).respond()
-  })
-
-  pending = as_pending((id, receipts.read<Numbered>(saved).number))
-  receipts.respond(saved, ComplaintView { ..pending, reply: none })
-}
-
-// Leaves out what has become of a complaint, so that a repeat gets the first response.
-fn as_pending(key: ComplaintKey) -> ComplaintView {
-  ComplaintView {
-    ..case_views.of_complaint(database.state(), key),
-    status: :pending,
-    finding: none,
-  }
+  short_writes.save(
+    request,
+    caller,
+    new.reason,
+    status: 201,
+    change: (state, tx) => {
+      association = access.association_of(state, tx.user_id)
+      made = Complaint { association, member: tx.user_id, at: tx.now, reason: new.reason }
+      Numbered { number: docket.complain(edit state, id, made, new.requirement) }
+    },
+    describe: receipt => as_made((id, receipt.number)),
+  )
 }
 
 data NewReply is Json { reason: Remarks }
@@ -69,15 +59,29 @@ fn reply(
   number: Int,
   new: NewReply,
 ) -> Response {
-  left = room.measure()
-  saved = database.write(request, caller, (state, tx) => {
-    tx.allow_when_full()  // The period runs on too.
-    access.check_applicant(state, tx.user_id, id)
-    given = complaints.Reply { member: tx.user_id, at: tx.now, reason: new.reason }
-    docket.reply(edit state, (id, number), given)
-    left.check_reason(state, new.reason)
-    http.json_of(200, Numbered { number })
-  })
+  short_writes.save(
+    request,
+    caller,
+    new.reason,
+    status: 200,
+    change: (state, tx) => {
+      access.check_applicant(state, tx.user_id, id)
+      given = Reply { member: tx.user_id, at: tx.now, reason: new.reason }
+      docket.reply(edit state, (id, number), given)
+      Numbered { number }
+    },
+    describe: receipt => as_replied((id, receipt.number)),
+  )
+}
 
-  receipts.respond(saved, as_pending((id, number)))
+// A complaint as it stood when it was made, before any reply, finding or lapse.
+fn as_made(key: ComplaintKey) -> ComplaintView { ComplaintView { ..as_replied(key), reply: none } }
+
+// A complaint as it stood when it got its reply, before any finding or lapse.
+fn as_replied(key: ComplaintKey) -> ComplaintView {
+  ComplaintView {
+    ..case_views.of_complaint(database.state(), key),
+    status: :pending,
+    finding: none,
+  }
 }
