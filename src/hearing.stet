@@ -5,7 +5,7 @@ import server/store
 import ./names { Name, Remarks }
 import ./overlap
 import ./routes { Route, Service, Vehicles }
-import ./streets { Junction }
+import ./streets { Junction, Road }
 import ./terms { Days, Terms }
 
 const max_revisions = 20
@@ -284,12 +284,20 @@ pub fn Case.confirm(edit self, ruling: Ruling) {
 // A trial that's doing harm needn't run its course.
 pub fn Case.reverse(edit self, ruling: Ruling) { @stage = :reversed(@running_trial(), ruling) }
 
-// Whether an association may complain about the trial. `routes` has to have all of its own.
+// Whether an association may complain about the trial. `routes` has to have all of its own, and
+// `State.has_standing` looks those up.
 pub fn Case.gives_standing(self, association: Str, routes: [Route]) -> Bool {
-  claim result == @has_standing(association, routes)
+  claim result == @standing_spec(association, routes)
 
   association != @applicant
     and (@revision.notices.has(association) or @affected(routes).has(association))
+}
+
+// A shortcut past `gives_standing` that measures nothing, given the association's `roads_held`. If
+// it's false, the association may still have no standing.
+pub fn Case.rules_out_standing(self, association: Str, their_roads: Set<Road>) -> Bool {
+  not @revision.notices.has(association)
+    and not @revision.proposal.service.path.legs.any(leg => their_roads.has(leg.road))
 }
 
 // The case's trial, whether it's under way or over.
@@ -421,7 +429,8 @@ pub spec fn Case.affects(self, association: Text, routes: [Route]) -> Bool {
   overlap.is_affected(association, path, @applicant, routes, @terms.threshold)
 }
 
-pub spec fn Case.has_standing(self, association: Text, routes: [Route]) -> Bool {
+// Who may complain about a trial. `Case.gives_standing` is the code that works it out.
+pub spec fn Case.standing_spec(self, association: Text, routes: [Route]) -> Bool {
   association != @applicant
     and (@revision.notices.has(association) or @affects(association, routes))
 }

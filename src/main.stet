@@ -16,6 +16,7 @@ import ./api/network
 import ./api/routes
 import ./api/impact
 import ./api/cases
+import ./api/association_lists
 import ./api/answers
 import ./api/complaints
 import ./api/rulings
@@ -34,6 +35,7 @@ fn add_routes(edit router: http.Router<Text>) {
   // Only the work inside `database.read` may run past this limit, and encoding a response can't.
   router.with(http.Options { cpu: 5s }, group => {
     impact.add_routes(edit group)
+    association_lists.add_routes(edit group)
     answers.add_routes(edit group)
     complaints.add_routes(edit group)
     routes.add_routes(edit group)

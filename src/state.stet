@@ -100,7 +100,7 @@ pub fn State.route_on_trial(self, case: Case) -> Route {
 }
 
 pub fn State.has_standing(self, association: Str, case: Case) -> Bool {
-  claim result == case.has_standing(association, validity.all_routes(self))
+  claim result == case.standing_spec(association, validity.all_routes(self))
 
   // Only its own routes decide that, so the rest of the register isn't measured.
   theirs = @routes.all_with_key(it => it.association, association).values()
