@@ -34,13 +34,17 @@ fn add_routes(edit router: http.Router<Text>) {
   // of a second when it's full, and a slow machine mustn't turn a ruling or a report away for it.
   // Only the work inside `database.read` may run past this limit, and encoding a response can't.
   router.with(http.Options { cpu: 5s }, group => {
-    impact.add_routes(edit group)
     association_lists.add_routes(edit group)
     answers.add_routes(edit group)
     complaints.add_routes(edit group)
     routes.add_routes(edit group)
     cases.add_routes(edit group)
     rulings.add_routes(edit group)
+
+    // Even that work may pass the limit only while its core is idle, unless its route is `slow`.
+    // So this lets a report finish on a busy server too, behind other work. With `:cut` it can
+    // lose its turn to another caller, so that one member's reports can't crowd out the rest.
+    group.with(http.Options { slow: :cut }, reports => impact.add_routes(edit reports))
   })
 }
 

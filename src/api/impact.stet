@@ -15,11 +15,8 @@ import /src/terms { Terms }
 import /src/trips { BrokenTrips }
 
 pub fn add_routes(edit router: http.Router<Text>) {
-  // With a full register, a report takes about a third of a second.
-  router.with(http.Options { slow: :cut }, group => {
-    group.read("POST /previews", preview)
-    group.read("GET /cases/:id/impact", of_case)
-  })
+  router.read("POST /previews", preview)
+  router.read("GET /cases/:id/impact", of_case)
 }
 
 data Impact is Json {
