@@ -5,6 +5,8 @@ import ./hearing { Case, Ruling, Trial }
 import ./names { Remarks }
 import ./terms { Terms }
 
+const max_pending = 3
+
 // The requirement at a position from 1, among those in force once a trial had this many amendments.
 // A copy of its text could make a short complaint too large for a full server.
 pub data Citation { amendments: Size, position: Int }
@@ -20,8 +22,43 @@ pub data Complaint {
 // The applicant's period includes the moment of the complaint, and not this one.
 pub fn Complaint.reply_by(self, terms: Terms) -> Moment { @at + terms.response_days * 24h }
 
+// What an association hands in. `requirement` is a position from 1, among those in force.
+pub data Submission {
+  association: Text,
+  member: Text,
+  at: Moment,
+  reason: Remarks,
+  requirement: Int? = none,
+}
+
+// Returns the complaint to save. Fails unless its association has standing, the trial's time is
+// running, and any requirement that it cites is in force.
+pub fn Submission.admit(self, case: Case, has_standing: Bool) -> Complaint {
+  if not has_standing {
+    fail error.forbidden("your association can't complain in that case", code: "no_standing")
+  }
+
+  trial = case.running_trial()
+  if @at >= trial.ends_at() {
+    fail error.conflict("the trial's time ended at {trial.ends_at()}", code: "trial_over")
+  }
+
+  citation = @requirement.map(position => cite(trial, position))
+  Complaint { association: @association, member: @member, at: @at, reason: @reason, citation }
+}
+
+// Fails unless an association that has this many complaints pending in a case may make another.
+pub fn check_limit(pending: Int) {
+  if pending >= max_pending {
+    fail error.conflict(
+      "an association has at most {max_pending} pending complaints in a case",
+      code: "too_many_complaints",
+    )
+  }
+}
+
 // Fails with 400 unless the trial has a requirement in force at this position.
-pub fn cite(trial: Trial, position: Int) -> Citation {
+fn cite(trial: Trial, position: Int) -> Citation {
   claim succeeds == (1 <= position <= trial.conditions().requirements.size)
   claim if succeeds {
     result.text_in(trial) == trial.conditions().requirements[position - 1]

@@ -2,7 +2,7 @@
 // would notice if a rule were weakened or removed.
 import error
 import random
-import ./complaints { Complaint, Finding, Reply }
+import ./complaints { Complaint, Finding, Reply, Submission }
 import ./docket
 import ./hearing { Amendment, Answer, Application, Conditions, NamedStops, Renewal, Trial }
 import ./paths { Junctions }
@@ -112,14 +112,11 @@ fn amendment_on(day: Int, vehicles: Vehicles = 8) -> Amendment {
 
 fn amend_on(edit state: State, day: Int) { docket.amend(edit state, "case", amendment_on(day)) }
 
-fn complaint_on(day: Int, member: Str = "ben", association: Str = "paco") -> Complaint {
-  Complaint { association, member, at: on_day(day), reason: "Blocked" }
-}
-
 // Paco complained about the trial on day 40, so Tondo can reply until day 55.
 fn with_complaint() -> State {
   var state = at_stage(:on_trial)
-  _ = docket.complain(edit state, "case", complaint_on(40), none)
+  submission = Submission { association: "paco", member: "ben", at: on_day(40), reason: "Blocked" }
+  _ = docket.complain(edit state, "case", submission)
   state
 }
 
@@ -365,6 +362,10 @@ test "an answer says who gave it and when, and can be changed but not removed" {
 }
 
 // Complaints.
+
+fn complaint_on(day: Int, member: Str = "ben", association: Str = "paco") -> Complaint {
+  Complaint { association, member, at: on_day(day), reason: "Blocked" }
+}
 
 // Returns the rule that `user` breaks by saving this as the case's first complaint.
 fn broken_by_complaint(user: Str, before: State, day: Int, complaint: Complaint) -> Text {

@@ -1,14 +1,12 @@
 // The steps of a case, as changes to the stored data.
 import error
-import ./complaints { Complaint, Finding, Reply }
+import ./complaints { Finding, Reply, Submission }
 import ./hearing { Amendment, Answer, Application, Case, Proposal, Renewal, Ruling, Trial }
 import ./register
 import ./routes { Route }
 import ./state { AnswerKey, ComplaintKey, State }
 import ./terms { Terms }
 import ./validity
-
-const max_pending_complaints = 3
 
 pub fn file(
   edit state: State,
@@ -77,34 +75,22 @@ pub fn approve(edit state: State, id: Str, revision: Int, trial: Trial) {
   register.carry_out(edit state, trial.approval, case.route, route)
 }
 
-// Saves a complaint, which cites the `requirement` at that position, and returns its number.
-pub fn complain(edit state: State, id: Str, made: Complaint, requirement: Int?) -> Int {
+// Returns the new complaint's number.
+pub fn complain(edit state: State, id: Str, submission: Submission) -> Int {
   case = error.found(state.cases.get(id))
-  if not state.has_standing(made.association, case) {
-    fail error.forbidden("your association can't complain in that case", code: "no_standing")
-  }
-
-  trial = case.running_trial()
-  if made.at >= trial.ends_at() {
-    fail error.conflict("the trial's time ended at {trial.ends_at()}", code: "trial_over")
-  }
-
-  citation = requirement.map(position => complaints.cite(trial, position))
-  theirs = state.pending_complaints(id).count(key => {
-    state.complaints.read(key, earlier => earlier.association == made.association) == true
-  })
-
-  if theirs >= max_pending_complaints {
-    fail error.conflict(
-      "an association has at most {max_pending_complaints} pending complaints in a case",
-      code: "too_many_complaints",
-    )
-  }
+  complaint = submission.admit(case, state.has_standing(submission.association, case))
+  complaints.check_limit(count_pending(state, id, complaint.association))
 
   number = state.complaints.count_under(id) + 1
-  state.complaints.insert((id, number), Complaint { ..made, citation })
-  state.speakers.put((id, made.member), ())
+  state.complaints.insert((id, number), complaint)
+  state.speakers.put((id, submission.member), ())
   number
+}
+
+fn count_pending(state: State, id: Str, association: Str) -> Int {
+  state.pending_complaints(id).count(key => {
+    state.complaints.read(key, complaint => complaint.association == association) == true
+  })
 }
 
 pub fn reply(edit state: State, key: ComplaintKey, given: Reply) {

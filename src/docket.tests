@@ -293,8 +293,8 @@ fn take_step(edit state: State, model: Model, step: Step, named: List<Junction>)
       approve(edit state, "{i}", stored_case(state, i).revision.number, trial)
     }
     :complain(i, party) => {
-      made = Complaint { association: party, member: "ben", at: now, reason: "Blocked" }
-      number = complain(edit state, "{i}", made, none)
+      submission = Submission { association: party, member: "ben", at: now, reason: "Blocked" }
+      number = complain(edit state, "{i}", submission)
       expect number == model.cases[i].complaints.size + 1
     }
     :reply(i, n) =>

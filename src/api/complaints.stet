@@ -4,7 +4,7 @@ import json { Json }
 import server/http { Request, Response, SignedIn }
 import server/verbs { Verbs }
 import /src/access
-import /src/complaints { Complaint, Reply }
+import /src/complaints { Reply, Submission }
 import /src/docket
 import /src/names { Remarks }
 import /src/state { ComplaintKey, database }
@@ -42,9 +42,15 @@ fn complain(caller: SignedIn<Text>, request: Request, id: Str, new: NewComplaint
     new.reason,
     status: 201,
     change: (state, tx) => {
-      association = access.association_of(state, tx.user_id)
-      made = Complaint { association, member: tx.user_id, at: tx.now, reason: new.reason }
-      Numbered { number: docket.complain(edit state, id, made, new.requirement) }
+      submission = Submission {
+        association: access.association_of(state, tx.user_id),
+        member: tx.user_id,
+        at: tx.now,
+        reason: new.reason,
+        requirement: new.requirement,
+      }
+
+      Numbered { number: docket.complain(edit state, id, submission) }
     },
     describe: receipt => as_made((id, receipt.number)),
   )
