@@ -265,6 +265,29 @@ pub fn guard_findings(before: State, after: State, edit tx: Tx) {
 
   kept_heard = tx.keeps_rule("a finding waits for the reply, or its whole period", heard)
   proved require kept_heard
+}
+
+// These two don't call complaints.stet, so that they would catch a mistake there.
+fn is_pending(state: State, key: ComplaintKey) -> Bool {
+  state.complaints.has(key)
+    and not state.findings.has(key)
+    and state.cases.get(key.0)?.stage is some(:on_trial(_))
+}
+
+fn is_reply_period(state: State, key: ComplaintKey, now: ChangeTime) -> Bool {
+  state.complaints.get(key) is some(complaint)
+    and state.cases.get(key.0) is some(case)
+    and now - complaint.at < case.terms.response_days * 24h
+}
+
+pub fn guard_confirmations(before: State, after: State, edit tx: Tx) {
+  run_in_full = after.cases.all_changes(before.cases, (_, _, case) => {
+    :confirmed(trial, _) = case?.stage else return true
+    is_time_up(trial, tx.now)
+  })
+
+  kept_run_in_full = tx.keeps_rule("a trial runs its course before it's confirmed", run_in_full)
+  proved require kept_run_in_full
 
   settled = after.cases.all_changes(before.cases, (id, _, case) => {
     :confirmed(trial, _) = case?.stage else return true
@@ -276,7 +299,15 @@ pub fn guard_findings(before: State, after: State, edit tx: Tx) {
   proved require kept_settled
 }
 
-// These three don't call complaints.stet, so that they would catch a mistake there.
+// This doesn't call `Trial.ends_at`, so that it would catch a mistake there.
+fn is_time_up(trial: Trial, now: ChangeTime) -> Bool {
+  claim result == trial.has_run_its_course(now)
+
+  now - trial.approval.at >= trial.first_conditions.trial_days * 24h
+    and trial.amendments.all(each => now - each.ruling.at >= each.conditions.trial_days * 24h)
+}
+
+// This doesn't call complaints.stet, so that it would catch a mistake there.
 fn are_settled(state: State, id: Str, trial: Trial) -> Bool {
   claim result == validity.are_settled(state.complaints, state.findings, id, trial)
 
@@ -284,18 +315,6 @@ fn are_settled(state: State, id: Str, trial: Trial) -> Bool {
     state.findings.get(key) is some(finding)
       and (not finding.upheld or trial.amendments.size > finding.amendments_before)
   })
-}
-
-fn is_pending(state: State, key: ComplaintKey) -> Bool {
-  state.complaints.has(key)
-    and not state.findings.has(key)
-    and state.cases.get(key.0)?.stage is some(:on_trial(_))
-}
-
-fn is_reply_period(state: State, key: ComplaintKey, now: ChangeTime) -> Bool {
-  state.complaints.get(key) is some(complaint)
-    and state.cases.get(key.0) is some(case)
-    and now - complaint.at < case.terms.response_days * 24h
 }
 
 // An answer names its own member, so these keep everyone who has spoken in a case on the record.
@@ -361,14 +380,6 @@ pub fn guard_rulings(before: State, after: State, edit tx: Tx) {
   kept_all_heard = tx.keeps_rule("every affected association gets its full period", all_heard)
   proved require kept_all_heard
 
-  run_in_full = after.cases.all_changes(before.cases, (_, _, case) => {
-    :confirmed(trial, _) = case?.stage else return true
-    is_time_up(trial, tx.now)
-  })
-
-  kept_run_in_full = tx.keeps_rule("a trial runs its course before it's confirmed", run_in_full)
-  proved require kept_run_in_full
-
   signed = after.cases.all_changes(before.cases, (_, was, case) => {
     ruling = new_ruling(was, case) else return true
     ruling.panelist == tx.user_id and ruling.at == tx.now
@@ -387,14 +398,6 @@ fn new_ruling(was: Case?, case: Case?) -> Ruling? {
     :rejected(ruling) | :confirmed(_, ruling) | :reversed(_, ruling) => ruling
     :on_trial(trial) => trial.amendments.last()?.ruling else trial.approval
   }
-}
-
-// This doesn't call `Trial.ends_at`, so that it would catch a mistake there.
-fn is_time_up(trial: Trial, now: ChangeTime) -> Bool {
-  claim result == trial.has_run_its_course(now)
-
-  now - trial.approval.at >= trial.first_conditions.trial_days * 24h
-    and trial.amendments.all(each => now - each.ruling.at >= each.conditions.trial_days * 24h)
 }
 
 fn has_heard_everyone(state: State, case: Case, now: ChangeTime) -> Bool {

@@ -169,6 +169,7 @@ pub State is saved_state.Stored {
     data_rules.guard_complaints(before, after, edit tx)
     data_rules.guard_replies(before, after, edit tx)
     data_rules.guard_findings(before, after, edit tx)
+    data_rules.guard_confirmations(before, after, edit tx)
     data_rules.guard_speakers(before, after, edit tx)
     data_rules.guard_rulings(before, after, edit tx)
     data_rules.guard_routes(before, after, edit tx)
