@@ -1,10 +1,10 @@
 // On a server with little memory, 200 associations have notice of 190 cases each, and standing in a
 // trial. Others then file until there's no room, which mustn't cost any of them their say.
-import exec
 import json { Json }
 import tasks
 import ./crowd { Crowd }
-import ./harness { Member, enter, longest_remarks, seat, start }
+import ./harness { Member, enter, restart, start, stop }
+import ./requests { complaint, longest_remarks, objection, reply, seat }
 
 data Entry { case: Text }
 data Lists is Json { notices: List<Entry>, trials: List<Entry>, complaints: List<Entry> }
@@ -20,12 +20,10 @@ fn check_lists(reader: Member, association: Str, sizes: (Int, Int, Int)) {
 // Sends the longest objections for as long as they get in. They're from the last associations, so
 // `object_to_all` doesn't replace them until it has nearly finished.
 fn fill_with_long_reasons(all: Crowd, member: Member) {
-  said = json.object().put("revision", 1).put("stance", "object")
-  objection = said.put("reason", longest_remarks()).finish()
   for _, association in reverse all.affected {
     seat(all.clerk, member, association)
     for case in all.cases {
-      status = member.try_send("PUT", "/cases/{case}/answer", objection).status
+      status = member.try_send(objection(case, longest_remarks())).status
       if status == 507 { return }
       if status != 200 { panic("a long objection got {status}") }
     }
@@ -41,9 +39,8 @@ fn object_to_all(all: Crowd, members: [Member]) {
     for i in first..all.affected.size by members.size {
       seat(all.clerk, members[first], all.affected[i])
       for case in all.cases {
-        key = "{i}-{case}"
-        headers: List<(Str, Str)> = if i % 20 == 0 { [] } else { [("idempotency-key", key)] }
-        members[first].object_to(case, "n".repeat(1_000), headers)
+        call = objection(case, "n".repeat(1_000))
+        members[first].send(if i % 20 == 0 { call } else { call.with_key("{i}-{case}") })
       }
     }
   })
@@ -57,12 +54,11 @@ fn main() {
 
   check_lists(rival, affected[0], (190, 1, 0))
   check_lists(rival, idle, (0, 0, 0))
-  _ = exec.stop(server, :kill, 0s)
-  server = start(memory: "256M")
+  server = restart(server, memory: "256M")
   seat(clerk, rival, affected[0])
   check_lists(rival, idle, (0, 0, 0))
   check_lists(rival, affected[0], (190, 1, 0))
-  rival.object_to(cases[0], "n".repeat(1_000))
+  rival.send(objection(cases[0], "n".repeat(1_000)))
 
   // Whatever the others have saved, every notice can be answered, and every complaint replied to.
   fill_with_long_reasons(all, rival)
@@ -70,8 +66,8 @@ fn main() {
   for i, association in affected {
     seat(clerk, rival, association)
     for number in 3 * i + 1..=3 * i + 3 {
-      rival.complain(trial, "c".repeat(1_000), [("idempotency-key", "complaint-{number}")])
-      applicant.reply(trial, number, "r".repeat(1_000), [("idempotency-key", "reply-{number}")])
+      rival.send(complaint(trial, "c".repeat(1_000)).with_key("complaint-{number}"))
+      applicant.send(reply(trial, number, "r".repeat(1_000)).with_key("reply-{number}"))
     }
   }
 
@@ -82,5 +78,5 @@ fn main() {
   check_lists(rival, affected[199], (190, 1, 0))
   check_lists(rival, idle, (0, 0, 0))
 
-  if exec.stop(server, :term, 10s) is not :exited(0) { panic("the server didn't stop cleanly") }
+  stop(server)
 }

@@ -1,30 +1,20 @@
 // Fills the built server to every quota, with paths as long as they may be, and takes one case
 // through its hearing. Then it kills the server, and checks that the result is on the disk.
-import exec
 import json { Json }
-import ./harness {
-  Member, add_associations, add_route, enter, lay_out_network, longest_path, longest_remarks, seat,
-  start, with_largest_conditions,
+import ./harness { enter, restart, start, stop }
+import ./requests {
+  add_associations, add_route, amendment, approval, filing, lay_out_network, longest_path, renewal,
+  reversal, road_closing, seat, seat_on_panel, striking_off,
 }
 
 data Impact is Json { unserved_stops: List<Int>, trips_impossible: Int }
 data Route is Json { path: List<Int>, is_on_trial: Bool }
 
-fn file_case(applicant: Member, route: Text?, first: Int) -> Text {
-  case = json.object().put("title", "A change").put("route", route).put("reason", "Demand")
-  applicant.create("/cases", case.put("path", longest_path(first)).put("vehicles", 5).finish())
-}
-
-// Has the most text that a ruling may.
-fn largest_approval(unserved: List<Int>) -> Text {
-  with_largest_conditions(json.object().put("revision", 1).put("unserved_stops", unserved))
-}
-
 fn main() {
   var server = start()
   (clerk, panel, speaker) =
     (enter("/login", "clerk"), enter("/join", "panel"), enter("/join", "ana"))
-  clerk.send("PUT", "/seats/{panel.id}", `{"role":"panel"}`)
+  seat_on_panel(clerk, panel)
   lay_out_network(clerk, 100_000)
   associations = add_associations(clerk, 1_000)
 
@@ -38,28 +28,27 @@ fn main() {
   // That route asks to move away. Half of the other cases overlap its new path, and half overlap
   // everyone.
   seat(clerk, speaker, associations[0])
-  case = file_case(speaker, route, 30_000)
+  case = speaker.create(filing(longest_path(30_000), route: route))
   var others = List<Text>()
   for i in 0..199 {
     if i % 10 == 0 { seat(clerk, speaker, associations[1 + i / 10]) }
-    others.push(file_case(speaker, none, if i % 2 == 0 { i } else { 30_000 + i }))
+    first = if i % 2 == 0 { i } else { 30_000 + i }
+    others.push(speaker.create(filing(longest_path(first))))
   }
 
   // A road is closed only once every path has been searched for it.
-  clerk.send("DELETE", "/roads/50000/50001", "")
-  if clerk.try_send("DELETE", "/roads/31195/31196", "").status != 409 {
+  clerk.send(road_closing(50_000, 50_001))
+  if clerk.try_send(road_closing(31_195, 31_196)).status != 409 {
     panic("a road that an open case uses was closed")
   }
 
   // Striking off a route searches every other path for its stops, and makes room for another.
-  clerk.send("DELETE", "/routes/{spares[0]}", "")
+  clerk.send(striking_off(spares[0]))
   _ = add_route(clerk, associations[0], longest_path(1))
 
   // The first of the other cases has 999 notices.
   for association in associations[2..102] {
-    renewal = json.object().put("revision", 1).put("association", association)
-    body = renewal.put("reason", longest_remarks()).finish()
-    for _ in 0..3 { panel.send("POST", "/cases/{others[0]}/renewals", body) }
+    for _ in 0..3 { panel.send(renewal(others[0], association)) }
   }
 
   impact = panel.api.get_json<Impact>("/cases/{case}/impact")
@@ -67,26 +56,23 @@ fn main() {
     panic("the impact is wrong")
   }
 
-  panel.send("POST", "/cases/{case}/approval", largest_approval(impact.unserved_stops))
-  for _ in 0..5 {
-    panel.send("POST", "/cases/{case}/amendments", with_largest_conditions(json.object()))
-  }
+  panel.send(approval(case, impact.unserved_stops))
+  for _ in 0..5 { panel.send(amendment(case)) }
 
-  _ = exec.stop(server, :kill, 0s)
-  server = start()
+  server = restart(server)
   if panel.api.get_json<Route>("/routes/{route}")
       != Route { path: longest_path(30_000), is_on_trial: true } {
     panic("the approval is lost")
   }
 
-  panel.send("POST", "/cases/{case}/reversal", `{"reason":"Nobody rides it"}`)
+  panel.send(reversal(case))
   if panel.api.get_json<Route>("/routes/{route}").path != longest_path(19_000) {
     panic("the route wasn't put back")
   }
 
-  if clerk.try_send("DELETE", "/routes/{route}", "").status != 409 {
+  if clerk.try_send(striking_off(route)).status != 409 {
     panic("the last route of 1,000 stops was struck off")
   }
 
-  if exec.stop(server, :term, 10s) is not :exited(0) { panic("the server didn't stop cleanly") }
+  stop(server)
 }

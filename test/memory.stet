@@ -1,9 +1,10 @@
 // Applicants file all that they can on a server with little memory, while a rival's period and a
 // trial run.
-import exec
-import ./harness {
-  Member, Saved, add_associations, add_route, enter, file_until_refused, largest_case, lay_street,
-  longest_path, longest_remarks, seat, start, start_trial,
+import ./crowd { file_until_refused, fill_with_filings }
+import ./harness { enter, start, stop }
+import ./requests {
+  add_associations, add_route, complaint, largest_filing, lay_street, longest_path, longest_remarks,
+  objection, reply, seat, seat_on_panel, start_trial, striking_off,
 }
 
 fn main() {
@@ -15,44 +16,39 @@ fn main() {
   routes = associations.map(association => add_route(clerk, association, [0, 1]))
   seat(clerk, applicant, associations[0])
   seat(clerk, rival, associations[1])
-  case = applicant.try_send("POST", "/cases", largest_case(longest_path(0))).parse_json<Saved>().id
+  case = applicant.create(largest_filing())
 
-  clerk.send("PUT", "/seats/{clerk.id}", `{"role":"panel"}`)
+  seat_on_panel(clerk, clerk)
   trial = start_trial(applicant, clerk, [1, 0])
   for association in associations[1..3] { _ = add_route(clerk, association, [1, 0]) }
-  rival.complain(trial, longest_remarks())
+  rival.send(complaint(trial, longest_remarks()))
   newcomers = [enter("/join", "carlo"), enter("/join", "dina")]
 
   // One association runs into its quotas long before it has filled the server.
-  var status = file_until_refused(applicant, longest_path(0))
-  rival.object_to(case, longest_remarks())
-  rival.send("POST", "/cases", largest_case(longest_path(0)))
+  status = file_until_refused(applicant, longest_path(0))
+  rival.send(objection(case, longest_remarks()))
+  rival.send(largest_filing())
   if status != 409 { panic("the applicant wasn't stopped by a quota") }
 
-  // Several together can fill it. The period doesn't stop for that, so an answer still gets in.
-  for association in associations[2..] {
-    seat(clerk, applicant, association)
-    status = file_until_refused(applicant, longest_path(0))
-    if status != 409 { break }
-  }
+  // Several together reach the line at which filings get 507. The period doesn't stop for that, so
+  // a short answer still gets in. repeats.stet goes on to the store's own limit.
+  fill_with_filings(clerk, applicant, associations[2..], longest_path(0))
+  seat(clerk, rival, associations[2])
+  rival.send(objection(case, "n".repeat(1_000)))
 
-  if status != 507 { panic("the server didn't fill up") }
-  seat(clerk, rival, associations[2])  // It hasn't answered yet, so this adds a row.
-  rival.object_to(case, "n".repeat(1_000))
-
-  // Replacing another member's answer adds a row too, which keeps that member on the record.
+  // So does another member's answer in its place.
   seat(clerk, applicant, associations[2])
-  applicant.object_to(case, "o".repeat(1_000))
+  applicant.send(objection(case, "o".repeat(1_000)))
 
-  // So does a complaint that cites the longest requirement, and a reply to the longest complaint.
-  // Each puts a new speaker on the record, and has a key and a long response.
+  // So do a complaint that cites the longest requirement, and a reply to the longest complaint.
+  // Only their own reasons have to be short.
   seat(clerk, newcomers[0], associations[2])
-  newcomers[0].complain(trial, "c".repeat(1_000), [("idempotency-key", "complaint")])
+  newcomers[0].send(complaint(trial, "c".repeat(1_000)).with_key("complaint"))
   seat(clerk, newcomers[1], associations[0])
-  newcomers[1].reply(trial, 1, "r".repeat(1_000), [("idempotency-key", "reply")])
+  newcomers[1].send(reply(trial, 1, "r".repeat(1_000)).with_key("reply"))
 
   // The clerk can still strike off a route.
-  clerk.send("DELETE", "/routes/{routes[19]}", "")
+  clerk.send(striking_off(routes[19]))
 
-  if exec.stop(server, :term, 10s) is not :exited(0) { panic("the server didn't stop cleanly") }
+  stop(server)
 }

@@ -1,35 +1,28 @@
 // On a full server, short answers, complaints and replies get in under an idempotency key, and a
 // repeat gets the first response and saves nothing.
-import exec
 import json { Json }
 import uuid
-import web
 import ./crowd { Crowd }
-import ./harness { Member, enter, seat, start }
+import ./harness { Call, Member, enter, restart, start, stop }
+import ./requests { complaint, objection, reply, seat, striking_off }
 
 data Numbered is Json { number: Int }
 data Page is Json { complaints: List<Numbered> }
 
-// A write under a key of its own, with the response that it got.
-data Sent { by: Member, method: Text, path: Url, body: Text, key: Text, response: Text = "" }
+// A write under a key of its own, with the status and body of its response.
+data Sent { by: Member, call: Call, response: (Int, Text) }
 
-fn Sent.send(self) -> Text {
-  call = web.Request {
-    method: @method,
-    headers: [("idempotency-key", @key)],
-    body: :bytes("application/json", copy @body.bytes),
-  }
-
-  response = @by.api.request(@path, call)
-  "{response.status} {response.text()}"
+fn response_to(by: Member, call: Call) -> (Int, Text) {
+  response = by.try_send(call)
+  (response.status, response.text())
 }
 
-fn send(by: Member, method: Str, path: Url, take body: json.Writer, status: Int) -> Sent {
-  sent = Sent { by, method, path, body: body.finish(), key: "{uuid.v4(Random.bytes(16))}" }
-  response = sent.send()
-  if not response.starts_with("{status} ") { panic("a write got the wrong status") }
-  if sent.send() != response { panic("a repeat got another response") }
-  Sent { ..sent, response }
+fn send_twice(by: Member, take unkeyed: Call, status: Int) -> Sent {
+  call = unkeyed.with_key("{uuid.v4(Random.bytes(16))}")
+  response = response_to(by, call)
+  if response.0 != status { panic("a write got the wrong status") }
+  if response_to(by, call) != response { panic("a repeat got another response") }
+  Sent { by, call, response }
 }
 
 fn main() {
@@ -42,7 +35,7 @@ fn main() {
   // Memory in use varies a little, and these keep it over the line at which writes are refused.
   for association in affected[16..] {
     seat(clerk, rival, association)
-    for case in cases { rival.object_to(case, "n".repeat(1_000)) }
+    for case in cases { rival.send(objection(case, "n".repeat(1_000))) }
   }
 
   // Each association has its own size of reason, from 1,000 bytes down to 50. The first complaint
@@ -55,31 +48,29 @@ fn main() {
 
     // The last of these takes six times as much room in JSON.
     for reason in ["n".repeat(size), "🚌".repeat(size / 4), "\u{1}".repeat(size)] {
-      said = json.object().put("reason", reason)
-      objection = (copy said).put("revision", 1).put("stance", "object")
-      writes.push(send(rival, "PUT", "/cases/{cases[0]}/answer", objection, 200))
-      complaint = (copy said).put("requirement", longest_requirement)
-      writes.push(send(rival, "POST", "/cases/{trial}/complaints", complaint, 201))
+      writes.push(send_twice(rival, objection(cases[0], reason), 200))
+      writes.push(send_twice(rival, complaint(trial, reason, longest_requirement), 201))
       made += 1
-      writes.push(send(applicant, "POST", "/cases/{trial}/complaints/{made}/reply", said, 200))
+      writes.push(send_twice(applicant, reply(trial, made, reason), 200))
     }
   }
 
   // Another member's answer can still be replaced, and the clerk can still strike off a route.
   seat(clerk, applicant, affected[19])
-  applicant.object_to(cases[1], "o".repeat(1_000), [("idempotency-key", "replacement")])
-  clerk.send("DELETE", "/routes/{all.routes[19]}", "")
+  applicant.send(objection(cases[1], "o".repeat(1_000)).with_key("replacement"))
+  clerk.send(striking_off(all.routes[19]))
 
   // By now, each complaint has a reply and most answers have been replaced.
-  _ = exec.stop(server, :kill, 0s)
-  server = start(memory: "256M")
+  server = restart(server, memory: "256M")
   for sent in writes {
-    if sent.send() != sent.response { panic("a late repeat got another response") }
+    if response_to(sent.by, sent.call) != sent.response {
+      panic("a late repeat got another response")
+    }
   }
 
   if rival.api.get_json<Page>("/cases/{trial}/complaints").complaints.size != made {
     panic("a repeat added a complaint")
   }
 
-  if exec.stop(server, :term, 10s) is not :exited(0) { panic("the server didn't stop cleanly") }
+  stop(server)
 }

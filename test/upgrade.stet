@@ -2,10 +2,10 @@
 //
 // It has README.md's example, with the street 2-4 and Sampaloc's route 1-2-4-2-1. The member tondo
 // filed a case, and Sampaloc's ana objected. Then tondo revised it, and Sampaloc's ben consented.
-import exec
 import io
 import json { Json }
-import ./harness { Member, Saved, enter, seat, start }
+import ./harness { Member, Saved, enter, start, stop }
+import ./requests { consent, renewal, seat, seat_on_panel, striking_off }
 
 const saved_files: [(Str, [u8])] = embed "first_release/"
 
@@ -27,8 +27,8 @@ fn main() {
   panel = enter("/login", "panel")
   case = panel.api.get_json<Cases>("/cases").cases[0].id
 
-  for (revision, stance) in [(1, "object"), (2, "consent")] {
-    notice = notice_of(panel, case, revision)
+  for (number, stance) in [(1, "object"), (2, "consent")] {
+    notice = notice_of(panel, case, number)
     if notice.served_at != "2027-01-09T05:44:13.994Z"
         or notice.closes_at != "2027-01-24T05:44:13.994Z"
         or notice.answer.stance != stance {
@@ -38,23 +38,21 @@ fn main() {
 
   // Ben is still a party once his answer has been replaced, and so is Ana, whose answer stands.
   sampaloc = notice_of(panel, case, 2).association
-  renewal =
-    json.object().put("revision", 2).put("association", sampaloc).put("reason", "Unheard").finish()
-  panel.send("POST", "/cases/{case}/renewals", renewal)
+  panel.send(renewal(case, sampaloc, 2))
   (clerk, newcomer) = (enter("/login", "clerk"), enter("/join", "carlo"))
   seat(clerk, newcomer, sampaloc)
-  newcomer.send("PUT", "/cases/{case}/answer", `{"revision":2,"stance":"consent"}`)
+  newcomer.send(consent(case, 2))
   for name in ["ana", "ben"] {
     party = enter("/login", name)
-    clerk.send("PUT", "/seats/{party.id}", `{"role":"panel"}`)
-    if party.try_send("POST", "/cases/{case}/renewals", renewal).status != 403 {
+    seat_on_panel(clerk, party)
+    if party.try_send(renewal(case, sampaloc, 2)).status != 403 {
       panic("a party whom the record names wasn't refused")
     }
   }
 
   // Sampaloc's route can be struck off, while Tondo's has its case.
   for route in clerk.api.get_json<Routes>("/routes").routes {
-    status = clerk.try_send("DELETE", "/routes/{route.id}", "").status
+    status = clerk.try_send(striking_off(route.id)).status
     if status != if route.association == sampaloc { 204 } else { 409 } {
       panic("striking off a saved route got {status}")
     }
@@ -62,5 +60,5 @@ fn main() {
 
   if clerk.api.get_json<Routes>("/routes").routes.size != 1 { panic("just Tondo's should be left") }
 
-  if exec.stop(server, :term, 10s) is not :exited(0) { panic("the server didn't stop cleanly") }
+  stop(server)
 }
