@@ -12,13 +12,12 @@
 //    and the code is `Change.unserved_stops`, which reports and rulings both use.
 // 3. The stored register, before a change. The spec is `leaves_unserved` below, and the code is
 //    `register.carry_out` and `register.strike_off`. They ask layer 2 through `register.change_to`,
-//    and `change_has_the_losses` proves that it gives this layer's answer.
+//    and the lemma beside that proves that it gives this layer's answer.
 // 4. The stored register, after a change. The spec is `unserved_are_named` below, which those two
 //    functions claim. Its namesake in data_rules.stet checks every change against it, and doesn't
 //    use layers 2 and 3, so that it would catch a mistake there.
 import server/store
 import ./paths { Offer, Path }
-import ./register
 import ./routes { Route, Service }
 import ./state { State }
 import ./streets { Junction, Stop }
@@ -31,7 +30,13 @@ pub spec fn leaves_unserved(state: State, id: Text, route: Route?, at: Junction)
 }
 
 // Whether `at` is a stop to which only the route `id` makes the offer, and `after` wouldn't.
-spec fn loses_offer(state: State, id: Text, after: Service?, offer: Offer, at: Junction) -> Bool {
+pub spec fn loses_offer(
+  state: State,
+  id: Text,
+  after: Service?,
+  offer: Offer,
+  at: Junction,
+) -> Bool {
   opaque
   is_stop(state, at)
     and route_offers(state, state.routes.row(id), offer, at)
@@ -39,13 +44,6 @@ spec fn loses_offer(state: State, id: Text, after: Service?, offer: Offer, at: J
     and every other: Text {
       other == id or not route_offers(state, state.routes.row(other), offer, at)
     }
-}
-
-pub proof fn change_has_the_losses(state: State, id: Text, after: Service?) {
-  claim every offer: Offer, at: Junction {
-    register.change_to(state, id, after).loses_offer(offer, at)
-      == loses_offer(state, id, after, offer, at)
-  }
 }
 
 // Layer 4: whatever a route's old `path` offered a stop that isn't `named`, some route still does.

@@ -1,7 +1,7 @@
 // Reading and keeping the register of roads and routes.
 import error
 import ./coverage { Change }
-import ./coverage_spec { change_has_the_losses, leaves_unserved, path_offers, unserved_are_named }
+import ./coverage_spec { leaves_unserved, loses_offer, path_offers, unserved_are_named }
 import ./hearing { Ruling }
 import ./paths { Junctions, MissingRoad, Offer, Path }
 import ./routes { Route, Service, Vehicles }
@@ -54,6 +54,14 @@ pub fn change_to(state: State, route_id: Text?, after: Service?) -> Change {
   }
 
   change
+}
+
+// Ties a Change to the register that it was made from, which are layers 2 and 3 in
+// coverage_spec.stet.
+proof fn change_has_the_losses(state: State, id: Text, after: Service?) {
+  claim every offer: Offer, at: Junction {
+    change_to(state, id, after).loses_offer(offer, at) == loses_offer(state, id, after, offer, at)
+  }
 }
 
 // Enters a route that already runs under a franchise, and so needs no hearing.
