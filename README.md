@@ -1,46 +1,55 @@
 # Jeepney route change hearings
 
-An HTTP service that works out which drivers' associations may object to a route change and which neighborhoods would lose their ride, then carries the change through a hearing.
+Jeepneys are shared passenger vehicles that run fixed routes. This HTTP service lets a federation of their drivers' associations settle a change to a route. It works out which associations may object and which neighborhoods would lose their ride, and then carries the change through a hearing.
 
 The federation's **clerk** enters the streets, stops, associations and existing routes, strikes off a route that was entered by mistake, and gives members their seats. An association's **representative** files a case, and each affected association gets a period in which to consent or object. The **panel** then rejects the case, or approves a trial on conditions. Associations can complain about the trial, the applicant replies, and the panel makes a finding on each complaint. It may amend the conditions, and in the end confirms or reverses the trial. Anyone who signs up can read the record.
 
-## Running it
+## A first hearing
+
+Build the server and start it. It keeps its data in the folder `data`, which should be new for this example.
 
     stet build
     CLERK_NAME=clerk CLERK_PASSWORD='a long password' tmp/main
 
-| Setting | Default | |
-|-|-|-|
-| `CLERK_NAME`, `CLERK_PASSWORD` | | Creates the clerk's account, once for each name. Every earlier clerk then becomes an ordinary member, and keeps any seat. A start that creates nobody changes nothing, so a store that already has two clerks needs a third name |
-| `OVERLAP_PERCENT` | 25 | The overlap at which an association may object |
-| `RESPONSE_DAYS` | 15 | How long it has to answer, and an applicant to reply to a complaint |
-| `HOST`, `PORT`, `DATA` | 127.0.0.1, 8080, data | Where the service listens, and the folder for its data |
-| `STET_MEMORY` | all there is | The memory that it may use, such as `2G` |
-
-The whole record stays in memory, so keep it under half of `STET_MEMORY`. The most that one association can file takes about 90 MB if it affects 20 others, and 340 MB if it affects 1,000. The panel's renewals can add 24 MB to a revision that affects 1,000. The most complaints that can be pending in one trial take about 50 MB with their replies. A report on a full register can take another 150 MB while it runs.
-
-An answer, a complaint or a reply is *short* if its reason has up to 1,000 bytes, and the server keeps room for those, with or without an `Idempotency-Key`. It sets aside 2,000 bytes for each notice in an open case, answered or not. A filing, a revision, or one of those three that isn't short gets 507 if the memory in use and that room would come to over 60% of `STET_MEMORY`. Other writes get 507 from 75%, and short ones from about 77%, or 76% under a key if their member has used 1,000 keys within a day.
-
-So one limit remains. Whatever associations have filed, each notice has room for its short answer, and at least 15% of the memory is left for the rest. That holds about 70 short complaints or replies for each MB of `STET_MEMORY`, or 18,000 at `256M`. It's shared with the keys of changed answers, which last a day, with answers to notices that a later route brings, and with whatever the clerk, the panel and new members add. An earlier release may have filled a server past 60%, and it then has less. Raise `STET_MEMORY` once filings get 507.
-
-Data that earlier releases saved still opens, but they may not start on it afterward, so take a backup before you upgrade.
-
-In another shell, this sets up a street with one route, and asks what cutting the route short would do:
+Run the rest in another terminal, under bash or sh, with curl 7.82 or later. First the clerk logs in, and two members sign up.
 
     api=127.0.0.1:8080
     field() { sed "s/.*\"$1\":\"\([^\"]*\)\".*/\1/"; }
-    token=$(curl -s $api/login --json '{"name":"clerk","password":"a long password"}' | field token)
-    post() { curl -s $api$1 -H "Authorization: Bearer $token" --json "$2"; }
+    enter() { curl -s $api$1 --json '{"name":"'$2'","password":"a long password"}'; }
+    call() { curl -s -w '\n' -H "Authorization: Bearer $(echo "$1" | field token)" -X $2 $api$3 ${4:+--json "$4"}; }
 
-    post /roads '{"roads":[{"from":1,"to":2,"metres":900,"two_way":true},
-                           {"from":2,"to":3,"metres":600,"two_way":true}]}'
-    post /stops '{"stops":[{"junction":1,"name":"Pritil","neighborhood":"Tondo","capacity":40},
-                           {"junction":3,"name":"Carriedo","neighborhood":"Quiapo","capacity":40}]}'
-    tondo=$(post /associations '{"name":"Tondo Drivers"}' | field id)
-    route=$(post /routes '{"association":"'$tondo'","name":"Pritil-Quiapo","path":[1,2,3,2,1],"vehicles":30}' | field id)
-    post /previews '{"association":"'$tondo'","route":"'$route'","path":[1,2,1],"vehicles":45}'
+    clerk=$(enter /login clerk)
+    ana=$(enter /join ana)
+    ben=$(enter /join ben)
 
-The reply names both stops as unserved, since nobody could ride between them. It says that Tondo and Quiapo lose all service, that two trips become impossible, and that Pritil would be crowded.
+The clerk enters a street with two stops, and the Tondo association with its route. They then seat Ana as Tondo's representative, and Ben on the panel.
+
+    call "$clerk" POST /roads '{"roads":[{"from":1,"to":2,"metres":900,"two_way":true},
+                                         {"from":2,"to":3,"metres":600,"two_way":true}]}'
+    call "$clerk" POST /stops '{"stops":[{"junction":1,"name":"Pritil","neighborhood":"Tondo","capacity":40},
+                                         {"junction":3,"name":"Carriedo","neighborhood":"Quiapo","capacity":40}]}'
+    tondo=$(call "$clerk" POST /associations '{"name":"Tondo Drivers"}' | field id)
+    route=$(call "$clerk" POST /routes '{"association":"'$tondo'","name":"Pritil-Quiapo",
+                                         "path":[1,2,3,2,1],"vehicles":30}' | field id)
+
+    call "$clerk" PUT /seats/$(echo "$ana" | field id) '{"role":"representative","association":"'$tondo'"}'
+    call "$clerk" PUT /seats/$(echo "$ben" | field id) '{"role":"panel"}'
+
+Ana files a case to cut the route short, and Ben asks what that would do.
+
+    case=$(call "$ana" POST /cases '{"title":"Turn back early","route":"'$route'","path":[1,2,1],
+                                     "vehicles":45,"reason":"Few ride to Quiapo"}' | field id)
+    call "$ben" GET /cases/$case/impact
+
+The report names stops 1 and 3 as unserved, since nobody could ride between them. It says that Tondo and Quiapo lose all service, that two trips become impossible, and that Pritil would be crowded.
+
+An association whose routes overlap the new path would now have 15 days to consent or object. There's none here, so the panel may rule at once. Ben approves a trial with fewer vehicles. His ruling has to name both stops, or it gets 409.
+
+    call "$ben" POST /cases/$case/approval '{"revision":1,"reason":"Worth a try","unserved_stops":[1,3],
+                                             "conditions":{"vehicles":20,"trial_days":30}}'
+    call "$ana" GET /routes/$route
+
+The case's `status` is now `on_trial`, and the route runs 1-2-1 with 20 vehicles. The panel can reverse the trial at any time, or confirm it after 30 days.
 
 ## The API
 
@@ -98,9 +107,35 @@ A case's impact is that of approving it if it's open, or of reversing it if it's
 - `stops`: the vehicles at each stop on the old and new paths, before and after, and whether that's over its capacity.
 - `trips`: from each stop, the destinations that are one ride away today and would need a transfer or be impossible, with totals beside it.
 
-## What's proved, and what isn't
+## Running it for a federation
 
-**Proved for every handler,** including any that's added later. These are the rules in src/data_rules.stet, and the server checks them again on each change:
+The server reads these settings from its environment.
+
+| Setting | Default | Meaning |
+|-|-|-|
+| `CLERK_NAME`, `CLERK_PASSWORD` | | These create the clerk's account, once for each name. Every earlier clerk then becomes an ordinary member, and keeps any seat. A start that creates nobody changes nothing, so a store that already has two clerks needs a third name |
+| `OVERLAP_PERCENT` | 25 | An association may object once its overlap reaches this percentage |
+| `RESPONSE_DAYS` | 15 | An association has this many days to answer, and an applicant to reply to a complaint |
+| `HOST`, `PORT`, `DATA` | 127.0.0.1, 8080, data | The server listens at this address, and keeps its data in this folder |
+| `STET_MEMORY` | all there is | It may use this much memory, such as `2G` |
+
+Data that earlier releases saved still opens, but they may not start on it afterward, so take a backup before you upgrade.
+
+NOTES.md gives the quotas, such as 2,000 routes and 200 open cases. With the register and the open docket full, the server takes about 190 MB, and a ruling, a report or striking off a route usually takes under half a second.
+
+### Memory
+
+The whole record stays in memory, so keep it under half of `STET_MEMORY`. The most that one association can file takes about 90 MB if it affects 20 others, and 340 MB if it affects 1,000. The panel's renewals can add 24 MB to a revision that affects 1,000. The most complaints that can be pending in one trial take about 50 MB with their replies. A report on a full register can take another 150 MB while it runs.
+
+An answer, a complaint or a reply is *short* if its reason has up to 1,000 bytes, and the server keeps room for those, with or without an `Idempotency-Key`. It sets aside 2,000 bytes for each notice in an open case, answered or not. A filing, a revision, or one of those three that isn't short gets 507 if the memory in use and that room would come to over 60% of `STET_MEMORY`. Other writes get 507 from 75%, and short ones from about 77%, or 76% under a key if their member has used 1,000 keys within a day.
+
+So one limit remains. Whatever associations have filed, each notice has room for its short answer, and at least 15% of the memory is left for the rest. That holds about 70 short complaints or replies for each MB of `STET_MEMORY`, or 18,000 at `256M`. It's shared with the keys of changed answers, which last a day, with answers to notices that a later route brings, and with whatever the clerk, the panel and new members add. An earlier release may have filled a server past 60%, and it then has less. Raise `STET_MEMORY` once filings get 507.
+
+## What's proved, and what's only tested
+
+`stet prove` checks the proofs, and `stet test --scripts` runs the tests.
+
+**These rules are proved for every handler,** including any that's added later. They're in src/data_rules.stet, and the server checks them again on each change.
 
 - The panel approves or rejects only once every affected association has notice of the latest revision, and a whole period has passed since each of that revision's notices and renewals. It doesn't wait for an earlier revision's periods, even renewed ones.
 - A notice is dated when it's served, and stands until the next revision. Only a panelist renews it, in an open case, and the renewal is dated when it's made.
@@ -114,13 +149,13 @@ A case's impact is that of approving it if it's open, or of reversing it if it's
 - A ruling is dated when it's made, and no amendment is changed or removed. A trial is confirmed only once the days of its approval and of each amendment have run, every complaint has a finding, and an amendment has followed each finding that upholds one. A case is never removed, and a closed one never changes.
 - Only the applicant files, revises or withdraws, and not on another association's route. Only the clerk enters associations, roads, stops and existing routes, or seats a member.
 
-**Proved for every handler, but not checked as the server runs** (src/validity.stet). These hold of a new store, and each change keeps them true. Nothing looks for older rows that break them.
+**These are proved for every handler, but aren't checked as the server runs.** They're in src/validity.stet. They hold of a new store, and each change keeps them true. Nothing looks for older rows that break them.
 
 - Each association that an open case affects has a notice. So a change to another route that brings one in serves its notice too.
 - Each path of a route or an open case has every road between its junctions once, with the network's length. So a road that one of them uses is never closed.
 - A route has at most one case under way, and a case on trial has its route on trial.
 
-**Proved of the functions that measure and decide:**
+**These are proved of the functions that measure and decide.**
 
 - The metres shared in each direction are measured exactly. An association other than the applicant is affected if and only if it passes the threshold, and travel in the opposite direction never makes it pass.
 - Filing or revising gives notice to just the affected associations.
@@ -133,8 +168,20 @@ A case's impact is that of approving it if it's open, or of reversing it if it's
 - A report lists just those stops, under their neighborhoods, and says rightly whether a ride could still start in each of those. It has just the stops on the old and new paths, each with the right number of vehicles before and after, and whether that's over capacity.
 - Striking off is refused just when the route isn't on the register, has a case that's under way or confirmed, or is a stop's last in any of those four ways. It removes that route, and changes nothing else.
 
-**Where the proofs stop.** They're about calls that return, so they don't rule out a panic, which saves nothing. They take on trust the store, the sign-in that says who is calling, the library's comparison of names, and the machine's clock. They don't see requests or responses.
+**The proofs have limits.** They're about calls that return, so they don't rule out a panic, which saves nothing. They take on trust the store, the sign-in that says who is calling, the library's comparison of names, and the machine's clock. They don't see requests or responses.
 
-**Checked on every change, and not proved:** the quotas on associations, roads, stops, routes, cases and revisions.
+**The quotas aren't proved.** Those on associations, roads, stops, routes, cases and revisions are checked on every change, and tested at their limits.
 
-**Only tested:** that a handler accepts a fair request and saves what was sent, under the operator's terms; that a response or a report is made from the right rows, including a complaint's status and requirement, the conditions in force and the lists of trials and complaints; the limit of three pending complaints; trips, and that a stop has one just when it has a ride; the room that's kept for short writes, and the response to a repeat; that a road which nothing uses can be closed; that a new clerk replaces the earlier ones; and what survives races and crashes. Each rule in src/data_rules.stet is tested to refuse a bad change, and each of its quotas at the limit. Trips and whole histories of hearings are compared with plain models. test/largest.stet fills the register and the open docket, where a ruling, a report or striking off a route takes under half a second and the server about 190 MB. test/reports.stet asks for a large report many times as the register grows. test/largest_trial.stet gives one trial the most amendments and pending complaints. test/memory.stet has associations file until their quotas or the memory run out, and checks that a short objection, complaint and reply still get in. On a server that's filled in that way, test/full_docket.stet looks up notices and saves 38,000 short objections, test/repeats.stet repeats short writes of many sizes under their keys, and test/rush.stet has the revisions come all at once. test/upgrade.stet starts the server on data that the first release saved and strikes off a route there, and several scenes also run on a trial that the second saved.
+**The rest is only tested.**
+
+- A handler accepts a fair request, and saves what was sent under the operator's terms.
+- A response or a report is made from the right rows. That includes a complaint's status and requirement, the conditions in force, the pages of a long list and an association's three lists.
+- A report's trips are right, and a stop has a trip just when it has a ride. Trips and whole histories of hearings are compared with plain models.
+- An association has at most three complaints pending in a case.
+- A road that nothing uses can be closed.
+- A new clerk replaces the earlier ones, and a token stops working once its member logs out or closes their account.
+- A full server keeps room for short answers, complaints and replies, and a repeat gets the first response.
+- Requests that race, and crashes, leave a change saved whole or not at all.
+- The server copes with a full register, a full docket and the largest trial.
+- Data that the first and second releases saved still opens.
+- Each rule in src/data_rules.stet refuses a bad change.
